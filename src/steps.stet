@@ -1,0 +1,43 @@
+// What an article tells its readers to do, and which readers it tells.
+import ./menus { Menus }
+import ./names
+
+// The readers who have one of these devices and one of these plans.
+pub data Audience { devices: List<Text>, plans: List<Text> }
+
+pub fn Audience.everyone(menus: Menus) -> Audience {
+  Audience {
+    devices: menus.devices.map(device => device.name.text),
+    plans: menus.plans.map(plan => plan.text),
+  }
+}
+
+pub fn Audience.has(self, device: Str, plan: Str) -> Bool {
+  @devices.has(device) and @plans.has(plan)
+}
+
+// Where a reader looks for an item.
+pub type Lookup =
+  | in_view            // "choose Playback"
+  | inside_last        // "Settings > Playback", which says that Settings leads to it
+  | in_view_or_behind  // "go to Playback", which may be a screen that they've already opened
+
+pub data Target {
+  label: Text,
+  key: Text,
+  lookup: Lookup,
+  enters: Bool,  // Someone who only flips a switch stays where they are.
+}
+
+pub fn Target.new(label: Str, lookup: Lookup = :in_view, enters: Bool = true) -> Target {
+  Target { label, key: names.key(label), lookup, enters }
+}
+
+pub type Action =
+  | seek(Target)
+  | back
+  | start_over
+  // A break in the text, after which the directions may either carry on or start over.
+  | pause
+
+pub data Step { line: Int, sentence: Text, audience: Audience, action: Action }

@@ -1,0 +1,144 @@
+// Follows an article's steps as one reader would, on one device and one plan.
+import ./menus { Device, ItemId, Screen }
+import ./steps { Action, Step, Target }
+
+pub data Reader { device: read Device, plan: Str }
+
+pub fn Reader.is_told(self, step: Step) -> Bool { step.audience.has(@device.name.text, @plan) }
+
+// What a reader carries from one step to the next.
+pub data Position { screen: Screen = none, last_chosen: ItemId? = none, may_restart: Bool = false }
+
+// A step that can't be followed, by its index, and the screen on which its item was looked for.
+pub data Snag { step: Size, screen: Screen }
+
+spec fn Reader.has_item(self, id: ItemId, key: Str) -> Bool {
+  @device.items.get(id) is some(item) and item.name.keys.has(key) and item.plans.has(@plan)
+}
+
+// Finds an item that's pinned on one of the screens above this one.
+fn Reader.find_pinned(self, screen: Screen, key: Str) -> ItemId? {
+  claim if result is some(id) { @has_item(id, key) and @device.items[id].is_pinned }
+
+  above = @device.items[try screen].screen
+  if @device.find(above, key, @plan) is some(id) and @device.items[id].is_pinned { return id }
+  @find_pinned(above, key)
+}
+
+// Finds this screen, or one on the way to it, by its name.
+fn Reader.find_behind(self, screen: Screen, key: Str) -> ItemId? {
+  claim if result is some(id) { @has_item(id, key) }
+
+  item = @device.items[try screen]
+  if item.answers_to(key, @plan) { screen } else { @find_behind(item.screen, key) }
+}
+
+fn Position.screen_to_search(self, target: Target) -> Screen {
+  if target.lookup is :inside_last { @last_chosen } else { @screen }
+}
+
+fn Reader.find(self, position: Position, target: Target) -> ItemId? {
+  claim if result is some(id) { @has_item(id, target.key) }
+
+  // A plain "choose" finds what's on the reader's screen, and otherwise only what's pinned.
+  claim if target.lookup is :in_view {
+    every id, item in @device.items {
+      if item.screen == position.screen and @has_item(id, target.key) { result is not none }
+    }
+  }
+
+  claim if target.lookup is :in_view and not position.may_restart and result is some(id) {
+    @device.items[id].screen == position.screen or @device.items[id].is_pinned
+  }
+
+  screen = position.screen_to_search(target)
+  if @device.find(screen, target.key, @plan) is some(id) { return id }
+  if target.lookup is :in_view_or_behind and @find_behind(screen, target.key) is some(id) {
+    return id
+  }
+
+  if @find_pinned(screen, target.key) is some(id) { return id }
+  if position.may_restart { @device.find(none, target.key, @plan) } else { none }
+}
+
+// Returns where an action leaves the reader, or none if they're stuck.
+pub fn Reader.advance(self, position: Position, action: Action) -> Position? {
+  match action {
+    :start_over => Position {}
+    :pause => Position { ..position, may_restart: true }
+    :back => Position {
+      screen: if position.screen is some(id) { @device.items[id].screen } else { none },
+    }
+    :seek(target) => {
+      id = try @find(position, target)
+      opens = target.enters and @device.items[id].opens_screen
+      Position { screen: if opens { id } else { position.screen }, last_chosen: id }
+    }
+  }
+}
+
+// Returns where the reader ends up after every step that's meant for them, or none if they can't.
+pub spec fn Reader.ends_at(self, steps: [Step]) -> Position? {
+  last = steps.last() else return Position {}
+  before = try @ends_at(steps[..steps.size - 1])
+  if @is_told(last) { @advance(before, last.action) } else { before }
+}
+
+spec fn Reader.has_what_it_names(self, step: Step) -> Bool {
+  :seek(target) = step.action else return true
+  not @is_told(step) or any id in 0..@device.items.size { @has_item(id, target.key) }
+}
+
+fn Reader.begins_new_directions(self, position: Position, action: Action) -> Bool {
+  if action is :seek(target) {
+    return position.may_restart and @device.find(none, target.key, @plan) is not none
+  }
+
+  action is :start_over
+}
+
+// Returns the first step that fails in each set of directions. A reader never gets to the rest.
+pub fn Reader.follow(self, steps: [Step]) -> List<Snag> {
+  claim result.is_empty() == (@ends_at(steps) is not none)
+  claim every snag in result {
+    snag.step < steps.size and @is_told(steps[snag.step]) and steps[snag.step].action is :seek(_)
+  }
+
+  claim if result.first() is some(snag) {
+    @ends_at(steps[..snag.step]) is not none and @ends_at(steps[..snag.step + 1]) is none
+  }
+
+  // Nobody gets through steps that name an item which their device or their plan lacks.
+  claim if result.is_empty() {
+    every step in steps { @has_what_it_names(step) }
+  }
+
+  var snags = List<Snag>(), position = Position {}, is_lost = false
+  for at, step in steps {
+    invariant if snags.is_empty() {
+      not is_lost and @ends_at(steps[..at]) == position
+    } else {
+      @ends_at(steps[..at]) is none
+    }
+
+    invariant if snags.is_empty() {
+      every done in steps[..at] { @has_what_it_names(done) }
+    }
+
+    if not @is_told(step) { continue }
+    if is_lost {
+      is_lost = not @begins_new_directions(position, step.action)
+      position = Position { may_restart: step.action is :pause }
+      if is_lost { continue }
+    }
+
+    if @advance(position, step.action) is some(next) {
+      position = next
+    } else if step.action is :seek(target) {
+      snags.push(Snag { step: at, screen: position.screen_to_search(target) })
+      is_lost = true
+    }
+  }
+
+  snags
+}

@@ -1,0 +1,62 @@
+import ./fixtures { choose, for_everyone, streamly }
+
+const tv = 0
+const phone = 1
+
+// Returns the indexes of the steps at which a reader gets stuck.
+fn stuck_at(device: Size, actions: [Action], plan: Str = "Premium") -> List<Size> {
+  menus = streamly()
+  reader = Reader { device: menus.devices[device], plan }
+  reader.follow(for_everyone(menus, actions)).map(snag => snag.step)
+}
+
+test "each step starts on the screen that the last one opened" {
+  expect stuck_at(tv, [choose("Settings"), choose("Playback"), choose("Video quality")]) == []
+  expect stuck_at(tv, [choose("Settings"), choose("Video quality")]) == [1]
+  expect stuck_at(tv, [choose("Settings"), choose("Playback"), choose("Viewing")]) == [2]
+}
+
+test "an item on another plan can't be chosen" {
+  expect stuck_at(phone, [choose("Downloads")], "Standard") == []
+  expect stuck_at(phone, [choose("Downloads")], "Basic") == [0]
+}
+
+test "a switch leaves the reader where they are, and has nothing inside it" {
+  start: List<Action> = [choose("Settings"), choose("Viewing"), choose("Autoplay previews")]
+  expect stuck_at(tv, start + [choose("Autoplay next episode")]) == []
+  expect stuck_at(tv, start + [:seek(Target("Autoplay next episode", :inside_last))]) == [3]
+}
+
+test "going back, by one screen or by name" {
+  start: List<Action> = [choose("Settings"), choose("Playback")]
+  expect stuck_at(tv, start + [:back, choose("Viewing")]) == []
+  expect stuck_at(tv, start + [:back, :back, :back, choose("Search")]) == []
+  expect stuck_at(tv, start + [:seek(Target("Settings", :in_view_or_behind)), choose("Viewing")])
+    == []
+  expect stuck_at(tv, start + [choose("Settings")]) == [2]
+}
+
+test "only pinned items stay in view" {
+  expect stuck_at(phone, [choose("Profile"), choose("Settings"), choose("Search")]) == []
+  expect stuck_at(tv, [choose("Settings"), choose("Search")]) == [1]
+}
+
+test "after a pause, one step may carry on or start over" {
+  expect stuck_at(tv, [choose("Settings"), :pause, choose(each("Playback", "Search"))]) == []
+  expect stuck_at(tv, [choose("Settings"), :pause, choose("Playback"), choose("Search")]) == [3]
+  expect stuck_at(tv, [choose("Settings"), :start_over, choose("Playback")]) == [2]
+}
+
+test "a reader who's stuck takes no more steps until new directions begin" {
+  expect stuck_at(tv, [choose("A"), choose("B"), :start_over, choose("C")]) == [0, 3]
+  expect stuck_at(tv, [choose("A"), :pause, choose("B"), choose("Settings"), choose("C")]) == [0]
+  expect stuck_at(tv, [choose("A"), :pause, choose("Settings"), choose("C")]) == [0, 3]
+}
+
+test "a step for another device neither fails nor moves the reader" {
+  menus = streamly()
+  var all = for_everyone(menus, [choose("Profile"), choose("Search"), choose("Settings")])
+  all[0].audience.devices = ["Phone"]
+  all[1].audience.devices = ["Phone"]
+  expect Reader { device: menus.devices[tv], plan: "Basic" }.follow(all).is_empty()
+}

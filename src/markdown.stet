@@ -1,0 +1,183 @@
+// Splits an article into its front matter, headings, list items and paragraphs.
+
+pub type Kind =
+  | heading(level: Int)
+  | item(number: Int?)
+  | paragraph
+  | directive  // The text is what follows "for:" in a comment.
+
+// A block's text keeps its line breaks, so that each word's line can be worked out.
+pub data Block { line: Int, indent: Int = 0, kind: Kind, text: Text }
+
+pub data Field { line: Int, name: Text, values: List<Text> }
+pub data Document { fields: List<Field>, blocks: List<Block> }
+
+// Writers often use a line in bold as the smallest kind of heading.
+pub const bold_level = 7
+
+const blank = ascii_set(" \t")
+const margin = ascii_set(" \t>")
+const digits = ascii_set("0123456789")
+const yaml_wrapping = ascii_set(" \t[]\"'")
+
+pub fn parse(text: Str) -> Document {
+  lines = text.trim_prefix("\u{feff}").lines()
+  body = front_matter_size(lines)
+  var splitter = Splitter {}
+  for index in body..lines.size { splitter.add_line(index + 1, lines[index]) }
+  Document { fields: parse_fields(lines[..body]), blocks: splitter.blocks }
+}
+
+// Counts the lines of front matter. A rule that's followed by prose doesn't begin any.
+fn front_matter_size(lines: [Str]) -> Size {
+  if lines.size < 2 or lines[0].trim() != "---" { return 0 }
+  size = lines[1..].find_where(line => line.trim() == "---") else return 0
+  if lines[1..size + 1].all(line => is_yaml(line)) { size + 2 } else { 0 }
+}
+
+fn is_yaml(line: Str) -> Bool {
+  line.is_blank() or line.has(':') or line[0] is ' ' | '\t' | '-' | '#' | ']'
+}
+
+fn parse_fields(lines: [Str]) -> List<Field> {
+  var fields = List<Field>()
+  for index, written in lines {
+    line = written.cut('#').0.trim()
+    if line == "---" { continue }
+    if line.cut(':') is (name, some(list)) {
+      fields.push(Field {
+        line: index + 1,
+        name: name.trim_chars(yaml_wrapping).lower_ascii(),
+        values: parse_values(list),
+      })
+    } else if edit fields.last() is some(field) {
+      field.values += parse_values(line.trim_prefix("- "))
+    }
+  }
+
+  fields
+}
+
+fn parse_values(list: Str) -> List<Text> {
+  list.split(',')
+    .map(value => copy value.trim_chars(yaml_wrapping))
+    .filter(value => not value.is_empty())
+}
+
+type Splitter {
+  blocks: List<Block> = [],
+  is_open: Bool = false,  // The next line may belong to the last block.
+  is_fenced: Bool = false,
+  is_in_comment: Bool = false,
+}
+
+fn Splitter.add_line(edit self, line: Int, written: Str) {
+  if written.trim().starts_with("```") or written.trim().starts_with("~~~") {
+    @is_fenced = not @is_fenced
+    @is_open = false
+  } else if @is_fenced {
+    // Readers see what's in a code block, so it may hold directions, but no headings.
+    @blocks.push(Block { line, kind: :paragraph, text: written })
+  } else {
+    (visible, directive) = @strip_comments(written)
+    if written.is_blank() or not visible.is_blank() { @add_visible(line, visible) }
+    if directive is some(text) { @start(Block { line, kind: :directive, text }) }
+  }
+}
+
+fn Splitter.strip_comments(edit self, written: Str) -> (Text, Text?) {
+  var visible = "", directive: Text? = none, rest: Str = written
+  loop {
+    (before, after) = rest.cut_text(if @is_in_comment { "-->" } else { "<!--" })
+    if not @is_in_comment {
+      visible.add(before)
+    } else if before.trim().strip_prefix("for:") is some(readers) {
+      directive = readers.trim()
+    }
+
+    rest = after else return (visible, directive)
+    @is_in_comment = not @is_in_comment
+  }
+}
+
+fn Splitter.add_visible(edit self, line: Int, visible: Str) {
+  start = visible.skip(0, margin)
+  indent = start + 3 * visible[..start].count("\t")
+  text = visible[start..].trim()
+  if text.is_empty() {
+    @is_open = false
+  } else if underline_level(text) is some(level) {
+    if @is_open and edit @blocks.last() is some(block) and block.kind is :paragraph {
+      block.kind = :heading(level)
+    }
+
+    @is_open = false
+  } else if as_heading(text) is some((level, title)) {
+    @start(Block { line, kind: :heading(level), text: title })
+  } else if as_item(text) is some((number, rest)) {
+    @start(Block { line, indent, kind: :item(number), text: rest })
+  } else if text.starts_with("|") {
+    // A table's row reads like a sentence, as in "TV: Settings > Playback".
+    @blocks.push(Block {
+      line,
+      indent,
+      kind: :paragraph,
+      text: text.trim_chars("|").replace("|", ":").trim(),
+    })
+
+    @is_open = false
+  } else if indent == 0 and is_bold_title(text) and not @is_mid_sentence() {
+    @start(Block { line, kind: :heading(bold_level), text })
+  } else if @is_open and edit @blocks.last() is some(block) {
+    block.text.add("\n{text}")
+  } else {
+    @start(Block { line, indent, kind: :paragraph, text })
+  }
+}
+
+fn Splitter.is_mid_sentence(self) -> Bool {
+  @is_open
+    and @blocks.last() is some(block)
+    and block.kind is :paragraph
+    and not block.text.ends_with(".")
+}
+
+fn Splitter.start(edit self, take block: Block) {
+  @is_open = block.kind is :item(_) | :paragraph
+  @blocks.push(block)
+}
+
+fn underline_level(text: Str) -> Int? {
+  if text.size < 2 { return none }
+  if text.bytes.all(byte => byte == '=') { return 1 }
+  if text.bytes.all(byte => byte == '-') { 2 } else { none }
+}
+
+fn as_heading(text: Str) -> (Int, Str)? {
+  if text.bytes is ['<', 'h' | 'H', digit, ..] and digit is '1'..='6' {
+    return (Int(digit - '0'), text)
+  }
+
+  level = text.skip(0, "#")
+  if not 1 <= level <= 6 { return none }
+  (level, (try after_gap(text[level..])).trim_chars("#").trim())
+}
+
+fn as_item(text: Str) -> (Int?, Str)? {
+  if text[0] is '-' | '*' | '+' { return (none, try after_gap(text[1..])) }
+  if text.strip_prefix("•") is some(rest) { return (none, rest.trim()) }
+  end = text.skip(0, digits)
+  if text.get(end) is not some('.' | ')') { return none }
+  (try text[..end].to_int(), try after_gap(text[end + 1..]))
+}
+
+// A marker only counts if a space or the end of the line follows it.
+fn after_gap(rest: Str) -> Str? {
+  if rest.is_empty() or blank.has(rest[0]) { rest.trim() } else { none }
+}
+
+fn is_bold_title(text: Str) -> Bool {
+  opened = text.strip_prefix("**") else return false
+  title = opened.trim_suffix(":").strip_suffix("**") else return false
+  not title.ends_with(".") and not ["*", ">", "→", "›"].any(sign => title.contains(sign))
+}

@@ -1,0 +1,52 @@
+fn outline(text: Str) -> List<(Int, Kind, Text)> {
+  parse(text).blocks.map(block => (block.line, block.kind, copy block.text))
+}
+
+fn kinds(text: Str) -> List<Kind> { parse(text).blocks.map(block => block.kind) }
+
+test "blocks keep their lines, and wrapped lines stay together" {
+  expect outline("# Title #\r\n\r\nOne\ntwo\n1. First\n   more\n  - Inner\n\n> Quoted") == [
+    (1, :heading(1), "Title"),
+    (3, :paragraph, "One\ntwo"),
+    (5, :item(1), "First\nmore"),
+    (7, :item(none), "Inner"),
+    (9, :paragraph, "Quoted"),
+  ]
+}
+
+test "every way to write a heading" {
+  expect kinds("TV\n==\nPhone\n---\n<h3>Web</h3>\n**On your TV:**\n1. Go.\n**Phone**")
+    == [:heading(1), :heading(2), :heading(3), :heading(7), :item(1), :heading(7)]
+}
+
+test "what only looks like a heading or an item" {
+  expect kinds(
+    each(
+      "#1 tip",
+      "4.5 stars",
+      "**A** > **B**",
+      "**A > B**",
+      "Open\n**Settings**",
+      "```\n# TV\n```",
+      "Text\n\n---",
+    )
+  ) == [:paragraph]
+}
+
+test "comments are hidden, apart from one that names the readers" {
+  expect outline("# A <!-- for: TV -->\n<!-- old\n# B\n-->C")
+    == [(1, :heading(1), "A"), (1, :directive, "TV"), (4, :paragraph, "C")]
+}
+
+expect outline("| TV | A > B |\n| Web | C |").map(row => copy row.2) == ["TV : A > B", "Web : C"]
+
+test "front matter has lists in any of YAML's forms" {
+  list = each(" TV, Web", ` ["TV", 'Web'] # both`, "\n  - TV\n  - Web")
+  document = parse("\u{feff}---\ntitle: Help\nDevices:{list}\n---\nText")
+  expect document.fields[1] == Field { line: 3, name: "devices", values: ["TV", "Web"] }
+  expect document.blocks.size == 1
+}
+
+expect kinds("---\nOpen Settings.\n\n---") == [:paragraph]
+
+test "any text can be split" (lines: List<Text>) { _ = parse(lines.join("\n")) }

@@ -1,0 +1,175 @@
+// Splits a block's text into sentences of words, noting which were in bold, in quotes or the like.
+import html
+import unicode
+
+pub type Kind = word | arrow | punctuation
+
+pub data Token {
+  kind: Kind,
+  text: Text,
+  lower: Text,
+  line: Int,
+  follows_space: Bool,
+  span: Size?,  // Tokens inside the same pair of marks have the same number.
+}
+
+pub fn Token.is_capitalized(self) -> Bool {
+  @text.decode_char(0) is some((first, _)) and not unicode.is_lower(first)
+}
+
+// Returns the token at a position in lower case, or "" past either end.
+pub fn word_at(tokens: [Token], at: Int) -> Str {
+  if tokens.get(at) is some(token) { token.lower } else { "" }
+}
+
+// Returns where a phrase in lower case ends, if it begins at `start`.
+pub fn phrase_end(tokens: [Token], start: Size, phrase: Str) -> Size? {
+  var at = start
+  for word in phrase.words() {
+    if word_at(tokens, at) != word { return none }
+    at += 1
+  }
+
+  at
+}
+
+// Returns the tokens as a reader sees them.
+pub fn spell(tokens: [Token]) -> Text {
+  var text = ""
+  for at, token in tokens {
+    if at > 0 and token.follows_space { text.push(' ') }
+    text.add(token.text)
+  }
+
+  text
+}
+
+pub fn split(text: Str, line: Int) -> List<List<Token>> {
+  var sentences = List<List<Token>>(), current = List<Token>()
+  for token in take tokenize(text, line) {
+    if token.follows_space
+        and token.kind is :word
+        and token.is_capitalized()
+        and is_finished(current) {
+      sentences.push(replace(edit current, []))
+    }
+
+    is_semicolon = token.text == ";"
+    current.push(token)
+    if is_semicolon { sentences.push(replace(edit current, [])) }
+  }
+
+  if not current.is_empty() { sentences.push(current) }
+  sentences
+}
+
+fn is_finished(tokens: [Token]) -> Bool {
+  word_at(tokens, tokens.size - 1) is "." | "!" | "?"
+    and word_at(tokens, tokens.size - 2) is not "e.g" | "i.e"
+}
+
+pub fn tokenize(text: Str, line: Int) -> List<Token> {
+  unescaped = html.unescape(text)
+  var scanner = Scanner { rest: unescaped, line }
+  while scanner.rest.decode_char(0) is some((char, _)) { scanner.scan(char) }
+  scanner.tokens
+}
+
+table Mark            | opener: Str | closer: Str {
+  stars               | "**"        | "**"
+  underscores         | "__"        | "__"
+  star                | "*"         | "*"
+  underscore          | "_"         | "_"
+  code                | "`"         | "`"
+  quotes              | "\""        | "\""
+  single_quotes       | "'"         | "'"
+  curly_quotes        | "“"         | "”"
+  curly_single_quotes | "‘"         | "’"
+  bold                | "<b>"       | "</b>"
+  strong              | "<strong>"  | "</strong>"
+  key                 | "<kbd>"     | "</kbd>"
+}
+
+const arrows: List<Text> = [">", "->", "→", "›", "»", "▸"]
+
+type Scanner {
+  rest: Str,
+  line: Int,
+  tokens: List<Token> = [],
+  open: List<(Mark, Size)> = [],  // each with the position of its first token
+  follows_space: Bool = false,
+}
+
+fn Scanner.scan(edit self, char: Char) {
+  if char.is_space() or char == '\u{a0}' {
+    if char == '\n' { @line += 1 }
+    @follows_space = true
+    @skip(char.utf8_size())
+  } else if @closing_mark() is some(mark) {
+    _ = @open.pop()
+    @skip(mark.closer.size)
+  } else if @opening_mark() is some(mark) {
+    @open.push((mark, @tokens.size))
+    @skip(mark.opener.size)
+  } else if markup_size(@rest) is some(size) {
+    @skip(size)
+  } else if arrows.first_where(arrow => @rest.starts_with(arrow)) is some(arrow) {
+    @emit(:arrow, arrow.size)
+  } else if char is '.' | ',' | ':' | ';' | '!' | '?' | '(' | ')' | '-' | '–' | '—' | '…' | '"' {
+    @emit(:punctuation, char.utf8_size())
+  } else {
+    @emit(:word, if is_word_char(char) { word_size(@rest) } else { char.utf8_size() })
+  }
+}
+
+fn Scanner.skip(edit self, size: Size) { @rest = @rest[size..] }
+
+fn Scanner.emit(edit self, kind: Kind, size: Size) {
+  text = copy @rest[..size]
+  lower = text.lower_ascii().replace("’", "'")
+  span = @open.last().map(((_, first)) => first)
+  @tokens.push(Token { kind, text, lower, line: @line, follows_space: @follows_space, span })
+  @follows_space = false
+  @skip(size)
+}
+
+fn Scanner.closing_mark(self) -> Mark? {
+  (mark, _) = try @open.last()
+  if @rest.starts_with(mark.closer) { mark } else { none }
+}
+
+// A mark that touches the word before it, as in `55"` or `Premium*`, opens nothing.
+fn Scanner.opening_mark(self) -> Mark? {
+  mark = try Mark.all.first_where(each => @rest.starts_with(each.opener))
+  touches_word = not @follows_space and @tokens.last()?.kind == :word
+  if not touches_word and @rest[mark.opener.size..].contains(mark.closer) { mark } else { none }
+}
+
+// Measures the markup that readers don't see, such as a link's address or an HTML tag.
+fn markup_size(text: Str) -> Size? {
+  match text.bytes {
+    ['!', '[', ..] | [']', '(', ..] => (try text.find(')')) + 1
+    [']', '[', ..] => (try text[1..].find(']')) + 2
+    ['<', 'a'..='z' | 'A'..='Z' | '/', ..] => (try text.find('>')) + 1
+    ['[' | ']' | '*' | '\\', ..] => 1
+    else => none
+  }
+}
+
+fn is_word_char(char: Char) -> Bool {
+  unicode.is_letter(char) or unicode.is_digit(char) or unicode.category(char).label.starts_with("M")
+}
+
+// A word may have punctuation inside it, as "Wi-Fi", "don't" and "streamly.example" do.
+fn word_size(text: Str) -> Size {
+  var size: Size = 0
+  while text.decode_char(size) is some((char, width)) {
+    joins = char is '-' | '\'' | '’' | '.' | '_'
+      and text.decode_char(size + width) is some((next, _))
+      and is_word_char(next)
+    if not joins and not is_word_char(char) { break }
+    size += width
+  }
+
+  size
+}

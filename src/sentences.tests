@@ -1,0 +1,25 @@
+fn spelled(text: Str) -> List<Text> { split(text, 1).map(tokens => spell(tokens)) }
+
+fn marked(text: Str) -> Text {
+  spell(tokenize(text, 1).filter(token => token.span is not none))
+}
+
+expect spelled("Open **Settings.** Then wait; go to a.example, e.g. Now")
+  == ["Open Settings.", "Then wait;", "go to a.example, e.g. Now"]
+
+expect spelled("Tap **Who’s watching?** and wait.") == ["Tap Who’s watching? and wait."]
+
+expect spelled("Open [Settings](https://a.example/x) &gt; <i>Audio</i> ![icon](a.png)")
+  == ["Open Settings > Audio"]
+
+test "each kind of mark is noticed" {
+  mark = each(Mark.all)
+  expect marked("Tap {mark.opener}Who's here{mark.closer} now") == "Who's here"
+}
+
+expect marked("Tap ***Settings*** now") == "Settings"
+expect marked(`On a 55" or 65" TV with Premium* or *none`) == ""
+expect tokenize("Wi-Fi → Qualite\u{301}", 1).map(token => token.kind) == [:word, :arrow, :word]
+expect tokenize("a\nb c\nd", 7).map(token => token.line) == [7, 8, 8, 9]
+
+test "no sentence is empty" (text: Text) { expect split(text, 1).all(tokens => tokens.size > 0) }

@@ -1,0 +1,136 @@
+// Finds where the name of a menu item begins and ends in a sentence.
+import ./menus { Menus }
+import ./names
+import ./sentences { Token, spell, word_at }
+
+// The keys of every name in the menus, on any device.
+pub data Vocabulary { items: Set<Text>, app: List<Text>, readers: Set<Text>, longest: Size }
+
+pub fn Vocabulary.new(menus: Menus) -> Vocabulary {
+  var items = Set<Text>(), readers = Set<Text>(), longest: Size = 0
+  for plan in menus.plans { readers.extend(plan.keys) }
+  for device in menus.devices {
+    readers.extend(device.name.keys)
+    for item in device.items { items.extend(item.name.keys + item.former_keys) }
+  }
+
+  for key in items { longest = max(longest, sentences.tokenize(key, 1).size) }
+  Vocabulary { items, app: if menus.app is some(app) { app.keys } else { [] }, readers, longest }
+}
+
+pub data Label {
+  text: Text,
+  key: Text,
+  line: Int,
+  end: Size,        // where the sentence goes on
+  is_marked: Bool,  // in bold, in quotes or the like
+  is_capitalized: Bool,
+  is_known: Bool,  // Some device has, or had, an item of this name.
+  has_determiner: Bool,
+  noun: Text?,  // as in "the Playback tab"
+}
+
+// Whether the way it's written shows that it's a name.
+pub fn Label.stands_out(self) -> Bool { @is_marked or @is_capitalized }
+
+fn is_noun(word: Str) -> Bool {
+  word is "menu" | "tab" | "button" | "icon" | "option" | "screen" | "page" | "section" | "link"
+    | "switch" | "toggle" | "setting" | "box" | "checkbox"
+}
+
+const stop_words = Set.of(
+  """
+    a an and or then but to in on off under from at for with by if when where so as using again until
+    which that what how whether before after once twice is are will should can appears opens it them
+    this these one any each another here there instead next near now first while within inside
+    """.words()
+    .map(word => copy word)
+)
+
+fn is_plain(tokens: [Token], at: Size) -> Bool {
+  tokens.get(at) is some(token) and token.kind is :word and not begins_marked(tokens, at)
+}
+
+fn begins_marked(tokens: [Token], at: Size) -> Bool {
+  first = tokens[at].span else return false
+  first == at or tokens[at - 1].kind is :arrow
+}
+
+// Reads the name that begins at `from`, if one could.
+pub fn Vocabulary.label_at(self, tokens: [Token], from: Size) -> Label? {
+  var start = from, has_determiner = false
+  while is_plain(tokens, start) and tokens[start].text is "the" | "your" | "on" | "either" {
+    has_determiner = tokens[start].text is "the" | "your"
+    start += 1
+  }
+
+  if (try tokens.get(start)).kind is not :word { return none }
+  var end = if begins_marked(tokens, start) { start } else { try @plain_end(tokens, start) }
+
+  // Words that run into a marked name only describe it, as in "the blue **Save** button".
+  is_marked = tokens.get(end)?.kind == :word and begins_marked(tokens, end)
+  if is_marked {
+    start = end
+    end = marked_end(tokens, start)
+  }
+
+  text = spell(tokens[start..end])
+  key = names.key(text)
+  has_noun = is_plain(tokens, end) and is_noun(tokens[end].text)
+  Label {
+    text,
+    key,
+    line: tokens[start].line,
+    end: if has_noun { end + 1 } else { end },
+    is_marked,
+    is_capitalized: tokens[start].is_capitalized(),
+    is_known: @items.has(key),
+    has_determiner,
+    noun: if has_noun { tokens[end].text } else { none },
+  }
+}
+
+fn marked_end(tokens: [Token], start: Size) -> Size {
+  var end = start + 1
+  while tokens.get(end) is some(token)
+      and token.span == tokens[start].span
+      and token.kind is not :arrow {
+    end += 1
+  }
+
+  while tokens[end - 1].text is "." | "," | ":" | ";" { end -= 1 }
+  end
+}
+
+// A known name carries the label past words such as "and", but never cuts it short. Otherwise
+// "Playback speed" would pass on a device that only has "Playback".
+fn Vocabulary.plain_end(self, tokens: [Token], start: Size) -> Size? {
+  known_end = @known_end(tokens, start)
+  if known_end <= start + 1 and stop_words.has(tokens[start].text) { return none }
+  shortest = max(known_end, start + 1)
+  var end = shortest
+  while is_plain(tokens, end) and continues_name(tokens, end) { end += 1 }
+  if end > shortest and is_noun(tokens[end - 1].text) { end - 1 } else { end }
+}
+
+fn Vocabulary.known_end(self, tokens: [Token], start: Size) -> Size {
+  for end in reverse start + 1..min(start + @longest, tokens.size) + 1 {
+    if @items.has(names.key(spell(tokens[start..end]))) { return end }
+  }
+
+  start
+}
+
+fn continues_name(tokens: [Token], at: Size) -> Bool {
+  match tokens[at].text {
+    "and" => is_plain(tokens, at + 1)
+      and (tokens[at + 1].is_capitalized() or is_plural(tokens[at + 1].text))
+    "in" => word_at(tokens, at + 1) is "" | "." | "," | "and"
+    else => not stop_words.has(tokens[at].text)
+  }
+}
+
+// This tells "Audio and subtitles" from "Audio and wait".
+fn is_plural(word: Str) -> Bool {
+  word.ends_with("s") and not word.ends_with("ss") and not word.ends_with("'s")
+}

@@ -33,6 +33,13 @@ pub data Label {
 // Whether the way it's written shows that it's a name.
 pub fn Label.stands_out(self) -> Bool { @is_marked or @is_capitalized }
 
+// Whether it ends in the name of a device or a plan, as "Samsung TV" does.
+pub fn Vocabulary.names_readers(self, label: Label) -> Bool {
+  @readers.any(
+    key => label.key == key or label.key.ends_with(" {key}") or label.key == "{key} plan"
+  )
+}
+
 fn is_noun(word: Str) -> Bool {
   word is "menu" | "tab" | "button" | "icon" | "option" | "screen" | "page" | "section" | "link"
     | "switch" | "toggle" | "setting" | "box" | "checkbox"
@@ -43,6 +50,7 @@ const stop_words = Set.of(
     a an and or then but to in on off under from at for with by if when where so as using again until
     which that what how whether before after once twice is are will should can appears opens it them
     this these one any each another here there instead next near now first while within inside
+    choose select tap click open go turn press
     """.words()
     .map(word => copy word)
 )

@@ -41,3 +41,26 @@ pub type Action =
   | pause
 
 pub data Step { line: Int, sentence: Text, audience: Audience, action: Action }
+
+pub fn Action.describe(self) -> Text {
+  match self {
+    :back => "go back"
+    :start_over => "start over"
+    :pause => "carry on or start over"
+    :seek(target) => {
+      verb = if not target.enters {
+        "find"
+      } else if target.lookup is :in_view_or_behind {
+        "go to"
+      } else {
+        "choose"
+      }
+
+      if target.lookup is :inside_last {
+        "in it, {verb} {target.label}"
+      } else {
+        "{verb} {target.label}"
+      }
+    }
+  }
+}

@@ -1,0 +1,312 @@
+// Reads the directions in one English sentence.
+import ./labels { Label, Vocabulary }
+import ./sentences { Token, phrase_end, word_at }
+import ./steps { Action, Lookup, Target }
+
+pub data Instruction { line: Int, action: Action }
+
+pub data Reading {
+  instructions: List<Instruction> = [],
+  is_vague: Bool = false,  // Some of it looks like a direction, but can't be followed in a menu.
+}
+
+// Longer phrases come before those that they begin with.
+table Verb | phrases: Str {
+  go       | "open,go to,go into,go back to,return to,navigate to,head to,visit,launch"
+  back     | "go back"
+  choose   | "choose,select,tap,click,pick"
+  press    | "press,hit"
+  flip     | "turn on,turn off,switch on,switch off,toggle on,toggle off,turn,toggle,enable,disable,check,uncheck"
+  see      | "find,look for,highlight,scroll to,scroll down to,scroll up to"
+  set      | "set,change,switch"
+}
+
+// Words that may come before the verb of a command.
+const preambles = "and,then,next,now,first,finally,just,simply,please,also,from there,after that,"
+  + "you need to,you'll need to,you must,make sure to,make sure you,be sure to,after you,once you,"
+  + "use the remote to,use your remote to"
+
+// A clause that begins with one of these describes something, even if it has a verb after "and".
+fn begins_statement(word: Str) -> Bool {
+  word is "to" | "if" | "when" | "before" | "unless" | "while" | "or" | "you" | "we" | "it" | "this"
+    | "the" | "learn" | "here's"
+}
+
+// How a name is joined to the one before it.
+type Link = next | comma | inside | alternative
+data Part { label: Label, link: Link }
+
+type Parser {
+  vocabulary: read Vocabulary,
+  tokens: [Token],
+  at: Size = 0,
+  reading: Reading = Reading {},
+}
+
+pub fn read(vocabulary: Vocabulary, tokens: [Token]) -> Reading {
+  var parser = Parser { vocabulary, tokens }
+
+  // The menus don't list dialogs that only some readers see.
+  if parser.eat("if prompted,if asked,if you're prompted,if you're asked") {
+    return Reading { is_vague: true }
+  }
+
+  while parser.at < tokens.size {
+    if tokens[parser.at].kind is :punctuation {
+      parser.at += 1
+    } else if not parser.eat(preambles) {
+      parser.read_clause()
+    }
+  }
+
+  parser.reading
+}
+
+// Moves past the first of these phrases that comes next, if any does.
+fn Parser.eat(edit self, phrases: Str) -> Bool {
+  for phrase in phrases.split(',') {
+    @at = phrase_end(@tokens, @at, phrase) else continue
+    return true
+  }
+
+  false
+}
+
+fn Parser.eat_verb(edit self) -> Verb? {
+  for verb in Verb.all {
+    if @eat(verb.phrases) { return verb }
+  }
+
+  none
+}
+
+fn Parser.label(self) -> Label? { @vocabulary.label_at(@tokens, @at) }
+fn Parser.begins_path(self, label: Label) -> Bool { @tokens.get(label.end)?.kind == :arrow }
+
+fn Parser.add(edit self, line: Int, take action: Action) {
+  @reading.instructions.push(Instruction { line, action })
+}
+
+fn Parser.read_clause(edit self) {
+  if @eat("don't,do not,never,you can't,you don't") {
+    while @tokens.get(@at) is some(token) and token.kind is not :punctuation { @at += 1 }
+    return
+  }
+
+  if @eat_place() is some(place) { return @add_place(place) }
+  is_statement = begins_statement(word_at(@tokens, @at))
+  is_aside = @eat("you can also,you can")
+  is_command = @eat_verb() is some(verb) and @read_command(verb, is_aside)
+  @skip_clause(past_and: is_statement and not is_command)
+}
+
+// Reads what follows a verb, and returns whether it could be followed.
+fn Parser.read_command(edit self, verb: Verb, is_aside: Bool) -> Bool {
+  line = @tokens[@at - 1].line
+  if verb is :back {
+    if not is_aside { @add(line, :back) }
+    return not is_aside
+  }
+
+  parts = @eat_object(verb) else {
+    if not is_aside { @reading.is_vague = true }
+    return false
+  }
+
+  values: List<Part> = if verb is :set { @eat_values() } else { [] }
+  places = @eat_places()
+  if is_aside {
+    // "You can turn off Autoplay" doesn't say where, so it gives no directions.
+    if verb is not :go and places.is_empty() and not @begins_path(parts[0].label) { return false }
+    @add(line, :pause)
+  }
+
+  for place in reverse places { @add_place(place) }
+  if values.is_empty() {
+    is_chosen = @eat("and select it,and choose it,and tap it,and click it,and open it")
+    @add_parts(if is_chosen { :choose } else { verb }, parts)
+  } else {
+    @add_parts(:flip, parts + values)
+    @add(line, :back)
+  }
+
+  true
+}
+
+fn Parser.eat_object(edit self, verb: Verb) -> List<Part>? {
+  label = try @label()
+  if @is_object(verb, label) { @eat_series(label) } else { none }
+}
+
+fn Parser.is_object(self, verb: Verb, label: Label) -> Bool {
+  if @begins_path(label) or (verb is :go and (is_first_screen(label) or @is_app(label))) {
+    return true
+  }
+
+  if verb is :press {
+    // What's pressed is usually a key on the remote.
+    return label.key == "back"
+      or (label.is_known and not @tokens.any(token => token.lower == "remote"))
+  }
+
+  if label.stands_out() or label.noun is some("icon" | "tab" | "button") { return true }
+
+  // "Select your language" may not mean the item that's called Language.
+  if label.has_determiner {
+    return label.is_known and (verb is :go or label.noun is not none)
+  }
+
+  label.is_known or verb is :go | :choose
+}
+
+fn is_first_screen(label: Label) -> Bool {
+  not label.is_known
+    and label.key is "home" | "homepage" | "home screen" | "home page" | "main" | "main menu"
+}
+
+fn Parser.is_app(self, label: Label) -> Bool {
+  @vocabulary.app.has(label.key)
+    or (not label.is_known and label.key.words().last() is some("app" | "website"))
+}
+
+// Reads names that are joined to the first, as in "A > B", "A, then B" or "A, B or C".
+fn Parser.eat_series(edit self, take first: Label) -> List<Part> {
+  var parts: List<Part> = [Part { label: first, link: :next }]
+  loop {
+    end = parts[parts.size - 1].label.end
+    @at = end
+    part = @eat_part() else {
+      @at = end
+      return parts
+    }
+
+    if part.link is :alternative {
+      for at in reverse 0..parts.size {
+        if parts[at].link is not :comma { break }
+        parts[at].link = :alternative
+      }
+    }
+
+    parts.push(part)
+  }
+}
+
+fn Parser.eat_part(edit self) -> Part? {
+  link = try @eat_link()
+  label = try @label()
+  is_subject =
+    word_at(@tokens, label.end) is "is" | "are" | "will" | "should" | "can" | "appears" | "opens"
+  if link is :inside or ((label.stands_out() or label.is_known) and not is_subject) {
+    Part { label, link }
+  } else {
+    none
+  }
+}
+
+fn Parser.eat_link(edit self) -> Link? {
+  if @tokens.get(@at)?.kind == :arrow {
+    @at += 1
+    return :inside
+  }
+
+  has_comma = word_at(@tokens, @at) == ","
+  if has_comma { @at += 1 }
+  if @eat("and then,then,and,followed by") { return :next }
+  if @eat("or") { :alternative } else if has_comma { :comma } else { none }
+}
+
+// Reads the end of "set Video quality to High". A switch's On and Off needn't be in the menus.
+fn Parser.eat_values(edit self) -> List<Part> {
+  if not @eat("to") { return [] }
+  label = @label() else return []
+  if not label.stands_out() or label.key is "on" | "off" { return [] }
+  var values = @eat_series(label)
+  values[0].link = :inside
+  values
+}
+
+// Reads "under Playback in Settings", which names the innermost place first.
+fn Parser.eat_places(edit self) -> List<List<Part>> {
+  var places = List<List<Part>>()
+  loop {
+    if @eat_place() is some(place) {
+      places.push(place)
+    } else if not @eat("on,off") {
+      return places
+    }
+  }
+}
+
+fn Parser.eat_place(edit self) -> List<Part>? {
+  preposition = word_at(@tokens, @at)
+  if preposition is not "in" | "under" | "from" | "on" | "within" | "inside" { return none }
+  label = try @vocabulary.label_at(@tokens, @at + 1)
+  is_screen = (label.stands_out() or (label.is_known and label.noun is not none))
+    and (label.is_known or not @vocabulary.names_readers(label))
+    and (preposition != "on" or label.is_known or label.noun is not none)
+  if not is_screen and not is_first_screen(label) and not @is_app(label) { return none }
+  @eat_series(label)
+}
+
+fn Parser.add_place(edit self, place: [Part]) {
+  // "In the app" could mean any of its screens.
+  if place is [only] and @is_app(only.label) {
+    @add(only.label.line, :pause)
+  } else {
+    @add_parts(:go, place)
+  }
+}
+
+fn Parser.add_parts(edit self, verb: Verb, parts: [Part]) {
+  for at, part in parts {
+    label = part.label
+    lookup: Lookup = if part.link is :inside {
+      :inside_last
+    } else if verb is :go {
+      :in_view_or_behind
+    } else {
+      :in_view
+    }
+
+    enters = match parts.get(at + 1)?.link {
+      some(:inside) => true
+      some(:alternative) => false
+      some(:next | :comma) | none => verb is :go | :choose | :press
+    }
+
+    if lookup is :in_view_or_behind and (is_first_screen(label) or @is_app(label)) {
+      @add(label.line, :start_over)
+    } else if label.key == "back" and not label.is_known {
+      @add(label.line, :back)
+    } else {
+      @add(label.line, :seek(Target(label.text, lookup, enters)))
+    }
+  }
+}
+
+// With no verb to show where a name begins, the label may have taken in the words before it.
+fn Parser.is_only_a_name(self, label: Label) -> Bool {
+  if label.is_known or label.is_marked { return true }
+  words = @tokens[@at..label.end]
+  words.all(word => word.is_capitalized()) and (@at > 0 or words.size == 1)
+}
+
+// Passes over the rest of a clause, but not over a path in it, as in "it's at Settings > Audio".
+fn Parser.skip_clause(edit self, past_and: Bool) {
+  has_arrow = @tokens[@at..].any(token => token.kind is :arrow)
+  while @tokens.get(@at) is some(token) and token.kind is not :punctuation {
+    if token.lower == "then" or (token.lower == "and" and not past_and) { return }
+    if has_arrow and @label() is some(label) and @begins_path(label) and @is_only_a_name(label) {
+      @add(label.line, :pause)
+      @add_parts(:go, @eat_series(label))
+      @add(label.line, :pause)
+    } else if @eat_verb() is some(verb) {
+      if verb is :go | :choose and @label() is some(named) and named.stands_out() {
+        @reading.is_vague = true
+      }
+    } else {
+      if token.kind is :arrow { @reading.is_vague = true }
+      @at += 1
+    }
+  }
+}

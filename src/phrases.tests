@@ -1,0 +1,88 @@
+import ./fixtures
+import ./sentences
+
+fn reading(text: Str) -> Reading {
+  read(Vocabulary(fixtures.streamly()), sentences.tokenize(text, 1))
+}
+
+fn says(text: Str) -> Text {
+  reading(text).instructions.map(each => each.action.describe()).join("; ")
+}
+
+test "commands, with names that are marked or plain" {
+  expect says("Open Settings, choose Playback and then turn off Autoplay.")
+    == "go to Settings; choose Playback; find Autoplay"
+  expect says("Next, tap on **Profile**, then “Account”.") == "choose Profile; choose Account"
+  expect says("**Open Settings and choose Sound.**") == "go to Settings; choose Sound"
+  expect says("open settings and choose picture options")
+    == "go to settings; choose picture options"
+  expect says("Tap your profile icon at the top.") == "choose profile"
+  expect says("Scroll down to Viewing and select it.") == "choose Viewing"
+  expect says("Use your remote to select Settings.") == "choose Settings"
+}
+
+test "paths" {
+  expect says("Go to **Settings > Playback** → Auto.")
+    == "go to Settings; in it, choose Playback; in it, choose Auto"
+  expect says("See Options > Sound.")
+    == "carry on or start over; go to Options; in it, choose Sound; carry on or start over"
+}
+
+test "a place comes first, wherever it's written" {
+  expect says("Under Playback, choose Auto.") == "go to Playback; choose Auto"
+  expect says("Turn **Autoplay** off under Playback in Settings.")
+    == "go to Settings; go to Playback; find Autoplay"
+  expect says("Select Settings from the top menu on your Samsung TV.") == "choose Settings"
+}
+
+test "every alternative has to be there" {
+  expect says("Choose **Low**, **Auto**, or **High**.") == "find Low; find Auto; choose High"
+}
+
+test "setting a value leaves the reader where they were" {
+  expect says("Set Video quality to High.") == "choose Video quality; in it, find High; go back"
+  expect says("Set Subtitles to Off.") == "find Subtitles"
+}
+
+test "going back, and starting over" {
+  expect says(each("Go back.", "Press the Back button on your remote.")) == "go back"
+  expect says(
+    each(
+      "Open the app.",
+      "Launch Streamly.",
+      "Return to the home screen.",
+      "Go to streamly.example.",
+    )
+  ) == "start over"
+  expect says("From the main menu, choose Reset app.") == "start over; choose Reset app"
+}
+
+test "a purpose, a warning or a description isn't a step" {
+  expect says("To turn off Autoplay and choose Subtitles, open Settings.") == "go to Settings"
+  expect says("Tap Off to turn off **Autoplay**.") == "choose Off"
+  expect says("Choose **Playback**, and **Auto** will appear.") == "choose Playback"
+  expect reading(each("Do **not** select Sign out.", "You can turn off Autoplay at any time."))
+    == Reading {}
+  expect says("You can turn off Autoplay in Settings.")
+    == "carry on or start over; go to Settings; find Autoplay"
+}
+
+test "what can't be followed is owned up to" {
+  text = each(
+    "Choose a title.",
+    "Select your language.",
+    "Press OK.",
+    "If prompted, tap Allow.",
+    "When you open Settings it loads.",
+  )
+  expect reading(text) == Reading { is_vague: true }
+}
+
+const pieces: List<Text> = [
+  "open", "set", "to", "Settings", "**", "A", ">", ",", "or", "and", "in", "on", "the", "you can",
+  "tab", ".",
+]
+
+test "any jumble of words is read to its end" (picks: List<u8>) {
+  _ = says(picks.map(pick => copy pieces[Int(pick) % pieces.size]).join(" "))
+}

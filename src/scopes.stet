@@ -1,0 +1,255 @@
+// Works out which devices and plans a heading or a sentence is for.
+import ./menus { Menus, Name }
+import ./names
+import ./sentences { Token, spell, word_at }
+import ./steps { Audience }
+
+// A list is none if nothing was said about it.
+pub data Scope {
+  devices: List<Text>? = none,
+  plans: List<Text>? = none,
+  is_rest: Bool = false,  // "Other devices"
+  doubt: Text? = none,    // why the readers can't be worked out
+}
+
+pub fn Scope.is_silent(self) -> Bool { self == Scope {} }
+
+pub fn Scope.narrow(self, outer: Audience) -> Audience {
+  claim every device: Text {
+    result.devices.has(device)
+      == (outer.devices.has(device) and (@devices is not some(named) or named.has(device)))
+  }
+
+  claim every plan: Text {
+    result.plans.has(plan)
+      == (outer.plans.has(plan) and (@plans is not some(named) or named.has(plan)))
+  }
+
+  Audience { devices: keep(outer.devices, @devices), plans: keep(outer.plans, @plans) }
+}
+
+fn keep(all: [Text], named: List<Text>?) -> List<Text> {
+  wanted = named else return all
+  all.filter(name => wanted.has(name))
+}
+
+// If a heading names one of these and the menus don't, it's not for the devices that they do have.
+const common_devices = "tv,television,phone,mobile,tablet,web,browser,computer,desktop,laptop,"
+  + "console,iphone,ipad,ios,android,roku,xbox,playstation,chromecast,mac,windows,pc"
+
+// What the menus call their devices and plans, by key.
+pub type Directory { devices: Map<Text, Text>, plans: Map<Text, Text>, longest: Size }
+
+pub fn Directory.new(menus: Menus) -> Directory {
+  (devices, plans) = (by_key(menus.devices.map(device => copy device.name)), by_key(menus.plans))
+  var longest: Size = 1
+  for key in devices.keys() + plans.keys() {
+    longest = max(longest, sentences.tokenize(key, 1).size)
+  }
+
+  Directory { devices, plans, longest }
+}
+
+fn by_key(all: [Name]) -> Map<Text, Text> {
+  var texts = Map<Text, Text>()
+  for name in all {
+    for key in name.keys { texts[key] = name.text }
+  }
+
+  texts
+}
+
+fn look_up(texts: Map<Text, Text>, written: Str) -> Text? {
+  key = names.key(written)
+  try (texts.get(key) else texts.get(key.trim_suffix("s")))
+}
+
+pub fn Directory.device(self, written: Str) -> Text? { look_up(@devices, written) }
+pub fn Directory.plan(self, written: Str) -> Text? { look_up(@plans, written) }
+
+type Named = device(Text) | plan(Text) | unknown_device(Text)
+data Mention { named: Named, start: Size, end: Size }
+
+fn Directory.mention_at(self, tokens: [Token], start: Size) -> Mention? {
+  for end in reverse start + 1..min(start + @longest, tokens.size) + 1 {
+    written = spell(tokens[start..end])
+    device = @device(written)
+    if @plan(written) is some(plan) and (device is none or is_plan_noun(word_at(tokens, end))) {
+      return Mention { named: :plan(plan), start, end }
+    }
+
+    if device is some(name) { return Mention { named: :device(name), start, end } }
+  }
+
+  word = tokens[start].lower
+  if not common_devices.split(',')
+      .any(common => common == word or common == word.trim_suffix("s")) {
+    return none
+  }
+
+  Mention { named: :unknown_device(tokens[start].text), start, end: start + 1 }
+}
+
+fn Directory.mentions(self, tokens: [Token]) -> List<Mention> {
+  var found = List<Mention>(), at: Size = 0
+  while at < tokens.size {
+    mention = @mention_at(tokens, at) else {
+      at += 1
+      continue
+    }
+
+    // Of two names in a row the last decides, so "Android TV" isn't a phone.
+    if edit found.last() is some(previous)
+        and previous.end == at
+        and previous.named is not :plan(_)
+        and mention.named is not :plan(_) {
+      previous.end = mention.end
+      previous.named = mention.named
+    } else {
+      found.push(mention)
+    }
+
+    at = mention.end
+  }
+
+  found
+}
+
+fn is_plan_noun(word: Str) -> Bool {
+  word.trim_suffix("s") is "plan" | "member" | "subscriber" | "subscription" | "tier"
+}
+
+// A word that can stand among the names in "if you're using the TV app or a web browser".
+fn is_padding(word: Str) -> Bool {
+  is_plan_noun(word)
+    or is_preposition(word)
+    or is_negation(word)
+    or word is "a" | "an" | "the" | "your" | "all" | "any" | "other" | "and" | "or" | "&" | "/"
+      | "only"
+    or word is "if" | "you" | "you're" | "are" | "watch" | "watching"
+    or word.trim_suffix("s") is "app" | "device" | "user"
+    or names_directions(word)
+}
+
+fn names_directions(word: Str) -> Bool {
+  word.trim_suffix("s") is "step" | "instruction" | "direction"
+}
+
+fn is_preposition(word: Str) -> Bool {
+  word is "on" | "in" | "for" | "from" | "with" | "using" | "use" | "have"
+}
+
+fn is_negation(word: Str) -> Bool {
+  word is "except" | "than" | "not" | "without" | "don't" | "aren't"
+}
+
+fn names_at(mentions: [Mention], at: Size) -> Bool {
+  mentions.any(mention => mention.start <= at < mention.end)
+}
+
+// Returns where the run of names and padding that ends at `end` begins.
+fn phrase_start(tokens: [Token], mentions: [Mention], end: Size) -> Size {
+  var start = end
+  while start > 0
+      and (is_padding(tokens[start - 1].lower)
+        or tokens[start - 1].text == ","
+        or names_at(mentions, start - 1)) {
+    start -= 1
+  }
+
+  start
+}
+
+type Role = reader | excluded | topic | unclear
+
+// Tells "on your phone" from "your phone number", and "Basic plan" from "Basic troubleshooting".
+fn role(tokens: [Token], mentions: [Mention], mention: Mention) -> Role {
+  start = phrase_start(tokens, mentions, mention.start)
+  lead = tokens[start..mention.start]
+  has_preposition = lead.any(token => is_preposition(token.lower))
+  is_negated = lead.any(token => is_negation(token.lower))
+  next = word_at(tokens, mention.end)
+  ends_phrase = tokens.get(mention.end)?.kind != :word or is_padding(next)
+  if mention.named is :plan(_) {
+    begins_phrase = tokens.get(start - 1)?.kind != :word
+    is_adjective = not ends_phrase or names_directions(next)
+    if is_adjective or not (has_preposition or begins_phrase) { return :topic }
+  } else if next is "series"
+      or next.trim_suffix("s") is "number" | "show" | "call" | "data" | "guide" | "channel"
+        | "episode" {
+    return :topic
+  } else if word_at(tokens, start - 1) == "to" and not has_preposition {
+    return :unclear
+  } else if not ends_phrase
+      and not has_preposition
+      and next is not "settings" | "menu" | "setup" | "troubleshooting" {
+    return :unclear
+  }
+
+  if is_negated { :excluded } else { :reader }
+}
+
+pub fn Directory.heading_scope(self, tokens: [Token]) -> Scope {
+  mentions = @mentions(tokens)
+  var scope = Scope {}, unclear: Text? = none
+  for mention in mentions {
+    is_excluded = match role(tokens, mentions, mention) {
+      :reader => false
+      :excluded => true
+      :topic => continue
+      :unclear => {
+        unclear = spell(tokens[mention.start..mention.end])
+        continue
+      }
+    }
+
+    match mention.named {
+      :device(name) => add_name(edit scope.devices, name, is_excluded, @devices)
+      :plan(name) => add_name(edit scope.plans, name, is_excluded, @plans)
+      :unknown_device(name) => if not is_excluded { return unknown(name) }
+    }
+  }
+
+  if scope.devices is none and unclear is some(name) {
+    return Scope { doubt: "can't tell whether this is only for \"{name}\"" }
+  }
+
+  scope.is_rest = scope.devices is none and names.key(spell(tokens)).contains("other device")
+
+  // "On your Vision Pro" is for a device, though nobody has heard of it.
+  if scope.is_silent()
+      and word_at(tokens, 0) == "on"
+      and tokens.find_where(token => token.kind is :word and not is_padding(token.lower))
+        is some(at) {
+    return unknown(spell(tokens[at..]))
+  }
+
+  scope
+}
+
+fn unknown(name: Str) -> Scope {
+  Scope { doubt: "the menus have no device or plan called \"{name}\"" }
+}
+
+fn add_name(edit named: List<Text>?, name: Str, is_excluded: Bool, all: Map<Text, Text>) {
+  var list: List<Text> = named.take()
+    else if is_excluded { Set.of(all.values()).keys() } else { [] }
+  if is_excluded { list.retain(each => each != name) } else { list.push_unique(name) }
+  named = list
+}
+
+// Reads the names in a `<!-- for: TV, Premium -->` comment.
+pub fn Directory.listed_scope(self, list: Str) -> Scope {
+  var scope = Scope {}
+  if names.key(list) == "all" { return scope }
+  for written in list.split(',') {
+    if @device(written) is some(name) {
+      add_name(edit scope.devices, name, false, @devices)
+    } else {
+      plan = @plan(written.trim().trim_suffix(" plan")) else return unknown(written.trim())
+      add_name(edit scope.plans, plan, false, @plans)
+    }
+  }
+
+  scope
+}

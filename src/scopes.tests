@@ -1,0 +1,61 @@
+import ./fixtures
+
+fn show(scope: Scope) -> Text {
+  if scope.doubt is some(doubt) { return doubt }
+  if scope.is_rest { return "the rest" }
+  "{(scope.devices else List<Text>()).join(",")}/{(scope.plans else List<Text>()).join(",")}"
+}
+
+fn heading(text: Str) -> Text {
+  show(Directory(fixtures.streamly()).heading_scope(sentences.tokenize(text, 1)))
+}
+
+test "headings for devices" {
+  expect heading(
+    each(
+      "TV",
+      "On your television:",
+      "Smart TVs",
+      "Turn off autoplay (TV app)",
+      "Android TV",
+      "Samsung TV settings",
+    )
+  ) == "TV/"
+  expect heading(each("iPhone, Android, or web browser", "Phone/Web")) == "Phone,Web/"
+  expect heading(each("All devices except TV", "If you're not on a TV")) == "Phone,Web/"
+  expect heading("Cast from your phone to your TV") == "Phone/"
+  expect heading("On all other devices") == "the rest"
+}
+
+test "headings for plans" {
+  expect heading(each("Premium", "Watch in 4K (Premium only)", "For Premium members")) == "/Premium"
+  expect heading("Standard and Premium plans on TV") == "TV/Standard,Premium"
+}
+
+test "a device or a plan that's only the topic rules nobody out" {
+  expect heading(
+    each(
+      "Change your phone number",
+      "Subtitles for TV shows",
+      "Basic troubleshooting",
+      "Basic steps",
+      "Upgrade to the Premium plan",
+      "On all devices",
+    )
+  ) == "/"
+}
+
+test "a heading that may be for a device isn't guessed at" {
+  expect heading(each("Cast to your TV", "TV licence"))
+    == `can't tell whether this is only for "TV"`
+  expect heading("TV and Xbox") == `the menus have no device or plan called "Xbox"`
+  expect heading("On your Vision Pro") == `the menus have no device or plan called "Vision Pro"`
+}
+
+test "a comment lists its readers" {
+  directory = Directory(fixtures.streamly())
+  expect show(directory.listed_scope("television, Web, premium")) == "TV,Web/Premium"
+  expect show(directory.listed_scope("all")) == "/"
+  expect show(directory.listed_scope("TV, Gold"))
+    == `the menus have no device or plan called "Gold"`
+}

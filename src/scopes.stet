@@ -189,7 +189,7 @@ fn role(tokens: [Token], mentions: [Mention], mention: Mention) -> Role {
   if is_negated { :excluded } else { :reader }
 }
 
-pub fn Directory.heading_scope(self, tokens: [Token]) -> Scope {
+fn Directory.named_scope(self, tokens: [Token]) -> Scope {
   mentions = @mentions(tokens)
   var scope = Scope {}, unclear: Text? = none
   for mention in mentions {
@@ -215,6 +215,11 @@ pub fn Directory.heading_scope(self, tokens: [Token]) -> Scope {
   }
 
   scope.is_rest = scope.devices is none and names.key(spell(tokens)).contains("other device")
+  scope
+}
+
+pub fn Directory.heading_scope(self, tokens: [Token]) -> Scope {
+  scope = @named_scope(tokens)
 
   // "On your Vision Pro" is for a device, though nobody has heard of it.
   if scope.is_silent()
@@ -252,4 +257,63 @@ pub fn Directory.listed_scope(self, list: Str) -> Scope {
   }
 
   scope
+}
+
+// Returns where the run of names and padding that begins at `start` ends.
+fn phrase_end(tokens: [Token], mentions: [Mention], start: Size) -> Size {
+  var end = start
+  while tokens.get(end) is some(token) {
+    is_brand = end > start and token.is_capitalized() and names_at(mentions, end + 1)
+    if not (is_padding(token.lower) or token.text == "," or names_at(mentions, end) or is_brand) {
+      break
+    }
+
+    end += 1
+  }
+
+  end
+}
+
+// Whether the text says who it's for, and nothing else.
+pub fn Directory.only_names_readers(self, tokens: [Token]) -> Bool {
+  end = phrase_end(tokens, @mentions(tokens), 0)
+  tokens[end..].all(token => token.kind is :punctuation) and not @heading_scope(tokens).is_silent()
+}
+
+// Reads an opening such as "On your TV," or "Premium members:".
+pub fn Directory.lead_in(self, sentence: [Token]) -> Scope? {
+  start = try sentence.find_where(
+    token => token.lower is not "then" | "next" | "now" | "first" | "finally" | "or" | ","
+  )
+  tokens = sentence[start..]
+  mentions = @mentions(tokens)
+  end = phrase_end(tokens, mentions, 0)
+  is_set_off = tokens.get(end)?.kind != :word or word_at(tokens, end - 1) == ","
+  names_readers = mentions.any(mention => mention.start < end)
+    or (tokens[0].lower == "on" and tokens[..end].any(token => token.lower.starts_with("device")))
+  if not names_readers or not (is_set_off or tokens[0].lower == "on") { return none }
+
+  // One more word is needed to tell "on the phone" from "on the Phone number screen".
+  @named_scope(tokens[..min(end + 1, tokens.size)])
+}
+
+// Reads a condition that follows an item's name, such as "on your TV" or "(Premium only)".
+pub fn Directory.trailing_scope(self, tokens: [Token]) -> Scope? {
+  mentions = @mentions(tokens)
+  for start in 1..tokens.size {
+    (before, token) = (tokens[start - 1], tokens[start])
+    follows_name =
+      before.span is not none or (before.is_capitalized() and not names_at(mentions, start + 1))
+    is_condition = token.text is "on" | "if" and token.span is none and follows_name
+    if not is_condition and before.text != "(" { continue }
+    end = phrase_end(tokens, mentions, start)
+    if tokens.get(end)?.kind == :word and word_at(tokens, end - 1) is not "," | "or" | "and" {
+      continue
+    }
+
+    scope = @named_scope(tokens[start..end])
+    if not scope.is_silent() { return scope }
+  }
+
+  none
 }

@@ -59,3 +59,26 @@ test "a comment lists its readers" {
   expect show(directory.listed_scope("TV, Gold"))
     == `the menus have no device or plan called "Gold"`
 }
+
+fn lead_in(text: Str) -> Text? {
+  show(try Directory(fixtures.streamly()).lead_in(sentences.tokenize(text, 1)))
+}
+
+fn trailing(text: Str) -> Text? {
+  show(try Directory(fixtures.streamly()).trailing_scope(sentences.tokenize(text, 1)))
+}
+
+test "a sentence may open with its readers" {
+  expect lead_in(each("On your Samsung TV, open A.", "**TV:** Open A.", "Then, on TV open A."))
+    == "TV/"
+  expect lead_in("If you have Standard or Premium, open A.") == "/Standard,Premium"
+  expect lead_in("On any device, open A.") == "/"
+  expect lead_in(each("TV shows are in A.", "Select TV.", "In Mobile data, tap A.")) is none
+}
+
+test "a sentence may close with its readers" {
+  expect trailing("Open Settings on your TV and wait.") == "TV/"
+  expect trailing("Choose Ultra HD (Premium only).") == "/Premium"
+  expect trailing(each("Tap **Play on TV**.", "Tap Play on TV.", "Tap Cast to watch on your TV."))
+    is none
+}

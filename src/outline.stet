@@ -1,0 +1,55 @@
+// The headings and lead-ins that are in force at a point in an article.
+import ./scopes { Scope }
+import ./steps { Audience }
+
+// A section lasts until another begins that's no deeper.
+pub data Section { depth: Int, line: Int, scope: Scope, is_skipped: Bool = false }
+
+pub type Outline {
+  pub readonly claimed: Audience,
+  pub readonly sections: List<Section> = [],
+  // The devices that earlier sections were for, by their depth. "Other devices" leaves them out.
+  served: List<(Int, Text)> = [],
+}
+
+pub fn Outline.new(take claimed: Audience) -> Outline { Outline { claimed } }
+
+pub fn Outline.close(edit self, depth: Int) {
+  claim @sections == (old @sections).filter(section => section.depth < depth)
+
+  @sections.retain(section => section.depth < depth)
+  @served.retain(((at, _)) => at <= depth)
+}
+
+pub fn Outline.open(edit self, take section: Section) {
+  @close(section.depth)
+  if section.scope.is_rest {
+    section.scope.devices =
+      @claimed.devices.filter(device => not @served.has((section.depth, device)))
+    @served.retain(((at, _)) => at < section.depth)
+  } else if section.scope.devices is some(devices) {
+    for device in devices { @served.push_unique((section.depth, device)) }
+  }
+
+  @sections.push(section)
+}
+
+// Returns the readers of the text at this point.
+pub fn Outline.audience(self) -> Audience {
+  // A device or a plan is left out exactly when the article, or a section that's open, omits it.
+  claim every device: Text {
+    result.devices.has(device)
+      == (@claimed.devices.has(device)
+        and @sections.all(section => section.scope.devices is not some(named) or named.has(device)))
+  }
+
+  claim every plan: Text {
+    result.plans.has(plan)
+      == (@claimed.plans.has(plan)
+        and @sections.all(section => section.scope.plans is not some(named) or named.has(plan)))
+  }
+
+  var audience = @claimed
+  for section in @sections { audience = section.scope.narrow(audience) }
+  audience
+}

@@ -1,0 +1,294 @@
+// Turns an article into a list of steps, each with the readers that it's for.
+import ./labels { Vocabulary }
+import ./markdown { Block, Field }
+import ./menus { Menus }
+import ./outline { Outline, Section }
+import ./phrases { Reading }
+import ./scopes { Directory, Scope }
+import ./sentences { Token, spell, word_at }
+import ./steps { Action, Audience, Step }
+
+pub data Note { line: Int, text: Text }
+
+// The devices or the plans that the front matter lists.
+pub data Listed { line: Int, names: List<Text> }
+
+pub data Article {
+  devices: Listed? = none,
+  plans: Listed? = none,
+  steps: List<Step> = [],
+  problems: List<Note> = [],   // why some of its readers can't be worked out
+  unchecked: List<Note> = [],  // sentences that look like steps, but name no item
+}
+
+// What's needed to read articles about one set of menus.
+pub type Extractor { menus: read Menus, vocabulary: Vocabulary, directory: Directory }
+
+pub fn Extractor.new(menus: Menus) -> Extractor {
+  Extractor { menus, vocabulary: Vocabulary(menus), directory: Directory(menus) }
+}
+
+pub fn Extractor.extract(self, text: Str) -> Article {
+  document = markdown.parse(text)
+  everyone = Audience.everyone(@menus)
+  var problems = List<Note>()
+  devices = listed(
+    document.fields,
+    "device",
+    everyone.devices,
+    edit problems,
+    name => @directory.device(name),
+  )
+  plans =
+    listed(document.fields, "plan", everyone.plans, edit problems, name => @directory.plan(name))
+  claimed = Scope { devices: devices?.names, plans: plans?.names }.narrow(everyone)
+  var builder = Builder {
+    extractor: self,
+    article: Article { devices, plans, problems },
+    outline: Outline(claimed),
+  }
+
+  for at, block in document.blocks {
+    match block.kind {
+      :heading(level) => builder.add_heading(block, level)
+      :directive => builder.add_directive(block)
+      :item(_) | :paragraph =>
+        builder.add_text(block, document.blocks.get(at + 1)?.kind == :paragraph)
+    }
+  }
+
+  builder.finish_section()
+  builder.article
+}
+
+fn listed(
+  fields: [Field],
+  noun: Str,
+  all: [Text],
+  edit problems: List<Note>,
+  look_up: fn(Str) -> Text?,
+) -> Listed? {
+  matching = fields.filter(field => field.name.trim_suffix("s") == noun)
+  var found = Listed { line: (try matching.first()).line, names: [] }
+  for field in matching {
+    if field.values.is_empty() {
+      problems.push(Note { line: field.line, text: "no {noun} is listed" })
+    }
+
+    for value in field.values {
+      if look_up(value) is some(name) {
+        found.names.push_unique(name)
+      } else if value.lower_ascii() == "all" {
+        found.names = all
+      } else {
+        problems.push(Note {
+          line: field.line,
+          text: "the menus have no {noun} called \"{value}\"",
+        })
+      }
+    }
+  }
+
+  found
+}
+
+type NumberedList = outside | before_steps | among_steps
+
+type Builder {
+  extractor: read Extractor,
+  article: Article,
+  outline: Outline,
+  breaks: List<Step> = [],      // for the headings and lists that began since the last step
+  step_heading: Block? = none,  // one that's a step itself, unless there are steps under it
+  list: NumberedList = :outside,
+  leads_on: Bool = false,      // The last sentence had a step, and ended with a colon.
+  lasting_depth: Int? = none,  // that of a lead-in which covers the paragraphs after it
+}
+
+// Headings are shallower than any text, and a list is deeper than the paragraph before it.
+const article_depth = -markdown.bold_level - 1
+
+fn depth_of(block: Block) -> Int {
+  2 * block.indent + (if block.kind is :item(_) { 1 } else { 0 })
+}
+
+// Reads the 2 of "Step 2".
+fn step_number(tokens: [Token]) -> Int? {
+  if word_at(tokens, 0) == "step" { word_at(tokens, 1).to_int() } else { none }
+}
+
+fn Builder.add_heading(edit self, block: Block, level: Int) {
+  @finish_section()
+  tokens = sentences.tokenize(block.text, block.line)
+  scope = @extractor.directory.heading_scope(tokens)
+  @outline.open(Section { depth: article_depth + level, line: block.line, scope })
+  number = step_number(tokens)
+  if number is not none
+      or (level == markdown.bold_level
+        and word_at(tokens, 0) is "open" | "go" | "choose" | "select" | "tap" | "click") {
+    @step_heading = block
+  }
+
+  if number is some(n) and n > 1 { return }
+
+  // "On your TV" may be one branch of directions that began above it.
+  action: Action = if @extractor.directory.only_names_readers(tokens) {
+    :pause
+  } else {
+    :start_over
+  }
+
+  @add_break(block.line, action)
+}
+
+fn Builder.add_break(edit self, line: Int, take action: Action) {
+  @breaks.push(Step { line, sentence: "", audience: @outline.audience(), action })
+}
+
+fn Builder.finish_section(edit self) {
+  if @step_heading.take() is some(heading) { @add_text(heading, precedes_paragraph: false) }
+  @list = :outside
+  @lasting_depth = none
+}
+
+// A `<!-- for: … -->` comment replaces what its heading says about the readers.
+fn Builder.add_directive(edit self, block: Block) {
+  depth = @outline.sections.last_where(section => section.depth < 0)?.depth else article_depth
+  is_skipped = block.text.lower_ascii() == "none"
+  scope = if is_skipped { Scope {} } else { @extractor.directory.listed_scope(block.text) }
+  @outline.open(Section { depth, line: block.line, scope, is_skipped })
+  audience = @outline.audience()
+  if edit @breaks.last() is some(step) { step.audience = audience }
+}
+
+fn Builder.add_text(edit self, block: Block, precedes_paragraph: Bool) {
+  depth = depth_of(block)
+  @outline.close(if @lasting_depth == depth { depth + 1 } else { depth })
+  all = sentences.split(block.text, block.line)
+  number = if block.kind is :item(written) { written } else { step_number(all.first() else return) }
+  if depth == 0 and number is none { @list = :outside }
+  if @list is :outside and number == 1 {
+    @list = :before_steps
+    if not @leads_on { @add_break(block.line, :pause) }
+  }
+
+  var lead_ins = 0, is_accounted_for = false
+  for at, tokens in all {
+    lead_in = @extractor.directory.lead_in(tokens)
+    if lead_in is some(scope) {
+      @outline.open(Section { depth, line: tokens[0].line, scope })
+      if @lasting_depth == depth { @lasting_depth = none }
+    } else if lead_ins > 1 {
+      // After "On TV, …. On phones, …." the text is for everyone again.
+      @outline.close(depth)
+    }
+
+    lead_ins = if lead_in is none { 0 } else { lead_ins + 1 }
+    reading = phrases.read(@extractor.vocabulary, tokens)
+    if reading != Reading {} {
+      is_accounted_for = true
+      @add_sentence(tokens, reading, depth, @join(tokens, reading, number, opens_block: at == 0))
+    } else if lead_in is not none {
+      @settle_lead_in(tokens, depth, precedes_paragraph)
+    }
+
+    has_steps = not reading.instructions.is_empty()
+    if has_steps and number is not none { @list = :among_steps }
+    @leads_on = has_steps and ends_with_colon(tokens)
+  }
+
+  if block.kind is :item(some(_)) and not is_accounted_for and all.first() is some(tokens) {
+    @article.unchecked.push(Note { line: block.line, text: spell(tokens) })
+  }
+}
+
+fn ends_with_colon(tokens: [Token]) -> Bool { word_at(tokens, tokens.size - 1) == ":" }
+
+// Decides how long a lead-in lasts when its sentence has no step. One that only makes a remark, as
+// "On TV, autoplay is always on" does, mustn't excuse other devices from the steps that follow.
+fn Builder.settle_lead_in(edit self, tokens: [Token], depth: Int, precedes_paragraph: Bool) {
+  introduces = ends_with_colon(tokens)
+    or tokens.any(token => token.lower == "steps")
+    or @extractor.directory.only_names_readers(tokens)
+  if not introduces { @outline.close(depth) } else if precedes_paragraph { @lasting_depth = depth }
+}
+
+// How a sentence's steps relate to those before them.
+type Join =
+  | numbered_on  // "3.", which carries on even past a heading
+  | worded_on    // "Then"
+  | adjacent
+  | separate  // It may begin other directions.
+
+fn Builder.join(self, tokens: [Token], reading: Reading, number: Int?, opens_block: Bool) -> Join {
+  if number is some(n) and n > 1 and @list is not :before_steps { return :numbered_on }
+  if tokens[0].lower is "then" | "next" | "now" | "finally"
+      or word_at(tokens, 1) is "there" | "that" {
+    return :worded_on
+  }
+
+  if @list is not :outside or @leads_on { return :adjacent }
+  goes_to = reading.instructions.first()?.action is some(:seek(target))
+    and target.lookup is :in_view_or_behind
+  if tokens[0].lower is "to" | "if" or (opens_block and goes_to) { :separate } else { :adjacent }
+}
+
+fn Builder.add_sentence(edit self, tokens: [Token], reading: Reading, depth: Int, join: Join) {
+  sentence = Note { line: tokens[0].line, text: spell(tokens) }
+  is_skipped = @outline.sections.any(section => section.is_skipped)
+  if reading.is_vague or is_skipped { @article.unchecked.push(sentence) }
+  if reading.instructions.is_empty() or is_skipped { return }
+
+  @step_heading = none
+  if @extractor.directory.trailing_scope(tokens) is some(scope) {
+    @outline.open(Section { depth: depth + 1, line: sentence.line, scope })
+  }
+
+  audience = @outline.audience()
+  if @problem(audience, sentence.line) is some(problem) {
+    @article.problems.push_unique(problem)
+  } else {
+    for step in replace(edit @breaks, []) {
+      if join is not :numbered_on {
+        @article.steps.push(Step {
+          ..step,
+          action: if join is :worded_on { :pause } else { step.action },
+        })
+      }
+    }
+
+    if join is :separate {
+      @article.steps.push(Step {
+        line: sentence.line,
+        sentence: sentence.text,
+        audience,
+        action: :pause,
+      })
+    }
+
+    for each in reading.instructions {
+      @article.steps.push(Step {
+        line: each.line,
+        sentence: sentence.text,
+        audience,
+        action: each.action,
+      })
+    }
+  }
+
+  @outline.close(depth + 1)
+}
+
+fn Builder.problem(self, audience: Audience, line: Int) -> Note? {
+  for section in @outline.sections {
+    if section.scope.doubt is some(doubt) { return Note { line: section.line, text: doubt } }
+  }
+
+  if @extractor.menus.devices.any(
+    device => device.plans.any(plan => audience.has(device.name.text, plan))
+  ) {
+    return none
+  }
+
+  Note { line, text: "the front matter and headings leave no device and plan for this step" }
+}

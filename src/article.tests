@@ -1,0 +1,97 @@
+import ./fixtures
+
+fn extracted(text: Str) -> Article {
+  menus = fixtures.streamly()
+  Extractor(menus).extract(text)
+}
+
+// Lists each item that's sought, with the initials of the devices that it's sought on.
+fn readers(text: Str) -> Text {
+  extracted(text).steps
+    .filter_map(step => {
+      :seek(target) = step.action else return none
+      "{target.label}:{step.audience.devices.map(name => copy name[..1]).join("")}"
+    })
+    .join(" ")
+}
+
+// Lists the items, with ! where the directions start over and ? where they may.
+fn flow(text: Str) -> Text {
+  extracted(text).steps
+    .map(step => match step.action {
+      :seek(target) => copy target.label
+      :back => "<"
+      :start_over => "!"
+      :pause => "?"
+    })
+    .join("")
+}
+
+fn problems(text: Str) -> List<Text> {
+  extracted(text).problems.map(note => "{note.line}: {note.text}")
+}
+
+test "front matter and headings choose the readers" {
+  expect readers("Tap B.\n## TV\nTap C.\n### More\nTap D.\n## Tips\nTap E.")
+    == "B:TPW C:T D:T E:TPW"
+  expect readers(
+    "---\ndevices: television, Web\n---\nTap B.\n# TV\nTap C.\n# Other devices\nTap D."
+  ) == "B:TW C:T D:W"
+  expect extracted("---\nplans: [Premium]\n---\nTap B.").steps[0].audience.plans == ["Premium"]
+}
+
+test "a lead-in covers its own block, and what that introduces" {
+  expect readers("On your TV:\n1. Tap B.\n2. Tap C.\n\nTap D.") == "B:T C:T D:TPW"
+  expect readers("On your TV:\n\nTap B.\n\nTap C.\n\nOn the web, tap D.\n\nTap E.")
+    == "B:T C:T D:W E:TPW"
+  expect readers("- TV: tap B. Then tap C.\n  - Tap D.\n- Tap E.") == "B:T C:T D:T E:TPW"
+  expect readers("On TV, tap B. On other devices, tap C. Then tap D.") == "B:T C:PW D:TPW"
+  expect readers("| TV | Tap B |\n| Web | Tap C |") == "B:T C:W"
+}
+
+test "a remark or a closing condition covers only its sentence" {
+  expect readers("On TV, it looks different.\n1. Tap B.") == "B:TPW"
+  expect readers("Tap B on your phone. Tap C.") == "B:P C:TPW"
+}
+
+test "a comment overrules its heading" {
+  expect readers(
+    "# Cast to your TV\n<!-- for: Phone -->\nTap B.\n# On TV <!-- for: all -->\nTap C."
+  ) == "B:P C:TPW"
+  skipped = extracted("# Router\n<!-- for: none -->\nTap B.")
+  expect skipped.steps.is_empty() and skipped.unchecked == [Note { line: 3, text: "Tap B." }]
+}
+
+test "steps whose readers are unknown are a problem, and are tried on nobody" {
+  expect problems("# Xbox\nTap B.\nTap C.") == [`1: the menus have no device or plan called "Xbox"`]
+  expect readers("# Xbox\nTap B.") == "" and problems("# Xbox\nIt's coming.").is_empty()
+  expect problems("---\ndevices: Fridge\nplans:\n---")
+    == [`2: the menus have no device called "Fridge"`, "3: no plan is listed"]
+  expect problems("# TV\n## Phone\nTap B.")
+    == ["3: the front matter and headings leave no device and plan for this step"]
+}
+
+test "a heading starts over, unless the text says that it carries on" {
+  expect flow("Tap B.\n# Next topic\nTap C.") == "B!C"
+  expect flow("Tap B.\n# On TV\nTap C.\n# Sound on TV\nTap D.") == "B?C!D"
+  expect flow("1. Tap B.\n# More\n2. Tap C.\n# End\nThen tap D.") == "?BC?D"
+  expect flow("# Step 1: Tap B\n# Step 2: Open it\nTap C.\n# Step 3: Tap D") == "!?BCD"
+  expect flow("Tap B.\n# Next topic\n1. Sit down.\n2. Tap C.") == "B!?C"
+}
+
+test "a new list or purpose may start over, but not the next step of one" {
+  expect flow("1. Open B.\n1. Open C.\n\nTo undo it:\n1. Open D.") == "?BC?D"
+  expect flow("Open B, then:\n1. Tap C.") == "?BC"
+  expect flow("Tap B.\n\nTap C. To undo it, tap D.") == "BC?D"
+}
+
+test "a numbered step that names no item is owned up to" {
+  expect extracted("1. Sit down.\n2. Tap B.\n\nChoose a title. Enjoy.").unchecked
+      .map(note => note.line)
+    == [1, 4]
+}
+
+test "a list starts over for all of its readers, whoever its first step is for" {
+  first = extracted("1. On TV, tap B. On phones, tap C.").steps[0]
+  expect first.action is :pause and first.audience.devices.size == 3
+}

@@ -50,7 +50,7 @@ device Web | also: browser, website, computer
   Account | pinned
     Phone number | screen
     Sign out of all devices
-  Settings | pinned
+  Settings | also: gear | pinned
     Playback
       Autoplay next episode
       Autoplay previews

@@ -250,29 +250,16 @@ fn Builder.add_sentence(edit self, tokens: [Token], reading: Reading, depth: Int
   } else {
     for step in replace(edit @breaks, []) {
       if join is not :numbered_on {
-        @article.steps.push(Step {
-          ..step,
-          action: if join is :worded_on { :pause } else { step.action },
-        })
+        @add_step(Step { ..step, action: if join is :worded_on { :pause } else { step.action } })
       }
     }
 
     if join is :separate {
-      @article.steps.push(Step {
-        line: sentence.line,
-        sentence: sentence.text,
-        audience,
-        action: :pause,
-      })
+      @add_step(Step { line: sentence.line, sentence: sentence.text, audience, action: :pause })
     }
 
     for each in reading.instructions {
-      @article.steps.push(Step {
-        line: each.line,
-        sentence: sentence.text,
-        audience,
-        action: each.action,
-      })
+      @add_step(Step { line: each.line, sentence: sentence.text, audience, action: each.action })
     }
   }
 
@@ -291,4 +278,11 @@ fn Builder.problem(self, audience: Audience, line: Int) -> Note? {
   }
 
   Note { line, text: "the front matter and headings leave no device and plan for this step" }
+}
+
+fn Builder.add_step(edit self, take step: Step) {
+  follows_break = @article.steps.last() is some(last)
+    and last.action is :pause | :start_over
+    and last.audience == step.audience
+  if not (follows_break and step.action is :pause) { @article.steps.push(step) }
 }

@@ -75,8 +75,8 @@ test "a heading starts over, unless the text says that it carries on" {
   expect flow("Tap B.\n# Next topic\nTap C.") == "B!C"
   expect flow("Tap B.\n# On TV\nTap C.\n# Sound on TV\nTap D.") == "B?C!D"
   expect flow("1. Tap B.\n# More\n2. Tap C.\n# End\nThen tap D.") == "?BC?D"
-  expect flow("# Step 1: Tap B\n# Step 2: Open it\nTap C.\n# Step 3: Tap D") == "!?BCD"
-  expect flow("Tap B.\n# Next topic\n1. Sit down.\n2. Tap C.") == "B!?C"
+  expect flow("# Step 1: Tap B\n# Step 2: Open it\nTap C.\n# Step 3: Tap D") == "!BCD"
+  expect flow("Tap B.\n# Next topic\n1. Sit down.\n2. Tap C.") == "B!C"
 }
 
 test "a new list or purpose may start over, but not the next step of one" {

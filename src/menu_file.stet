@@ -161,5 +161,6 @@ fn add_item(edit parsed: Menus, edit parents: List<Parent>, indent: Str, entry: 
     }
   }
 
+  // allow(slow-guard): it only loops over the few plans.
   parents.push(Parent { indent, id: device.add(item) })
 }

@@ -1,0 +1,93 @@
+// These tests run the real main on a simulated machine.
+import server/scenarios { CommandResult, run_command, write_file }
+import ./fixtures
+
+fn with_tool(scene: fn()) {
+  scenarios.run(main, autostart: false, () => {
+    write_file("menus.txt", fixtures.example_menus)
+    write_file("help/good.md", "# TV\nOpen Settings.")
+    scene()
+  })
+}
+
+test "a finding names the step, the readers and where the item went" with scenarios {
+  with_tool(() => {
+    write_file(
+      "a.md",
+      "1. Open Settings.\n2. Choose Playback, then\n   Autoplay previews.\n3. Relax.",
+    )
+    expect run_command("menus.txt a.md") == CommandResult {
+      exit_code: 1,
+      stdout: """
+        a.md: FAILS
+          a.md:1: stuck at "Settings" in: Open Settings.
+            Phone (all plans): not found on the first screen
+              probably moved to: Profile > Settings
+          a.md:3: stuck at "Autoplay previews" in: Choose Playback, then Autoplay previews.
+            TV (all plans): not found in Settings > Playback
+              probably moved to: Settings > Viewing > Autoplay previews
+          a.md:4: not checked: Relax.
+        0 passed, 1 failed
+
+        """,
+    }
+  })
+}
+
+test "readers who fail in the same way are named together" with scenarios {
+  with_tool(() => {
+    write_file("a.md", "# TV and web\nOpen Settings > Playback > Video quality > Ultra HD.")
+    expect run_command("menus.txt a.md").stdout
+      .contains("TV (Basic, Standard), Web (Basic, Standard): not found")
+  })
+}
+
+test "a folder stands for its articles, but not the menus or hidden files" with scenarios {
+  with_tool(() => {
+    for name in ["help/billing.TXT", ".git/a.md", "logo.png"] { write_file(name, "Hello.") }
+    expect run_command("menus.txt .") == CommandResult {
+      stdout: "./help/billing.TXT: no directions\n./help/good.md: passes\n1 passed, 0 failed, 1 had no directions\n",
+    }
+  })
+}
+
+test "--steps shows what was read" with scenarios {
+  with_tool(() => {
+    expect run_command("--steps menus.txt help").stdout.lines()[1..4] == [
+      "  steps for TV (all plans):",
+      "    line 1: carry on or start over",
+      "    line 2: go to Settings",
+    ]
+  })
+}
+
+test "an article that can't be read fails the run, but the others are checked" with scenarios {
+  with_tool(() => {
+    write_file("bad.md", [u8(255)])
+    write_file("empty/logo.png", "")
+    name = each("missing.md", "bad.md", "empty")
+    result = run_command("menus.txt {name} help")
+    expect result.exit_code == 2 and result.stderr.starts_with("nowhere: {name}: ")
+    expect result.stdout == "help/good.md: passes\n1 passed, 0 failed, 1 couldn't be read\n"
+  })
+}
+
+test "bad menus or arguments stop the run" with scenarios {
+  with_tool(() => {
+    write_file("bad.txt", "plan A\n  Settings")
+    expect run_command("bad.txt help") == CommandResult {
+      exit_code: 2,
+      stderr: "nowhere: bad.txt:2: this item is under no device\n",
+    }
+
+    expect run_command("menus.txt").exit_code == 2
+  })
+}
+
+test "an article can't send control characters to the terminal" with scenarios {
+  with_tool(() => {
+    write_file("a.md", "Open **A\u{1b}c**.")
+    result = run_command("menus.txt a.md")
+    expect result.exit_code == 1 and not result.stdout.contains("\u{1b}")
+  })
+}

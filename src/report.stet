@@ -1,0 +1,84 @@
+// Words a verdict for the person who will mend the article.
+import ./article { Article }
+import ./hints { Hint }
+import ./menus { Menus }
+import ./steps { Step }
+import ./verdicts { Finding, Outcome, Verdict }
+
+pub fn verdict_lines(menus: Menus, file: Str, article: Article, verdict: Verdict) -> List<Text> {
+  var lines: List<Text> = ["{file}: {headline(verdict.outcome)}"]
+  for problem in verdict.problems { lines.push("  {file}:{problem.line}: {problem.text}") }
+  in_order = verdict.findings.sorted_by(finding => finding.step)
+  for findings in in_order.chunks_by(finding => finding.step) {
+    lines += finding_lines(menus, file, article.steps[findings[0].step], findings)
+  }
+
+  for note in article.unchecked { lines.push("  {file}:{note.line}: not checked: {note.text}") }
+  lines
+}
+
+table headline(outcome: Outcome) -> Str {
+  :passes            => "passes"
+  :fails_somewhere   => "FAILS"
+  :has_no_directions => "no directions"
+}
+
+// Describes one failing step, with a paragraph for each group of readers who fail in the same way.
+fn finding_lines(menus: Menus, file: Str, step: Step, findings: [Finding]) -> List<Text> {
+  :seek(target) = step.action else panic("only a step that seeks an item can fail")
+  var lines: List<Text> = ["  {file}:{step.line}: stuck at \"{target.label}\" in: {step.sentence}"]
+  for (screen, hint), group in findings.group_by(
+    finding => (screen_name(menus, finding), advice(finding.hint))
+  ) {
+    who = readers(
+      menus,
+      (device, plan) => group.any(each => each.device == device and each.plan == plan),
+    )
+    lines.push("    {who}: not found {screen}")
+    lines.push("      {hint}")
+  }
+
+  lines
+}
+
+fn screen_name(menus: Menus, finding: Finding) -> Text {
+  id = finding.screen else return "on the first screen"
+  "in {menus.devices[finding.device].path(id).join(" > ")}"
+}
+
+fn advice(hint: Hint) -> Text {
+  match hint {
+    :moved(path) => "probably moved to: {path.join(" > ")}"
+    :renamed(path) => "probably renamed to: {path.join(" > ")}"
+    :other_plans(plans) => "only offered on: {plans.join(", ")}"
+    :other_devices(devices) => "only in the menus of: {devices.join(", ")}"
+    :gone => "nothing like it is in their menus"
+  }
+}
+
+// Names the readers whom `includes` accepts, as in "TV (all plans), Web (Basic)".
+fn readers(menus: Menus, includes: fn(Size, Str) -> Bool) -> Text {
+  var parts = List<Text>()
+  for at, device in menus.devices {
+    plans = device.plans.filter(plan => includes(at, plan))
+    if plans.is_empty() { continue }
+    which: Text = if plans == device.plans { "all plans" } else { plans.join(", ") }
+    parts.push("{device.name.text} ({which})")
+  }
+
+  parts.join(", ")
+}
+
+// Shows how an article was read.
+pub fn step_lines(menus: Menus, article: Article) -> List<Text> {
+  var lines = List<Text>(), previous = ""
+  for step in article.steps {
+    who = readers(menus, (at, plan) => step.audience.has(menus.devices[at].name.text, plan))
+    if who.is_empty() { continue }
+    if who != previous { lines.push("  steps for {who}:") }
+    lines.push("    line {step.line}: {step.action.describe()}")
+    previous = who
+  }
+
+  lines
+}

@@ -95,3 +95,5 @@ test "a list starts over for all of its readers, whoever its first step is for" 
   first = extracted("1. On TV, tap B. On phones, tap C.").steps[0]
   expect first.action is :pause and first.audience.devices.size == 3
 }
+
+expect flow("Sit down. Tap **Play on TV**.") == "Play on TV"

@@ -60,8 +60,8 @@ fn is_plain(tokens: [Token], at: Size) -> Bool {
 }
 
 fn begins_marked(tokens: [Token], at: Size) -> Bool {
-  first = tokens[at].span else return false
-  first == at or tokens[at - 1].kind is :arrow
+  tokens[at].span is not none
+    and (at == 0 or tokens[at - 1].span != tokens[at].span or tokens[at - 1].kind is :arrow)
 }
 
 // Reads the name that begins at `from`, if one could.

@@ -49,7 +49,7 @@ const stop_words = Set.of(
   """
     a an and or then but to in on off under from at for with by if when where so as using again until
     which that what how whether before after once twice is are will should can appears opens it them
-    this these one any each another here there instead next near now first while within inside
+    this these one any each another here there instead beside near now first while within inside
     choose select tap click open go turn press
     """.words()
     .map(word => copy word)
@@ -133,6 +133,7 @@ fn continues_name(tokens: [Token], at: Size) -> Bool {
   match tokens[at].text {
     "and" => is_plain(tokens, at + 1)
       and (tokens[at + 1].is_capitalized() or is_plural(tokens[at + 1].text))
+    "next" => word_at(tokens, at + 1) != "to"
     "in" => word_at(tokens, at + 1) is "" | "." | "," | "and"
     else => not stop_words.has(tokens[at].text)
   }

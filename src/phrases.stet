@@ -12,11 +12,11 @@ pub data Reading {
 
 // Longer phrases come before those that they begin with.
 table Verb | phrases: Str {
-  go       | "open,go to,go into,go back to,return to,navigate to,head to,visit,launch"
+  go       | "open,go to,go into,go back to,return to,navigate to,head to,visit,launch,restart"
   back     | "go back"
-  choose   | "choose,select,tap,click,pick"
+  choose   | "choose,select,tap,click,pick,expand,hover over"
   press    | "press,hit"
-  flip     | "turn on,turn off,switch on,switch off,toggle on,toggle off,turn,toggle,enable,disable,check,uncheck"
+  flip     | "turn,toggle,switch on,switch off,enable,disable,check,uncheck"
   see      | "find,look for,highlight,scroll to,scroll down to,scroll up to"
   set      | "set,change,switch"
 }
@@ -24,12 +24,16 @@ table Verb | phrases: Str {
 // Words that may come before the verb of a command.
 const preambles = "and,then,next,now,first,finally,just,simply,please,also,from there,after that,"
   + "you need to,you'll need to,you must,make sure to,make sure you,be sure to,after you,once you,"
-  + "use the remote to,use your remote to"
+  + "you'll want to,use the remote to,use your remote to"
+
+// What follows one of these is a dialog or a fallback, which most readers never meet.
+const rare_conditions = "if prompted,if asked,if you're prompted,if you're asked,"
+  + "if you don't see,if you can't see,if you can't find"
 
 // A clause that begins with one of these describes something, even if it has a verb after "and".
 fn begins_statement(word: Str) -> Bool {
-  word is "to" | "if" | "when" | "before" | "unless" | "while" | "or" | "you" | "we" | "it" | "this"
-    | "the" | "learn" | "here's"
+  word.cut('\'').0 is "to" | "if" | "when" | "before" | "unless" | "while" | "or" | "you" | "we"
+    | "it" | "this" | "the" | "learn" | "here"
 }
 
 // How a name is joined to the one before it.
@@ -46,15 +50,12 @@ type Parser {
 pub fn read(vocabulary: Vocabulary, tokens: [Token]) -> Reading {
   var parser = Parser { vocabulary, tokens }
 
-  // The menus don't list dialogs that only some readers see.
-  if parser.eat("if prompted,if asked,if you're prompted,if you're asked") {
-    return Reading { is_vague: true }
-  }
-
   while parser.at < tokens.size {
     if tokens[parser.at].kind is :punctuation {
       parser.at += 1
-    } else if not parser.eat(preambles) {
+    } else if parser.eat(rare_conditions) {
+      return Reading { ..parser.reading, is_vague: true }
+    } else if phrase_end(tokens, parser.at, "next to") is not none or not parser.eat(preambles) {
       parser.read_clause()
     }
   }
@@ -80,6 +81,15 @@ fn Parser.eat_verb(edit self) -> Verb? {
   none
 }
 
+fn Parser.has_verb_ahead(self) -> Bool {
+  for at in @at..@tokens.size {
+    var ahead = Parser { vocabulary: @vocabulary, tokens: @tokens, at }
+    if ahead.eat_verb() is not none { return true }
+  }
+
+  false
+}
+
 fn Parser.label(self) -> Label? { @vocabulary.label_at(@tokens, @at) }
 fn Parser.begins_path(self, label: Label) -> Bool { @tokens.get(label.end)?.kind == :arrow }
 
@@ -93,11 +103,38 @@ fn Parser.read_clause(edit self) {
     return
   }
 
-  if @eat_place() is some(place) { return @add_place(place) }
+  if @eat_place() is some(place) {
+    // "In Canada, prices differ" names no screen.
+    label = place[0].label
+    if label.is_known or label.is_marked or place.size > 1 or @has_verb_ahead() {
+      @add_place(place)
+    }
+
+    return
+  }
+
+  // A command may follow "on your TV" with no comma.
+  if word_at(@tokens, @at) == "on"
+      and @vocabulary.label_at(@tokens, @at + 1) is some(device)
+      and @vocabulary.names_readers(device) {
+    @at = device.end
+    return
+  }
+
   is_statement = begins_statement(word_at(@tokens, @at))
   is_aside = @eat("you can also,you can")
   is_command = @eat_verb() is some(verb) and @read_command(verb, is_aside)
+  if not is_command and not is_statement and @has_marked_name_ahead() { @reading.is_vague = true }
   @skip_clause(past_and: is_statement and not is_command)
+}
+
+// Spots a step whose verb is unknown, such as "swipe to **Downloads**".
+fn Parser.has_marked_name_ahead(self) -> Bool {
+  rest = @tokens[@at..]
+  clause = rest[..rest.find_where(token => token.kind is :punctuation) else rest.size]
+  offset = clause.find_where(token => token.span is not none) else return false
+  label = @vocabulary.label_at(@tokens, @at + offset) else return false
+  offset > 0 and not @begins_path(label) and not @vocabulary.names_readers(label)
 }
 
 // Reads what follows a verb, and returns whether it could be followed.
@@ -108,6 +145,11 @@ fn Parser.read_command(edit self, verb: Verb, is_aside: Bool) -> Bool {
     return not is_aside
   }
 
+  if verb is :flip {
+    while @eat("on,off,or,uncheck,disable") {}
+  }
+
+  is_switch = @eat("the box next to,the checkbox next to,the switch next to,the toggle next to")
   parts = @eat_object(verb) else {
     if not is_aside { @reading.is_vague = true }
     return false
@@ -117,14 +159,15 @@ fn Parser.read_command(edit self, verb: Verb, is_aside: Bool) -> Bool {
   places = @eat_places()
   if is_aside {
     // "You can turn off Autoplay" doesn't say where, so it gives no directions.
-    if verb is not :go and places.is_empty() and not @begins_path(parts[0].label) { return false }
+    has_place = places.any(place => not @is_app(place[0].label))
+    if verb is not :go and not has_place and not @begins_path(parts[0].label) { return false }
     @add(line, :pause)
   }
 
   for place in reverse places { @add_place(place) }
   if values.is_empty() {
     is_chosen = @eat("and select it,and choose it,and tap it,and click it,and open it")
-    @add_parts(if is_chosen { :choose } else { verb }, parts)
+    @add_parts(if is_chosen { :choose } else if is_switch { :flip } else { verb }, parts)
   } else {
     @add_parts(:flip, parts + values)
     @add(line, :back)
@@ -139,7 +182,7 @@ fn Parser.eat_object(edit self, verb: Verb) -> List<Part>? {
 }
 
 fn Parser.is_object(self, verb: Verb, label: Label) -> Bool {
-  if @begins_path(label) or (verb is :go and (is_first_screen(label) or @is_app(label))) {
+  if @begins_path(label) or (verb is :go and (@is_first_screen(label) or @is_app(label))) {
     return true
   }
 
@@ -159,14 +202,28 @@ fn Parser.is_object(self, verb: Verb, label: Label) -> Bool {
   label.is_known or verb is :go | :choose
 }
 
-fn is_first_screen(label: Label) -> Bool {
+// Returns "home" for "Streamly home".
+fn Parser.without_app_name(self, key: Str) -> Text {
+  for name in @vocabulary.app {
+    if key.strip_prefix("{name} ") is some(rest) { return rest }
+  }
+
+  key
+}
+
+fn Parser.is_first_screen(self, label: Label) -> Bool {
   not label.is_known
-    and label.key is "home" | "homepage" | "home screen" | "home page" | "main" | "main menu"
+    and @without_app_name(label.key) is "home" | "homepage" | "home screen" | "home page" | "main"
+      | "main menu"
 }
 
 fn Parser.is_app(self, label: Label) -> Bool {
-  @vocabulary.app.has(label.key)
-    or (not label.is_known and label.key.words().last() is some("app" | "website"))
+  if @vocabulary.app.has(label.key) { return true }
+  if label.is_known { return false }
+
+  // "The mobile app" is the app, but "**Reset app**" is an item.
+  is_described = label.has_determiner and not label.is_marked and label.key.ends_with(" app")
+  is_described or @without_app_name(label.key) is "app" | "website"
 }
 
 // Reads names that are joined to the first, as in "A > B", "A, then B" or "A, B or C".
@@ -211,7 +268,7 @@ fn Parser.eat_link(edit self) -> Link? {
 
   has_comma = word_at(@tokens, @at) == ","
   if has_comma { @at += 1 }
-  if @eat("and then,then,and,followed by") { return :next }
+  if @eat("and then to,then to,and then,then,and,followed by") { return :next }
   if @eat("or") { :alternative } else if has_comma { :comma } else { none }
 }
 
@@ -239,12 +296,17 @@ fn Parser.eat_places(edit self) -> List<List<Part>> {
 
 fn Parser.eat_place(edit self) -> List<Part>? {
   preposition = word_at(@tokens, @at)
-  if preposition is not "in" | "under" | "from" | "on" | "within" | "inside" { return none }
-  label = try @vocabulary.label_at(@tokens, @at + 1)
+  start = if preposition is "in" | "under" | "from" | "on" | "within" | "inside" {
+    @at + 1
+  } else {
+    try phrase_end(@tokens, @at, "next to")
+  }
+
+  label = try @vocabulary.label_at(@tokens, start)
   is_screen = (label.stands_out() or (label.is_known and label.noun is not none))
     and (label.is_known or not @vocabulary.names_readers(label))
     and (preposition != "on" or label.is_known or label.noun is not none)
-  if not is_screen and not is_first_screen(label) and not @is_app(label) { return none }
+  if not is_screen and not @is_first_screen(label) and not @is_app(label) { return none }
   @eat_series(label)
 }
 
@@ -274,7 +336,7 @@ fn Parser.add_parts(edit self, verb: Verb, parts: [Part]) {
       some(:next | :comma) | none => verb is :go | :choose | :press
     }
 
-    if lookup is :in_view_or_behind and (is_first_screen(label) or @is_app(label)) {
+    if lookup is :in_view_or_behind and (@is_first_screen(label) or @is_app(label)) {
       @add(label.line, :start_over)
     } else if label.key == "back" and not label.is_known {
       @add(label.line, :back)

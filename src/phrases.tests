@@ -86,3 +86,34 @@ const pieces: List<Text> = [
 test "any jumble of words is read to its end" (picks: List<u8>) {
   _ = says(picks.map(pick => copy pieces[Int(pick) % pieces.size]).join(" "))
 }
+
+test "switches and rows are worded in many ways" {
+  start =
+    each("Check or uncheck", "Turn on or off", "Uncheck the box next to", "Tap the toggle next to")
+  expect says("{start} Autoplay next film.") == "find Autoplay next film"
+  expect says("Next to **Video quality**, choose High.") == "go to Video quality; choose High"
+}
+
+test "more ways to get around" {
+  expect says("Hover over Account and expand Help >> FAQ.")
+    == "choose Account; choose Help; in it, choose FAQ"
+  expect says("On TV go to Settings and then to Sound.") == "go to Settings; go to Sound"
+  expect says(
+    each(
+      "Go to https://www.streamly.example.",
+      "From the Streamly home screen, open it.",
+      "Restart the mobile app.",
+    )
+  ) == "start over"
+  expect says("Open **Reset app**.") == "go to Reset app"
+}
+
+test "prose that only sounds like a place isn't a step" {
+  expect reading(each("In Canada, prices differ.", "You can turn off Subtitles in the app."))
+    == Reading {}
+}
+
+test "a fallback or an unknown verb is owned up to" {
+  expect reading(each("Note: If you don't see it, select Help.", "Swipe to **Downloads**."))
+    == Reading { is_vague: true }
+}

@@ -50,7 +50,7 @@ pub fn split(text: Str, line: Int) -> List<List<Token>> {
     if token.follows_space
         and token.kind is :word
         and token.is_capitalized()
-        and is_finished(current) {
+        and (is_finished(current) or begins_command_line(token, current)) {
       sentences.push(replace(edit current, []))
     }
 
@@ -61,6 +61,14 @@ pub fn split(text: Str, line: Int) -> List<List<Token>> {
 
   if not current.is_empty() { sentences.push(current) }
   sentences
+}
+
+// Plain text often has a step on each line, and no full stops.
+fn begins_command_line(token: Token, before: [Token]) -> Bool {
+  before.last() is some(last)
+    and last.line < token.line
+    and token.span is none
+    and token.text is "Open" | "Go" | "Choose" | "Select" | "Tap" | "Click" | "Turn"
 }
 
 fn is_finished(tokens: [Token]) -> Bool {
@@ -90,7 +98,7 @@ table Mark            | opener: Str | closer: Str {
   key                 | "<kbd>"     | "</kbd>"
 }
 
-const arrows: List<Text> = [">", "->", "→", "›", "»", "▸"]
+const arrows: List<Text> = [">>", ">", "->", "→", "›", "»", "▸"]
 
 type Scanner {
   rest: Str,
@@ -147,6 +155,11 @@ fn Scanner.opening_mark(self) -> Mark? {
 
 // Measures the markup that readers don't see, such as a link's address or an HTML tag.
 fn markup_size(text: Str) -> Size? {
+  // An address is the same place with or without these.
+  for prefix in ["https://", "http://", "www."] {
+    if text.starts_with(prefix) { return prefix.size }
+  }
+
   match text.bytes {
     ['!', '[', ..] | [']', '(', ..] => (try text.find(')')) + 1
     [']', '[', ..] => (try text[1..].find(']')) + 2

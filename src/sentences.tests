@@ -23,3 +23,5 @@ expect tokenize("Wi-Fi → Qualite\u{301}", 1).map(token => token.kind) == [:wor
 expect tokenize("a\nb c\nd", 7).map(token => token.line) == [7, 8, 8, 9]
 
 test "no sentence is empty" (text: Text) { expect split(text, 1).all(tokens => tokens.size > 0) }
+
+expect spelled("Open\nSettings\nChoose Playback") == ["Open Settings", "Choose Playback"]

@@ -92,6 +92,27 @@ fn listed(
   found
 }
 
+// Splits "Tap Profile on your phone, or open Settings on your TV" into a sentence for each device.
+fn Extractor.split_by_reader(self, tokens: [Token]) -> List<List<Token>> {
+  var parts = List<List<Token>>(), start: Size = 0
+  for at, token in tokens {
+    if token.text is "and" | "or" | "but"
+        and @stands_alone(tokens[start..at])
+        and @stands_alone(tokens[at + 1..]) {
+      parts.push(tokens[start..at])
+      start = at + 1
+    }
+  }
+
+  parts.push(tokens[start..])
+  parts
+}
+
+fn Extractor.stands_alone(self, tokens: [Token]) -> Bool {
+  (@directory.lead_in(tokens) else @directory.trailing_scope(tokens)) is not none
+    and not phrases.read(@vocabulary, tokens).instructions.is_empty()
+}
+
 type NumberedList = outside | before_steps | among_steps
 
 type Builder {
@@ -106,7 +127,7 @@ type Builder {
 }
 
 // Headings are shallower than any text, and a list is deeper than the paragraph before it.
-const article_depth = -markdown.bold_level - 1
+const article_depth = -markdown.bold_level - 2
 
 fn depth_of(block: Block) -> Int {
   2 * block.indent + (if block.kind is :item(_) { 1 } else { 0 })
@@ -121,8 +142,13 @@ fn Builder.add_heading(edit self, block: Block, level: Int) {
   @finish_section()
   tokens = sentences.tokenize(block.text, block.line)
   scope = @extractor.directory.heading_scope(tokens)
-  @outline.open(Section { depth: article_depth + level, line: block.line, scope })
   number = step_number(tokens)
+
+  // "**Step 1**" doesn't end the "**On your TV**" above it.
+  depth = article_depth
+    + level
+    + (if level == markdown.bold_level and number is not none { 1 } else { 0 })
+  @outline.open(Section { depth, line: block.line, scope })
   if number is not none
       or (level == markdown.bold_level
         and word_at(tokens, 0) is "open" | "go" | "choose" | "select" | "tap" | "click") {
@@ -165,6 +191,7 @@ fn Builder.add_text(edit self, block: Block, precedes_paragraph: Bool) {
   depth = depth_of(block)
   @outline.close(if @lasting_depth == depth { depth + 1 } else { depth })
   all = sentences.split(block.text, block.line)
+    .flat_map(tokens => @extractor.split_by_reader(tokens))
   number = if block.kind is :item(written) { written } else { step_number(all.first() else return) }
   if depth == 0 and number is none { @list = :outside }
   if @list is :outside and number == 1 {
@@ -268,7 +295,9 @@ fn Builder.add_sentence(edit self, tokens: [Token], reading: Reading, depth: Int
 
 fn Builder.problem(self, audience: Audience, line: Int) -> Note? {
   for section in @outline.sections {
-    if section.scope.doubt is some(doubt) { return Note { line: section.line, text: doubt } }
+    doubt = section.scope.doubt else continue
+    is_settled = doubt is :maybe_a_topic(_) and audience.devices.size == 1
+    if not is_settled { return Note { line: section.line, text: doubt.message() } }
   }
 
   if @extractor.menus.devices.any(

@@ -97,3 +97,18 @@ test "a list starts over for all of its readers, whoever its first step is for" 
 }
 
 expect flow("Sit down. Tap **Play on TV**.") == "Play on TV"
+
+test "a sentence may have a half for each device" {
+  expect readers("Tap B on your phone, or open C on your TV or the web.") == "B:P C:TW"
+  expect readers("On TV and web tap B and tap C, but on phones tap D.") == "B:TW C:TW D:P"
+  expect extracted("Tap **B** on your phone or **C** on your TV.").unchecked.size == 1
+}
+
+test "a note or a step in bold doesn't end a device's heading in bold" {
+  expect readers("**TV**\n\n**Note:**\n\n**Step 1**\n\nTap B.\n\n**Web**\n\nTap C.") == "B:T C:W"
+}
+
+test "a heading's doubt is settled once only one device is left" {
+  expect problems("# Cast to your TV\nTap B.").size == 1
+  expect readers("# Cast to your TV\n## On your phone\nTap B.") == "B:P"
+}

@@ -179,5 +179,7 @@ fn after_gap(rest: Str) -> Str? {
 fn is_bold_title(text: Str) -> Bool {
   opened = text.strip_prefix("**") else return false
   title = opened.trim_suffix(":").strip_suffix("**") else return false
-  not title.ends_with(".") and not ["*", ">", "→", "›"].any(sign => title.contains(sign))
+  title.lower_ascii().trim_suffix(":") is not "note" | "tip" | "important" | "warning"
+    and not title.ends_with(".")
+    and not ["*", ">", "→", "›"].any(sign => title.contains(sign))
 }

@@ -81,13 +81,13 @@ fn Parser.eat_verb(edit self) -> Verb? {
   none
 }
 
-fn Parser.has_verb_ahead(self) -> Bool {
+fn Parser.next_verb(self) -> Size? {
   for at in @at..@tokens.size {
     var ahead = Parser { vocabulary: @vocabulary, tokens: @tokens, at }
-    if ahead.eat_verb() is not none { return true }
+    if ahead.eat_verb() is not none { return at }
   }
 
-  false
+  none
 }
 
 fn Parser.label(self) -> Label? { @vocabulary.label_at(@tokens, @at) }
@@ -106,7 +106,7 @@ fn Parser.read_clause(edit self) {
   if @eat_place() is some(place) {
     // "In Canada, prices differ" names no screen.
     label = place[0].label
-    if label.is_known or label.is_marked or place.size > 1 or @has_verb_ahead() {
+    if label.is_known or label.is_marked or place.size > 1 or @next_verb() is not none {
       @add_place(place)
     }
 
@@ -115,9 +115,11 @@ fn Parser.read_clause(edit self) {
 
   // A command may follow "on your TV" with no comma.
   if word_at(@tokens, @at) == "on"
-      and @vocabulary.label_at(@tokens, @at + 1) is some(device)
-      and @vocabulary.names_readers(device) {
-    @at = device.end
+      and @next_verb() is some(at)
+      and @tokens[@at..at].all(
+        token => token.kind is :word and token.lower is not "you" | "to" | "not" | "don't"
+      ) {
+    @at = at
     return
   }
 
@@ -367,8 +369,9 @@ fn Parser.skip_clause(edit self, past_and: Bool) {
         @reading.is_vague = true
       }
     } else {
-      if token.kind is :arrow { @reading.is_vague = true }
       @at += 1
+      is_alternative = token.lower == "or" and @label() is some(other) and other.is_marked
+      if token.kind is :arrow or is_alternative { @reading.is_vague = true }
     }
   }
 }

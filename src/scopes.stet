@@ -4,12 +4,22 @@ import ./names
 import ./sentences { Token, spell, word_at }
 import ./steps { Audience }
 
+// Why the readers can't be worked out.
+pub type Doubt = unknown_name(Text) | maybe_a_topic(Text)
+
+pub fn Doubt.message(self) -> Text {
+  match self {
+    :unknown_name(name) => "the menus have no device or plan called \"{name}\""
+    :maybe_a_topic(name) => "is this only for \"{name}\"? Name its readers with <!-- for: ... -->"
+  }
+}
+
 // A list is none if nothing was said about it.
 pub data Scope {
   devices: List<Text>? = none,
   plans: List<Text>? = none,
   is_rest: Bool = false,  // "Other devices"
-  doubt: Text? = none,    // why the readers can't be worked out
+  doubt: Doubt? = none,
 }
 
 pub fn Scope.is_silent(self) -> Bool { self == Scope {} }
@@ -35,7 +45,8 @@ fn keep(all: [Text], named: List<Text>?) -> List<Text> {
 
 // If a heading names one of these and the menus don't, it's not for the devices that they do have.
 const common_devices = "tv,television,phone,mobile,tablet,web,browser,computer,desktop,laptop,"
-  + "console,iphone,ipad,ios,android,roku,xbox,playstation,chromecast,mac,windows,pc"
+  + "console,iphone,ipad,ios,android,roku,xbox,playstation,chromecast,mac,windows,pc,"
+  + "macos,kindle,nintendo,ps4,ps5,samsung,lg,vizio"
 
 // What the menus call their devices and plans, by key.
 pub type Directory { devices: Map<Text, Text>, plans: Map<Text, Text>, longest: Size }
@@ -170,15 +181,20 @@ fn role(tokens: [Token], mentions: [Mention], mention: Mention) -> Role {
   is_negated = lead.any(token => is_negation(token.lower))
   next = word_at(tokens, mention.end)
   ends_phrase = tokens.get(mention.end)?.kind != :word or is_padding(next)
+  begins_phrase = tokens.get(start - 1)?.kind != :word
+
+  // "Activate your TV" may well be done on the web.
+  is_object = not begins_phrase
+    and (word_at(tokens, start - 1) == "to"
+      or word_at(tokens, start) is "a" | "an" | "the" | "your")
   if mention.named is :plan(_) {
-    begins_phrase = tokens.get(start - 1)?.kind != :word
     is_adjective = not ends_phrase or names_directions(next)
     if is_adjective or not (has_preposition or begins_phrase) { return :topic }
   } else if next is "series"
       or next.trim_suffix("s") is "number" | "show" | "call" | "data" | "guide" | "channel"
         | "episode" {
     return :topic
-  } else if word_at(tokens, start - 1) == "to" and not has_preposition {
+  } else if is_object and not has_preposition {
     return :unclear
   } else if not ends_phrase
       and not has_preposition
@@ -211,7 +227,7 @@ fn Directory.named_scope(self, tokens: [Token]) -> Scope {
   }
 
   if scope.devices is none and unclear is some(name) {
-    return Scope { doubt: "can't tell whether this is only for \"{name}\"" }
+    return Scope { doubt: :maybe_a_topic(name) }
   }
 
   scope.is_rest = scope.devices is none and names.key(spell(tokens)).contains("other device")
@@ -232,9 +248,7 @@ pub fn Directory.heading_scope(self, tokens: [Token]) -> Scope {
   scope
 }
 
-fn unknown(name: Str) -> Scope {
-  Scope { doubt: "the menus have no device or plan called \"{name}\"" }
-}
+fn unknown(name: Str) -> Scope { Scope { doubt: :unknown_name(name) } }
 
 fn add_name(edit named: List<Text>?, name: Str, is_excluded: Bool, all: Map<Text, Text>) {
   var list: List<Text> = named.take()

@@ -1,7 +1,7 @@
 import ./fixtures
 
 fn show(scope: Scope) -> Text {
-  if scope.doubt is some(doubt) { return doubt }
+  if scope.doubt is some(doubt) { return doubt.message() }
   if scope.is_rest { return "the rest" }
   "{(scope.devices else List<Text>()).join(",")}/{(scope.plans else List<Text>()).join(",")}"
 }
@@ -46,8 +46,8 @@ test "a device or a plan that's only the topic rules nobody out" {
 }
 
 test "a heading that may be for a device isn't guessed at" {
-  expect heading(each("Cast to your TV", "TV licence"))
-    == `can't tell whether this is only for "TV"`
+  expect heading(each("Cast to your TV", "Activate your TV", "TV licence"))
+    == `is this only for "TV"? Name its readers with <!-- for: ... -->`
   expect heading("TV and Xbox") == `the menus have no device or plan called "Xbox"`
   expect heading("On your Vision Pro") == `the menus have no device or plan called "Vision Pro"`
 }

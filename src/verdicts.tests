@@ -1,5 +1,6 @@
 import ./article { Extractor }
 import ./fixtures
+import ./menu_file
 
 fn verdict(text: Str) -> Verdict {
   menus = fixtures.streamly()
@@ -28,4 +29,133 @@ test "readers who are claimed have to be given steps" {
   found = verdict("---\n{fields}\n---\n# {heading}\n{ultra_hd}")
   expect found.outcome is :fails_somewhere
   expect found.problems is [only] and only.text.contains("cover {readers}, but")
+}
+
+// The rest compares the whole checker, from text to verdict, with a model that knows a menu only as
+// a list of paths. There are few names, so that steps often work.
+type Word = alpha | bravo | charlie
+type Gadget = tv | phone
+type Tier = basic | premium
+type Style = numbered | bulleted | paragraphs | one_sentence
+
+data Branch { gadget: Gadget, words: (Word, Word?, Word?), is_premium: Bool }
+data Topic { gadget: Gadget?, tier: Tier?, style: Style, words: (Word, Word?, Word?) }
+
+// Whether each path of each device is only for the premium plan.
+type Model { paths: Map<(Gadget, List<Text>), Bool> = Map() }
+
+fn labels(words: (Word, Word?, Word?)) -> List<Text> {
+  all: List<Word?> = [words.0, words.1, words.2]
+  all.filter_map(word => (try word).name.upper_ascii())
+}
+
+fn Model.new(branches: [Branch]) -> Model {
+  var model = Model {}
+  for branch in branches {
+    path = labels(branch.words)
+    var is_premium = false
+    for size in 1..=path.size {
+      is_premium = model.paths.get_or_insert(
+        (branch.gadget, copy path[..size]),
+        is_premium or (branch.is_premium and size == path.size),
+      )
+    }
+  }
+
+  model
+}
+
+fn Model.offers(self, gadget: Gadget, tier: Tier, path: [Text]) -> Bool {
+  @paths.get((gadget, copy path)) is some(is_premium) and (tier is :premium or not is_premium)
+}
+
+fn Model.menu_text(self) -> Text {
+  var text = "plan basic\nplan premium\n"
+  for gadget in Gadget.all {
+    text += "device {gadget.name}\n"
+    for path in @paths.keys().filter(key => key.0 == gadget).map(key => copy key.1).sorted() {
+      note = if @offers(gadget, :basic, path) { "" } else { " | plans: premium" }
+      text += "{"  ".repeat(path.size)}{path[path.size - 1]}{note}\n"
+    }
+  }
+
+  text
+}
+
+// Returns the first label that a reader can't find.
+fn Model.stuck_at(self, gadget: Gadget, tier: Tier, wanted: [Text]) -> Text? {
+  var screen = List<Text>()
+  for label in wanted {
+    path = screen + [label]
+    if not @offers(gadget, tier, path) { return label }
+    if Word.all.any(word => @offers(gadget, :premium, path + [word.name.upper_ascii()])) {
+      screen = path
+    }
+  }
+
+  none
+}
+
+const lines_per_topic = 10
+
+fn Topic.text(self) -> Text {
+  var lines: List<Text> = [
+    if @gadget is some(gadget) { "## Sound on your {gadget.name}" } else { "## Sound" },
+    if @tier is some(tier) { "### For {tier.name} members" } else { "" },
+  ]
+
+  wanted = labels(@words)
+  match @style {
+    :numbered => for at, label in wanted { lines.push("{at + 1}. Select **{label}**.") }
+    :bulleted => for label in wanted { lines.push("- Tap the {label} button") }
+    :paragraphs => for label in wanted { lines += ["Click \"{label}\".", ""] }
+    :one_sentence => lines.push("Choose {wanted.join(", then ")}.")
+  }
+
+  lines.grow_to(lines_per_topic, "")
+  lines.join("\n")
+}
+
+test "the checker agrees with a model" (branches: List<Branch>, topics: List<Topic>) {
+  model = Model(branches)
+  var expected = List<Text>()
+  for gadget in Gadget.all {
+    for tier in Tier.all {
+      for at, topic in topics {
+        if (topic.gadget else gadget) != gadget or (topic.tier else tier) != tier { continue }
+        label = model.stuck_at(gadget, tier, labels(topic.words)) else continue
+        expected.push("{gadget.name} {tier.name} {at} choose {label}")
+      }
+    }
+  }
+
+  menus = menu_file.parse(model.menu_text())
+  extractor = Extractor(menus)
+  extracted = extractor.extract(topics.map(topic => topic.text()).join("\n"))
+  found = judge(menus, extracted)
+  var actual = List<Text>()
+  for finding in found.findings {
+    (gadget, step) = (Gadget.all[finding.device], extracted.steps[finding.step])
+    topic = (step.line - 1) / lines_per_topic
+    actual.push("{gadget.name} {finding.plan} {topic} {step.action.describe()}")
+    if finding.hint is :moved(path) | :renamed(path) {
+      expect Tier.from_name(finding.plan) is some(tier) and model.offers(gadget, tier, path)
+
+      // A writer who takes the suggestion has mended the article.
+      mended = "<!-- for: {gadget.name}, {finding.plan} -->\nGo to {path.join(" > ")}."
+      expect judge(menus, extractor.extract(mended)).outcome is :passes
+    }
+  }
+
+  expect actual == expected
+  expect (found.outcome is :passes) == (expected.is_empty() and not topics.is_empty())
+}
+
+const scraps =
+  "\n~\n\n~\n# ~\n## ~\n1. ~\n2. ~\n  - ~\n---\n~devices:~|~**~\"~(~)~é~<!-- for: ~-->~"
+    + "On ~your ~TV ~phone ~Premium ~other devices ~Step 1 ~Open ~set ~to ~in ~Settings ~> ~, ~. ~or "
+
+test "any jumble of article parts gets a verdict" (picks: List<u8>) {
+  parts = scraps.split('~').list()
+  _ = verdict(picks.map(pick => parts[Int(pick) % parts.size]).join(""))
 }

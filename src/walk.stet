@@ -136,6 +136,7 @@ pub fn Reader.follow(self, steps: [Step]) -> List<Snag> {
       position = next
     } else if step.action is :seek(target) {
       snags.push(Snag { step: at, screen: position.screen_to_search(target) })
+      position = Position {}
       is_lost = true
     }
   }

@@ -49,6 +49,7 @@ test "after a pause, one step may carry on or start over" {
 
 test "a reader who's stuck takes no more steps until new directions begin" {
   expect stuck_at(tv, [choose("A"), choose("B"), :start_over, choose("C")]) == [0, 3]
+  expect stuck_at(tv, [:pause, choose("A"), choose("Settings"), choose("B")]) == [1]
   expect stuck_at(tv, [choose("A"), :pause, choose("B"), choose("Settings"), choose("C")]) == [0]
   expect stuck_at(tv, [choose("A"), :pause, choose("Settings"), choose("C")]) == [0, 3]
 }

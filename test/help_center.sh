@@ -1,0 +1,42 @@
+#!/bin/sh
+# Runs the built program on a large help center: 2,000 articles, and 5 devices of 1,110 items each.
+set -e
+
+awk 'BEGIN {
+  print "plan Basic\nplan Standard\nplan Premium"
+  split("TV Phone Web Tablet Console", devices)
+  for (d = 1; d <= 5; d++) {
+    print "device " devices[d]
+    for (i = 0; i < 1000; i++) {
+      if (i % 100 == 0) print "  Area " i / 100
+      if (i % 10 == 0) print "    Group " i / 10
+      # On the TV, the first and last items have changed places.
+      print "      Item " (d == 1 && i % 999 == 0 ? 999 - i : i)
+    }
+  }
+}' > menus.txt
+
+mkdir help
+awk 'BEGIN {
+  for (n = 0; n < 2000; n++) {
+    i = n % 1000
+    file = "help/" n ".md"
+    printf "1. Open Area %d.\n2. Choose Group %d.\n3. Turn off Item %d.\n", i / 100, i / 10, i > file
+    close(file)
+  }
+}'
+
+status=0
+"$PROGRAM" menus.txt help > report.txt || status=$?
+test "$status" = 1
+test "$(tail -n 1 report.txt)" = "1996 passed, 4 failed"
+
+grep -A 3 '^help/0.md' report.txt > finding.txt
+diff finding.txt - <<'END'
+help/0.md: FAILS
+  help/0.md:3: stuck at "Item 0" in: Turn off Item 0.
+    TV (all plans): not found in Area 0 > Group 0
+      probably moved to: Area 9 > Group 99 > Item 0
+END
+
+"$PROGRAM" menus.txt help/1.md > /dev/null

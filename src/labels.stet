@@ -40,7 +40,7 @@ pub fn Vocabulary.names_readers(self, label: Label) -> Bool {
   )
 }
 
-fn is_noun(word: Str) -> Bool {
+pub fn is_noun(word: Str) -> Bool {
   word is "menu" | "tab" | "button" | "icon" | "option" | "screen" | "page" | "section" | "link"
     | "switch" | "toggle" | "setting" | "box" | "checkbox"
 }

@@ -1,4 +1,5 @@
 // Works out which devices and plans a heading or a sentence is for.
+import ./labels
 import ./menus { Menus, Name }
 import ./names
 import ./sentences { Token, spell, word_at }
@@ -316,8 +317,9 @@ pub fn Directory.trailing_scope(self, tokens: [Token]) -> Scope? {
   mentions = @mentions(tokens)
   for start in 1..tokens.size {
     (before, token) = (tokens[start - 1], tokens[start])
-    follows_name =
-      before.span is not none or (before.is_capitalized() and not names_at(mentions, start + 1))
+    follows_name = before.span is not none
+      or labels.is_noun(before.text)
+      or (before.is_capitalized() and not names_at(mentions, start + 1))
     is_condition = token.text is "on" | "if" and token.span is none and follows_name
     if not is_condition and before.text != "(" { continue }
     end = phrase_end(tokens, mentions, start)

@@ -78,6 +78,7 @@ test "a sentence may open with its readers" {
 
 test "a sentence may close with its readers" {
   expect trailing("Open Settings on your TV and wait.") == "TV/"
+  expect trailing("Open the Settings menu on your TV.") == "TV/"
   expect trailing("Choose Ultra HD (Premium only).") == "/Premium"
   expect trailing(each("Tap **Play on TV**.", "Tap Play on TV.", "Tap Cast to watch on your TV."))
     is none

@@ -17,7 +17,7 @@ pub data Article {
   devices: Listed? = none,
   plans: Listed? = none,
   steps: List<Step> = [],
-  problems: List<Note> = [],   // why some of its readers can't be worked out
+  problems: List<Note> = [],   // why some of its steps or readers can't be worked out
   unchecked: List<Note> = [],  // sentences that look like steps, but name no item
 }
 
@@ -32,6 +32,13 @@ pub fn Extractor.extract(self, text: Str) -> Article {
   document = markdown.parse(text)
   everyone = Audience.everyone(@menus)
   var problems = List<Note>()
+  if document.blocks.first_where(block => has_html_structure(block.text)) is some(block) {
+    problems.push(Note {
+      line: block.line,
+      text: "HTML lists and paragraphs aren't read. Use Markdown",
+    })
+  }
+
   devices = listed(
     document.fields,
     "device",
@@ -59,6 +66,12 @@ pub fn Extractor.extract(self, text: Str) -> Article {
 
   builder.finish_section()
   builder.article
+}
+
+// Steps in these would be missed, along with whom they're for.
+fn has_html_structure(text: Str) -> Bool {
+  lower = text.lower_ascii()
+  ["<li>", "<li ", "<p>", "<body"].any(tag => lower.contains(tag))
 }
 
 fn listed(

@@ -112,3 +112,6 @@ test "a heading's doubt is settled once only one device is left" {
   expect problems("# Cast to your TV\nTap B.").size == 1
   expect readers("# Cast to your TV\n## On your phone\nTap B.") == "B:P"
 }
+
+expect problems("Hi.\n\n<h2>TV</h2><ol><li>Tap B</li></ol>")
+  == ["3: HTML lists and paragraphs aren't read. Use Markdown"]

@@ -61,7 +61,9 @@ fn find_sources(argument: cli.File, menus_path: Path) -> List<Source> {
   if io.stat(root)?.kind != :folder { return [Source { name: argument.text(), path: root }] }
   var sources = List<Source>()
   for entry in io.walk(root, below => not is_hidden(below)) {
-    if entry.stat.kind is :folder or not is_article(entry.name) { continue }
+    // A link to a folder isn't followed. It's listed, so that it's reported as unreadable.
+    may_link_to_folder = entry.stat.kind is :link and not entry.name.has('.')
+    if entry.stat.kind is :folder or not (is_article(entry.name) or may_link_to_folder) { continue }
     path = root.inside(entry.name) else panic("a listed name is inside its folder")
     if entry.stat.kind is :file and io.is_same_file(path, menus_path) { continue }
     sources.push(Source { name: "{argument.text().trim_suffix("/")}/{entry.name}", path })

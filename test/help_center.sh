@@ -40,3 +40,11 @@ help/0.md: FAILS
 END
 
 "$PROGRAM" menus.txt help/1.md > /dev/null
+
+# Articles behind a link aren't silently passed over.
+mkdir linked
+cp help/1.md linked
+ln -s ../help linked/more
+status=0
+"$PROGRAM" menus.txt linked > /dev/null 2>&1 || status=$?
+test "$status" = 2

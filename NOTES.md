@@ -5,6 +5,8 @@
   indented outline. Is there an export of either that should be read instead?
 - What does an article claim to cover if it doesn't say? Here, every device and plan, less what its
   headings rule out.
+- Should a step that names no item, such as "Pick a show", stop an article from passing? Here it
+  doesn't, since nearly every article has one. It's listed as not checked.
 
 ## Rules that must always hold
 1. An article passes only if its steps work on every device and plan that it claims to cover.
@@ -13,3 +15,29 @@
 4. Each step is tried on the screen where the steps before it left the reader.
 5. A finding names the step where readers first get stuck, and only the readers who do.
 6. An article that couldn't be read, or whose readers couldn't be worked out, never passes.
+
+## Other rules
+- Names are compared without regard to case, spacing, hyphens, "&" for "and" or a closing ellipsis.
+- A heading puts the reader back on the first screen, unless the numbering carries on past it.
+- The next item may be on either the current screen or the first one after a heading that only names
+  readers or is followed by "Then", and at a new numbered list, a sentence that begins with "To" or
+  "If", a paragraph that begins with "Open" or "Go to", and a path that's mentioned in passing.
+- "Open X", "go to X" and "in X" may return to a screen on the way to this one. "Choose X" can't.
+- Turning something on or off, or setting its value, leaves the reader on the same screen. So does
+  going back from the first screen.
+- In "choose A or B", both have to be there.
+- After two lead-ins in a row ("On TV, …. On phones, …."), the next sentence is for everyone again.
+- What follows "if prompted" or "if you don't see" is listed as not checked.
+- A web address is a name like any other, so it has to be in the `also:` of the app or of an item.
+- A reader who's stuck is given no more findings until new directions begin.
+- The item that's suggested is one that lets the next step work, then the one with the closest name,
+  then the nearest. If only other plans have the item, the finding names those plans instead.
+- An article with no steps neither passes nor fails, and doesn't change the exit code.
+- An article with steps fails if its front matter lists a device or a plan that has none.
+- An article fails if its front matter lists a name that the menus lack, or if it has HTML lists or
+  paragraphs.
+- Steps fail their article, and are tried on nobody, if their heading names a device that the menus
+  lack, may or may not be for a device ("Cast to your TV"), or contradicts a heading above it.
+- In a folder, hidden files are passed over and links to folders aren't followed. Such a link counts
+  as unreadable if its path has no dot. So do an article that links out of the folder, and a named
+  folder with no articles.

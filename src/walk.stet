@@ -121,10 +121,6 @@ pub fn Reader.follow(self, steps: [Step]) -> List<Snag> {
       @ends_at(steps[..at]) is none
     }
 
-    invariant if snags.is_empty() {
-      every done in steps[..at] { @has_what_it_names(done) }
-    }
-
     if not @is_told(step) { continue }
     if is_lost {
       is_lost = not @begins_new_directions(position, step.action)

@@ -252,6 +252,12 @@ fn Parser.eat_series(edit self, take first: Label) -> List<Part> {
 
 fn Parser.eat_part(edit self) -> Part? {
   link = try @eat_link()
+
+  // In "and set **Quality**", the verb begins a new command.
+  if link is not :inside and @next_verb() == @at and not @tokens[@at].is_capitalized() {
+    return none
+  }
+
   label = try @label()
   is_subject =
     word_at(@tokens, label.end) is "is" | "are" | "will" | "should" | "can" | "appears" | "opens"

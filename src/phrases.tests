@@ -117,3 +117,9 @@ test "a fallback or an unknown verb is owned up to" {
   expect reading(each("Note: If you don't see it, select Help.", "Swipe to **Downloads**."))
     == Reading { is_vague: true }
 }
+
+test "a second verb isn't taken for part of the name after it" {
+  expect says(each("Open **A** and set **B** to **C**.", "Under **A**, set **B** to **C**."))
+    == "go to A; choose B; in it, find C; go back"
+  expect says("Open **A**, then enable **B**.") == "go to A; find B"
+}

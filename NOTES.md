@@ -1,12 +1,7 @@
 # Notes
 
 ## Open questions
-- SPEC.md names no formats. Articles are taken to be Markdown or plain text, and the menus one
-  indented outline. Is there an export of either that should be read instead?
-- What does an article claim to cover if it doesn't say? Here, every device and plan, less what its
-  headings rule out.
-- Should a step that names no item, such as "Pick a show", stop an article from passing? Here it
-  doesn't, since nearly every article has one. It's listed as not checked.
+None.
 
 ## Rules that must always hold
 1. An article passes only if its steps work on every device and plan that it claims to cover.

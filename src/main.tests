@@ -91,3 +91,86 @@ test "an article can't send control characters to the terminal" with scenarios {
     expect result.exit_code == 1 and not result.stdout.contains("\u{1b}")
   })
 }
+
+const small_menus = """
+  plan Basic
+  plan Premium
+  device TV
+    Settings
+      Playback
+        Video quality | was: Picture
+      Viewing
+        Autoplay previews
+  device Web
+    Account
+      Phone number | screen
+    Settings
+      Playback
+        Autoplay previews
+  """
+
+// Checks the articles, as a.md, b.md and so on, against the small menus.
+fn expect_report(articles: [Str], exit_code: u8, printed: Str) {
+  with_tool(() => {
+    write_file("menus.txt", small_menus)
+    files = ["a.md", "b.md", "c.md", "d.md"]
+    for at, text in articles { write_file(files[at], text) }
+    expect run_command("menus.txt {files[..articles.size].join(" ")}")
+      == CommandResult { exit_code, stdout: "{printed}\n" }
+  })
+}
+
+test "saying where an item is gives directions" with scenarios {
+  articles = [
+    "You'll find **Autoplay previews** under **Settings > Playback**.\n",
+    "**Autoplay previews** is under **Settings > Playback**.\n",
+    "## On your TV\n\nYou'll find **Viewing** in **Settings**.\n",
+  ]
+  printed = """
+    a.md: FAILS
+      a.md:1: stuck at "Autoplay previews" in: You'll find Autoplay previews under Settings > Playback.
+        TV (all plans): not found in Settings > Playback
+          probably moved to: Settings > Viewing > Autoplay previews
+    b.md: FAILS
+      b.md:1: stuck at "Autoplay previews" in: Autoplay previews is under Settings > Playback.
+        TV (all plans): not found in Settings > Playback
+          probably moved to: Settings > Viewing > Autoplay previews
+    c.md: passes
+    1 passed, 2 failed
+    """
+  expect_report(articles, 1, printed)
+}
+
+test "what follows by gives directions" with scenarios {
+  articles = [
+    """
+      ## On your TV
+
+      You can stop them by opening **Settings** and choosing **Autoplay previews**.
+      """,
+    "## On the web\n\nYou can update it by going to **Account** and selecting **Phone number**.\n",
+  ]
+  printed = """
+    a.md: FAILS
+      a.md:3: stuck at "Autoplay previews" in: You can stop them by opening Settings and choosing Autoplay previews.
+        TV (all plans): not found in Settings
+          probably moved to: Settings > Viewing > Autoplay previews
+    b.md: passes
+    1 passed, 1 failed
+    """
+  expect_report(articles, 1, printed)
+}
+
+test "making sure of a switch is a step" with scenarios {
+  articles = [
+    "1. Open **Settings**.\n2. Select **Playback**.\n3. Make sure **Autoplay previews** is off.\n",
+  ]
+  printed = """
+    a.md: FAILS
+      a.md:3: stuck at "Autoplay previews" in: Make sure Autoplay previews is off.
+        TV (all plans): not found in Settings > Playback
+          probably moved to: Settings > Viewing > Autoplay previews
+    0 passed, 1 failed
+    """
+  expect_report(articles, 1, printed)
+}

@@ -151,6 +151,76 @@ test "the checker agrees with a model" (branches: List<Branch>, topics: List<Top
   expect (found.outcome is :passes) == (expected.is_empty() and not topics.is_empty())
 }
 
+// These compare two wordings of the same directions. In a wording, $1 and $2 stand for names, and
+// $on for the place where a sentence may name its readers.
+table Marking | sign: Str {
+  bare        | ""
+  bold        | "**"
+  quoted      | "\""
+}
+
+table Condition | before: Str    | after: Str {
+  for_all       | ""             | ""
+  leading       | "On your tv, " | ""
+  trailing      | ""             | " on your phone"
+}
+
+data Directions { opened: Word?, names: (Word, Word), marking: Marking, condition: Condition }
+
+fn Directions.text(self, wording: Str) -> Text {
+  sign = @marking.sign
+  opening: Text = if @opened is some(word) { "Select {word.name.upper_ascii()}.\n\n" } else { "" }
+  sentence = if @condition is :leading {
+    wording[..1].lower_ascii() + wording[1..]
+  } else {
+    copy wording
+  }
+
+  "{opening}{@condition.before}{sentence}"
+    .replace("$1", "{sign}{@names.0.name.upper_ascii()}{sign}")
+    .replace("$2", "{sign}{@names.1.name.upper_ascii()}{sign}")
+    .replace("$on", @condition.after)
+}
+
+// Every word is at least a former name in these menus.
+fn menus_with(branches: [Branch]) -> Menus {
+  menu_file.parse(Model(branches).menu_text() + "  Spare | was: alpha, bravo, charlie")
+}
+
+// All that a verdict tells the writer, apart from which sentence is at fault.
+fn gist(menus: Menus, text: Str) -> (Outcome, List<(Text, Finding)>) {
+  extracted = Extractor(menus).extract(text)
+  found = judge(menus, extracted)
+  findings = found.findings.map(finding => {
+    :seek(target) = extracted.steps[finding.step].action else panic("only a seek can fail")
+    (copy target.label, Finding { ..finding, step: 0 })
+  })
+
+  (found.outcome, findings)
+}
+
+test "everyday wording gets the verdict of plain wording" (
+  branches: List<Branch>,
+  directions: Directions,
+) {
+  menus = menus_with(branches)
+  for (everyday, plain) in [
+    ("You'll find $2 under $1$on.", "You can find $2 in $1$on."),
+    ("You will find $1 in $1 > $2$on.", "You can find $1 in $1 > $2$on."),
+    ("$2 is in $1$on. Select $2.", "You can find $2 in $1$on. Select $2."),
+    ("The $1 option is under $1 > $2$on.", "You can find $1 in $1 > $2$on."),
+    ("Tap $1 and you'll find $1 in $2$on.", "Tap $1 and you can find $1 in $2$on."),
+    ("You can stop it by opening $1 and choosing $2$on.", "You can open $1 and choose $2$on."),
+    ("Stop it by going to $1, then turning off $2$on.", "You can go to $1, then turn off $2$on."),
+    ("Make sure $1 is off$on. Select $2.", "Turn off $1$on. Select $2."),
+    ("Open $1 and make sure that $2 is on$on.", "Open $1 and turn on $2$on."),
+    ("Make sure $2 is on under $1$on.", "Turn on $2 under $1$on."),
+  ] {
+    expect (everyday, gist(menus, directions.text(everyday)))
+      == (everyday, gist(menus, directions.text(plain)))
+  }
+}
+
 const scraps =
   "\n~\n\n~\n# ~\n## ~\n1. ~\n2. ~\n  - ~\n---\n~devices:~|~**~\"~(~)~é~<!-- for: ~-->~"
     + "On ~your ~TV ~phone ~Premium ~other devices ~Step 1 ~Open ~set ~to ~in ~Settings ~> ~, ~. ~or "

@@ -20,6 +20,8 @@ None.
 - "Open X", "go to X" and "in X" may return to a screen on the way to this one. "Choose X" can't.
 - Turning something on or off, or setting its value, leaves the reader on the same screen. So does
   going back from the first screen.
+- "X is under Y" is directions if X is in bold or quotes. A plain X needs "under" or a path, or else
+  has to be an item, with a Y that's an item or in bold or quotes. So "Playback is in HD" is prose.
 - In "choose A or B", both have to be there.
 - After two lead-ins in a row ("On TV, …. On phones, …."), the next sentence is for everyone again.
 - What follows "if prompted" or "if you don't see" is listed as not checked.

@@ -22,6 +22,7 @@ pub data Label {
   text: Text,
   key: Text,
   line: Int,
+  start: Size,      // where the name itself begins
   end: Size,        // where the sentence goes on
   is_marked: Bool,  // in bold, in quotes or the like
   is_capitalized: Bool,
@@ -54,6 +55,8 @@ const stop_words = Set.of(
     """.words()
     .map(word => copy word)
 )
+
+pub fn is_stop_word(word: Str) -> Bool { stop_words.has(word) }
 
 fn is_plain(tokens: [Token], at: Size) -> Bool {
   tokens.get(at) is some(token) and token.kind is :word and not begins_marked(tokens, at)
@@ -89,6 +92,7 @@ pub fn Vocabulary.label_at(self, tokens: [Token], from: Size) -> Label? {
     text,
     key,
     line: tokens[start].line,
+    start,
     end: if has_noun { end + 1 } else { end },
     is_marked,
     is_capitalized: tokens[start].is_capitalized(),

@@ -1,4 +1,6 @@
 // Reads the directions in one English sentence.
+part wordings
+
 import ./labels { Label, Vocabulary }
 import ./sentences { Token, phrase_end, word_at }
 import ./steps { Action, Lookup, Target }
@@ -55,12 +57,19 @@ pub fn read(vocabulary: Vocabulary, tokens: [Token]) -> Reading {
       parser.at += 1
     } else if parser.eat(rare_conditions) {
       return Reading { ..parser.reading, is_vague: true }
+    } else if parser.location_at(parser.at) is some(location) {
+      parser.read_location(location)
     } else if phrase_end(tokens, parser.at, "next to") is not none or not parser.eat(preambles) {
       parser.read_clause()
     }
   }
 
   parser.reading
+}
+
+// Returns a parser for looking ahead.
+fn Parser.starting_at(self, at: Size) -> Parser {
+  Parser { vocabulary: @vocabulary, tokens: @tokens, at }
 }
 
 // Moves past the first of these phrases that comes next, if any does.
@@ -83,7 +92,7 @@ fn Parser.eat_verb(edit self) -> Verb? {
 
 fn Parser.next_verb(self) -> Size? {
   for at in @at..@tokens.size {
-    var ahead = Parser { vocabulary: @vocabulary, tokens: @tokens, at }
+    var ahead = @starting_at(at)
     if ahead.eat_verb() is not none { return at }
   }
 
@@ -157,11 +166,23 @@ fn Parser.read_command(edit self, verb: Verb, is_aside: Bool) -> Bool {
     return false
   }
 
+  @finish_command(line, verb, parts, is_aside, is_switch)
+}
+
+// Reads what follows a command's object, and adds the steps of the whole command.
+fn Parser.finish_command(
+  edit self,
+  line: Int,
+  verb: Verb,
+  parts: [Part],
+  is_aside: Bool,
+  is_switch: Bool = false,
+) -> Bool {
   values: List<Part> = if verb is :set { @eat_values() } else { [] }
   places = @eat_places()
   if is_aside {
     // "You can turn off Autoplay" doesn't say where, so it gives no directions.
-    has_place = places.any(place => not @is_app(place[0].label))
+    has_place = @names_a_screen(places)
     if verb is not :go and not has_place and not @begins_path(parts[0].label) { return false }
     @add(line, :pause)
   }
@@ -258,6 +279,7 @@ fn Parser.eat_part(edit self) -> Part? {
     return none
   }
 
+  if link is not :inside and @location_at(@at) is not none { return none }
   label = try @label()
   is_subject =
     word_at(@tokens, label.end) is "is" | "are" | "will" | "should" | "can" | "appears" | "opens"
@@ -316,6 +338,10 @@ fn Parser.eat_place(edit self) -> List<Part>? {
     and (preposition != "on" or label.is_known or label.noun is not none)
   if not is_screen and not @is_first_screen(label) and not @is_app(label) { return none }
   @eat_series(label)
+}
+
+fn Parser.names_a_screen(self, places: [List<Part>]) -> Bool {
+  places.any(place => not @is_app(place[0].label))
 }
 
 fn Parser.add_place(edit self, place: [Part]) {

@@ -123,3 +123,31 @@ test "a second verb isn't taken for part of the name after it" {
     == "go to A; choose B; in it, find C; go back"
   expect says("Open **A**, then enable **B**.") == "go to A; find B"
 }
+
+test "saying where an item is reads as you can find does" {
+  name = each("**Next episode**", "**Your list**", "**Change plan**", "Data saver", "Picture")
+  wording = each("{name} is", "The {name} setting is", "You'll find {name}")
+  expect says("{wording} {each("in", "under")} Settings > Playback.")
+    == says("You can find {name} in Settings > Playback.")
+}
+
+test "prose with is in or is under names no item" {
+  expect reading(
+    each(
+      "Playback is in HD.",
+      "Audio is in English.",
+      "If **A** is in **B**, wait.",
+      "It is in **B**.",
+    )
+  ) == Reading {}
+  subject = each(
+    "It",
+    "This option",
+    "The switch",
+    "Everything",
+    "Changing your password",
+    "Usually Playback",
+    "Quite often Autoplay previews",
+  )
+  expect says("{subject} is under **Settings > Playback**.") == says("See Settings > Playback.")
+}

@@ -1,0 +1,72 @@
+// Directions that aren't worded as plain commands.
+part of phrases
+
+// What a clause such as "X is under Y" says the place of, and where "under" or "in" comes.
+data Location { parts: List<Part>, preposition: Size }
+
+fn Parser.location_at(self, start: Size) -> Location? {
+  var ahead = @starting_at(start)
+  parts = try if ahead.eat("you'll find,you will find") {
+    ahead.eat_object(:see)
+  } else {
+    ahead.eat_subject()
+  }
+
+  preposition = ahead.at
+  if word_at(@tokens, preposition) is not "under" | "in" { return none }
+  if @names_a_screen(ahead.eat_places()) { Location { parts, preposition } } else { none }
+}
+
+fn Parser.read_location(edit self, location: Location) {
+  line = @tokens[@at].line
+  @at = location.preposition
+  _ = @finish_command(line, :see, location.parts, is_aside: true)
+  @skip_clause(past_and: false)
+}
+
+// Reads the "X is" of "X is under Y". The less that shows X to be a name, the more Y has to look
+// like a menu, since "Playback is in HD" and "Audio is in English" are only prose.
+fn Parser.eat_subject(edit self) -> List<Part>? {
+  if not @tokens[@at..].any(token => token.lower == "is") { return none }
+  label = try @subject()
+  @at = try phrase_end(@tokens, label.end, "is")
+  place = try @vocabulary.label_at(@tokens, @at + 1)
+  is_menu = word_at(@tokens, @at) == "under" or @begins_path(place)
+  is_item = if label.is_marked {
+    true
+  } else if label.is_known {
+    is_menu or place.is_marked or place.is_known
+  } else {
+    is_menu and looks_like_name(@tokens[label.start..label.end])
+  }
+
+  if is_item and @is_object(:see, label) { [Part { label, link: :next }] } else { none }
+}
+
+// Reads the name that begins a clause. "If **X**" and "Tap **X**" begin with something else.
+fn Parser.subject(self) -> Label? {
+  label = try @label()
+  first = @tokens[@at].lower
+  if label.is_marked or label.is_known {
+    return if label.start == @at or first is "the" | "your" | "on" { label } else { none }
+  }
+
+  rest = @vocabulary.label_at(@tokens, @at + 1) else return label
+  if first is "the" | "your" { return Label { ..rest, has_determiner: true } }
+
+  // The first word of "Usually Playback" is no part of the name.
+  if rest.is_known and rest.is_capitalized { none } else { label }
+}
+
+// Any word has a capital at the start of a sentence, so this goes by what a name doesn't have.
+fn looks_like_name(words: [Token]) -> Bool {
+  rest = words[1..].filter(word => not labels.is_noun(word.text))
+  is_evenly_cased = rest.all(word => word.is_capitalized() == rest[0].is_capitalized())
+  is_evenly_cased
+    and not words.any(word => labels.is_stop_word(word.lower) or is_indefinite(word.lower))
+}
+
+fn is_indefinite(word: Str) -> Bool {
+  word.ends_with("thing")
+    or word is "the" | "your" | "our" | "its" | "their" | "every" | "all" | "more" | "most" | "no"
+}

@@ -138,6 +138,7 @@ fn continues_name(tokens: [Token], at: Size) -> Bool {
     "and" => is_plain(tokens, at + 1)
       and (tokens[at + 1].is_capitalized() or is_plural(tokens[at + 1].text))
     "next" => word_at(tokens, at + 1) != "to"
+    "make" => word_at(tokens, at + 1) != "sure"
     "in" => word_at(tokens, at + 1) is "" | "." | "," | "and"
     else => not stop_words.has(tokens[at].text)
   }

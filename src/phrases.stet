@@ -19,6 +19,7 @@ table Verb | phrases: Str {
   choose   | "choose,select,tap,click,pick,expand,hover over"
   press    | "press,hit"
   flip     | "turn,toggle,switch on,switch off,enable,disable,check,uncheck"
+  ensure   | "make sure that,make sure"
   see      | "find,look for,highlight,scroll to,scroll down to,scroll up to"
   set      | "set,change,switch"
 }
@@ -83,8 +84,10 @@ fn Parser.eat(edit self, phrases: Str) -> Bool {
 }
 
 fn Parser.eat_verb(edit self) -> Verb? {
+  start = @at
   for verb in Verb.all {
-    if @eat(verb.phrases) { return verb }
+    if @eat(verb.phrases) and (verb is not :ensure or @states_a_switch()) { return verb }
+    @at = start
   }
 
   none
@@ -166,6 +169,7 @@ fn Parser.read_command(edit self, verb: Verb, is_aside: Bool) -> Bool {
     return false
   }
 
+  if verb is :ensure { _ = @eat("is") }
   @finish_command(line, verb, parts, is_aside, is_switch)
 }
 

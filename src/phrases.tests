@@ -151,3 +151,15 @@ test "prose with is in or is under names no item" {
   )
   expect says("{subject} is under **Settings > Playback**.") == says("See Settings > Playback.")
 }
+
+test "making sure of an item's switch reads as turning it on does" {
+  start = each("", "Under Options, ", "On your TV ", "Open **A** and ")
+  expect says("{start}make sure **Picture** is {each("on", "**Off**", "off before you go")}.")
+    == says("{start}turn on **Picture**.")
+}
+
+test "making sure of anything else is no step" {
+  rest =
+    each("your TV is on", "**Bluetooth** is on", "**Search** is on the list", "Picture is on High")
+  expect says("Make sure {rest}.") == ""
+}

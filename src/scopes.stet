@@ -319,6 +319,7 @@ pub fn Directory.trailing_scope(self, tokens: [Token]) -> Scope? {
     (before, token) = (tokens[start - 1], tokens[start])
     follows_name = before.span is not none
       or labels.is_noun(before.text)
+      or ends_switch_check(tokens[..start])
       or (before.is_capitalized() and not names_at(mentions, start + 1))
     is_condition = token.text is "on" | "if" and token.span is none and follows_name
     if not is_condition and before.text != "(" { continue }
@@ -332,4 +333,11 @@ pub fn Directory.trailing_scope(self, tokens: [Token]) -> Scope? {
   }
 
   none
+}
+
+// Whether these end with the clause "make sure X is off", which a condition may follow.
+fn ends_switch_check(tokens: [Token]) -> Bool {
+  word_at(tokens, tokens.size - 1) is "on" | "off"
+    and word_at(tokens, tokens.size - 2) == "is"
+    and tokens.any(token => token.lower == "sure")
 }

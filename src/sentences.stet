@@ -68,7 +68,7 @@ fn begins_command_line(token: Token, before: [Token]) -> Bool {
   before.last() is some(last)
     and last.line < token.line
     and token.span is none
-    and token.text is "Open" | "Go" | "Choose" | "Select" | "Tap" | "Click" | "Turn"
+    and token.text is "Open" | "Go" | "Choose" | "Select" | "Tap" | "Click" | "Turn" | "Make"
 }
 
 fn is_finished(tokens: [Token]) -> Bool {

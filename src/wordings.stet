@@ -70,3 +70,16 @@ fn is_indefinite(word: Str) -> Bool {
   word.ends_with("thing")
     or word is "the" | "your" | "our" | "its" | "their" | "every" | "all" | "more" | "most" | "no"
 }
+
+// Whether "X is on" or "X is off" comes next, where X is an item. "X is on the list" doesn't count.
+fn Parser.states_a_switch(self) -> Bool {
+  label = @label() else return false
+  if not label.is_known { return false }
+  end = phrase_end(@tokens, label.end, "is on")
+    else phrase_end(@tokens, label.end, "is off")
+    else return false
+  next = @tokens.get(end) else return true
+  begins_name = next.kind is :word
+    and (next.is_capitalized() or (next.span is not none and next.span != @tokens[end - 1].span))
+  not begins_name and next.lower is not "the" | "your" | "a" | "an" | "this" | "that" | "its"
+}

@@ -16,12 +16,15 @@ None.
 - A heading puts the reader back on the first screen, unless the numbering carries on past it.
 - The next item may be on either the current screen or the first one after a heading that only names
   readers or is followed by "Then", and at a new numbered list, a sentence that begins with "To" or
-  "If", a paragraph that begins with "Open" or "Go to", and a path that's mentioned in passing.
+  "If", a paragraph that begins with "Open" or "Go to", a path that's mentioned in passing,
+  "X is under Y" and "by opening Y".
 - "Open X", "go to X" and "in X" may return to a screen on the way to this one. "Choose X" can't.
 - Turning something on or off, or setting its value, leaves the reader on the same screen. So does
   going back from the first screen.
 - "X is under Y" is directions if X is in bold or quotes. A plain X needs "under" or a path, or else
   has to be an item, with a Y that's an item or in bold or quotes. So "Playback is in HD" is prose.
+- In "Turn off X by opening Y", only what follows "by" is tried, and the sentence is listed as not
+  checked unless that names X too. If it names no item ("by pressing Back"), the first command is tried.
 - In "choose A or B", both have to be there.
 - After two lead-ins in a row ("On TV, …. On phones, …."), the next sentence is for everyone again.
 - What follows "if prompted" or "if you don't see" is listed as not checked.

@@ -107,18 +107,28 @@ fn listed(
 
 // Splits "Tap Profile on your phone, or open Settings on your TV" into a sentence for each device.
 fn Extractor.split_by_reader(self, tokens: [Token]) -> List<List<Token>> {
-  var parts = List<List<Token>>(), start: Size = 0
+  var parts = List<List<Token>>(), current = List<Token>()
   for at, token in tokens {
     if token.text is "and" | "or" | "but"
-        and @stands_alone(tokens[start..at])
-        and @stands_alone(tokens[at + 1..]) {
-      parts.push(tokens[start..at])
-      start = at + 1
+        and @second_opening(current, tokens[at + 1..]) is some(opening) {
+      parts.push(replace(edit current, opening))
+    } else {
+      current.push(token)
     }
   }
 
-  parts.push(tokens[start..])
+  parts.push(current)
   parts
+}
+
+// If both halves can stand alone, returns the words that the second has to borrow from the first.
+// That's the "by" of "by tapping Profile on your phone or opening Settings on your TV".
+fn Extractor.second_opening(self, first: [Token], second: [Token]) -> List<Token>? {
+  if not @stands_alone(first) { return none }
+  if @stands_alone(second) { return List<Token>() }
+  shared_word = try first.first_where(token => token.lower == "by")
+  opening: List<Token> = [Token { ..shared_word, line: (try second.first()).line }]
+  if @stands_alone(opening + second) { opening } else { none }
 }
 
 fn Extractor.stands_alone(self, tokens: [Token]) -> Bool {

@@ -100,6 +100,7 @@ expect flow("Sit down. Tap **Play on TV**.") == "Play on TV"
 
 test "a sentence may have a half for each device" {
   expect readers("Tap B on your phone, or open C on your TV or the web.") == "B:P C:TW"
+  expect readers("Stop it by tapping B on your phone or opening C on your TV.") == "B:P C:T"
   expect readers("On TV and web tap B and tap C, but on phones tap D.") == "B:TW C:TW D:P"
   expect extracted("Tap **B** on your phone or **C** on your TV.").unchecked.size == 1
 }

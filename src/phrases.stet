@@ -1,5 +1,5 @@
 // Reads the directions in one English sentence.
-part wordings
+part means, wordings
 
 import ./labels { Label, Vocabulary }
 import ./sentences { Token, phrase_end, word_at }
@@ -52,20 +52,23 @@ type Parser {
 
 pub fn read(vocabulary: Vocabulary, tokens: [Token]) -> Reading {
   var parser = Parser { vocabulary, tokens }
+  parser.read_to_end()
+  parser.reading
+}
 
-  while parser.at < tokens.size {
-    if tokens[parser.at].kind is :punctuation {
-      parser.at += 1
-    } else if parser.eat(rare_conditions) {
-      return Reading { ..parser.reading, is_vague: true }
-    } else if parser.location_at(parser.at) is some(location) {
-      parser.read_location(location)
-    } else if phrase_end(tokens, parser.at, "next to") is not none or not parser.eat(preambles) {
-      parser.read_clause()
+fn Parser.read_to_end(edit self) {
+  while @at < @tokens.size {
+    if @tokens[@at].kind is :punctuation {
+      @at += 1
+    } else if @eat(rare_conditions) {
+      @reading.is_vague = true
+      return
+    } else if @location_at(@at) is some(location) {
+      @read_location(location)
+    } else if phrase_end(@tokens, @at, "next to") is not none or not @eat(preambles) {
+      @read_clause()
     }
   }
-
-  parser.reading
 }
 
 // Returns a parser for looking ahead.
@@ -96,7 +99,7 @@ fn Parser.eat_verb(edit self) -> Verb? {
 fn Parser.next_verb(self) -> Size? {
   for at in @at..@tokens.size {
     var ahead = @starting_at(at)
-    if ahead.eat_verb() is not none { return at }
+    if ahead.eat_verb() is not none or @means_at(at) is not none { return at }
   }
 
   none
@@ -139,7 +142,7 @@ fn Parser.read_clause(edit self) {
   is_aside = @eat("you can also,you can")
   is_command = @eat_verb() is some(verb) and @read_command(verb, is_aside)
   if not is_command and not is_statement and @has_marked_name_ahead() { @reading.is_vague = true }
-  @skip_clause(past_and: is_statement and not is_command)
+  @skip_clause(is_command, past_and: is_statement and not is_command)
 }
 
 // Spots a step whose verb is unknown, such as "swipe to **Downloads**".
@@ -147,6 +150,10 @@ fn Parser.has_marked_name_ahead(self) -> Bool {
   rest = @tokens[@at..]
   clause = rest[..rest.find_where(token => token.kind is :punctuation) else rest.size]
   offset = clause.find_where(token => token.span is not none) else return false
+  for at in @at..@at + offset {
+    if @means_at(at) is not none { return false }
+  }
+
   label = @vocabulary.label_at(@tokens, @at + offset) else return false
   offset > 0 and not @begins_path(label) and not @vocabulary.names_readers(label)
 }
@@ -155,7 +162,7 @@ fn Parser.has_marked_name_ahead(self) -> Bool {
 fn Parser.read_command(edit self, verb: Verb, is_aside: Bool) -> Bool {
   line = @tokens[@at - 1].line
   if verb is :back {
-    if not is_aside { @add(line, :back) }
+    if not is_aside and not @is_purpose() { @add(line, :back) }
     return not is_aside
   }
 
@@ -165,7 +172,7 @@ fn Parser.read_command(edit self, verb: Verb, is_aside: Bool) -> Bool {
 
   is_switch = @eat("the box next to,the checkbox next to,the switch next to,the toggle next to")
   parts = @eat_object(verb) else {
-    if not is_aside { @reading.is_vague = true }
+    if not is_aside and not @is_purpose() { @reading.is_vague = true }
     return false
   }
 
@@ -192,7 +199,9 @@ fn Parser.finish_command(
   }
 
   for place in reverse places { @add_place(place) }
-  if values.is_empty() {
+  if @is_purpose() {
+    @leave_to_means(parts + values)
+  } else if values.is_empty() {
     is_chosen = @eat("and select it,and choose it,and tap it,and click it,and open it")
     @add_parts(if is_chosen { :choose } else if is_switch { :flip } else { verb }, parts)
   } else {
@@ -391,11 +400,13 @@ fn Parser.is_only_a_name(self, label: Label) -> Bool {
   words.all(word => word.is_capitalized()) and (@at > 0 or words.size == 1)
 }
 
-// Passes over the rest of a clause, but not over a path in it, as in "it's at Settings > Audio".
-fn Parser.skip_clause(edit self, past_and: Bool) {
+// Passes over the rest of a clause, but not over a path in it, as in "it's at Settings > Audio", or
+// over the steps after a "by".
+fn Parser.skip_clause(edit self, is_command: Bool, past_and: Bool) {
   has_arrow = @tokens[@at..].any(token => token.kind is :arrow)
   while @tokens.get(@at) is some(token) and token.kind is not :punctuation {
     if token.lower == "then" or (token.lower == "and" and not past_and) { return }
+    if @means_at(@at) is some(means) { return @add_means(means, is_command) }
     if has_arrow and @label() is some(label) and @begins_path(label) and @is_only_a_name(label) {
       @add(label.line, :pause)
       @add_parts(:go, @eat_series(label))

@@ -163,3 +163,43 @@ test "making sure of anything else is no step" {
     each("your TV is on", "**Bluetooth** is on", "**Search** is on the list", "Picture is on High")
   expect says("Make sure {rest}.") == ""
 }
+
+test "every verb has an -ing form, which is a step after by" {
+  for verb in Verb.all {
+    for phrase in verb.phrases.split(',') {
+      (word, rest) = phrase.cut(' ')
+      stem: Text = if word is "tap" | "hit" | "set" {
+        word + word[2..]
+      } else {
+        word.trim_suffix("e")
+      }
+
+      ending = "{rest else ""} **Picture**{if verb is :ensure { " is on" } else { "" }}"
+      expect says("You can fix it by first {stem}ing {ending}.")
+        == "carry on or start over; {says("{word} {ending}.")}"
+    }
+  }
+}
+
+test "a command before by is a purpose if the means name an item" {
+  followed = "{each("Turn off **B**", "Turn it off", "Stop it", "Get to it")} by opening **A** and choosing **B**."
+  expect says(followed) == "carry on or start over; go to A; choose B"
+  expect not reading(followed).is_vague
+  expect reading("Turn off Subtitles by opening Settings.").is_vague
+  expect says("Go back by pressing Back.") == "go back"
+  expect says("Open Settings by pressing Left, then choose B.") == "go to Settings; choose B"
+  expect says("Choose **A** to stop it by turning off B.")
+    == "choose A; carry on or start over; find B"
+}
+
+test "other uses of by are no steps" {
+  expect says("It's sold by Select Partners.") == ""
+  expect reading(
+    each(
+      "You can pay by check.",
+      "Save data by downloading Films.",
+      "You can't stop it by opening Settings, choosing Playback or tapping Search.",
+      "It isn't stopped by opening Settings.",
+    )
+  ) == Reading {}
+}

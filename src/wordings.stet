@@ -1,4 +1,4 @@
-// Directions that aren't worded as plain commands.
+// Directions that are worded as statements: "X is under Y" and "make sure X is off".
 part of phrases
 
 // What a clause such as "X is under Y" says the place of, and where "under" or "in" comes.
@@ -20,8 +20,8 @@ fn Parser.location_at(self, start: Size) -> Location? {
 fn Parser.read_location(edit self, location: Location) {
   line = @tokens[@at].line
   @at = location.preposition
-  _ = @finish_command(line, :see, location.parts, is_aside: true)
-  @skip_clause(past_and: false)
+  is_command = @finish_command(line, :see, location.parts, is_aside: true)
+  @skip_clause(is_command, past_and: false)
 }
 
 // Reads the "X is" of "X is under Y". The less that shows X to be a name, the more Y has to look

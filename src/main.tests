@@ -174,3 +174,23 @@ test "making sure of a switch is a step" with scenarios {
     """
   expect_report(articles, 1, printed)
 }
+
+test "a name in bold with no step is listed" with scenarios {
+  articles = [
+    """
+      ## On your TV
+
+      Open **Settings**.
+
+      The answer lies with **Picture**.
+
+      This is **very** quick.
+      """,
+  ]
+  printed = """
+    a.md: passes
+      a.md:5: not checked: The answer lies with Picture.
+    1 passed, 0 failed
+    """
+  expect_report(articles, 0, printed)
+}

@@ -116,3 +116,25 @@ test "a heading's doubt is settled once only one device is left" {
 
 expect problems("Hi.\n\n<h2>TV</h2><ol><li>Tap B</li></ol>")
   == ["3: HTML lists and paragraphs aren't read. Use Markdown"]
+
+const small_talk =
+  "The ~answer ~is ~under ~you can ~you'll find ~don't ~open ~choose ~set ~to ~and ~"
+    + "or ~by tapping ~make sure ~off ~press ~highlight ~on your TV ~**very** ~Settings ~> ~, ~(~) ~"
+    + "if prompted ~. It ~.\n\n~.\n1. ~.\n- "
+
+fn jumble(picks: [u8]) -> Text {
+  parts = small_talk.split('~').list()
+  picks.map(pick => parts[Int(pick) % parts.size]).join("")
+}
+
+test "a marked name is tried or listed, whatever is around it" (before: List<u8>, after: List<u8>) {
+  for name in ["**Picture**", "“picture.”", "**Sound > Picture**", `**"Picture" too**`] {
+    start = "{jumble(before)}the "
+    line = start.count("\n") + 1
+    found = extracted("{start}{name} {jumble(after)}")
+    is_tried =
+      found.steps.any(step => step.action is :seek(target) and target.key == "picture")
+    is_listed = found.unchecked.any(note => note.line == line and note.text.contains("icture"))
+    expect is_tried or is_listed
+  }
+}

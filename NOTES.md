@@ -10,9 +10,13 @@ None.
 4. Each step is tried on the screen where the steps before it left the reader.
 5. A finding names the step where readers first get stuck, and only the readers who do.
 6. An article that couldn't be read, or whose readers couldn't be worked out, never passes.
+7. An item that a sentence names in bold or quotes is either tried or listed as not checked, unless
+   its step is reported because its readers can't be worked out.
+8. The same directions get the same verdict, readers and suggestion in each wording that's read.
 
 ## Other rules
 - Names are compared without regard to case, spacing, hyphens, "&" for "and" or a closing ellipsis.
+- Italics, code and `<kbd>` mark a name, as bold and quotes do.
 - A heading puts the reader back on the first screen, unless the numbering carries on past it.
 - The next item may be on either the current screen or the first one after a heading that only names
   readers or is followed by "Then", and at a new numbered list, a sentence that begins with "To" or

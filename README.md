@@ -56,7 +56,14 @@ Articles are Markdown or plain text, in English.
 **Steps** are commands such as "Open Settings and choose Playback", "Go to **Settings > Playback**",
 "Under Playback, turn off Autoplay", "Set Video quality to Auto" and "Go back". A name in bold or in
 quotes is taken whole. What looks like a step but names no item, such as "Pick a show", is listed
-as `not checked`, and doesn't fail the article.
+as `not checked`, and doesn't fail the article. So is any sentence, other than a heading, that has an
+item's present or former name in bold or quotes, if no step is read for that name.
+
+| This | Reads as |
+|-|-|
+| "You'll find X under Y" or "X is under Y", or either with "in" | "You can find X in Y" |
+| "… by opening Y and choosing X", with any verb of a command | those commands, from the current screen or the first |
+| "Make sure X is on" or "off", where X is or was an item | "Turn on X" |
 
 **Readers** are every device and plan, unless one of these narrows them:
 

@@ -18,7 +18,7 @@ pub data Article {
   plans: Listed? = none,
   steps: List<Step> = [],
   problems: List<Note> = [],   // why some of its steps or readers can't be worked out
-  unchecked: List<Note> = [],  // sentences that look like steps, but name no item
+  unchecked: List<Note> = [],  // sentences with a step or an item that isn't tried
 }
 
 // What's needed to read articles about one set of menus.
@@ -235,6 +235,11 @@ fn Builder.add_text(edit self, block: Block, precedes_paragraph: Bool) {
 
     lead_ins = if lead_in is none { 0 } else { lead_ins + 1 }
     reading = phrases.read(@extractor.vocabulary, tokens)
+    if @is_unchecked(block, tokens, reading) {
+      is_accounted_for = true
+      @article.unchecked.push(Note { line: tokens[0].line, text: spell(tokens) })
+    }
+
     if reading != Reading {} {
       is_accounted_for = true
       @add_sentence(tokens, reading, depth, @join(tokens, reading, number, opens_block: at == 0))
@@ -250,6 +255,15 @@ fn Builder.add_text(edit self, block: Block, precedes_paragraph: Bool) {
   if block.kind is :item(some(_)) and not is_accounted_for and all.first() is some(tokens) {
     @article.unchecked.push(Note { line: block.line, text: spell(tokens) })
   }
+}
+
+fn Builder.is_skipped(self) -> Bool { @outline.sections.any(section => section.is_skipped) }
+
+// Whether a sentence has a step, or an item's name in bold or quotes, that won't be tried.
+fn Builder.is_unchecked(self, block: Block, tokens: [Token], reading: Reading) -> Bool {
+  if reading.is_vague or (@is_skipped() and not reading.instructions.is_empty()) { return true }
+  block.kind is not :heading(_)
+    and @extractor.vocabulary.marked_items(tokens).any(key => not reading.named.has(key))
 }
 
 fn ends_with_colon(tokens: [Token]) -> Bool { word_at(tokens, tokens.size - 1) == ":" }
@@ -284,11 +298,9 @@ fn Builder.join(self, tokens: [Token], reading: Reading, number: Int?, opens_blo
 }
 
 fn Builder.add_sentence(edit self, tokens: [Token], reading: Reading, depth: Int, join: Join) {
-  sentence = Note { line: tokens[0].line, text: spell(tokens) }
-  is_skipped = @outline.sections.any(section => section.is_skipped)
-  if reading.is_vague or is_skipped { @article.unchecked.push(sentence) }
-  if reading.instructions.is_empty() or is_skipped { return }
+  if reading.instructions.is_empty() or @is_skipped() { return }
 
+  sentence = Note { line: tokens[0].line, text: spell(tokens) }
   @step_heading = none
   if @extractor.directory.trailing_scope(tokens) is some(scope) {
     @outline.open(Section { depth: depth + 1, line: sentence.line, scope })

@@ -132,9 +132,27 @@ test "a marked name is tried or listed, whatever is around it" (before: List<u8>
     start = "{jumble(before)}the "
     line = start.count("\n") + 1
     found = extracted("{start}{name} {jumble(after)}")
-    is_tried =
-      found.steps.any(step => step.action is :seek(target) and target.key == "picture")
+    is_tried = found.steps.any(step => step.action is :seek(target) and target.key == "picture")
     is_listed = found.unchecked.any(note => note.line == line and note.text.contains("icture"))
     expect is_tried or is_listed
   }
+}
+
+fn unchecked(text: Str) -> List<Text> { extracted(text).unchecked.map(note => copy note.text) }
+
+test "a sentence is listed once, and only for an item that has no step" {
+  text = each("Open **Settings** to see **Picture** or **Viewing**.", "Don't tap “Sign out”!")
+  expect unchecked("{each("", "1. ")}{text}").size == 1
+  expect unchecked(
+    each(
+      "Open **Settings > Playback.**",
+      "It's **very** quick.",
+      "# **Picture**",
+      "# Step 1: **Picture**",
+    )
+  ).is_empty()
+}
+
+test "a remark that's listed still covers only its sentence" {
+  expect readers("On TV, the **Picture** looks different.\n1. Tap B.") == "B:TPW"
 }

@@ -102,6 +102,37 @@ pub fn Vocabulary.label_at(self, tokens: [Token], from: Size) -> Label? {
   }
 }
 
+// Returns the key of the item that these name, if they do so with or without closing punctuation.
+pub fn Vocabulary.item_key(self, tokens: [Token]) -> Text? {
+  last_word = try tokens.find_last_where(token => token.kind is :word)
+  for end in last_word + 1..=tokens.size {
+    key = names.key(spell(tokens[..end]))
+    if @items.has(key) { return key }
+  }
+
+  none
+}
+
+// Returns the keys of the items that a sentence names in bold, in quotes or the like.
+pub fn Vocabulary.marked_items(self, tokens: [Token]) -> List<Text> {
+  var keys = List<Text>()
+  for start in 0..tokens.size {
+    if not begins_marked(tokens, start) { continue }
+
+    // Marks may be nested, so a name may end wherever one of them does.
+    for end in start + 1..=tokens.size {
+      is_last = tokens.get(end) is not some(next) or next.kind is :arrow or next.span is none
+      if (is_last or tokens[end - 1].ends_span) and @item_key(tokens[start..end]) is some(key) {
+        keys.push(key)
+      }
+
+      if is_last or tokens[start..end].count(token => token.kind is :word) > @longest { break }
+    }
+  }
+
+  keys
+}
+
 fn marked_end(tokens: [Token], start: Size) -> Size {
   var end = start + 1
   while tokens.get(end) is some(token)

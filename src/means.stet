@@ -102,4 +102,5 @@ fn Parser.add_means(edit self, means: Means, follows_command: Bool) {
   if means.reading.instructions.is_empty() { return }
   @add(@tokens[means.start].line, :pause)
   @reading.instructions += means.reading.instructions
+  @reading.named += means.reading.named
 }

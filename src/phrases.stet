@@ -10,6 +10,7 @@ pub data Instruction { line: Int, action: Action }
 pub data Reading {
   instructions: List<Instruction> = [],
   is_vague: Bool = false,  // Some of it looks like a direction, but can't be followed in a menu.
+  named: List<Text> = [],  // the keys of the names that the instructions were read from
 }
 
 // Longer phrases come before those that they begin with.
@@ -369,6 +370,7 @@ fn Parser.add_place(edit self, place: [Part]) {
 fn Parser.add_parts(edit self, verb: Verb, parts: [Part]) {
   for at, part in parts {
     label = part.label
+    @reading.named.push(label.key)
     lookup: Lookup = if part.link is :inside {
       :inside_last
     } else if verb is :go {

@@ -11,6 +11,7 @@ pub data Token {
   line: Int,
   follows_space: Bool,
   span: Size?,  // Tokens inside the same pair of marks have the same number.
+  ends_span: Bool = false,
 }
 
 pub fn Token.is_capitalized(self) -> Bool {
@@ -115,6 +116,7 @@ fn Scanner.scan(edit self, char: Char) {
     @skip(char.utf8_size())
   } else if @closing_mark() is some(mark) {
     _ = @open.pop()
+    if edit @tokens.last() is some(last) { last.ends_span = true }
     @skip(mark.closer.size)
   } else if @opening_mark() is some(mark) {
     @open.push((mark, @tokens.size))

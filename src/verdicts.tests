@@ -36,7 +36,7 @@ test "readers who are claimed have to be given steps" {
 type Word = alpha | bravo | charlie
 type Gadget = tv | phone
 type Tier = basic | premium
-type Style = numbered | bulleted | paragraphs | one_sentence
+type Style = numbered | bulleted | paragraphs | one_sentence | with_ok | then_ok | with_arrows
 
 data Branch { gadget: Gadget, words: (Word, Word?, Word?), is_premium: Bool }
 data Topic { gadget: Gadget?, tier: Tier?, style: Style, words: (Word, Word?, Word?) }
@@ -109,6 +109,9 @@ fn Topic.text(self) -> Text {
     :numbered => for at, label in wanted { lines.push("{at + 1}. Select **{label}**.") }
     :bulleted => for label in wanted { lines.push("- Tap the {label} button") }
     :paragraphs => for label in wanted { lines += ["Click \"{label}\".", ""] }
+    :with_ok => for label in wanted { lines.push("- Highlight **{label}** and press **OK**.") }
+    :then_ok => for label in wanted { lines += ["1. Scroll to {label}.", "1. Press Enter."] }
+    :with_arrows => for label in wanted { lines.push("- Press Down to select {label}.") }
     :one_sentence => lines.push("Choose {wanted.join(", then ")}.")
   }
 
@@ -124,7 +127,8 @@ test "the checker agrees with a model" (branches: List<Branch>, topics: List<Top
       for at, topic in topics {
         if (topic.gadget else gadget) != gadget or (topic.tier else tier) != tier { continue }
         label = model.stuck_at(gadget, tier, labels(topic.words)) else continue
-        expected.push("{gadget.name} {tier.name} {at} choose {label}")
+        verb = if topic.style is :then_ok { "find" } else { "choose" }
+        expected.push("{gadget.name} {tier.name} {at} {verb} {label}")
       }
     }
   }
@@ -215,6 +219,13 @@ test "everyday wording gets the verdict of plain wording" (
     ("Make sure $1 is off$on. Select $2.", "Turn off $1$on. Select $2."),
     ("Open $1 and make sure that $2 is on$on.", "Open $1 and turn on $2$on."),
     ("Make sure $2 is on under $1$on.", "Turn on $2 under $1$on."),
+    ("Highlight $1 and press OK$on. Tap $2.", "Choose $1$on. Tap $2."),
+    ("Scroll to $1$on, then press **Select**. Tap $2.", "Choose $1$on. Tap $2."),
+    ("Scroll to $1$on.\n\nPress Enter. Tap $2.", "Choose $1$on.\n\nTap $2."),
+    ("Highlight $1 > $2$on. Press OK. Tap $1.", "Choose $1 > $2$on. Tap $1."),
+    ("Start by highlighting $1 and pressing OK$on. Tap $2.", "Start by choosing $1$on. Tap $2."),
+    ("Use the arrow keys to go to $1$on. Tap $2.", "Go to $1$on. Tap $2."),
+    ("Press Left to open $1$on. Tap $2.", "Open $1$on. Tap $2."),
   ] {
     expect (everyday, gist(menus, directions.text(everyday)))
       == (everyday, gist(menus, directions.text(plain)))

@@ -29,6 +29,8 @@ None.
   has to be an item, with a Y that's an item or in bold or quotes. So "Playback is in HD" is prose.
 - In "Turn off X by opening Y", only what follows "by" is tried, and the sentence is listed as not
   checked unless that names X too. If it names no item ("by pressing Back"), the first command is tried.
+- "Press OK" chooses only for readers whose last step was to highlight, and is listed as not checked
+  if it has other readers. A remark may come between, but not a step or a heading that starts over.
 - In "choose A or B", both have to be there.
 - After two lead-ins in a row ("On TV, …. On phones, …."), the next sentence is for everyone again.
 - What follows "if prompted" or "if you don't see" is listed as not checked.

@@ -64,6 +64,8 @@ item's present or former name in bold or quotes, if no step is read for that nam
 | "You'll find X under Y" or "X is under Y", or either with "in" | "You can find X in Y" |
 | "… by opening Y and choosing X", with any verb of a command | those commands, from the current screen or the first |
 | "Make sure X is on" or "off", where X is or was an item | "Turn on X" |
+| "Highlight X" or "Scroll to X", with "press OK", Enter or Select straight after it or as the next step | "Choose X". Highlighting alone opens nothing |
+| "Use the arrow keys to …", or "Press Left to …" with Left, Right, Up, Down or Menu | the command after it |
 
 **Readers** are every device and plan, unless one of these narrows them:
 

@@ -145,8 +145,9 @@ type Builder {
   breaks: List<Step> = [],      // for the headings and lists that began since the last step
   step_heading: Block? = none,  // one that's a step itself, unless there are steps under it
   list: NumberedList = :outside,
-  leads_on: Bool = false,      // The last sentence had a step, and ended with a colon.
-  lasting_depth: Int? = none,  // that of a lead-in which covers the paragraphs after it
+  leads_on: Bool = false,             // The last sentence had a step, and ended with a colon.
+  lasting_depth: Int? = none,         // that of a lead-in which covers the paragraphs after it
+  highlighting: List<Audience> = [],  // the readers whose last step was to highlight an item
 }
 
 // Headings are shallower than any text, and a list is deeper than the paragraph before it.
@@ -234,13 +235,13 @@ fn Builder.add_text(edit self, block: Block, precedes_paragraph: Bool) {
     }
 
     lead_ins = if lead_in is none { 0 } else { lead_ins + 1 }
-    reading = phrases.read(@extractor.vocabulary, tokens)
+    reading = @read_sentence(tokens, number)
     if @is_unchecked(block, tokens, reading) {
       is_accounted_for = true
       @article.unchecked.push(Note { line: tokens[0].line, text: spell(tokens) })
     }
 
-    if reading != Reading {} {
+    if reading.is_step() {
       is_accounted_for = true
       @add_sentence(tokens, reading, depth, @join(tokens, reading, number, opens_block: at == 0))
     } else if lead_in is not none {
@@ -254,7 +255,31 @@ fn Builder.add_text(edit self, block: Block, precedes_paragraph: Bool) {
 
   if block.kind is :item(some(_)) and not is_accounted_for and all.first() is some(tokens) {
     @article.unchecked.push(Note { line: block.line, text: spell(tokens) })
+    @highlighting = leave_out(@highlighting, @outline.audience())
   }
+}
+
+// Reads a sentence in the light of the step before it, which decides what "Press OK" does.
+fn Builder.read_sentence(edit self, tokens: [Token], number: Int?) -> Reading {
+  if @highlighting.is_empty() { return phrases.read(@extractor.vocabulary, tokens) }
+  scope = @extractor.directory.trailing_scope(tokens) else Scope {}
+  audience = scope.narrow(@outline.audience())
+  starts_over =
+    @breaks.any(step => step.action is :start_over) and @stated_join(tokens, number) is none
+  follows_highlight =
+    not starts_over and @highlighting.any(readers => not readers.shared_with(audience).is_empty())
+  reading = phrases.read(@extractor.vocabulary, tokens, follows_highlight)
+
+  // A step that can't be followed, such as "Press Down", ends a highlight too.
+  if reading.instructions.is_empty() and (reading.is_vague or not reading.ends_on_highlight) {
+    @highlighting = leave_out(@highlighting, audience)
+  }
+
+  reading
+}
+
+fn leave_out(groups: [Audience], audience: Audience) -> List<Audience> {
+  groups.flat_map(group => group.without(audience).filter(rest => not rest.is_empty()))
 }
 
 fn Builder.is_skipped(self) -> Bool { @outline.sections.any(section => section.is_skipped) }
@@ -284,13 +309,19 @@ type Join =
   | adjacent
   | separate  // It may begin other directions.
 
-fn Builder.join(self, tokens: [Token], reading: Reading, number: Int?, opens_block: Bool) -> Join {
+fn Builder.stated_join(self, tokens: [Token], number: Int?) -> Join? {
   if number is some(n) and n > 1 and @list is not :before_steps { return :numbered_on }
   if tokens[0].lower is "then" | "next" | "now" | "finally"
       or word_at(tokens, 1) is "there" | "that" {
     return :worded_on
   }
 
+  none
+}
+
+fn Builder.join(self, tokens: [Token], reading: Reading, number: Int?, opens_block: Bool) -> Join {
+  if @stated_join(tokens, number) is some(join) { return join }
+  if reading.instructions.first()?.action == :choose_last { return :adjacent }
   if @list is not :outside or @leads_on { return :adjacent }
   goes_to = reading.instructions.first()?.action is some(:seek(target))
     and target.lookup is :in_view_or_behind
@@ -321,8 +352,11 @@ fn Builder.add_sentence(edit self, tokens: [Token], reading: Reading, depth: Int
     }
 
     for each in reading.instructions {
-      @add_step(Step { line: each.line, sentence: sentence.text, audience, action: each.action })
+      step = Step { line: each.line, sentence: sentence.text, audience, action: each.action }
+      if each.action is :choose_last { @add_confirmation(step, sentence) } else { @add_step(step) }
     }
+
+    if reading.ends_on_highlight { @highlighting.push(audience) }
   }
 
   @outline.close(depth + 1)
@@ -344,7 +378,19 @@ fn Builder.problem(self, audience: Audience, line: Int) -> Note? {
   Note { line, text: "the front matter and headings leave no device and plan for this step" }
 }
 
+// "Press OK" can be followed only by those of its readers who have just highlighted an item.
+fn Builder.add_confirmation(edit self, step: Step, sentence: Note) {
+  var others: List<Audience> = [step.audience]
+  for audience in @highlighting.map(readers => readers.shared_with(step.audience)) {
+    if not audience.is_empty() { @add_step(Step { ..step, audience }) }
+    others = leave_out(others, audience)
+  }
+
+  if not others.is_empty() { @article.unchecked.push_unique(sentence) }
+}
+
 fn Builder.add_step(edit self, take step: Step) {
+  if step.action is not :pause { @highlighting = leave_out(@highlighting, step.audience) }
   follows_break = @article.steps.last() is some(last)
     and last.action is :pause | :start_over
     and last.audience == step.audience

@@ -61,9 +61,9 @@ fn Parser.means_at(self, start: Size) -> Means? {
   commands = as_commands(@tokens, start)
   var parser = Parser { vocabulary: @vocabulary, tokens: commands, at: start + 1 }
   while parser.eat(preambles) {}
-  var ahead = parser.starting_at(parser.at)
-  is_step = word_at(@tokens, parser.at).ends_with("ing") and ahead.eat_verb() is not none
+  is_step = word_at(@tokens, parser.at).ends_with("ing") and parser.has_verb_at(parser.at)
   if not is_step or ends_in_denial(@tokens[..start]) { return none }
+  parser.reading.ends_on_highlight = @reading.ends_on_highlight
   parser.read_to_end()
   Means { start, end: commands.size, reading: parser.reading }
 }
@@ -99,8 +99,15 @@ fn Parser.add_means(edit self, means: Means, follows_command: Bool) {
   // "Go back by pressing Back" is one step.
   if follows_command and means.keys().is_empty() { return }
   if means.reading.is_vague { @reading.is_vague = true }
-  if means.reading.instructions.is_empty() { return }
-  @add(@tokens[means.start].line, :pause)
-  @reading.instructions += means.reading.instructions
+  for at, each in means.reading.instructions {
+    if each.action is :choose_last {
+      @choose_highlighted(each.line)
+    } else {
+      if at == 0 { @add(@tokens[means.start].line, :pause) }
+      @add(each.line, each.action)
+    }
+  }
+
   @reading.named += means.reading.named
+  @reading.ends_on_highlight = means.reading.ends_on_highlight
 }

@@ -1,5 +1,5 @@
 // Reads the directions in one English sentence.
-part means, wordings
+part means, remote, wordings
 
 import ./labels { Label, Vocabulary }
 import ./sentences { Token, phrase_end, word_at }
@@ -11,18 +11,22 @@ pub data Reading {
   instructions: List<Instruction> = [],
   is_vague: Bool = false,  // Some of it looks like a direction, but can't be followed in a menu.
   named: List<Text> = [],  // the keys of the names that the instructions were read from
+  ends_on_highlight: Bool = false,  // Pressing OK next would choose the item that was last found.
 }
 
+pub fn Reading.is_step(self) -> Bool { @is_vague or not @instructions.is_empty() }
+
 // Longer phrases come before those that they begin with.
-table Verb | phrases: Str {
-  go       | "open,go to,go into,go back to,return to,navigate to,head to,visit,launch,restart"
-  back     | "go back"
-  choose   | "choose,select,tap,click,pick,expand,hover over"
-  press    | "press,hit"
-  flip     | "turn,toggle,switch on,switch off,enable,disable,check,uncheck"
-  ensure   | "make sure that,make sure"
-  see      | "find,look for,highlight,scroll to,scroll down to,scroll up to"
-  set      | "set,change,switch"
+table Verb  | phrases: Str {
+  go        | "open,go to,go into,go back to,return to,navigate to,head to,visit,launch,restart"
+  back      | "go back"
+  choose    | "choose,select,tap,click,pick,expand,hover over"
+  press     | "press,hit"
+  flip      | "turn,toggle,switch on,switch off,enable,disable,check,uncheck"
+  ensure    | "make sure that,make sure"
+  see       | "find,look for"
+  highlight | "highlight,scroll to,scroll down to,scroll up to"
+  set       | "set,change,switch"
 }
 
 // Words that may come before the verb of a command.
@@ -51,8 +55,13 @@ type Parser {
   reading: Reading = Reading {},
 }
 
-pub fn read(vocabulary: Vocabulary, tokens: [Token]) -> Reading {
-  var parser = Parser { vocabulary, tokens }
+pub fn read(vocabulary: Vocabulary, tokens: [Token], follows_highlight: Bool = false) -> Reading {
+  var parser = Parser {
+    vocabulary,
+    tokens,
+    reading: Reading { ends_on_highlight: follows_highlight },
+  }
+
   parser.read_to_end()
   parser.reading
 }
@@ -66,6 +75,12 @@ fn Parser.read_to_end(edit self) {
       return
     } else if @location_at(@at) is some(location) {
       @read_location(location)
+    } else if @command_after_buttons(@at) is some(verb) {
+      @pass_buttons(verb)
+    } else if @reading.ends_on_highlight and @confirmation_end() is some(end) {
+      @choose_highlighted(@tokens[@at].line)
+      @pass_buttons(end)
+      @skip_clause(is_command: true, past_and: false)
     } else if phrase_end(@tokens, @at, "next to") is not none or not @eat(preambles) {
       @read_clause()
     }
@@ -97,10 +112,16 @@ fn Parser.eat_verb(edit self) -> Verb? {
   none
 }
 
+fn Parser.has_verb_at(self, at: Size) -> Bool {
+  var ahead = @starting_at(at)
+  ahead.eat_verb() is not none
+}
+
 fn Parser.next_verb(self) -> Size? {
   for at in @at..@tokens.size {
-    var ahead = @starting_at(at)
-    if ahead.eat_verb() is not none or @means_at(at) is not none { return at }
+    if @has_verb_at(at) or @means_at(at) is not none or @command_after_buttons(at) is not none {
+      return at
+    }
   }
 
   none
@@ -111,6 +132,7 @@ fn Parser.begins_path(self, label: Label) -> Bool { @tokens.get(label.end)?.kind
 
 fn Parser.add(edit self, line: Int, take action: Action) {
   @reading.instructions.push(Instruction { line, action })
+  @reading.ends_on_highlight = false
 }
 
 fn Parser.read_clause(edit self) {
@@ -139,6 +161,7 @@ fn Parser.read_clause(edit self) {
     return
   }
 
+  if moves_highlight(word_at(@tokens, @at)) { @reading.ends_on_highlight = false }
   is_statement = begins_statement(word_at(@tokens, @at))
   is_aside = @eat("you can also,you can")
   is_command = @eat_verb() is some(verb) and @read_command(verb, is_aside)
@@ -205,6 +228,7 @@ fn Parser.finish_command(
   } else if values.is_empty() {
     is_chosen = @eat("and select it,and choose it,and tap it,and click it,and open it")
     @add_parts(if is_chosen { :choose } else if is_switch { :flip } else { verb }, parts)
+    @reading.ends_on_highlight = verb is :highlight and not is_chosen
   } else {
     @add_parts(:flip, parts + values)
     @add(line, :back)

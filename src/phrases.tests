@@ -203,3 +203,23 @@ test "other uses of by are no steps" {
     )
   ) == Reading {}
 }
+
+test "a remote's buttons are followed in full" {
+  text = each(
+    "Highlight **A** on your TV and press **OK** on your remote.",
+    "Press the Up or Down arrow to highlight A, then press select.",
+    "Use the **arrow keys** on your remote to scroll to A (the gear) and press the Enter key.",
+    "Highlight A and confirm by pressing OK.",
+  )
+  expect says(text) == "choose A" and not reading(text).is_vague
+}
+
+test "any other press is owned up to" {
+  text = each(
+    "Find A and press OK.",
+    "Highlight A, press Down and press OK.",
+    "Highlight A and press **Select all**.",
+    "Highlight A and press Left to see more.",
+  )
+  expect says(text) == "find A" and reading(text).is_vague
+}

@@ -47,11 +47,12 @@ pub fn spell(tokens: [Token]) -> Text {
 
 pub fn split(text: Str, line: Int) -> List<List<Token>> {
   var sentences = List<List<Token>>(), current = List<Token>()
-  for token in take tokenize(text, line) {
+  tokens = tokenize(text, line)
+  for at, token in tokens {
     if token.follows_space
         and token.kind is :word
         and token.is_capitalized()
-        and (is_finished(current) or begins_command_line(token, current)) {
+        and (is_finished(current) or begins_command_line(tokens, at)) {
       sentences.push(replace(edit current, []))
     }
 
@@ -64,12 +65,17 @@ pub fn split(text: Str, line: Int) -> List<List<Token>> {
   sentences
 }
 
+const line_openers =
+  "open,go,choose,select,tap,click,turn,press,highlight,scroll,make sure,use the arrow keys"
+
 // Plain text often has a step on each line, and no full stops.
-fn begins_command_line(token: Token, before: [Token]) -> Bool {
-  before.last() is some(last)
+fn begins_command_line(tokens: [Token], at: Size) -> Bool {
+  token = tokens[at]
+  tokens.get(at - 1) is some(last)
     and last.line < token.line
     and token.span is none
-    and token.text is "Open" | "Go" | "Choose" | "Select" | "Tap" | "Click" | "Turn" | "Make"
+    and line_openers.split(',').any(phrase => phrase_end(tokens, at, phrase) is not none)
+    and token.text != token.text.upper_ascii()
 }
 
 fn is_finished(tokens: [Token]) -> Bool {

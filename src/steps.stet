@@ -16,6 +16,36 @@ pub fn Audience.has(self, device: Str, plan: Str) -> Bool {
   @devices.has(device) and @plans.has(plan)
 }
 
+pub fn Audience.is_empty(self) -> Bool { @devices.is_empty() or @plans.is_empty() }
+
+pub fn Audience.shared_with(self, other: Audience) -> Audience {
+  claim every device: Text, plan: Text {
+    result.has(device, plan) == (@has(device, plan) and other.has(device, plan))
+  }
+
+  Audience {
+    devices: @devices.filter(device => other.devices.has(device)),
+    plans: @plans.filter(plan => other.plans.has(plan)),
+  }
+}
+
+// Returns the readers whom `other` leaves out for their device, and then those left out for their
+// plan.
+pub fn Audience.without(self, other: Audience) -> [Audience; 2] {
+  claim every device: Text, plan: Text {
+    (result[0].has(device, plan) or result[1].has(device, plan))
+      == (@has(device, plan) and not other.has(device, plan))
+  }
+
+  [
+    Audience { devices: @devices.filter(device => not other.devices.has(device)), plans: @plans },
+    Audience {
+      devices: @devices.filter(device => other.devices.has(device)),
+      plans: @plans.filter(plan => not other.plans.has(plan)),
+    },
+  ]
+}
+
 // Where a reader looks for an item.
 pub type Lookup =
   | in_view            // "choose Playback"
@@ -35,6 +65,7 @@ pub fn Target.new(label: Str, lookup: Lookup = :in_view, enters: Bool = true) ->
 
 pub type Action =
   | seek(Target)
+  | choose_last  // "Press OK", on the item that the step before found
   | back
   | start_over
   // A break in the text, after which the directions may either carry on or start over.
@@ -44,6 +75,7 @@ pub data Step { line: Int, sentence: Text, audience: Audience, action: Action }
 
 pub fn Action.describe(self) -> Text {
   match self {
+    :choose_last => "choose it"
     :back => "go back"
     :start_over => "start over"
     :pause => "carry on or start over"

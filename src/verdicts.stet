@@ -80,7 +80,7 @@ fn missing(reader: Reader, steps: [Step], snag: Snag) -> Missing {
 }
 
 fn first_key(reader: Reader, steps: [Step]) -> Str? {
-  at = try steps.find_where(step => reader.is_told(step))
+  at = try steps.find_where(step => reader.is_told(step) and step.action is not :choose_last)
   if steps[at].action is :seek(target) { target.key } else { none }
 }
 

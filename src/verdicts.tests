@@ -31,6 +31,16 @@ test "readers who are claimed have to be given steps" {
   expect found.problems is [only] and only.text.contains("cover {readers}, but")
 }
 
+test "a remote's button isn't taken for an item of the same name" {
+  menus = menu_file.parse("plan A\ndevice TV\n  Settings\n    OK\n    Menu")
+  extractor = Extractor(menus)
+  followed =
+    extractor.extract("Press **Menu** to highlight **Settings**. Press **OK**. Press **OK**.")
+  expect followed.steps.map(step => step.action.describe())
+    == ["find Settings", "choose it", "choose OK"]
+  expect followed.unchecked.is_empty() and judge(menus, followed).outcome is :passes
+}
+
 // The rest compares the whole checker, from text to verdict, with a model that knows a menu only as
 // a list of paths. There are few names, so that steps often work.
 type Word = alpha | bravo | charlie

@@ -69,6 +69,13 @@ pub fn Reader.advance(self, position: Position, action: Action) -> Position? {
     :back => Position {
       screen: if position.screen is some(id) { @device.items[id].screen } else { none },
     }
+    :choose_last => {
+      opens = position.last_chosen is some(id) and @device.items[id].opens_screen
+      Position {
+        screen: if opens { position.last_chosen } else { position.screen },
+        last_chosen: position.last_chosen,
+      }
+    }
     :seek(target) => {
       id = try @find(position, target)
       opens = target.enters and @device.items[id].opens_screen

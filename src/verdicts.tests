@@ -250,3 +250,43 @@ test "any jumble of article parts gets a verdict" (picks: List<u8>) {
   parts = scraps.split('~').list()
   _ = verdict(picks.map(pick => parts[Int(pick) % parts.size]).join(""))
 }
+
+table Syntax  | link: Str {
+  inline_link | `[$text](/help/12 "see https://a.example")`
+  bold_link   | "**[$text](a.md)**"
+  reference   | "[$text][More]"
+  anchor      | `<a href="#top">$text</a>`
+}
+
+const title_words = "How to~Open~turn off~Settings~ALPHA~**BRAVO**~Step 2~.~?~;~:~,~and"
+const reader_words = "~on your~On~Xbox~phone~premium"
+
+// Adds a link in each of the ways that a writer might, at the end of one line or after it.
+test "a link to another article changes no verdict" (
+  branches: List<Branch>,
+  topic: Topic,
+  place: u8,
+  syntax: Syntax,
+  picks: List<u8>,
+) {
+  // A line in bold that names readers is their heading, even if it's a link.
+  pool: Text = if syntax is :bold_link { title_words } else { title_words + reader_words }
+  words = pool.split('~').list()
+  title = picks.map(pick => words[Int(pick) % words.size]).join(" ")
+  link = syntax.link.replace("$text", "{title} steps")
+  menus = menus_with(branches)
+  text = topic.text()
+  expected = gist(menus, text)
+  for addition in [
+    " ({link})",
+    " {link}",
+    "\n\n{link}\n",
+    "\n\n- {link}\n",
+    "\n\nFor more help, go to {link}.\n",
+    "\n\nOn Xbox, visit our guide to {link}.\n",
+  ] {
+    var lines = text.split('\n').map(line => copy line)
+    lines[Int(place) % lines.size] += addition
+    expect gist(menus, "{lines.join("\n")}\n\n[more]: more.md") == expected
+  }
+}

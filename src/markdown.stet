@@ -1,4 +1,5 @@
 // Splits an article into its front matter, headings, list items and paragraphs.
+import ./names
 
 pub type Kind =
   | heading(level: Int)
@@ -10,7 +11,11 @@ pub type Kind =
 pub data Block { line: Int, indent: Int = 0, kind: Kind, text: Text }
 
 pub data Field { line: Int, name: Text, values: List<Text> }
-pub data Document { fields: List<Field>, blocks: List<Block> }
+
+// What lines such as `[reset]: /help/12` define, by the key of the name in brackets.
+pub type Addresses = Map<Text, Text>
+
+pub data Document { fields: List<Field>, blocks: List<Block>, addresses: Addresses }
 
 // Writers often use a line in bold as the smallest kind of heading.
 pub const bold_level = 7
@@ -25,7 +30,11 @@ pub fn parse(text: Str) -> Document {
   body = front_matter_size(lines)
   var splitter = Splitter {}
   for index in body..lines.size { splitter.add_line(index + 1, lines[index]) }
-  Document { fields: parse_fields(lines[..body]), blocks: splitter.blocks }
+  Document {
+    fields: parse_fields(lines[..body]),
+    blocks: splitter.blocks,
+    addresses: splitter.addresses,
+  }
 }
 
 // Counts the lines of front matter. A rule that's followed by prose doesn't begin any.
@@ -66,6 +75,7 @@ fn parse_values(list: Str) -> List<Text> {
 
 type Splitter {
   blocks: List<Block> = [],
+  addresses: Addresses = Map(),
   is_open: Bool = false,  // The next line may belong to the last block.
   is_fenced: Bool = false,
   is_in_comment: Bool = false,
@@ -111,6 +121,9 @@ fn Splitter.add_visible(edit self, line: Int, visible: Str) {
       block.kind = :heading(level)
     }
 
+    @is_open = false
+  } else if as_definition(text) is some((name, address)) {
+    _ = @addresses.get_or_insert(names.key(name), address)
     @is_open = false
   } else if as_heading(text) is some((level, title)) {
     @start(Block { line, kind: :heading(level), text: title })
@@ -161,6 +174,13 @@ fn as_heading(text: Str) -> (Int, Str)? {
   level = text.skip(0, "#")
   if not 1 <= level <= 6 { return none }
   (level, (try after_gap(text[level..])).trim_chars("#").trim())
+}
+
+fn as_definition(text: Str) -> (Str, Str)? {
+  (name, some(rest)) = (try text.strip_prefix("[")).cut(']') else return none
+  (address, title) = (try rest.strip_prefix(":")).trim().cut(' ')
+  is_prose = title is some(words) and words.trim().get(0) is not some('"' | '\'' | '(')
+  if address.is_empty() or is_prose { none } else { (name, address) }
 }
 
 fn as_item(text: Str) -> (Int?, Str)? {

@@ -50,3 +50,9 @@ test "front matter has lists in any of YAML's forms" {
 expect kinds("---\nOpen Settings.\n\n---") == [:paragraph]
 
 test "any text can be split" (lines: List<Text>) { _ = parse(lines.join("\n")) }
+
+test "a link's definition is no part of the text" {
+  document = parse("[Turn Off]: a.md \"Title\"\n[TV]: Open Settings")
+  expect document.addresses.get("turn off") == "a.md"
+  expect document.blocks.map(block => block.line) == [2]
+}

@@ -83,11 +83,19 @@ fn is_finished(tokens: [Token]) -> Bool {
     and word_at(tokens, tokens.size - 2) is not "e.g" | "i.e"
 }
 
-pub fn tokenize(text: Str, line: Int) -> List<Token> {
+// A reference's address is given elsewhere in the article. If it isn't, that's no link.
+pub type Destination = address(Text) | reference(Text)
+
+// `start` and `end` are the positions of the tokens that a reader would click on.
+pub data Link { start: Size, end: Size, destination: Destination }
+
+pub fn tokenize(text: Str, line: Int) -> List<Token> { tokens_and_links(text, line).0 }
+
+pub fn tokens_and_links(text: Str, line: Int) -> (List<Token>, List<Link>) {
   unescaped = html.unescape(text)
   var scanner = Scanner { rest: unescaped, line }
   while scanner.rest.decode_char(0) is some((char, _)) { scanner.scan(char) }
-  scanner.tokens
+  (scanner.tokens, scanner.links)
 }
 
 table Mark            | opener: Str | closer: Str {
@@ -113,6 +121,9 @@ type Scanner {
   tokens: List<Token> = [],
   open: List<(Mark, Size)> = [],  // each with the position of its first token
   follows_space: Bool = false,
+  links: List<Link> = [],
+  brackets: List<Size> = [],     // the position of the first token in each that's open
+  anchor: (Size, Text)? = none,  // the same for an `<a>` tag, with its address
 }
 
 fn Scanner.scan(edit self, char: Char) {
@@ -128,6 +139,7 @@ fn Scanner.scan(edit self, char: Char) {
     @open.push((mark, @tokens.size))
     @skip(mark.opener.size)
   } else if markup_size(@rest) is some(size) {
+    @note_link(@rest[..size])
     @skip(size)
   } else if arrows.first_where(arrow => @rest.starts_with(arrow)) is some(arrow) {
     @emit(:arrow, arrow.size)
@@ -148,6 +160,32 @@ fn Scanner.emit(edit self, kind: Kind, size: Size) {
   @follows_space = false
   @skip(size)
 }
+
+// Keeps track of the markup that begins or ends a link.
+fn Scanner.note_link(edit self, markup: Str) {
+  end = @tokens.size
+  if markup == "[" {
+    @brackets.push(end)
+  } else if markup.starts_with("]") and @brackets.pop() is some(start) {
+    destination: Destination = if markup.strip_prefix("](") is some(rest) {
+      :address(first_word(rest.trim_suffix(")")))
+    } else if markup is "]" | "][]" {
+      :reference(spell(@tokens[start..]))
+    } else {
+      :reference(markup.trim_prefix("][").trim_suffix("]"))
+    }
+
+    @links.push(Link { start, end, destination })
+  } else if markup.lower_ascii().cut_text("href=").1 is some(rest) {
+    @anchor = (end, first_word(rest.trim_suffix(">")).trim_chars(quotes))
+  } else if markup.equals_no_case_ascii("</a>") and @anchor.take() is some((start, address)) {
+    @links.push(Link { start, end, destination: :address(address) })
+  }
+}
+
+const quotes = ascii_set("\"'")
+
+fn first_word(text: Str) -> Text { text.words().first() else "" }
 
 fn Scanner.closing_mark(self) -> Mark? {
   (mark, _) = try @open.last()

@@ -25,3 +25,13 @@ expect tokenize("a\nb c\nd", 7).map(token => token.line) == [7, 8, 8, 9]
 test "no sentence is empty" (text: Text) { expect split(text, 1).all(tokens => tokens.size > 0) }
 
 expect spelled("Open\nSettings\nChoose Playback") == ["Open Settings", "Choose Playback"]
+
+test "each way to write a link is noticed" {
+  (written, destination) = each(
+    (`[Get [more] help](/a "Title")`, Destination.address("/a")),
+    (`<a class="b" href="/a">Get more help</a>`, Destination.address("/a")),
+    ("[Get **more** help][a]", Destination.reference("a")),
+    ("[Get more help][]", Destination.reference("Get more help")),
+  )
+  expect tokens_and_links("See {written}.", 1).1.last() == Link { start: 1, end: 4, destination }
+}

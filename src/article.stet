@@ -1,11 +1,12 @@
 // Turns an article into a list of steps, each with the readers that it's for.
 import ./labels { Vocabulary }
+import ./links
 import ./markdown { Block, Field }
 import ./menus { Menus }
 import ./outline { Outline, Section }
 import ./phrases { Reading }
 import ./scopes { Directory, Scope }
-import ./sentences { Token, spell, word_at }
+import ./sentences { Token, quote, word_at }
 import ./steps { Action, Audience, Step }
 
 pub data Note { line: Int, text: Text }
@@ -55,17 +56,35 @@ pub fn Extractor.extract(self, text: Str) -> Article {
     outline: Outline(claimed),
   }
 
-  for at, block in document.blocks {
-    match block.kind {
-      :heading(level) => builder.add_heading(block, level)
-      :directive => builder.add_directive(block)
+  passages = document.blocks.filter_map(block => {
+    passage = Passage { block, tokens: links.tokenize(@vocabulary, document.addresses, block) }
+    if @is_only_links(passage) { none } else { passage }
+  })
+
+  for at, passage in passages {
+    match passage.block.kind {
+      :heading(level) => builder.add_heading(passage, level)
+      :directive => builder.add_directive(passage.block)
       :item(_) | :paragraph =>
-        builder.add_text(block, document.blocks.get(at + 1)?.kind == :paragraph)
+        builder.add_text(passage, passages.get(at + 1)?.block.kind == :paragraph)
     }
   }
 
   builder.finish_section()
   builder.article
+}
+
+data Passage { block: Block, tokens: List<Token> }
+
+// Such a passage is left out, so that it doesn't end the list or the section that it stands in.
+fn Extractor.is_only_links(self, passage: Passage) -> Bool {
+  if not links.are_all_links(passage.tokens) { return false }
+  match passage.block.kind {
+    :paragraph | :item(none) => true
+    :heading(level) =>
+      level == markdown.bold_level and @directory.heading_scope(passage.tokens).is_silent()
+    :item(some(_)) | :directive => false
+  }
 }
 
 // Steps in these would be missed, along with whom they're for.
@@ -131,7 +150,8 @@ fn Extractor.second_opening(self, first: [Token], second: [Token]) -> List<Token
   if @stands_alone(opening + second) { opening } else { none }
 }
 
-fn Extractor.stands_alone(self, tokens: [Token]) -> Bool {
+fn Extractor.stands_alone(self, written: [Token]) -> Bool {
+  tokens = links.without_asides(written)
   (@directory.lead_in(tokens) else @directory.trailing_scope(tokens)) is not none
     and not phrases.read(@vocabulary, tokens).instructions.is_empty()
 }
@@ -142,8 +162,8 @@ type Builder {
   extractor: read Extractor,
   article: Article,
   outline: Outline,
-  breaks: List<Step> = [],      // for the headings and lists that began since the last step
-  step_heading: Block? = none,  // one that's a step itself, unless there are steps under it
+  breaks: List<Step> = [],        // for the headings and lists that began since the last step
+  step_heading: Passage? = none,  // one that's a step itself, unless there are steps under it
   list: NumberedList = :outside,
   leads_on: Bool = false,             // The last sentence had a step, and ended with a colon.
   lasting_depth: Int? = none,         // that of a lead-in which covers the paragraphs after it
@@ -162,9 +182,10 @@ fn step_number(tokens: [Token]) -> Int? {
   if word_at(tokens, 0) == "step" { word_at(tokens, 1).to_int() } else { none }
 }
 
-fn Builder.add_heading(edit self, block: Block, level: Int) {
+fn Builder.add_heading(edit self, heading: Passage, level: Int) {
   @finish_section()
-  tokens = sentences.tokenize(block.text, block.line)
+  block = heading.block
+  tokens = links.without_asides(heading.tokens)
   scope = @extractor.directory.heading_scope(tokens)
   number = step_number(tokens)
 
@@ -176,7 +197,7 @@ fn Builder.add_heading(edit self, block: Block, level: Int) {
   if number is not none
       or (level == markdown.bold_level
         and word_at(tokens, 0) is "open" | "go" | "choose" | "select" | "tap" | "click") {
-    @step_heading = block
+    @step_heading = heading
   }
 
   if number is some(n) and n > 1 { return }
@@ -211,11 +232,11 @@ fn Builder.add_directive(edit self, block: Block) {
   if edit @breaks.last() is some(step) { step.audience = audience }
 }
 
-fn Builder.add_text(edit self, block: Block, precedes_paragraph: Bool) {
+fn Builder.add_text(edit self, passage: Passage, precedes_paragraph: Bool) {
+  block = passage.block
   depth = depth_of(block)
   @outline.close(if @lasting_depth == depth { depth + 1 } else { depth })
-  all = sentences.split(block.text, block.line)
-    .flat_map(tokens => @extractor.split_by_reader(tokens))
+  all = sentences.split(passage.tokens).flat_map(tokens => @extractor.split_by_reader(tokens))
   number = if block.kind is :item(written) { written } else { step_number(all.first() else return) }
   if depth == 0 and number is none { @list = :outside }
   if @list is :outside and number == 1 {
@@ -224,7 +245,10 @@ fn Builder.add_text(edit self, block: Block, precedes_paragraph: Bool) {
   }
 
   var lead_ins = 0, is_accounted_for = false
-  for at, tokens in all {
+  worded = all.filter(tokens => not links.are_all_links(tokens))
+  for at, written in worded {
+    tokens = links.without_asides(written)
+    sentence = Note { line: written[0].line, text: quote(written) }
     lead_in = @extractor.directory.lead_in(tokens)
     if lead_in is some(scope) {
       @outline.open(Section { depth, line: tokens[0].line, scope })
@@ -238,13 +262,19 @@ fn Builder.add_text(edit self, block: Block, precedes_paragraph: Bool) {
     reading = @read_sentence(tokens, number)
     if @is_unchecked(block, tokens, reading) {
       is_accounted_for = true
-      @article.unchecked.push(Note { line: tokens[0].line, text: spell(tokens) })
+      @article.unchecked.push(sentence)
     }
 
     if reading.is_step() {
       is_accounted_for = true
-      @add_sentence(tokens, reading, depth, @join(tokens, reading, number, opens_block: at == 0))
-    } else if lead_in is not none {
+      @add_sentence(
+        sentence,
+        tokens,
+        reading,
+        depth,
+        @join(tokens, reading, number, opens_block: at == 0),
+      )
+    } else if lead_in is not none and (not reading.points_at_link or at == worded.size - 1) {
       @settle_lead_in(tokens, depth, precedes_paragraph)
     }
 
@@ -254,7 +284,7 @@ fn Builder.add_text(edit self, block: Block, precedes_paragraph: Bool) {
   }
 
   if block.kind is :item(some(_)) and not is_accounted_for and all.first() is some(tokens) {
-    @article.unchecked.push(Note { line: block.line, text: spell(tokens) })
+    @article.unchecked.push(Note { line: block.line, text: quote(tokens) })
     @highlighting = leave_out(@highlighting, @outline.audience())
   }
 }
@@ -286,18 +316,26 @@ fn Builder.is_skipped(self) -> Bool { @outline.sections.any(section => section.i
 
 // Whether a sentence has a step, or an item's name in bold or quotes, that won't be tried.
 fn Builder.is_unchecked(self, block: Block, tokens: [Token], reading: Reading) -> Bool {
-  if reading.is_vague or (@is_skipped() and not reading.instructions.is_empty()) { return true }
+  if reading.is_vague or reading.points_at_link { return true }
+  if @is_skipped() and not reading.instructions.is_empty() { return true }
   block.kind is not :heading(_)
     and @extractor.vocabulary.marked_items(tokens).any(key => not reading.named.has(key))
 }
 
 fn ends_with_colon(tokens: [Token]) -> Bool { word_at(tokens, tokens.size - 1) == ":" }
 
+// "Follow these steps" does, but not "follow the steps in [another article]".
+fn announces_steps(tokens: [Token]) -> Bool {
+  at = tokens.find_where(token => token.lower == "steps") else return false
+  word_at(tokens, at + 1) is not "in" | "at"
+    or not tokens[at..].any(token => token.kind is :link(_))
+}
+
 // Decides how long a lead-in lasts when its sentence has no step. One that only makes a remark, as
 // "On TV, autoplay is always on" does, mustn't excuse other devices from the steps that follow.
 fn Builder.settle_lead_in(edit self, tokens: [Token], depth: Int, precedes_paragraph: Bool) {
   introduces = ends_with_colon(tokens)
-    or tokens.any(token => token.lower == "steps")
+    or announces_steps(tokens)
     or @extractor.directory.only_names_readers(tokens)
   if not introduces { @outline.close(depth) } else if precedes_paragraph { @lasting_depth = depth }
 }
@@ -328,10 +366,16 @@ fn Builder.join(self, tokens: [Token], reading: Reading, number: Int?, opens_blo
   if tokens[0].lower is "to" | "if" or (opens_block and goes_to) { :separate } else { :adjacent }
 }
 
-fn Builder.add_sentence(edit self, tokens: [Token], reading: Reading, depth: Int, join: Join) {
+fn Builder.add_sentence(
+  edit self,
+  sentence: Note,
+  tokens: [Token],
+  reading: Reading,
+  depth: Int,
+  join: Join,
+) {
   if reading.instructions.is_empty() or @is_skipped() { return }
 
-  sentence = Note { line: tokens[0].line, text: spell(tokens) }
   @step_heading = none
   if @extractor.directory.trailing_scope(tokens) is some(scope) {
     @outline.open(Section { depth: depth + 1, line: sentence.line, scope })

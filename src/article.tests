@@ -190,3 +190,51 @@ test "OK is for the readers who are told both to highlight and to press it" {
 }
 
 expect flow("Highlight B\nPress OK\nMake sure Subtitles is on") == "B+Subtitles"
+
+test "a command that points at another article is listed" {
+  wording = each(
+    "Go to $.",
+    "Open the $ page.",
+    "Visit our article $.",
+    "You can go to $.",
+    "To learn more go to $.",
+    "Fix it by visiting $.",
+    "Turn off Subtitles in $.",
+    "1. $",
+  )
+  text = wording.replace("$", "[Lost? Open **Account**](/help/12)")
+  expect readers(text) == ""
+  expect unchecked(text) == [wording.trim_prefix("1. ").replace("$", "Lost? Open Account")]
+}
+
+test "the rest of a command with a link is tried" {
+  text = each(
+    "Open B, then [C](c).",
+    "In [C](c), tap B.",
+    "Go to [C](c) and tap B.",
+    "Tap B on the [C](c) page.",
+  )
+  expect readers(text) == "B:TPW" and unchecked(text).size == 1
+  quiet = each("Tap B ([C](c)) on your TV.", "[C](c) On TV, tap B as in [**Picture** tips](c).")
+  expect readers(quiet) == "B:T" and unchecked(quiet).is_empty()
+}
+
+test "a link is read if it's a name or a path, or has a full address" {
+  (words, address) = each(
+    ("**Picture**", "(a)"),
+    ("Streamly", "(/)"),
+    ("Old options > Audio and subtitles", "(a)"),
+    ("Billing", "(https://a.example)"),
+    ("Billing", "[full]"),
+    ("Billing", "[undefined]"),
+  )
+  expect extracted("Open [{words}]{address}.\n\n[full]: https://a.example")
+    == extracted("Open {words}.")
+  expect readers("- [{each("Open", "How to use")} Settings > Playback](a)") == ""
+}
+
+test "sending some readers to another article doesn't narrow the list below" {
+  start = each("On Xbox, go to [C](c).", "On TV, follow the steps in [C](c).", "| TV | [C](c) |")
+  expect readers("{start}\n1. Tap B.") == "B:TPW"
+  expect readers(each("On TV, go to [C](c). Tap B.", "On TV:\n[C](c)\n1. Tap B.")) == "B:T"
+}

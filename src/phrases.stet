@@ -1,5 +1,5 @@
 // Reads the directions in one English sentence.
-part means, remote, wordings
+part means, pointers, remote, wordings
 
 import ./labels { Label, Vocabulary }
 import ./sentences { Token, phrase_end, word_at }
@@ -10,6 +10,7 @@ pub data Instruction { line: Int, action: Action }
 pub data Reading {
   instructions: List<Instruction> = [],
   is_vague: Bool = false,  // Some of it looks like a direction, but can't be followed in a menu.
+  points_at_link: Bool = false,  // A command sends the reader to another article.
   named: List<Text> = [],  // the keys of the names that the instructions were read from
   ends_on_highlight: Bool = false,  // Pressing OK next would choose the item that was last found.
 }
@@ -155,13 +156,18 @@ fn Parser.read_clause(edit self) {
   if word_at(@tokens, @at) == "on"
       and @next_verb() is some(at)
       and @tokens[@at..at].all(
-        token => token.kind is :word and token.lower is not "you" | "to" | "not" | "don't"
+        token => token.kind is :word | :link(_)
+          and token.lower is not "you" | "to" | "not" | "don't"
       ) {
     @at = at
     return
   }
 
-  if moves_highlight(word_at(@tokens, @at)) { @reading.ends_on_highlight = false }
+  if @has_link_for_place() and @next_verb() is not none { @reading.points_at_link = true }
+  if moves_highlight(word_at(@tokens, @at)) and @link_in_clause() is none {
+    @reading.ends_on_highlight = false
+  }
+
   is_statement = begins_statement(word_at(@tokens, @at))
   is_aside = @eat("you can also,you can")
   is_command = @eat_verb() is some(verb) and @read_command(verb, is_aside)
@@ -195,6 +201,11 @@ fn Parser.read_command(edit self, verb: Verb, is_aside: Bool) -> Bool {
   }
 
   is_switch = @eat("the box next to,the checkbox next to,the switch next to,the toggle next to")
+  if @has_link_for_object() {
+    if not is_aside or verb is :go { @reading.points_at_link = true }
+    return false
+  }
+
   parts = @eat_object(verb) else {
     if not is_aside and not @is_purpose() { @reading.is_vague = true }
     return false
@@ -214,7 +225,15 @@ fn Parser.finish_command(
   is_switch: Bool = false,
 ) -> Bool {
   values: List<Part> = if verb is :set { @eat_values() } else { [] }
+  if @has_link_after(",|and|then|or|to") { @reading.points_at_link = true }
   places = @eat_places()
+  if @has_link_for_place() {
+    // There's no telling which screen the item is on. A step that opens it is tried all the same,
+    // since those after it depend on it.
+    @reading.points_at_link = true
+    if verb is :flip | :ensure | :see | :set { return false }
+  }
+
   if is_aside {
     // "You can turn off Autoplay" doesn't say where, so it gives no directions.
     has_place = @names_a_screen(places)
@@ -356,7 +375,7 @@ fn Parser.eat_places(edit self) -> List<List<Part>> {
   loop {
     if @eat_place() is some(place) {
       places.push(place)
-    } else if not @eat("on,off") {
+    } else if @has_link_for_place() or not @eat("on,off") {
       return places
     }
   }
@@ -438,6 +457,7 @@ fn Parser.skip_clause(edit self, is_command: Bool, past_and: Bool) {
       @add_parts(:go, @eat_series(label))
       @add(label.line, :pause)
     } else if @eat_verb() is some(verb) {
+      if verb is :go | :choose and @has_link_for_object() { @reading.points_at_link = true }
       if verb is :go | :choose and @label() is some(named) and named.stands_out() {
         @reading.is_vague = true
       }

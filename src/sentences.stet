@@ -2,7 +2,11 @@
 import html
 import unicode
 
-pub type Kind = word | arrow | punctuation
+pub type Kind =
+  | word
+  | arrow
+  | punctuation
+  | link(List<Token>)  // to another article
 
 pub data Token {
   kind: Kind,
@@ -12,6 +16,11 @@ pub data Token {
   follows_space: Bool,
   span: Size?,  // Tokens inside the same pair of marks have the same number.
   ends_span: Bool = false,
+}
+
+// Its own text is one that no word can have, so nothing that looks for words sees into it.
+pub fn Token.link(words: [Token]) -> Token {
+  Token { ..words[0], kind: :link(words), text: "link[]", lower: "link[]", span: none }
 }
 
 pub fn Token.is_capitalized(self) -> Bool {
@@ -34,7 +43,16 @@ pub fn phrase_end(tokens: [Token], start: Size, phrase: Str) -> Size? {
   at
 }
 
-// Returns the tokens as a reader sees them.
+// Returns the tokens as a reader sees them, with the text of their links.
+pub fn quote(tokens: [Token]) -> Text {
+  var shown = List<Token>()
+  for token in tokens {
+    if token.kind is :link(words) { shown.extend(words) } else { shown.push(token) }
+  }
+
+  spell(shown)
+}
+
 pub fn spell(tokens: [Token]) -> Text {
   var text = ""
   for at, token in tokens {
@@ -45,14 +63,10 @@ pub fn spell(tokens: [Token]) -> Text {
   text
 }
 
-pub fn split(text: Str, line: Int) -> List<List<Token>> {
+pub fn split(tokens: [Token]) -> List<List<Token>> {
   var sentences = List<List<Token>>(), current = List<Token>()
-  tokens = tokenize(text, line)
   for at, token in tokens {
-    if token.follows_space
-        and token.kind is :word
-        and token.is_capitalized()
-        and (is_finished(current) or begins_command_line(tokens, at)) {
+    if token.follows_space and begins_sentence(tokens, at, current) {
       sentences.push(replace(edit current, []))
     }
 
@@ -63,6 +77,16 @@ pub fn split(text: Str, line: Int) -> List<List<Token>> {
 
   if not current.is_empty() { sentences.push(current) }
   sentences
+}
+
+fn begins_sentence(tokens: [Token], at: Size, before: [Token]) -> Bool {
+  token = tokens[at]
+  match token.kind {
+    :word => token.is_capitalized() and (is_finished(before) or begins_command_line(tokens, at))
+    :link(_) => is_finished(before)
+      or (before.last() is some(last) and last.text == ":" and last.line < token.line)
+    :arrow | :punctuation => false
+  }
 }
 
 const line_openers =
@@ -78,7 +102,21 @@ fn begins_command_line(tokens: [Token], at: Size) -> Bool {
     and token.text != token.text.upper_ascii()
 }
 
+// If these end with a link that's alone in parentheses, returns where they open.
+pub fn aside_start(tokens: [Token]) -> Size? {
+  start = try Size.of(tokens.size - 3)
+  if tokens[start].text == "("
+      and tokens[start + 1].kind is :link(_)
+      and tokens[start + 2].text == ")" {
+    start
+  } else {
+    none
+  }
+}
+
 fn is_finished(tokens: [Token]) -> Bool {
+  if tokens.last()?.kind is some(:link(words)) { return tokens.size == 1 or is_finished(words) }
+  if aside_start(tokens) is some(start) { return start == 0 or is_finished(tokens[..start]) }
   word_at(tokens, tokens.size - 1) is "." | "!" | "?"
     and word_at(tokens, tokens.size - 2) is not "e.g" | "i.e"
 }

@@ -1,4 +1,4 @@
-fn spelled(text: Str) -> List<Text> { split(text, 1).map(tokens => spell(tokens)) }
+fn spelled(text: Str) -> List<Text> { split(tokenize(text, 1)).map(tokens => spell(tokens)) }
 
 fn marked(text: Str) -> Text {
   spell(tokenize(text, 1).filter(token => token.span is not none))
@@ -22,7 +22,9 @@ expect marked(`On a 55" or 65" TV with Premium* or *none`) == ""
 expect tokenize("Wi-Fi → Qualite\u{301}", 1).map(token => token.kind) == [:word, :arrow, :word]
 expect tokenize("a\nb c\nd", 7).map(token => token.line) == [7, 8, 8, 9]
 
-test "no sentence is empty" (text: Text) { expect split(text, 1).all(tokens => tokens.size > 0) }
+test "no sentence is empty" (text: Text) {
+  expect split(tokenize(text, 1)).all(tokens => tokens.size > 0)
+}
 
 expect spelled("Open\nSettings\nChoose Playback") == ["Open Settings", "Choose Playback"]
 

@@ -275,18 +275,21 @@ test "a link to another article changes no verdict" (
   title = picks.map(pick => words[Int(pick) % words.size]).join(" ")
   link = syntax.link.replace("$text", "{title} steps")
   menus = menus_with(branches)
-  text = topic.text()
-  expected = gist(menus, text)
-  for addition in [
-    " ({link})",
-    " {link}",
-    "\n\n{link}\n",
-    "\n\n- {link}\n",
-    "\n\nFor more help, go to {link}.\n",
-    "\n\nOn Xbox, visit our guide to {link}.\n",
+  for (with_link, without_link) in [
+    (" ({link})", ""),
+    (" {link}", ""),
+    ("\n\n{link}\n", ""),
+    ("\n\n- {link}\n", ""),
+    ("\n\nFor more help, go to {link}.\n", "\n\nThere's more help.\n"),
+    ("\n\nOn Xbox, visit our guide to {link}.\n", "\n\nThere's more help.\n"),
   ] {
-    var lines = text.split('\n').map(line => copy line)
-    lines[Int(place) % lines.size] += addition
-    expect gist(menus, "{lines.join("\n")}\n\n[more]: more.md") == expected
+    expect gist(menus, topic.text_with(place, with_link))
+      == gist(menus, topic.text_with(place, without_link))
   }
+}
+
+fn Topic.text_with(self, place: u8, addition: Str) -> Text {
+  var lines = @text().split('\n').map(line => copy line)
+  lines[Int(place) % lines.size] += addition
+  "{lines.join("\n")}\n\n[more]: more.md"
 }

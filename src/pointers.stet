@@ -1,0 +1,38 @@
+// Commands that point at a link to another article, where others would name an item.
+part of phrases
+
+fn Parser.link_in_clause(self) -> Size? {
+  for at in @at..@tokens.size {
+    token = @tokens[at]
+    if token.kind is :link(_) { return at }
+    if token.kind is :punctuation or token.lower is "and" | "then" { break }
+  }
+
+  none
+}
+
+// Words that lead up to the link only describe it, as in "visit our guide to [Billing help]".
+fn Parser.has_link_for_object(self) -> Bool {
+  link = @link_in_clause() else return false
+  label = @label() else return true
+  is_name = label.is_marked
+    or label.is_known
+    or label.key == "back"
+    or @begins_path(label)
+    or @is_app(label)
+    or @is_first_screen(label)
+    or label.noun is some("icon" | "tab" | "button")
+    or (label.is_capitalized and not (label.has_determiner and label.end == link))
+  not is_name
+}
+
+// Whether one or more of these words come next, and then a link.
+fn Parser.has_link_after(self, words: Str) -> Bool {
+  var at = @at
+  while words.split('|').has(word_at(@tokens, at)) { at += 1 }
+  if at == @at or word_at(@tokens, at - 1) == "," { return false }
+  if word_at(@tokens, at) is "the" | "your" | "our" { at += 1 }
+  @tokens.get(at)?.kind is some(:link(_))
+}
+
+fn Parser.has_link_for_place(self) -> Bool { @has_link_after("in|under|from|on|within|inside") }

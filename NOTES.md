@@ -13,6 +13,8 @@ None.
 7. An item that a sentence names in bold or quotes is either tried or listed as not checked, unless
    its step is reported because its readers can't be worked out.
 8. The same directions get the same verdict, readers and suggestion in each wording that's read.
+9. Adding a link to another article never makes an article fail. Rules 1, 2 and 6 outrank this one,
+   so a link still names readers if it begins a heading or is part of a phrase like "on your [TV]".
 
 ## Other rules
 - Names are compared without regard to case, spacing, hyphens, "&" for "and" or a closing ellipsis.
@@ -34,6 +36,11 @@ None.
 - In "choose A or B", both have to be there.
 - After two lead-ins in a row ("On TV, …. On phones, …."), the next sentence is for everyone again.
 - What follows "if prompted" or "if you don't see" is listed as not checked.
+- Links may be inline, references or `<a>` tags. The app's name counts as a name in the menus for the
+  rule on links, and a device's or a plan's doesn't.
+- A paragraph, a bullet or a line in bold that's only links to other articles is passed over, unless
+  it's a line in bold that names readers. A numbered item of that kind is listed as not checked.
+- "Turn off X in [an article]" is listed and isn't tried. "Choose X in [an article]" is both.
 - A web address is a name like any other, so it has to be in the `also:` of the app or of an item.
 - A reader who's stuck is given no more findings until new directions begin.
 - The item that's suggested is one that lets the next step work, then the one with the closest name,

@@ -85,6 +85,9 @@ taken for an item.
 | a lead-in such as "On your phone, …" or "TV: …" | the rest of its paragraph or item, and a list that it introduces |
 | "… on your TV" or "… (Premium only)" after an item's name | its whole sentence |
 
+A link to another article names readers only if it begins a heading, or is part of such a phrase, as
+in `On your [TV](tv.md)`.
+
 If a heading is misread, put `<!-- for: Phone, Premium -->` or `<!-- for: all -->` below it, which
 takes its place. `<!-- for: none -->` leaves a section unchecked, as for a router's settings.
 

@@ -81,8 +81,8 @@ fn Extractor.is_only_links(self, passage: Passage) -> Bool {
   if not links.are_all_links(passage.tokens) { return false }
   match passage.block.kind {
     :paragraph | :item(none) => true
-    :heading(level) =>
-      level == markdown.bold_level and @directory.heading_scope(passage.tokens).is_silent()
+    :heading(level) => level == markdown.bold_level
+      and @directory.heading_scope(links.heading_words(passage.tokens)).is_silent()
     :item(some(_)) | :directive => false
   }
 }
@@ -185,7 +185,7 @@ fn step_number(tokens: [Token]) -> Int? {
 fn Builder.add_heading(edit self, heading: Passage, level: Int) {
   @finish_section()
   block = heading.block
-  tokens = links.without_asides(heading.tokens)
+  tokens = links.heading_words(heading.tokens)
   scope = @extractor.directory.heading_scope(tokens)
   number = step_number(tokens)
 

@@ -238,3 +238,28 @@ test "sending some readers to another article doesn't narrow the list below" {
   expect readers("{start}\n1. Tap B.") == "B:TPW"
   expect readers(each("On TV, go to [C](c). Tap B.", "On TV:\n[C](c)\n1. Tap B.")) == "B:T"
 }
+
+test "readers are still readers when their name is a link" {
+  text = each(
+    "# [Sound on your TV](#tv)\nTap B.",
+    "**[On your TV](#tv)**\n\nTap B.",
+    "# Sound on your [Apple TV](a)\nTap B.",
+    "On your [TV](a) tap B.",
+    "| [TV](a) | Tap B |",
+    "Tap **B** [on your TV](a).",
+    "Tap B ([TV](a) only).",
+  )
+  expect readers(text) == "B:T"
+  expect readers("# TV and [phone](a)\nTap B.") == "B:TP"
+  expect problems("# On {each("your [Xbox]", "[Vision Pro]")}(a)\nTap B.").size == 1
+}
+
+test "a link about a device doesn't name readers" {
+  text = each(
+    "# Sound (see the [Xbox steps](a))\nTap B.",
+    "[TV](a) or [Xbox](b)\n\nTap B.",
+    "Tap B (see [Our guide](a) on the web).",
+    "Tap B ([on your Xbox](a)).",
+  )
+  expect readers(text) == "B:TPW"
+}

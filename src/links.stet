@@ -69,3 +69,9 @@ pub fn without_asides(tokens: [Token]) -> List<Token> {
 
   kept
 }
+
+// A link that begins a heading is the heading's own text, which says whom its section is for.
+pub fn heading_words(heading: [Token]) -> List<Token> {
+  tokens = without_asides(heading)
+  if tokens.first()?.kind is some(:link(words)) { words + tokens[1..] } else { tokens }
+}

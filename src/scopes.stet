@@ -1,4 +1,6 @@
 // Works out which devices and plans a heading or a sentence is for.
+part linked_readers
+
 import ./labels
 import ./menus { Menus, Name }
 import ./names
@@ -235,13 +237,14 @@ fn Directory.named_scope(self, tokens: [Token]) -> Scope {
   scope
 }
 
-pub fn Directory.heading_scope(self, tokens: [Token]) -> Scope {
+pub fn Directory.heading_scope(self, heading: [Token]) -> Scope {
+  tokens = @with_linked_readers(heading)
   scope = @named_scope(tokens)
 
   // "On your Vision Pro" is for a device, though nobody has heard of it.
   if scope.is_silent()
       and word_at(tokens, 0) == "on"
-      and tokens.find_where(token => token.kind is :word and not is_padding(token.lower))
+      and tokens.find_where(token => token.kind is :word | :link(_) and not is_padding(token.lower))
         is some(at) {
     return unknown(spell(tokens[at..]))
   }
@@ -290,7 +293,8 @@ fn phrase_end(tokens: [Token], mentions: [Mention], start: Size) -> Size {
 }
 
 // Whether the text says who it's for, and nothing else.
-pub fn Directory.only_names_readers(self, tokens: [Token]) -> Bool {
+pub fn Directory.only_names_readers(self, text: [Token]) -> Bool {
+  tokens = @with_linked_readers(text)
   end = phrase_end(tokens, @mentions(tokens), 0)
   tokens[end..].all(token => token.kind is :punctuation) and not @heading_scope(tokens).is_silent()
 }
@@ -300,7 +304,7 @@ pub fn Directory.lead_in(self, sentence: [Token]) -> Scope? {
   start = try sentence.find_where(
     token => token.lower is not "then" | "next" | "now" | "first" | "finally" | "or" | ","
   )
-  tokens = sentence[start..]
+  tokens = @with_linked_readers(sentence[start..])
   mentions = @mentions(tokens)
   end = phrase_end(tokens, mentions, 0)
   is_set_off = tokens.get(end)?.kind != :word or word_at(tokens, end - 1) == ","
@@ -313,7 +317,8 @@ pub fn Directory.lead_in(self, sentence: [Token]) -> Scope? {
 }
 
 // Reads a condition that follows an item's name, such as "on your TV" or "(Premium only)".
-pub fn Directory.trailing_scope(self, tokens: [Token]) -> Scope? {
+pub fn Directory.trailing_scope(self, sentence: [Token]) -> Scope? {
+  tokens = @with_linked_readers(sentence)
   mentions = @mentions(tokens)
   for start in 1..tokens.size {
     (before, token) = (tokens[start - 1], tokens[start])

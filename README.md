@@ -108,5 +108,7 @@ Proved, for the steps, readers and menus as they were read, in any run that fini
 Only tested: reading the menu file, Markdown and English (including which device a heading means,
 and which section a step is in), which screen each kind of step leaves the reader on, whether a
 suggestion is the likeliest, noticing claimed readers who have no steps, and the printed report.
-Generated menus and articles are also compared with an independent model. English is read by rules
-of thumb, so a step with an unusual verb and nothing in bold can be missed.
+Generated menus and articles are also compared with an independent model. Other generated cases check
+that each wording gets the verdict of its plain form, that an item in bold or quotes is always tried
+or listed, and that adding a link to another article changes no verdict. English is read by rules of
+thumb, so a step with an unusual verb and nothing in bold can be missed.

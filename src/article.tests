@@ -196,6 +196,7 @@ test "a command that points at another article is listed" {
     "Go to $.",
     "Open the $ page.",
     "Visit our article $.",
+    "Visit the Help Center article on $.",
     "You can go to $.",
     "To learn more go to $.",
     "Fix it by visiting $.",
@@ -215,7 +216,11 @@ test "the rest of a command with a link is tried" {
     "Tap B on the [C](c) page.",
   )
   expect readers(text) == "B:TPW" and unchecked(text).size == 1
-  quiet = each("Tap B ([C](c)) on your TV.", "[C](c) On TV, tap B as in [**Picture** tips](c).")
+  quiet = each(
+    "Tap B (see [C](c)) on your TV.",
+    "Tap **B** [C](c) on your TV.",
+    "[C](c) On TV, tap B as in [**Picture** tips](c).",
+  )
   expect readers(quiet) == "B:T" and unchecked(quiet).is_empty()
 }
 
@@ -263,3 +268,5 @@ test "a link about a device doesn't name readers" {
   )
   expect readers(text) == "B:TPW"
 }
+
+expect flow("(see [C](c))\n\n1. (See [C](c)) Tap B.") == "?B"

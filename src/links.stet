@@ -56,18 +56,30 @@ fn is_path(vocabulary: Vocabulary, words: [Token]) -> Bool {
 }
 
 pub fn are_all_links(tokens: [Token]) -> Bool {
-  tokens.any(token => token.kind is :link(_)) and tokens.all(token => token.kind is not :word)
+  tokens.any(token => token.kind is :link(_))
+    and without_asides(tokens).all(token => token.kind is not :word)
 }
 
-// Takes out each link that's alone in parentheses, so that the words around it read as one phrase.
+// Takes out each link that only interrupts its sentence, in parentheses or after a marked name, so
+// that the words around it read as one phrase.
 pub fn without_asides(tokens: [Token]) -> List<Token> {
   var kept = List<Token>()
-  for token in tokens {
-    kept.push(token)
+  for at, token in tokens {
+    if not is_footnote(tokens, at) { kept.push(token) }
     if sentences.aside_start(kept) is some(start) { kept.truncate(start) }
   }
 
   kept
+}
+
+// "Tap **Profile** [on your phone]" has none, since its link may name the readers.
+fn is_footnote(tokens: [Token], at: Size) -> Bool {
+  tokens[at].kind is :link(words)
+    and words[0].text != "on"
+    and tokens.get(at - 1) is some(before)
+    and before.kind is :word
+    and before.ends_span
+    and tokens[at..].any(token => token.kind is :word)
 }
 
 // A link that begins a heading is the heading's own text, which says whom its section is for.

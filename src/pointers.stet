@@ -15,6 +15,8 @@ fn Parser.link_in_clause(self) -> Size? {
 fn Parser.has_link_for_object(self) -> Bool {
   link = @link_in_clause() else return false
   label = @label() else return true
+  describes_link = (label.has_determiner and label.end == link)
+    or label.key.cut_last(' ').1 is some("article" | "guide")
   is_name = label.is_marked
     or label.is_known
     or label.key == "back"
@@ -22,7 +24,7 @@ fn Parser.has_link_for_object(self) -> Bool {
     or @is_app(label)
     or @is_first_screen(label)
     or label.noun is some("icon" | "tab" | "button")
-    or (label.is_capitalized and not (label.has_determiner and label.end == link))
+    or (label.is_capitalized and not describes_link)
   not is_name
 }
 

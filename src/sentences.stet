@@ -102,16 +102,15 @@ fn begins_command_line(tokens: [Token], at: Size) -> Bool {
     and token.text != token.text.upper_ascii()
 }
 
-// If these end with a link that's alone in parentheses, returns where they open.
+// If these end with "([a link])" or "(see [a link])", returns where that begins.
 pub fn aside_start(tokens: [Token]) -> Size? {
-  start = try Size.of(tokens.size - 3)
-  if tokens[start].text == "("
-      and tokens[start + 1].kind is :link(_)
-      and tokens[start + 2].text == ")" {
-    start
-  } else {
-    none
+  link = tokens.size - 2
+  if word_at(tokens, link + 1) != ")" or tokens.get(link)?.kind is not some(:link(_)) {
+    return none
   }
+
+  start = if word_at(tokens, link - 1) == "see" { link - 2 } else { link - 1 }
+  if word_at(tokens, start) == "(" { Size.of(start) } else { none }
 }
 
 fn is_finished(tokens: [Token]) -> Bool {

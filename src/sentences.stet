@@ -66,7 +66,7 @@ pub fn spell(tokens: [Token]) -> Text {
 pub fn split(tokens: [Token]) -> List<List<Token>> {
   var sentences = List<List<Token>>(), current = List<Token>()
   for at, token in tokens {
-    if token.follows_space and begins_sentence(tokens, at, current) {
+    if token.follows_space and not current.is_empty() and begins_sentence(tokens, at, current) {
       sentences.push(replace(edit current, []))
     }
 

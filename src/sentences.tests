@@ -37,3 +37,5 @@ test "each way to write a link is noticed" {
   )
   expect tokens_and_links("See {written}.", 1).1.last() == Link { start: 1, end: 4, destination }
 }
+
+expect spelled("Open Settings;\nChoose Playback") == ["Open Settings;", "Choose Playback"]

@@ -118,11 +118,13 @@ fn Parser.has_verb_at(self, at: Size) -> Bool {
   ahead.eat_verb() is not none
 }
 
+fn Parser.begins_command(self, at: Size) -> Bool {
+  @has_verb_at(at) or @means_at(at) is not none or @command_after_buttons(at) is not none
+}
+
 fn Parser.next_verb(self) -> Size? {
   for at in @at..@tokens.size {
-    if @has_verb_at(at) or @means_at(at) is not none or @command_after_buttons(at) is not none {
-      return at
-    }
+    if @begins_command(at) { return at }
   }
 
   none
@@ -332,12 +334,15 @@ fn Parser.eat_part(edit self) -> Part? {
   link = try @eat_link()
 
   // In "and set **Quality**", the verb begins a new command.
-  if link is not :inside and @next_verb() == @at and not @tokens[@at].is_capitalized() {
+  if link is not :inside and @begins_command(@at) and not @tokens[@at].is_capitalized() {
     return none
   }
 
-  if link is not :inside and @location_at(@at) is not none { return none }
   label = try @label()
+  if word_at(@tokens, @at) == "you'll" and word_at(@tokens, label.end) is "under" | "in" {
+    return none
+  }
+
   is_subject =
     word_at(@tokens, label.end) is "is" | "are" | "will" | "should" | "can" | "appears" | "opens"
   if link is :inside or ((label.stands_out() or label.is_known) and not is_subject) {

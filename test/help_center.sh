@@ -41,6 +41,10 @@ END
 
 "$PROGRAM" menus.txt help/1.md > /dev/null
 
+# A sentence of many clauses doesn't take a time that grows out of hand.
+awk 'BEGIN { for (n = 0; n < 500; n++) printf "you\047ll find **Area 0** and "; print "wait." }' > long.md
+timeout 60 "$PROGRAM" menus.txt long.md > /dev/null
+
 # Articles behind a link aren't silently passed over.
 mkdir linked
 cp help/1.md linked

@@ -30,7 +30,8 @@ None.
 - "X is under Y" is directions if X is in bold or quotes. A plain X needs "under" or a path, or else
   has to be an item, with a Y that's an item or in bold or quotes. So "Playback is in HD" is prose.
 - In "Turn off X by opening Y", only what follows "by" is tried, and the sentence is listed as not
-  checked unless that names X too. If it names no item ("by pressing Back"), the first command is tried.
+  checked unless that names X too. If it names no item ("by pressing Back"), the first command is
+  tried.
 - "Press OK" chooses only for readers whose last step was to highlight, and is listed as not checked
   if it has other readers. A remark may come between, but not a step or a heading that starts over.
 - In "choose A or B", both have to be there.
@@ -40,6 +41,8 @@ None.
   rule on links, and a device's or a plan's doesn't.
 - A paragraph, a bullet or a line in bold that's only links to other articles is passed over, unless
   it's a line in bold that names readers. A numbered item of that kind is listed as not checked.
+- A device's name with a link after it on the same line, as in "TV: [TV help]", is a remark, and
+  doesn't narrow the steps below it.
 - "Turn off X in [an article]" is listed and isn't tried. "Choose X in [an article]" is both.
 - A web address is a name like any other, so it has to be in the `also:` of the app or of an item.
 - A reader who's stuck is given no more findings until new directions begin.

@@ -71,10 +71,10 @@ item's present or former name in bold or quotes, if no step is read for that nam
 path, or a present or former name in the menus. Its text is never read for steps or names, and a
 command that points at it is listed as `not checked`. Any other link reads as its text does.
 
-That rule has a limit, since a link can't always be told from a menu item. `Go to [Billing](/billing)`
-is only listed if the menus have no Billing, not even as a `was:`, and the steps after it are tried
-on the screen before it. An article that's called "Account", or is linked by its full address, is
-taken for an item.
+That rule has a limit, since a link can't always be told from a menu item. If the menus have no
+Billing, not even as a `was:`, then `Go to [Billing](/billing)` is listed and not tried, and the steps
+after it are tried on the screen before it. An article that's called "Account", or is linked by its
+full address, is taken for an item.
 
 **Readers** are every device and plan, unless one of these narrows them:
 

@@ -57,7 +57,8 @@ pub fn Extractor.extract(self, text: Str) -> Article {
   }
 
   passages = document.blocks.filter_map(block => {
-    passage = Passage { block, tokens: links.tokenize(@vocabulary, document.addresses, block) }
+    var passage = Passage { block, tokens: links.tokenize(@vocabulary, document.addresses, block) }
+    if @is_heading_with_link(passage) { passage.block.kind = :heading(markdown.bold_level) }
     if @is_only_links(passage) { none } else { passage }
   })
 
@@ -75,6 +76,21 @@ pub fn Extractor.extract(self, text: Str) -> Article {
 }
 
 data Passage { block: Block, tokens: List<Token> }
+
+// "**On your TV** ([more help])" is as much a heading as it is without the link.
+fn Extractor.is_heading_with_link(self, passage: Passage) -> Bool {
+  (block, tokens) = (passage.block, passage.tokens)
+  if block.kind is not :paragraph or block.indent > 0 or not block.text.starts_with("**") {
+    return false
+  }
+
+  last = tokens.find_where(token => token.ends_span) else return false
+  rest = tokens[last + 1..]
+  tokens[last].kind is :word
+    and links.are_all_links(rest)
+    and links.without_asides(rest).all(token => token.kind is :link(_))
+    and @directory.only_names_readers(tokens[..last + 1])
+}
 
 // Such a passage is left out, so that it doesn't end the list or the section that it stands in.
 fn Extractor.is_only_links(self, passage: Passage) -> Bool {

@@ -255,6 +255,7 @@ test "readers are still readers when their name is a link" {
     "Tap B ([TV](a) only).",
   )
   expect readers(text) == "B:T"
+  expect readers("**Web**\n\nTap C.\n\n**TV** {each("[D](d)", "([D](d))")}\n\nTap B.") == "C:W B:T"
   expect readers("# TV and [phone](a)\nTap B.") == "B:TP"
   expect problems("# On {each("your [Xbox]", "[Vision Pro]")}(a)\nTap B.").size == 1
 }

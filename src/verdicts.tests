@@ -49,7 +49,14 @@ type Tier = basic | premium
 type Style = numbered | bulleted | paragraphs | one_sentence | with_ok | then_ok | with_arrows
 
 data Branch { gadget: Gadget, words: (Word, Word?, Word?), is_premium: Bool }
-data Topic { gadget: Gadget?, tier: Tier?, style: Style, words: (Word, Word?, Word?) }
+
+data Topic {
+  gadget: Gadget?,
+  tier: Tier?,
+  style: Style,
+  words: (Word, Word?, Word?),
+  has_summary: Bool,
+}
 
 // Whether each path of each device is only for the premium plan.
 type Model { paths: Map<(Gadget, List<Text>), Bool> = Map() }
@@ -115,6 +122,10 @@ fn Topic.text(self) -> Text {
   ]
 
   wanted = labels(@words)
+  if @has_summary {
+    lines += ["To stop it, turn off **{wanted[wanted.size - 1]}**.", ""]
+  }
+
   match @style {
     :numbered => for at, label in wanted { lines.push("{at + 1}. Select **{label}**.") }
     :bulleted => for label in wanted { lines.push("- Tap the {label} button") }
@@ -293,4 +304,130 @@ fn Topic.text_with(self, place: u8, addition: Str) -> Text {
   var lines = @text().split('\n').map(line => copy line)
   lines[Int(place) % lines.size] += addition
   "{lines.join("\n")}\n\n[more]: more.md"
+}
+
+// These draw articles in which some sentences sum up the steps, and work out which from how each
+// article was put together.
+table Wording | text: Str                                    | has_second_name: Bool {
+  purpose     | "To stop it, turn off $1$on."                | false
+  means       | "You can stop it by disabling $1$on."        | false
+  switch_test | "Make sure $1 is off$on."                    | false
+  toggle      | "Tap the toggle next to $1$on."              | false
+  value       | "Set $1 to $2$on."                           | true
+  pair        | "Then turn on $1 and turn off $2$on."        | true
+  announcing  | "With these steps, switch off $1 and $2$on." | true
+}
+
+data Switching { wording: Wording, names: (Word, Word), marking: Marking, condition: Condition }
+
+fn Switching.text(self) -> Text {
+  Directions { opened: none, names: @names, marking: @marking, condition: @condition }.text(
+    @wording.text
+  )
+}
+
+fn Switching.words(self) -> List<Word> {
+  if @wording.has_second_name { [@names.0, @names.1] } else { [@names.0] }
+}
+
+type Piece =
+  | heading(Gadget?, Tier?)
+  | prose
+  | switching(Switching)
+  | switching_item(Word)
+  | choosing_item(Word)
+  | choosing_then_switching(Word, Word)
+
+fn Piece.text(self) -> Text {
+  match self {
+    :heading(gadget, tier) => {
+      device: Text = if gadget is some(named) { " on your {named.name}" } else { "" }
+      plan: Text = if tier is some(named) { " ({named.name} only)" } else { "" }
+      "## Sound{device}{plan}"
+    }
+    :prose => "It takes a minute."
+    :switching(sentence) => sentence.text()
+    :switching_item(word) => "- Turn off **{word.name}**."
+    :choosing_item(word) => "1. Select **{word.name}**."
+    :choosing_then_switching(first, second) =>
+      "Select **{first.name}**. Turn off **{second.name}**."
+  }
+}
+
+fn Piece.words(self) -> List<Word> {
+  match self {
+    :heading(_, _) | :prose => []
+    :switching(sentence) => sentence.words()
+    :switching_item(word) | :choosing_item(word) => [word]
+    :choosing_then_switching(first, second) => [first, second]
+  }
+}
+
+fn Piece.is_for(self, gadget: Gadget, tier: Tier) -> Bool {
+  match self {
+    :heading(device, plan) => (device else gadget) == gadget and (plan else tier) == tier
+    :switching(sentence) =>
+      (sentence.condition, gadget) is (:for_all, _) | (:leading, :tv) | (:trailing, :phone)
+    else => true
+  }
+}
+
+fn summary_positions(pieces: [Piece]) -> List<Int> {
+  var heading: Piece = :heading(none, none), follows_step = false
+  var candidates = List<(Int, List<(Gadget, Tier)>)>(), tried = Set<(Word, (Gadget, Tier))>()
+  everyone = Gadget.all.flat_map(gadget => Tier.all.map(tier => (gadget, tier)))
+  for at, piece in pieces {
+    if piece is :heading(_, _) {
+      heading = piece
+      follows_step = false
+    }
+
+    readers = everyone.filter(
+      ((gadget, tier)) => heading.is_for(gadget, tier) and piece.is_for(gadget, tier)
+    )
+    precedes_list = pieces.get(at + 1) is some(:switching_item(_) | :choosing_item(_))
+    if piece is :switching(_) and (precedes_list or not follows_step) {
+      candidates.push((at, readers))
+      continue
+    }
+
+    for word in piece.words() {
+      follows_step = true
+      tried.extend(readers.map(reader => (word, reader)))
+    }
+  }
+
+  candidates
+    .filter(
+      ((at, readers)) => pieces[at].words()
+        .all(word => readers.any(reader => tried.has((word, reader))))
+    )
+    .map(((at, _)) => at)
+}
+
+fn article_text(pieces: [Piece]) -> Text { pieces.map(piece => piece.text()).join("\n\n") }
+
+test "a summary is listed and counts as prose, and all else is tried" (
+  branches: List<Branch>,
+  pieces: List<Piece>,
+  claims_all: Bool,
+) {
+  menus = menus_with(branches)
+  front_matter = if claims_all { "---\ndevices: all\nplans: all\n---\n" } else { "\n\n\n\n" }
+  text = front_matter + article_text(pieces)
+  extracted = Extractor(menus).extract(text)
+  summaries = summary_positions(pieces)
+  for at, piece in pieces {
+    line = 5 + 2 * at
+    tried = extracted.steps.count(step => step.line == line and step.action is :seek(_))
+    listed = extracted.unchecked.count(note => note.line == line)
+    if summaries.has(at) {
+      expect (line, tried, listed) == (line, 0, 1)
+      var with_prose = copy pieces
+      with_prose[at] = :prose
+      expect gist(menus, text) == gist(menus, front_matter + article_text(with_prose))
+    } else if not extracted.problems.any(note => note.line == line) {
+      expect (line, tried, listed) == (line, piece.words().size, 0)
+    }
+  }
 }

@@ -8,7 +8,7 @@ pub type Kind =
   | directive  // The text is what follows "for:" in a comment.
 
 // A block's text keeps its line breaks, so that each word's line can be worked out.
-pub data Block { line: Int, indent: Int = 0, kind: Kind, text: Text }
+pub data Block { line: Int, indent: Int = 0, kind: Kind, text: Text, is_in_list: Bool = false }
 
 pub data Field { line: Int, name: Text, values: List<Text> }
 
@@ -30,10 +30,29 @@ pub fn parse(text: Str) -> Document {
   body = front_matter_size(lines)
   var splitter = Splitter {}
   for index in body..lines.size { splitter.add_line(index + 1, lines[index]) }
+  mark_lists(edit splitter.blocks, lines)
   Document {
     fields: parse_fields(lines[..body]),
     blocks: splitter.blocks,
     addresses: splitter.addresses,
+  }
+}
+
+// A list holds its items and whatever is indented under them. This goes by the margins as they're
+// written, since a block's `indent` counts a quotation's ">" and is 0 for code.
+fn mark_lists(edit blocks: [Block], lines: [Str]) {
+  var list_margin: Str? = none
+  for edit block in blocks {
+    line = lines[block.line - 1]
+    if block.kind is :directive or line.is_blank() { continue }
+    is_nested = list_margin is some(outer)
+      and line.strip_prefix(outer) is some(rest)
+      and rest.skip(0, blank) > 0
+    if not is_nested {
+      list_margin = if block.kind is :item(_) { line[..line.skip(0, margin)] } else { none }
+    }
+
+    block.is_in_list = list_margin is not none
   }
 }
 

@@ -56,3 +56,24 @@ test "a link's definition is no part of the text" {
   expect document.addresses.get("turn off") == "a.md"
   expect document.blocks.map(block => block.line) == [2]
 }
+
+fn ends_in_list(text: Str) -> Bool { parse(text).blocks.last()?.is_in_list == true }
+
+test "a list holds what's indented under its items" {
+  expect ends_in_list(
+    each(
+      "- A",
+      "1. A <!-- for: TV -->\n\n   B\n\n\tC",
+      "- A\n  - B\n\n  C",
+      "1. A\n\n   > B",
+      "> 1. A\n>\n>    B",
+      "1. A\n   ```\n\n   B\n   ```",
+    )
+  )
+}
+
+test "a margin alone doesn't put a paragraph in a list" {
+  expect not ends_in_list(
+    each("  A", "- A\n\n> B", "- A\n\nB\n\n  C", "- A\n# B\n  C", "  - A\n\n  B")
+  )
+}

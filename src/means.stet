@@ -100,6 +100,7 @@ fn Parser.add_means(edit self, means: Means, follows_command: Bool) {
   if follows_command and means.keys().is_empty() { return }
   if means.reading.points_at_link { @reading.points_at_link = true }
   if means.reading.is_vague { @reading.is_vague = true }
+  if means.reading.navigates { @reading.navigates = true }
   for at, each in means.reading.instructions {
     if each.action is :choose_last {
       @choose_highlighted(each.line)

@@ -13,6 +13,9 @@ pub data Reading {
   points_at_link: Bool = false,  // A command sends the reader to another article.
   named: List<Text> = [],  // the keys of the names that the instructions were read from
   ends_on_highlight: Bool = false,  // Pressing OK next would choose the item that was last found.
+  // It names a place, or has a command that doesn't turn something on or off or set its value. That
+  // includes one that can't be followed, but not one that only points at a link.
+  navigates: Bool = false,
 }
 
 pub fn Reading.is_step(self) -> Bool { @is_vague or not @instructions.is_empty() }
@@ -29,6 +32,8 @@ table Verb  | phrases: Str {
   highlight | "highlight,scroll to,scroll down to,scroll up to"
   set       | "set,change,switch"
 }
+
+fn Verb.adjusts(self) -> Bool { self is :flip | :ensure | :set }
 
 // Words that may come before the verb of a command.
 const preambles = "and,then,next,now,first,finally,just,simply,please,also,from there,after that,"
@@ -73,6 +78,7 @@ fn Parser.read_to_end(edit self) {
       @at += 1
     } else if @eat(rare_conditions) {
       @reading.is_vague = true
+      if @has_navigation_ahead() { @reading.navigates = true }
       return
     } else if @location_at(@at) is some(location) {
       @read_location(location)
@@ -130,6 +136,17 @@ fn Parser.next_verb(self) -> Size? {
   none
 }
 
+fn Parser.has_navigation_ahead(self) -> Bool {
+  for at in @at..@tokens.size {
+    var ahead = @starting_at(at)
+    if ahead.eat_verb() is some(verb) and not verb.adjusts() and not ahead.has_link_for_object() {
+      return true
+    }
+  }
+
+  false
+}
+
 fn Parser.label(self) -> Label? { @vocabulary.label_at(@tokens, @at) }
 fn Parser.begins_path(self, label: Label) -> Bool { @tokens.get(label.end)?.kind == :arrow }
 
@@ -166,14 +183,17 @@ fn Parser.read_clause(edit self) {
   }
 
   if @has_link_for_place() and @next_verb() is not none { @reading.points_at_link = true }
-  if moves_highlight(word_at(@tokens, @at)) and @link_in_clause() is none {
-    @reading.ends_on_highlight = false
-  }
+  is_move = moves_highlight(word_at(@tokens, @at)) and @link_in_clause() is none
+  if is_move { @reading.ends_on_highlight = false }
 
   is_statement = begins_statement(word_at(@tokens, @at))
   is_aside = @eat("you can also,you can")
   is_command = @eat_verb() is some(verb) and @read_command(verb, is_aside)
-  if not is_command and not is_statement and @has_marked_name_ahead() { @reading.is_vague = true }
+  if not is_command and not is_statement and @has_marked_name_ahead() {
+    @reading.is_vague = true
+    if is_move { @reading.navigates = true }
+  }
+
   @skip_clause(is_command, past_and: is_statement and not is_command)
 }
 
@@ -194,7 +214,11 @@ fn Parser.has_marked_name_ahead(self) -> Bool {
 fn Parser.read_command(edit self, verb: Verb, is_aside: Bool) -> Bool {
   line = @tokens[@at - 1].line
   if verb is :back {
-    if not is_aside and not @is_purpose() { @add(line, :back) }
+    if not is_aside and not @is_purpose() {
+      @add(line, :back)
+      @reading.navigates = true
+    }
+
     return not is_aside
   }
 
@@ -209,7 +233,11 @@ fn Parser.read_command(edit self, verb: Verb, is_aside: Bool) -> Bool {
   }
 
   parts = @eat_object(verb) else {
-    if not is_aside and not @is_purpose() { @reading.is_vague = true }
+    if not is_aside and not @is_purpose() {
+      @reading.is_vague = true
+      if not verb.adjusts() and not is_switch { @reading.navigates = true }
+    }
+
     return false
   }
 
@@ -244,6 +272,7 @@ fn Parser.finish_command(
   }
 
   for place in reverse places { @add_place(place) }
+  if parts.any(part => part.link is :inside) { @reading.navigates = true }
   if @is_purpose() {
     @leave_to_means(parts + values)
   } else if values.is_empty() {
@@ -416,6 +445,7 @@ fn Parser.add_place(edit self, place: [Part]) {
 }
 
 fn Parser.add_parts(edit self, verb: Verb, parts: [Part]) {
+  if not verb.adjusts() { @reading.navigates = true }
   for at, part in parts {
     label = part.label
     @reading.named.push(label.key)

@@ -68,14 +68,14 @@ test "a purpose, a warning or a description isn't a step" {
 }
 
 test "what can't be followed is owned up to" {
-  text = each(
-    "Choose a title.",
-    "Select your language.",
-    "Press OK.",
-    "If prompted, tap Allow.",
-    "When you open Settings it loads.",
+  (text, navigates) = each(
+    ("Choose a title.", true),
+    ("Select your language.", true),
+    ("Press OK.", true),
+    ("If prompted, tap Allow.", true),
+    ("When you open Settings it loads.", false),
   )
-  expect reading(text) == Reading { is_vague: true }
+  expect reading(text) == Reading { is_vague: true, navigates }
 }
 
 const pieces: List<Text> = [
@@ -115,7 +115,7 @@ test "prose that only sounds like a place isn't a step" {
 
 test "a fallback or an unknown verb is owned up to" {
   expect reading(each("Note: If you don't see it, select Help.", "Swipe to **Downloads**."))
-    == Reading { is_vague: true }
+    == Reading { is_vague: true, navigates: true }
 }
 
 test "a second verb isn't taken for part of the name after it" {
@@ -222,4 +222,33 @@ test "any other press is owned up to" {
     "Highlight A and press Left to see more.",
   )
   expect says(text) == "find A" and reading(text).is_vague
+}
+
+test "a switch or a value with no place doesn't navigate" {
+  text = each(
+    "To stop it, turn **A** off or uncheck **B**.",
+    "Turn off trailers by disabling A.",
+    "Stop **trailers** by setting A to B.",
+    "Make sure Picture is on.",
+    "Tap the switch next to A.",
+    "Press Right to turn on A.",
+    "Turn off A in the Streamly app on your TV.",
+    "Turn off A, and turn it on later.",
+    "Turn off A, and if asked, turn off B.",
+  )
+  expect says(text).contains("find ") and not reading(text).navigates
+}
+
+test "a place or any other command navigates" {
+  text = each(
+    "Turn off A in Settings.",
+    "From the home screen, set A to B.",
+    "Turn off **B > A**.",
+    "Turn off A (Settings > B).",
+    "Turn off A by selecting A.",
+    "Turn off A and go back.",
+    "Pick a show and turn off A.",
+    "Find A.",
+  )
+  expect reading(text).navigates
 }

@@ -8,6 +8,7 @@ import ./phrases { Reading }
 import ./scopes { Directory, Scope }
 import ./sentences { Token, quote, word_at }
 import ./steps { Action, Audience, Step }
+import ./summaries { Ledger, SentenceId, Summary }
 
 pub data Note { line: Int, text: Text }
 
@@ -50,29 +51,28 @@ pub fn Extractor.extract(self, text: Str) -> Article {
   plans =
     listed(document.fields, "plan", everyone.plans, edit problems, name => @directory.plan(name))
   claimed = Scope { devices: devices?.names, plans: plans?.names }.narrow(everyone)
-  var builder = Builder {
-    extractor: self,
-    article: Article { devices, plans, problems },
-    outline: Outline(claimed),
-  }
-
   passages = document.blocks.filter_map(block => {
     var passage = Passage { block, tokens: links.tokenize(@vocabulary, document.addresses, block) }
     if @is_heading_with_link(passage) { passage.block.kind = :heading(markdown.bold_level) }
     if @is_only_links(passage) { none } else { passage }
   })
 
-  for at, passage in passages {
-    match passage.block.kind {
-      :heading(level) => builder.add_heading(passage, level)
-      :directive => builder.add_directive(passage.block)
-      :item(_) | :paragraph =>
-        builder.add_text(passage, passages.get(at + 1)?.block.kind == :paragraph)
+  // Whether a sentence is a step changes how the text around it is read. So all that look like
+  // summaries are taken for prose, and the article is read again if some of them sum up nothing.
+  var not_summaries = Set<SentenceId>()
+  loop {
+    var builder = Builder {
+      extractor: self,
+      article: Article { devices, plans, problems },
+      outline: Outline(claimed),
+      not_summaries,
     }
-  }
 
-  builder.finish_section()
-  builder.article
+    builder.add_passages(passages)
+    unsupported = builder.ledger.unsupported(@menus)
+    if unsupported.is_empty() { return builder.article }
+    not_summaries.extend(unsupported)
+  }
 }
 
 data Passage { block: Block, tokens: List<Token> }
@@ -184,6 +184,10 @@ type Builder {
   leads_on: Bool = false,             // The last sentence had a step, and ended with a colon.
   lasting_depth: Int? = none,         // that of a lead-in which covers the paragraphs after it
   highlighting: List<Audience> = [],  // the readers whose last step was to highlight an item
+  not_summaries: Set<SentenceId>,
+  ledger: Ledger = Ledger(),
+  // A step has come since the last heading, other than in a paragraph that may sum up.
+  follows_step: Bool = false,
 }
 
 // Headings are shallower than any text, and a list is deeper than the paragraph before it.
@@ -196,6 +200,18 @@ fn depth_of(block: Block) -> Int {
 // Reads the 2 of "Step 2".
 fn step_number(tokens: [Token]) -> Int? {
   if word_at(tokens, 0) == "step" { word_at(tokens, 1).to_int() } else { none }
+}
+
+fn Builder.add_passages(edit self, passages: [Passage]) {
+  for at, passage in passages {
+    match passage.block.kind {
+      :heading(level) => @add_heading(passage, level)
+      :directive => @add_directive(passage.block)
+      :item(_) | :paragraph => @add_text(passage, passages[at + 1..])
+    }
+  }
+
+  @finish_section()
 }
 
 fn Builder.add_heading(edit self, heading: Passage, level: Int) {
@@ -233,7 +249,8 @@ fn Builder.add_break(edit self, line: Int, take action: Action) {
 }
 
 fn Builder.finish_section(edit self) {
-  if @step_heading.take() is some(heading) { @add_text(heading, precedes_paragraph: false) }
+  if @step_heading.take() is some(heading) { @add_text(heading, following: []) }
+  @follows_step = false
   @list = :outside
   @lasting_depth = none
 }
@@ -248,7 +265,7 @@ fn Builder.add_directive(edit self, block: Block) {
   if edit @breaks.last() is some(step) { step.audience = audience }
 }
 
-fn Builder.add_text(edit self, passage: Passage, precedes_paragraph: Bool) {
+fn Builder.add_text(edit self, passage: Passage, following: [Passage]) {
   block = passage.block
   depth = depth_of(block)
   @outline.close(if @lasting_depth == depth { depth + 1 } else { depth })
@@ -262,6 +279,9 @@ fn Builder.add_text(edit self, passage: Passage, precedes_paragraph: Bool) {
 
   var lead_ins = 0, is_accounted_for = false
   worded = all.filter(tokens => not links.are_all_links(tokens))
+  readings = worded.map(tokens => phrases.read(@extractor.vocabulary, links.without_asides(tokens)))
+  may_sum_up = @may_sum_up(passage, readings, following)
+  first_step = @article.steps.size
   for at, written in worded {
     tokens = links.without_asides(written)
     sentence = Note { line: written[0].line, text: quote(written) }
@@ -275,8 +295,10 @@ fn Builder.add_text(edit self, passage: Passage, precedes_paragraph: Bool) {
     }
 
     lead_ins = if lead_in is none { 0 } else { lead_ins + 1 }
-    reading = @read_sentence(tokens, number)
-    if @is_unchecked(block, tokens, reading) {
+    id = SentenceId { block_line: block.line, position: at }
+    is_summary = may_sum_up and @try_add_summary(id, tokens, readings[at], depth)
+    reading = if is_summary { Reading {} } else { @read_sentence(tokens, number, readings[at]) }
+    if is_summary or @is_unchecked(block, tokens, reading) {
       is_accounted_for = true
       @article.unchecked.push(sentence)
     }
@@ -291,12 +313,19 @@ fn Builder.add_text(edit self, passage: Passage, precedes_paragraph: Bool) {
         @join(tokens, reading, number, opens_block: at == 0),
       )
     } else if lead_in is not none and (not reading.points_at_link or at == worded.size - 1) {
-      @settle_lead_in(tokens, depth, precedes_paragraph)
+      @settle_lead_in(tokens, depth, following.first()?.block.kind == :paragraph)
     }
 
     has_steps = not reading.instructions.is_empty()
     if has_steps and number is not none { @list = :among_steps }
     @leads_on = has_steps and ends_with_colon(tokens)
+  }
+
+  if not may_sum_up {
+    @ledger.add_steps(@article.steps[first_step..])
+    if readings.any(reading => reading.instructions.any(each => each.action is not :pause)) {
+      @follows_step = true
+    }
   }
 
   if block.kind is :item(some(_)) and not is_accounted_for and all.first() is some(tokens) {
@@ -305,16 +334,63 @@ fn Builder.add_text(edit self, passage: Passage, precedes_paragraph: Bool) {
   }
 }
 
+// Paragraphs that begin with "Step 1", "Step 2" and so on are a list too.
+fn Passage.is_in_list(self) -> Bool {
+  @block.is_in_list or (@block.kind is :paragraph and step_number(@tokens) is not none)
+}
+
+// Whether this is the kind of paragraph that a summary may stand in.
+fn Builder.may_sum_up(self, passage: Passage, readings: [Reading], following: [Passage]) -> Bool {
+  if passage.block.kind is not :paragraph or passage.is_in_list() { return false }
+  if readings.any(reading => reading.navigates) { return false }
+  not @follows_step
+    or (following.first_where(each => each.block.kind is not :directive) is some(next)
+      and next.is_in_list())
+}
+
+// Takes a sentence in such a paragraph for a summary, or returns false if it can't be one.
+fn Builder.try_add_summary(
+  edit self,
+  id: SentenceId,
+  tokens: [Token],
+  reading: Reading,
+  depth: Int,
+) -> Bool {
+  keys = reading.keys()
+  if keys.is_empty() or @not_summaries.has(id) or @is_skipped() { return false }
+  var outline = copy @outline
+  if @extractor.directory.trailing_scope(tokens) is some(scope) {
+    outline.open(Section { depth: depth + 1, line: tokens[0].line, scope })
+  }
+
+  // A step whose readers can't be worked out has to fail its article.
+  audience = outline.audience()
+  if doubt_in(outline, audience) is not none { return false }
+  @ledger.add_summary(Summary {
+    id,
+    keys,
+    audience,
+    has_lead_in: @extractor.directory.lead_in(tokens) is not none,
+    heading_line: @step_heading?.block.line,
+  })
+
+  true
+}
+
 // Reads a sentence in the light of the step before it, which decides what "Press OK" does.
-fn Builder.read_sentence(edit self, tokens: [Token], number: Int?) -> Reading {
-  if @highlighting.is_empty() { return phrases.read(@extractor.vocabulary, tokens) }
+fn Builder.read_sentence(edit self, tokens: [Token], number: Int?, alone: Reading) -> Reading {
+  if @highlighting.is_empty() { return alone }
   scope = @extractor.directory.trailing_scope(tokens) else Scope {}
   audience = scope.narrow(@outline.audience())
   starts_over =
     @breaks.any(step => step.action is :start_over) and @stated_join(tokens, number) is none
   follows_highlight =
     not starts_over and @highlighting.any(readers => not readers.shared_with(audience).is_empty())
-  reading = phrases.read(@extractor.vocabulary, tokens, follows_highlight)
+  reading = if follows_highlight {
+    phrases.read(@extractor.vocabulary, tokens, follows_highlight)
+  } else {
+    copy alone
+  }
 
   // A step that can't be followed, such as "Press Down", ends a highlight too.
   if reading.instructions.is_empty() and (reading.is_vague or not reading.ends_on_highlight) {
@@ -422,13 +498,18 @@ fn Builder.add_sentence(
   @outline.close(depth + 1)
 }
 
-fn Builder.problem(self, audience: Audience, line: Int) -> Note? {
-  for section in @outline.sections {
+fn doubt_in(outline: Outline, audience: Audience) -> Note? {
+  for section in outline.sections {
     doubt = section.scope.doubt else continue
     is_settled = doubt is :maybe_a_topic(_) and audience.devices.size == 1
     if not is_settled { return Note { line: section.line, text: doubt.message() } }
   }
 
+  none
+}
+
+fn Builder.problem(self, audience: Audience, line: Int) -> Note? {
+  if doubt_in(@outline, audience) is some(note) { return note }
   if @extractor.menus.devices.any(
     device => device.plans.any(plan => audience.has(device.name.text, plan))
   ) {

@@ -3,14 +3,6 @@ part of phrases
 
 data Means { start: Size, end: Size, reading: Reading }
 
-fn Means.keys(self) -> List<Text> {
-  @reading.instructions.filter_map(each => if each.action is :seek(target) {
-    copy target.key
-  } else {
-    none
-  })
-}
-
 const verb_words =
   Set.of(Verb.all.flat_map(verb => verb.phrases.split(',').map(phrase => copy phrase.cut(' ').0)))
 
@@ -86,10 +78,12 @@ fn Parser.next_means(self) -> Means? {
 
 // Whether the command that has just been read only says what the steps after it are for, as in
 // "turn off Autoplay by opening Settings".
-fn Parser.is_purpose(self) -> Bool { @next_means() is some(means) and not means.keys().is_empty() }
+fn Parser.is_purpose(self) -> Bool {
+  @next_means() is some(means) and not means.reading.keys().is_empty()
+}
 
 fn Parser.leave_to_means(edit self, purpose: [Part]) {
-  keys = (@next_means() else panic("a purpose has its means")).keys()
+  keys = (@next_means() else panic("a purpose has its means")).reading.keys()
   if not purpose.all(part => keys.has(part.label.key)) { @reading.is_vague = true }
 }
 
@@ -97,7 +91,7 @@ fn Parser.add_means(edit self, means: Means, follows_command: Bool) {
   @at = means.end
 
   // "Go back by pressing Back" is one step.
-  if follows_command and means.keys().is_empty() { return }
+  if follows_command and means.reading.keys().is_empty() { return }
   if means.reading.points_at_link { @reading.points_at_link = true }
   if means.reading.is_vague { @reading.is_vague = true }
   if means.reading.navigates { @reading.navigates = true }

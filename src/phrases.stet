@@ -20,6 +20,15 @@ pub data Reading {
 
 pub fn Reading.is_step(self) -> Bool { @is_vague or not @instructions.is_empty() }
 
+// Returns the keys of the items that it seeks.
+pub fn Reading.keys(self) -> List<Text> {
+  @instructions.filter_map(each => if each.action is :seek(target) {
+    copy target.key
+  } else {
+    none
+  })
+}
+
 // Longer phrases come before those that they begin with.
 table Verb  | phrases: Str {
   go        | "open,go to,go into,go back to,return to,navigate to,head to,visit,launch,restart"

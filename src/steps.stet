@@ -29,6 +29,15 @@ pub fn Audience.shared_with(self, other: Audience) -> Audience {
   }
 }
 
+// A device and a plan that they both list are no reader, if the plan doesn't include that device.
+pub fn Audience.shares_reader(self, other: Audience, menus: Menus) -> Bool {
+  menus.devices.any(
+    device => device.plans.any(
+      plan => @has(device.name.text, plan) and other.has(device.name.text, plan)
+    )
+  )
+}
+
 // Returns the readers whom `other` leaves out for their device, and then those left out for their
 // plan.
 pub fn Audience.without(self, other: Audience) -> [Audience; 2] {

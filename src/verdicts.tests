@@ -308,14 +308,14 @@ fn Topic.text_with(self, place: u8, addition: Str) -> Text {
 
 // These draw articles in which some sentences sum up the steps, and work out which from how each
 // article was put together.
-table Wording | text: Str                                    | has_second_name: Bool {
-  purpose     | "To stop it, turn off $1$on."                | false
-  means       | "You can stop it by disabling $1$on."        | false
-  switch_test | "Make sure $1 is off$on."                    | false
-  toggle      | "Tap the toggle next to $1$on."              | false
-  value       | "Set $1 to $2$on."                           | true
-  pair        | "Then turn on $1 and turn off $2$on."        | true
-  announcing  | "With these steps, switch off $1 and $2$on." | true
+table Wording | text: Str                                   | has_second_name: Bool {
+  purpose     | "To stop it, turn off $1$on."               | false
+  means       | "You can stop it by disabling $1$on."       | false
+  switch_test | "Make sure $1 is off$on."                   | false
+  toggle      | "Tap the toggle next to $1$on."             | false
+  value       | "Set $1 to $2$on."                          | true
+  pair        | "Then turn on $1 and turn off $2$on."       | true
+  announcing  | "With these steps, switch off $1 or $2$on." | true
 }
 
 data Switching { wording: Wording, names: (Word, Word), marking: Marking, condition: Condition }
@@ -324,6 +324,11 @@ fn Switching.text(self) -> Text {
   Directions { opened: none, names: @names, marking: @marking, condition: @condition }.text(
     @wording.text
   )
+}
+
+// Prose may have a lead-in too, which ends any before it.
+fn Switching.as_prose(self) -> Text {
+  "{@condition.before}{if @wording is :announcing { "here are the steps" } else { "it's quick" }}."
 }
 
 fn Switching.words(self) -> List<Word> {
@@ -354,6 +359,12 @@ fn Piece.text(self) -> Text {
   }
 }
 
+fn Piece.is_item(self) -> Bool { self is :switching_item(_) | :choosing_item(_) }
+
+fn Piece.introduces_tv_steps(self) -> Bool {
+  self is :switching(Switching { wording: :announcing, condition: :leading, .. })
+}
+
 fn Piece.words(self) -> List<Word> {
   match self {
     :heading(_, _) | :prose => []
@@ -372,8 +383,11 @@ fn Piece.is_for(self, gadget: Gadget, tier: Tier) -> Bool {
   }
 }
 
-fn summary_positions(pieces: [Piece]) -> List<Int> {
+// How much a lead-in covers depends on whether its sentence was tried, so this is given the
+// positions of the sentences that weren't. It returns those that the rule then calls summaries.
+fn summary_positions(pieces: [Piece], untried: [Int]) -> List<Int> {
   var heading: Piece = :heading(none, none), follows_step = false
+  var is_for_tv = false, covers_paragraphs = false
   var candidates = List<(Int, List<(Gadget, Tier)>)>(), tried = Set<(Word, (Gadget, Tier))>()
   everyone = Gadget.all.flat_map(gadget => Tier.all.map(tier => (gadget, tier)))
   for at, piece in pieces {
@@ -382,10 +396,20 @@ fn summary_positions(pieces: [Piece]) -> List<Int> {
       follows_step = false
     }
 
+    precedes_list = pieces.get(at + 1) is some(next) and next.is_item()
+    if piece is :switching(Switching { condition: :leading, .. }) {
+      is_remark = untried.has(at) and not piece.introduces_tv_steps()
+      is_for_tv = not is_remark
+      covers_paragraphs = untried.has(at) and not precedes_list
+    } else if piece is :heading(_, _) or not (piece.is_item() or covers_paragraphs) {
+      is_for_tv = false
+    }
+
     readers = everyone.filter(
-      ((gadget, tier)) => heading.is_for(gadget, tier) and piece.is_for(gadget, tier)
+      ((gadget, tier)) => heading.is_for(gadget, tier)
+        and piece.is_for(gadget, tier)
+        and (gadget is :tv or not is_for_tv)
     )
-    precedes_list = pieces.get(at + 1) is some(:switching_item(_) | :choosing_item(_))
     if piece is :switching(_) and (precedes_list or not follows_step) {
       candidates.push((at, readers))
       continue
@@ -405,8 +429,6 @@ fn summary_positions(pieces: [Piece]) -> List<Int> {
     .map(((at, _)) => at)
 }
 
-fn article_text(pieces: [Piece]) -> Text { pieces.map(piece => piece.text()).join("\n\n") }
-
 test "a summary is listed and counts as prose, and all else is tried" (
   branches: List<Branch>,
   pieces: List<Piece>,
@@ -414,18 +436,19 @@ test "a summary is listed and counts as prose, and all else is tried" (
 ) {
   menus = menus_with(branches)
   front_matter = if claims_all { "---\ndevices: all\nplans: all\n---\n" } else { "\n\n\n\n" }
-  text = front_matter + article_text(pieces)
+  blocks = pieces.map(piece => piece.text())
+  text = front_matter + blocks.join("\n\n")
   extracted = Extractor(menus).extract(text)
-  summaries = summary_positions(pieces)
+  summaries = summary_positions(pieces, extracted.unchecked.map(note => (note.line - 5) / 2))
   for at, piece in pieces {
     line = 5 + 2 * at
     tried = extracted.steps.count(step => step.line == line and step.action is :seek(_))
     listed = extracted.unchecked.count(note => note.line == line)
-    if summaries.has(at) {
+    if summaries.has(at) and piece is :switching(sentence) {
       expect (line, tried, listed) == (line, 0, 1)
-      var with_prose = copy pieces
-      with_prose[at] = :prose
-      expect gist(menus, text) == gist(menus, front_matter + article_text(with_prose))
+      var with_prose = copy blocks
+      with_prose[at] = sentence.as_prose()
+      expect gist(menus, text) == gist(menus, front_matter + with_prose.join("\n\n"))
     } else if not extracted.problems.any(note => note.line == line) {
       expect (line, tried, listed) == (line, piece.words().size, 0)
     }

@@ -358,3 +358,9 @@ test "the only step under a numbered heading doesn't sum up that heading" {
 test "a sentence that sums up nothing doesn't take away the steps of one that does" {
   expect sums_up("# Web\n$\n# Steps\nOn TV, turn off C:\n\nTap B.")
 }
+
+test "a link after the readers have been named doesn't add to them" {
+  heading = each("For Premium members", "On the TV app", "TV only", "For [Premium](p) members")
+  (with_link, without_link) = ("# {heading} [Xbox steps](a)\nTap B.", "# {heading}\nTap B.")
+  expect extracted(with_link) == extracted(without_link)
+}

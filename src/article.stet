@@ -234,12 +234,11 @@ fn Builder.add_heading(edit self, heading: Passage, level: Int) {
 
   if number is some(n) and n > 1 { return }
 
-  // "On your TV" may be one branch of directions that began above it.
-  action: Action = if @extractor.directory.only_names_readers(tokens) {
-    :pause
-  } else {
-    :start_over
-  }
+  // "On your TV" may be one branch of directions that began above it, even with a link after it.
+  unlinked = tokens[..(tokens.find_last_where(token => token.kind is :word) else -1) + 1]
+  is_branch = @extractor.directory.only_names_readers(tokens)
+    or @extractor.directory.only_names_readers(unlinked)
+  action: Action = if is_branch { :pause } else { :start_over }
 
   @add_break(block.line, action)
 }

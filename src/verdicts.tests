@@ -113,7 +113,7 @@ fn Model.stuck_at(self, gadget: Gadget, tier: Tier, wanted: [Text]) -> Text? {
   none
 }
 
-const lines_per_topic = 10
+const lines_per_topic = 11
 
 fn Topic.text(self) -> Text {
   var lines: List<Text> = [
@@ -123,7 +123,8 @@ fn Topic.text(self) -> Text {
 
   wanted = labels(@words)
   if @has_summary {
-    lines += ["To stop it, turn off **{wanted[wanted.size - 1]}**.", ""]
+    // With two blank lines, it's still a paragraph of its own if a link is written on one of them.
+    lines += ["To stop it, turn off **{wanted[wanted.size - 1]}**.", "", ""]
   }
 
   match @style {

@@ -45,6 +45,14 @@ END
 awk 'BEGIN { for (n = 0; n < 500; n++) printf "you\047ll find **Area 0** and "; print "wait." }' > long.md
 timeout 60 "$PROGRAM" menus.txt long.md > /dev/null
 
+# Nor does an article of many summaries, even if one of them sums up nothing.
+awk 'BEGIN {
+  print "Turn on Area 1.\n"
+  for (n = 0; n < 2000; n++) print "Turn off Item 1.\n1. Go to Area 0 > Group 0 > Item 1.\n"
+}' > summaries.md
+timeout 60 "$PROGRAM" menus.txt summaries.md > report.txt
+test "$(grep -c 'not checked' report.txt)" = 2000
+
 # Articles behind a link aren't silently passed over.
 mkdir linked
 cp help/1.md linked

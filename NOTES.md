@@ -1,7 +1,9 @@
 # Notes
 
 ## Open questions
-None.
+- Should a sentence that carries on directions be a summary? By the rule in README.md, "Turn off X"
+  alone under a heading "Step 3" is one, if other directions for its readers try X. So it's listed
+  and not tried, even if steps 1 and 2 lead to the wrong screen.
 
 ## Rules that must always hold
 1. An article passes only if its steps work on every device and plan that it claims to cover.
@@ -15,6 +17,9 @@ None.
 8. The same directions get the same verdict, readers and suggestion in each wording that's read.
 9. Adding a link to another article never makes an article fail. Rules 1, 2 and 6 outrank this one,
    so a link still names readers if it begins a heading or is part of a phrase like "on your [TV]".
+10. An article with a summary gets the same verdict and findings as it would with plain prose in
+    that place.
+11. A summary never hides a broken step in the directions that it sums up.
 
 ## Other rules
 - Names are compared without regard to case, spacing, hyphens, "&" for "and" or a closing ellipsis.
@@ -37,6 +42,15 @@ None.
 - In "choose A or B", both have to be there.
 - After two lead-ins in a row ("On TV, …. On phones, …."), the next sentence is for everyone again.
 - What follows "if prompted" or "if you don't see" is listed as not checked.
+- A summary's lead-in lasts as it would in prose: "On your TV, turn off X." is a remark, and narrows
+  the steps below it only if it ends with a colon or mentions "steps".
+- In the rule on summaries, "Pick a show", "Press OK" and "Swipe to **X**" are commands of another
+  kind, but aren't steps. A command that only points at a link is neither. "In the app" names no
+  place, and an item's `also:` or `was:` name is another name.
+- Paragraphs that begin with "Step 1" and so on are a list. What's indented under an item is in it.
+- A sentence with a half for each device counts as two, and either may be a summary.
+- A sentence whose readers can't be worked out is never a summary. Nor does one sum up the heading
+  that it's under, such as "Step 3: Turn off X".
 - Links may be inline, references or `<a>` tags. The app's name counts as a name in the menus for the
   rule on links, and a device's or a plan's doesn't.
 - A paragraph, a bullet or a line in bold that's only links to other articles is passed over, unless

@@ -67,6 +67,22 @@ item's present or former name in bold or quotes, if no step is read for that nam
 | "Highlight X" or "Scroll to X", with "press OK", Enter or Select straight after it or as the next step | "Choose X". Highlighting alone opens nothing |
 | "Use the arrow keys to …", or "Press Left to …" with Left, Right, Up, Down or Menu | the command after it |
 
+**A summary** says what to do, and leaves it to other steps to say how: "To stop trailers, turn off
+**Autoplay previews**." A sentence is one if all of these are true:
+
+- Its only commands turn items on or off, in any wording that's read, or set their values. It names
+  no place to find them.
+- Its paragraph is outside any list, and has no command of another kind.
+- That paragraph has a list straight after it, or no step comes before it since the last heading (or
+  the article's start), except in other such paragraphs.
+- Each name that it would try is also tried by a step outside such paragraphs, earlier or later, that
+  shares at least one reader with it.
+
+A summary is listed as `not checked`, and is tried on nobody. It doesn't count as steps for the
+readers that the front matter claims. Every other sentence is tried, so "Turn off Autoplay previews"
+fails if nothing tells its readers the way there. The rule has a limit: "Turn off X in Settings"
+names a place, so it's taken for exact directions.
+
 **A link** whose address has no `://` points to another article, unless its whole text is a menu
 path, or a present or former name in the menus. Its text is never read for steps or names, and a
 command that points at it is listed as `not checked`. Any other link reads as its text does.
@@ -106,9 +122,12 @@ Proved, for the steps, readers and menus as they were read, in any run that fini
   has every item on it.
 
 Only tested: reading the menu file, Markdown and English (including which device a heading means,
-and which section a step is in), which screen each kind of step leaves the reader on, whether a
-suggestion is the likeliest, noticing claimed readers who have no steps, and the printed report.
+which section a step is in, and which sentences are summaries), which screen each kind of step leaves
+the reader on, whether a suggestion is the likeliest, noticing claimed readers who have no steps, and
+the printed report.
+
 Generated menus and articles are also compared with an independent model. Other generated cases check
 that each wording gets the verdict of its plain form, that an item in bold or quotes is always tried
-or listed, and that adding a link to another article changes no verdict. English is read by rules of
-thumb, so a step with an unusual verb and nothing in bold can be missed.
+or listed, that a summary gets the verdict and findings of prose and hides no broken step in the
+directions after it, and that adding a link to another article changes no verdict. English is read
+by rules of thumb, so a step with an unusual verb and nothing in bold can be missed.

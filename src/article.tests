@@ -136,9 +136,13 @@ test "a marked name is tried or listed, whatever is around it" (before: List<u8>
     found = extracted("{start}{name} {jumble(after)}")
     is_tried = found.steps.any(step => step.action is :seek(target) and target.key == "picture")
     is_listed = found.unchecked.any(note => note.line == line and note.text.contains("icture"))
-    expect is_tried or is_listed
+    expect is_tried or is_listed or found.problems.has(Note { line, text: no_readers })
   }
 }
+
+const no_readers = "the front matter and headings leave no device and plan for this step"
+
+expect problems("the **Sound > Picture** on your TV don't on your TV") == ["1: {no_readers}"]
 
 fn unchecked(text: Str) -> List<Text> { extracted(text).unchecked.map(note => copy note.text) }
 

@@ -42,8 +42,11 @@
 - In "choose A or B", both have to be there.
 - After two lead-ins in a row ("On TV, …. On phones, …."), the next sentence is for everyone again.
 - What follows "if prompted" or "if you don't see" is listed as not checked.
-- A summary's lead-in lasts as it would in prose: "On your TV, turn off X." is a remark, and narrows
-  the steps below it only if it ends with a colon or mentions "steps".
+- After a remark, steps are announced by a closing colon, or by "steps" with "follow", "use" or
+  "here". They stay for everyone if the remark is a denial ("On TV, you can't …") or refers its
+  readers to a link, or if a step or a mention of other readers ("Otherwise") comes first.
+- A lead-in that introduces paragraphs, and not a list, lasts until the next lead-in or heading.
+- A summary's lead-in lasts as it would in prose, so "On your TV, turn off X." alone is a remark.
 - In the rule on summaries, "Pick a show", "Press OK" and "Swipe to **X**" are commands of another
   kind, but aren't steps. A command that only points at a link is neither. "In the app" names no
   place, and an item's `also:` or `was:` name is another name.

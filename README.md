@@ -101,6 +101,11 @@ full address, is taken for an item.
 | a lead-in such as "On your phone, …" or "TV: …" | the rest of its paragraph or item, and a list that it introduces |
 | "… on your TV" or "… (Premium only)" after an item's name | its whole sentence |
 
+A lead-in whose sentence has no step has to introduce some: it stands alone, ends with a colon or
+mentions "steps", or its paragraph goes on to announce them, as in "On your TV, you can stop
+trailers. Follow these steps:". Otherwise it's a remark, such as "On TV, the icon is gray.", and
+covers only its own sentence, so that it excuses no device from the steps after it.
+
 A link to another article names readers only if it begins a heading, or is part of such a phrase, as
 in `On your [TV](tv.md)`.
 

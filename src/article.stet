@@ -1,4 +1,6 @@
 // Turns an article into a list of steps, each with the readers that it's for.
+part lead_ins
+
 import ./labels { Vocabulary }
 import ./links
 import ./markdown { Block, Field }
@@ -276,10 +278,11 @@ fn Builder.add_text(edit self, passage: Passage, following: [Passage]) {
     if not @leads_on { @add_break(block.line, :pause) }
   }
 
-  var lead_ins = 0, is_accounted_for = false
+  var lead_ins = 0, is_accounted_for = false, remark: Section? = none
   worded = all.filter(tokens => not links.are_all_links(tokens))
   readings = worded.map(tokens => phrases.read(@extractor.vocabulary, links.without_asides(tokens)))
   may_sum_up = @may_sum_up(passage, readings, following)
+  precedes_paragraph = following.first()?.block.kind == :paragraph
   first_step = @article.steps.size
   for at, written in worded {
     tokens = links.without_asides(written)
@@ -302,6 +305,9 @@ fn Builder.add_text(edit self, passage: Passage, following: [Passage]) {
       @article.unchecked.push(sentence)
     }
 
+    has_steps = not reading.instructions.is_empty()
+    if has_steps or lead_in is not none { remark = none }
+    @resume_remark(edit remark, tokens, precedes_paragraph)
     if reading.is_step() {
       is_accounted_for = true
       @add_sentence(
@@ -312,10 +318,10 @@ fn Builder.add_text(edit self, passage: Passage, following: [Passage]) {
         @join(tokens, reading, number, opens_block: at == 0),
       )
     } else if lead_in is not none and (not reading.points_at_link or at == worded.size - 1) {
-      @settle_lead_in(tokens, depth, following.first()?.block.kind == :paragraph)
+      ended = @settle_lead_in(tokens, depth, precedes_paragraph)
+      if lead_ins == 1 and may_lead_to_steps(tokens) { remark = ended }
     }
 
-    has_steps = not reading.instructions.is_empty()
     if has_steps and number is not none { @list = :among_steps }
     @leads_on = has_steps and ends_with_colon(tokens)
   }
@@ -411,24 +417,6 @@ fn Builder.is_unchecked(self, block: Block, tokens: [Token], reading: Reading) -
   if @is_skipped() and not reading.instructions.is_empty() { return true }
   block.kind is not :heading(_)
     and @extractor.vocabulary.marked_items(tokens).any(key => not reading.named.has(key))
-}
-
-fn ends_with_colon(tokens: [Token]) -> Bool { word_at(tokens, tokens.size - 1) == ":" }
-
-// "Follow these steps" does, but not "follow the steps in [another article]".
-fn announces_steps(tokens: [Token]) -> Bool {
-  at = tokens.find_where(token => token.lower == "steps") else return false
-  word_at(tokens, at + 1) is not "in" | "at"
-    or not tokens[at..].any(token => token.kind is :link(_))
-}
-
-// Decides how long a lead-in lasts when its sentence has no step. One that only makes a remark, as
-// "On TV, autoplay is always on" does, mustn't excuse other devices from the steps that follow.
-fn Builder.settle_lead_in(edit self, tokens: [Token], depth: Int, precedes_paragraph: Bool) {
-  introduces = ends_with_colon(tokens)
-    or announces_steps(tokens)
-    or @extractor.directory.only_names_readers(tokens)
-  if not introduces { @outline.close(depth) } else if precedes_paragraph { @lasting_depth = depth }
 }
 
 // How a sentence's steps relate to those before them.

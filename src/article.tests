@@ -56,6 +56,40 @@ test "a remark or a closing condition covers only its sentence" {
   expect readers("Tap B on your phone. Tap C.") == "B:P C:TPW"
 }
 
+test "a remark covers the steps that its paragraph goes on to announce" {
+  remark = each("On your TV, you can stop trailers.", "On [TV](a), you can stop [trailers](b).")
+  announcement = each(
+    "Follow these steps:",
+    "Follow the steps below.",
+    "It's quick. Here's how:",
+    "Turn them off like this:",
+    "Turn off **B**. With your TV remote:",
+  )
+  steps = each("1. Tap B.\n2. Tap C.\n", "\nTap B.\n\nTap C.\n# More")
+  expect readers("{remark} {announcement}\n{steps}\nTap D.") == "B:T C:T D:TPW"
+}
+
+expect readers("On TV, tap B.\n\nOn other devices, it's quick. Like so:\n1. Tap C.") == "B:T C:PW"
+expect problems("On Xbox, it's quick. Follow these steps:\n1. Tap B.").size == 1
+
+test "a remark excuses nobody from steps that may be for others" {
+  start = each(
+    "On TV, it's always on. It's quick.",
+    "On TV, it's always on. These steps won't help.",
+    "On TV, it's always on. Otherwise, follow these steps:",
+    "On TV, it's always on. For other devices, follow these steps:",
+    "On TV, it's always on. Phones can stop it. Follow these steps:",
+    "On TV, it's always on.\n\nFollow these steps:",
+    "On TV, it's blue. On the web, it's red. Follow these steps:",
+    "On TV, you can't stop trailers. Follow these steps:",
+    "On Xbox, see [C](c). Follow these steps:",
+    "On TV, it's always on. More help: [C](c)",
+  )
+  expect readers("{start}\n1. Tap B.") == "B:TPW"
+}
+
+expect readers("On TV, it's blue. Tap B. Then do this:\n1. Tap C.") == "B:TPW C:TPW"
+
 test "a comment overrules its heading" {
   expect readers(
     "# Cast to your TV\n<!-- for: Phone -->\nTap B.\n# On TV <!-- for: all -->\nTap C."

@@ -20,9 +20,7 @@ fn may_precede_verb(token: Token) -> Bool {
 // Whether the clause that these end with says that something isn't so.
 fn ends_in_denial(tokens: [Token]) -> Bool {
   start = tokens.find_last_where(token => token.kind is :punctuation) else 0
-  tokens[start..].any(
-    token => token.lower is "not" | "cannot" | "never" or token.lower.ends_with("n't")
-  )
+  tokens[start..].any(token => token.is_denial())
 }
 
 // Returns the sentence with the -ing verbs after this "by" turned into commands. It stops where

@@ -24,8 +24,8 @@ pub fn Outline.close(edit self, depth: Int) {
 pub fn Outline.open(edit self, take section: Section) {
   @close(section.depth)
   if section.scope.is_rest {
-    section.scope.devices =
-      @claimed.devices.filter(device => not @served.has((section.depth, device)))
+    section.scope.devices = section.scope.narrow(@claimed).devices
+      .filter(device => not @served.has((section.depth, device)))
     @served.retain(((at, _)) => at < section.depth)
   } else if section.scope.devices is some(devices) {
     for device in devices { @served.push_unique((section.depth, device)) }

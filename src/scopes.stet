@@ -299,6 +299,21 @@ pub fn Directory.only_names_readers(self, text: [Token]) -> Bool {
   tokens[end..].all(token => token.kind is :punctuation) and not @heading_scope(tokens).is_silent()
 }
 
+// Whether a sentence brings up readers who are outside this scope, by name or as "everyone else".
+pub fn Directory.looks_beyond(self, scope: Scope, tokens: [Token]) -> Bool {
+  names_others = @mentions(tokens).any(mention => match mention.named {
+    :device(name) => scope.devices is not some(named) or not named.has(name)
+    :plan(name) => scope.plans is not some(named) or not named.has(name)
+    :unknown_device(_) => scope.doubt is none
+  })
+
+  names_others
+    or tokens.any(
+      token => token.lower is "otherwise" | "else" | "elsewhere" | "everyone" | "everywhere"
+        | "others" | "device" | "devices" | "plan" | "plans"
+    )
+}
+
 // Reads an opening such as "On your TV," or "Premium members:".
 pub fn Directory.lead_in(self, sentence: [Token]) -> Scope? {
   start = try sentence.find_where(

@@ -27,6 +27,10 @@ pub fn Token.is_capitalized(self) -> Bool {
   @text.decode_char(0) is some((first, _)) and not unicode.is_lower(first)
 }
 
+pub fn Token.is_denial(self) -> Bool {
+  @lower is "not" | "cannot" | "never" or @lower.ends_with("n't")
+}
+
 // Returns the token at a position in lower case, or "" past either end.
 pub fn word_at(tokens: [Token], at: Int) -> Str {
   if tokens.get(at) is some(token) { token.lower } else { "" }

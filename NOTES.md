@@ -58,8 +58,9 @@
   rule on links, and a device's or a plan's doesn't.
 - A paragraph, a bullet or a line in bold that's only links to other articles is passed over, unless
   it's a line in bold that names readers. A numbered item of that kind is listed as not checked.
-- A device's name with a link after it on the same line, as in "TV: [TV help]", is a remark, and
-  doesn't narrow the steps below it.
+- A bare name with a link after it on the same line, as in "TV: [TV help]", is a remark, and doesn't
+  narrow the steps below it. So is "On TV, see this guide: [TV help]", and the second of two lines in
+  a row like "On your TV: [TV help]". One such line alone does narrow them.
 - "Turn off X in [an article]" is listed and isn't tried. "Choose X in [an article]" is both.
 - A web address is a name like any other, so it has to be in the `also:` of the app or of an item.
 - A reader who's stuck is given no more findings until new directions begin.

@@ -87,11 +87,12 @@ fn Extractor.is_heading_with_link(self, passage: Passage) -> Bool {
   }
 
   last = tokens.find_where(token => token.ends_span) else return false
-  rest = tokens[last + 1..]
-  tokens[last].kind is :word
+  end = if word_at(tokens, last + 1) == ":" { last + 2 } else { last + 1 }
+  (title, rest) = (tokens[..end], tokens[end..])
+  (title[end - 1].kind is :word or (title[end - 1].text == ":" and scopes.addresses_readers(title)))
     and links.are_all_links(rest)
-    and links.without_asides(rest).all(token => token.kind is :link(_))
-    and @directory.only_names_readers(tokens[..last + 1])
+    and links.closing_start(links.without_asides(rest)) == 0
+    and @directory.only_names_readers(title)
 }
 
 // Such a passage is left out, so that it doesn't end the list or the section that it stands in.
@@ -184,6 +185,7 @@ type Builder {
   step_heading: Passage? = none,  // one that's a step itself, unless there are steps under it
   list: NumberedList = :outside,
   leads_on: Bool = false,             // The last sentence had a step, and ended with a colon.
+  follows_link_label: Bool = false,   // The last sentence was one like "On your TV: [a link]".
   lasting_depth: Int? = none,         // that of a lead-in which covers the paragraphs after it
   highlighting: List<Audience> = [],  // the readers whose last step was to highlight an item
   not_summaries: Set<SentenceId>,
@@ -252,6 +254,7 @@ fn Builder.add_break(edit self, line: Int, take action: Action) {
 fn Builder.finish_section(edit self) {
   if @step_heading.take() is some(heading) { @add_text(heading, following: []) }
   @follows_step = false
+  @follows_link_label = false
   @list = :outside
   @lasting_depth = none
 }
@@ -323,7 +326,8 @@ fn Builder.add_text(edit self, passage: Passage, following: [Passage]) {
     }
 
     if has_steps and number is not none { @list = :among_steps }
-    @leads_on = has_steps and ends_with_colon(tokens)
+    @leads_on = has_steps and word_at(tokens, links.closing_start(tokens) - 1) == ":"
+    @follows_link_label = @extractor.labels_link(tokens)
   }
 
   if not may_sum_up {

@@ -51,6 +51,8 @@ test "a lead-in covers its own block, and what that introduces" {
   expect readers("| TV | Tap B |\n| Web | Tap C |") == "B:T C:W"
 }
 
+expect readers(" On your TV:\n- Tap B.") == "B:T"
+
 test "a remark or a closing condition covers only its sentence" {
   expect readers("On TV, it looks different.\n1. Tap B.") == "B:TPW"
   expect readers("Tap B on your phone. Tap C.") == "B:P C:TPW"
@@ -282,6 +284,46 @@ test "sending some readers to another article doesn't narrow the list below" {
   expect readers("{start}\n1. Tap B.") == "B:TPW"
   expect readers(each("On TV, go to [C](c). Tap B.", "On TV:\n[C](c)\n1. Tap B.")) == "B:T"
 }
+
+test "a link at the end of a lead-in leaves its readers as they are" {
+  lead_in = each(
+    "On your TV:",
+    "On your TV",
+    "On your [TV](a):",
+    "**On your TV:**",
+    "**On your TV**:",
+    "For Premium members:",
+    "If you're on a TV, do this:",
+    "On your TV, follow these steps in order:",
+    "On your TV, you can stop trailers. Here's how:",
+    "On your Xbox:",
+    "On your TV, open C, then:",
+  )
+  steps = each("\n1. Tap B.\n\nTap D.", "\n\nTap B.\n\nTap D.")
+  for link in ["[More help](tv.md)", "([More help](tv.md))", "[Help](a) [Xbox tips](b)."] {
+    (with_link, without_link) = ("{lead_in} {link}{steps}", "{lead_in}{steps}")
+    expect (with_link, directions(with_link)) == (with_link, directions(without_link))
+    expect problems(with_link) == problems(without_link)
+  }
+}
+
+fn directions(text: Str) -> List<(Action, Audience)> {
+  extracted(text).steps.map(step => (copy step.action, copy step.audience))
+}
+
+test "a directory of other articles doesn't narrow the list below" {
+  start = each(
+    "TV: [C](c)",
+    "**TV:** [C](c)",
+    "On Xbox, see this article: [C](c)",
+    "On Xbox, [start here](c).",
+    "On TV: [C](c)\nOn the web: [D](d)",
+    "| On TV | [C](c) |\n| On Xbox | [D](d) |\n| On the web | [E](e) |",
+  )
+  expect readers("{start}\n1. Tap B.") == "B:TPW"
+}
+
+expect readers("On TV: [D](d)\n1. Tap B.\n\nOn the web: [E](e)\n1. Tap C.") == "B:T C:W"
 
 test "readers are still readers when their name is a link" {
   text = each(

@@ -1,23 +1,51 @@
 // How far a lead-in such as "On your TV," reaches when its own sentence has no step.
 part of article
 
-fn ends_with_colon(tokens: [Token]) -> Bool { word_at(tokens, tokens.size - 1) == ":" }
+// A link may be added after the colon, unless that's what the colon leads to.
+fn ends_with_colon(tokens: [Token]) -> Bool {
+  end = links.closing_start(tokens)
+  if word_at(tokens, end - 1) != ":" { return false }
+  end == tokens.size or not (recommends(tokens[..end]) or refers_elsewhere(tokens[..end]))
+}
 
 // "Follow these steps" does, but not "follow the steps in [another article]".
 fn announces_steps(tokens: [Token]) -> Bool {
   at = tokens.find_where(token => token.lower == "steps") else return false
   word_at(tokens, at + 1) is not "in" | "at"
+    or word_at(tokens, at + 2) == "order"
     or not tokens[at..].any(token => token.kind is :link(_))
 }
 
 // "On Xbox, see [a guide]" does, but not "On your TV, you can stop [trailers]".
 fn refers_elsewhere(tokens: [Token]) -> Bool {
   link = tokens.find_last_where(token => token.kind is :link(_)) else return false
-  word_at(tokens, link - 1) is "," | ":" | "in" | "at" | "to"
-    or tokens[..link].any(
-      token => token.lower is "see" | "read" | "visit" | "follow" | "use" | "check" | "try"
-        | "learn" | "help" | "article" | "guide" | "related" | "instead"
+  word_at(tokens, link - 1) is "," | ":" | "in" | "at" | "to" or recommends(tokens[..link])
+}
+
+fn recommends(before_link: [Token]) -> Bool {
+  not before_link.any(token => token.lower is "these" | "following" | "below")
+    and before_link.any(
+      token => token.lower is "see" | "read" | "visit" | "follow" | "check" | "learn" | "help"
+        | "article" | "guide" | "related" | "instead"
     )
+}
+
+// Whether a sentence only says whom a link is for, as "On your TV: [More help]" does.
+fn Extractor.labels_link(self, tokens: [Token]) -> Bool {
+  end = links.closing_start(tokens)
+  end < tokens.size
+    and word_at(tokens, end - 1) != ","
+    and @directory.only_names_readers(tokens[..end])
+}
+
+// "TV: [TV help]" is an entry in a directory of articles, and so is a second label in a row.
+fn Builder.introduces_steps(self, tokens: [Token]) -> Bool {
+  if announces_steps(tokens) { return true }
+  if @extractor.labels_link(tokens) {
+    return scopes.addresses_readers(tokens) and not @follows_link_label
+  }
+
+  ends_with_colon(tokens) or @extractor.directory.only_names_readers(tokens)
 }
 
 // One that only makes a remark, as "On TV, autoplay is always on" does, mustn't excuse other
@@ -28,10 +56,7 @@ fn Builder.settle_lead_in(
   depth: Int,
   precedes_paragraph: Bool,
 ) -> Section? {
-  introduces = ends_with_colon(tokens)
-    or announces_steps(tokens)
-    or @extractor.directory.only_names_readers(tokens)
-  if introduces {
+  if @introduces_steps(tokens) {
     if precedes_paragraph { @lasting_depth = depth }
     return none
   }

@@ -60,6 +60,20 @@ pub fn are_all_links(tokens: [Token]) -> Bool {
     and without_asides(tokens).all(token => token.kind is not :word)
 }
 
+// Returns where the links that end a sentence begin, or its size if none do.
+pub fn closing_start(tokens: [Token]) -> Size {
+  var start = tokens.size
+  for at, token in reverse tokens {
+    if token.kind is :link(_) {
+      start = at
+    } else if token.text is not "." | "," | "and" | "or" {
+      break
+    }
+  }
+
+  start
+}
+
 // Takes out each link that only interrupts its sentence, in parentheses or after a marked name, so
 // that the words around it read as one phrase.
 pub fn without_asides(tokens: [Token]) -> List<Token> {

@@ -53,6 +53,9 @@ fn mark_lists(edit blocks: [Block], lines: [Str]) {
     }
 
     block.is_in_list = list_margin is not none
+
+    // A stray space doesn't put a paragraph deeper than the list that it introduces.
+    if not block.is_in_list and block.indent == 1 and line.starts_with(" ") { block.indent = 0 }
   }
 }
 

@@ -153,6 +153,11 @@ fn is_preposition(word: Str) -> Bool {
   word is "on" | "in" | "for" | "from" | "with" | "using" | "use" | "have"
 }
 
+// "On your TV" does, where "TV" is only a name.
+pub fn addresses_readers(tokens: [Token]) -> Bool {
+  tokens.any(token => is_preposition(token.lower))
+}
+
 fn is_negation(word: Str) -> Bool {
   word is "except" | "than" | "not" | "without" | "don't" | "aren't"
 }

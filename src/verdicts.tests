@@ -50,8 +50,17 @@ type Style = numbered | bulleted | paragraphs | one_sentence | with_ok | then_ok
 
 data Branch { gadget: Gadget, words: (Word, Word?, Word?), is_premium: Bool }
 
+// How a topic names its device, if its heading doesn't.
+table LeadIn   | text: Str {
+  alone        | "On your $:"
+  in_bold      | "**On your $:**"
+  with_steps   | "If you use a $, follow these steps."
+  after_remark | "On your $, you can stop it. Here's how:"
+}
+
 data Topic {
   gadget: Gadget?,
+  lead_in: LeadIn?,
   tier: Tier?,
   style: Style,
   words: (Word, Word?, Word?),
@@ -113,11 +122,15 @@ fn Model.stuck_at(self, gadget: Gadget, tier: Tier, wanted: [Text]) -> Text? {
   none
 }
 
-const lines_per_topic = 11
+const lines_per_topic = 14
 
 fn Topic.text(self) -> Text {
   var lines: List<Text> = [
-    if @gadget is some(gadget) { "## Sound on your {gadget.name}" } else { "## Sound" },
+    if @gadget is some(gadget) and @lead_in is none {
+      "## Sound on your {gadget.name}"
+    } else {
+      "## Sound"
+    },
     if @tier is some(tier) { "### For {tier.name} members" } else { "" },
   ]
 
@@ -125,6 +138,10 @@ fn Topic.text(self) -> Text {
   if @has_summary {
     // With two blank lines, it's still a paragraph of its own if a link is written on one of them.
     lines += ["To stop it, turn off **{wanted[wanted.size - 1]}**.", "", ""]
+  }
+
+  if @gadget is some(gadget) and @lead_in is some(lead_in) {
+    lines += [lead_in.text.replace("$", gadget.name), "", ""]
   }
 
   match @style {
@@ -288,13 +305,16 @@ test "a link to another article changes no verdict" (
   title = picks.map(pick => words[Int(pick) % words.size]).join(" ")
   link = syntax.link.replace("$text", "{title} steps")
   menus = menus_with(branches)
+
+  // One lead-in ends another, whether or not it has a link.
+  remark = if topic.lead_in is none { "There's more help." } else { "On Xbox, there's more help." }
   for (with_link, without_link) in [
     (" ({link})", ""),
     (" {link}", ""),
     ("\n\n{link}\n", ""),
     ("\n\n- {link}\n", ""),
     ("\n\nFor more help, go to {link}.\n", "\n\nThere's more help.\n"),
-    ("\n\nOn Xbox, visit our guide to {link}.\n", "\n\nThere's more help.\n"),
+    ("\n\nOn Xbox, visit our guide to {link}.\n", "\n\n{remark}\n"),
   ] {
     expect gist(menus, topic.text_with(place, with_link))
       == gist(menus, topic.text_with(place, without_link))

@@ -71,7 +71,8 @@
 - An article fails if its front matter lists a name that the menus lack, or if it has HTML lists or
   paragraphs.
 - Steps fail their article, and are tried on nobody, if their heading names a device that the menus
-  lack, may or may not be for a device ("Cast to your TV"), or contradicts a heading above it.
+  lack (within the limit in README.md), may or may not be for a device ("Cast to your TV"), or
+  contradicts a heading above it.
 - In a folder, hidden files are passed over and links to folders aren't followed. Such a link counts
   as unreadable if its path has no dot. So do an article that links out of the folder, and a named
   folder with no articles.

@@ -109,6 +109,11 @@ covers only its own sentence, so that it excuses no device from the steps after 
 A link to another article names readers only if it begins a heading, or is part of such a phrase, as
 in `On your [TV](tv.md)`.
 
+Steps for a device that the menus lack fail their article. That has a limit, since a device's name
+can't be told from a topic by its looks. It's noticed if it's a well-known one, such as Xbox or Fire
+Stick (the list is in src/scopes.stet), or if its heading begins with "On". A heading such as "Zappo
+Box" is taken for a topic, and narrows nothing. Nor does a lead-in with such a name.
+
 If a heading is misread, put `<!-- for: Phone, Premium -->` or `<!-- for: all -->` below it, which
 takes its place. `<!-- for: none -->` leaves a section unchecked, as for a router's settings.
 

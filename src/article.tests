@@ -109,6 +109,24 @@ test "steps whose readers are unknown are a problem, and are tried on nobody" {
     == ["3: the front matter and headings leave no device and plan for this step"]
 }
 
+test "a heading for a well-known device that the menus lack fails its steps" {
+  name = each("Fire Stick", "Firestick", "Chromebooks", "Vision Pro", "Xbox One", "Set-top box")
+  heading = each("$", "Stop trailers on your $", "Amazon $", "TV and $", "Sound ($)")
+  text = "# {each("Sound", "On your TV")}\n## {heading.replace("$", name)}\nTap B."
+  expect readers(text) == ""
+  expect problems(text) == ["2: the menus have no device or plan called \"{name}\""]
+}
+
+test "such a device is tried once the menus name it" {
+  menus = menu_file.parse("plan A\ndevice TV | also: Fire Stick\ndevice Web")
+  expect Extractor(menus).extract("## Fire Stick\nTap B.").steps.last()?.audience.devices == ["TV"]
+}
+
+// README.md gives this limit.
+expect readers("## Zappo Box\nTap B.") == "B:TPW" and readers("## On Zappo Box\nTap B.") == ""
+
+expect readers("## Xbox Series X\nTap B.") == "" and readers("## TV series\nTap B.") == "B:TPW"
+
 test "a heading starts over, unless the text says that it carries on" {
   expect flow("Tap B.\n# Next topic\nTap C.") == "B!C"
   expect flow("Tap B.\n# On TV\nTap C.\n# Sound on TV\nTap D.") == "B?C!D"

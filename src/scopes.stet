@@ -47,9 +47,14 @@ fn keep(all: [Text], named: List<Text>?) -> List<Text> {
 }
 
 // If a heading names one of these and the menus don't, it's not for the devices that they do have.
-const common_devices = "tv,television,phone,mobile,tablet,web,browser,computer,desktop,laptop,"
+const common_device_names = "tv,television,phone,mobile,tablet,web,browser,computer,desktop,laptop,"
   + "console,iphone,ipad,ios,android,roku,xbox,playstation,chromecast,mac,windows,pc,"
-  + "macos,kindle,nintendo,ps4,ps5,samsung,lg,vizio"
+  + "macos,kindle,nintendo,ps4,ps5,samsung,lg,vizio,smartphone,chromebook,macbook,ipod,ipados,"
+  + "linux,tivo,hisense,ps3,firestick,fire stick,streaming stick,set-top box,"
+  + "vision pro,meta quest,nvidia shield,nintendo switch,xbox one"
+
+const common_devices = Set.of(common_device_names.split(',').map(name => copy name))
+const longest_common_device = 2  // in words
 
 // What the menus call their devices and plans, by key.
 pub type Directory { devices: Map<Text, Text>, plans: Map<Text, Text>, longest: Size }
@@ -95,13 +100,15 @@ fn Directory.mention_at(self, tokens: [Token], start: Size) -> Mention? {
     if device is some(name) { return Mention { named: :device(name), start, end } }
   }
 
-  word = tokens[start].lower
-  if not common_devices.split(',')
-      .any(common => common == word or common == word.trim_suffix("s")) {
-    return none
+  for end in reverse start + 1..min(start + longest_common_device, tokens.size) + 1 {
+    written = spell(tokens[start..end])
+    lower = written.lower_ascii()
+    if common_devices.has(lower) or common_devices.has(lower.trim_suffix("s")) {
+      return Mention { named: :unknown_device(written), start, end }
+    }
   }
 
-  Mention { named: :unknown_device(tokens[start].text), start, end: start + 1 }
+  none
 }
 
 fn Directory.mentions(self, tokens: [Token]) -> List<Mention> {
@@ -118,7 +125,9 @@ fn Directory.mentions(self, tokens: [Token]) -> List<Mention> {
         and previous.named is not :plan(_)
         and mention.named is not :plan(_) {
       previous.end = mention.end
-      previous.named = mention.named
+      if not only_describes(tokens[at].lower) or mention.named is :device(_) {
+        previous.named = mention.named
+      }
     } else {
       found.push(mention)
     }
@@ -127,6 +136,11 @@ fn Directory.mentions(self, tokens: [Token]) -> List<Mention> {
   }
 
   found
+}
+
+// An "Android smartphone" is an Android, and a "Roku Streaming Stick" is a Roku.
+fn only_describes(word: Str) -> Bool {
+  word.trim_suffix("s") is "smartphone" | "streaming" | "set-top"
 }
 
 fn is_plan_noun(word: Str) -> Bool {
@@ -198,7 +212,7 @@ fn role(tokens: [Token], mentions: [Mention], mention: Mention) -> Role {
   if mention.named is :plan(_) {
     is_adjective = not ends_phrase or names_directions(next)
     if is_adjective or not (has_preposition or begins_phrase) { return :topic }
-  } else if next is "series"
+  } else if (next is "series" and word_at(tokens, mention.end + 1) is not "x" | "s")
       or next.trim_suffix("s") is "number" | "show" | "call" | "data" | "guide" | "channel"
         | "episode" {
     return :topic

@@ -18,12 +18,13 @@ test "headings for devices" {
       "Smart TVs",
       "Turn off autoplay (TV app)",
       "Android TV",
+      "Roku Streaming Stick",
       "Samsung TV settings",
     )
   ) == "TV/"
   expect heading(each("iPhone, Android, or web browser", "Phone/Web")) == "Phone,Web/"
   expect heading(each("All devices except TV", "If you're not on a TV")) == "Phone,Web/"
-  expect heading("Cast from your phone to your TV") == "Phone/"
+  expect heading(each("Cast from your phone to your TV", "Android smartphones")) == "Phone/"
   expect heading("On all other devices") == "the rest"
 }
 

@@ -41,6 +41,9 @@
   if it has other readers. A remark may come between, but not a step or a heading that starts over.
 - In "choose A or B", both have to be there.
 - After two lead-ins in a row ("On TV, …. On phones, …."), the next sentence is for everyone again.
+  So is a list, unless the second lead-in introduces it.
+- "Other devices" names readers only at the start of a phrase or after a word such as "on". It
+  includes a device whose own heading was overruled by a comment.
 - What follows "if prompted" or "if you don't see" is listed as not checked.
 - After a remark, steps are announced by a closing colon, or by "steps" with "follow", "use" or
   "here". They stay for everyone if the remark is a denial ("On TV, you can't …") or refers its

@@ -264,7 +264,7 @@ fn Builder.add_directive(edit self, block: Block) {
   depth = @outline.sections.last_where(section => section.depth < 0)?.depth else article_depth
   is_skipped = block.text.lower_ascii() == "none"
   scope = if is_skipped { Scope {} } else { @extractor.directory.listed_scope(block.text) }
-  @outline.open(Section { depth, line: block.line, scope, is_skipped })
+  @outline.overrule(Section { depth, line: block.line, scope, is_skipped })
   audience = @outline.audience()
   if edit @breaks.last() is some(step) { step.audience = audience }
 }
@@ -323,6 +323,10 @@ fn Builder.add_text(edit self, passage: Passage, following: [Passage]) {
     } else if lead_in is not none and (not reading.points_at_link or at == worded.size - 1) {
       ended = @settle_lead_in(tokens, depth, precedes_paragraph)
       if lead_ins == 1 and may_lead_to_steps(tokens) { remark = ended }
+    }
+
+    if lead_ins > 1 and at == worded.size - 1 and not @introduces_steps(tokens) {
+      @outline.close(depth)
     }
 
     if has_steps and number is not none { @list = :among_steps }

@@ -100,6 +100,24 @@ test "a comment overrules its heading" {
   expect skipped.steps.is_empty() and skipped.unchecked == [Note { line: 3, text: "Tap B." }]
 }
 
+test "a heading that a comment overrules leaves its device among the others" {
+  expect readers("# Watch on TV <!-- for: Phone -->\nTap B.\n# Other devices\nTap C.") == "B:P C:TW"
+  expect readers("# TV\nTap B.\n# Watch on TV <!-- for: Phone -->\n# Other devices\nTap C.")
+    == "B:T C:W"
+}
+
+test "other devices that are only the topic rule nobody out" {
+  topic = each("Sign out of other devices", "Manage your other devices", "Add another device")
+  expect readers("# TV\nTap B.\n# {topic}\nTap C.") == "B:T C:TPW"
+  rest = each("Sound on any other device", "Sound (other devices)", "On another device")
+  expect readers("# TV\nTap B.\n# {rest}\nTap C.") == "B:T C:PW"
+}
+
+test "a list after two lead-ins in a row is for everyone, unless the second introduces it" {
+  expect readers("On TV, tap B. On the web, tap C.\n1. Tap D.") == "B:T C:W D:TPW"
+  expect readers("On TV, tap B. On the web, tap C, then:\n1. Tap D.") == "B:T C:W D:W"
+}
+
 test "steps whose readers are unknown are a problem, and are tried on nobody" {
   expect problems("# Xbox\nTap B.\nTap C.") == [`1: the menus have no device or plan called "Xbox"`]
   expect readers("# Xbox\nTap B.") == "" and problems("# Xbox\nIt's coming.").is_empty()

@@ -8,8 +8,9 @@ pub data Section { depth: Int, line: Int, scope: Scope, is_skipped: Bool = false
 pub type Outline {
   pub readonly claimed: Audience,
   pub readonly sections: List<Section> = [],
-  // The devices that earlier sections were for, by their depth. "Other devices" leaves them out.
-  served: List<(Int, Text)> = [],
+  // The devices that earlier sections were for, by their depth, with the line of the first such
+  // section. "Other devices" leaves them out.
+  served: Map<(Int, Text), Int> = Map(),
 }
 
 pub fn Outline.new(take claimed: Audience) -> Outline { Outline { claimed } }
@@ -18,7 +19,7 @@ pub fn Outline.close(edit self, depth: Int) {
   claim @sections == (old @sections).filter(section => section.depth < depth)
 
   @sections.retain(section => section.depth < depth)
-  @served.retain(((at, _)) => at <= depth)
+  @served.retain((key, _) => key.0 <= depth)
 }
 
 pub fn Outline.open(edit self, take section: Section) {
@@ -26,12 +27,23 @@ pub fn Outline.open(edit self, take section: Section) {
   if section.scope.is_rest {
     section.scope.devices = section.scope.narrow(@claimed).devices
       .filter(device => not @served.has((section.depth, device)))
-    @served.retain(((at, _)) => at < section.depth)
+    @served.retain((key, _) => key.0 < section.depth)
   } else if section.scope.devices is some(devices) {
-    for device in devices { @served.push_unique((section.depth, device)) }
+    for device in devices {
+      _ = @served.get_or_insert((section.depth, device), section.line)
+    }
   }
 
   @sections.push(section)
+}
+
+// Opens a section in place of the one at its depth, which is then for nobody.
+pub fn Outline.overrule(edit self, take section: Section) {
+  if @sections.last_where(each => each.depth == section.depth)?.line is some(overruled) {
+    @served.retain((_, line) => line != overruled)
+  }
+
+  @open(section)
 }
 
 // Returns the readers of the text at this point.

@@ -252,8 +252,22 @@ fn Directory.named_scope(self, tokens: [Token]) -> Scope {
     return Scope { doubt: :maybe_a_topic(name) }
   }
 
-  scope.is_rest = scope.devices is none and names.key(spell(tokens)).contains("other device")
+  scope.is_rest = scope.devices is none and is_for_other_devices(tokens, mentions)
   scope
+}
+
+// "Sound on other devices" is, but not "Sign out of other devices".
+fn is_for_other_devices(tokens: [Token], mentions: [Mention]) -> Bool {
+  for at, token in tokens {
+    if token.lower is not "other" | "another" or not word_at(tokens, at + 1).starts_with("device") {
+      continue
+    }
+
+    start = phrase_start(tokens, mentions, at)
+    if tokens.get(start - 1)?.kind != :word or addresses_readers(tokens[start..at]) { return true }
+  }
+
+  false
 }
 
 pub fn Directory.heading_scope(self, heading: [Token]) -> Scope {

@@ -1,6 +1,8 @@
 // Follows an article's steps as one reader would, on one device and one plan.
+part walk_rules
+
 import ./menus { Device, ItemId, Screen }
-import ./steps { Action, Step, Target }
+import ./steps { Action, Audience, Step, Target }
 
 pub data Reader { device: read Device, plan: Str }
 
@@ -12,13 +14,10 @@ pub data Position { screen: Screen = none, last_chosen: ItemId? = none, may_rest
 // A step that can't be followed, by its index, and the screen on which its item was looked for.
 pub data Snag { step: Size, screen: Screen }
 
-spec fn Reader.has_item(self, id: ItemId, key: Str) -> Bool {
-  @device.items.get(id) is some(item) and item.name.keys.has(key) and item.plans.has(@plan)
-}
-
 // Finds an item that's pinned on one of the screens above this one.
 fn Reader.find_pinned(self, screen: Screen, key: Str) -> ItemId? {
   claim if result is some(id) { @has_item(id, key) and @device.items[id].is_pinned }
+  claim result == @pinned_above(screen, key)
 
   above = @device.items[try screen].screen
   if @device.find(above, key, @plan) is some(id) and @device.items[id].is_pinned { return id }
@@ -28,6 +27,7 @@ fn Reader.find_pinned(self, screen: Screen, key: Str) -> ItemId? {
 // Finds this screen, or one on the way to it, by its name.
 fn Reader.find_behind(self, screen: Screen, key: Str) -> ItemId? {
   claim if result is some(id) { @has_item(id, key) }
+  claim result == @on_the_way(screen, key)
 
   item = @device.items[try screen]
   if item.answers_to(key, @plan) { screen } else { @find_behind(item.screen, key) }
@@ -38,6 +38,7 @@ fn Position.screen_to_search(self, target: Target) -> Screen {
 }
 
 fn Reader.find(self, position: Position, target: Target) -> ItemId? {
+  claim result == @sees(position, target)
   claim if result is some(id) { @has_item(id, target.key) }
 
   // A plain "choose" finds what's on the reader's screen, and otherwise only what's pinned.
@@ -63,6 +64,19 @@ fn Reader.find(self, position: Position, target: Target) -> ItemId? {
 
 // Returns where an action leaves the reader, or none if they're stuck.
 pub fn Reader.advance(self, position: Position, action: Action) -> Position? {
+  claim result == @after(position, action)
+
+  // A step never puts the reader on a screen other than the one that it names.
+  claim if action is :seek(target) and result is some(next) and next.screen != position.screen {
+    target.enters
+      and next.screen is some(id)
+      and @has_item(id, target.key)
+      and @device.items[id].opens_screen
+  }
+
+  // Only a missing item stops anyone.
+  claim result is not none or action is :seek(_)
+
   match action {
     :start_over => Position {}
     :pause => Position { ..position, may_restart: true }
@@ -84,16 +98,9 @@ pub fn Reader.advance(self, position: Position, action: Action) -> Position? {
   }
 }
 
-// Returns where the reader ends up after every step that's meant for them, or none if they can't.
-pub spec fn Reader.ends_at(self, steps: [Step]) -> Position? {
-  last = steps.last() else return Position {}
-  before = try @ends_at(steps[..steps.size - 1])
-  if @is_told(last) { @advance(before, last.action) } else { before }
-}
-
 spec fn Reader.has_what_it_names(self, step: Step) -> Bool {
   :seek(target) = step.action else return true
-  not @is_told(step) or any id in 0..@device.items.size { @has_item(id, target.key) }
+  not @is_among(step.audience) or any id in 0..@device.items.size { @has_item(id, target.key) }
 }
 
 fn Reader.begins_new_directions(self, position: Position, action: Action) -> Bool {
@@ -108,7 +115,9 @@ fn Reader.begins_new_directions(self, position: Position, action: Action) -> Boo
 pub fn Reader.follow(self, steps: [Step]) -> List<Snag> {
   claim result.is_empty() == (@ends_at(steps) is not none)
   claim every snag in result {
-    snag.step < steps.size and @is_told(steps[snag.step]) and steps[snag.step].action is :seek(_)
+    snag.step < steps.size
+      and @is_among(steps[snag.step].audience)
+      and steps[snag.step].action is :seek(_)
   }
 
   claim if result.first() is some(snag) {

@@ -17,13 +17,33 @@ spec fn works_for_everyone(menus: Menus, steps: [Step]) -> Bool {
   }
 }
 
-// The step was meant for that reader, and any path that's suggested is in their own menus.
+// The step was meant for that reader, who does get stuck at it on that screen, and any path that's
+// suggested is in their own menus.
 spec fn Finding.is_sound(self, menus: Menus, steps: [Step]) -> Bool {
   step = steps.get(@step) else return false
   device = menus.devices.get(@device) else return false
   step.audience.devices.has(device.name.text)
     and step.audience.plans.has(@plan)
+    and device.plans.has(@plan)
+    and Reader { device, plan: @plan }.gets_stuck(steps, @step, @screen)
     and @hint.is_sound(device, @plan)
+}
+
+// Wherever this reader gets stuck, a finding names them and that step.
+spec fn reports(findings: [Finding], steps: [Step], at: Size, reader: Reader) -> Bool {
+  every step: Size, screen: Screen {
+    if reader.gets_stuck(steps, step, screen) {
+      any finding in findings {
+        finding.step == step and finding.device == at and finding.plan == reader.plan
+      }
+    }
+  }
+}
+
+spec fn reports_everyone(findings: [Finding], menus: Menus, steps: [Step]) -> Bool {
+  every at, device in menus.devices {
+    every plan in device.plans { reports(findings, steps, at, Reader { device, plan }) }
+  }
 }
 
 pub fn judge(menus: Menus, article: Article) -> Verdict {
@@ -32,6 +52,7 @@ pub fn judge(menus: Menus, article: Article) -> Verdict {
     == (not works_for_everyone(menus, article.steps) or not result.problems.is_empty())
   claim if not article.problems.is_empty() { result.outcome is :fails_somewhere }
   claim every finding in result.findings { finding.is_sound(menus, article.steps) }
+  claim reports_everyone(result.findings, menus, article.steps)
 
   findings = find_all(menus, article.steps)
   has_directions = article.steps.any(step => step.action is :seek(_))
@@ -55,16 +76,53 @@ pub fn judge(menus: Menus, article: Article) -> Verdict {
 fn find_all(menus: Menus, steps: [Step]) -> List<Finding> {
   claim result.is_empty() == works_for_everyone(menus, steps)
   claim every finding in result { finding.is_sound(menus, steps) }
+  claim reports_everyone(result, menus, steps)
 
   var findings = List<Finding>()
   for at, device in menus.devices {
-    for plan in device.plans {
-      reader = Reader { device, plan }
-      for snag in reader.follow(steps) {
-        hint = hints.explain(menus, reader, missing(reader, steps, snag))
-        findings.push(Finding { step: snag.step, device: at, plan, screen: snag.screen, hint })
+    invariant every done in 0..at {
+      every plan in menus.devices[done].plans {
+        reports(findings, steps, done, Reader { device: menus.devices[done], plan })
       }
     }
+
+    for tried, plan in device.plans {
+      invariant every done in 0..at {
+        every other in menus.devices[done].plans {
+          reports(findings, steps, done, Reader { device: menus.devices[done], plan: other })
+        }
+      }
+
+      invariant every done in device.plans[..tried] {
+        reports(findings, steps, at, Reader { device, plan: done })
+      }
+
+      findings += find_for_reader(menus, steps, at, plan)
+    }
+  }
+
+  findings
+}
+
+fn find_for_reader(menus: Menus, steps: [Step], device: Size, plan: Text) -> List<Finding> {
+  require device < menus.devices.size
+  proved require menus.devices[device].plans.has(plan)
+  claim result.is_empty()
+    == (Reader { device: menus.devices[device], plan }.ends_at(steps) is not none)
+  claim every finding in result { finding.is_sound(menus, steps) }
+  claim reports(result, steps, device, Reader { device: menus.devices[device], plan })
+
+  reader = Reader { device: menus.devices[device], plan }
+  var findings = List<Finding>()
+  snags = reader.follow(steps)
+  for at, snag in snags {
+    invariant findings.size == at
+    invariant every done, finding in findings {
+      finding.step == snags[done].step and finding.device == device and finding.plan == plan
+    }
+
+    hint = hints.explain(menus, reader, missing(reader, steps, snag))
+    findings.push(Finding { step: snag.step, device, plan, screen: snag.screen, hint })
   }
 
   findings

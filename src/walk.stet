@@ -120,6 +120,12 @@ pub fn Reader.follow(self, steps: [Step]) -> List<Snag> {
       and steps[snag.step].action is :seek(_)
   }
 
+  // The snags are exactly the places where the reader gets stuck.
+  claim every snag in result { @gets_stuck(steps, snag.step, snag.screen) }
+  claim every step: Size, screen: Screen {
+    if @gets_stuck(steps, step, screen) { result.has(Snag { step, screen }) }
+  }
+
   claim if result.first() is some(snag) {
     @ends_at(steps[..snag.step]) is not none and @ends_at(steps[..snag.step + 1]) is none
   }
@@ -135,6 +141,15 @@ pub fn Reader.follow(self, steps: [Step]) -> List<Snag> {
       not is_lost and @ends_at(steps[..at]) == position
     } else {
       @ends_at(steps[..at]) is none
+    }
+
+    invariant @progress(steps[..at])
+      == if is_lost { Progress.lost(position.may_restart) } else { Progress.at(position) }
+    invariant every snag in snags { @gets_stuck(steps, snag.step, snag.screen) }
+    invariant every earlier: Size, screen: Screen {
+      if earlier < at and @gets_stuck(steps, earlier, screen) {
+        snags.has(Snag { step: earlier, screen })
+      }
     }
 
     if not @is_told(step) { continue }

@@ -81,6 +81,12 @@ test "bad menus or arguments stop the run" with scenarios {
     }
 
     expect run_command("menus.txt").exit_code == 2
+    expect run_command("missing.txt help")
+      == CommandResult { exit_code: 2, stderr: "nowhere: missing.txt: no such file or folder\n" }
+
+    write_file("empty.txt", "")
+    expect run_command("empty.txt help")
+      == CommandResult { exit_code: 2, stderr: "nowhere: empty.txt: no device is declared\n" }
   })
 }
 
@@ -118,6 +124,17 @@ fn expect_report(articles: [Str], exit_code: u8, printed: Str, menu_text: Str = 
     expect run_command("menus.txt {files[..articles.size].join(" ")}")
       == CommandResult { exit_code, stdout: "{printed}\n" }
   })
+}
+
+test "an item that only another device has gets no path" with scenarios {
+  printed = """
+    a.md: FAILS
+      a.md:1: stuck at "Account" in: Open Account.
+        TV (all plans): not found on the first screen
+          only in the menus of: Web
+    0 passed, 1 failed
+    """
+  expect_report(["Open Account."], 1, printed)
 }
 
 test "saying where an item is gives directions" with scenarios {

@@ -1,6 +1,7 @@
 import ./article { Extractor }
 import ./fixtures
 import ./menu_file
+import ./report
 
 fn verdict(text: Str) -> Verdict {
   menus = fixtures.streamly()
@@ -108,12 +109,12 @@ fn Model.menu_text(self) -> Text {
   text
 }
 
-// Returns the first label that a reader can't find.
-fn Model.stuck_at(self, gadget: Gadget, tier: Tier, wanted: [Text]) -> Text? {
+// Returns the first label that a reader can't find, and the path of the screen that they're on.
+fn Model.stuck_at(self, gadget: Gadget, tier: Tier, wanted: [Text]) -> (Text, List<Text>)? {
   var screen = List<Text>()
   for label in wanted {
     path = screen + [label]
-    if not @offers(gadget, tier, path) { return label }
+    if not @offers(gadget, tier, path) { return (label, screen) }
     if Word.all.any(word => @offers(gadget, :premium, path + [word.name.upper_ascii()])) {
       screen = path
     }
@@ -160,14 +161,21 @@ fn Topic.text(self) -> Text {
 
 test "the checker agrees with a model" (branches: List<Branch>, topics: List<Topic>) {
   model = Model(branches)
-  var expected = List<Text>()
+  var expected = List<Text>(), expected_in_print = List<Text>()
   for gadget in Gadget.all {
     for tier in Tier.all {
       for at, topic in topics {
         if (topic.gadget else gadget) != gadget or (topic.tier else tier) != tier { continue }
-        label = model.stuck_at(gadget, tier, labels(topic.words)) else continue
+        (label, screen) = model.stuck_at(gadget, tier, labels(topic.words)) else continue
         verb = if topic.style is :then_ok { "find" } else { "choose" }
         expected.push("{gadget.name} {tier.name} {at} {verb} {label}")
+        place: Text = if screen.is_empty() {
+          "on the first screen"
+        } else {
+          "in {screen.join(" > ")}"
+        }
+
+        expected_in_print.push("{gadget.name} {tier.name} {at} {label} not found {place}")
       }
     }
   }
@@ -192,6 +200,37 @@ test "the checker agrees with a model" (branches: List<Branch>, topics: List<Top
 
   expect actual == expected
   expect (found.outcome is :passes) == (expected.is_empty() and not topics.is_empty())
+  printed = report.verdict_lines(menus, "a.md", extracted, found)
+  expect model.read_report(printed).sorted() == expected_in_print.sorted()
+}
+
+// Returns a line for each reader that a report names, and expects each path in it to be theirs.
+fn Model.read_report(self, lines: [Text]) -> List<Text> {
+  var named = List<Text>(), step = ""
+  for at, line in lines {
+    parts = line.trim().split(':').list()
+    if line.contains("stuck at") {
+      number = parts[1].to_int() else panic("a step has a line")
+      step = "{(number - 1) / lines_per_topic} {line.split('"').list()[1]}"
+    } else if line.contains("not found") {
+      for (gadget, tier) in readers_in(parts[0]) {
+        named.push("{gadget.name} {tier.name} {step}{parts[1]}")
+        path = lines[at + 1].cut_text(" to: ").1 else continue
+        expect @offers(gadget, tier, path.split_text(" > ").map(label => copy label))
+      }
+    }
+  }
+
+  named
+}
+
+fn readers_in(printed: Str) -> List<(Gadget, Tier)> {
+  Gadget.all
+    .flat_map(gadget => Tier.all.map(tier => (gadget, tier)))
+    .filter(
+      ((gadget, tier)) => printed.contains("{gadget.name} ({tier.name})")
+        or printed.contains("{gadget.name} (all plans)")
+    )
 }
 
 // These compare two wordings of the same directions. In a wording, $1 and $2 stand for names, and

@@ -39,7 +39,9 @@ pub type Device {
   // The items form a tree, and whoever has an item also has the screen that it's on.
   claim every id, item in @items {
     if item.screen is some(parent) {
-      parent < id and every plan in item.plans { @items[parent].plans.has(plan) }
+      parent < id
+        and @items[parent].opens_screen
+        and every plan in item.plans { @items[parent].plans.has(plan) }
     }
   }
 
@@ -68,7 +70,7 @@ pub spec fn Device.leads_to(self, labels: [Text], id: ItemId, plan: Text) -> Boo
   item = @items.get(id) else return false
   if item.name.text != label or not item.plans.has(plan) { return false }
   parent = item.screen else return labels.size == 1
-  @leads_to(labels[..labels.size - 1], parent, plan)
+  @items[parent].opens_screen and @leads_to(labels[..labels.size - 1], parent, plan)
 }
 
 // Returns the labels to choose, from the first screen, to get to an item.

@@ -1,7 +1,7 @@
 // Judges an article, by following it as every one of its readers.
 import ./article { Article, Note }
 import ./hints { Hint, Missing }
-import ./menus { Menus, Screen }
+import ./menus { Device, Menus, Screen }
 import ./steps { Step }
 import ./walk { Reader, Snag }
 
@@ -46,6 +46,35 @@ spec fn reports_everyone(findings: [Finding], menus: Menus, steps: [Step]) -> Bo
   }
 }
 
+spec fn has_steps_for(steps: [Step], device: Text, plan: Text) -> Bool {
+  steps.any(
+    step => step.action is :seek(_)
+      and step.audience.devices.has(device)
+      and step.audience.plans.has(plan)
+  )
+}
+
+// A device that's listed has steps, and has them on each of its plans that's listed too.
+spec fn serves_device(article: Article, device: Device) -> Bool {
+  if article.devices is not some(listed) or not listed.names.has(device.name.text) { return true }
+  device.plans.any(plan => has_steps_for(article.steps, device.name.text, plan))
+    and every plan in device.plans {
+      if article.plans is some(plans) and plans.names.has(plan) {
+        has_steps_for(article.steps, device.name.text, plan)
+      }
+    }
+}
+
+spec fn serves_plan(steps: [Step], devices: [Device], plan: Text) -> Bool {
+  devices.any(device => device.plans.has(plan) and has_steps_for(steps, device.name.text, plan))
+}
+
+spec fn serves_all_it_lists(menus: Menus, article: Article) -> Bool {
+  menus.devices.all(device => serves_device(article, device))
+    and (article.plans is not some(plans)
+      or plans.names.all(plan => serves_plan(article.steps, menus.devices, plan)))
+}
+
 pub fn judge(menus: Menus, article: Article) -> Verdict {
   claim if result.outcome is :passes { works_for_everyone(menus, article.steps) }
   claim (result.outcome is :fails_somewhere)
@@ -53,6 +82,14 @@ pub fn judge(menus: Menus, article: Article) -> Verdict {
   claim if not article.problems.is_empty() { result.outcome is :fails_somewhere }
   claim every finding in result.findings { finding.is_sound(menus, article.steps) }
   claim reports_everyone(result.findings, menus, article.steps)
+
+  // Having no steps for some readers is no way to pass, and nothing else keeps a right article from
+  // it.
+  claim (result.outcome is :passes)
+    == (works_for_everyone(menus, article.steps)
+      and serves_all_it_lists(menus, article)
+      and article.problems.is_empty()
+      and article.steps.any(step => step.action is :seek(_)))
 
   findings = find_all(menus, article.steps)
   has_directions = article.steps.any(step => step.action is :seek(_))
@@ -144,33 +181,42 @@ fn first_key(reader: Reader, steps: [Step]) -> Str? {
 
 // Finds readers whom the front matter claims to cover, but who are given no steps at all.
 fn neglected(menus: Menus, article: Article) -> List<Note> {
-  var notes = List<Note>(), served_plans = Set<Text>()
+  claim result.is_empty() == serves_all_it_lists(menus, article)
+
+  var notes = List<Note>()
   for device in menus.devices {
-    served = device.plans.filter(
-      plan => article.steps.any(
-        step => step.action is :seek(_) and step.audience.has(device.name.text, plan)
-      )
-    )
-    served_plans.extend(served)
-    listed = article.devices else continue
-    if not listed.names.has(device.name.text) { continue }
-    if served.is_empty() {
-      notes.push(no_directions(listed.line, device.name.text))
-    } else if article.plans is some(plans) {
-      left_out = device.plans.filter(plan => plans.names.has(plan) and not served.has(plan))
-      if not left_out.is_empty() {
-        notes.push(no_directions(plans.line, "{device.name.text} ({left_out.join(", ")})"))
-      }
-    }
+    if neglect_of(article, device) is some(note) { notes.push(note) }
   }
 
   if notes.is_empty() and article.plans is some(plans) {
     for plan in plans.names {
-      if not served_plans.has(plan) { notes.push(no_directions(plans.line, plan)) }
+      is_served = menus.devices.any(
+        device => device.plans.has(plan) and gives_steps(article, Reader { device, plan })
+      )
+      if not is_served { notes.push(no_directions(plans.line, plan)) }
     }
   }
 
   notes
+}
+
+fn neglect_of(article: Article, device: Device) -> Note? {
+  claim (result is none) == serves_device(article, device)
+
+  listed = try article.devices
+  if not listed.names.has(device.name.text) { return none }
+  served = device.plans.filter(plan => gives_steps(article, Reader { device, plan }))
+  if served.is_empty() { return no_directions(listed.line, device.name.text) }
+  plans = try article.plans
+  left_out = device.plans.filter(plan => plans.names.has(plan) and not served.has(plan))
+  if left_out.is_empty() { return none }
+  no_directions(plans.line, "{device.name.text} ({left_out.join(", ")})")
+}
+
+fn gives_steps(article: Article, reader: Reader) -> Bool {
+  claim result == has_steps_for(article.steps, reader.device.name.text, reader.plan)
+
+  article.steps.any(step => step.action is :seek(_) and reader.is_told(step))
 }
 
 fn no_directions(line: Int, readers: Str) -> Note {

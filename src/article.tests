@@ -480,3 +480,63 @@ test "a link after the readers have been named doesn't add to them" {
   (with_link, without_link) = ("# {heading} [Xbox steps](a)\nTap B.", "# {heading}\nTap B.")
   expect extracted(with_link) == extracted(without_link)
 }
+
+// This draws nested headings, comments and lead-ins, and works out each step's readers by looking
+// back from it, where the code keeps track as it goes.
+table Gadgets | written: Str | initials: Str {
+  tv          | "TV"         | "T"
+  phone       | "Phone"      | "P"
+  tv_and_web  | "TV, Web"    | "TW"
+  everyone    | "all"        | "TPW"
+}
+
+type Level = Int where 1 <= it <= 4  // The last is a line in bold.
+type Line = heading(Level, Gadgets) | comment(Gadgets) | step(Gadgets) | list(Gadgets)
+
+fn Line.text(self) -> Text {
+  match self {
+    :heading(level, gadgets) => {
+      title = "Sound ({gadgets.written})"
+      if level == 4 { "**{title}**" } else { "{"#".repeat(level)} {title}" }
+    }
+    :comment(gadgets) => "<!-- for: {gadgets.written} -->"
+    :step(gadgets) => "Tap **B** ({gadgets.written} only)."
+    :list(gadgets) => "On {gadgets.written} devices:\n1. Tap B."
+  }
+}
+
+// Returns the initials of the devices that the headings and comments in force allow.
+fn allowed_after(lines: [Line]) -> List<Char> {
+  var allowed = "TPW".char_list(), below_level = 5, comment: Gadgets? = none
+  for line in reverse lines {
+    if line is :comment(gadgets) and comment is none { comment = gadgets }
+    :heading(level, gadgets) = line else continue
+    named = comment.take() else gadgets
+    if level < below_level {
+      allowed.retain(initial => named.initials.char_list().has(initial))
+    }
+
+    below_level = min(below_level, level)
+  }
+
+  allowed.filter(initial => (comment else Gadgets.everyone).initials.char_list().has(initial))
+}
+
+test "a step is for exactly the readers that all above it allow" (lines: List<Line>) {
+  var expected = List<Text>(), for_nobody = 0
+  for at, line in lines {
+    if line is :step(gadgets) | :list(gadgets) {
+      allowed =
+        allowed_after(lines[..at]).filter(initial => gadgets.initials.char_list().has(initial))
+      if allowed.is_empty() {
+        for_nobody += 1
+      } else {
+        expected.push("B:{allowed.map(initial => "{initial}").join("")}")
+      }
+    }
+  }
+
+  text = lines.map(line => line.text()).join("\n\n")
+  expect readers(text) == expected.join(" ")
+  expect problems(text).size == for_nobody
+}

@@ -1,9 +1,9 @@
 // Turns an article into a list of steps, each with the readers that it's for.
-part lead_ins
+part headings, lead_ins
 
 import ./labels { Vocabulary }
 import ./links
-import ./markdown { Block, Field }
+import ./markdown { Addresses, Block, Field }
 import ./menus { Menus }
 import ./outline { Outline, Section }
 import ./phrases { Reading }
@@ -53,11 +53,7 @@ pub fn Extractor.extract(self, text: Str) -> Article {
   plans =
     listed(document.fields, "plan", everyone.plans, edit problems, name => @directory.plan(name))
   claimed = Scope { devices: devices?.names, plans: plans?.names }.narrow(everyone)
-  passages = document.blocks.filter_map(block => {
-    var passage = Passage { block, tokens: links.tokenize(@vocabulary, document.addresses, block) }
-    if @is_heading_with_link(passage) { passage.block.kind = :heading(markdown.bold_level) }
-    if @is_only_links(passage) { none } else { passage }
-  })
+  passages = document.blocks.filter_map(block => @passage(document.addresses, block))
 
   // Whether a sentence is a step changes how the text around it is read. So all that look like
   // summaries are taken for prose, and the article is read again if some of them sum up nothing.
@@ -66,7 +62,8 @@ pub fn Extractor.extract(self, text: Str) -> Article {
     var builder = Builder {
       extractor: self,
       article: Article { devices, plans, problems },
-      outline: Outline(claimed),
+      headings: Outline(claimed),
+      lead_ins: Outline(claimed),
       not_summaries,
     }
 
@@ -77,7 +74,29 @@ pub fn Extractor.extract(self, text: Str) -> Article {
   }
 }
 
-data Passage { block: Block, tokens: List<Token> }
+// `scope` is whom a heading or a `<!-- for: … -->` comment names.
+data Passage { block: Block, tokens: List<Token>, scope: Scope = Scope {} }
+
+fn Extractor.passage(self, addresses: Addresses, block: Block) -> Passage? {
+  var passage = Passage { block, tokens: links.tokenize(@vocabulary, addresses, block) }
+  if @is_heading_with_link(passage) { passage.block.kind = :heading(markdown.bold_level) }
+  if passage.block.kind is :heading(level) {
+    words = links.heading_words(passage.tokens)
+    passage.scope = @directory.heading_scope(words)
+    if passage.is_only_links() { return none }
+
+    // "**Step 1**" doesn't end the "**On your TV**" above it.
+    if level == markdown.bold_level and step_number(words) is not none {
+      passage.block.kind = :heading(level + 1)
+    }
+  } else if block.kind is :directive and not skips_section(block) {
+    passage.scope = @directory.listed_scope(block.text)
+  } else if passage.is_only_links() {
+    return none
+  }
+
+  passage
+}
 
 // "**On your TV** ([more help])" is as much a heading as it is without the link.
 fn Extractor.is_heading_with_link(self, passage: Passage) -> Bool {
@@ -96,12 +115,11 @@ fn Extractor.is_heading_with_link(self, passage: Passage) -> Bool {
 }
 
 // Such a passage is left out, so that it doesn't end the list or the section that it stands in.
-fn Extractor.is_only_links(self, passage: Passage) -> Bool {
-  if not links.are_all_links(passage.tokens) { return false }
-  match passage.block.kind {
+fn Passage.is_only_links(self) -> Bool {
+  if not links.are_all_links(@tokens) { return false }
+  match @block.kind {
     :paragraph | :item(none) => true
-    :heading(level) => level == markdown.bold_level
-      and @directory.heading_scope(links.heading_words(passage.tokens)).is_silent()
+    :heading(level) => level == markdown.bold_level and @scope.is_silent()
     :item(some(_)) | :directive => false
   }
 }
@@ -177,11 +195,15 @@ fn Extractor.stands_alone(self, written: [Token]) -> Bool {
 
 type NumberedList = outside | before_steps | among_steps
 
+data Break { line: Int, audience: Audience, starts_over: Bool }
+
 type Builder {
   extractor: read Extractor,
   article: Article,
-  outline: Outline,
-  breaks: List<Step> = [],        // for the headings and lists that began since the last step
+  headings: Outline,
+  // These begin again under each heading, from its readers. So they can't end it or widen it.
+  lead_ins: Outline,
+  breaks: List<Break> = [],       // for the headings and lists that began since the last step
   step_heading: Passage? = none,  // one that's a step itself, unless there are steps under it
   list: NumberedList = :outside,
   leads_on: Bool = false,             // The last sentence had a step, and ended with a colon.
@@ -194,9 +216,7 @@ type Builder {
   follows_step: Bool = false,
 }
 
-// Headings are shallower than any text, and a list is deeper than the paragraph before it.
-const article_depth = -markdown.bold_level - 2
-
+// A list is deeper than the paragraph before it.
 fn depth_of(block: Block) -> Int {
   2 * block.indent + (if block.kind is :item(_) { 1 } else { 0 })
 }
@@ -206,82 +226,23 @@ fn step_number(tokens: [Token]) -> Int? {
   if word_at(tokens, 0) == "step" { word_at(tokens, 1).to_int() } else { none }
 }
 
-fn Builder.add_passages(edit self, passages: [Passage]) {
-  for at, passage in passages {
-    match passage.block.kind {
-      :heading(level) => @add_heading(passage, level)
-      :directive => @add_directive(passage.block)
-      :item(_) | :paragraph => @add_text(passage, passages[at + 1..])
-    }
-  }
-
-  @finish_section()
-}
-
-fn Builder.add_heading(edit self, heading: Passage, level: Int) {
-  @finish_section()
-  block = heading.block
-  tokens = links.heading_words(heading.tokens)
-  scope = @extractor.directory.heading_scope(tokens)
-  number = step_number(tokens)
-
-  // "**Step 1**" doesn't end the "**On your TV**" above it.
-  depth = article_depth
-    + level
-    + (if level == markdown.bold_level and number is not none { 1 } else { 0 })
-  @outline.open(Section { depth, line: block.line, scope })
-  if number is not none
-      or (level == markdown.bold_level
-        and word_at(tokens, 0) is "open" | "go" | "choose" | "select" | "tap" | "click") {
-    @step_heading = heading
-  }
-
-  if number is some(n) and n > 1 { return }
-
-  // "On your TV" may be one branch of directions that began above it, even with a link after it.
-  unlinked = tokens[..(tokens.find_last_where(token => token.kind is :word) else -1) + 1]
-  is_branch = @extractor.directory.only_names_readers(tokens)
-    or @extractor.directory.only_names_readers(unlinked)
-  action: Action = if is_branch { :pause } else { :start_over }
-
-  @add_break(block.line, action)
-}
-
-fn Builder.add_break(edit self, line: Int, take action: Action) {
-  @breaks.push(Step { line, sentence: "", audience: @outline.audience(), action })
-}
-
-fn Builder.finish_section(edit self) {
-  if @step_heading.take() is some(heading) { @add_text(heading, following: []) }
-  @follows_step = false
-  @follows_link_label = false
-  @list = :outside
-  @lasting_depth = none
-}
-
-// A `<!-- for: … -->` comment replaces what its heading says about the readers.
-fn Builder.add_directive(edit self, block: Block) {
-  depth = @outline.sections.last_where(section => section.depth < 0)?.depth else article_depth
-  is_skipped = block.text.lower_ascii() == "none"
-  scope = if is_skipped { Scope {} } else { @extractor.directory.listed_scope(block.text) }
-  @outline.overrule(Section { depth, line: block.line, scope, is_skipped })
-  audience = @outline.audience()
-  if edit @breaks.last() is some(step) { step.audience = audience }
+fn Builder.add_break(edit self, line: Int, starts_over: Bool) {
+  @breaks.push(Break { line, audience: @lead_ins.audience(), starts_over })
 }
 
 fn Builder.add_text(edit self, passage: Passage, following: [Passage]) {
   block = passage.block
   depth = depth_of(block)
-  @outline.close(if @lasting_depth == depth { depth + 1 } else { depth })
+  @lead_ins.close(if @lasting_depth == depth { depth + 1 } else { depth })
   all = sentences.split(passage.tokens).flat_map(tokens => @extractor.split_by_reader(tokens))
   number = if block.kind is :item(written) { written } else { step_number(all.first() else return) }
   if depth == 0 and number is none { @list = :outside }
   if @list is :outside and number == 1 {
     @list = :before_steps
-    if not @leads_on { @add_break(block.line, :pause) }
+    if not @leads_on { @add_break(block.line, starts_over: false) }
   }
 
-  var lead_ins = 0, is_accounted_for = false, remark: Section? = none
+  var in_a_row = 0, is_accounted_for = false, remark: Section? = none
   worded = all.filter(tokens => not links.are_all_links(tokens))
   readings = worded.map(tokens => phrases.read(@extractor.vocabulary, links.without_asides(tokens)))
   may_sum_up = @may_sum_up(passage, readings, following)
@@ -292,14 +253,14 @@ fn Builder.add_text(edit self, passage: Passage, following: [Passage]) {
     sentence = Note { line: written[0].line, text: quote(written) }
     lead_in = @extractor.directory.lead_in(tokens)
     if lead_in is some(scope) {
-      @outline.open(Section { depth, line: tokens[0].line, scope })
+      @lead_ins.open(Section { depth, line: tokens[0].line, scope })
       if @lasting_depth == depth { @lasting_depth = none }
-    } else if lead_ins > 1 {
+    } else if in_a_row > 1 {
       // After "On TV, …. On phones, …." the text is for everyone again.
-      @outline.close(depth)
+      @lead_ins.close(depth)
     }
 
-    lead_ins = if lead_in is none { 0 } else { lead_ins + 1 }
+    in_a_row = if lead_in is none { 0 } else { in_a_row + 1 }
     id = SentenceId { block_line: block.line, position: at }
     is_summary = may_sum_up and @try_add_summary(id, tokens, readings[at], depth)
     reading = if is_summary { Reading {} } else { @read_sentence(tokens, number, readings[at]) }
@@ -322,11 +283,11 @@ fn Builder.add_text(edit self, passage: Passage, following: [Passage]) {
       )
     } else if lead_in is not none and (not reading.points_at_link or at == worded.size - 1) {
       ended = @settle_lead_in(tokens, depth, precedes_paragraph)
-      if lead_ins == 1 and may_lead_to_steps(tokens) { remark = ended }
+      if in_a_row == 1 and may_lead_to_steps(tokens) { remark = ended }
     }
 
-    if lead_ins > 1 and at == worded.size - 1 and not @introduces_steps(tokens) {
-      @outline.close(depth)
+    if in_a_row > 1 and at == worded.size - 1 and not @introduces_steps(tokens) {
+      @lead_ins.close(depth)
     }
 
     if has_steps and number is not none { @list = :among_steps }
@@ -343,7 +304,7 @@ fn Builder.add_text(edit self, passage: Passage, following: [Passage]) {
 
   if block.kind is :item(some(_)) and not is_accounted_for and all.first() is some(tokens) {
     @article.unchecked.push(Note { line: block.line, text: quote(tokens) })
-    @highlighting = leave_out(@highlighting, @outline.audience())
+    @highlighting = leave_out(@highlighting, @lead_ins.audience())
   }
 }
 
@@ -371,14 +332,14 @@ fn Builder.try_add_summary(
 ) -> Bool {
   keys = reading.keys()
   if keys.is_empty() or @not_summaries.has(id) or @is_skipped() { return false }
-  var outline = copy @outline
+  var outline = copy @lead_ins
   if @extractor.directory.trailing_scope(tokens) is some(scope) {
     outline.open(Section { depth: depth + 1, line: tokens[0].line, scope })
   }
 
   // A step whose readers can't be worked out has to fail its article.
   audience = outline.audience()
-  if doubt_in(outline, audience) is not none { return false }
+  if @doubt(outline, audience) is not none { return false }
   @ledger.add_summary(Summary {
     id,
     keys,
@@ -394,9 +355,8 @@ fn Builder.try_add_summary(
 fn Builder.read_sentence(edit self, tokens: [Token], number: Int?, alone: Reading) -> Reading {
   if @highlighting.is_empty() { return alone }
   scope = @extractor.directory.trailing_scope(tokens) else Scope {}
-  audience = scope.narrow(@outline.audience())
-  starts_over =
-    @breaks.any(step => step.action is :start_over) and @stated_join(tokens, number) is none
+  audience = scope.narrow(@lead_ins.audience())
+  starts_over = @breaks.any(each => each.starts_over) and @stated_join(tokens, number) is none
   follows_highlight =
     not starts_over and @highlighting.any(readers => not readers.shared_with(audience).is_empty())
   reading = if follows_highlight {
@@ -417,7 +377,7 @@ fn leave_out(groups: [Audience], audience: Audience) -> List<Audience> {
   groups.flat_map(group => group.without(audience).filter(rest => not rest.is_empty()))
 }
 
-fn Builder.is_skipped(self) -> Bool { @outline.sections.any(section => section.is_skipped) }
+fn Builder.is_skipped(self) -> Bool { @headings.sections.any(section => section.is_skipped) }
 
 // Whether a sentence has a step, or an item's name in bold or quotes, that won't be tried.
 fn Builder.is_unchecked(self, block: Block, tokens: [Token], reading: Reading) -> Bool {
@@ -465,17 +425,22 @@ fn Builder.add_sentence(
 
   @step_heading = none
   if @extractor.directory.trailing_scope(tokens) is some(scope) {
-    @outline.open(Section { depth: depth + 1, line: sentence.line, scope })
+    @lead_ins.open(Section { depth: depth + 1, line: sentence.line, scope })
   }
 
-  audience = @outline.audience()
+  audience = @lead_ins.audience()
   if @problem(audience, sentence.line) is some(problem) {
     @article.problems.push_unique(problem)
   } else {
-    for step in replace(edit @breaks, []) {
-      if join is not :numbered_on {
-        @add_step(Step { ..step, action: if join is :worded_on { :pause } else { step.action } })
+    for each in replace(edit @breaks, []) {
+      if join is :numbered_on { break }
+      action: Action = if each.starts_over and join is not :worded_on {
+        :start_over
+      } else {
+        :pause
       }
+
+      @add_step(Step { line: each.line, sentence: "", audience: each.audience, action })
     }
 
     if join is :separate {
@@ -490,7 +455,11 @@ fn Builder.add_sentence(
     if reading.ends_on_highlight { @highlighting.push(audience) }
   }
 
-  @outline.close(depth + 1)
+  @lead_ins.close(depth + 1)
+}
+
+fn Builder.doubt(self, lead_ins: Outline, audience: Audience) -> Note? {
+  doubt_in(@headings, audience) else doubt_in(lead_ins, audience)
 }
 
 fn doubt_in(outline: Outline, audience: Audience) -> Note? {
@@ -504,7 +473,7 @@ fn doubt_in(outline: Outline, audience: Audience) -> Note? {
 }
 
 fn Builder.problem(self, audience: Audience, line: Int) -> Note? {
-  if doubt_in(@outline, audience) is some(note) { return note }
+  if @doubt(@lead_ins, audience) is some(note) { return note }
   if @extractor.menus.devices.any(
     device => device.plans.any(plan => audience.has(device.name.text, plan))
   ) {

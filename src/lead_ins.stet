@@ -61,8 +61,8 @@ fn Builder.settle_lead_in(
     return none
   }
 
-  ended = copy try @outline.sections.last()
-  @outline.close(depth)
+  ended = copy try @lead_ins.sections.last()
+  @lead_ins.close(depth)
   ended
 }
 
@@ -86,7 +86,7 @@ fn Builder.resume_remark(
       or (announces_steps(tokens)
         and tokens.any(token => token.lower is "follow" | "use" | "here")) {
     if precedes_paragraph { @lasting_depth = section.depth }
-    @outline.open(section)
+    @lead_ins.open(section)
   } else {
     remark = section
   }

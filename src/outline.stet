@@ -1,4 +1,4 @@
-// The headings and lead-ins that are in force at a point in an article.
+// The headings, or the lead-ins, that are in force at a point in an article.
 import ./scopes { Scope }
 import ./steps { Audience }
 
@@ -37,13 +37,11 @@ pub fn Outline.open(edit self, take section: Section) {
   @sections.push(section)
 }
 
-// Opens a section in place of the one at its depth, which is then for nobody.
-pub fn Outline.overrule(edit self, take section: Section) {
-  if @sections.last_where(each => each.depth == section.depth)?.line is some(overruled) {
-    @served.retain((_, line) => line != overruled)
-  }
-
-  @open(section)
+// Opens a section in place of the innermost, which is then for nobody. If none is open, the new one
+// is shallower than any heading.
+pub fn Outline.overrule(edit self, line: Int, take scope: Scope, is_skipped: Bool) {
+  if @sections.last()?.line is some(overruled) { @served.retain((_, first) => first != overruled) }
+  @open(Section { depth: @sections.last()?.depth else 0, line, scope, is_skipped })
 }
 
 // Returns the readers of the text at this point.

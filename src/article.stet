@@ -67,7 +67,7 @@ pub fn Extractor.extract(self, text: Str) -> Article {
       not_summaries,
     }
 
-    builder.add_passages(passages)
+    _ = builder.add_passages(passages)
     unsupported = builder.ledger.unsupported(@menus)
     if unsupported.is_empty() { return builder.article }
     not_summaries.extend(unsupported)
@@ -231,6 +231,8 @@ fn Builder.add_break(edit self, line: Int, starts_over: Bool) {
 }
 
 fn Builder.add_text(edit self, passage: Passage, following: [Passage]) {
+  claim @keeps_to_headings(old self)
+
   block = passage.block
   depth = depth_of(block)
   @lead_ins.close(if @lasting_depth == depth { depth + 1 } else { depth })
@@ -421,6 +423,8 @@ fn Builder.add_sentence(
   depth: Int,
   join: Join,
 ) {
+  claim @keeps_to_headings(old self)
+
   if reading.instructions.is_empty() or @is_skipped() { return }
 
   @step_heading = none
@@ -485,6 +489,9 @@ fn Builder.problem(self, audience: Audience, line: Int) -> Note? {
 
 // "Press OK" can be followed only by those of its readers who have just highlighted an item.
 fn Builder.add_confirmation(edit self, step: Step, sentence: Note) {
+  proved require step.audience.is_within(@lead_ins.claimed)
+  claim @keeps_to_headings(old self)
+
   var others: List<Audience> = [step.audience]
   for audience in @highlighting.map(readers => readers.shared_with(step.audience)) {
     if not audience.is_empty() { @add_step(Step { ..step, audience }) }
@@ -495,6 +502,9 @@ fn Builder.add_confirmation(edit self, step: Step, sentence: Note) {
 }
 
 fn Builder.add_step(edit self, take step: Step) {
+  proved require is_break(step) or step.audience.is_within(@lead_ins.claimed)
+  claim @keeps_to_headings(old self)
+
   if step.action is not :pause { @highlighting = leave_out(@highlighting, step.audience) }
   follows_break = @article.steps.last() is some(last)
     and last.action is :pause | :start_over

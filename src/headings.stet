@@ -1,16 +1,121 @@
 // Goes through an article's passages, and keeps track of the headings that each is under.
 part of article
 
-fn Builder.add_passages(edit self, passages: [Passage]) {
-  for at, passage in passages {
-    match passage.block.kind {
-      :heading(level) => @add_heading(passage, level)
-      :directive => @add_directive(passage)
-      :item(_) | :paragraph => @add_text(passage, passages[at + 1..])
+spec fn has_heading(passages: [Passage], from: Int, to: Int) -> Bool {
+  any at in from..to { passages.get(at)?.block.kind is some(:heading(_)) }
+}
+
+// A heading lasts until another that's no deeper, or until a comment of its own takes its place.
+spec fn ends_heading(passages: [Passage], at: Int, heading: Int, level: Int) -> Bool {
+  match passages.get(at)?.block.kind {
+    some(:heading(other)) => other <= level
+    some(:directive) => not has_heading(passages, heading + 1, at)
+    else => false
+  }
+}
+
+// Whether this passage is a heading that's still in force once those before `end` have been read.
+spec fn is_in_force(passages: [Passage], heading: Int, end: Int) -> Bool {
+  some(:heading(level)) = passages.get(heading)?.block.kind else return false
+  heading < end and every at in heading + 1..end { not ends_heading(passages, at, heading, level) }
+}
+
+spec fn headings_admit(passages: [Passage], at: Int, audience: Audience) -> Bool {
+  every heading, passage in passages {
+    if is_in_force(passages, heading, at + 1) { passage.scope.admits(audience) }
+  }
+}
+
+// A break is only added along with the next step, which may be under another heading. It seeks
+// nothing.
+spec fn is_break(step: Step) -> Bool { step.action is :pause | :start_over }
+
+// The earlier steps are as they were, and the new ones are for nobody outside this audience.
+spec fn adds_only_for(audience: Audience, before: [Step], after: [Step]) -> Bool {
+  before.size <= after.size and every at, step in after {
+    if at < before.size {
+      step == before[at]
+    } else {
+      is_break(step) or step.audience.is_within(audience)
+    }
+  }
+}
+
+spec fn tracks(headings: Outline, passages: [Passage], end: Int) -> Bool {
+  every heading, passage in passages {
+    if passage.block.kind is :heading(level) and is_in_force(passages, heading, end) {
+      headings.enforces(level, passage.scope)
+        and (level < headings.depth() or not has_heading(passages, heading + 1, end))
+    }
+  }
+}
+
+spec fn allows(headings: Outline, audience: Audience) -> Bool {
+  audience.is_within(headings.claimed)
+    and headings.sections.all(section => section.scope.admits(audience))
+}
+
+// Returns, for the claims alone, the position of the passage that was being read as each step was
+// added.
+fn Builder.add_passages(edit self, passages: [Passage]) -> ProofOnly<List<Int>> {
+  proved require @article.steps.is_empty() and allows(@headings, @lead_ins.claimed)
+
+  // A step is for nobody whom the front matter, or any heading above it, leaves out.
+  claim every at, step in @article.steps {
+    is_break(step)
+      or (step.audience.is_within(old @headings.claimed)
+        and result.get(at) is some(origin)
+        and 0 <= origin < passages.size
+        and headings_admit(passages, origin, step.audience))
+  }
+
+  spec var origins = List<Int>()
+  for at in 0..passages.size {
+    invariant tracks(@headings, passages, at) and allows(@headings, @lead_ins.claimed)
+    invariant @headings.claimed == old @headings.claimed and origins.size == @article.steps.size
+    invariant every each, step in @article.steps {
+      is_break(step)
+        or (step.audience.is_within(@headings.claimed)
+          and 0 <= origins[each] < at
+          and headings_admit(passages, origins[each], step.audience))
     }
 
-    if passages.get(at + 1)?.block.kind is none | some(:heading(_)) { @finish_section() }
+    @enter(passages, at)
+    @add_steps_of(passages[at], passages[at + 1..])
+    spec origins += List.filled(@article.steps.size - origins.size, at)
   }
+
+  proof_only(origins)
+}
+
+fn Builder.enter(edit self, passages: [Passage], at: Size) {
+  proved require at < passages.size
+    and tracks(@headings, passages, at)
+    and allows(@headings, @lead_ins.claimed)
+  claim tracks(@headings, passages, at + 1)
+  claim allows(@headings, @lead_ins.claimed)
+  claim headings_admit(passages, at, @lead_ins.claimed)
+  claim @article.steps == old @article.steps and @headings.claimed == old @headings.claimed
+
+  match passages[at].block.kind {
+    :heading(level) => @add_heading(passages[at], level)
+    :directive => @add_directive(passages[at])
+    :item(_) | :paragraph => {}
+  }
+}
+
+fn Builder.add_steps_of(edit self, passage: Passage, following: [Passage]) {
+  claim @keeps_to_headings(old self)
+
+  if passage.block.kind is :item(_) | :paragraph { @add_text(passage, following) }
+  if following.first()?.block.kind is none | some(:heading(_)) { @finish_section() }
+}
+
+// Reading text leaves the headings alone, and adds steps only for their readers.
+spec fn Builder.keeps_to_headings(self, before: Builder) -> Bool {
+  identical(@headings, before.headings)
+    and @lead_ins.claimed == before.lead_ins.claimed
+    and adds_only_for(@lead_ins.claimed, before.article.steps, @article.steps)
 }
 
 fn Builder.add_heading(edit self, heading: Passage, level: Int) {

@@ -22,7 +22,19 @@ pub fn Outline.close(edit self, depth: Int) {
   @served.retain((key, _) => key.0 <= depth)
 }
 
+// A section at this depth is open, and admits nobody whom this scope doesn't.
+pub spec fn Outline.enforces(self, depth: Int, scope: Scope) -> Bool {
+  @sections.any(section => section.depth == depth and section.scope.is_within(scope))
+}
+
+pub fn Outline.depth(self) -> Int { @sections.last()?.depth else 0 }
+
 pub fn Outline.open(edit self, take section: Section) {
+  claim @depth() == (old section).depth and @enforces(@depth(), (old section).scope)
+  claim every outer in old @sections {
+    if outer.depth < (old section).depth { @sections.has(outer) }
+  }
+
   @close(section.depth)
   if section.scope.is_rest {
     section.scope.devices = section.scope.narrow(@claimed).devices
@@ -41,7 +53,7 @@ pub fn Outline.open(edit self, take section: Section) {
 // is shallower than any heading.
 pub fn Outline.overrule(edit self, line: Int, take scope: Scope, is_skipped: Bool) {
   if @sections.last()?.line is some(overruled) { @served.retain((_, first) => first != overruled) }
-  @open(Section { depth: @sections.last()?.depth else 0, line, scope, is_skipped })
+  @open(Section { depth: @depth(), line, scope, is_skipped })
 }
 
 // Returns the readers of the text at this point.
@@ -58,6 +70,8 @@ pub fn Outline.audience(self) -> Audience {
       == (@claimed.plans.has(plan)
         and @sections.all(section => section.scope.plans is not some(named) or named.has(plan)))
   }
+
+  claim result.is_within(@claimed) and @sections.all(section => section.scope.admits(result))
 
   var audience = @claimed
   for section in @sections { audience = section.scope.narrow(audience) }

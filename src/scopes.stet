@@ -27,6 +27,17 @@ pub data Scope {
 
 pub fn Scope.is_silent(self) -> Bool { self == Scope {} }
 
+pub spec fn Scope.admits(self, audience: Audience) -> Bool {
+  (@devices is not some(devices) or audience.devices.all(device => devices.has(device)))
+    and (@plans is not some(plans) or audience.plans.all(plan => plans.has(plan)))
+}
+
+pub spec fn Scope.is_within(self, outer: Scope) -> Bool {
+  @plans == outer.plans
+    and (outer.devices is not some(named)
+      or (@devices is some(own) and own.all(device => named.has(device))))
+}
+
 pub fn Scope.narrow(self, outer: Audience) -> Audience {
   claim every device: Text {
     result.devices.has(device)

@@ -18,6 +18,10 @@ pub fn Audience.has(self, device: Str, plan: Str) -> Bool {
 
 pub fn Audience.is_empty(self) -> Bool { @devices.is_empty() or @plans.is_empty() }
 
+pub spec fn Audience.is_within(self, outer: Audience) -> Bool {
+  @devices.all(device => outer.devices.has(device)) and @plans.all(plan => outer.plans.has(plan))
+}
+
 pub fn Audience.shared_with(self, other: Audience) -> Audience {
   claim every device: Text, plan: Text {
     result.has(device, plan) == (@has(device, plan) and other.has(device, plan))

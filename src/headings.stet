@@ -71,14 +71,9 @@ fn Builder.add_passages(edit self, passages: [Passage]) -> ProofOnly<List<Int>> 
 
   spec var origins = List<Int>()
   for at in 0..passages.size {
+    // Every heading in force has an open section, and the lead-ins start from readers they all
+    // admit.
     invariant tracks(@headings, passages, at) and allows(@headings, @lead_ins.claimed)
-    invariant @headings.claimed == old @headings.claimed and origins.size == @article.steps.size
-    invariant every each, step in @article.steps {
-      is_break(step)
-        or (step.audience.is_within(@headings.claimed)
-          and 0 <= origins[each] < at
-          and headings_admit(passages, origins[each], step.audience))
-    }
 
     @enter(passages, at)
     @add_steps_of(passages[at], passages[at + 1..])

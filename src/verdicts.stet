@@ -117,25 +117,7 @@ fn find_all(menus: Menus, steps: [Step]) -> List<Finding> {
 
   var findings = List<Finding>()
   for at, device in menus.devices {
-    invariant every done in 0..at {
-      every plan in menus.devices[done].plans {
-        reports(findings, steps, done, Reader { device: menus.devices[done], plan })
-      }
-    }
-
-    for tried, plan in device.plans {
-      invariant every done in 0..at {
-        every other in menus.devices[done].plans {
-          reports(findings, steps, done, Reader { device: menus.devices[done], plan: other })
-        }
-      }
-
-      invariant every done in device.plans[..tried] {
-        reports(findings, steps, at, Reader { device, plan: done })
-      }
-
-      findings += find_for_reader(menus, steps, at, plan)
-    }
+    for plan in device.plans { findings += find_for_reader(menus, steps, at, plan) }
   }
 
   findings

@@ -4,6 +4,14 @@
 - Should a sentence that carries on directions be a summary? By the rule in README.md, "Turn off X"
   alone under a heading "Step 3" is one, if other directions for its readers try X. So it's listed
   and not tried, even if steps 1 and 2 lead to the wrong screen.
+- Should a remark cover a step that follows it in the same paragraph? After "On your TV, you can stop
+  trailers.", "Open Settings." is tried on every device, since the same shape with "On TV, the icon
+  is gray." mustn't excuse the others (rule 1).
+- Should "TV: [TV help]" narrow the list below it, as "TV:" does? It doesn't, since it may be an entry
+  in a directory of articles, and rule 1 outranks rule 9. So adding that link can fail an article.
+- Is a line in bold with a link after it a heading? Only if it just names readers, since
+  "**See also** [a link]" mustn't end a section. So adding a link to "**Search for a show**" joins two
+  sets of directions, and can fail their article, against rule 9.
 
 ## Rules that must always hold
 1. An article passes only if its steps work on every device and plan that it claims to cover.

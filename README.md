@@ -92,13 +92,18 @@ Billing, not even as a `was:`, then `Go to [Billing](/billing)` is listed and no
 after it are tried on the screen before it. An article that's called "Account", or is linked by its
 full address, is taken for an item.
 
+Nor can a link that was added to a line always be told from a line that's there for its link. So
+"TV: [TV help]" is an entry in a directory, and doesn't narrow the list below it, though "On your TV:
+[TV help]" does. And a line in bold with a link after it is a heading only if it just names readers.
+Put such a link on a line of its own.
+
 **Readers** are every device and plan, unless one of these narrows them:
 
 | Write | It covers |
 |-|-|
 | `devices: TV, Web` or `plans: Premium` in the front matter | the article |
 | a heading such as "On your TV", "Other devices" or "4K (Premium only)" | its section and subsections |
-| a lead-in such as "On your phone, …" or "TV: …" | the rest of its paragraph or item, and a list that it introduces |
+| a lead-in such as "On your phone, …" or "TV: …" | the rest of its paragraph or item, and a list that it introduces, unless it's a remark (see below) |
 | "… on your TV" or "… (Premium only)" after an item's name | its whole sentence |
 
 A lead-in whose sentence has no step has to introduce some: it stands alone, ends with a colon or
@@ -121,23 +126,38 @@ takes its place. `<!-- for: none -->` leaves a section unchecked, as for a route
 
 Proved, for the steps, readers and menus as they were read, in any run that finishes:
 
-- An article passes only if each device and plan gets through all of the steps that are for it. So
-  it never passes if one of those steps names an item that the device or the plan lacks.
-- No finding blames a step on a reader that it isn't for. The readers worked out for a section are
-  exactly those whom the front matter and every heading that's in force allow.
+- An article passes exactly when it has steps, each device and plan gets through all that are for
+  it, those that the front matter lists each have some, and no problem was found in reading it. So it
+  never passes if a step names an item that one of its readers lacks.
+- A step is tried on nobody whom the front matter, or any heading above it, leaves out. A heading
+  lasts until another that's no deeper, or until a `<!-- for: … -->` comment takes its place.
+- Each step is tried on the screen where the reader's earlier steps left them. Choosing an item opens
+  its screen, a switch or a highlight stays put, going back goes up one screen, and starting over
+  returns to the first. These rules, and where a reader looks for an item, are stated apart from the
+  code, in src/walk_rules.stet.
 - In the middle of directions, "choose" finds an item that's on the reader's screen, and otherwise
-  only one that's pinned.
-- The first step at which a reader is stopped is the first one that they can't follow.
+  only one that's pinned on a screen above it.
+- Every reader who gets stuck is in a finding for that step, which is the first that they can't
+  follow in those directions. Every finding names a reader whom the step is for and who does get
+  stuck there, and the screen that they looked on.
 - Every suggested path exists in that device's menus from its first screen, and the reader's plan
   has every item on it.
 
-Only tested: reading the menu file, Markdown and English (including which device a heading means,
-which section a step is in, and which sentences are summaries), which screen each kind of step leaves
-the reader on, whether a suggestion is the likeliest, noticing claimed readers who have no steps, and
-the printed report.
+The proofs begin once the text has been read, and stop at the verdict. These are only tested:
 
-Generated menus and articles are also compared with an independent model. Other generated cases check
-that each wording gets the verdict of its plain form, that an item in bold or quotes is always tried
-or listed, that a summary gets the verdict and findings of prose and hides no broken step in the
-directions after it, and that adding a link to another article changes no verdict. English is read
-by rules of thumb, so a step with an unusual verb and nothing in bold can be missed.
+- Reading the menu file, the front matter, Markdown and English. That includes which lines are
+  headings, which devices a heading means, where directions start over, and which sentences are
+  summaries.
+- Whom a lead-in, a comment or "Other devices" covers, and that a step is kept from no more readers
+  than it should be.
+- Noticing that a file can't be read, or that a step's readers can't be worked out.
+- Whether a path is suggested, and whether it's the likeliest.
+- The printed report, and getting from each verdict to the exit code.
+
+Generated menus and articles are also compared with an independent model, as far as the printed
+report, and so are the readers under nested headings, comments and lead-ins. Other generated cases
+check that each wording gets the verdict of its plain form, that an item in bold or quotes is always
+tried, listed or reported, that a summary gets the verdict and findings of prose and hides no broken
+step in the directions after it, and that adding a link to another article after a heading, a lead-in
+or a step changes no verdict. English is read by rules of thumb, so a step with an unusual verb and
+nothing in bold can be missed.

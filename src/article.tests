@@ -140,6 +140,13 @@ test "such a device is tried once the menus name it" {
   expect Extractor(menus).extract("## Fire Stick\nTap B.").steps.last()?.audience.devices == ["TV"]
 }
 
+test "a heading for one model of a device isn't tried on the device above it" {
+  text = "# TV\n## {each("iPhone 15", "iPad Pro", "Xbox 360", "Xbox Series X")}\nTap B."
+  expect readers(text) == "" and problems(text).size == 1
+}
+
+expect readers("## iPhone 15\nTap B.\n## Roku Ultra\nTap C.") == "B:P C:T"
+
 // README.md gives this limit.
 expect readers("## Zappo Box\nTap B.") == "B:TPW" and readers("## On Zappo Box\nTap B.") == ""
 

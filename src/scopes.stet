@@ -204,6 +204,14 @@ fn phrase_start(tokens: [Token], mentions: [Mention], end: Size) -> Size {
   start
 }
 
+// As in "iPhone 15", "iPad Pro" and "Xbox Series X".
+fn names_model(tokens: [Token], at: Size) -> Bool {
+  word = word_at(tokens, at)
+  word.to_int() is not none
+    or word is "pro" | "air" | "mini" | "ultra"
+    or (word == "series" and word_at(tokens, at + 1) is "x" | "s")
+}
+
 type Role = reader | excluded | topic | unclear
 
 // Tells "on your phone" from "your phone number", and "Basic plan" from "Basic troubleshooting".
@@ -223,7 +231,9 @@ fn role(tokens: [Token], mentions: [Mention], mention: Mention) -> Role {
   if mention.named is :plan(_) {
     is_adjective = not ends_phrase or names_directions(next)
     if is_adjective or not (has_preposition or begins_phrase) { return :topic }
-  } else if (next is "series" and word_at(tokens, mention.end + 1) is not "x" | "s")
+  } else if names_model(tokens, mention.end) {
+    if is_object and not has_preposition { return :unclear }
+  } else if next is "series"
       or next.trim_suffix("s") is "number" | "show" | "call" | "data" | "guide" | "channel"
         | "episode" {
     return :topic

@@ -32,6 +32,12 @@ test "readers who are claimed have to be given steps" {
   expect found.problems is [only] and only.text.contains("cover {readers}, but")
 }
 
+test "directions that start over with a switch or a choice leave the earlier screen" {
+  start = "# TV\nOpen Settings > Playback.\n\n"
+  expect verdict("{start}1. Choose Search or My List.").outcome is :passes
+  expect verdict("{start}1. Find Search.\n2. Choose Video quality.").outcome is :fails_somewhere
+}
+
 test "a remote's button isn't taken for an item of the same name" {
   menus = menu_file.parse("plan A\ndevice TV\n  Settings\n    OK\n    Menu")
   extractor = Extractor(menus)

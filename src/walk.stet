@@ -74,6 +74,14 @@ pub fn Reader.advance(self, position: Position, action: Action) -> Position? {
       and @device.items[id].opens_screen
   }
 
+  // A reader who finds an item and doesn't open it is left where they can see it.
+  claim if action is :seek(target)
+      and target.lookup is :in_view | :in_view_or_behind
+      and result is some(next)
+      and next.screen != next.last_chosen {
+    @sees(on_screen(next.screen), target) == next.last_chosen
+  }
+
   // Only a missing item stops anyone.
   claim result is not none or action is :seek(_)
 

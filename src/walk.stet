@@ -37,6 +37,20 @@ fn Position.screen_to_search(self, target: Target) -> Screen {
   if target.lookup is :inside_last { @last_chosen } else { @screen }
 }
 
+// Finds an item without starting over.
+fn Reader.find_nearby(self, position: Position, target: Target) -> ItemId? {
+  claim result == @sees_nearby(position, target)
+  claim if result is some(id) { @has_item(id, target.key) }
+
+  screen = position.screen_to_search(target)
+  if @device.find(screen, target.key, @plan) is some(id) { return id }
+  if target.lookup is :in_view_or_behind and @find_behind(screen, target.key) is some(id) {
+    return id
+  }
+
+  @find_pinned(screen, target.key)
+}
+
 fn Reader.find(self, position: Position, target: Target) -> ItemId? {
   claim result == @sees(position, target)
   claim if result is some(id) { @has_item(id, target.key) }
@@ -52,13 +66,7 @@ fn Reader.find(self, position: Position, target: Target) -> ItemId? {
     @device.items[id].screen == position.screen or @device.items[id].is_pinned
   }
 
-  screen = position.screen_to_search(target)
-  if @device.find(screen, target.key, @plan) is some(id) { return id }
-  if target.lookup is :in_view_or_behind and @find_behind(screen, target.key) is some(id) {
-    return id
-  }
-
-  if @find_pinned(screen, target.key) is some(id) { return id }
+  if @find_nearby(position, target) is some(id) { return id }
   if position.may_restart { @device.find(none, target.key, @plan) } else { none }
 }
 
@@ -66,12 +74,13 @@ fn Reader.find(self, position: Position, target: Target) -> ItemId? {
 pub fn Reader.advance(self, position: Position, action: Action) -> Position? {
   claim result == @after(position, action)
 
-  // A step never puts the reader on a screen other than the one that it names.
+  // A step puts the reader on no screen but the one that it names, or the first if they start over.
   claim if action is :seek(target) and result is some(next) and next.screen != position.screen {
-    target.enters
-      and next.screen is some(id)
-      and @has_item(id, target.key)
-      and @device.items[id].opens_screen
+    if next.screen is some(id) {
+      target.enters and @has_item(id, target.key) and @device.items[id].opens_screen
+    } else {
+      position.may_restart and @listed_on(none, target.key) is not none
+    }
   }
 
   // A reader who finds an item and doesn't open it is left where they can see it.
@@ -101,7 +110,8 @@ pub fn Reader.advance(self, position: Position, action: Action) -> Position? {
     :seek(target) => {
       id = try @find(position, target)
       opens = target.enters and @device.items[id].opens_screen
-      Position { screen: if opens { id } else { position.screen }, last_chosen: id }
+      found_from = if @find_nearby(position, target) is none { none } else { position.screen }
+      Position { screen: if opens { id } else { found_from }, last_chosen: id }
     }
   }
 }

@@ -49,11 +49,16 @@ spec fn Position.looks_on(self, target: Target) -> Screen {
   }
 }
 
-spec fn Reader.sees(self, position: Position, target: Target) -> ItemId? {
+spec fn Reader.sees_nearby(self, position: Position, target: Target) -> ItemId? {
   screen = position.looks_on(target)
   behind = if target.lookup is :in_view_or_behind { @on_the_way(screen, target.key) } else { none }
+  @listed_on(screen, target.key) else behind else @pinned_above(screen, target.key)
+}
+
+// After a pause, a reader who doesn't see the item starts over and looks on the first screen.
+spec fn Reader.sees(self, position: Position, target: Target) -> ItemId? {
   afresh = if position.may_restart { @listed_on(none, target.key) } else { none }
-  @listed_on(screen, target.key) else behind else @pinned_above(screen, target.key) else afresh
+  @sees_nearby(position, target) else afresh
 }
 
 // Choosing an item opens its screen. A switch leaves the reader where they are.
@@ -75,10 +80,11 @@ spec fn Reader.after(self, position: Position, action: Action) -> Position? {
     :choose_last => @after_choosing(position.screen, position.last_chosen)
     :seek(target) => {
       id = try @sees(position, target)
+      screen = if @sees_nearby(position, target) == id { position.screen } else { none }
       if target.enters {
-        @after_choosing(position.screen, id)
+        @after_choosing(screen, id)
       } else {
-        Position { ..on_screen(position.screen), last_chosen: id }
+        Position { ..on_screen(screen), last_chosen: id }
       }
     }
   }

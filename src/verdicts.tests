@@ -38,6 +38,28 @@ test "directions that start over with a switch or a choice leave the earlier scr
   expect verdict("{start}1. Find Search.\n2. Choose Video quality.").outcome is :fails_somewhere
 }
 
+const pinned_menus = """
+  plan A
+  device Web
+    Search | screen | pinned
+    Language | pinned
+      English
+    Settings
+      Start screen
+        Library
+      Playback
+  """
+
+fn passes_with_pins(text: Str) -> Bool {
+  menus = menu_file.parse(pinned_menus)
+  judge(menus, Extractor(menus).extract(text)).outcome is :passes
+}
+
+test "a pinned item is no value, and setting one doesn't move the reader" {
+  expect not passes_with_pins("Open Settings. Set Start screen to Search.")
+  expect passes_with_pins("Open Settings. Set Language to English. Choose Playback.")
+}
+
 test "a remote's button isn't taken for an item of the same name" {
   menus = menu_file.parse("plan A\ndevice TV\n  Settings\n    OK\n    Menu")
   extractor = Extractor(menus)

@@ -60,6 +60,28 @@ test "a pinned item is no value, and setting one doesn't move the reader" {
   expect passes_with_pins("Open Settings. Set Language to English. Choose Playback.")
 }
 
+test "a value is one that its item lists, and the reader stays where they found the item" {
+  all = ["Search", "Language", "English", "Settings", "Start screen", "Library", "Playback"]
+  listed = [
+    "Language English",
+    "Settings Start screen",
+    "Settings Playback",
+    "Start screen Library",
+  ]
+  (start, item) = (each("", "Open Settings."), all[each(0..all.size)])
+  for next in all {
+    gets_there = passes_with_pins("{start} Find **{item}**. Choose **{next}**.")
+    for value in all {
+      choices: List<List<Text>> = [[value], ["Playback", value]]
+      for values in choices {
+        text = "{start} Set **{item}** to **{values.join("** or **")}**. Choose **{next}**."
+        is_right = gets_there and values.all(each => listed.has("{item} {each}"))
+        expect (text, passes_with_pins(text)) == (text, is_right)
+      }
+    }
+  }
+}
+
 test "a remote's button isn't taken for an item of the same name" {
   menus = menu_file.parse("plan A\ndevice TV\n  Settings\n    OK\n    Menu")
   extractor = Extractor(menus)

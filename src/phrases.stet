@@ -289,11 +289,24 @@ fn Parser.finish_command(
     @add_parts(if is_chosen { :choose } else if is_switch { :flip } else { verb }, parts)
     @reading.ends_on_highlight = verb is :highlight and not is_chosen
   } else {
-    @add_parts(:flip, parts + values)
-    @add(line, :back)
+    @add_parts(:flip, parts)
+    @add_values(parts[parts.size - 1].label, values)
   }
 
   true
+}
+
+// A value is looked for in the item that was last found, so that's found again before each of them.
+fn Parser.add_values(edit self, item: Label, values: [Part]) {
+  for at, value in values {
+    label = value.label
+    if at > 0 and value.link is not :inside {
+      @add(label.line, :seek(Target(item.text, enters: false)))
+    }
+
+    @reading.named.push(label.key)
+    @add(label.line, :seek(Target(label.text, :value_of_last, enters: false)))
+  }
 }
 
 fn Parser.eat_object(edit self, verb: Verb) -> List<Part>? {
@@ -407,9 +420,7 @@ fn Parser.eat_values(edit self) -> List<Part> {
   if not @eat("to") { return [] }
   label = @label() else return []
   if not label.stands_out() or label.key is "on" | "off" { return [] }
-  var values = @eat_series(label)
-  values[0].link = :inside
-  values
+  @eat_series(label)
 }
 
 // Reads "under Playback in Settings", which names the innermost place first.

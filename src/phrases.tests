@@ -40,7 +40,7 @@ test "every alternative has to be there" {
 }
 
 test "setting a value leaves the reader where they were" {
-  expect says("Set Video quality to High.") == "choose Video quality; in it, find High; go back"
+  expect says("Set Video quality to High.") == "find Video quality; in it, find High"
   expect says("Set Subtitles to Off.") == "find Subtitles"
 }
 
@@ -120,7 +120,7 @@ test "a fallback or an unknown verb is owned up to" {
 
 test "a second verb isn't taken for part of the name after it" {
   expect says(each("Open **A** and set **B** to **C**.", "Under **A**, set **B** to **C**."))
-    == "go to A; choose B; in it, find C; go back"
+    == "go to A; find B; in it, find C"
   expect says("Open **A**, then enable **B**.") == "go to A; find B"
 }
 

@@ -63,6 +63,7 @@ pub fn Audience.without(self, other: Audience) -> [Audience; 2] {
 pub type Lookup =
   | in_view            // "choose Playback"
   | inside_last        // "Settings > Playback", which says that Settings leads to it
+  | value_of_last      // "set Video quality to High", which nothing else in view will do for
   | in_view_or_behind  // "go to Playback", which may be a screen that they've already opened
 
 pub data Target {
@@ -101,7 +102,7 @@ pub fn Action.describe(self) -> Text {
         "choose"
       }
 
-      if target.lookup is :inside_last {
+      if target.lookup is :inside_last | :value_of_last {
         "in it, {verb} {target.label}"
       } else {
         "{verb} {target.label}"

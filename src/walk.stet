@@ -34,7 +34,7 @@ fn Reader.find_behind(self, screen: Screen, key: Str) -> ItemId? {
 }
 
 fn Position.screen_to_search(self, target: Target) -> Screen {
-  if target.lookup is :inside_last { @last_chosen } else { @screen }
+  if target.lookup is :inside_last | :value_of_last { @last_chosen } else { @screen }
 }
 
 // Finds an item without starting over.
@@ -48,7 +48,7 @@ fn Reader.find_nearby(self, position: Position, target: Target) -> ItemId? {
     return id
   }
 
-  @find_pinned(screen, target.key)
+  if target.lookup is :value_of_last { none } else { @find_pinned(screen, target.key) }
 }
 
 fn Reader.find(self, position: Position, target: Target) -> ItemId? {

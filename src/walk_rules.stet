@@ -41,16 +41,18 @@ spec fn Reader.on_the_way(self, screen: Screen, key: Str) -> ItemId? {
   if @has_item(try screen, key) { screen } else { @on_the_way(@screen_above(screen), key) }
 }
 
-// "A > B" looks inside A, even if that's a switch. Any other step looks where the reader is.
+// "A > B" and "set A to B" look inside A, even if that's a switch. Any other step looks where the
+// reader is.
 spec fn Position.looks_on(self, target: Target) -> Screen {
   match target.lookup {
-    :inside_last => @last_chosen
+    :inside_last | :value_of_last => @last_chosen
     :in_view | :in_view_or_behind => @screen
   }
 }
 
 spec fn Reader.sees_nearby(self, position: Position, target: Target) -> ItemId? {
   screen = position.looks_on(target)
+  if target.lookup is :value_of_last { return @listed_on(screen, target.key) }
   behind = if target.lookup is :in_view_or_behind { @on_the_way(screen, target.key) } else { none }
   @listed_on(screen, target.key) else behind else @pinned_above(screen, target.key)
 }

@@ -564,3 +564,10 @@ test "a summary is listed and counts as prose, and all else is tried" (
     }
   }
 }
+
+test "going back twice goes back two screens" {
+  start = "# TV\nOpen Settings > Playback."
+  expect verdict("{start} Press Back twice. Choose Viewing.").outcome is :fails_somewhere
+  expect verdict("{start} Go back twice. Choose Search.").outcome is :passes
+  expect verdict("{start} Go back to the previous screen. Choose Viewing.").outcome is :passes
+}

@@ -252,3 +252,32 @@ test "a place or any other command navigates" {
   )
   expect reading(text).navigates
 }
+
+test "each way to go back goes as far as it says" {
+  (count, times) = each(
+    ("", 1),
+    (" once", 1),
+    (" twice", 2),
+    (" two times", 2),
+    (" 3 times", 3),
+    (" four times", 4),
+  )
+  for command in [
+    "Go back$",
+    "Press Back$",
+    "Tap **Back**$",
+    "Press the Back button on your remote$",
+    "Select Back$ to leave",
+    "Return to the previous screen$",
+  ] {
+    text = "{command.replace("$", count)}, then tap **A** twice."
+    expect (text, says(text)) == (text, "{"go back; ".repeat(times)}choose A")
+  }
+}
+
+expect says("Go back two screens.") == "go back; go back"
+
+test "going back an unknown way is owned up to, and may end on the first screen" {
+  text = each("Press Back until you see Search.", "Go back several times.", "Go back 500 times.")
+  expect says(text) == "go back; carry on or start over" and reading(text).is_vague
+}

@@ -165,6 +165,7 @@ fn Vocabulary.known_end(self, tokens: [Token], start: Size) -> Size {
 }
 
 fn continues_name(tokens: [Token], at: Size) -> Bool {
+  if word_at(tokens, at + 1) == "times" and read_count(tokens[at].text) is not none { return false }
   match tokens[at].text {
     "and" => is_plain(tokens, at + 1)
       and (tokens[at + 1].is_capitalized() or is_plural(tokens[at + 1].text))
@@ -178,4 +179,15 @@ fn continues_name(tokens: [Token], at: Size) -> Bool {
 // This tells "Audio and subtitles" from "Audio and wait".
 fn is_plural(word: Str) -> Bool {
   word.ends_with("s") and not word.ends_with("ss") and not word.ends_with("'s")
+}
+
+const counts: List<Text> = ["one", "two", "three", "four", "five", "six", "seven", "eight", "nine"]
+
+// Reads the "two" of "press Back two times".
+pub fn read_count(word: Str) -> Int? {
+  for at, name in counts {
+    if word == name or word.to_int() == at + 1 { return at + 1 }
+  }
+
+  none
 }

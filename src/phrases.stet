@@ -1,5 +1,5 @@
 // Reads the directions in one English sentence.
-part means, pointers, remote, wordings
+part going_back, means, pointers, remote, wordings
 
 import ./labels { Label, Vocabulary }
 import ./sentences { Token, phrase_end, word_at }
@@ -224,7 +224,7 @@ fn Parser.read_command(edit self, verb: Verb, is_aside: Bool) -> Bool {
   line = @tokens[@at - 1].line
   if verb is :back {
     if not is_aside and not @is_purpose() {
-      @add(line, :back)
+      @add_back(line)
       @reading.navigates = true
     }
 
@@ -319,6 +319,7 @@ fn Parser.is_object(self, verb: Verb, label: Label) -> Bool {
     return true
   }
 
+  if verb is :go and is_previous_screen(label) { return true }
   if verb is :press {
     // What's pressed is usually a key on the remote.
     return label.key == "back"
@@ -485,8 +486,8 @@ fn Parser.add_parts(edit self, verb: Verb, parts: [Part]) {
 
     if lookup is :in_view_or_behind and (@is_first_screen(label) or @is_app(label)) {
       @add(label.line, :start_over)
-    } else if label.key == "back" and not label.is_known {
-      @add(label.line, :back)
+    } else if (label.key == "back" and not label.is_known) or is_previous_screen(label) {
+      @add_back(label.line)
     } else {
       @add(label.line, :seek(Target(label.text, lookup, enters)))
     }

@@ -571,3 +571,10 @@ test "going back twice goes back two screens" {
   expect verdict("{start} Go back twice. Choose Search.").outcome is :passes
   expect verdict("{start} Go back to the previous screen. Choose Viewing.").outcome is :passes
 }
+
+test "a sentence doesn't carry on because its second word is that or there" {
+  start = "# Sound on TV\nOpen Settings."
+  expect verdict("{start}\n# Picture on TV\nIf there is none, choose Playback.").outcome
+    is :fails_somewhere
+  expect verdict("{start} If that doesn't help, open Search.").outcome is :passes
+}

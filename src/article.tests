@@ -160,6 +160,19 @@ test "a heading starts over, unless the text says that it carries on" {
   expect flow("Tap B.\n# Next topic\n1. Sit down.\n2. Tap C.") == "B!C"
 }
 
+test "only words that mean then carry directions on past a heading" {
+  for first in ["If", "Note", "Ensure", "Given", "For", "To fix", "Should"] {
+    for second in ["that", "there", "this", "it"] {
+      text = "Tap B.\n# More\n{first} {second} is so, tap C."
+      expect (text, flow(text)) == (text, "B!C")
+    }
+  }
+
+  expect flow("Tap B.\n# More\nNext to C, tap D.") == "B!CD"
+  opening = each("Then", "Next,", "Now", "Finally,", "From there,", "After that,", "Once there,")
+  expect flow("Tap B.\n# More\n{opening} tap C.") == "B?C"
+}
+
 test "a new list or purpose may start over, but not the next step of one" {
   expect flow("1. Open B.\n1. Open C.\n\nTo undo it:\n1. Open D.") == "?BC?D"
   expect flow("Open B, then:\n1. Tap C.") == "?BC"

@@ -398,12 +398,17 @@ type Join =
 
 fn Builder.stated_join(self, tokens: [Token], number: Int?) -> Join? {
   if number is some(n) and n > 1 and @list is not :before_steps { return :numbered_on }
-  if tokens[0].lower is "then" | "next" | "now" | "finally"
-      or word_at(tokens, 1) is "there" | "that" {
-    return :worded_on
-  }
+  if means_then(tokens) { :worded_on } else { none }
+}
 
-  none
+fn means_then(sentence: [Token]) -> Bool {
+  match word_at(sentence, 0) {
+    "then" | "now" | "finally" => true
+    "next" => word_at(sentence, 1) != "to"
+    "from" | "after" | "once" | "in" | "on" | "under" | "while" | "when" =>
+      word_at(sentence, 1) is "there" | "that"
+    else => false
+  }
 }
 
 fn Builder.join(self, tokens: [Token], reading: Reading, number: Int?, opens_block: Bool) -> Join {

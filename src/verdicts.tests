@@ -578,3 +578,9 @@ test "a sentence doesn't carry on because its second word is that or there" {
     is :fails_somewhere
   expect verdict("{start} If that doesn't help, open Search.").outcome is :passes
 }
+
+test "code doesn't hide the headings or the steps after it" {
+  code = each("```a``` is the code.", "1. ```\n   a\n   ```", "Type `<!--` there.")
+  expect verdict("# TV\nOpen Search.\n\n{code}\n\n# Phone\nOpen Settings.").outcome
+    is :fails_somewhere
+}

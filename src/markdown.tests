@@ -77,3 +77,31 @@ test "a margin alone doesn't put a paragraph in a list" {
     each("  A", "- A\n\n> B", "- A\n\nB\n\n  C", "- A\n# B\n  C", "  - A\n\n  B")
   )
 }
+
+const closed_scraps: List<Text> = [
+  "```\na\n```",
+  "~~~ text\n# a\n~~~",
+  "```\n~~~\n```",
+  "````\n```\n````",
+  "```\n```a\n```",
+  "```a``` b",
+  "1. ```\n   a\n   ```",
+  "- a\n  ```\n  <!--\n  ```",
+  "a `<!--` b",
+  "<!-- ``` -->",
+  "<!--\n```\n-->",
+  "`a` <!-- ` -->",
+  "<h3>a</h3>",
+]
+
+test "a heading and its text are read, whatever comes before them" (picks: List<u8>) {
+  before = picks.map(pick => copy closed_scraps[Int(pick) % closed_scraps.size]).join("\n\n")
+  for unclosed in ["", "```", "~~~~~~", "<!-- a"] {
+    for section in ["## TV\nTap B.", "<h2>TV</h2>\nTap B.", "<h2>TV</h2> Tap B."] {
+      expect parse("{before}\n\n{unclosed}\n\n{section}").blocks is [.., heading, text]
+        and heading.kind == :heading(2)
+        and text.kind is :paragraph
+        and text.text == "Tap B."
+    }
+  }
+}

@@ -22,6 +22,7 @@ pub const bold_level = 7
 
 const blank = ascii_set(" \t")
 const margin = ascii_set(" \t>")
+const fence_signs = ascii_set("`~")
 const digits = ascii_set("0123456789")
 const yaml_wrapping = ascii_set(" \t[]\"'")
 
@@ -29,7 +30,10 @@ pub fn parse(text: Str) -> Document {
   lines = text.trim_prefix("\u{feff}").lines()
   body = front_matter_size(lines)
   var splitter = Splitter {}
-  for index in body..lines.size { splitter.add_line(index + 1, lines[index]) }
+  for index in body..lines.size {
+    splitter.add_line(index + 1, lines[index], lines[index + 1..])
+  }
+
   mark_lists(edit splitter.blocks, lines)
   Document {
     fields: parse_fields(lines[..body]),
@@ -99,25 +103,47 @@ type Splitter {
   blocks: List<Block> = [],
   addresses: Addresses = Map(),
   is_open: Bool = false,  // The next line may belong to the last block.
-  is_fenced: Bool = false,
+  fence: Text? = none,    // what opened the code block that this line is in
   is_in_comment: Bool = false,
 }
 
-fn Splitter.add_line(edit self, line: Int, written: Str) {
-  if written.trim().starts_with("```") or written.trim().starts_with("~~~") {
-    @is_fenced = not @is_fenced
+// A code block or a comment that's never closed is read as text, or it would hide all that follows.
+fn Splitter.add_line(edit self, line: Int, written: Str, later: [Str]) {
+  if @fence is some(fence) {
+    if closes_fence(written, fence) {
+      @fence = none
+    } else {
+      // Readers see what's in a code block, so it may hold directions, but no headings.
+      @blocks.push(Block { line, kind: :paragraph, text: written })
+    }
+  } else if not @is_in_comment
+      and as_fence(written) is some((bullet, fence))
+      and later.any(each => closes_fence(each, fence)) {
+    @add_visible(line, bullet)
+    @fence = fence
     @is_open = false
-  } else if @is_fenced {
-    // Readers see what's in a code block, so it may hold directions, but no headings.
-    @blocks.push(Block { line, kind: :paragraph, text: written })
   } else {
-    (visible, directive) = @strip_comments(written)
+    (visible, directive) = @strip_comments(written, later)
     if written.is_blank() or not visible.is_blank() { @add_visible(line, visible) }
     if directive is some(text) { @start(Block { line, kind: :directive, text }) }
   }
 }
 
-fn Splitter.strip_comments(edit self, written: Str) -> (Text, Text?) {
+// Returns what comes before a code block's fence, which may be an item's bullet, and the fence.
+fn as_fence(written: Str) -> (Str, Str)? {
+  start = try written.find_in(fence_signs)
+  (bullet, rest) = (written[..start], written[start..])
+  if not bullet.is_blank() and as_item(bullet.trim()) is not some((_, "")) { return none }
+  size = if rest[0] == '`' { rest.skip(0, "`") } else { rest.skip(0, "~") }
+  if size >= 3 and not rest[size..].has(rest[0]) { (bullet, rest[..size]) } else { none }
+}
+
+fn closes_fence(written: Str, fence: Str) -> Bool {
+  text = written.trim()
+  text.starts_with(fence) and text.bytes.all(byte => byte == text[0])
+}
+
+fn Splitter.strip_comments(edit self, written: Str, later: [Str]) -> (Text, Text?) {
   var visible = "", directive: Text? = none, rest: Str = written
   loop {
     (before, after) = rest.cut_text(if @is_in_comment { "-->" } else { "<!--" })
@@ -128,8 +154,17 @@ fn Splitter.strip_comments(edit self, written: Str) -> (Text, Text?) {
     }
 
     rest = after else return (visible, directive)
-    @is_in_comment = not @is_in_comment
+    if @is_in_comment or opens_comment(visible, rest, later) {
+      @is_in_comment = not @is_in_comment
+    } else {
+      visible.add("<!--")
+    }
   }
+}
+
+fn opens_comment(before: Str, after: Str, later: [Str]) -> Bool {
+  is_in_code = before.count("`") % 2 == 1 and after.cut_text("-->").0.has('`')
+  not is_in_code and (after.contains("-->") or later.any(line => line.contains("-->")))
 }
 
 fn Splitter.add_visible(edit self, line: Int, visible: Str) {
@@ -149,6 +184,7 @@ fn Splitter.add_visible(edit self, line: Int, visible: Str) {
     @is_open = false
   } else if as_heading(text) is some((level, title)) {
     @start(Block { line, kind: :heading(level), text: title })
+    if text.starts_with("<") { @add_visible(line, text[title.size..].trim()) }
   } else if as_item(text) is some((number, rest)) {
     @start(Block { line, indent, kind: :item(number), text: rest })
   } else if text.starts_with("|") {
@@ -190,7 +226,8 @@ fn underline_level(text: Str) -> Int? {
 
 fn as_heading(text: Str) -> (Int, Str)? {
   if text.bytes is ['<', 'h' | 'H', digit, ..] and digit is '1'..='6' {
-    return (Int(digit - '0'), text)
+    end = text.find_bytes("</h{Char(digit)}>") else text.find_bytes("</H{Char(digit)}>")
+    return (Int(digit - '0'), if end is some(at) { text[..at + "</h1>".size] } else { text })
   }
 
   level = text.skip(0, "#")

@@ -584,3 +584,9 @@ test "code doesn't hide the headings or the steps after it" {
   expect verdict("# TV\nOpen Search.\n\n{code}\n\n# Phone\nOpen Settings.").outcome
     is :fails_somewhere
 }
+
+test "a picture or a line break leaves the steps around it as they are" {
+  expect verdict("# TV\nOpen Settings ![gear][g] and choose Account (at the top).").outcome
+    is :fails_somewhere
+  expect verdict("| TV | Open Settings<br>Choose Playback |").outcome is :passes
+}

@@ -39,3 +39,14 @@ test "each way to write a link is noticed" {
 }
 
 expect spelled("Open Settings;\nChoose Playback") == ["Open Settings;", "Choose Playback"]
+
+test "a picture takes no word with it, and a line break reads as a new line does" {
+  words = "Open Settings\nChoose [A](a) (at the top) > B".split(' ').map(word => copy word)
+  at = each(0..=words.size)
+  for picture in ["![a](a.png)", "![a][b]", "![a][]", "![a]", "![a (b)](c.png)", `<img src="a">`] {
+    for line_break in ["\n", "<br>", "<BR/>", " <br /> "] {
+      text = (words[..at] + [picture] + words[at..]).join(" ").replace("\n", line_break)
+      expect spelled(text) == ["Open Settings", "Choose A (at the top) > B"]
+    }
+  }
+}

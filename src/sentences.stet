@@ -14,6 +14,7 @@ pub data Token {
   lower: Text,
   line: Int,
   follows_space: Bool,
+  begins_line: Bool,
   span: Size?,  // Tokens inside the same pair of marks have the same number.
   ends_span: Bool = false,
 }
@@ -87,8 +88,7 @@ fn begins_sentence(tokens: [Token], at: Size, before: [Token]) -> Bool {
   token = tokens[at]
   match token.kind {
     :word => token.is_capitalized() and (is_finished(before) or begins_command_line(tokens, at))
-    :link(_) => is_finished(before)
-      or (before.last() is some(last) and last.text == ":" and last.line < token.line)
+    :link(_) => is_finished(before) or (token.begins_line and before.last()?.text == ":")
     :arrow | :punctuation => false
   }
 }
@@ -99,8 +99,7 @@ const line_openers =
 // Plain text often has a step on each line, and no full stops.
 fn begins_command_line(tokens: [Token], at: Size) -> Bool {
   token = tokens[at]
-  tokens.get(at - 1) is some(last)
-    and last.line < token.line
+  token.begins_line
     and token.span is none
     and line_openers.split(',').any(phrase => phrase_end(tokens, at, phrase) is not none)
     and token.text != token.text.upper_ascii()
@@ -162,6 +161,7 @@ type Scanner {
   tokens: List<Token> = [],
   open: List<(Mark, Size)> = [],  // each with the position of its first token
   follows_space: Bool = false,
+  begins_line: Bool = false,
   links: List<Link> = [],
   brackets: List<Size> = [],     // the position of the first token in each that's open
   anchor: (Size, Text)? = none,  // the same for an `<a>` tag, with its address
@@ -169,7 +169,11 @@ type Scanner {
 
 fn Scanner.scan(edit self, char: Char) {
   if char.is_space() or char == '\u{a0}' {
-    if char == '\n' { @line += 1 }
+    if char == '\n' {
+      @line += 1
+      @begins_line = true
+    }
+
     @follows_space = true
     @skip(char.utf8_size())
   } else if @closing_mark() is some(mark) {
@@ -181,6 +185,11 @@ fn Scanner.scan(edit self, char: Char) {
     @skip(mark.opener.size)
   } else if markup_size(@rest) is some(size) {
     @note_link(@rest[..size])
+    if is_line_break(@rest[..size]) {
+      @follows_space = true
+      @begins_line = true
+    }
+
     @skip(size)
   } else if arrows.first_where(arrow => @rest.starts_with(arrow)) is some(arrow) {
     @emit(:arrow, arrow.size)
@@ -197,8 +206,18 @@ fn Scanner.emit(edit self, kind: Kind, size: Size) {
   text = copy @rest[..size]
   lower = text.lower_ascii().replace("’", "'")
   span = @open.last().map(((_, first)) => first)
-  @tokens.push(Token { kind, text, lower, line: @line, follows_space: @follows_space, span })
+  @tokens.push(Token {
+    kind,
+    text,
+    lower,
+    line: @line,
+    follows_space: @follows_space,
+    begins_line: @begins_line,
+    span,
+  })
+
   @follows_space = false
+  @begins_line = false
   @skip(size)
 }
 
@@ -248,13 +267,19 @@ fn markup_size(text: Str) -> Size? {
   }
 
   match text.bytes {
-    ['!', '[', ..] | [']', '(', ..] => (try text.find(')')) + 1
+    ['!', '[', ..] => {
+      end = try text.find(']')
+      end + (markup_size(text[end..]) else 1)
+    }
+    [']', '(', ..] => (try text.find(')')) + 1
     [']', '[', ..] => (try text[1..].find(']')) + 2
     ['<', 'a'..='z' | 'A'..='Z' | '/', ..] => (try text.find('>')) + 1
     ['[' | ']' | '*' | '\\', ..] => 1
     else => none
   }
 }
+
+fn is_line_break(markup: Str) -> Bool { markup.lower_ascii().replace(" ", "") is "<br>" | "<br/>" }
 
 fn is_word_char(char: Char) -> Bool {
   unicode.is_letter(char) or unicode.is_digit(char) or unicode.category(char).label.starts_with("M")

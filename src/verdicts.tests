@@ -590,3 +590,13 @@ test "a picture or a line break leaves the steps around it as they are" {
     is :fails_somewhere
   expect verdict("| TV | Open Settings<br>Choose Playback |").outcome is :passes
 }
+
+test "only the front matter's own fields and a comment choose the readers" {
+  text = each(
+    "---\nseo:\n  device: TV\n---\nOpen Settings.",
+    "\n---\ndevices: TV, Web\n---\n# TV\nOpen Search.",
+    "---\n## TV\n- Open Account.\n---\nOpen Search.",
+    "# TV\n<!-- For: all -->\nOpen Settings.",
+  )
+  expect verdict(text).outcome is :fails_somewhere
+}

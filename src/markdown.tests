@@ -105,3 +105,33 @@ test "a heading and its text are read, whatever comes before them" (picks: List<
     }
   }
 }
+
+const other_fields: List<Text> = [
+  "title: Help",
+  "Last updated: 2024",
+  "seo:\n  devices: Phone",
+  "related:\n- device: Phone",
+  "summary: |\n  Devices: Phone\n  Plans: none",
+  "# devices: Phone",
+  "",
+  "tags: [\n  a\n]",
+]
+
+test "a field is read as it is alone, whatever is around it" (before: List<u8>, after: List<u8>) {
+  lines = [before, after].map(
+    picks => picks.map(pick => "{other_fields[Int(pick) % other_fields.size]}\n").join("")
+  )
+  for (start, end) in [("---", "---"), ("\n---", "---"), ("---", "...")] {
+    document = parse("{start}\n{lines[0]}devices:\n- TV\n{lines[1]}{end}\nText")
+    fields = document.fields.filter(field => field.name.contains("device") or field.name == "plans")
+    expect fields is [only] and only.values == ["TV"]
+    expect document.blocks is [text] and text.text == "Text"
+  }
+}
+
+test "text between two rules is read as it is without them" {
+  text = each("## TV\n- Tap B.", "- Tap B.", "On your TV:\n- Tap B.", "# TV\n1. Tap B: it's blue.")
+  expect outline("---\n{text}\n\n---") == outline("\n{text}")
+}
+
+expect kinds("<!-- For: TV -->\n<!-- FOR: TV -->") == [:directive, :directive]

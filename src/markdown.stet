@@ -63,23 +63,38 @@ fn mark_lists(edit blocks: [Block], lines: [Str]) {
   }
 }
 
-// Counts the lines of front matter. A rule that's followed by prose doesn't begin any.
+// Counts the lines up to the end of the front matter. A rule that's followed by prose, a heading or
+// a list doesn't begin any.
 fn front_matter_size(lines: [Str]) -> Size {
-  if lines.size < 2 or lines[0].trim() != "---" { return 0 }
-  size = lines[1..].find_where(line => line.trim() == "---") else return 0
-  if lines[1..size + 1].all(line => is_yaml(line)) { size + 2 } else { 0 }
+  start = lines.find_where(line => not line.is_blank()) else return 0
+  if lines[start].trim() != "---" { return 0 }
+  size = lines[start + 1..].find_where(line => line.trim() == "---" or line == "...") else return 0
+  inside = lines[start + 1..start + 1 + size]
+  if inside.all(line => is_yaml(line)) and inside.any(line => has_plain_key(line)) {
+    start + size + 2
+  } else {
+    0
+  }
 }
 
 fn is_yaml(line: Str) -> Bool {
   line.is_blank() or line.has(':') or line[0] is ' ' | '\t' | '-' | '#' | ']'
 }
 
+// "title:" has one, and "On your TV:" doesn't.
+fn has_plain_key(line: Str) -> Bool { line.cut(':') is (key, some(_)) and key.words().count() == 1 }
+
+// What's indented under a field, or listed under it, is part of its value.
 fn parse_fields(lines: [Str]) -> List<Field> {
-  var fields = List<Field>()
+  var fields = List<Field>(), field_indent = Int.max_value()
   for index, written in lines {
     line = written.cut('#').0.trim()
-    if line == "---" { continue }
-    if line.cut(':') is (name, some(list)) {
+    if line is "---" | "..." { continue }
+    indent = written.skip(0, blank)
+    if indent <= field_indent
+        and not line.starts_with("- ")
+        and line.cut(':') is (name, some(list)) {
+      field_indent = indent
       fields.push(Field {
         line: index + 1,
         name: name.trim_chars(yaml_wrapping).lower_ascii(),
@@ -149,7 +164,7 @@ fn Splitter.strip_comments(edit self, written: Str, later: [Str]) -> (Text, Text
     (before, after) = rest.cut_text(if @is_in_comment { "-->" } else { "<!--" })
     if not @is_in_comment {
       visible.add(before)
-    } else if before.trim().strip_prefix("for:") is some(readers) {
+    } else if before.trim().cut(':') is (word, some(readers)) and word.equals_no_case_ascii("for") {
       directive = readers.trim()
     }
 

@@ -1,4 +1,5 @@
 import ./fixtures
+import ./menu_file
 
 fn show(scope: Scope) -> Text {
   if scope.doubt is some(doubt) { return doubt.message() }
@@ -83,4 +84,38 @@ test "a sentence may close with its readers" {
   expect trailing("Choose Ultra HD (Premium only).") == "/Premium"
   expect trailing(each("Tap **Play on TV**.", "Tap Play on TV.", "Tap Cast to watch on your TV."))
     is none
+}
+
+// In these, $1 and $2 stand for devices.
+const device_names: List<Text> = ["TV", "Phone", "Web"]
+
+test "each way to name or rule out devices reads as the plain way does" {
+  (first, second) = (device_names[each(0..3)], device_names[each(0..3)])
+  for (plain, wordings) in [
+    ("$1", "$1-only steps~Your $1's settings~On your $1’s home screen"),
+    ("$1 and $2", "$1 + $2~$1 | $2~$1 vs. $2~$1 versus $2~On your $1 as well as your $2"),
+    (
+      "All devices except $1",
+      "All devices excluding $1~All devices (but $1)~Everything but the $1~Non-$1 devices~"
+        + "Any device apart from $1~Any device besides a $1~Unless you're on a $1~If you have no $1",
+    ),
+    ("Basic and Standard plans on $1", "If you're not on Premium and use a $1"),
+    ("Premium on $1", "On Premium plans with a $1~But on your $1 with Premium"),
+  ] {
+    expected = heading(plain.replace("$1", first).replace("$2", second))
+    for wording in wordings.split('~') {
+      text = wording.replace("$1", first).replace("$2", second)
+      expect (text, heading(text)) == (text, expected)
+    }
+  }
+}
+
+expect heading("Without a TV, on your phone") == "Phone,Web/"
+expect lead_in("Unless you're on a TV, open A.") == "Phone,Web/"
+expect lead_in("Besides, on your TV, open A.") is none
+
+test "a name in the menus is never respelled" {
+  directory = Directory(menu_file.parse("plan Base\nplan Base+\ndevice Non-smart TV\ndevice Web"))
+  expect show(directory.heading_scope(sentences.tokenize("Base+ on Non-smart TV", 1)))
+    == "Non-smart TV/Base+"
 }

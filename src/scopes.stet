@@ -1,5 +1,5 @@
 // Works out which devices and plans a heading or a sentence is for.
-part linked_readers
+part linked_readers, reader_wordings
 
 import ./labels
 import ./menus { Menus, Name }
@@ -212,6 +212,22 @@ fn names_model(tokens: [Token], at: Size) -> Bool {
     or (word == "series" and word_at(tokens, at + 1) is "x" | "s")
 }
 
+// A "not" covers the names after it, until they go on to other readers, as in "not on Premium and
+// on a TV" or "without a TV, on your phone".
+fn is_ruled_out(tokens: [Token], mentions: [Mention], start: Size, mention: Mention) -> Bool {
+  lead = tokens[start..mention.start]
+  negation = start + (lead.find_last_where(token => is_negation(token.lower)) else return false)
+  first = mentions.first_where(each => each.start > negation) else panic("this one follows it")
+  is_same_kind = (first.named is :plan(_)) == (mention.named is :plan(_))
+  for at in first.end..mention.start {
+    if is_preposition(tokens[at].lower) and (not is_same_kind or tokens[at - 1].text == ",") {
+      return false
+    }
+  }
+
+  true
+}
+
 type Role = reader | excluded | topic | unclear
 
 // Tells "on your phone" from "your phone number", and "Basic plan" from "Basic troubleshooting".
@@ -219,7 +235,7 @@ fn role(tokens: [Token], mentions: [Mention], mention: Mention) -> Role {
   start = phrase_start(tokens, mentions, mention.start)
   lead = tokens[start..mention.start]
   has_preposition = lead.any(token => is_preposition(token.lower))
-  is_negated = lead.any(token => is_negation(token.lower))
+  is_negated = is_ruled_out(tokens, mentions, start, mention)
   next = word_at(tokens, mention.end)
   ends_phrase = tokens.get(mention.end)?.kind != :word or is_padding(next)
   begins_phrase = tokens.get(start - 1)?.kind != :word
@@ -292,7 +308,7 @@ fn is_for_other_devices(tokens: [Token], mentions: [Mention]) -> Bool {
 }
 
 pub fn Directory.heading_scope(self, heading: [Token]) -> Scope {
-  tokens = @with_linked_readers(heading)
+  tokens = @plainly(heading)
   scope = @named_scope(tokens)
 
   // "On your Vision Pro" is for a device, though nobody has heard of it.
@@ -348,7 +364,7 @@ fn phrase_end(tokens: [Token], mentions: [Mention], start: Size) -> Size {
 
 // Whether the text says who it's for, and nothing else.
 pub fn Directory.only_names_readers(self, text: [Token]) -> Bool {
-  tokens = @with_linked_readers(text)
+  tokens = @plainly(text)
   end = phrase_end(tokens, @mentions(tokens), 0)
   tokens[end..].all(token => token.kind is :punctuation) and not @heading_scope(tokens).is_silent()
 }
@@ -373,7 +389,7 @@ pub fn Directory.lead_in(self, sentence: [Token]) -> Scope? {
   start = try sentence.find_where(
     token => token.lower is not "then" | "next" | "now" | "first" | "finally" | "or" | ","
   )
-  tokens = @with_linked_readers(sentence[start..])
+  tokens = @plainly(sentence[start..])
   mentions = @mentions(tokens)
   end = phrase_end(tokens, mentions, 0)
   is_set_off = tokens.get(end)?.kind != :word or word_at(tokens, end - 1) == ","
@@ -387,7 +403,7 @@ pub fn Directory.lead_in(self, sentence: [Token]) -> Scope? {
 
 // Reads a condition that follows an item's name, such as "on your TV" or "(Premium only)".
 pub fn Directory.trailing_scope(self, sentence: [Token]) -> Scope? {
-  tokens = @with_linked_readers(sentence)
+  tokens = @plainly(sentence)
   mentions = @mentions(tokens)
   for start in 1..tokens.size {
     (before, token) = (tokens[start - 1], tokens[start])

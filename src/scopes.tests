@@ -111,6 +111,8 @@ test "each way to name or rule out devices reads as the plain way does" {
 }
 
 expect heading("Without a TV, on your phone") == "Phone,Web/"
+expect heading("All devices but only with Premium") == "/Premium"
+expect heading("Xbox-only steps") == `the menus have no device or plan called "xbox"`
 expect lead_in("Unless you're on a TV, open A.") == "Phone,Web/"
 expect lead_in("Besides, on your TV, open A.") is none
 

@@ -607,3 +607,9 @@ test "a heading's steps are tried on the devices that it names, and not those th
   expect verdict("# {each("TV-only steps", "Your TV's settings")}\nOpen Settings.").outcome
     is :passes
 }
+
+test "a heading that names one reader among others isn't only for that one" {
+  heading = each("TV and other devices", "All devices, including TV")
+  expect verdict("# {heading}\nOpen Settings.").outcome is :fails_somewhere
+  expect verdict("# Standard or higher\nOpen Search.").outcome is not :passes
+}

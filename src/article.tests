@@ -113,6 +113,37 @@ test "other devices that are only the topic rule nobody out" {
   expect readers("# TV\nTap B.\n# {rest}\nTap C.") == "B:T C:PW"
 }
 
+test "naming a device as one of many excuses no other" {
+  name = each("TV", "phone", "browser")
+  for phrase in [
+    "your $ or any other device",
+    "your $ or another device",
+    "$s and all other devices",
+    "$s and more",
+    "all devices, including your $",
+    "any device, such as a $",
+    "all devices ($ and others)",
+  ] {
+    for form in ["# Sound on @\nTap B.", "# On @\nTap B.", "On @, tap B.", "Tap **B** on @."] {
+      text = form.replace("@", phrase.replace("$", name))
+      expect (text, readers(text)) == (text, "B:TPW")
+    }
+  }
+}
+
+expect readers("# TV\nTap B.\n# Phone and other devices\nTap C.") == "B:T C:PW"
+expect readers("# TV\nTap B.\n# TV and other devices\nTap C.") == "B:T C:TPW"
+
+expect readers("# Sign out of all devices (TV)\nTap B.\n# All devices, except TV\nTap C.")
+  == "B:T C:PW"
+
+test "a range of plans is asked about, or else tried on every plan" {
+  range = each("Standard or higher", "Standard plan and up", "Standard and below")
+  text = each("## $\nTap B.", "On $, tap B.", "If you have $, tap B.", "Tap **B** ($).")
+  found = extracted("{each("", "# TV\n")}{text.replace("$", range)}")
+  expect not found.problems.is_empty() or found.steps.last()?.audience.plans.size == 3
+}
+
 test "a list after two lead-ins in a row is for everyone, unless the second introduces it" {
   expect readers("On TV, tap B. On the web, tap C.\n1. Tap D.") == "B:T C:W D:TPW"
   expect readers("On TV, tap B. On the web, tap C, then:\n1. Tap D.") == "B:T C:W D:W"

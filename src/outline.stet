@@ -37,8 +37,9 @@ pub fn Outline.open(edit self, take section: Section) {
 
   @close(section.depth)
   if section.scope.is_rest {
-    section.scope.devices = section.scope.narrow(@claimed).devices
-      .filter(device => not @served.has((section.depth, device)))
+    section.scope.devices = section.scope.narrow(@claimed).devices.filter(
+      device => section.scope.beside_rest.has(device) or not @served.has((section.depth, device))
+    )
     @served.retain((key, _) => key.0 < section.depth)
   } else if section.scope.devices is some(devices) {
     for device in devices {

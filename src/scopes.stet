@@ -1,5 +1,5 @@
 // Works out which devices and plans a heading or a sentence is for.
-part linked_readers, reader_wordings
+part linked_readers, open_lists, reader_wordings
 
 import ./labels
 import ./menus { Menus, Name }
@@ -21,7 +21,8 @@ pub fn Doubt.message(self) -> Text {
 pub data Scope {
   devices: List<Text>? = none,
   plans: List<Text>? = none,
-  is_rest: Bool = false,  // "Other devices"
+  is_rest: Bool = false,         // "Other devices"
+  beside_rest: List<Text> = [],  // the TV of "TV and other devices"
   doubt: Doubt? = none,
 }
 
@@ -163,8 +164,8 @@ fn is_padding(word: Str) -> Bool {
   is_plan_noun(word)
     or is_preposition(word)
     or is_negation(word)
-    or word is "a" | "an" | "the" | "your" | "all" | "any" | "other" | "and" | "or" | "&" | "/"
-      | "only"
+    or word is "a" | "an" | "the" | "your" | "all" | "any" | "other" | "another" | "and" | "or"
+      | "&" | "/" | "only"
     or word is "if" | "you" | "you're" | "are" | "watch" | "watching"
     or word.trim_suffix("s") is "app" | "device" | "user"
     or names_directions(word)
@@ -268,6 +269,7 @@ fn Directory.named_scope(self, tokens: [Token]) -> Scope {
   mentions = @mentions(tokens)
   var scope = Scope {}, unclear: Text? = none
   for mention in mentions {
+    if mention.named is :device(_) and is_example(tokens, mentions, mention) { continue }
     is_excluded = match role(tokens, mentions, mention) {
       :reader => false
       :excluded => true
@@ -280,6 +282,9 @@ fn Directory.named_scope(self, tokens: [Token]) -> Scope {
 
     match mention.named {
       :device(name) => add_name(edit scope.devices, name, is_excluded, @devices)
+      :plan(name) if begins_range(tokens, mention.end) => return Scope {
+        doubt: :maybe_a_topic(name),
+      }
       :plan(name) => add_name(edit scope.plans, name, is_excluded, @plans)
       :unknown_device(name) => if not is_excluded { return unknown(name) }
     }
@@ -287,6 +292,11 @@ fn Directory.named_scope(self, tokens: [Token]) -> Scope {
 
   if scope.devices is none and unclear is some(name) {
     return Scope { doubt: :maybe_a_topic(name) }
+  }
+
+  if mentions.any(mention => adds_the_rest(tokens, mentions, mention))
+      and scope.devices.take() is some(named) {
+    return Scope { ..scope, is_rest: true, beside_rest: named }
   }
 
   scope.is_rest = scope.devices is none and is_for_other_devices(tokens, mentions)
@@ -314,6 +324,7 @@ pub fn Directory.heading_scope(self, heading: [Token]) -> Scope {
   // "On your Vision Pro" is for a device, though nobody has heard of it.
   if scope.is_silent()
       and word_at(tokens, 0) == "on"
+      and all_devices_end(tokens) is none
       and tokens.find_where(token => token.kind is :word | :link(_) and not is_padding(token.lower))
         is some(at) {
     return unknown(spell(tokens[at..]))
@@ -418,7 +429,9 @@ pub fn Directory.trailing_scope(self, sentence: [Token]) -> Scope? {
       continue
     }
 
-    scope = @named_scope(tokens[start..end])
+    // One more word is needed to see the "more" of "on your TV and more".
+    is_open = word_at(tokens, end - 1) is "or" | "and"
+    scope = @named_scope(tokens[start..if is_open { min(end + 1, tokens.size) } else { end }])
     if not scope.is_silent() { return scope }
   }
 

@@ -42,6 +42,7 @@ test "a device or a plan that's only the topic rules nobody out" {
       "Basic troubleshooting",
       "Basic steps",
       "Upgrade to the Premium plan",
+      "Upgrade to Standard or higher",
       "On all devices",
     )
   ) == "/"

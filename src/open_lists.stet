@@ -1,0 +1,41 @@
+// Phrases that name a device or a plan as one of many, and so mustn't excuse the others.
+part of scopes
+
+// "Standard or higher". The menus don't say which plans are.
+fn begins_range(tokens: [Token], name_end: Size) -> Bool {
+  at = if is_plan_noun(word_at(tokens, name_end)) { name_end + 1 } else { name_end }
+  word_at(tokens, at) is "or" | "and"
+    and word_at(tokens, at + 1) is "higher" | "above" | "up" | "better" | "lower" | "below"
+}
+
+// Whether "or any other device", "and more" or the like follows a device that isn't ruled out.
+fn adds_the_rest(tokens: [Token], mentions: [Mention], mention: Mention) -> Bool {
+  var at = mention.end
+  while word_at(tokens, at) is "," | "app" | "apps" { at += 1 }
+  if mention.named is :plan(_) or word_at(tokens, at) is not "and" | "or" { return false }
+  at += 1
+  while word_at(tokens, at) is "on" | "any" | "all" | "your" { at += 1 }
+  is_open = match word_at(tokens, at) {
+    "other" | "another" => word_at(tokens, at + 1).starts_with("device")
+    "more" | "others" => tokens.get(at + 1)?.kind != :word
+    else => false
+  }
+
+  is_open and role(tokens, mentions, mention) is :reader
+}
+
+// Returns where "all devices" or "any device" ends, if the text is addressed to them.
+fn all_devices_end(tokens: [Token]) -> Size? {
+  at = try tokens.find_where(token => token.lower is "all" | "any" | "every")
+  is_addressed = at == 0 or word_at(tokens, at - 1) is "on" | "for"
+  if is_addressed and word_at(tokens, at + 1) is "device" | "devices" { at + 2 } else { none }
+}
+
+// As in "all devices, including TV" and "any device (TV or phone)".
+fn is_example(tokens: [Token], mentions: [Mention], mention: Mention) -> Bool {
+  end = all_devices_end(tokens) else return false
+  if mention.start < end or role(tokens, mentions, mention) is :excluded { return false }
+  next = if word_at(tokens, end) == "," { end + 1 } else { end }
+  word_at(tokens, next) is "(" | "including" | "such" | "like"
+    and not tokens[end..].any(token => token.lower == "only")
+}

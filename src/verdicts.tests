@@ -613,3 +613,12 @@ test "a heading that names one reader among others isn't only for that one" {
   expect verdict("# {heading}\nOpen Settings.").outcome is :fails_somewhere
   expect verdict("# Standard or higher\nOpen Search.").outcome is not :passes
 }
+
+test "a lead-in doesn't keep the steps that are addressed to others" {
+  text = each(
+    "On your TV, open Settings. Otherwise, choose Playback.",
+    "On your TV, open Settings. For other devices, choose Playback.",
+    "On your TV:\n\nOpen Search.\n\nFor all devices:\n\nOpen Settings.",
+  )
+  expect verdict(text).outcome is :fails_somewhere
+}

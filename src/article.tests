@@ -573,6 +573,45 @@ fn allowed_after(lines: [Line]) -> List<Char> {
   allowed.filter(initial => (comment else Gadgets.everyone).initials.char_list().has(initial))
 }
 
+test "steps for everyone else are for exactly those whom the lead-ins left out" {
+  (first, second) = (each(Gadgets.tv, Gadgets.tv_and_web), each(Gadgets.tv, Gadgets.tv_and_web))
+  named = "On {first.written}, tap B. On {second.written}, tap C."
+  rest = "TPW".char_list()
+    .filter(initial => not "{first.initials}{second.initials}".char_list().has(initial))
+    .map(initial => "{initial}")
+    .join("")
+  for opening in [
+    "Otherwise,",
+    "If not,",
+    "For everyone else,",
+    "Elsewhere,",
+    "For other devices,",
+    "Other devices:",
+    "If you're using another device,",
+  ] {
+    text = "{named} {opening} tap D."
+    expect (text, readers(text)) == (text, "B:{first.initials} C:{second.initials} D:{rest}")
+  }
+
+  for opening in ["For all devices,", "From any device,", "All devices:"] {
+    expect (opening, readers("On {first.written}, tap B. {opening} tap D."))
+      == (opening, "B:{first.initials} D:TPW")
+  }
+}
+
+expect extracted("If you have Premium, tap B. Tap C. If you don't, tap D.").steps
+    .last()?.audience.plans
+  == ["Basic", "Standard"]
+
+test "otherwise keeps its readers if it answers some other condition" {
+  start = each(
+    "On TV, if it's blue, tap B.",
+    "On TV, it's so:\n1. Tap B.",
+    "On TV, go back. If so, tap B.",
+  )
+  expect readers("{start} Otherwise, tap C.") == "B:T C:T"
+}
+
 test "a step is for exactly the readers that all above it allow" (lines: List<Line>) {
   var expected = List<Text>(), for_nobody = 0
   for at, line in lines {

@@ -244,7 +244,7 @@ fn Builder.add_text(edit self, passage: Passage, following: [Passage]) {
     if not @leads_on { @add_break(block.line, starts_over: false) }
   }
 
-  var in_a_row = 0, is_accounted_for = false, remark: Section? = none
+  var in_a_row = 0, is_accounted_for = false, remark: Section? = none, branches = Branches {}
   worded = all.filter(tokens => not links.are_all_links(tokens))
   readings = worded.map(tokens => phrases.read(@extractor.vocabulary, links.without_asides(tokens)))
   may_sum_up = @may_sum_up(passage, readings, following)
@@ -253,7 +253,7 @@ fn Builder.add_text(edit self, passage: Passage, following: [Passage]) {
   for at, written in worded {
     tokens = links.without_asides(written)
     sentence = Note { line: written[0].line, text: quote(written) }
-    lead_in = @extractor.directory.lead_in(tokens)
+    lead_in = @extractor.directory.lead_in(tokens) else branches.otherwise(tokens)
     if lead_in is some(scope) {
       @lead_ins.open(Section { depth, line: tokens[0].line, scope })
       if @lasting_depth == depth { @lasting_depth = none }
@@ -272,6 +272,7 @@ fn Builder.add_text(edit self, passage: Passage, following: [Passage]) {
     }
 
     has_steps = not reading.instructions.is_empty()
+    branches.note(@lead_ins.claimed, tokens, lead_in, has_steps)
     if has_steps or lead_in is not none { remark = none }
     @resume_remark(edit remark, tokens, precedes_paragraph)
     if reading.is_step() {

@@ -79,7 +79,6 @@ test "a remark excuses nobody from steps that may be for others" {
     "On TV, it's always on. It's quick.",
     "On TV, it's always on. These steps won't help.",
     "On TV, it's always on. Otherwise, follow these steps:",
-    "On TV, it's always on. For other devices, follow these steps:",
     "On TV, it's always on. Phones can stop it. Follow these steps:",
     "On TV, it's always on.\n\nFollow these steps:",
     "On TV, it's blue. On the web, it's red. Follow these steps:",
@@ -90,6 +89,7 @@ test "a remark excuses nobody from steps that may be for others" {
   expect readers("{start}\n1. Tap B.") == "B:TPW"
 }
 
+expect readers("On TV, it's always on. For other devices, follow these steps:\n1. Tap B.") == "B:PW"
 expect readers("On TV, it's blue. Tap B. Then do this:\n1. Tap C.") == "B:TPW C:TPW"
 
 test "a comment overrules its heading" {

@@ -91,3 +91,27 @@ fn Builder.resume_remark(
     remark = section
   }
 }
+
+// The readers whom a paragraph's lead-ins have left out so far, while "Otherwise" would mean them.
+type Branches { left_out: List<Audience>? = none }
+
+fn Branches.note(edit self, everyone: Audience, tokens: [Token], lead_in: Scope?, has_steps: Bool) {
+  // In "On TV, if it's blue, tap B", the "if" is what a later "Otherwise" answers.
+  has_condition = tokens[if lead_in is none { 0 } else { 1 }..].any(token => token.lower == "if")
+  if has_condition or not has_steps {
+    @left_out = none
+  } else if lead_in is some(scope) {
+    @left_out = leave_out(@left_out.take() else [everyone], scope.narrow(everyone))
+  }
+}
+
+// A scope can't list readers who differ in both device and plan, so then it leaves nobody out.
+fn Branches.otherwise(self, tokens: [Token]) -> Scope? {
+  left_out = try @left_out
+  turns_to_others = [
+    "otherwise", "elsewhere", "if not ,", "if you don't ,", "if you aren't ,", "everyone else",
+    "for everyone else",
+  ].any(opening => sentences.phrase_end(tokens, 0, opening) is not none)
+  if not turns_to_others { return none }
+  if left_out is [rest] { Scope { devices: rest.devices, plans: rest.plans } } else { Scope {} }
+}

@@ -405,7 +405,9 @@ pub fn Directory.lead_in(self, sentence: [Token]) -> Scope? {
   end = phrase_end(tokens, mentions, 0)
   is_set_off = tokens.get(end)?.kind != :word or word_at(tokens, end - 1) == ","
   names_readers = mentions.any(mention => mention.start < end)
-    or (tokens[0].lower == "on" and tokens[..end].any(token => token.lower.starts_with("device")))
+    or (tokens[..end].any(token => token.lower.starts_with("device"))
+      and (tokens[0].lower == "on"
+        or tokens[..end].any(token => token.lower is "all" | "any" | "other" | "another")))
   if not names_readers or not (is_set_off or tokens[0].lower == "on") { return none }
 
   // One more word is needed to tell "on the phone" from "on the Phone number screen".

@@ -622,3 +622,8 @@ test "a lead-in doesn't keep the steps that are addressed to others" {
   )
   expect verdict(text).outcome is :fails_somewhere
 }
+
+test "a remark in parentheses excuses nobody, and a second condition isn't dropped" {
+  expect verdict("Open **Settings** (on TV, it's a gear).").outcome is :fails_somewhere
+  expect verdict("{ultra_hd.trim_suffix(".")} on your TV (Premium only).").outcome is :passes
+}

@@ -58,6 +58,28 @@ test "a remark or a closing condition covers only its sentence" {
   expect readers("Tap B on your phone. Tap C.") == "B:P C:TPW"
 }
 
+test "parentheses narrow a step only if they just name its readers, or say only" {
+  name = each("TV", "Phone", "Web")
+  for remark in ["on $, it's a gear", "called **C** on $", "$: the gear", "on your $, too"] {
+    text = "Tap **B** ({remark.replace("$", name)})."
+    expect (text, readers(text)) == (text, "B:TPW")
+  }
+
+  for condition in ["$", "on your $", "$ only, for now", "$, [help](a)"] {
+    text = "Tap **B** ({condition.replace("$", name)})."
+    expect (text, readers(text)) == (text, "B:{name[..1]}")
+  }
+}
+
+expect readers("(Tap **B** on your TV.)") == "B:T"
+
+test "every condition in a sentence is kept to, or else the sentence is listed" {
+  (first, second) = (each("on your TV", "(TV)"), each("on the web", "(web)"))
+  expect unchecked("Tap **B** {first}{each(" or", ",")} **C** {second}.").size == 1
+  expect unchecked("Tap **B** {first}, then tap **C** {first}.").is_empty()
+  expect directions("Tap **B** {first} (Premium only).") == directions("On TV with Premium, tap B.")
+}
+
 test "a remark covers the steps that its paragraph goes on to announce" {
   remark = each("On your TV, you can stop trailers.", "On [TV](a), you can stop [trailers](b).")
   announcement = each(

@@ -385,7 +385,11 @@ fn Builder.is_skipped(self) -> Bool { @headings.sections.any(section => section.
 // Whether a sentence has a step, or an item's name in bold or quotes, that won't be tried.
 fn Builder.is_unchecked(self, block: Block, tokens: [Token], reading: Reading) -> Bool {
   if reading.is_vague or reading.points_at_link { return true }
-  if @is_skipped() and not reading.instructions.is_empty() { return true }
+  if not reading.instructions.is_empty()
+      and (@is_skipped() or @extractor.directory.has_rival_conditions(tokens)) {
+    return true
+  }
+
   block.kind is not :heading(_)
     and @extractor.vocabulary.marked_items(tokens).any(key => not reading.named.has(key))
 }

@@ -65,7 +65,7 @@ test "parentheses narrow a step only if they just name its readers, or say only"
     expect (text, readers(text)) == (text, "B:TPW")
   }
 
-  for condition in ["$", "on your $", "$ only, for now", "$, [help](a)"] {
+  for condition in ["$", "on your $", "$ only, since May", "$, [help](a)"] {
     text = "Tap **B** ({condition.replace("$", name)})."
     expect (text, readers(text)) == (text, "B:{name[..1]}")
   }

@@ -1,5 +1,5 @@
 // Works out which devices and plans a heading or a sentence is for.
-part linked_readers, open_lists, reader_wordings
+part conditions, linked_readers, open_lists, reader_wordings
 
 import ./labels
 import ./menus { Menus, Name }
@@ -412,37 +412,4 @@ pub fn Directory.lead_in(self, sentence: [Token]) -> Scope? {
 
   // One more word is needed to tell "on the phone" from "on the Phone number screen".
   @named_scope(tokens[..min(end + 1, tokens.size)])
-}
-
-// Reads a condition that follows an item's name, such as "on your TV" or "(Premium only)".
-pub fn Directory.trailing_scope(self, sentence: [Token]) -> Scope? {
-  tokens = @plainly(sentence)
-  mentions = @mentions(tokens)
-  for start in 1..tokens.size {
-    (before, token) = (tokens[start - 1], tokens[start])
-    follows_name = before.span is not none
-      or labels.is_noun(before.text)
-      or ends_switch_check(tokens[..start])
-      or (before.is_capitalized() and not names_at(mentions, start + 1))
-    is_condition = token.text is "on" | "if" and token.span is none and follows_name
-    if not is_condition and before.text != "(" { continue }
-    end = phrase_end(tokens, mentions, start)
-    if tokens.get(end)?.kind == :word and word_at(tokens, end - 1) is not "," | "or" | "and" {
-      continue
-    }
-
-    // One more word is needed to see the "more" of "on your TV and more".
-    is_open = word_at(tokens, end - 1) is "or" | "and"
-    scope = @named_scope(tokens[start..if is_open { min(end + 1, tokens.size) } else { end }])
-    if not scope.is_silent() { return scope }
-  }
-
-  none
-}
-
-// Whether these end with the clause "make sure X is off", which a condition may follow.
-fn ends_switch_check(tokens: [Token]) -> Bool {
-  word_at(tokens, tokens.size - 1) is "on" | "off"
-    and word_at(tokens, tokens.size - 2) == "is"
-    and tokens.any(token => token.lower == "sure")
 }

@@ -627,3 +627,16 @@ test "a remark in parentheses excuses nobody, and a second condition isn't dropp
   expect verdict("Open **Settings** (on TV, it's a gear).").outcome is :fails_somewhere
   expect verdict("{ultra_hd.trim_suffix(".")} on your TV (Premium only).").outcome is :passes
 }
+
+test "a step in a heading, a value or a path isn't passed over in silence" {
+  menus = fixtures.streamly()
+  step = each(
+    "## Step 2: Choose Account\nGo back.",
+    "## 2. Choose Account",
+    "**Turn off Autoplay previews**",
+    "Choose Playback. Set Video quality to ultra hd.",
+    "Choose **Playback** ⇒ **Sound**.",
+  )
+  found = Extractor(menus).extract("# TV\nOpen Settings.\n\n{step}")
+  expect judge(menus, found).outcome is :fails_somewhere or not found.unchecked.is_empty()
+}

@@ -304,6 +304,38 @@ test "a sentence is listed once, and only for an item that has no step" {
   ).is_empty()
 }
 
+test "every name in a command is tried or listed, wherever the command stands" {
+  place = each(
+    "$.",
+    "- $.",
+    "**$**",
+    "## Step 2: $",
+    "## 2. $",
+    "**2. $**",
+    "<h2>Step 2: $</h2>",
+    "## 2) $",
+  )
+  below = each("", "It's quick.", "Go back.", "Tap C.")
+  var commands: List<Text> = ["Choose Sound", "Turn off Sound", "Set Picture to high"]
+  for sign in [">", "»", "=>", "-->", "⇒", "➔", "➡\u{fe0f}", "/", "-", "—"] {
+    commands.push(`Open "A" $ "Sound"`.replace("$", sign))
+  }
+
+  for command in commands {
+    text = "Tap B.\n\n{place.replace("$", command)}\n\n{below}"
+    key = if command.ends_with("high") { "high" } else { "sound" }
+    found = extracted(text)
+    is_tried = found.steps.any(step => step.action is :seek(target) and target.key == key)
+    expect (text, is_tried or found.unchecked.any(note => note.line == 3)) == (text, true)
+  }
+}
+
+expect unchecked("## Step 1: Tap B\nSit down, and tap B.\n## 2. Tap C\nTap C.\n## Turn off D")
+  .is_empty()
+
+expect unchecked("## 1. Tap B\nPick a show.") == ["1. Tap B", "Pick a show."]
+expect readers("**A » B**") == "A:TPW B:TPW"
+
 test "a remark that's listed still covers only its sentence" {
   expect readers("On TV, the **Picture** looks different.\n1. Tap B.") == "B:TPW"
 }

@@ -205,6 +205,7 @@ type Builder {
   lead_ins: Outline,
   breaks: List<Break> = [],       // for the headings and lists that began since the last step
   step_heading: Passage? = none,  // one that's a step itself, unless there are steps under it
+  title: Title? = none,
   list: NumberedList = :outside,
   leads_on: Bool = false,             // The last sentence had a step, and ended with a colon.
   follows_link_label: Bool = false,   // The last sentence was one like "On your TV: [a link]".

@@ -124,6 +124,15 @@ fn Builder.add_heading(edit self, heading: Passage, level: Int) {
     @step_heading = heading
   }
 
+  if number is not none or level == markdown.bold_level or word_at(tokens, 0).to_int() is not none {
+    @title = Title {
+      note: Note { line: heading.block.line, text: quote(heading.tokens) },
+      keys: phrases.read(@extractor.vocabulary, links.without_asides(heading.tokens)).keys(),
+      first_step: @article.steps.size,
+      first_note: @article.unchecked.size,
+    }
+  }
+
   if number is some(n) and n > 1 { return }
 
   // "On your TV" may be one branch of directions that began above it, even with a link after it.
@@ -133,8 +142,24 @@ fn Builder.add_heading(edit self, heading: Passage, level: Int) {
   @add_break(heading.block.line, starts_over: not is_branch)
 }
 
+// A heading that's numbered or in bold may be a step, so its items have to be tried or listed.
+data Title { note: Note, keys: List<Text>, first_step: Size, first_note: Size }
+
+fn Article.account_for(edit self, title: Title) {
+  claim @steps == old @steps
+
+  is_tried = title.keys.all(
+    key => @steps[title.first_step..].any(
+      step => step.action is :seek(target) and target.key == key
+    )
+  )
+  is_listed = @unchecked[title.first_note..].any(note => note.line == title.note.line)
+  if not is_tried and not is_listed { @unchecked.insert(title.first_note, title.note) }
+}
+
 fn Builder.finish_section(edit self) {
   if @step_heading.take() is some(heading) { @add_text(heading, following: []) }
+  if @title.take() is some(title) { @article.account_for(title) }
   @follows_step = false
   @follows_link_label = false
   @list = :outside

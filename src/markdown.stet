@@ -1,5 +1,6 @@
 // Splits an article into its front matter, headings, list items and paragraphs.
 import ./names
+import ./sentences
 
 pub type Kind =
   | heading(level: Int)
@@ -275,5 +276,6 @@ fn is_bold_title(text: Str) -> Bool {
   title = opened.trim_suffix(":").strip_suffix("**") else return false
   title.lower_ascii().trim_suffix(":") is not "note" | "tip" | "important" | "warning"
     and not title.ends_with(".")
-    and not ["*", ">", "→", "›"].any(sign => title.contains(sign))
+    and not title.has('*')
+    and not sentences.arrows.any(arrow => title.contains(arrow))
 }

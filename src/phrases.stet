@@ -264,6 +264,7 @@ fn Parser.finish_command(
   is_switch: Bool = false,
 ) -> Bool {
   values: List<Part> = if verb is :set { @eat_values() } else { [] }
+  if @has_loose_name() { @reading.is_vague = true }
   if @has_link_after(",|and|then|or|to") { @reading.points_at_link = true }
   places = @eat_places()
   if @has_link_for_place() {
@@ -307,6 +308,12 @@ fn Parser.add_values(edit self, item: Label, values: [Part]) {
     @reading.named.push(label.key)
     @add(label.line, :seek(Target(label.text, :value_of_last, enters: false)))
   }
+}
+
+// "**A** / **B**" may be a path or a choice.
+fn Parser.has_loose_name(self) -> Bool {
+  word_at(@tokens, @at) is "/" | "-" | "–" | "—"
+    and @vocabulary.label_at(@tokens, @at + 1)?.is_marked == true
 }
 
 fn Parser.eat_object(edit self, verb: Verb) -> List<Part>? {
@@ -420,8 +427,12 @@ fn Parser.eat_link(edit self) -> Link? {
 fn Parser.eat_values(edit self) -> List<Part> {
   if not @eat("to") { return [] }
   label = @label() else return []
-  if not label.stands_out() or label.key is "on" | "off" { return [] }
-  @eat_series(label)
+  if label.key is "on" | "off" { return [] }
+  if label.stands_out() { return @eat_series(label) }
+
+  // "Change Video quality to save data" may name a value or a purpose.
+  if label.is_known { @reading.is_vague = true }
+  []
 }
 
 // Reads "under Playback in Settings", which names the innermost place first.

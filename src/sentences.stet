@@ -153,7 +153,23 @@ table Mark            | opener: Str | closer: Str {
   key                 | "<kbd>"     | "</kbd>"
 }
 
-const arrows: List<Text> = [">>", ">", "->", "→", "›", "»", "▸"]
+pub const arrows: List<Text> = [
+  ">>",
+  ">",
+  "->",
+  "-->",
+  "=>",
+  "→",
+  "›",
+  "»",
+  "▸",
+  "⇒",
+  "⟶",
+  "➔",
+  "➜",
+  "➡\u{fe0f}",
+  "➡",
+]
 
 type Scanner {
   rest: Str,

@@ -1,0 +1,21 @@
+#!/bin/sh
+# Articles behind a link to a folder aren't silently passed over.
+set -e
+
+printf 'plan A\ndevice TV\n  Settings\n' > menus.txt
+mkdir outside
+echo 'Open Account.' > outside/broken.md
+
+# Takes the exit code that's expected, the link's path in the folder, and what it leads to.
+check() {
+  rm -rf help
+  mkdir -p help/v1.0 help/.drafts
+  cp outside/broken.md help/.drafts
+  echo 'Open Settings.' > help/good.md
+  ln -s "$3" "help/$2"
+  status=0
+  "$PROGRAM" menus.txt help > /dev/null 2>&1 || status=$?
+  test "$status" = "$1" || { echo "$2 -> $3: exited with $status"; exit 1; }
+}
+
+check 2 v1.0/more ../../outside

@@ -18,4 +18,16 @@ check() {
   test "$status" = "$1" || { echo "$2 -> $3: exited with $status"; exit 1; }
 }
 
-check 2 v1.0/more ../../outside
+for name in more v2.0 help.en-US; do
+  check 2 "$name" ../outside
+  check 2 "$name" .drafts
+  check 2 "v1.0/$name" ../../outside
+  check 2 "v1.0/$name" ../.drafts
+done
+
+check 2 help.old .drafts
+
+# Links that are hidden, or that lead to other kinds of file, are passed over as such files are.
+check 0 .more ../outside
+check 0 logo.png ../menus.txt
+check 0 LICENSE good.md

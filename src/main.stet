@@ -52,7 +52,17 @@ fn complain(message: Str) -> u8 { io.report(2, "nowhere: {system.unquoted_line(m
 fn is_hidden(name: Str) -> Bool { name.split('/').any(part => part.starts_with(".")) }
 
 fn is_article(name: Str) -> Bool {
-  not is_hidden(name) and name.lower_ascii().cut_last('.').1 is some("md" | "markdown" | "txt")
+  name.lower_ascii().cut_last('.').1 is some("md" | "markdown" | "txt")
+}
+
+// What a link leads to can't be seen if it's missing or outside the folder, so then this goes by
+// whether its name has an extension.
+fn may_be_folder(link: Path, name: Str) -> Bool {
+  seen = io.stat(link) catch _ { none }
+  if seen is some(stat) { return stat.kind is :folder }
+  extension = name.cut_last('.').1 else return true
+  extension.bytes.all(byte => byte.is_digit())
+    or extension.bytes.any(byte => not byte.is_letter() and not byte.is_digit())
 }
 
 // Lists the articles that one argument stands for.
@@ -61,10 +71,13 @@ fn find_sources(argument: cli.File, menus_path: Path) -> List<Source> {
   if io.stat(root)?.kind != :folder { return [Source { name: argument.text(), path: root }] }
   var sources = List<Source>()
   for entry in io.walk(root, below => not is_hidden(below)) {
-    // A link to a folder isn't followed. It's listed, so that it's reported as unreadable.
-    may_link_to_folder = entry.stat.kind is :link and not entry.name.has('.')
-    if entry.stat.kind is :folder or not (is_article(entry.name) or may_link_to_folder) { continue }
+    if entry.stat.kind is :folder or is_hidden(entry.name) { continue }
     path = root.inside(entry.name) else panic("a listed name is inside its folder")
+
+    // A link to a folder isn't followed. It's listed, so that it's reported as unreadable.
+    is_listed =
+      is_article(entry.name) or (entry.stat.kind is :link and may_be_folder(path, entry.name))
+    if not is_listed { continue }
     if entry.stat.kind is :file and io.is_same_file(path, menus_path) { continue }
     sources.push(Source { name: "{argument.text().trim_suffix("/")}/{entry.name}", path })
   }

@@ -1,0 +1,16 @@
+#!/bin/sh
+# One long sentence doesn't take a time that grows out of hand.
+set -e
+
+printf 'plan Basic\ndevice TV\n  Settings\n    Playback\ndevice Phone\n' > menus.txt
+
+# Takes the start of an article, a piece that it repeats 4,000 times, and its end.
+check() {
+  awk -v start="$1" -v piece="$2" -v end="$3" \
+    'BEGIN { printf "%s", start; for (n = 0; n < 4000; n++) printf "%s", piece; print end }' > a.md
+  status=0
+  timeout 20 "$PROGRAM" menus.txt a.md > /dev/null || status=$?
+  test "$status" -le 1 || { echo "$1$2...$3: exited with $status"; exit 1; }
+}
+
+check 'On ' 'TV, phone, ' 'open Settings.'

@@ -13,4 +13,16 @@ check() {
   test "$status" -le 1 || { echo "$1$2...$3: exited with $status"; exit 1; }
 }
 
-check 'On ' 'TV, phone, ' 'open Settings.'
+for piece in 'TV, phone, ' 'TV or ' 'not on TV and ' 'Basic + TV ' 'TV and other devices, '; do
+  check 'On ' "$piece" 'open Settings.'
+  check '## All devices, including ' "$piece" '\nOpen Settings.'
+  check 'Open Settings (' "$piece" ').'
+done
+
+for piece in 'and choose Playback ' 'or Playback ' 'on TV ' '(TV) ' 'and Playback on your phone '; do
+  check 'Open Settings ' "$piece" '.'
+  check 'On TV, open Settings ' "$piece" 'on your phone.'
+done
+
+check '```\n' '{"a":"on","b":[1,2]} and ' '\n```'
+check '' '```a\n<!-- a\n' ''

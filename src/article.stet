@@ -166,7 +166,9 @@ fn Extractor.split_by_reader(self, tokens: [Token]) -> List<List<Token>> {
   var parts = List<List<Token>>(), current = List<Token>()
   for at, token in tokens {
     if token.text is "and" | "or" | "but"
-        and @second_opening(current, tokens[at + 1..]) is some(opening) {
+        and current.size <= sentences.reach
+        and @second_opening(current, tokens[at + 1..].first_items(sentences.reach))
+          is some(opening) {
       parts.push(replace(edit current, opening))
     } else {
       current.push(token)

@@ -15,13 +15,17 @@ pub fn Directory.has_rival_conditions(self, sentence: [Token]) -> Bool {
 fn Directory.conditions(self, sentence: [Token]) -> List<Scope> {
   tokens = @plainly(sentence)
   mentions = @mentions(tokens)
-  var found = List<Scope>(), done: Size = 0, aside_start: Size? = none
+  var found = List<Scope>(), found_end: Size = 0, end: Size = 0, aside_start: Size? = none
   for start in 1..tokens.size {
     // Parentheses around a whole sentence make no aside of it.
     if start > 1 and tokens[start - 1].text == "(" { aside_start = start }
     if tokens[start - 1].text == ")" { aside_start = none }
-    if start < done { continue }
-    end = condition_end(tokens, mentions, start) else continue
+    if start < end or not may_begin_condition(tokens, mentions, start) { continue }
+    end = phrase_end(tokens, mentions, start)
+    if tokens.get(end)?.kind == :word and word_at(tokens, end - 1) is not "," | "or" | "and" {
+      continue
+    }
+
     if aside_start is some(first) and is_remark(tokens, first, start, end) { continue }
 
     // One more word is needed to see the "more" of "on your TV and more".
@@ -30,7 +34,7 @@ fn Directory.conditions(self, sentence: [Token]) -> List<Scope> {
     if scope.is_silent() { continue }
 
     // "On your TV (Premium only)" is one condition.
-    if tokens[done..start].all(token => token.text is "(" | ")")
+    if tokens[found_end..start].all(token => token.text is "(" | ")")
         and edit found.last() is some(last)
         and last.plans is none
         and scope.plans is not none
@@ -40,23 +44,19 @@ fn Directory.conditions(self, sentence: [Token]) -> List<Scope> {
       found.push(scope)
     }
 
-    done = end
+    found_end = end
   }
 
   found
 }
 
-fn condition_end(tokens: [Token], mentions: [Mention], start: Size) -> Size? {
+fn may_begin_condition(tokens: [Token], mentions: [Mention], start: Size) -> Bool {
   (before, token) = (tokens[start - 1], tokens[start])
   follows_name = before.span is not none
     or labels.is_noun(before.text)
     or ends_switch_check(tokens[..start])
     or (before.is_capitalized() and not names_at(mentions, start + 1))
-  is_condition = token.text is "on" | "if" and token.span is none and follows_name
-  if not is_condition and before.text != "(" { return none }
-  end = phrase_end(tokens, mentions, start)
-  runs_on = tokens.get(end)?.kind == :word and word_at(tokens, end - 1) is not "," | "or" | "and"
-  if runs_on { none } else { end }
+  before.text == "(" or (token.text is "on" | "if" and token.span is none and follows_name)
 }
 
 // Whether a phrase in parentheses is only part of what they say, as in "(on TV, it's a gear)".

@@ -48,14 +48,15 @@ fn as_commands(tokens: [Token], start: Size) -> List<Token> {
 
 fn Parser.means_at(self, start: Size) -> Means? {
   if word_at(@tokens, start) != "by" { return none }
-  commands = as_commands(@tokens, start)
-  var parser = Parser { vocabulary: @vocabulary, tokens: commands, at: start + 1 }
+  first = max(start - sentences.reach, 0)
+  commands = as_commands(@tokens[first..], start - first)
+  var parser = Parser { vocabulary: @vocabulary, tokens: commands, at: start - first + 1 }
   while parser.eat(preambles) {}
-  is_step = word_at(@tokens, parser.at).ends_with("ing") and parser.has_verb_at(parser.at)
-  if not is_step or ends_in_denial(@tokens[..start]) { return none }
+  is_step = word_at(@tokens, first + parser.at).ends_with("ing") and parser.has_verb_at(parser.at)
+  if not is_step or ends_in_denial(@tokens[first..start]) { return none }
   parser.reading.ends_on_highlight = @reading.ends_on_highlight
   parser.read_to_end()
-  Means { start, end: commands.size, reading: parser.reading }
+  Means { start, end: first + commands.size, reading: parser.reading }
 }
 
 // Finds the means of doing what has just been read. In "choose Viewing to stop them by …", they're

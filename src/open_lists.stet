@@ -8,20 +8,18 @@ fn begins_range(tokens: [Token], name_end: Size) -> Bool {
     and word_at(tokens, at + 1) is "higher" | "above" | "up" | "better" | "lower" | "below"
 }
 
-// Whether "or any other device", "and more" or the like follows a device that isn't ruled out.
-fn adds_the_rest(tokens: [Token], mentions: [Mention], mention: Mention) -> Bool {
+// Whether "or any other device", "and more" or the like follows a device.
+fn adds_the_rest(tokens: [Token], mention: Mention) -> Bool {
   var at = mention.end
   while word_at(tokens, at) is "," | "app" | "apps" { at += 1 }
   if mention.named is :plan(_) or word_at(tokens, at) is not "and" | "or" { return false }
   at += 1
   while word_at(tokens, at) is "on" | "any" | "all" | "your" { at += 1 }
-  is_open = match word_at(tokens, at) {
+  match word_at(tokens, at) {
     "other" | "another" => word_at(tokens, at + 1).starts_with("device")
     "more" | "others" => tokens.get(at + 1)?.kind != :word
     else => false
   }
-
-  is_open and role(tokens, mentions, mention) is :reader
 }
 
 // Returns where "all devices" or "any device" ends, if the text is addressed to them.
@@ -31,11 +29,11 @@ fn all_devices_end(tokens: [Token]) -> Size? {
   if is_addressed and word_at(tokens, at + 1) is "device" | "devices" { at + 2 } else { none }
 }
 
-// As in "all devices, including TV" and "any device (TV or phone)".
-fn is_example(tokens: [Token], mentions: [Mention], mention: Mention) -> Bool {
-  end = all_devices_end(tokens) else return false
-  if mention.start < end or role(tokens, mentions, mention) is :excluded { return false }
+// Returns where the examples begin in "all devices, including TV" or "any device (TV or phone)".
+fn examples_start(tokens: [Token]) -> Size? {
+  end = try all_devices_end(tokens)
   next = if word_at(tokens, end) == "," { end + 1 } else { end }
-  word_at(tokens, next) is "(" | "including" | "such" | "like"
+  has_examples = word_at(tokens, next) is "(" | "including" | "such" | "like"
     and not tokens[end..].any(token => token.lower == "only")
+  if has_examples { end } else { none }
 }

@@ -138,7 +138,7 @@ fn Parser.begins_command(self, at: Size) -> Bool {
 }
 
 fn Parser.next_verb(self) -> Size? {
-  for at in @at..@tokens.size {
+  for at in @at..min(@at + sentences.reach, @tokens.size) {
     if @begins_command(at) { return at }
   }
 
@@ -156,6 +156,7 @@ fn Parser.has_navigation_ahead(self) -> Bool {
   false
 }
 
+fn Parser.in_reach(self) -> [Token] { @tokens[@at..].first_items(sentences.reach) }
 fn Parser.label(self) -> Label? { @vocabulary.label_at(@tokens, @at) }
 fn Parser.begins_path(self, label: Label) -> Bool { @tokens.get(label.end)?.kind == :arrow }
 
@@ -515,10 +516,10 @@ fn Parser.is_only_a_name(self, label: Label) -> Bool {
 // Passes over the rest of a clause, but not over a path in it, as in "it's at Settings > Audio", or
 // over the steps after a "by".
 fn Parser.skip_clause(edit self, is_command: Bool, past_and: Bool) {
-  has_arrow = @tokens[@at..].any(token => token.kind is :arrow)
   while @tokens.get(@at) is some(token) and token.kind is not :punctuation {
     if token.lower == "then" or (token.lower == "and" and not past_and) { return }
     if @means_at(@at) is some(means) { return @add_means(means, is_command) }
+    has_arrow = @in_reach().any(each => each.kind is :arrow)
     if has_arrow and @label() is some(label) and @begins_path(label) and @is_only_a_name(label) {
       @add(label.line, :pause)
       @add_parts(:go, @eat_series(label))

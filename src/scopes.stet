@@ -188,8 +188,10 @@ fn is_negation(word: Str) -> Bool {
   word is "except" | "than" | "not" | "without" | "don't" | "aren't"
 }
 
+// The mentions are in order, and don't overlap.
 fn names_at(mentions: [Mention], at: Size) -> Bool {
-  mentions.any(mention => mention.start <= at < mention.end)
+  mentions.get(mentions.partition_point(mention => mention.end <= at)) is some(mention)
+    and mention.start <= at
 }
 
 // Returns where the run of names and padding that ends at `end` begins.
@@ -213,30 +215,44 @@ fn names_model(tokens: [Token], at: Size) -> Bool {
     or (word == "series" and word_at(tokens, at + 1) is "x" | "s")
 }
 
+// What has been said so far in a run of names and padding.
+data Lead { start: Size = 0, has_preposition: Bool = false, negation: Negation? = none }
+
 // A "not" covers the names after it, until they go on to other readers, as in "not on Premium and
 // on a TV" or "without a TV, on your phone".
-fn is_ruled_out(tokens: [Token], mentions: [Mention], start: Size, mention: Mention) -> Bool {
-  lead = tokens[start..mention.start]
-  negation = start + (lead.find_last_where(token => is_negation(token.lower)) else return false)
-  first = mentions.first_where(each => each.start > negation) else panic("this one follows it")
-  is_same_kind = (first.named is :plan(_)) == (mention.named is :plan(_))
-  for at in first.end..mention.start {
-    if is_preposition(tokens[at].lower) and (not is_same_kind or tokens[at - 1].text == ",") {
-      return false
-    }
-  }
+data Negation { is_of_plans: Bool? = none, has_gone_on: Bool = false }
 
-  true
+// Takes in a token that's no part of a name.
+fn Lead.pass(edit self, tokens: [Token], at: Size) {
+  word = tokens[at].lower
+  if is_negation(word) {
+    @negation = Negation {}
+  } else if is_preposition(word) {
+    @has_preposition = true
+    if edit @negation is some(negation) and negation.is_of_plans is not none {
+      negation.has_gone_on = true
+      if word_at(tokens, at - 1) == "," { @negation = none }
+    }
+  } else if not is_padding(word) and word != "," {
+    self = Lead { start: at + 1 }
+  }
+}
+
+fn Lead.reach(edit self, mention: Mention) {
+  edit negation = @negation else return
+  is_plan = mention.named is :plan(_)
+  if negation.is_of_plans is none {
+    negation.is_of_plans = is_plan
+  } else if negation.has_gone_on and negation.is_of_plans != is_plan {
+    @negation = none
+  }
 }
 
 type Role = reader | excluded | topic | unclear
 
 // Tells "on your phone" from "your phone number", and "Basic plan" from "Basic troubleshooting".
-fn role(tokens: [Token], mentions: [Mention], mention: Mention) -> Role {
-  start = phrase_start(tokens, mentions, mention.start)
-  lead = tokens[start..mention.start]
-  has_preposition = lead.any(token => is_preposition(token.lower))
-  is_negated = is_ruled_out(tokens, mentions, start, mention)
+fn role(tokens: [Token], lead: Lead, mention: Mention) -> Role {
+  (start, has_preposition) = (lead.start, lead.has_preposition)
   next = word_at(tokens, mention.end)
   ends_phrase = tokens.get(mention.end)?.kind != :word or is_padding(next)
   begins_phrase = tokens.get(start - 1)?.kind != :word
@@ -262,15 +278,22 @@ fn role(tokens: [Token], mentions: [Mention], mention: Mention) -> Role {
     return :unclear
   }
 
-  if is_negated { :excluded } else { :reader }
+  if lead.negation is none { :reader } else { :excluded }
 }
 
 fn Directory.named_scope(self, tokens: [Token]) -> Scope {
   mentions = @mentions(tokens)
-  var scope = Scope {}, unclear: Text? = none
+  examples = examples_start(tokens) else tokens.size
+  var scope = Scope {}, unclear: Text? = none, is_open = false, lead = Lead {}, done: Size = 0
   for mention in mentions {
-    if mention.named is :device(_) and is_example(tokens, mentions, mention) { continue }
-    is_excluded = match role(tokens, mentions, mention) {
+    for at in done..mention.start { lead.pass(tokens, at) }
+    lead.reach(mention)
+    done = mention.end
+    if mention.named is :device(_) and mention.start >= examples and lead.negation is none {
+      continue
+    }
+
+    is_excluded = match role(tokens, lead, mention) {
       :reader => false
       :excluded => true
       :topic => continue
@@ -280,6 +303,7 @@ fn Directory.named_scope(self, tokens: [Token]) -> Scope {
       }
     }
 
+    if not is_excluded and adds_the_rest(tokens, mention) { is_open = true }
     match mention.named {
       :device(name) => add_name(edit scope.devices, name, is_excluded, @devices)
       :plan(name) if begins_range(tokens, mention.end) => return Scope {
@@ -294,8 +318,7 @@ fn Directory.named_scope(self, tokens: [Token]) -> Scope {
     return Scope { doubt: :maybe_a_topic(name) }
   }
 
-  if mentions.any(mention => adds_the_rest(tokens, mentions, mention))
-      and scope.devices.take() is some(named) {
+  if is_open and scope.devices.take() is some(named) {
     return Scope { ..scope, is_rest: true, beside_rest: named }
   }
 

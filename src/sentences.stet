@@ -32,6 +32,10 @@ pub fn Token.is_denial(self) -> Bool {
   @lower is "not" | "cannot" | "never" or @lower.ends_with("n't")
 }
 
+// How many tokens a rule may look at from one word. Without a limit, a rule that's tried at each
+// "and" or "on" would take minutes on one very long line.
+pub const reach = 200
+
 // Returns the token at a position in lower case, or "" past either end.
 pub fn word_at(tokens: [Token], at: Int) -> Str {
   if tokens.get(at) is some(token) { token.lower } else { "" }

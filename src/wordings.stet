@@ -27,7 +27,7 @@ fn Parser.read_location(edit self, location: Location) {
 // Reads the "X is" of "X is under Y". The less that shows X to be a name, the more Y has to look
 // like a menu, since "Playback is in HD" and "Audio is in English" are only prose.
 fn Parser.eat_subject(edit self) -> List<Part>? {
-  if not @tokens[@at..].any(token => token.lower == "is") { return none }
+  if not @in_reach().any(token => token.lower == "is") { return none }
   label = try @subject()
   @at = try phrase_end(@tokens, label.end, "is")
   place = try @vocabulary.label_at(@tokens, @at + 1)

@@ -25,4 +25,6 @@ for piece in 'and choose Playback ' 'or Playback ' 'on TV ' '(TV) ' 'and Playbac
 done
 
 check '```\n' '{"a":"on","b":[1,2]} and ' '\n```'
+check '' 'in Canada, ' '.'
+check 'Stop it ' 'by opening **Settings** to stop it ' '.'
 check '' '```a\n<!-- a\n' ''

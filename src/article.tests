@@ -166,6 +166,9 @@ test "a range of plans is asked about, or else tried on every plan" {
   expect not found.problems.is_empty() or found.steps.last()?.audience.plans.size == 3
 }
 
+expect problems("# Standard or higher\nOn your phone, open Downloads.")
+  == [`1: which plans besides "Standard"? Name them with <!-- for: ... -->`]
+
 test "a list after two lead-ins in a row is for everyone, unless the second introduces it" {
   expect readers("On TV, tap B. On the web, tap C.\n1. Tap D.") == "B:T C:W D:TPW"
   expect readers("On TV, tap B. On the web, tap C, then:\n1. Tap D.") == "B:T C:W D:W"

@@ -8,12 +8,13 @@ import ./sentences { Token, spell, word_at }
 import ./steps { Audience }
 
 // Why the readers can't be worked out.
-pub type Doubt = unknown_name(Text) | maybe_a_topic(Text)
+pub type Doubt = unknown_name(Text) | maybe_a_topic(Text) | range_of_plans(Text)
 
 pub fn Doubt.message(self) -> Text {
   match self {
     :unknown_name(name) => "the menus have no device or plan called \"{name}\""
     :maybe_a_topic(name) => "is this only for \"{name}\"? Name its readers with <!-- for: ... -->"
+    :range_of_plans(name) => "which plans besides \"{name}\"? Name them with <!-- for: ... -->"
   }
 }
 
@@ -307,7 +308,7 @@ fn Directory.named_scope(self, tokens: [Token]) -> Scope {
     match mention.named {
       :device(name) => add_name(edit scope.devices, name, is_excluded, @devices)
       :plan(name) if begins_range(tokens, mention.end) => return Scope {
-        doubt: :maybe_a_topic(name),
+        doubt: :range_of_plans(name),
       }
       :plan(name) => add_name(edit scope.plans, name, is_excluded, @plans)
       :unknown_device(name) => if not is_excluded { return unknown(name) }

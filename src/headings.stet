@@ -27,8 +27,10 @@ spec fn headings_admit(passages: [Passage], at: Int, audience: Audience) -> Bool
 }
 
 // A break is only added along with the next step, which may be under another heading. It seeks
-// nothing.
-spec fn is_break(step: Step) -> Bool { step.action is :pause | :start_over }
+// nothing, and unlike "Open the app" it comes from no sentence.
+spec fn is_break(step: Step) -> Bool {
+  step.action is :pause | :start_over and step.sentence.is_empty()
+}
 
 // The earlier steps are as they were, and the new ones are for nobody outside this audience.
 spec fn adds_only_for(audience: Audience, before: [Step], after: [Step]) -> Bool {

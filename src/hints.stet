@@ -31,6 +31,13 @@ data Candidate { id: ItemId, likeness: Int }
 pub fn explain(menus: Menus, reader: Reader, missing: Missing) -> Hint {
   claim result.is_sound(reader.device, reader.plan)
 
+  // Nobody is told that an item is gone while their own menus have it.
+  claim if reader.device.items.any(
+    item => item.name.keys.has(missing.key) and item.plans.has(reader.plan)
+  ) {
+    result is :moved(_) | :renamed(_) | :other_plans(_)
+  }
+
   device = reader.device
   plans_here =
     device.plans.filter(plan => device.find(missing.screen, missing.key, plan) is not none)
@@ -67,6 +74,12 @@ fn likeness(item: Item, key: Str) -> Int? {
 fn likeliest(reader: Reader, missing: Missing) -> ItemId? {
   claim if result is some(id) {
     id < reader.device.items.size and reader.device.items[id].plans.has(reader.plan)
+  }
+
+  claim if result is none {
+    every item in reader.device.items {
+      not (item.name.keys.has(missing.key) and item.plans.has(reader.plan))
+    }
   }
 
   var candidates = List<Candidate>()

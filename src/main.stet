@@ -26,6 +26,7 @@ data Tally { outcomes: List<Outcome> = [], unreadable: Int = 0 }
 
 fn Tally.exit_code(self) -> u8 {
   claim (result == 0) == (@unreadable == 0 and not @outcomes.has(:fails_somewhere))
+  claim (result == 2) == (@unreadable != 0) and result <= 2
 
   if @unreadable != 0 { 2 } else if @outcomes.has(:fails_somewhere) { 1 } else { 0 }
 }

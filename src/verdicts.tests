@@ -364,6 +364,7 @@ const scraps =
   "\n~\n\n~\n# ~\n## ~\n1. ~\n2. ~\n  - ~\n---\n~devices:~|~**~\"~(~)~é~<!-- for: ~-->~"
     + "On ~your ~TV ~phone ~Premium ~other devices ~Step 1 ~Open ~set ~to ~in ~Settings ~> ~, ~. ~or "
     + "~[~](a)~[A](a)~see ~by ~opening ~is ~make sure ~Highlight ~press ~OK ~;"
+    + "~unless ~not ~+ ~TV's ~all devices ~higher ~Otherwise ~if ~back ~twice ~<br>~![~]~<h2>~</h2>~```"
 
 test "any jumble of article parts gets a verdict" (picks: List<u8>) {
   parts = scraps.split('~').list()

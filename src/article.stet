@@ -256,7 +256,7 @@ fn Builder.add_text(edit self, passage: Passage, following: [Passage]) {
   for at, written in worded {
     tokens = links.without_asides(written)
     sentence = Note { line: written[0].line, text: quote(written) }
-    lead_in = @extractor.directory.lead_in(tokens) else branches.otherwise(tokens)
+    lead_in = @extractor.directory.lead_in(tokens) else branches.otherwise(tokens, readings[at])
     if lead_in is some(scope) {
       @lead_ins.open(Section { depth, line: tokens[0].line, scope })
       if @lasting_depth == depth { @lasting_depth = none }

@@ -660,6 +660,9 @@ expect extracted("If you have Premium, tap B. Tap C. If you don't, tap D.").step
     .last()?.audience.plans
   == ["Basic", "Standard"]
 
+expect readers("On TV, tap B. Otherwise, call us. Tap C.") == "B:T C:T"
+expect readers("On TV, tap B. Otherwise, do this:\n1. Tap C.") == "B:T C:PW"
+
 test "otherwise keeps its readers if it answers some other condition" {
   start = each(
     "On TV, if it's blue, tap B.",

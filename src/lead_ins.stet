@@ -106,8 +106,14 @@ fn Branches.note(edit self, everyone: Audience, tokens: [Token], lead_in: Scope?
 }
 
 // A scope can't list readers who differ in both device and plan, so then it leaves nobody out.
-fn Branches.otherwise(self, tokens: [Token]) -> Scope? {
+fn Branches.otherwise(self, tokens: [Token], reading: Reading) -> Scope? {
   left_out = try @left_out
+  if reading.instructions.is_empty()
+      and not ends_with_colon(tokens)
+      and not announces_steps(tokens) {
+    return none
+  }
+
   turns_to_others = [
     "otherwise", "elsewhere", "if not ,", "if you don't ,", "if you aren't ,", "everyone else",
     "for everyone else",

@@ -45,7 +45,7 @@ fn negation_end(tokens: [Token], mentions: [Mention], at: Size) -> Size? {
     "besides" => next != ","
     "but" => before.trim_suffix("s") is "device" | "plan" | "all" | "everything" | "anything" | "("
       and begins_name(tokens, mentions, at + 1)
-    "no" => before is "have" | "with"
+    "no" => before is "have" | "with" and tokens.get(at + 2)?.kind != :word
     else => false
   }
 

@@ -49,8 +49,9 @@ test "a device or a plan that's only the topic rules nobody out" {
 }
 
 test "a heading that may be for a device isn't guessed at" {
-  expect heading(each("Cast to your TV", "Activate your TV", "TV licence"))
-    == `is this only for "TV"? Name its readers with <!-- for: ... -->`
+  expect heading(
+    each("Cast to your TV", "Activate your TV", "TV licence", "If you have no TV picture")
+  ) == `is this only for "TV"? Name its readers with <!-- for: ... -->`
   expect heading("TV and Xbox") == `the menus have no device or plan called "Xbox"`
   expect heading("On your Vision Pro") == `the menus have no device or plan called "Vision Pro"`
 }

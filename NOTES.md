@@ -12,6 +12,21 @@
 - Is a line in bold with a link after it a heading? Only if it just names readers, since
   "**See also** [a link]" mustn't end a section. So adding a link to "**Search for a show**" joins two
   sets of directions, and can fail their article, against rule 9.
+- Should a heading such as "2. Choose Playback" be a step, as "Step 2: Choose Playback" is? It may as
+  well be the second topic, so it starts over and is only listed as not checked.
+- After "choose A or B", should the next step have to work in both? It's tried only in B, since it
+  often goes with just one of them. So it can pass though readers who chose A get stuck.
+- How far back does "Other devices" look? It leaves out every device that an earlier heading, or an
+  earlier lead-in under this heading, was for, even on another task or for just one plan. And under
+  "## TV", "On other devices, …" is tried on the TV. Both could be asked about instead.
+- Is "If you can't use a TV" for the TV? It's read so, since "Can't watch on TV" is. And "Subtitles
+  not on TV" is read as for the other devices. Both could be asked about instead.
+- Should a comment that follows a step on its line cover that step? It takes the heading's place from
+  the next line on, so it covers the steps after that one.
+- Should a table with a column for each device be read? Only one with a row for each is. Otherwise
+  every column is tried on each device in the top row.
+- Should one sentence be able to change readers midway, or set two values? "Open Search, and on your
+  TV open Settings" and "Set A to B and C to D" are misread, and fail though they may be right.
 
 ## Rules that must always hold
 1. An article passes only if its steps work on every device and plan that it claims to cover.
@@ -34,12 +49,18 @@
 - Italics, code and `<kbd>` mark a name, as bold and quotes do.
 - A heading puts the reader back on the first screen, unless the numbering carries on past it.
 - The next item may be on either the current screen or the first one after a heading that only names
-  readers or is followed by "Then", and at a new numbered list, a sentence that begins with "To" or
-  "If", a paragraph that begins with "Open" or "Go to", a path that's mentioned in passing,
-  "X is under Y" and "by opening Y".
+  readers or is followed by "Then", "Next", "Now", "From there" or the like, and at a new numbered
+  list, a sentence that begins with "To" or "If", a paragraph that begins with "Open" or "Go to", a
+  path that's mentioned in passing, "X is under Y" and "by opening Y".
 - "Open X", "go to X" and "in X" may return to a screen on the way to this one. "Choose X" can't.
 - Turning something on or off, or setting its value, leaves the reader on the same screen. So does
-  going back from the first screen.
+  going back from the first screen. A reader who has to start over to find an item is on the first
+  screen afterwards, even if they don't open it.
+- A value has to be listed under its item, and a pinned item of that name won't do. One that's in
+  lower case and unmarked isn't tried, and is listed as not checked if the menus have that name.
+- "Go back twice" and "press Back three times" go back that far. With no count that can be read, as in
+  "until you see Search", the step goes back once, may start over, and is listed as not checked.
+- "**A** / **B**" and "**A** - **B**" try A, and are listed as not checked.
 - "X is under Y" is directions if X is in bold or quotes. A plain X needs "under" or a path, or else
   has to be an item, with a Y that's an item or in bold or quotes. So "Playback is in HD" is prose.
 - In "Turn off X by opening Y", only what follows "by" is tried, and the sentence is listed as not
@@ -52,6 +73,16 @@
   So is a list, unless the second lead-in introduces it.
 - "Other devices" names readers only at the start of a phrase or after a word such as "on". It
   includes a device whose own heading was overruled by a comment.
+- After a lead-in's steps, "Otherwise" or "If not" in the same paragraph begins steps for the readers
+  whom its lead-ins left out, unless another "if" or a remark has come between. If those readers
+  differ in both device and plan, the steps are for everyone.
+- Parentheses narrow a step if they just name its readers or say "only", so "(on TV, it's a gear)"
+  doesn't. A sentence with two different conditions is for the first, and is listed as not checked.
+- The devices in "all devices, including TV" or "all devices (TV, web)" are examples, and narrow
+  nothing.
+- A sentence is split into halves for two devices only within its first 200 words and signs.
+- A code block or a comment that's never closed is read as text. A field that's nested in another
+  field of the front matter is ignored.
 - What follows "if prompted" or "if you don't see" is listed as not checked.
 - After a remark, steps are announced by a closing colon, or by "steps" with "follow", "use" or
   "here". They stay for everyone if the remark is a denial ("On TV, you can't …") or refers its
@@ -85,5 +116,5 @@
   lack (within the limit in README.md), may or may not be for a device ("Cast to your TV"), or
   contradicts a heading above it.
 - In a folder, hidden files are passed over and links to folders aren't followed. Such a link counts
-  as unreadable if its path has no dot. So do an article that links out of the folder, and a named
-  folder with no articles.
+  as unreadable. So do an article that links out of the folder, and a named folder with no articles.
+  A link that's broken or leaves the folder is taken for a folder's unless its name has an extension.

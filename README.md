@@ -57,7 +57,8 @@ Articles are Markdown or plain text, in English.
 "Under Playback, turn off Autoplay", "Set Video quality to Auto" and "Go back". A name in bold or in
 quotes is taken whole. What looks like a step but names no item, such as "Pick a show", is listed
 as `not checked`, and doesn't fail the article. So is any sentence, other than a heading, that has an
-item's present or former name in bold or quotes, if no step is read for that name.
+item's present or former name in bold or quotes, if no step is read for that name. And so is a
+heading that's numbered or in bold, if it tells readers to find an item that no step under it tries.
 
 | This | Reads as |
 |-|-|
@@ -106,6 +107,10 @@ Put such a link on a line of its own.
 | a lead-in such as "On your phone, …" or "TV: …" | the rest of its paragraph or item, and a list that it introduces, unless it's a remark (see below) |
 | "… on your TV" or "… (Premium only)" after an item's name | its whole sentence |
 
+Any of these but the front matter may rule readers out ("All devices except TV"), or leave the list
+open ("TV and other devices"). The menus don't rank the plans, so a heading such as "Standard or
+higher" fails its steps until a comment lists them.
+
 A lead-in whose sentence has no step has to introduce some: it stands alone, ends with a colon or
 mentions "steps", or its paragraph goes on to announce them, as in "On your TV, you can stop
 trailers. Follow these steps:". Otherwise it's a remark, such as "On TV, the icon is gray.", and
@@ -126,22 +131,26 @@ takes its place. `<!-- for: none -->` leaves a section unchecked, as for a route
 
 Proved, for the steps, readers and menus as they were read, in any run that finishes:
 
-- An article passes exactly when it has steps, each device and plan gets through all that are for
-  it, those that the front matter lists each have some, and no problem was found in reading it. So it
-  never passes if a step names an item that one of its readers lacks.
+- An article passes exactly when a step names an item, each device and plan gets through all the
+  steps that are for it, those that the front matter lists each have one that names an item, and no
+  problem was found in reading it. So it never passes if a step that was read names an item that one
+  of its readers lacks.
 - A step is tried on nobody whom the front matter, or any heading above it, leaves out. A heading
-  lasts until another that's no deeper, or until a `<!-- for: … -->` comment takes its place.
+  lasts until another that's no deeper, or until a `<!-- for: … -->` comment takes its place. The
+  fresh start that a heading or a new list gives its own readers isn't a step.
 - Each step is tried on the screen where the reader's earlier steps left them. Choosing an item opens
   its screen, a switch or a highlight stays put, going back goes up one screen, and starting over
   returns to the first. These rules, and where a reader looks for an item, are stated apart from the
-  code, in src/walk_rules.stet.
+  code, in src/walk_rules.stet. A reader who finds an item without opening it is left where they can
+  see it, unless the step looked inside another item.
 - In the middle of directions, "choose" finds an item that's on the reader's screen, and otherwise
   only one that's pinned on a screen above it.
 - Every reader who gets stuck is in a finding for that step, which is the first that they can't
   follow in those directions. Every finding names a reader whom the step is for and who does get
   stuck there, and the screen that they looked on.
 - Every suggested path exists in that device's menus from its first screen, and the reader's plan
-  has every item on it.
+  has every item on it. A finding never says that an item is gone, or only on other devices, while
+  the reader's own menus have it.
 
 The proofs begin once the text has been read, and stop at the verdict. These are only tested:
 
@@ -149,9 +158,10 @@ The proofs begin once the text has been read, and stop at the verdict. These are
   headings, which devices a heading means, where directions start over, and which sentences are
   summaries.
 - Whom a lead-in, a comment or "Other devices" covers, and that a step is kept from no more readers
-  than it should be.
+  than it should be. So the proofs wouldn't notice a step that was dropped, or a device that was
+  wrongly excused from one.
 - Noticing that a file can't be read, or that a step's readers can't be worked out.
-- Whether a path is suggested, and whether it's the likeliest.
+- Whether a path is suggested for a renamed item, and whether any path is the likeliest.
 - The printed report, and getting from each verdict to the exit code.
 
 Generated menus and articles are also compared with an independent model, as far as the printed

@@ -163,7 +163,11 @@ pub fn Reader.follow(self, steps: [Step]) -> List<Snag> {
 
     invariant @progress(steps[..at])
       == if is_lost { Progress.lost(position.may_restart) } else { Progress.at(position) }
+
+    // Each snag so far is real.
     invariant every snag in snags { @gets_stuck(steps, snag.step, snag.screen) }
+
+    // None has been missed.
     invariant every earlier: Size, screen: Screen {
       if earlier < at and @gets_stuck(steps, earlier, screen) {
         snags.has(Snag { step: earlier, screen })

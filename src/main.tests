@@ -586,3 +586,56 @@ test "a summary isn't steps for the readers who are claimed" with scenarios {
     """
   expect_report(articles, 1, printed, trailer_menus)
 }
+
+const viewing_menus = """
+  plan Basic
+  plan Premium
+  device TV
+    Settings
+      Playback
+        Video quality
+          Auto
+          High
+      Viewing
+        Autoplay previews
+  device Web
+    Settings
+      Playback
+        Autoplay previews
+  """
+
+test "a remark in the middle of a paragraph doesn't take the list after it" with scenarios {
+  articles = [
+    """
+      Trailers play on all devices. On the web, they are muted. To turn them off:
+
+      1. Open **Settings**.
+      2. Select **Playback**.
+      3. Turn off **Autoplay previews**.
+      """,
+    """
+      On your TV, you can stop trailers. Follow these steps:
+
+      1. Open **Settings**.
+      2. Select **Viewing**.
+      3. Turn off **Autoplay previews**.
+      """,
+    """
+      Trailers can be noisy. On your TV, follow these steps:
+
+      1. Open **Settings**.
+      2. Select **Viewing**.
+      3. Turn off **Autoplay previews**.
+      """,
+  ]
+  printed = """
+    a.md: FAILS
+      a.md:5: stuck at "Autoplay previews" in: Turn off Autoplay previews.
+        TV (all plans): not found in Settings > Playback
+          probably moved to: Settings > Viewing > Autoplay previews
+    b.md: passes
+    c.md: passes
+    2 passed, 1 failed
+    """
+  expect_report(articles, 1, printed, viewing_menus)
+}

@@ -114,6 +114,26 @@ test "a remark excuses nobody from steps that may be for others" {
 expect readers("On TV, it's always on. For other devices, follow these steps:\n1. Tap B.") == "B:PW"
 expect readers("On TV, it's blue. Tap B. Then do this:\n1. Tap C.") == "B:TPW C:TPW"
 
+table Prose  | text: Str {
+  general    | "Trailers play as you browse."
+  semicolon  | "It's quick;"
+  about_tv   | "On TV, it's blue."
+  about_web  | "On the web, they are muted."
+  about_plan | "On Premium plans, they're in HD."
+}
+
+test "a remark that doesn't begin its paragraph excuses nobody" (first: Prose, rest: List<Prose>) {
+  for remark in [Prose.about_tv, :about_web, :about_plan] {
+    for announcement in ["To turn them off:", "Follow these steps.", "It's quick. Here's how:"] {
+      prose = ([first] + rest + [remark]).map(each => copy each.text).join(" ")
+      for steps in ["1. Tap B.", "Tap B."] {
+        text = "{prose} {announcement}\n\n{steps}"
+        expect (text, directions(text)) == (text, directions(steps))
+      }
+    }
+  }
+}
+
 test "a comment overrules its heading" {
   expect readers(
     "# Cast to your TV\n<!-- for: Phone -->\nTap B.\n# On TV <!-- for: all -->\nTap C."

@@ -112,9 +112,14 @@ open ("TV and other devices"). The menus don't rank the plans, so a heading such
 higher" fails its steps until a comment lists them.
 
 A lead-in whose sentence has no step has to introduce some: it stands alone, ends with a colon or
-mentions "steps", or its paragraph goes on to announce them, as in "On your TV, you can stop
-trailers. Follow these steps:". Otherwise it's a remark, such as "On TV, the icon is gray.", and
+mentions "steps", or it begins a paragraph that goes on to announce them, as in "On your TV, you can
+stop trailers. Follow these steps:". Otherwise it's a remark, such as "On TV, the icon is gray.", and
 covers only its own sentence, so that it excuses no device from the steps after it.
+
+That rule has a limit, since it goes by where the sentence stands. "On the web, trailers are muted.
+To turn them off:" keeps its list for the web, so put such a remark later, or in a paragraph of its
+own. And "Trailers are noisy. On your TV, you can stop them. Here's how:" is for everyone, so write
+"On your TV, here's how:".
 
 A link to another article names readers only if it begins a heading, or is part of such a phrase, as
 in `On your [TV](tv.md)`.

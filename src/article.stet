@@ -289,7 +289,7 @@ fn Builder.add_text(edit self, passage: Passage, following: [Passage]) {
       )
     } else if lead_in is not none and (not reading.points_at_link or at == worded.size - 1) {
       ended = @settle_lead_in(tokens, depth, precedes_paragraph)
-      if in_a_row == 1 and may_lead_to_steps(tokens) { remark = ended }
+      if at == 0 and may_lead_to_steps(tokens) { remark = ended }
     }
 
     if in_a_row > 1 and at == worded.size - 1 and not @introduces_steps(tokens) {

@@ -73,7 +73,8 @@ fn may_lead_to_steps(remark: [Token]) -> Bool {
 }
 
 // In "On your TV, you can stop trailers. Follow these steps:", the remark introduces steps after
-// all. This is given each later sentence of the remark's paragraph, up to a step or a lead-in.
+// all. This is given each later sentence of a paragraph that begins with a remark, up to a step or
+// a lead-in.
 fn Builder.resume_remark(
   edit self,
   edit remark: Section?,

@@ -639,3 +639,50 @@ test "a remark in the middle of a paragraph doesn't take the list after it" with
     """
   expect_report(articles, 1, printed, viewing_menus)
 }
+
+test "TV that's only a heading's topic excuses no device" with scenarios {
+  articles = [
+    """
+      ## Watch live TV
+
+      1. Open **Settings**.
+      2. Select **Viewing**.
+      3. Turn off **Autoplay previews**.
+      """,
+    """
+      ## Watch TV 24 hours a day
+
+      1. Open **Settings**.
+      2. Select **Viewing**.
+      3. Turn off **Autoplay previews**.
+      """,
+    """
+      ## Watch live TV on the web
+
+      1. Open **Settings**.
+      2. Select **Playback**.
+      3. Turn off **Autoplay previews**.
+      """,
+    """
+      ## Watch on TV
+
+      1. Open **Settings**.
+      2. Select **Viewing**.
+      3. Turn off **Autoplay previews**.
+      """,
+  ]
+  printed = """
+    a.md: FAILS
+      a.md:4: stuck at "Viewing" in: Select Viewing.
+        Web (all plans): not found in Settings
+          only in the menus of: TV
+    b.md: FAILS
+      b.md:4: stuck at "Viewing" in: Select Viewing.
+        Web (all plans): not found in Settings
+          only in the menus of: TV
+    c.md: passes
+    d.md: passes
+    2 passed, 2 failed
+    """
+  expect_report(articles, 1, printed, viewing_menus)
+}

@@ -228,6 +228,31 @@ expect readers("## Zappo Box\nTap B.") == "B:TPW" and readers("## On Zappo Box\n
 
 expect readers("## Xbox Series X\nTap B.") == "" and readers("## TV series\nTap B.") == "B:TPW"
 
+test "a heading about watching TV reads as one about TV shows does" {
+  topic =
+    each("Watch TV", "Watching TV", "Watch live TV", "LIVE TV", "Movies and TV", "Movies & tv")
+  for rest in ["", " 24 hours a day", " abroad", " on the web", " on your TV", " (Premium only)"] {
+    for form in ["## $", "**$**", "## [$](a)", "## Phone and web\n### $", "## Step 2: $"] {
+      (text, plain) = (form.replace("$", topic + rest), form.replace("$", "TV shows{rest}"))
+      expect (text, extracted("Tap B.\n{text}\nTap C.").steps)
+        == (text, extracted("Tap B.\n{plain}\nTap C.").steps)
+    }
+  }
+}
+
+test "TV names readers after any other word, and in a lead-in" {
+  start = each(
+    "## Watch on TV",
+    "## Watching on your TV",
+    "## Live on TV",
+    "If you're watching TV,",
+    "If you're watching TV\n",
+  )
+  expect readers("{start}\nTap B.") == "B:T"
+}
+
+expect readers("## Live TV iPhone app\nTap B.\n## Live TV\n## Other devices\nTap C.") == "B:P C:TW"
+
 test "a heading starts over, unless the text says that it carries on" {
   expect flow("Tap B.\n# Next topic\nTap C.") == "B!C"
   expect flow("Tap B.\n# On TV\nTap C.\n# Sound on TV\nTap D.") == "B?C!D"

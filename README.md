@@ -124,6 +124,12 @@ own. And "Trailers are noisy. On your TV, you can stop them. Here's how:" is for
 A link to another article names readers only if it begins a heading, or is part of such a phrase, as
 in `On your [TV](tv.md)`.
 
+In a heading, "TV" straight after "watch", "watching", "live" or "movies and" is a topic, as in "TV
+shows", and names no reader. So "Watch live TV on the web" is for the web. That rule has a limit,
+since it knows only those words. "Stream TV" and "Live television" are taken to be for the TV, so put
+`<!-- for: all -->` below them. A lead-in such as "If you're watching TV," is for the TV too. And
+"Watching TV" is for everyone, so write "On your TV" if you mean the device.
+
 Steps for a device that the menus lack fail their article. That has a limit, since a device's name
 can't be told from a topic by its looks. It's noticed if it's a well-known one, such as Xbox or Fire
 Stick (the list is in src/scopes.stet), or if its heading begins with "On". A heading such as "Zappo

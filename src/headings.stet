@@ -139,8 +139,8 @@ fn Builder.add_heading(edit self, heading: Passage, level: Int) {
 
   // "On your TV" may be one branch of directions that began above it, even with a link after it.
   unlinked = tokens[..(tokens.find_last_where(token => token.kind is :word) else -1) + 1]
-  is_branch = @extractor.directory.only_names_readers(tokens)
-    or @extractor.directory.only_names_readers(unlinked)
+  is_branch = @extractor.directory.is_heading_for_readers(tokens)
+    or @extractor.directory.is_heading_for_readers(unlinked)
   @add_break(heading.block.line, starts_over: not is_branch)
 }
 

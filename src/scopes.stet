@@ -282,7 +282,16 @@ fn role(tokens: [Token], lead: Lead, mention: Mention) -> Role {
   if lead.negation is none { :reader } else { :excluded }
 }
 
-fn Directory.named_scope(self, tokens: [Token]) -> Scope {
+// "Watch live TV" is a heading's topic, though "If you're watching TV," names a sentence's readers.
+fn is_tv_to_watch(tokens: [Token], mention: Mention) -> Bool {
+  before = word_at(tokens, mention.start - 1)
+  tokens[mention.start..mention.end] is [only]
+    and only.lower == "tv"
+    and (before is "watch" | "watching" | "live"
+      or (before is "and" | "&" and word_at(tokens, mention.start - 2) == "movies"))
+}
+
+fn Directory.named_scope(self, tokens: [Token], is_heading: Bool = false) -> Scope {
   mentions = @mentions(tokens)
   examples = examples_start(tokens) else tokens.size
   var scope = Scope {}, unclear: Text? = none, is_open = false, lead = Lead {}, done: Size = 0
@@ -294,6 +303,7 @@ fn Directory.named_scope(self, tokens: [Token]) -> Scope {
       continue
     }
 
+    if is_heading and is_tv_to_watch(tokens, mention) { continue }
     is_excluded = match role(tokens, lead, mention) {
       :reader => false
       :excluded => true
@@ -343,7 +353,7 @@ fn is_for_other_devices(tokens: [Token], mentions: [Mention]) -> Bool {
 
 pub fn Directory.heading_scope(self, heading: [Token]) -> Scope {
   tokens = @plainly(heading)
-  scope = @named_scope(tokens)
+  scope = @named_scope(tokens, is_heading: true)
 
   // "On your Vision Pro" is for a device, though nobody has heard of it.
   if scope.is_silent()
@@ -401,7 +411,13 @@ fn phrase_end(tokens: [Token], mentions: [Mention], start: Size) -> Size {
 pub fn Directory.only_names_readers(self, text: [Token]) -> Bool {
   tokens = @plainly(text)
   end = phrase_end(tokens, @mentions(tokens), 0)
-  tokens[end..].all(token => token.kind is :punctuation) and not @heading_scope(tokens).is_silent()
+  tokens[end..].all(token => token.kind is :punctuation) and not @named_scope(tokens).is_silent()
+}
+
+// The same for a heading, in which the TV of "Watch TV" is a topic.
+pub fn Directory.is_heading_for_readers(self, heading: [Token]) -> Bool {
+  @only_names_readers(heading)
+    and not @mentions(heading).any(mention => is_tv_to_watch(heading, mention))
 }
 
 // Whether a sentence brings up readers who are outside this scope, by name or as "everyone else".

@@ -686,3 +686,54 @@ test "TV that's only a heading's topic excuses no device" with scenarios {
     """
   expect_report(articles, 1, printed, viewing_menus)
 }
+
+test "a switch under a heading that carries on the numbering is tried" with scenarios {
+  articles = [
+    """
+      ## On your TV
+
+      ### Step 1
+
+      Open **Settings**.
+
+      ### Step 2
+
+      Select **Playback**.
+
+      ### Step 3
+
+      Turn off **Autoplay previews**.
+
+      ### Another way
+
+      1. Open **Settings**.
+      2. Select **Viewing**.
+      3. Turn off **Autoplay previews**.
+      """,
+    """
+      ## On your TV
+
+      ### Step 1
+
+      Open **Settings**.
+
+      ### Step 2
+
+      To stop trailers, turn off **Autoplay previews**.
+
+      1. Open **Settings**.
+      2. Select **Viewing**.
+      3. Turn off **Autoplay previews**.
+      """,
+  ]
+  printed = """
+    a.md: FAILS
+      a.md:13: stuck at "Autoplay previews" in: Turn off Autoplay previews.
+        TV (all plans): not found in Settings > Playback
+          probably moved to: Settings > Viewing > Autoplay previews
+    b.md: passes
+      b.md:9: not checked: To stop trailers, turn off Autoplay previews.
+    1 passed, 1 failed
+    """
+  expect_report(articles, 1, printed, viewing_menus)
+}

@@ -566,6 +566,59 @@ test "a summary is listed and counts as prose, and all else is tried" (
   }
 }
 
+// The two devices have the same names in different places.
+const nested_menus = """
+  plan basic
+  plan premium
+  device tv
+    Alpha
+      Bravo
+        Charlie
+    Charlie | screen
+  device phone
+    Alpha
+      Charlie | plans: premium
+    Bravo
+      Alpha
+  """
+
+// Returns all the directions of up to three steps that begin by choosing an item.
+fn all_directions() -> List<List<Text>> {
+  names = ["Alpha", "Bravo", "Charlie"]
+  later = ["Select", "Turn off"].flat_map(verb => names.map(name => "{verb} {name}"))
+  var all = List<List<Text>>()
+  for name in names {
+    first = "Select {name}"
+    all.push([first])
+    for second in later {
+      all.push([first, second])
+      for third in later { all.push([first, second, third]) }
+    }
+  }
+
+  all
+}
+
+// In a form, $n stands for a step's number and $step for its text.
+fn numbered(steps: [Text], form: Str = "$n. $step.\n") -> List<Text> {
+  List.filled_by(steps.size, at => form.replace("$n", "{at + 1}").replace("$step", steps[at]))
+}
+
+// The directions after them would make a summary of any switch that stood where one may.
+fn gist_in_article(menus: Menus, directions: Str) -> (Outcome, List<(Text, Finding)>) {
+  gist(menus, "## Sound\n{directions}\n## Another way\n1. Select Alpha, Bravo and **Charlie**.")
+}
+
+test "steps under numbered headings get the verdict of a numbered list" {
+  menus = menu_file.parse(nested_menus)
+  form = each("### Step $n\n\n$step.\n\n", "### Step $n: $step\n\n", "**Step $n**\n\n$step.\n\n")
+  for steps in all_directions() {
+    text = numbered(steps, form).join("")
+    expect (text, gist_in_article(menus, text))
+      == (text, gist_in_article(menus, numbered(steps).join("")))
+  }
+}
+
 test "going back twice goes back two screens" {
   start = "# TV\nOpen Settings > Playback."
   expect verdict("{start} Press Back twice. Choose Viewing.").outcome is :fails_somewhere

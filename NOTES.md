@@ -1,9 +1,6 @@
 # Notes
 
 ## Open questions
-- Should a sentence that carries on directions be a summary? By the rule in README.md, "Turn off X"
-  alone under a heading "Step 3" is one, if other directions for its readers try X. So it's listed
-  and not tried, even if steps 1 and 2 lead to the wrong screen.
 - Should a remark cover a step that follows it in the same paragraph? After "On your TV, you can stop
   trailers.", "Open Settings." is tried on every device, since the same shape with "On TV, the icon
   is gray." mustn't excuse the others (rule 1).

@@ -75,7 +75,8 @@ heading that's numbered or in bold, if it tells readers to find an item that no 
   no place to find them.
 - Its paragraph is outside any list, and has no command of another kind.
 - That paragraph has a list straight after it, or no step comes before it since the last heading (or
-  the article's start), except in other such paragraphs.
+  the article's start), except in other such paragraphs. A heading whose numbering carries on, such
+  as "Step 3", doesn't count as the last heading.
 - Each name that it would try is also tried by a step outside such paragraphs, earlier or later, that
   shares at least one reader with it.
 

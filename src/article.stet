@@ -215,7 +215,8 @@ type Builder {
   highlighting: List<Audience> = [],  // the readers whose last step was to highlight an item
   not_summaries: Set<SentenceId>,
   ledger: Ledger = Ledger(),
-  // A step has come since the last heading, other than in a paragraph that may sum up.
+  // A step has come since the last heading that wasn't "Step 2" or later, other than in a paragraph
+  // that may sum up.
   follows_step: Bool = false,
 }
 

@@ -580,6 +580,13 @@ test "a summary comes before a list, or before any step under its heading" {
   )
 }
 
+test "a heading that carries on the numbering doesn't begin a place for summaries" {
+  expect not sums_up("# Step 1\nTap C.\n# Step 2\nWait.\n# Step 3\n$\n# More\n1. Tap B.")
+  expect sums_up(
+    each("# Step 1\nTap C.\n# Step 2\n$\n1. Tap B.", "Tap C.\n# Step 1\n$\n# Step 2\nTap B.")
+  )
+}
+
 test "a link to another article leaves a summary as it is" {
   link = each(" [D](d)", " For more help, go to [D](d).", "\n\n[D](d)\n")
   expect sums_up("Tap C.\n\n${link}\n1. Tap B.")

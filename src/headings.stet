@@ -136,6 +136,7 @@ fn Builder.add_heading(edit self, heading: Passage, level: Int) {
   }
 
   if number is some(n) and n > 1 { return }
+  @follows_step = false
 
   // "On your TV" may be one branch of directions that began above it, even with a link after it.
   unlinked = tokens[..(tokens.find_last_where(token => token.kind is :word) else -1) + 1]
@@ -162,7 +163,6 @@ fn Article.account_for(edit self, title: Title) {
 fn Builder.finish_section(edit self) {
   if @step_heading.take() is some(heading) { @add_text(heading, following: []) }
   if @title.take() is some(title) { @article.account_for(title) }
-  @follows_step = false
   @follows_link_label = false
   @list = :outside
   @lasting_depth = none

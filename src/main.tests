@@ -737,3 +737,23 @@ test "a switch under a heading that carries on the numbering is tried" with scen
     """
   expect_report(articles, 1, printed, viewing_menus)
 }
+
+test "other devices are never the device of the heading above" with scenarios {
+  articles = [
+    "## TV\n\nOpen **Settings > Viewing**.\n\nOn other devices, open **Settings > Viewing**.\n",
+    """
+      ## TV and web
+
+      On your TV, open **Settings > Viewing**.
+
+      On other devices, open **Settings > Playback > Autoplay previews**.
+      """,
+  ]
+  printed = """
+    a.md: FAILS
+      a.md:5: the front matter and headings leave no device and plan for this step
+    b.md: passes
+    1 passed, 1 failed
+    """
+  expect_report(articles, 1, printed, viewing_menus)
+}

@@ -715,6 +715,48 @@ expect extracted("If you have Premium, tap B. Tap C. If you don't, tap D.").step
 expect readers("On TV, tap B. Otherwise, call us. Tap C.") == "B:T C:T"
 expect readers("On TV, tap B. Otherwise, do this:\n1. Tap C.") == "B:T C:PW"
 
+test "steps for other devices are reported as a left-out device's are, if none has been named" {
+  start = each(
+    "## TV",
+    "## TV and web\n### Sound",
+    "## All devices except phones",
+    "## Sound <!-- for: TV, Premium -->",
+    "---\ndevices: TV\n---\n## TV",
+    "## TV and web\n### Sound\nOn TV, tap B.\n### Picture",
+    "## TV\n- On your TV, tap B.",
+  )
+  for before in ["", "Tap B.", "If you have Premium, tap B."] {
+    for form in ["On $, tap C.", "For $:\n1. Tap C.", "Tap **C** on $.", "#### On $\nTap C."] {
+      text = "{start}\n\n{before}\n\n{form}"
+      (for_others, for_phones) = (text.replace("$", "other devices"), text.replace("$", "phones"))
+      expect (text, readers(for_others), problems(for_others))
+        == (text, readers(for_phones), problems(for_phones))
+      expect problems(for_others).size == 1
+    }
+  }
+}
+
+expect problems("On your TV:\n- Tap B.\n- On other devices, tap C.") == ["3: {no_readers}"]
+
+test "other devices are still the rest of a heading's own, once one has been named" {
+  (text, last) = each(
+    ("# TV and web\nOn TV, it's blue.\n\nOn other devices, tap C.", "C:W"),
+    ("# TV and web\nTap **B** on TV. Tap **C** on other devices.", "C:W"),
+    ("# TV and web\n## TV\nTap B.\n## Other devices\nTap C.", "C:W"),
+    ("# TV and web\nOn TV, A. On other devices, B.\n\nOn web, A. On other devices, tap C.", "C:T"),
+    ("# TV and web\nOn TV and other devices, tap C.", "C:TW"),
+    ("# TV and web\nOn Xbox, it's blue. On other devices, tap C.", "C:TW"),
+    ("# TV\nOn the web, it's blue. On other devices, tap C.", "C:T"),
+  )
+  expect readers(text).ends_with(last) and problems(text).is_empty()
+}
+
+test "other devices leave nobody out under a heading that names none to leave out" {
+  heading = each("Sound", "Premium", "TV, phone and web")
+  expect readers("# {heading}\nOn other devices, tap C.") == "C:TPW"
+  expect readers("# TV\n# Other devices\nOn other devices, tap C.") == "C:PW"
+}
+
 test "otherwise keeps its readers if it answers some other condition" {
   start = each(
     "On TV, if it's blue, tap B.",

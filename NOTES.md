@@ -1,6 +1,8 @@
 # Notes
 
 ## Open questions
+- Under a heading "Other devices", should "On other devices, …" have no readers? That heading narrows
+  the devices, but the lead-in is taken to repeat it, so the step is tried on the heading's readers.
 - Should a remark cover a step that follows it in the same paragraph? After "On your TV, you can stop
   trailers.", "Open Settings." is tried on every device, since the same shape with "On TV, the icon
   is gray." mustn't excuse the others (rule 1).
@@ -14,8 +16,7 @@
 - After "choose A or B", should the next step have to work in both? It's tried only in B, since it
   often goes with just one of them. So it can pass though readers who chose A get stuck.
 - How far back does "Other devices" look? It leaves out every device that an earlier heading, or an
-  earlier lead-in under this heading, was for, even on another task or for just one plan. And under
-  "## TV", "On other devices, …" is tried on the TV. Both could be asked about instead.
+  earlier lead-in under this heading, was for, even on another task or for just one plan.
 - Is "If you can't use a TV" for the TV? It's read so, since "Can't watch on TV" is. And "Subtitles
   not on TV" is read as for the other devices. Both could be asked about instead.
 - Should a comment that follows a step on its line cover that step? It takes the heading's place from
@@ -70,6 +71,9 @@
   So is a list, unless the second lead-in introduces it.
 - "Other devices" names readers only at the start of a phrase or after a word such as "on". It
   includes a device whose own heading was overruled by a comment.
+- The rule on "other devices" under a heading for some devices holds for a subheading too, unless an
+  earlier subheading has named one, and in a list under a lead-in for some devices. It also holds if
+  all the heading's devices have been named. The front matter alone doesn't bring it about.
 - After a lead-in's steps, "Otherwise" or "If not" in the same paragraph begins steps for the readers
   whom its lead-ins left out, unless another "if" or a remark has come between. If those readers
   differ in both device and plan, the steps are for everyone.

@@ -112,6 +112,10 @@ Any of these but the front matter may rule readers out ("All devices except TV")
 open ("TV and other devices"). The menus don't rank the plans, so a heading such as "Standard or
 higher" fails its steps until a comment lists them.
 
+Where the headings narrow the devices, and no lead-in under them has named one, "other devices" means
+those that the headings leave out. So under "## TV", a step for other devices is reported as having
+no readers, as one for the web is. Give it a heading of its own.
+
 A lead-in whose sentence has no step has to introduce some: it stands alone, ends with a colon or
 mentions "steps", or it begins a paragraph that goes on to announce them, as in "On your TV, you can
 stop trailers. Follow these steps:". Otherwise it's a remark, such as "On TV, the icon is gray.", and

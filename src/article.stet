@@ -62,8 +62,8 @@ pub fn Extractor.extract(self, text: Str) -> Article {
     var builder = Builder {
       extractor: self,
       article: Article { devices, plans, problems },
-      headings: Outline(claimed),
-      lead_ins: Outline(claimed),
+      headings: Outline(claimed, @menus.devices.size),
+      lead_ins: Outline(claimed, @menus.devices.size),
       not_summaries,
     }
 

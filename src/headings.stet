@@ -117,7 +117,7 @@ spec fn Builder.keeps_to_headings(self, before: Builder) -> Bool {
 
 fn Builder.add_heading(edit self, heading: Passage, level: Int) {
   @headings.open(Section { depth: level, line: heading.block.line, scope: heading.scope })
-  @lead_ins = Outline(@headings.audience())
+  @lead_ins = @headings.for_lead_ins()
   tokens = links.heading_words(heading.tokens)
   number = step_number(tokens)
   if number is not none
@@ -173,6 +173,6 @@ fn skips_section(directive: Block) -> Bool { directive.text.lower_ascii() == "no
 // A `<!-- for: … -->` comment replaces what its heading says about the readers.
 fn Builder.add_directive(edit self, directive: Passage) {
   @headings.overrule(directive.block.line, directive.scope, skips_section(directive.block))
-  @lead_ins = Outline(@headings.audience())
+  @lead_ins = @headings.for_lead_ins()
   if edit @breaks.last() is some(last) { last.audience = @lead_ins.claimed }
 }

@@ -11,15 +11,54 @@ pub type Outline {
   // The devices that earlier sections were for, by their depth, with the line of the first such
   // section. "Other devices" leaves them out.
   served: Map<(Int, Text), Int> = Map(),
+  // The devices that have been named at any depth inside a section for some devices, by the depth
+  // of that section.
+  named: Map<Int, Set<Text>> = Map(),
+  device_count: Size,         // in the menus
+  is_narrowed: Bool = false,  // All of it is inside a section for some devices.
 }
 
-pub fn Outline.new(take claimed: Audience) -> Outline { Outline { claimed } }
+// The depth of what's around the whole outline.
+const outermost = -1
+
+pub fn Outline.new(take claimed: Audience, device_count: Size) -> Outline {
+  Outline { claimed, device_count }
+}
+
+// Returns an outline for the lead-ins under these headings.
+pub fn Outline.for_lead_ins(self) -> Outline {
+  Outline { claimed: @audience(), device_count: @device_count, is_narrowed: @is_for_some_devices() }
+}
+
+fn Outline.innermost_for_devices(self) -> read Section? {
+  @sections.last_where(section => section.scope.devices is not none)
+}
+
+// A section for "other devices" doesn't count, since its text may say so again.
+fn Outline.is_for_some_devices(self) -> Bool {
+  section = @innermost_for_devices() else return @is_narrowed
+  not section.scope.is_rest and @audience().devices.size < @device_count
+}
+
+fn Outline.note_names(edit self, names: [Text]) {
+  depth = @innermost_for_devices()?.depth else outermost
+  for name in names { @named.get_or_insert(depth, Set()).add(name) }
+}
+
+// Whether "other devices" at this depth can only mean those that the sections around it leave out,
+// since nothing inside them has set some of their devices apart from the rest.
+fn Outline.others_are_outside(self, depth: Int) -> Bool {
+  if not @is_for_some_devices() or @served.any((key, _) => key.0 == depth) { return false }
+  named = @named.get(@innermost_for_devices()?.depth else outermost) else return true
+  @audience().devices.all(device => named.has(device))
+}
 
 pub fn Outline.close(edit self, depth: Int) {
   claim @sections == (old @sections).filter(section => section.depth < depth)
 
   @sections.retain(section => section.depth < depth)
   @served.retain((key, _) => key.0 <= depth)
+  @named.retain((around, _) => around < depth)
 }
 
 // A section at this depth is open, and admits nobody whom this scope doesn't.
@@ -36,9 +75,12 @@ pub fn Outline.open(edit self, take section: Section) {
   }
 
   @close(section.depth)
+  @note_names(section.scope.device_names())
   if section.scope.is_rest {
+    are_outside = @others_are_outside(section.depth)
     section.scope.devices = section.scope.narrow(@claimed).devices.filter(
-      device => section.scope.beside_rest.has(device) or not @served.has((section.depth, device))
+      device => section.scope.beside_rest.has(device)
+        or not (are_outside or @served.has((section.depth, device)))
     )
     @served.retain((key, _) => key.0 < section.depth)
   } else if section.scope.devices is some(devices) {

@@ -29,6 +29,11 @@ pub data Scope {
 
 pub fn Scope.is_silent(self) -> Bool { self == Scope {} }
 
+// Returns the devices that it's for by name, even one that the menus lack.
+pub fn Scope.device_names(self) -> List<Text> {
+  if @doubt is some(:unknown_name(name)) { [name] } else { @devices else @beside_rest }
+}
+
 pub spec fn Scope.admits(self, audience: Audience) -> Bool {
   (@devices is not some(devices) or audience.devices.all(device => devices.has(device)))
     and (@plans is not some(plans) or audience.plans.all(plan => plans.has(plan)))

@@ -757,3 +757,28 @@ test "other devices are never the device of the heading above" with scenarios {
     """
   expect_report(articles, 1, printed, viewing_menus)
 }
+
+test "a choice is listed if a step carries on from it" with scenarios {
+  articles = [
+    """
+      ## On your TV
+
+      1. Open **Settings**.
+      2. Choose **Playback** or **Viewing**.
+      3. Turn off **Autoplay previews**.
+      """,
+    """
+      ## On your TV
+
+      1. Go to **Settings > Playback > Video quality**.
+      2. Choose **Auto** or **High**.
+      """,
+  ]
+  printed = """
+    a.md: passes
+      a.md:4: not checked: Choose Playback or Viewing.
+    b.md: passes
+    2 passed, 0 failed
+    """
+  expect_report(articles, 0, printed, viewing_menus)
+}

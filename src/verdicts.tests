@@ -619,6 +619,37 @@ test "steps under numbered headings get the verdict of a numbered list" {
   }
 }
 
+const forked_menus = """
+  plan A
+  device TV
+    Alpha
+      Inner
+        Alpha
+      Bravo
+    Bravo
+      Spare
+    Charlie | screen
+  """
+
+test "an article that passes in silence works whichever alternative a reader takes" {
+  menus = menu_file.parse(forked_menus)
+  extractor = Extractor(menus)
+  choice = each("Choose $", "Open $", "Highlight $ and press OK", "Highlight $. Press OK")
+  for between in [". ", ", then ", ".\n\nIt's blue.\n\nTo stop it, ", ".\n## On TV\n", ".\n1. "] {
+    for name in ["Inner", "Spare", "Bravo", "Charlie"] {
+      for (first, last) in [("Alpha", "Bravo"), ("Bravo", "Alpha"), ("Charlie", "Alpha")] {
+        text = "{choice}{between}turn off **{name}**."
+        found = extractor.extract(text.replace("$", "{first} or {last}"))
+        outcome = judge(menus, found).outcome
+        expect (text, outcome) == (text, gist(menus, text.replace("$", last)).0)
+        if outcome is :passes and found.unchecked.is_empty() {
+          expect (text, gist(menus, text.replace("$", first)).0) == (text, :passes)
+        }
+      }
+    }
+  }
+}
+
 test "going back twice goes back two screens" {
   start = "# TV\nOpen Settings > Playback."
   expect verdict("{start} Press Back twice. Choose Viewing.").outcome is :fails_somewhere

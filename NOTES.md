@@ -13,8 +13,6 @@
   sets of directions, and can fail their article, against rule 9.
 - Should a heading such as "2. Choose Playback" be a step, as "Step 2: Choose Playback" is? It may as
   well be the second topic, so it starts over and is only listed as not checked.
-- After "choose A or B", should the next step have to work in both? It's tried only in B, since it
-  often goes with just one of them. So it can pass though readers who chose A get stuck.
 - How far back does "Other devices" look? It leaves out every device that an earlier heading, or an
   earlier lead-in under this heading, was for, even on another task or for just one plan.
 - Is "If you can't use a TV" for the TV? It's read so, since "Can't watch on TV" is. And "Subtitles
@@ -66,7 +64,9 @@
   tried.
 - "Press OK" chooses only for readers whose last step was to highlight, and is listed as not checked
   if it has other readers. A remark may come between, but not a step or a heading that starts over.
-- In "choose A or B", both have to be there.
+- No step carries on from "choose A or B" for a reader whose next step starts over, or names an item
+  of the first screen where directions may start over. One may in the same sentence, as in "under A or
+  B, choose C" and "set A or B to C".
 - After two lead-ins in a row ("On TV, …. On phones, …."), the next sentence is for everyone again.
   So is a list, unless the second lead-in introduces it.
 - "Other devices" names readers only at the start of a phrase or after a word such as "on". It

@@ -68,6 +68,11 @@ heading that's numbered or in bold, if it tells readers to find an item that no 
 | "Highlight X" or "Scroll to X", with "press OK", Enter or Select straight after it or as the next step | "Choose X". Highlighting alone opens nothing |
 | "Use the arrow keys to …", or "Press Left to …" with Left, Right, Up, Down or Menu | the command after it |
 
+**A choice** such as "Choose Playback or Viewing" needs both items to be there. It has a limit, since
+the next step often goes with just one of them: that step is tried only in the last one named. So if a
+step carries on from a choice, the choice is listed as `not checked`. To have both ways tried, write
+directions for each.
+
 **A summary** says what to do, and leaves it to other steps to say how: "To stop trailers, turn off
 **Autoplay previews**." A sentence is one if all of these are true:
 

@@ -1,5 +1,5 @@
 // Turns an article into a list of steps, each with the readers that it's for.
-part headings, lead_ins
+part choices, headings, lead_ins
 
 import ./labels { Vocabulary }
 import ./links
@@ -9,8 +9,9 @@ import ./outline { Outline, Section }
 import ./phrases { Reading }
 import ./scopes { Directory, Scope }
 import ./sentences { Token, quote, word_at }
-import ./steps { Action, Audience, Step }
+import ./steps { Action, Audience, Step, Target }
 import ./summaries { Ledger, SentenceId, Summary }
+import ./walk { Position, Reader }
 
 pub data Note { line: Int, text: Text }
 
@@ -69,7 +70,11 @@ pub fn Extractor.extract(self, text: Str) -> Article {
 
     _ = builder.add_passages(passages)
     unsupported = builder.ledger.unsupported(@menus)
-    if unsupported.is_empty() { return builder.article }
+    if unsupported.is_empty() {
+      builder.article.settle(@menus, builder.choices)
+      return builder.article
+    }
+
     not_summaries.extend(unsupported)
   }
 }
@@ -213,6 +218,7 @@ type Builder {
   follows_link_label: Bool = false,   // The last sentence was one like "On your TV: [a link]".
   lasting_depth: Int? = none,         // that of a lead-in which covers the paragraphs after it
   highlighting: List<Audience> = [],  // the readers whose last step was to highlight an item
+  choices: List<Choice> = [],
   not_summaries: Set<SentenceId>,
   ledger: Ledger = Ledger(),
   // A step has come since the last heading that wasn't "Step 2" or later, other than in a paragraph
@@ -270,6 +276,7 @@ fn Builder.add_text(edit self, passage: Passage, following: [Passage]) {
     id = SentenceId { block_line: block.line, position: at }
     is_summary = may_sum_up and @try_add_summary(id, tokens, readings[at], depth)
     reading = if is_summary { Reading {} } else { @read_sentence(tokens, number, readings[at]) }
+    (steps_before, notes_before) = (@article.steps.size, @article.unchecked.size)
     if is_summary or @is_unchecked(block, tokens, reading) {
       is_accounted_for = true
       @article.unchecked.push(sentence)
@@ -288,6 +295,7 @@ fn Builder.add_text(edit self, passage: Passage, following: [Passage]) {
         depth,
         @join(tokens, reading, number, opens_block: at == 0),
       )
+      if @article.unchecked.size == notes_before { @note_choices(sentence, steps_before) }
     } else if lead_in is not none and (not reading.points_at_link or at == worded.size - 1) {
       ended = @settle_lead_in(tokens, depth, precedes_paragraph)
       if at == 0 and may_lead_to_steps(tokens) { remark = ended }

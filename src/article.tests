@@ -384,6 +384,37 @@ expect unchecked("## Step 1: Tap B\nSit down, and tap B.\n## 2. Tap C\nTap C.\n#
 expect unchecked("## 1. Tap B\nPick a show.") == ["1. Tap B", "Pick a show."]
 expect readers("**A » B**") == "A:TPW B:TPW"
 
+test "a choice is listed once, and only if one of its own readers' steps carries on from it" {
+  choice = "Choose A, B or C."
+  carried_on = each(
+    "$ Go back.",
+    "$ Pick a show. Tap D.",
+    "On TV, tap E. $\n\nOn the web, tap Search.\n\nTap D.",
+    "$\n\nTo stop it, tap Downloads.",
+  )
+  expect unchecked(carried_on.replace("$", choice)).count(text => text == choice) == 1
+  expect unchecked(
+    each(
+      choice,
+      "{choice} It's blue.\n# More\nTap D.",
+      "{choice} Restart the app.",
+      "{choice}\n\nTo undo it:\n1. Open Search.",
+      "# TV\n{choice}\n# Web\n2. Tap D.",
+      "Turn on A or B. Tap D.",
+      "Set A to B or C. Tap D.",
+      "Highlight A or B. Press OK.",
+    )
+  ).is_empty()
+}
+
+test "a choice is listed if its own sentence carries on from it" {
+  text = each("Open A or B > C.", "Under **A** or **B**, tap C.", "Set A or B to C.")
+  expect unchecked(text) == [text.replace("*", "")]
+}
+
+expect unchecked("Pick a show. Tap A or B. Pick a film. Tap C or D, and pick a row. Tap E or F.")
+  == ["Pick a show.", "Tap A or B.", "Pick a film.", "Tap C or D, and pick a row."]
+
 test "a remark that's listed still covers only its sentence" {
   expect readers("On TV, the **Picture** looks different.\n1. Tap B.") == "B:TPW"
 }

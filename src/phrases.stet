@@ -501,7 +501,8 @@ fn Parser.add_parts(edit self, verb: Verb, parts: [Part]) {
     } else if (label.key == "back" and not label.is_known) or is_previous_screen(label) {
       @add_back(label.line)
     } else {
-      @add(label.line, :seek(Target(label.text, lookup, enters)))
+      target = Target(label.text, lookup, enters)
+      @add(label.line, :seek(Target { ..target, is_alternative: part.link is :alternative }))
     }
   }
 }

@@ -70,7 +70,8 @@ pub data Target {
   label: Text,
   key: Text,
   lookup: Lookup,
-  enters: Bool,  // Someone who only flips a switch stays where they are.
+  enters: Bool,                  // Someone who only flips a switch stays where they are.
+  is_alternative: Bool = false,  // the B of "A or B"
 }
 
 pub fn Target.new(label: Str, lookup: Lookup = :in_view, enters: Bool = true) -> Target {

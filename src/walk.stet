@@ -121,7 +121,7 @@ spec fn Reader.has_what_it_names(self, step: Step) -> Bool {
   not @is_among(step.audience) or any id in 0..@device.items.size { @has_item(id, target.key) }
 }
 
-fn Reader.begins_new_directions(self, position: Position, action: Action) -> Bool {
+pub fn Reader.begins_new_directions(self, position: Position, action: Action) -> Bool {
   if action is :seek(target) {
     return position.may_restart and @device.find(none, target.key, @plan) is not none
   }

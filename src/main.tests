@@ -782,3 +782,28 @@ test "a choice is listed if a step carries on from it" with scenarios {
     """
   expect_report(articles, 0, printed, viewing_menus)
 }
+
+test "steps that are numbered in a cell are separate steps for that row's readers" with scenarios {
+  articles = [
+    """
+      | Device | Steps |
+      |---|---|
+      | TV | 1. Open Settings<br>2. Select Viewing<br>3. Turn off Autoplay previews |
+      | Web | 1. Open **Settings** 2. Select **Playback** 3. Turn off **Autoplay previews** |
+      """,
+    """
+      | Device | Steps |
+      |---|---|
+      | TV | 1. Open **Settings**.<br>2. Select **Playback**.<br>3. Turn off **Autoplay previews**. |
+      """,
+  ]
+  printed = """
+    a.md: passes
+    b.md: FAILS
+      b.md:3: stuck at "Autoplay previews" in: Turn off Autoplay previews.
+        TV (all plans): not found in Settings > Playback
+          probably moved to: Settings > Viewing > Autoplay previews
+    1 passed, 1 failed
+    """
+  expect_report(articles, 1, printed, viewing_menus)
+}

@@ -815,3 +815,30 @@ test "a step is for exactly the readers that all above it allow" (lines: List<Li
   expect readers(text) == expected.join(" ")
   expect problems(text).size == for_nobody
 }
+
+table Filling | text: Str {
+  command     | "Tap B."
+  remark      | "It's quick."
+  listed      | "1. Tap B<br>2. Tap C"
+  for_plan    | "If you have Premium, tap B."
+  for_web     | "On the web, tap B."
+  for_others  | "On other devices, tap B."
+  otherwise   | "Otherwise, tap B."
+  next_cell   | "|"
+}
+
+test "nothing in a row for one device is tried on another, and the row ends there" (
+  fillings: List<Filling>,
+) {
+  cells = (fillings + [Filling.command]).map(filling => copy filling.text).join(" ")
+  for start in [
+    "| TV",
+    "| Device | Steps |\n|-|-|\n| **On your TV:**",
+    "Device | Steps\n--- | ---\nTV",
+    "| Task | Device | Steps |\n|-|-|-|\n| Sound | TV",
+    "| On your TV | |\n|-|-|\n| Sound",
+  ] {
+    found = readers("{start} | {cells} |\n\n1. Tap D.").split(' ').map(each => copy each)
+    expect (start, found.filter(each => not each.ends_with(":T"))) == (start, ["D:TPW"])
+  }
+}

@@ -619,6 +619,26 @@ test "steps under numbered headings get the verdict of a numbered list" {
   }
 }
 
+test "steps that are numbered in cells get the verdict of a numbered list for each row" {
+  menus = menu_file.parse(nested_menus)
+  (form, gap) = each(
+    ("$n. $step", "<br>"),
+    ("$n. $step.", "<br>"),
+    ("$n. $step", " "),
+    ("$n. $step.", " "),
+    ("**$n)** $step", ", "),
+    ("($n) $step", " "),
+    ("Step $n: $step", " "),
+    ("$n $step", " "),
+  )
+  for steps in all_directions() {
+    (cell, list) = (numbered(steps, form).join(gap), numbered(steps).join(""))
+    text = "| Device | Steps |\n|-|-|\n| TV | {cell} |\n| Phone | {cell} |"
+    expect (text, gist_in_article(menus, text))
+      == (text, gist_in_article(menus, "### TV\n{list}### Phone\n{list}"))
+  }
+}
+
 const forked_menus = """
   plan A
   device TV

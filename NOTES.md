@@ -39,6 +39,7 @@
 10. An article with a summary gets the same verdict and findings as it would with plain prose in
     that place.
 11. A summary never hides a broken step in the directions that it sums up.
+12. Steps in a table's row for one device are never tried on another.
 
 ## Other rules
 - Names are compared without regard to case, spacing, hyphens, "&" for "and" or a closing ellipsis.
@@ -97,6 +98,9 @@
 - A sentence with a half for each device counts as two, and either may be a summary.
 - A sentence whose readers can't be worked out is never a summary. Nor does one sum up the heading
   that it's under, such as "Step 3: Turn off X".
+- A row's readers end with the row, unless it only names them or ends with a colon. Then they last
+  until the next row that names readers. Steps in the row for another device have no readers.
+- A lead-in that introduces a table covers it, unless the table names a device that it leaves out.
 - Links may be inline, references or `<a>` tags. The app's name counts as a name in the menus for the
   rule on links, and a device's or a plan's doesn't.
 - A paragraph, a bullet or a line in bold that's only links to other articles is passed over, unless

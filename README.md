@@ -90,6 +90,11 @@ readers that the front matter claims. Every other sentence is tried, so "Turn of
 fails if nothing tells its readers the way there. The rule has a limit: "Turn off X in Settings"
 names a place, so it's taken for exact directions.
 
+**A table's row** is for the readers that its first cell names, or its cell under "Device" or
+"Platform". Steps in a cell that are numbered 1, 2, 3 are separate steps, with or without `<br>` or
+full stops. That has a limit: put a name that ends in a number in bold, or "2. Select Profile 3. Then
+wait." is cut in two.
+
 **A link** whose address has no `://` points to another article, unless its whole text is a menu
 path, or a present or former name in the menus. Its text is never read for steps or names, and a
 command that points at it is listed as `not checked`. Any other link reads as its text does.

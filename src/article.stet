@@ -1,10 +1,11 @@
 // Turns an article into a list of steps, each with the readers that it's for.
-part choices, headings, lead_ins
+part choices, headings, lead_ins, tables
 
 import ./labels { Vocabulary }
 import ./links
 import ./markdown { Addresses, Block, Field }
 import ./menus { Menus }
+import ./numbering { Piece }
 import ./outline { Outline, Section }
 import ./phrases { Reading }
 import ./scopes { Directory, Scope }
@@ -54,7 +55,9 @@ pub fn Extractor.extract(self, text: Str) -> Article {
   plans =
     listed(document.fields, "plan", everyone.plans, edit problems, name => @directory.plan(name))
   claimed = Scope { devices: devices?.names, plans: plans?.names }.narrow(everyone)
-  passages = document.blocks.filter_map(block => @passage(document.addresses, block))
+  passages = document.blocks
+    .chunks_by(block => block.table_line)
+    .flat_map(blocks => @passages(document.addresses, blocks))
 
   // Whether a sentence is a step changes how the text around it is read. So all that look like
   // summaries are taken for prose, and the article is read again if some of them sum up nothing.
@@ -79,8 +82,18 @@ pub fn Extractor.extract(self, text: Str) -> Article {
   }
 }
 
-// `scope` is whom a heading or a `<!-- for: … -->` comment names.
-data Passage { block: Block, tokens: List<Token>, scope: Scope = Scope {} }
+// `scope` is whom a heading or a `<!-- for: … -->` comment names. A table with steps is one
+// passage, which has `rows` and no tokens.
+data Passage { block: Block, tokens: List<Token>, scope: Scope = Scope {}, rows: List<Row> = [] }
+
+// The blocks are either the rows of one table, or none of them is a row.
+fn Extractor.passages(self, addresses: Addresses, blocks: [Block]) -> List<Passage> {
+  if blocks[0].table_line is not none and @table_passage(addresses, blocks) is some(whole) {
+    return [whole]
+  }
+
+  blocks.filter_map(block => @passage(addresses, block))
+}
 
 fn Extractor.passage(self, addresses: Addresses, block: Block) -> Passage? {
   var passage = Passage { block, tokens: links.tokenize(@vocabulary, addresses, block) }

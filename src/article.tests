@@ -819,7 +819,7 @@ test "a step is for exactly the readers that all above it allow" (lines: List<Li
 table Filling | text: Str {
   command     | "Tap B."
   remark      | "It's quick."
-  listed      | "1. Tap B<br>2. Tap C"
+  listed      | "1. Tap B<br>2. Tap C."
   for_plan    | "If you have Premium, tap B."
   for_web     | "On the web, tap B."
   for_others  | "On other devices, tap B."

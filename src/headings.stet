@@ -104,7 +104,12 @@ fn Builder.enter(edit self, passages: [Passage], at: Size) {
 fn Builder.add_steps_of(edit self, passage: Passage, following: [Passage]) {
   claim @keeps_to_headings(old self)
 
-  if passage.block.kind is :item(_) | :paragraph { @add_text(passage, following) }
+  if not passage.rows.is_empty() {
+    @add_table(passage)
+  } else if passage.block.kind is :item(_) | :paragraph {
+    @add_text(passage, following)
+  }
+
   if following.first()?.block.kind is none | some(:heading(_)) { @finish_section() }
 }
 

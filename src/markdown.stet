@@ -9,7 +9,15 @@ pub type Kind =
   | directive  // The text is what follows "for:" in a comment.
 
 // A block's text keeps its line breaks, so that each word's line can be worked out.
-pub data Block { line: Int, indent: Int = 0, kind: Kind, text: Text, is_in_list: Bool = false }
+pub data Block {
+  line: Int,
+  indent: Int = 0,
+  kind: Kind,
+  text: Text,
+  is_in_list: Bool = false,
+  table_line: Int? = none,  // where its table begins, if it's a row of one
+  cells: List<Text> = [],
+}
 
 pub data Field { line: Int, name: Text, values: List<Text> }
 
@@ -24,6 +32,7 @@ pub const bold_level = 7
 const blank = ascii_set(" \t")
 const margin = ascii_set(" \t>")
 const fence_signs = ascii_set("`~")
+const rule_signs = ascii_set(" \t>|:-=+")
 const digits = ascii_set("0123456789")
 const yaml_wrapping = ascii_set(" \t[]\"'")
 
@@ -121,6 +130,7 @@ type Splitter {
   is_open: Bool = false,  // The next line may belong to the last block.
   fence: Text? = none,    // what opened the code block that this line is in
   is_in_comment: Bool = false,
+  table_line: Int? = none,  // where the table begins that the next line may be a row of
 }
 
 // A code block or a comment that's never closed is read as text, or it would hide all that follows.
@@ -140,6 +150,12 @@ fn Splitter.add_line(edit self, line: Int, written: Str, later: [Str]) {
     @is_open = false
   } else {
     (visible, directive) = @strip_comments(written, later)
+
+    // With a rule under its header, a table needs no "|" at the start of its rows.
+    if later.first() is some(next) and next.has('|') and is_table_rule(next) and visible.has('|') {
+      @table_line = @table_line else line
+    }
+
     if written.is_blank() or not visible.is_blank() { @add_visible(line, visible) }
     if directive is some(text) { @start(Block { line, kind: :directive, text }) }
   }
@@ -187,6 +203,7 @@ fn Splitter.add_visible(edit self, line: Int, visible: Str) {
   start = visible.skip(0, margin)
   indent = start + 3 * visible[..start].count("\t")
   text = visible[start..].trim()
+  table_line = @table_line.take()
   if text.is_empty() {
     @is_open = false
   } else if underline_level(text) is some(level) {
@@ -203,13 +220,17 @@ fn Splitter.add_visible(edit self, line: Int, visible: Str) {
     if text.starts_with("<") { @add_visible(line, text[title.size..].trim()) }
   } else if as_item(text) is some((number, rest)) {
     @start(Block { line, indent, kind: :item(number), text: rest })
-  } else if text.starts_with("|") {
+  } else if text.starts_with("|") or (table_line is not none and text.has('|')) {
+    @table_line = table_line else line
+
     // A table's row reads like a sentence, as in "TV: Settings > Playback".
     @blocks.push(Block {
       line,
       indent,
       kind: :paragraph,
       text: text.trim_chars("|").replace("|", ":").trim(),
+      table_line: @table_line,
+      cells: split_cells(text),
     })
 
     @is_open = false
@@ -232,6 +253,25 @@ fn Splitter.is_mid_sentence(self) -> Bool {
 fn Splitter.start(edit self, take block: Block) {
   @is_open = block.kind is :item(_) | :paragraph
   @blocks.push(block)
+}
+
+// The line under a table's header.
+pub fn is_table_rule(text: Str) -> Bool {
+  text.skip(0, rule_signs) == text.size and (text.has('-') or text.has('='))
+}
+
+// A "|" with a backslash before it is part of its cell.
+fn split_cells(row: Str) -> List<Text> {
+  var cells = List<Text>()
+  for part in row.trim_prefix("|").trim_suffix("|").split('|') {
+    if edit cells.last() is some(last) and last.ends_with("\\") {
+      last.add("|{part}")
+    } else {
+      cells.push(part)
+    }
+  }
+
+  cells
 }
 
 fn underline_level(text: Str) -> Int? {

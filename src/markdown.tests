@@ -40,6 +40,12 @@ test "comments are hidden, apart from one that names the readers" {
 
 expect outline("| TV | A > B |\n| Web | C |").map(row => copy row.2) == ["TV : A > B", "Web : C"]
 
+test "a table's rows keep their cells, and know which table they're in" {
+  blocks = parse("|| A \\| B |\n<!-- a -->\n| C\n\nD | E\n--|:-:\nF | G\nH\nI | J").blocks
+  expect blocks.map(block => (block.table_line else 0, block.cells.size))
+    == [(1, 2), (1, 1), (5, 2), (5, 2), (5, 2), (0, 0)]
+}
+
 test "front matter has lists in any of YAML's forms" {
   list = each(" TV, Web", ` ["TV", 'Web'] # both`, "\n  - TV\n  - Web")
   document = parse("\u{feff}---\ntitle: Help\nDevices:{list}\n---\nText")

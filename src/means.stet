@@ -6,6 +6,9 @@ data Means { start: Size, end: Size, reading: Reading }
 const verb_words =
   Set.of(Verb.all.flat_map(verb => verb.phrases.split(',').map(phrase => copy phrase.cut(' ').0)))
 
+// Whether a verb of a command is, or begins with, this word in lower case.
+pub fn is_verb_word(word: Str) -> Bool { verb_words.has(word) }
+
 // Returns "tap" for "tapping".
 fn plain_form(word: Str) -> Text? {
   stem = try word.strip_suffix("ing")

@@ -807,3 +807,30 @@ test "steps that are numbered in a cell are separate steps for that row's reader
     """
   expect_report(articles, 1, printed, viewing_menus)
 }
+
+test "a cell is for the readers that its column names" with scenarios {
+  articles = [
+    """
+      | Step | TV | Web |
+      |---|---|---|
+      | 1 | Open **Settings**. | Open **Settings**. |
+      | 2 | Select **Viewing**. | Select **Playback**. |
+      | 3 | Turn off **Autoplay previews**. | Turn off **Autoplay previews**. |
+      """,
+    """
+      | Task | Web | TV |
+      |---|---|---|
+      | Playback options | Open **Settings > Playback**. | Open **Settings > Playback > Video quality**. |
+      | Trailers | Open **Settings > Playback > Autoplay previews**. | Go to **Settings > Playback > Autoplay previews**. |
+      """,
+  ]
+  printed = """
+    a.md: passes
+    b.md: FAILS
+      b.md:4: stuck at "Autoplay previews" in: Go to Settings > Playback > Autoplay previews.
+        TV (all plans): not found in Settings > Playback
+          probably moved to: Settings > Viewing > Autoplay previews
+    1 passed, 1 failed
+    """
+  expect_report(articles, 1, printed, viewing_menus)
+}

@@ -842,3 +842,39 @@ test "nothing in a row for one device is tried on another, and the row ends ther
     expect (start, found.filter(each => not each.ends_with(":T"))) == (start, ["D:TPW"])
   }
 }
+
+table Column  | heading: Str              | initials: Str {
+  tv          | "TV"                      | "T"
+  phone       | "**On your phone**"       | "P"
+  linked      | "[Web](a) [More help](b)" | "W"
+  tv_and_web  | "TV and web (all plans)"  | "TW"
+  all_but_web | "All devices except web"  | "TP"
+  topic       | "Watch TV"                | "TPW"
+  notes       | "Notes on phone numbers"  | "TPW"
+  blank       | ""                        | "TPW"
+}
+
+test "each cell's steps are for exactly the readers of its column" (
+  columns: List<Column>,
+  rows: List<List<Filling>>,
+) {
+  all = columns + [Column.tv]
+  var text = "|{all.map(column => copy column.heading).join("|")}|\n|{"-|".repeat(all.size)}\n"
+  var expected = List<Text>()
+  for row in rows {
+    for at, filling in row.first_items(all.size) {
+      names: List<Text> = match filling {
+        :command | :for_plan | :otherwise => ["B"]
+        :listed => ["B", "C"]
+        :remark | :for_web | :for_others | :next_cell => []
+      }
+
+      text += "| {if names.is_empty() { "On TV, it's so." } else { filling.text }} "
+      expected += names.map(name => "{name}:{all[at].initials}")
+    }
+
+    text += "| |\n"
+  }
+
+  expect readers("{text}\n1. Tap D.") == (expected + ["D:TPW"]).join(" ")
+}

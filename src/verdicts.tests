@@ -639,6 +639,18 @@ test "steps that are numbered in cells get the verdict of a numbered list for ea
   }
 }
 
+test "a column of directions gets the verdict that they get under a heading" {
+  menus = menu_file.parse(nested_menus)
+  all = all_directions()
+  for at, for_tv in all {
+    (for_phone, later) = (all[at * 7 % all.size], all[at * 11 % all.size])
+    cells = [for_tv, for_phone, later].map(steps => steps.join(". "))
+    text = "| Task | TV | Phone |\n|-|-|-|\n| A | {cells[0]} | {cells[1]} |\n| B | {cells[2]} | |"
+    plain = "### TV\n{cells[0]}\n### Phone\n{cells[1]}\n### TV\n{cells[2]}"
+    expect (text, gist(menus, text)) == (text, gist(menus, plain))
+  }
+}
+
 const forked_menus = """
   plan A
   device TV

@@ -19,8 +19,6 @@
   not on TV" is read as for the other devices. Both could be asked about instead.
 - Should a comment that follows a step on its line cover that step? It takes the heading's place from
   the next line on, so it covers the steps after that one.
-- Should a table with a column for each device be read? Only one with a row for each is. Otherwise
-  every column is tried on each device in the top row.
 - Should one sentence be able to change readers midway, or set two values? "Open Search, and on your
   TV open Settings" and "Set A to B and C to D" are misread, and fail though they may be right.
 
@@ -39,7 +37,7 @@
 10. An article with a summary gets the same verdict and findings as it would with plain prose in
     that place.
 11. A summary never hides a broken step in the directions that it sums up.
-12. Steps in a table's row for one device are never tried on another.
+12. Steps in a table's row or column for one device are never tried on another.
 
 ## Other rules
 - Names are compared without regard to case, spacing, hyphens, "&" for "and" or a closing ellipsis.
@@ -100,6 +98,8 @@
   that it's under, such as "Step 3: Turn off X".
 - A row's readers end with the row, unless it only names them or ends with a colon. Then they last
   until the next row that names readers. Steps in the row for another device have no readers.
+- A table's first row is its header if a rule is under it or two of its cells name devices, unless it
+  has steps after its first cell. A column for "other devices" is for those that no column names.
 - A lead-in that introduces a table covers it, unless the table names a device that it leaves out.
 - Links may be inline, references or `<a>` tags. The app's name counts as a name in the menus for the
   rule on links, and a device's or a plan's doesn't.

@@ -90,8 +90,10 @@ readers that the front matter claims. Every other sentence is tried, so "Turn of
 fails if nothing tells its readers the way there. The rule has a limit: "Turn off X in Settings"
 names a place, so it's taken for exact directions.
 
-**A table's row** is for the readers that its first cell names, or its cell under "Device" or
-"Platform". Steps in a cell that are numbered 1, 2, 3 are separate steps, with or without `<br>` or
+**A table's** row is for the readers that its first cell names, or its cell under "Device" or
+"Platform". A cell is also for the readers that its column's heading names, if it just names readers,
+as "TV" and "Web (Premium only)" do and "TV (2019 models)" doesn't. In a table with such columns, a
+cell may carry on from its readers' last step or start over. Steps in a cell that are numbered 1, 2, 3 are separate steps, with or without `<br>` or
 full stops. That has a limit: put a name that ends in a number in bold, or "2. Select Profile 3. Then
 wait." is cut in two.
 

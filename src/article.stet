@@ -1,5 +1,5 @@
 // Turns an article into a list of steps, each with the readers that it's for.
-part choices, headings, lead_ins, tables
+part choices, columns, headings, lead_ins, tables
 
 import ./labels { Vocabulary }
 import ./links
@@ -82,7 +82,7 @@ pub fn Extractor.extract(self, text: Str) -> Article {
   }
 }
 
-// `scope` is whom a heading or a `<!-- for: … -->` comment names. A table with steps is one
+// `scope` is whom a heading or a `<!-- for: … -->` comment names. A table may be one
 // passage, which has `rows` and no tokens.
 data Passage { block: Block, tokens: List<Token>, scope: Scope = Scope {}, rows: List<Row> = [] }
 

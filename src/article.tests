@@ -878,3 +878,35 @@ test "each cell's steps are for exactly the readers of its column" (
 
   expect readers("{text}\n1. Tap D.") == (expected + ["D:TPW"]).join(" ")
 }
+
+test "a column for other devices is for those that no column names" {
+  expect readers("| Web | Other devices | TV |\n|-|-|-|\n| Tap B | Tap C | Tap D |")
+    == "B:W C:P D:T"
+  expect readers("| TV | Web |\n| Tap B | Tap C |\n\nOn other devices, tap D.") == "B:T C:W D:P"
+}
+
+test "a cell is for the readers whom its row, its column and a lead-in all allow" {
+  text = each(
+    "| Plan | TV | Web |\n|-|-|-|\n| Premium | Tap B | |",
+    "| Device | Basic | Premium |\n|-|-|-|\n| TV | | Tap B |",
+    "| Task | TV (Premium only) | Web |\n|-|-|-|\n| Watch TV | Tap B | |",
+    "For Premium members:\n\n| TV | Web |\n|-|-|\n| Tap B | |",
+    "For Premium members:\n\n| Web | |\n| TV | 1. Tap B |",
+  )
+  expect directions(text).last()?.1 == Audience { devices: ["TV"], plans: ["Premium"] }
+}
+
+test "a table for other devices is no part of the lead-in before it" {
+  grid = each("| TV | Web |\n|-|-|\n| Tap B | Tap C |", "| TV | Tap B |\n|-|-|\n| Web | Tap C |")
+  expect readers("On your TV:\n\nTap A.\n\n{grid}\n\nTap D.") == "A:T B:T C:W D:TPW"
+}
+
+expect readers("| Task | TV | Web |\n|-|-|-|\n| Watch TV | Tap B | Tap C |") == "B:T C:W"
+expect readers("| Device | 4K |\n|-|-|\n| TV | — |\n\n1. Tap B.") == "B:TPW"
+
+test "a cell whose readers can't be worked out is a problem" {
+  expect problems("| TV | Xbox |\n|-|-|\n| Tap B | Tap C |\n| Tap D | Tap E |")
+    == [`1: the menus have no device or plan called "Xbox"`]
+  expect problems("| TV | Web |\n|-|-|\n| On {each("the web", "other devices")}, tap B | Tap C |")
+    == ["3: {no_readers}"]
+}

@@ -143,11 +143,14 @@ fn Builder.add_heading(edit self, heading: Passage, level: Int) {
   if number is some(n) and n > 1 { return }
   @follows_step = false
 
-  // "On your TV" may be one branch of directions that began above it, even with a link after it.
-  unlinked = tokens[..(tokens.find_last_where(token => token.kind is :word) else -1) + 1]
-  is_branch = @extractor.directory.is_heading_for_readers(tokens)
-    or @extractor.directory.is_heading_for_readers(unlinked)
-  @add_break(heading.block.line, starts_over: not is_branch)
+  // "On your TV" may be one branch of directions that began above it.
+  @add_break(heading.block.line, starts_over: not @extractor.is_for_readers(tokens))
+}
+
+// Whether a heading just names readers, with or without a link after them.
+fn Extractor.is_for_readers(self, heading: [Token]) -> Bool {
+  unlinked = heading[..(heading.find_last_where(token => token.kind is :word) else -1) + 1]
+  @directory.is_heading_for_readers(heading) or @directory.is_heading_for_readers(unlinked)
 }
 
 // A heading that's numbered or in bold may be a step, so its items have to be tried or listed.

@@ -83,13 +83,17 @@ pub fn Outline.open(edit self, take section: Section) {
         or not (are_outside or @served.has((section.depth, device)))
     )
     @served.retain((key, _) => key.0 < section.depth)
-  } else if section.scope.devices is some(devices) {
-    for device in devices {
-      _ = @served.get_or_insert((section.depth, device), section.line)
-    }
+  } else {
+    @serve(section.depth, section.line, section.scope)
   }
 
   @sections.push(section)
+}
+
+// Has a later "other devices" at this depth leave out the devices of this scope.
+pub fn Outline.serve(edit self, depth: Int, line: Int, scope: Scope) {
+  devices = scope.devices else return
+  for device in devices { _ = @served.get_or_insert((depth, device), line) }
 }
 
 // Opens a section in place of the innermost, which is then for nobody. If none is open, the new one

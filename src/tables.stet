@@ -1,4 +1,4 @@
-// Reads a table that has steps, keeping those in each row for that row's readers.
+// Reads a table, keeping the steps in each cell for the readers of its row and its column.
 part of article
 
 data Row {
@@ -8,21 +8,19 @@ data Row {
   cells: List<Cell>,
 }
 
-// A row with no list in it has just one of these, and reads like a sentence.
-data Cell { passages: List<Passage> }
+// If a row has no list in it and no column names readers, it has just one of these, and reads like
+// a sentence.
+data Cell { passages: List<Passage>, column: ColumnHeading? = none, may_start_over: Bool = false }
 
-// Returns one passage for the whole table, or none if it has no steps.
+data ColumnHeading { line: Int, readers: Scope }
+
+// Returns one passage for the whole table, or none if it's only some rows with no steps.
 fn Extractor.table_passage(self, addresses: Addresses, blocks: [Block]) -> Passage? {
-  if not blocks.any(block => @has_step(links.tokenize(@vocabulary, addresses, block))) {
-    return none
-  }
-
-  has_header = blocks.get(1) is some(second) and markdown.is_table_rule(second.cells.join("|"))
-  header: List<List<Token>> = if has_header { @cell_tokens(addresses, blocks[0]) } else { [] }
-  device_column = header.find_where(
-    heading => heading is [only] and only.lower.trim_suffix("s") is "device" | "platform"
-  )
-  rows = blocks.map(block => @row(addresses, block, device_column))
+  is_ruled = blocks.get(1) is some(second) and markdown.is_table_rule(second.cells.join("|"))
+  has_steps = blocks.any(block => @has_step(links.tokenize(@vocabulary, addresses, block)))
+  if not is_ruled and not has_steps { return none }
+  header = @header(blocks[0].line, @cell_tokens(addresses, blocks[0]), is_ruled) else Header {}
+  rows = blocks.map(block => @row(addresses, block, header))
   Passage { block: blocks[0], tokens: [], rows }
 }
 
@@ -52,30 +50,64 @@ fn Extractor.label(self, cell: [Token], line: Int) -> Scope? {
   if @has_instructions(cell) { none } else { scope }
 }
 
-fn Extractor.row(self, addresses: Addresses, block: Block, device_column: Size?) -> Row {
-  written = @cell_tokens(addresses, block)
-  var labels = List<Scope>()
-  if device_column is some(at) and at > 0 and written.get(at) is some(cell) {
-    if @label(cell, block.line) is some(scope) { labels.push(scope) }
+fn Extractor.labels(self, cells: [List<Token>], line: Int, header: Header) -> List<Scope> {
+  var found = List<Scope>()
+  if header.device_column is some(at) and at > 0 and cells.get(at) is some(cell) {
+    if @label(cell, line) is some(scope) { found.push(scope) }
   }
 
-  if @label(written[0], block.line) is some(scope) { labels.push(scope) }
-  whole = links.tokenize(@vocabulary, addresses, block)
-  is_caption = ends_with_colon(whole)
-    or (written[1..].all(cell => cell.is_empty()) and @directory.only_names_readers(written[0]))
-  lists = written.map(cell => numbering.split(cell))
-  cells: List<Cell> = if lists.any(pieces => pieces.any(piece => piece.number is not none)) {
-    lists.map(pieces => Cell { passages: pieces.map(piece => piece_passage(block, piece)) })
-  } else {
-    [Cell { passages: [piece_passage(block, Piece { number: none, tokens: whole })] }]
+  // Beside columns for readers, the first cell may be one of theirs, or a task such as "Watch TV".
+  is_for_one_column =
+    header.readers_at(0) is not none and header.readers.count(scope => scope is not none) > 1
+  is_task =
+    header.names_readers() and @directory.heading_scope(links.heading_words(cells[0])).is_silent()
+  if not is_for_one_column and not is_task and @label(cells[0], line) is some(scope) {
+    found.push(scope)
   }
 
-  Row { line: block.line, labels, is_caption, cells }
+  found
 }
 
-// A cell's text is this much deeper than its table, which leaves room for the sections between
-// them.
+fn Extractor.is_caption(self, cells: [List<Token>]) -> Bool {
+  cells.size > 1
+    and cells[1..].all(cell => cell.is_empty())
+    and @directory.only_names_readers(cells[0])
+}
+
+fn Extractor.row(self, addresses: Addresses, block: Block, header: Header) -> Row {
+  written = @cell_tokens(addresses, block)
+  whole = links.tokenize(@vocabulary, addresses, block)
+  lists = written.map(cell => numbering.split(cell))
+  var cells = List<Cell>()
+  if header.names_readers() or lists.any(pieces => pieces.any(piece => piece.number is not none)) {
+    for at, pieces in lists {
+      var cell = Cell { passages: pieces.map(piece => piece_passage(block, piece)) }
+      if header.names_readers() and @has_step(written[at]) {
+        cell.column =
+          header.readers_at(at).map(readers => ColumnHeading { line: header.line, readers })
+        cell.may_start_over = true
+      }
+
+      cells.push(cell)
+    }
+  } else {
+    cells.push(Cell { passages: [piece_passage(block, Piece { number: none, tokens: whole })] })
+  }
+
+  Row {
+    line: block.line,
+    labels: @labels(written, block.line, header),
+    is_caption: @is_caption(written)
+      or (not header.names_readers() and ends_with_colon(whole))
+      or (written.size == 1 and @directory.only_names_readers(whole)),
+    cells,
+  }
+}
+
+// A cell's text is this much deeper than its table, which leaves room between them for a section
+// for each of its row's labels, and one for its column.
 const cell_indent = 2
+const max_labels = 2
 
 fn piece_passage(row: Block, piece: Piece) -> Passage {
   block = Block {
@@ -93,22 +125,19 @@ fn Builder.add_table(edit self, passage: Passage) {
   claim @keeps_to_headings(old self)
 
   outer = 2 * passage.block.indent
-  scopes_named = passage.rows.flat_map(row => copy row.labels)
+  row_scopes = passage.rows.flat_map(row => copy row.labels)
+  column_scopes = passage.rows.flat_map(row => row.cells.filter_map(cell => cell.column?.readers))
   is_introduced = @leads_on or @lasting_depth == outer
   @lead_ins.close(if is_introduced { outer + 1 } else { outer })
-  if @turns_to_other_devices(scopes_named) { @lead_ins.close(outer) }
+  if @turns_to_other_devices(row_scopes + column_scopes) { @lead_ins.close(outer) }
   depth = if @lead_ins.sections.last()?.depth == outer { outer + 1 } else { outer }
   lasting_depth = @lasting_depth
   for row in passage.rows { @add_row(row, depth, is_in_list: outer > 0) }
 
-  // Like the next lead-in, a table that names readers ends the one before it.
-  @lead_ins.close(if scopes_named.is_empty() { depth } else { outer })
-  @lasting_depth = if lasting_depth == outer and not scopes_named.is_empty() {
-    none
-  } else {
-    lasting_depth
-  }
-
+  // Like the next lead-in, a row that names readers ends the one before the table.
+  @lead_ins.close(if row_scopes.is_empty() { depth } else { outer })
+  @lasting_depth = lasting_depth
+  for scope in column_scopes { @lead_ins.serve(outer, passage.block.line, scope) }
   if outer == 0 { @list = :outside }
 }
 
@@ -127,16 +156,21 @@ fn Builder.add_row(edit self, row: Row, depth: Int, is_in_list: Bool) {
     @lead_ins.open(Section { depth: depth + at, line: row.line, scope })
   }
 
-  for cell in row.cells { @add_cell(cell, is_in_list) }
+  for cell in row.cells { @add_cell(row.line, cell, depth + max_labels, is_in_list) }
   if not row.labels.is_empty() and not row.is_caption { @lead_ins.close(depth) }
 }
 
-fn Builder.add_cell(edit self, cell: Cell, is_in_list: Bool) {
+fn Builder.add_cell(edit self, line: Int, cell: Cell, depth: Int, is_in_list: Bool) {
   claim @keeps_to_headings(old self)
 
   first = cell.passages.first() else return
   carries_on = first.block.kind is :item(some(number)) and number > 1
   if not is_in_list and not carries_on { @list = :outside }
+  if cell.column is some(column) {
+    @lead_ins.open(Section { depth, line: column.line, scope: column.readers })
+  }
+
+  if cell.may_start_over { @add_break(line, starts_over: false) }
   for at, passage in cell.passages { @add_text(passage, cell.passages[at + 1..]) }
-  @lead_ins.close(2 * first.block.indent)
+  @lead_ins.close(if cell.column is none { 2 * first.block.indent } else { depth })
 }

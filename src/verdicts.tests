@@ -651,6 +651,15 @@ test "a column of directions gets the verdict that they get under a heading" {
   }
 }
 
+test "a table of numbered steps hides no step that a list would fail on" {
+  start = "# TV\n| Step | TV |\n|-|-|\n| 1 | Open Settings |\n| 2 | Choose Playback |\n| 3 | "
+  ending = each(
+    "Choose Search |",
+    "Turn off Autoplay previews |\n\n1. Open Settings > Viewing > Autoplay previews.",
+  )
+  expect verdict(start + ending).outcome is :fails_somewhere
+}
+
 const forked_menus = """
   plan A
   device TV

@@ -618,6 +618,18 @@ test "a heading that carries on the numbering doesn't begin a place for summarie
   )
 }
 
+test "a table with steps is a list, for the rule on summaries" {
+  expect not sums_up(each("| $ |", "| TV | Web |\n|-|-|\n| $ | |") + "\n\n1. Tap B.")
+  expect sums_up("Tap C.\n\n$\n\n| Device | Steps |\n|-|-|\n| TV | Tap B |")
+  expect not sums_up("Tap B.\n\n$\n\n| Name | Meaning |\n|-|-|\n| B | Trailers |")
+}
+
+test "a cell may begin with a summary of its list, and a row with one of its other cells" {
+  expect sums_up(
+    each("Tap C.\n\n| TV | $ 1. Tap B |", "| Task | TV |\n|-|-|\n| A | Tap C |\n| $ | Tap B |")
+  )
+}
+
 test "a link to another article leaves a summary as it is" {
   link = each(" [D](d)", " For more help, go to [D](d).", "\n\n[D](d)\n")
   expect sums_up("Tap C.\n\n${link}\n1. Tap B.")
@@ -909,4 +921,20 @@ test "a cell whose readers can't be worked out is a problem" {
     == [`1: the menus have no device or plan called "Xbox"`]
   expect problems("| TV | Web |\n|-|-|\n| On {each("the web", "other devices")}, tap B | Tap C |")
     == ["3: {no_readers}"]
+}
+
+expect readers("| Step | Action |\n|-|-|\n| 1 | On TV, tap B |\n| 2 | On other devices, tap C |")
+  == "B:T C:PW"
+
+expect readers("| Step | |\n|-|-|\n| **TV** | |\n| 1 | Tap B |\n| **Web** | |\n| 1 | Tap C |")
+  == "B:T C:W"
+
+test "rows are numbered steps only if the table calls them steps" {
+  expect flow("| {each("#", "Screens")} | TV |\n|-|-|\n| 1 | Tap B |\n| 2 | Tap C |") == "?B?C"
+  expect flow("| Step | TV |\n|-|-|\n| 1 | Tap B |\n| 2 | Tap C |") == "?BC"
+}
+
+test "a row that's read as one sentence is quoted whole" {
+  text = "| Step | Action |\n|-|-|\n| 1 | Tap B |\n| TV | Tap C |"
+  expect extracted(text).steps[1..].map(step => copy step.sentence) == ["1 : Tap B", "TV : Tap C"]
 }

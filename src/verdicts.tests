@@ -660,6 +660,28 @@ test "a table of numbered steps hides no step that a list would fail on" {
   expect verdict(start + ending).outcome is :fails_somewhere
 }
 
+test "numbered rows get the verdict of a numbered list, whatever is around them" {
+  menus = menu_file.parse(nested_menus)
+  (header, form) = each(
+    ("| Step | Action |\n|-|-|\n", "| $n | $step |\n"),
+    ("", "| **Step $n:** | $step. |\n"),
+    ("| Steps | TV | Phone |\n|-|-|-|\n", "| $n. | $step | $step |\n"),
+  )
+  around = each(
+    "$\n1. Select Alpha, Bravo and **Charlie**.",
+    "Select Alpha.\n\nTo stop it, turn off **Bravo**.\n\n$",
+    "Select Alpha, then:\n\n$",
+    "For premium members:\n\n$\nSelect Charlie.",
+  )
+  for steps in all_directions() {
+    // Only a paragraph can part one list from the next.
+    (rows, items) = (header + numbered(steps, form).join(""), numbered(steps).join(""))
+    text = around.replace("$", rows)
+    expect (text, gist(menus, text))
+      == (text, gist(menus, around.replace("$\n1.", "$\nOr else\n1.").replace("$", items + "\n")))
+  }
+}
+
 const forked_menus = """
   plan A
   device TV

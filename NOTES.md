@@ -1,6 +1,8 @@
 # Notes
 
 ## Open questions
+- May a cell start over in a row that's numbered as a step? A cell in a device's column may, but the
+  same steps as a numbered list may not (rule 13). The rule is kept, so there it has to carry on.
 - Under a heading "Other devices", should "On other devices, …" have no readers? That heading narrows
   the devices, but the lead-in is taken to repeat it, so the step is tried on the heading's readers.
 - Should a remark cover a step that follows it in the same paragraph? After "On your TV, you can stop
@@ -38,6 +40,7 @@
     that place.
 11. A summary never hides a broken step in the directions that it sums up.
 12. Steps in a table's row or column for one device are never tried on another.
+13. Directions get the same verdict in a table as in a numbered list.
 
 ## Other rules
 - Names are compared without regard to case, spacing, hyphens, "&" for "and" or a closing ellipsis.
@@ -101,6 +104,8 @@
 - A table's first row is its header if a rule is under it or two of its cells name devices, unless it
   has steps after its first cell. A column for "other devices" is for those that no column names.
 - A lead-in that introduces a table covers it, unless the table names a device that it leaves out.
+- In a table, a summary may stand before a cell's own numbered steps, or be the task in a row's first
+  cell, beside such steps or beside columns for readers.
 - Links may be inline, references or `<a>` tags. The app's name counts as a name in the menus for the
   rule on links, and a device's or a plan's doesn't.
 - A paragraph, a bullet or a line in bold that's only links to other articles is passed over, unless

@@ -78,7 +78,7 @@ directions for each.
 
 - Its only commands turn items on or off, in any wording that's read, or set their values. It names
   no place to find them.
-- Its paragraph is outside any list, and has no command of another kind.
+- Its paragraph is outside any list, and has no command of another kind. A table with steps is a list.
 - That paragraph has a list straight after it, or no step comes before it since the last heading (or
   the article's start), except in other such paragraphs. A heading whose numbering carries on, such
   as "Step 3", doesn't count as the last heading.
@@ -93,7 +93,8 @@ names a place, so it's taken for exact directions.
 **A table's** row is for the readers that its first cell names, or its cell under "Device" or
 "Platform". A cell is also for the readers that its column's heading names, if it just names readers,
 as "TV" and "Web (Premium only)" do and "TV (2019 models)" doesn't. In a table with such columns, a
-cell may carry on from its readers' last step or start over. Steps in a cell that are numbered 1, 2, 3 are separate steps, with or without `<br>` or
+cell may carry on from its readers' last step or start over. But rows that are numbered under "Step",
+or as "Step 1", are a numbered list, and carry on as its items do. Steps in a cell that are numbered 1, 2, 3 are separate steps, with or without `<br>` or
 full stops. That has a limit: put a name that ends in a number in bold, or "2. Select Profile 3. Then
 wait." is cut in two.
 

@@ -84,7 +84,14 @@ pub fn Extractor.extract(self, text: Str) -> Article {
 
 // `scope` is whom a heading or a `<!-- for: … -->` comment names. A table may be one
 // passage, which has `rows` and no tokens.
-data Passage { block: Block, tokens: List<Token>, scope: Scope = Scope {}, rows: List<Row> = [] }
+data Passage {
+  block: Block,
+  tokens: List<Token>,
+  scope: Scope = Scope {},
+  rows: List<Row> = [],
+  row_number: Int? = none,  // of the step that its row is, in a table
+  prefix: Text = "",        // what's quoted before its first sentence
+}
 
 // The blocks are either the rows of one table, or none of them is a row.
 fn Extractor.passages(self, addresses: Addresses, blocks: [Block]) -> List<Passage> {
@@ -253,6 +260,15 @@ fn Builder.add_break(edit self, line: Int, starts_over: Bool) {
   @breaks.push(Break { line, audience: @lead_ins.audience(), starts_over })
 }
 
+// Keeps track of the numbered list that the text is in. A new one may start over.
+fn Builder.count(edit self, line: Int, number: Int?, ends_list: Bool) {
+  if ends_list { @list = :outside }
+  if @list is :outside and number == 1 {
+    @list = :before_steps
+    if not @leads_on { @add_break(line, starts_over: false) }
+  }
+}
+
 fn Builder.add_text(edit self, passage: Passage, following: [Passage]) {
   claim @keeps_to_headings(old self)
 
@@ -260,13 +276,13 @@ fn Builder.add_text(edit self, passage: Passage, following: [Passage]) {
   depth = depth_of(block)
   @lead_ins.close(if @lasting_depth == depth { depth + 1 } else { depth })
   all = sentences.split(passage.tokens).flat_map(tokens => @extractor.split_by_reader(tokens))
-  number = if block.kind is :item(written) { written } else { step_number(all.first() else return) }
-  if depth == 0 and number is none { @list = :outside }
-  if @list is :outside and number == 1 {
-    @list = :before_steps
-    if not @leads_on { @add_break(block.line, starts_over: false) }
+  number = if block.kind is :item(written) {
+    written
+  } else {
+    passage.row_number else step_number(all.first() else return)
   }
 
+  @count(block.line, number, ends_list: depth == 0 and number is none)
   var in_a_row = 0, is_accounted_for = false, remark: Section? = none, branches = Branches {}
   worded = all.filter(tokens => not links.are_all_links(tokens))
   readings = worded.map(tokens => phrases.read(@extractor.vocabulary, links.without_asides(tokens)))
@@ -275,7 +291,11 @@ fn Builder.add_text(edit self, passage: Passage, following: [Passage]) {
   first_step = @article.steps.size
   for at, written in worded {
     tokens = links.without_asides(written)
-    sentence = Note { line: written[0].line, text: quote(written) }
+    sentence = Note {
+      line: written[0].line,
+      text: if at == 0 { passage.prefix + quote(written) } else { quote(written) },
+    }
+
     lead_in = @extractor.directory.lead_in(tokens) else branches.otherwise(tokens, readings[at])
     if lead_in is some(scope) {
       @lead_ins.open(Section { depth, line: tokens[0].line, scope })

@@ -5,6 +5,7 @@ data Header {
   line: Int = 0,
   readers: List<Scope?> = [],   // for each column, if its heading just names some
   device_column: Size? = none,  // the one that says which device each row is for
+  numbers_steps: Bool = false,  // Its first column is called "Step".
 }
 
 fn Header.names_readers(self) -> Bool { @readers.any(scope => scope is not none) }
@@ -24,6 +25,7 @@ fn Extractor.header(self, line: Int, cells: [List<Token>], is_ruled: Bool) -> He
     device_column: cells.find_where(
       cell => cell is [only] and only.lower.trim_suffix("s") is "device" | "platform"
     ),
+    numbers_steps: cells[0].any(token => token.lower is "step" | "steps"),
   }
 }
 

@@ -3,6 +3,7 @@ part of article
 
 data Row {
   line: Int,
+  number: Int?,         // of the step that it is
   labels: List<Scope>,  // whom it's for
   is_caption: Bool,     // It only names readers, for the rows below it.
   cells: List<Cell>,
@@ -21,7 +22,16 @@ fn Extractor.table_passage(self, addresses: Addresses, blocks: [Block]) -> Passa
   if not is_ruled and not has_steps { return none }
   header = @header(blocks[0].line, @cell_tokens(addresses, blocks[0]), is_ruled) else Header {}
   rows = blocks.map(block => @row(addresses, block, header))
-  Passage { block: blocks[0], tokens: [], rows }
+
+  // To the text before it, a table of numbered steps is a list and nothing else.
+  kind: markdown.Kind = if rows.any(row => row.number is not none) {
+    :item(none)
+  } else {
+    :paragraph
+  }
+
+  block = Block { ..blocks[0], kind, is_in_list: blocks[0].is_in_list or has_steps }
+  Passage { block, tokens: [], rows }
 }
 
 fn Extractor.cell_tokens(self, addresses: Addresses, row: Block) -> List<List<Token>> {
@@ -50,18 +60,26 @@ fn Extractor.label(self, cell: [Token], line: Int) -> Scope? {
   if @has_instructions(cell) { none } else { scope }
 }
 
-fn Extractor.labels(self, cells: [List<Token>], line: Int, header: Header) -> List<Scope> {
+// `first` is the position of the row's first cell, after any number.
+fn Extractor.labels(
+  self,
+  cells: [List<Token>],
+  first: Size,
+  line: Int,
+  header: Header,
+) -> List<Scope> {
   var found = List<Scope>()
-  if header.device_column is some(at) and at > 0 and cells.get(at) is some(cell) {
+  if header.device_column is some(at) and at > first and cells.get(at) is some(cell) {
     if @label(cell, line) is some(scope) { found.push(scope) }
   }
 
   // Beside columns for readers, the first cell may be one of theirs, or a task such as "Watch TV".
+  cell = cells[first]
   is_for_one_column =
-    header.readers_at(0) is not none and header.readers.count(scope => scope is not none) > 1
+    header.readers_at(first) is not none and header.readers.count(scope => scope is not none) > 1
   is_task =
-    header.names_readers() and @directory.heading_scope(links.heading_words(cells[0])).is_silent()
-  if not is_for_one_column and not is_task and @label(cells[0], line) is some(scope) {
+    header.names_readers() and @directory.heading_scope(links.heading_words(cell)).is_silent()
+  if not is_for_one_column and not is_task and @label(cell, line) is some(scope) {
     found.push(scope)
   }
 
@@ -74,34 +92,63 @@ fn Extractor.is_caption(self, cells: [List<Token>]) -> Bool {
     and @directory.only_names_readers(cells[0])
 }
 
+// A bare number may be a count or a price, unless its column is called "Step".
+fn row_number(cells: [List<Token>], header: Header) -> Int? {
+  if cells.size < 2 { return none }
+  match cells[0].filter(token => token.kind is not :punctuation).map(token => copy token.lower) {
+    ["step", number] => number.to_int()
+    [number] if header.numbers_steps => number.to_int()
+    else => none
+  }
+}
+
 fn Extractor.row(self, addresses: Addresses, block: Block, header: Header) -> Row {
   written = @cell_tokens(addresses, block)
   whole = links.tokenize(@vocabulary, addresses, block)
+  number = row_number(written, header)
+  first = if number is none { 0 } else { 1 }
   lists = written.map(cell => numbering.split(cell))
   var cells = List<Cell>()
   if header.names_readers() or lists.any(pieces => pieces.any(piece => piece.number is not none)) {
-    for at, pieces in lists {
-      var cell = Cell { passages: pieces.map(piece => piece_passage(block, piece)) }
+    for at in first..lists.size {
+      var cell = Cell { passages: cell_passages(block, lists[at], number) }
       if header.names_readers() and @has_step(written[at]) {
         cell.column =
           header.readers_at(at).map(readers => ColumnHeading { line: header.line, readers })
-        cell.may_start_over = true
+        cell.may_start_over = number is none
+      }
+
+      // A task such as "Turn off trailers" may sum up the cells beside it.
+      if at == 0 and cell.column is none and edit cell.passages.first() is some(task) {
+        task.block.is_in_list = block.is_in_list or task.block.kind is :item(_)
       }
 
       cells.push(cell)
     }
   } else {
-    cells.push(Cell { passages: [piece_passage(block, Piece { number: none, tokens: whole })] })
+    cells.push(one_sentence(block, whole, number))
   }
 
-  Row {
-    line: block.line,
-    labels: @labels(written, block.line, header),
-    is_caption: @is_caption(written)
-      or (not header.names_readers() and ends_with_colon(whole))
-      or (written.size == 1 and @directory.only_names_readers(whole)),
-    cells,
+  is_caption = @is_caption(written)
+    or (not header.names_readers() and ends_with_colon(whole))
+    or (written.size == 1 and @directory.only_names_readers(whole))
+  labels = @labels(written, first, block.line, header)
+  Row { line: block.line, number, labels, is_caption, cells }
+}
+
+// A row's number is quoted, but what follows it is read as an item's text is.
+fn one_sentence(row: Block, tokens: [Token], number: Int?) -> Cell {
+  var start: Size = 0
+  if number is not none {
+    start = (tokens.find_where(token => token.text.to_int() is not none) else -1) + 1
+    while tokens.get(start)?.kind == :punctuation { start += 1 }
   }
+
+  (before, after) = (tokens[..start], tokens[start..])
+  var passages = cell_passages(row, [Piece { number: none, tokens: after }], number)
+  passages[0].prefix = quote(before)
+  if start > 0 and after.first()?.follows_space == true { passages[0].prefix.push(' ') }
+  Cell { passages }
 }
 
 // A cell's text is this much deeper than its table, which leaves room between them for a section
@@ -109,16 +156,20 @@ fn Extractor.row(self, addresses: Addresses, block: Block, header: Header) -> Ro
 const cell_indent = 2
 const max_labels = 2
 
-fn piece_passage(row: Block, piece: Piece) -> Passage {
-  block = Block {
-    line: row.line,
-    indent: row.indent + cell_indent,
-    kind: if piece.number is none { :paragraph } else { :item(piece.number) },
-    text: "",
-    is_in_list: row.is_in_list or piece.number is not none,
-  }
+// Only what introduces a cell's own list is outside the table's, and so may be a summary.
+fn cell_passages(row: Block, pieces: [Piece], row_number: Int?) -> List<Passage> {
+  pieces.map(piece => {
+    introduces_list = piece.number is none and pieces.size > 1 and row_number is none
+    block = Block {
+      line: row.line,
+      indent: row.indent + cell_indent,
+      kind: if piece.number is none { :paragraph } else { :item(piece.number) },
+      text: "",
+      is_in_list: row.is_in_list or not introduces_list,
+    }
 
-  Passage { block, tokens: piece.tokens }
+    Passage { block, tokens: piece.tokens, row_number }
+  })
 }
 
 fn Builder.add_table(edit self, passage: Passage) {
@@ -127,12 +178,18 @@ fn Builder.add_table(edit self, passage: Passage) {
   outer = 2 * passage.block.indent
   row_scopes = passage.rows.flat_map(row => copy row.labels)
   column_scopes = passage.rows.flat_map(row => row.cells.filter_map(cell => cell.column?.readers))
-  is_introduced = @leads_on or @lasting_depth == outer
+  is_introduced = passage.block.kind is :item(_) or @leads_on or @lasting_depth == outer
   @lead_ins.close(if is_introduced { outer + 1 } else { outer })
   if @turns_to_other_devices(row_scopes + column_scopes) { @lead_ins.close(outer) }
   depth = if @lead_ins.sections.last()?.depth == outer { outer + 1 } else { outer }
   lasting_depth = @lasting_depth
-  for row in passage.rows { @add_row(row, depth, is_in_list: outer > 0) }
+  leads_on = @leads_on
+  first_step = passage.rows.find_where(row => row.number is not none)
+  for at, row in passage.rows {
+    // The header doesn't part "Open Settings, then:" from step 1.
+    if first_step == at { @leads_on = leads_on }
+    @add_row(row, depth, is_in_list: outer > 0)
+  }
 
   // Like the next lead-in, a row that names readers ends the one before the table.
   @lead_ins.close(if row_scopes.is_empty() { depth } else { outer })
@@ -152,25 +209,37 @@ fn Builder.turns_to_other_devices(self, named: [Scope]) -> Bool {
 fn Builder.add_row(edit self, row: Row, depth: Int, is_in_list: Bool) {
   claim @keeps_to_headings(old self)
 
+  if row.number == 1 { @count(row.line, row.number, ends_list: not is_in_list) }
   for at, scope in row.labels {
     @lead_ins.open(Section { depth: depth + at, line: row.line, scope })
   }
 
-  for cell in row.cells { @add_cell(row.line, cell, depth + max_labels, is_in_list) }
+  for at, cell in row.cells {
+    first = cell.passages.first() else continue
+    carries_on = row.number is not none or (first.block.kind is :item(some(number)) and number > 1)
+    if not is_in_list and not carries_on { @list = :outside }
+    next = row.cells[at + 1..].first_where(each => not each.passages.is_empty())
+    @add_cell(cell, depth + max_labels, following: next?.passages else [])
+  }
+
   if not row.labels.is_empty() and not row.is_caption { @lead_ins.close(depth) }
 }
 
-fn Builder.add_cell(edit self, line: Int, cell: Cell, depth: Int, is_in_list: Bool) {
+fn Builder.add_cell(edit self, cell: Cell, depth: Int, following: [Passage]) {
   claim @keeps_to_headings(old self)
 
-  first = cell.passages.first() else return
-  carries_on = first.block.kind is :item(some(number)) and number > 1
-  if not is_in_list and not carries_on { @list = :outside }
+  first = cell.passages[0].block
   if cell.column is some(column) {
     @lead_ins.open(Section { depth, line: column.line, scope: column.readers })
   }
 
-  if cell.may_start_over { @add_break(line, starts_over: false) }
-  for at, passage in cell.passages { @add_text(passage, cell.passages[at + 1..]) }
-  @lead_ins.close(if cell.column is none { 2 * first.block.indent } else { depth })
+  if cell.may_start_over { @add_break(first.line, starts_over: false) }
+  for at, passage in cell.passages {
+    @add_text(
+      passage,
+      if at + 1 < cell.passages.size { cell.passages[at + 1..] } else { following },
+    )
+  }
+
+  @lead_ins.close(if cell.column is none { 2 * first.indent } else { depth })
 }

@@ -116,10 +116,16 @@ const small_menus = """
   """
 
 // Checks the articles, as a.md, b.md and so on.
-fn expect_report(articles: [Str], exit_code: u8, printed: Str, menu_text: Str = small_menus) {
+fn expect_report(
+  articles: [Str],
+  exit_code: u8,
+  printed: Str,
+  menu_text: Str = small_menus,
+  extension: Str = "md",
+) {
   with_tool(() => {
     write_file("menus.txt", menu_text)
-    files = ["a.md", "b.md", "c.md", "d.md"]
+    files = ["a", "b", "c", "d"].map(name => "{name}.{extension}")
     for at, text in articles { write_file(files[at], text) }
     expect run_command("menus.txt {files[..articles.size].join(" ")}")
       == CommandResult { exit_code, stdout: "{printed}\n" }
@@ -833,4 +839,22 @@ test "a cell is for the readers that its column names" with scenarios {
     1 passed, 1 failed
     """
   expect_report(articles, 1, printed, viewing_menus)
+}
+
+test "a plain line that begins with any verb is a step of its own" with scenarios {
+  articles = [
+    "On your TV\n\nOpen Settings\nPick Viewing\nDisable Autoplay previews\n",
+    "On your TV\n\nOpen Settings\nNavigate to Playback\nSet Video quality to Auto\n",
+    "On your TV\n\nOpen Settings\nSelect Playback\nEnable Autoplay previews\n",
+  ]
+  printed = """
+    a.txt: passes
+    b.txt: passes
+    c.txt: FAILS
+      c.txt:5: stuck at "Autoplay previews" in: Enable Autoplay previews
+        TV (all plans): not found in Settings > Playback
+          probably moved to: Settings > Viewing > Autoplay previews
+    2 passed, 1 failed
+    """
+  expect_report(articles, 1, printed, viewing_menus, extension: "txt")
 }

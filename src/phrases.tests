@@ -281,3 +281,33 @@ test "going back an unknown way is owned up to, and may end on the first screen"
   text = each("Press Back until you see Search.", "Go back several times.", "Go back 500 times.")
   expect says(text) == "go back; carry on or start over" and reading(text).is_vague
 }
+
+fn says_in_all(text: Str) -> List<Text> {
+  sentences.split(sentences.tokenize(text, 1)).map(tokens => says(sentences.spell(tokens)))
+}
+
+fn capitalized(text: Str) -> Text { text[..1].upper_ascii() + text[1..] }
+
+test "a line with a command reads as it does after a full stop" {
+  opening = each("", "then ", "next, ", "finally, ", "under Sound, ", "from there ", "to stop it, ")
+  for verb in Verb.all {
+    for phrase in verb.phrases.split(',') {
+      line = capitalized("{opening}{phrase} Picture{if verb is :ensure { " is on" } else { "" }}")
+      for before in ["Select Viewing", "Turn Subtitles on", "Press select", "Wait for it to open"] {
+        for line_break in ["\n", "<br>"] {
+          text = "{before}{line_break}{line}"
+          expect (text, says_in_all(text)) == (text, [says(before), says(line)])
+        }
+      }
+    }
+  }
+}
+
+test "a name that's wrapped onto a new line stays in its command" {
+  start = each("Choose", "Open Account and tap", "Go to", "Open Account >", "Tap the", "Under")
+  name = each("Change plan", "Check network", "Select all", "Next episode")
+  expect says_in_all("{start}\n{name}, then tap B.") == [says("{start} {name}, then tap B.")]
+}
+
+expect says_in_all("Turn off Autoplay\nNext Episode\nGo back")
+  == ["find Autoplay Next Episode", "go back"]

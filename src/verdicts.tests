@@ -682,6 +682,17 @@ test "numbered rows get the verdict of a numbered list, whatever is around them"
   }
 }
 
+test "plain lines get the verdict of a numbered list" {
+  menus = menu_file.parse(nested_menus)
+  (choose, turn_off) = each(("Pick", "Disable"), ("Navigate to", "Enable"), ("Expand", "Uncheck"))
+  for plain in all_directions() {
+    steps = plain.map(step => step.replace("Select", choose).replace("Turn off", turn_off))
+    text = steps.join("\n")
+    expect (text, gist_in_article(menus, text))
+      == (text, gist_in_article(menus, numbered(steps).join("")))
+  }
+}
+
 const forked_menus = """
   plan A
   device TV

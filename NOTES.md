@@ -40,11 +40,13 @@
     that place.
 11. A summary never hides a broken step in the directions that it sums up.
 12. Steps in a table's row or column for one device are never tried on another.
-13. Directions get the same verdict in a table as in a numbered list.
+13. Directions get the same verdict in a table, or in plain lines, as in a numbered list.
 
 ## Other rules
 - Names are compared without regard to case, spacing, hyphens, "&" for "and" or a closing ellipsis.
 - Italics, code and `<kbd>` mark a name, as bold and quotes do.
+- A plain line begins a step if it begins with a verb, or with "Then", "Under", "To" or the like and
+  has one. It doesn't if the line before ends in an arrow or a word such as "choose", "to" or "the".
 - A heading puts the reader back on the first screen, unless the numbering carries on past it.
 - The next item may be on either the current screen or the first one after a heading that only names
   readers or is followed by "Then", "Next", "Now", "From there" or the like, and at a new numbered

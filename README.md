@@ -60,6 +60,10 @@ as `not checked`, and doesn't fail the article. So is any sentence, other than a
 item's present or former name in bold or quotes, if no step is read for that name. And so is a
 heading that's numbered or in bold, if it tells readers to find an item that no step under it tries.
 
+A line that begins with a command, with a capital letter, begins a new step even if there's no full
+stop before it. Such lines are one paragraph, so a lead-in on one covers those after it. To keep it to
+one step, number them.
+
 | This | Reads as |
 |-|-|
 | "You'll find X under Y" or "X is under Y", or either with "in" | "You can find X in Y" |

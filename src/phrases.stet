@@ -59,6 +59,15 @@ fn begins_statement(word: Str) -> Bool {
     | "it" | "this" | "the" | "learn" | "here"
 }
 
+// Whether a line begins with a verb, or with words such as "Then" or "Under X," and then has one.
+pub fn opens_with_command(line: [Token]) -> Bool {
+  first = word_at(line, 0)
+  if is_verb_word(first) or phrase_end(line, 0, "use the arrow keys") is not none { return true }
+  has_preamble = first is "under" | "in" | "from" | "on" | "to" | "if"
+    or preambles.split(',').any(phrase => phrase_end(line, 0, phrase) is not none)
+  has_preamble and line.any(token => is_verb_word(token.lower))
+}
+
 // How a name is joined to the one before it.
 type Link = next | comma | inside | alternative
 data Part { label: Label, link: Link }

@@ -1,6 +1,7 @@
 // Splits a block's text into sentences of words, noting which were in bold, in quotes or the like.
 import html
 import unicode
+import ./phrases
 
 pub type Kind =
   | word
@@ -91,22 +92,32 @@ pub fn split(tokens: [Token]) -> List<List<Token>> {
 fn begins_sentence(tokens: [Token], at: Size, before: [Token]) -> Bool {
   token = tokens[at]
   match token.kind {
-    :word => token.is_capitalized() and (is_finished(before) or begins_command_line(tokens, at))
+    :word =>
+      token.is_capitalized() and (is_finished(before) or begins_command_line(tokens, at, before))
     :link(_) => is_finished(before) or (token.begins_line and before.last()?.text == ":")
     :arrow | :punctuation => false
   }
 }
 
-const line_openers =
-  "open,go,choose,select,tap,click,turn,press,highlight,scroll,make sure,use the arrow keys"
-
 // Plain text often has a step on each line, and no full stops.
-fn begins_command_line(tokens: [Token], at: Size) -> Bool {
+fn begins_command_line(tokens: [Token], at: Size, before: [Token]) -> Bool {
   token = tokens[at]
-  token.begins_line
-    and token.span is none
-    and line_openers.split(',').any(phrase => phrase_end(tokens, at, phrase) is not none)
-    and token.text != token.text.upper_ascii()
+  if not token.begins_line or token.span is not none or token.text == token.text.upper_ascii() {
+    return false
+  }
+
+  rest = tokens[at + 1..].first_items(reach)
+  line_end = at + 1 + (rest.find_where(each => each.begins_line) else rest.size)
+  phrases.opens_with_command(tokens[at..line_end]) and not awaits_name(before)
+}
+
+// After one of these a line was only wrapped, even if it goes on with a name such as "Change plan".
+fn awaits_name(before: [Token]) -> Bool {
+  last = before.last() else return false
+  word = if before.size == 1 { last.lower } else { last.text }
+  last.kind is :arrow
+    or (word is "the" | "your" | "to" | "under" | "choose" | "select" | "tap" | "click"
+      and word_at(before, before.size - 2) is not "press" | "hit")
 }
 
 // If these end with "([a link])" or "(see [a link])", returns where that begins.

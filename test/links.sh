@@ -26,6 +26,7 @@ for name in more v2.0 help.en-US; do
 done
 
 check 2 help.old .drafts
+check 2 help.old ../outside
 check 2 more missing
 
 # Links that are hidden, or that lead to other kinds of file, are passed over as such files are.

@@ -18,16 +18,23 @@ check() {
   test "$status" = "$1" || { echo "$2 -> $3: exited with $status"; exit 1; }
 }
 
-for name in more v2.0 help.en-US; do
-  check 2 "$name" ../outside
-  check 2 "$name" .drafts
+for name in more v2.0 help.en-US help.old help.md guide.pdf png help.png.old; do
+  for target in ../outside "$PWD/outside" ../outside/broken.md .drafts missing "$name"; do
+    check 2 "$name" "$target"
+  done
+
   check 2 "v1.0/$name" ../../outside
   check 2 "v1.0/$name" ../.drafts
 done
 
-check 2 help.old .drafts
-check 2 help.old ../outside
-check 2 more missing
+# What a link leads to decides, where it can be seen.
+check 2 logo.png .drafts
+check 0 guide.pdf good.md
+
+for name in a.png a.jpg a.jpeg a.gif a.svg a.webp v1.0/A.PNG .help.old .drafts/more; do
+  check 0 "$name" "$PWD/outside"
+  check 0 "$name" missing
+done
 
 # Links that are hidden, or that lead to other kinds of file, are passed over as such files are.
 check 0 .more ../outside

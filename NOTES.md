@@ -128,5 +128,4 @@
   lack (within the limit in README.md), may or may not be for a device ("Cast to your TV"), or
   contradicts a heading above it.
 - In a folder, hidden files are passed over and links to folders aren't followed. Such a link counts
-  as unreadable. So do an article that links out of the folder, and a named folder with no articles.
-  A link that's broken or leaves the folder is taken for a folder's unless its name has an extension.
+  as unreadable. So does a named folder with no articles. An extension may be in either case.

@@ -21,6 +21,11 @@ also shows how each article was read, which is the place to look if a result sur
 
 It exits with 1 if an article fails, and with 2 if a file can't be read or the menus have a mistake.
 
+In a folder, a link that's broken or leaves the folder counts as unreadable, unless it's hidden or
+its name ends in .png, .jpg, .jpeg, .gif, .svg or .webp. That has a limit, since such a link can only
+be judged by its name. A link to a PDF elsewhere fails the run, so copy the file in or hide the link.
+And one to a folder is skipped if it's named like a picture, so name that folder on the command line.
+
 ## The menus
 
 One file lists the plans, and then each device with its items indented below it. A line that begins

@@ -52,18 +52,18 @@ fn complain(message: Str) -> u8 { io.report(2, "nowhere: {system.unquoted_line(m
 
 fn is_hidden(name: Str) -> Bool { name.split('/').any(part => part.starts_with(".")) }
 
-fn is_article(name: Str) -> Bool {
-  name.lower_ascii().cut_last('.').1 is some("md" | "markdown" | "txt")
+fn extension(name: Str) -> Text { name.lower_ascii().cut_last('.').1 else "" }
+fn is_article(name: Str) -> Bool { extension(name) is "md" | "markdown" | "txt" }
+
+fn is_picture(name: Str) -> Bool {
+  extension(name) is "png" | "jpg" | "jpeg" | "gif" | "svg" | "webp"
 }
 
 // What a link leads to can't be seen if it's missing or outside the folder, so then this goes by
-// whether its name has an extension.
-fn may_be_folder(link: Path, name: Str) -> Bool {
+// its name.
+fn may_hide_articles(link: Path, name: Str) -> Bool {
   seen = io.stat(link) catch _ { none }
-  if seen is some(stat) { return stat.kind is :folder }
-  extension = name.cut_last('.').1 else return true
-  extension.bytes.all(byte => byte.is_digit())
-    or extension.bytes.any(byte => not byte.is_letter() and not byte.is_digit())
+  if seen is some(stat) { stat.kind is :folder } else { not is_picture(name) }
 }
 
 // Lists the articles that one argument stands for.
@@ -75,9 +75,9 @@ fn find_sources(argument: cli.File, menus_path: Path) -> List<Source> {
     if entry.stat.kind is :folder or is_hidden(entry.name) { continue }
     path = root.inside(entry.name) else panic("a listed name is inside its folder")
 
-    // A link to a folder isn't followed. It's listed, so that it's reported as unreadable.
+    // Such a link isn't followed. It's listed, so that it's reported as unreadable.
     is_listed =
-      is_article(entry.name) or (entry.stat.kind is :link and may_be_folder(path, entry.name))
+      is_article(entry.name) or (entry.stat.kind is :link and may_hide_articles(path, entry.name))
     if not is_listed { continue }
     if entry.stat.kind is :file and io.is_same_file(path, menus_path) { continue }
     sources.push(Source { name: "{argument.text().trim_suffix("/")}/{entry.name}", path })

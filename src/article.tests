@@ -120,10 +120,11 @@ table Prose  | text: Str {
   about_tv   | "On TV, it's blue."
   about_web  | "On the web, they are muted."
   about_plan | "On Premium plans, they're in HD."
+  with_bold  | "On the web, trailers are **muted**."
 }
 
 test "a remark that doesn't begin its paragraph excuses nobody" (first: Prose, rest: List<Prose>) {
-  for remark in [Prose.about_tv, :about_web, :about_plan] {
+  for remark in [Prose.about_tv, :about_web, :about_plan, :with_bold] {
     for announcement in ["To turn them off:", "Follow these steps.", "It's quick. Here's how:"] {
       prose = ([first] + rest + [remark]).map(each => copy each.text).join(" ")
       for steps in ["1. Tap B.", "Tap B."] {
@@ -132,6 +133,12 @@ test "a remark that doesn't begin its paragraph excuses nobody" (first: Prose, r
       }
     }
   }
+}
+
+test "a step that can't be followed still carries its lead-in on" {
+  step =
+    each("swipe to **A**", "drag **A** up", "turn it off if it is on", "pick a show that is new")
+  expect readers("On TV, {step}. Tap B.") == "B:T"
 }
 
 test "a comment overrules its heading" {

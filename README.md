@@ -146,7 +146,8 @@ covers only its own sentence, so that it excuses no device from the steps after 
 That rule has a limit, since it goes by where the sentence stands. "On the web, trailers are muted.
 To turn them off:" keeps its list for the web, so put such a remark later, or in a paragraph of its
 own. And "Trailers are noisy. On your TV, you can stop them. Here's how:" is for everyone, so write
-"On your TV, here's how:".
+"On your TV, here's how:". A remark with a word in bold is told from a step by its "is" or "are", so
+"On the web, trailers play **silently**." is listed, and keeps the steps after it for the web.
 
 A link to another article names readers only if it begins a heading, or is part of such a phrase, as
 in `On your [TV](tv.md)`.

@@ -319,7 +319,7 @@ fn Builder.add_text(edit self, passage: Passage, following: [Passage]) {
     branches.note(@lead_ins.claimed, tokens, lead_in, has_steps)
     if has_steps or lead_in is not none { remark = none }
     @resume_remark(edit remark, tokens, precedes_paragraph)
-    if reading.is_step() {
+    if reading.is_step() and not only_describes(tokens, reading) {
       is_accounted_for = true
       @add_sentence(
         sentence,

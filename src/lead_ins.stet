@@ -66,6 +66,15 @@ fn Builder.settle_lead_in(
   ended
 }
 
+// "On the web, trailers are **muted**" is a remark, though it's listed as a step that may be
+// missed.
+fn only_describes(tokens: [Token], reading: Reading) -> Bool {
+  reading.instructions.is_empty()
+    and not reading.navigates
+    and tokens.any(token => token.lower is "is" | "are")
+    and not tokens.any(token => token.span is none and phrases.is_verb_word(token.lower))
+}
+
 // Steps aren't for the readers who were just sent away, or told what they can't do.
 fn may_lead_to_steps(remark: [Token]) -> Bool {
   not refers_elsewhere(remark)

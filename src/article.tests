@@ -945,3 +945,8 @@ test "a row that's read as one sentence is quoted whole" {
   text = "| Step | Action |\n|-|-|\n| 1 | Tap B |\n| TV | Tap C |"
   expect extracted(text).steps[1..].map(step => copy step.sentence) == ["1 : Tap B", "TV : Tap C"]
 }
+
+test "a column's steps are for its readers, however they're numbered" {
+  number = each("", "1. ", "1) ", "1 ", "Step 1 ", "(1) ")
+  expect readers("| TV | Web |\n|-|-|\n| {number}Turn off B | |") == "B:T"
+}

@@ -43,7 +43,9 @@ fn Extractor.cell_tokens(self, addresses: Addresses, row: Block) -> List<List<To
 }
 
 fn Extractor.readings(self, tokens: [Token]) -> List<Reading> {
-  sentences.split(tokens).map(each => phrases.read(@vocabulary, links.without_asides(each)))
+  numbering.split(tokens)
+    .flat_map(piece => sentences.split(piece.tokens))
+    .map(sentence => phrases.read(@vocabulary, links.without_asides(sentence)))
 }
 
 fn Extractor.has_step(self, tokens: [Token]) -> Bool {

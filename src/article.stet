@@ -291,11 +291,8 @@ fn Builder.add_text(edit self, passage: Passage, following: [Passage]) {
   first_step = @article.steps.size
   for at, written in worded {
     tokens = links.without_asides(written)
-    sentence = Note {
-      line: written[0].line,
-      text: if at == 0 { passage.prefix + quote(written) } else { quote(written) },
-    }
-
+    prefix = if at == 0 { passage.prefix[..] } else { "" }
+    sentence = Note { line: written[0].line, text: prefix + quote(written) }
     lead_in = @extractor.directory.lead_in(tokens) else branches.otherwise(tokens, readings[at])
     if lead_in is some(scope) {
       @lead_ins.open(Section { depth, line: tokens[0].line, scope })

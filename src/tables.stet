@@ -35,11 +35,10 @@ fn Extractor.table_passage(self, addresses: Addresses, blocks: [Block]) -> Passa
 }
 
 fn Extractor.cell_tokens(self, addresses: Addresses, row: Block) -> List<List<Token>> {
-  row.cells.map(text => links.tokenize(@vocabulary, addresses, Block {
-    line: row.line,
-    kind: :paragraph,
-    text,
-  }))
+  row.cells.map(text => {
+    cell = Block { line: row.line, kind: :paragraph, text }
+    links.tokenize(@vocabulary, addresses, cell)
+  })
 }
 
 fn Extractor.readings(self, tokens: [Token]) -> List<Reading> {
@@ -109,33 +108,41 @@ fn Extractor.row(self, addresses: Addresses, block: Block, header: Header) -> Ro
   whole = links.tokenize(@vocabulary, addresses, block)
   number = row_number(written, header)
   first = if number is none { 0 } else { 1 }
-  lists = written.map(cell => numbering.split(cell))
+  has_list = written.any(cell => numbering.split(cell).any(piece => piece.number is not none))
   var cells = List<Cell>()
-  if header.names_readers() or lists.any(pieces => pieces.any(piece => piece.number is not none)) {
-    for at in first..lists.size {
-      var cell = Cell { passages: cell_passages(block, lists[at], number) }
-      if header.names_readers() and @has_step(written[at]) {
-        cell.column =
-          header.readers_at(at).map(readers => ColumnHeading { line: header.line, readers })
-        cell.may_start_over = number is none
-      }
-
-      // A task such as "Turn off trailers" may sum up the cells beside it.
-      if at == 0 and cell.column is none and edit cell.passages.first() is some(task) {
-        task.block.is_in_list = block.is_in_list or task.block.kind is :item(_)
-      }
-
-      cells.push(cell)
-    }
+  if header.names_readers() or has_list {
+    for at in first..written.size { cells.push(@cell(block, number, header, at, written[at])) }
   } else {
     cells.push(one_sentence(block, whole, number))
   }
 
+  labels = @labels(written, first, block.line, header)
   is_caption = @is_caption(written)
     or (not header.names_readers() and ends_with_colon(whole))
     or (written.size == 1 and @directory.only_names_readers(whole))
-  labels = @labels(written, first, block.line, header)
   Row { line: block.line, number, labels, is_caption, cells }
+}
+
+fn Extractor.cell(
+  self,
+  row: Block,
+  number: Int?,
+  header: Header,
+  at: Size,
+  tokens: [Token],
+) -> Cell {
+  var cell = Cell { passages: cell_passages(row, numbering.split(tokens), number) }
+  if header.names_readers() and @has_step(tokens) {
+    cell.column = header.readers_at(at).map(readers => ColumnHeading { line: header.line, readers })
+    cell.may_start_over = number is none
+  }
+
+  // A task such as "Turn off trailers" may sum up the cells beside it.
+  if at == 0 and cell.column is none and edit cell.passages.first() is some(task) {
+    task.block.is_in_list = row.is_in_list or task.block.kind is :item(_)
+  }
+
+  cell
 }
 
 // A row's number is quoted, but what follows it is read as an item's text is.
@@ -184,8 +191,7 @@ fn Builder.add_table(edit self, passage: Passage) {
   @lead_ins.close(if is_introduced { outer + 1 } else { outer })
   if @turns_to_other_devices(row_scopes + column_scopes) { @lead_ins.close(outer) }
   depth = if @lead_ins.sections.last()?.depth == outer { outer + 1 } else { outer }
-  lasting_depth = @lasting_depth
-  leads_on = @leads_on
+  (lasting_depth, leads_on) = (@lasting_depth, @leads_on)
   first_step = passage.rows.find_where(row => row.number is not none)
   for at, row in passage.rows {
     // The header doesn't part "Open Settings, then:" from step 1.

@@ -365,10 +365,21 @@ const scraps =
     + "On ~your ~TV ~phone ~Premium ~other devices ~Step 1 ~Open ~set ~to ~in ~Settings ~> ~, ~. ~or "
     + "~[~](a)~[A](a)~see ~by ~opening ~is ~make sure ~Highlight ~press ~OK ~;"
     + "~unless ~not ~+ ~TV's ~all devices ~higher ~Otherwise ~if ~back ~twice ~<br>~![~]~<h2>~</h2>~```"
+    + "~\n| ~ | ~\n|-|-|\n~\\|~1. ~2) ~3 ~Step ~Device ~:~Watch ~live ~\nPick ~\nThen "
 
 test "any jumble of article parts gets a verdict" (picks: List<u8>) {
   parts = scraps.split('~').list()
   _ = verdict(picks.map(pick => parts[Int(pick) % parts.size]).join(""))
+}
+
+const cell_scraps =
+  "|~|~|~\n|~\n|~TV~Web~Other devices~Premium~Xbox~Device~Step~1~1. ~2. ~<br>~:~.~ ~"
+    + "Open Settings ~Choose A or B ~Turn off **Picture** ~Press OK ~On TV, ~[A](a)~**"
+
+test "any jumble of cells gets a verdict" (header: List<u8>, rows: List<u8>) {
+  parts = cell_scraps.split('~').list()
+  texts = [header, rows].map(picks => picks.map(pick => parts[Int(pick) % parts.size]).join(""))
+  for rule in ["", "\n|-|-|"] { _ = verdict("|{texts[0]}{rule}\n|{texts[1]}") }
 }
 
 table Syntax  | link: Str {

@@ -28,3 +28,12 @@ check '```\n' '{"a":"on","b":[1,2]} and ' '\n```'
 check '' 'in Canada, ' '.'
 check 'Stop it ' 'by opening **Settings** to stop it ' '.'
 check '' '```a\n<!-- a\n' ''
+
+# Nor does a long table, a long cell, or a long run of plain lines or choices.
+check '| Step | TV | Phone |\n|-|-|-|\n' '| 1 | Open Settings | Pick Playback or Settings |\n' ''
+check '| Device | Steps |\n|-|-|\n' '| TV | 1. Open Settings<br>2. Pick Playback |\n' ''
+check '| TV ' '| Phone ' '|\n|-|\n| Open Settings | Open Settings |'
+check '| TV | 1. Open Settings ' '2. Pick Playback ' '|'
+check '| TV | ' '1. Open Settings<br>' '|'
+check '' 'Pick Settings or Playback\n' ''
+check 'Open Settings\n' 'Then wait\n' ''

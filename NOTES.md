@@ -5,24 +5,6 @@
   same steps as a numbered list may not (rule 13). The rule is kept, so there it has to carry on.
 - Under a heading "Other devices", should "On other devices, …" have no readers? That heading narrows
   the devices, but the lead-in is taken to repeat it, so the step is tried on the heading's readers.
-- Should a remark cover a step that follows it in the same paragraph? After "On your TV, you can stop
-  trailers.", "Open Settings." is tried on every device, since the same shape with "On TV, the icon
-  is gray." mustn't excuse the others (rule 1).
-- Should "TV: [TV help]" narrow the list below it, as "TV:" does? It doesn't, since it may be an entry
-  in a directory of articles, and rule 1 outranks rule 9. So adding that link can fail an article.
-- Is a line in bold with a link after it a heading? Only if it just names readers, since
-  "**See also** [a link]" mustn't end a section. So adding a link to "**Search for a show**" joins two
-  sets of directions, and can fail their article, against rule 9.
-- Should a heading such as "2. Choose Playback" be a step, as "Step 2: Choose Playback" is? It may as
-  well be the second topic, so it starts over and is only listed as not checked.
-- How far back does "Other devices" look? It leaves out every device that an earlier heading, or an
-  earlier lead-in under this heading, was for, even on another task or for just one plan.
-- Is "If you can't use a TV" for the TV? It's read so, since "Can't watch on TV" is. And "Subtitles
-  not on TV" is read as for the other devices. Both could be asked about instead.
-- Should a comment that follows a step on its line cover that step? It takes the heading's place from
-  the next line on, so it covers the steps after that one.
-- Should one sentence be able to change readers midway, or set two values? "Open Search, and on your
-  TV open Settings" and "Set A to B and C to D" are misread, and fail though they may be right.
 
 ## Rules that must always hold
 1. An article passes only if its steps work on every device and plan that it claims to cover.
@@ -36,11 +18,14 @@
 8. The same directions get the same verdict, readers and suggestion in each wording that's read.
 9. Adding a link to another article never makes an article fail. Rules 1, 2 and 6 outrank this one,
    so a link still names readers if it begins a heading or is part of a phrase like "on your [TV]".
+   README.md gives two more limits.
 10. An article with a summary gets the same verdict and findings as it would with plain prose in
     that place.
 11. A summary never hides a broken step in the directions that it sums up.
 12. Steps in a table's row or column for one device are never tried on another.
-13. Directions get the same verdict in a table, or in plain lines, as in a numbered list.
+13. Directions get the same verdict in a table, or in plain lines, as in a numbered list, within the
+    limits in README.md.
+14. A passing remark or a topic never excuses a device from steps, within the limits in README.md.
 
 ## Other rules
 - Names are compared without regard to case, spacing, hyphens, "&" for "and" or a closing ellipsis.

@@ -65,10 +65,6 @@ as `not checked`, and doesn't fail the article. So is any sentence, other than a
 item's present or former name in bold or quotes, if no step is read for that name. And so is a
 heading that's numbered or in bold, if it tells readers to find an item that no step under it tries.
 
-A line that begins with a command, with a capital letter, begins a new step even if there's no full
-stop before it. Such lines are one paragraph, so a lead-in on one covers those after it. To keep it to
-one step, number them.
-
 | This | Reads as |
 |-|-|
 | "You'll find X under Y" or "X is under Y", or either with "in" | "You can find X in Y" |
@@ -76,6 +72,11 @@ one step, number them.
 | "Make sure X is on" or "off", where X is or was an item | "Turn on X" |
 | "Highlight X" or "Scroll to X", with "press OK", Enter or Select straight after it or as the next step | "Choose X". Highlighting alone opens nothing |
 | "Use the arrow keys to …", or "Press Left to …" with Left, Right, Up, Down or Menu | the command after it |
+
+**A plain line** that begins with a command, with a capital letter, is a new step even if there's no
+full stop before it. Any other line runs on from the one before, so end that with a full stop. Such
+lines are one paragraph, so a lead-in on one covers those after it, unless you number them. If a name
+such as "Change plan" may be wrapped onto a new line, put it in bold.
 
 **A choice** such as "Choose Playback or Viewing" needs both items to be there. It has a limit, since
 the next step often goes with just one of them: that step is tried only in the last one named. So if a
@@ -99,13 +100,15 @@ readers that the front matter claims. Every other sentence is tried, so "Turn of
 fails if nothing tells its readers the way there. The rule has a limit: "Turn off X in Settings"
 names a place, so it's taken for exact directions.
 
-**A table's** row is for the readers that its first cell names, or its cell under "Device" or
-"Platform". A cell is also for the readers that its column's heading names, if it just names readers,
-as "TV" and "Web (Premium only)" do and "TV (2019 models)" doesn't. In a table with such columns, a
-cell may carry on from its readers' last step or start over. But rows that are numbered under "Step",
-or as "Step 1", are a numbered list, and carry on as its items do. Steps in a cell that are numbered 1, 2, 3 are separate steps, with or without `<br>` or
-full stops. That has a limit: put a name that ends in a number in bold, or "2. Select Profile 3. Then
-wait." is cut in two.
+**In a table,** a row is for the readers that its first cell names, or its cell under "Device" or
+"Platform". Name them in every row, or in a row of their own above. A cell is also for the readers that
+its column's heading names, if it just names readers, as "TV" and "Web (Premium only)" do and "TV (2019
+models)" doesn't. In a table with such columns, a cell may carry on from its readers' last step or
+start over. But rows that are numbered under "Step", or as "Step 1", are a numbered list, and have to
+carry on. So number your rows that way if they're one set of directions.
+
+Steps in a cell that are numbered 1, 2, 3 are separate steps, with or without `<br>` or full stops. If
+a name there ends in a number, put it in bold, or "2. Select Profile 3. Then wait." is cut in two.
 
 **A link** whose address has no `://` points to another article, unless its whole text is a menu
 path, or a present or former name in the menus. Its text is never read for steps or names, and a
@@ -166,6 +169,18 @@ Box" is taken for a topic, and narrows nothing. Nor does a lead-in with such a n
 If a heading is misread, put `<!-- for: Phone, Premium -->` or `<!-- for: all -->` below it, which
 takes its place. `<!-- for: none -->` leaves a section unchecked, as for a router's settings.
 
+### Other limits
+
+| This | Is read so | Write instead |
+|-|-|-|
+| "On your TV, you can stop trailers. Open Settings." | The first sentence is a remark, so the step is tried on every device. | "On your TV, open Settings." |
+| a heading "2. Choose Playback" | It may be the second topic, so it starts over and is only listed. | "Step 2: Choose Playback" |
+| "Other devices" | It leaves out every device that an earlier heading, or an earlier lead-in under this heading, was for, even on another task or for just one plan. | the devices' names |
+| "If you can't use a TV" | It's for the TV, as "Can't watch on TV" is. | "All devices except TV" |
+| "Subtitles not on TV" | It's for the other devices. | `<!-- for: TV -->` below it |
+| a `<!-- for: … -->` comment after a step on its line | It covers the steps after that one. | the comment on a line above |
+| "Open Search, and on your TV open Settings" or "Set A to B and C to D" | A sentence can't change readers midway or set two values, so it may fail though it's right. | two sentences |
+
 ## What's proved, and what's tested
 
 Proved, for the steps, readers and menus as they were read, in any run that finishes:
@@ -196,9 +211,10 @@ The proofs begin once the text has been read, and stop at the verdict. These are
 - Reading the menu file, the front matter, Markdown and English. That includes which lines are
   headings, which devices a heading means, where directions start over, and which sentences are
   summaries.
-- Whom a lead-in, a comment or "Other devices" covers, and that a step is kept from no more readers
-  than it should be. So the proofs wouldn't notice a step that was dropped, or a device that was
-  wrongly excused from one.
+- Whom a lead-in, a comment, a table's row or column or "Other devices" covers, and that a step is
+  kept from no more readers than it should be. So the proofs wouldn't notice a step that was dropped,
+  or a device that was wrongly excused from one.
+- Which sentences are listed as `not checked`, such as a choice that a step carries on from.
 - Noticing that a file can't be read, or that a step's readers can't be worked out.
 - Whether a path is suggested for a renamed item, and whether any path is the likeliest.
 - The printed report, and getting from each verdict to the exit code.
@@ -208,5 +224,7 @@ report, and so are the readers under nested headings, comments and lead-ins. Oth
 check that each wording gets the verdict of its plain form, that an item in bold or quotes is always
 tried, listed or reported, that a summary gets the verdict and findings of prose and hides no broken
 step in the directions after it, and that adding a link to another article after a heading, a lead-in
-or a step changes no verdict. English is read by rules of thumb, so a step with an unusual verb and
+or a step changes no verdict. Directions of up to three steps are compared with a numbered list when
+they're written in cells, in rows, under numbered headings and in plain lines, and generated tables
+check each cell's readers. English is read by rules of thumb, so a step with an unusual verb and
 nothing in bold can be missed.

@@ -921,6 +921,8 @@ test "a table for other devices is no part of the lead-in before it" {
 }
 
 expect readers("| Task | TV | Web |\n|-|-|-|\n| Watch TV | Tap B | Tap C |") == "B:T C:W"
+expect readers("| Notes | TV | Web |\n|-|-|-|\n| On TV, it's blue. | Tap B | Tap C |") == "B:T C:W"
+expect readers("| Device | Premium |\n|-|-|\n| TV (2019 models) | Tap B |") == "B:T"
 expect readers("| Device | 4K |\n|-|-|\n| TV | — |\n\n1. Tap B.") == "B:TPW"
 
 test "a cell whose readers can't be worked out is a problem" {

@@ -74,15 +74,14 @@ fn Extractor.labels(
     if @label(cell, line) is some(scope) { found.push(scope) }
   }
 
-  // Beside columns for readers, the first cell may be one of theirs, or a task such as "Watch TV".
+  // Beside columns for readers, the first cell may be one of theirs, a task such as "Watch TV", or
+  // a remark.
   cell = cells[first]
   is_for_one_column =
     header.readers_at(first) is not none and header.readers.count(scope => scope is not none) > 1
-  is_task =
-    header.names_readers() and @directory.heading_scope(links.heading_words(cell)).is_silent()
-  if not is_for_one_column and not is_task and @label(cell, line) is some(scope) {
-    found.push(scope)
-  }
+  name = links.heading_words(cell[..cell.find_where(token => token.text == "(") else cell.size])
+  may_be_label = not header.names_readers() or (not is_for_one_column and @is_for_readers(name))
+  if may_be_label and @label(cell, line) is some(scope) { found.push(scope) }
 
   found
 }

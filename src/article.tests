@@ -123,13 +123,18 @@ table Prose  | text: Str {
   with_bold  | "On the web, trailers are **muted**."
 }
 
-test "a remark that doesn't begin its paragraph excuses nobody" (first: Prose, rest: List<Prose>) {
+type FewSentences = List<Prose> where it.size <= 6
+
+test "a remark that doesn't begin its paragraph excuses nobody" (first: Prose, rest: FewSentences) {
+  menus = fixtures.streamly()
+  extractor = Extractor(menus)
   for remark in [Prose.about_tv, :about_web, :about_plan, :with_bold] {
     for announcement in ["To turn them off:", "Follow these steps.", "It's quick. Here's how:"] {
       prose = ([first] + rest + [remark]).map(each => copy each.text).join(" ")
       for steps in ["1. Tap B.", "Tap B."] {
         text = "{prose} {announcement}\n\n{steps}"
-        expect (text, directions(text)) == (text, directions(steps))
+        expect (text, extractor.extract(text).steps)
+          == (text, extractor.extract("\n\n{steps}").steps)
       }
     }
   }

@@ -2,19 +2,24 @@
 // checked if any step carries on from it.
 part of article
 
-// `step` is the position of the step that seeks B.
-data Choice { sentence: Note, step: Size }
+// `steps` has the position of each step of the sentence that seeks such a B.
+data Choice { sentence: Note, steps: List<Size> }
 
 // Lists the sentence for now, to keep its place among the others. `first_step` is the first of its
 // steps.
 fn Builder.note_choices(edit self, sentence: Note, first_step: Size) {
   claim @keeps_to_headings(old self)
 
+  var alternatives = List<Size>()
   for at in first_step..@article.steps.size {
-    if @article.steps[at].action is not :seek(Target { is_alternative: true, .. }) { continue }
-    @choices.push(Choice { sentence, step: at })
-    if @article.unchecked.last() != sentence { @article.unchecked.push(sentence) }
+    if @article.steps[at].action is :seek(target) and target.is_alternative {
+      alternatives.push(at)
+    }
   }
+
+  if alternatives.is_empty() { return }
+  @choices.push(Choice { sentence, steps: alternatives })
+  if @article.unchecked.last() != sentence { @article.unchecked.push(sentence) }
 }
 
 // Takes the choices that no step carries on from off the list again.
@@ -22,7 +27,9 @@ fn Article.settle(edit self, menus: Menus, choices: [Choice]) {
   var idle = Set.of(choices.map(choice => copy choice.sentence))
   for choice in choices {
     is_carried_on = menus.devices.any(
-      device => device.plans.any(plan => carries_on(Reader { device, plan }, @steps[choice.step..]))
+      device => device.plans.any(
+        plan => choice.steps.any(at => carries_on(Reader { device, plan }, @steps[at..]))
+      )
     )
     if is_carried_on { _ = idle.swap_remove(choice.sentence) }
   }

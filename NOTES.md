@@ -1,15 +1,14 @@
 # Notes
 
 ## Open questions
-- May a cell start over in a row that's numbered as a step? A cell in a device's column may, but the
-  same steps as a numbered list may not (rule 13). The rule is kept, so there it has to carry on.
-- Under a heading "Other devices", should "On other devices, …" have no readers? That heading narrows
-  the devices, but the lead-in is taken to repeat it, so the step is tried on the heading's readers.
+- With `--since`, is a name "new to the device" if OLD had it only as an `also:` or a `was:`? It's
+  taken not to be, just as such a name isn't lost, so no rename to it is guessed.
 
 ## Rules that must always hold
 1. An article passes only if its steps work on every device and plan that it claims to cover.
 2. Directions under a heading for one device are never tested on another.
-3. Every suggested path exists in that device's menus, and is open to that reader's plan.
+3. Every suggested path exists in that device's menus, and is open to that reader's plan. With
+   `--since`, those are the menus after the release.
 4. Each step is tried on the screen where the steps before it left the reader.
 5. A finding names the step where readers first get stuck, and only the readers who do.
 6. An article that couldn't be read, or whose readers couldn't be worked out, never passes.
@@ -26,6 +25,9 @@
 13. Directions get the same verdict in a table, or in plain lines, as in a numbered list, within the
     limits in README.md.
 14. A passing remark or a topic never excuses a device from steps, within the limits in README.md.
+15. With `--since`, a reader who got through directions before the release, and gets stuck in them
+    after it, is always reported, whatever else is wrong with the article.
+16. With the same menus given twice, nothing is broken or mended.
 
 ## Other rules
 - Names are compared without regard to case, spacing, hyphens, "&" for "and" or a closing ellipsis.
@@ -63,6 +65,8 @@
 - The rule on "other devices" under a heading for some devices holds for a subheading too, unless an
   earlier subheading has named one, and in a list under a lead-in for some devices. It also holds if
   all the heading's devices have been named. The front matter alone doesn't bring it about.
+- Under a heading "Other devices", the lead-in "On other devices, …" repeats the heading, so its step
+  is tried on the heading's readers.
 - After a lead-in's steps, "Otherwise" or "If not" in the same paragraph begins steps for the readers
   whom its lead-ins left out, unless another "if" or a remark has come between. If those readers
   differ in both device and plan, the steps are for everyone.
@@ -114,3 +118,19 @@
   contradicts a heading above it.
 - In a folder, hidden files are passed over and links to folders aren't followed. Such a link counts
   as unreadable. So does a named folder with no articles. An extension may be in either case.
+
+## Other rules of `--since`
+- Both files' names for items are known in each reading, with their `also:` and `was:` names. The
+  names of the app, the devices and the plans are those of the file that it's judged against.
+- A step is the same in both readings if it's read from the same place in the article. So two steps
+  on one line are told apart, and a reader who now gets stuck earlier or later is a break.
+- A problem is the same if it has the same line and wording. Its wording, and the own names of
+  devices and plans, are compared as names are.
+- For a reader who's stuck, new directions also begin wherever they did with OLD, even if the release
+  took away the name that they begin with (rule 15). So a break may be one that the plain run only
+  shows once the step above it is mended.
+- An article that has no directions with MENUS isn't mended.
+- In the rule on renames, a path and a lost name go by items' own names. The first screen counts, and
+  screens that share a path on different plans count as one.
+- An article that's named twice is printed and counted twice, but an entry lists it once.
+- If both menus files have a mistake, only OLD's is reported.

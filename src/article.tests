@@ -957,3 +957,15 @@ test "a column's steps are for its readers, however they're numbered" {
   number = each("", "1. ", "1) ", "1 ", "Step 1 ", "(1) ")
   expect readers("| TV | Web |\n|-|-|\n| {number}Turn off B | |") == "B:T"
 }
+
+test "the items of another release are known, as former names are" {
+  menus = menu_file.parse("plan A\ndevice TV\n  Settings")
+  others = menu_file.parse("plan B\ndevice Zappo\n  Sound | also: Audio | was: Bass and treble")
+  with_former =
+    menu_file.parse("plan A\ndevice TV\n  Settings | was: Sound, Audio, Bass and treble")
+  wording = each("Make sure $ is on.", "Select [$](/a).", "On your Zappo, turn off $.")
+  text = wording.replace("$", each("sound", "audio", "bass and treble"))
+  extracted = Extractor(menus, others).extract(text)
+  expect extracted == Extractor(with_former).extract(text)
+  expect extracted != Extractor(menus).extract(text)
+}

@@ -6,14 +6,13 @@ import ./sentences { Token, spell, word_at }
 // The keys of every name in the menus, on any device.
 pub data Vocabulary { items: Set<Text>, app: List<Text>, readers: Set<Text>, longest: Size }
 
-pub fn Vocabulary.new(menus: Menus) -> Vocabulary {
+// The items of `others` are known too, as former names are.
+pub fn Vocabulary.new(menus: Menus, others: Menus = Menus {}) -> Vocabulary {
   var items = Set<Text>(), readers = Set<Text>(), longest: Size = 0
   for plan in menus.plans { readers.extend(plan.keys) }
-  for device in menus.devices {
-    readers.extend(device.name.keys)
-    for item in device.items { items.extend(item.name.keys + item.former_keys) }
-  }
-
+  for device in menus.devices { readers.extend(device.name.keys) }
+  for device in menus.devices { items.extend(device.known_keys()) }
+  for device in others.devices { items.extend(device.known_keys()) }
   for key in items { longest = max(longest, sentences.tokenize(key, 1).size) }
   Vocabulary { items, app: if menus.app is some(app) { app.keys } else { [] }, readers, longest }
 }

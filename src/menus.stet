@@ -64,6 +64,11 @@ pub fn Device.find(self, screen: Screen, key: Str, plan: Str) -> ItemId? {
   @items.find_where(item => item.screen == screen and item.answers_to(key, plan))
 }
 
+// Returns the key of every name that its items have, or used to have.
+pub fn Device.known_keys(self) -> List<Text> {
+  @items.flat_map(item => item.name.keys + item.former_keys)
+}
+
 // Whether a reader on `plan` can choose each label in turn, from the first screen, and end at `id`.
 pub spec fn Device.leads_to(self, labels: [Text], id: ItemId, plan: Text) -> Bool {
   label = labels.last() else return false

@@ -505,7 +505,14 @@ fn Builder.add_sentence(
     }
 
     for each in reading.instructions {
-      step = Step { line: each.line, sentence: sentence.text, audience, action: each.action }
+      step = Step {
+        line: each.line,
+        offset: each.offset,
+        sentence: sentence.text,
+        audience,
+        action: each.action,
+      }
+
       if each.action is :choose_last { @add_confirmation(step, sentence) } else { @add_step(step) }
     }
 

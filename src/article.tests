@@ -969,3 +969,37 @@ test "the items of another release are known, as former names are" {
   expect extracted == Extractor(with_former).extract(text)
   expect extracted != Extractor(menus).extract(text)
 }
+
+// Lists the line and the offset of each step that names Settings.
+fn places(menus: Menus, text: Str) -> List<(Int, Int?)> {
+  Extractor(menus)
+    .extract(text).steps
+    .filter(step => step.action is :seek(target) and target.key == "settings")
+    .map(step => (step.line, step.offset))
+}
+
+test "steps that share a line and a name have different offsets" {
+  text = each(
+    "Open Settings. Open Settings.",
+    "Open Settings > Settings.",
+    "Set Settings to Settings.",
+    "Start by opening Settings and opening Settings.",
+    "| TV | Web |\n|-|-|\n| Open Settings. | Open Settings. |",
+    "<h2>Step 1: Open Settings</h2><h2>Step 2: Open Settings</h2>",
+  )
+  expect places(fixtures.streamly(), text) is [first, second]
+    and first.0 == second.0
+    and first.1 != second.1
+}
+
+test "a step keeps its place when another device changes how its line is read" {
+  text = each(
+    "On your Xbox, open Search. On your TV, open Settings.",
+    "Open Settings on your TV, or open Search on your Zappo.",
+    "| Task | Everyone | Zappo |\n|-|-|-|\n| See [more help](a) | Open Settings. | Wait. |",
+    "| Task | Everyone | Zappo |\n|-|-|-|\n| | Open Settings. | Wait. |",
+  )
+  few = menu_file.parse("plan A\ndevice TV")
+  many = menu_file.parse("plan A\ndevice TV\ndevice Xbox\ndevice Zappo")
+  expect places(few, text).size == 1 and places(few, text) == places(many, text)
+}

@@ -21,6 +21,7 @@ pub data Label {
   text: Text,
   key: Text,
   line: Int,
+  offset: Int,      // that of its first token
   start: Size,      // where the name itself begins
   end: Size,        // where the sentence goes on
   is_marked: Bool,  // in bold, in quotes or the like
@@ -91,6 +92,7 @@ pub fn Vocabulary.label_at(self, tokens: [Token], from: Size) -> Label? {
     text,
     key,
     line: tokens[start].line,
+    offset: tokens[start].offset,
     start,
     end: if has_noun { end + 1 } else { end },
     is_marked,

@@ -6,7 +6,7 @@ import ./sentences { Link, Token, word_at }
 
 // Returns a block's tokens, with just one for each link to another article.
 pub fn tokenize(vocabulary: Vocabulary, addresses: Addresses, block: Block) -> List<Token> {
-  (tokens, all) = sentences.tokens_and_links(block.text, block.line)
+  (tokens, all) = sentences.tokens_and_links(block.text, block.line, block.offset)
   if all.is_empty() { return tokens }
   var folded = List<Token>(), done: Size = 0
   for link in all {

@@ -11,6 +11,7 @@ pub type Kind =
 // A block's text keeps its line breaks, so that each word's line can be worked out.
 pub data Block {
   line: Int,
+  offset: Int = 0,  // of its first token, which is past those of any block before it on its line
   indent: Int = 0,
   kind: Kind,
   text: Text,
@@ -251,6 +252,10 @@ fn Splitter.is_mid_sentence(self) -> Bool {
 }
 
 fn Splitter.start(edit self, take block: Block) {
+  if @blocks.last() is some(last) and last.line == block.line {
+    block.offset = last.offset + last.text.size
+  }
+
   @is_open = block.kind is :item(_) | :paragraph
   @blocks.push(block)
 }

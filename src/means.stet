@@ -102,7 +102,7 @@ fn Parser.add_means(edit self, means: Means, follows_command: Bool) {
       @choose_highlighted(each.line)
     } else {
       if at == 0 { @add(@tokens[means.start].line, :pause) }
-      @add(each.line, each.action)
+      @add(each.line, each.action, each.offset)
     }
   }
 

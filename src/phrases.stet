@@ -5,7 +5,7 @@ import ./labels { Label, Vocabulary }
 import ./sentences { Token, phrase_end, word_at }
 import ./steps { Action, Lookup, Target }
 
-pub data Instruction { line: Int, action: Action }
+pub data Instruction { line: Int, offset: Int?, action: Action }
 
 pub data Reading {
   instructions: List<Instruction> = [],
@@ -169,8 +169,8 @@ fn Parser.in_reach(self) -> [Token] { @tokens[@at..].first_items(sentences.reach
 fn Parser.label(self) -> Label? { @vocabulary.label_at(@tokens, @at) }
 fn Parser.begins_path(self, label: Label) -> Bool { @tokens.get(label.end)?.kind == :arrow }
 
-fn Parser.add(edit self, line: Int, take action: Action) {
-  @reading.instructions.push(Instruction { line, action })
+fn Parser.add(edit self, line: Int, take action: Action, offset: Int? = none) {
+  @reading.instructions.push(Instruction { line, offset, action })
   @reading.ends_on_highlight = false
 }
 
@@ -316,7 +316,7 @@ fn Parser.add_values(edit self, item: Label, values: [Part]) {
     }
 
     @reading.named.push(label.key)
-    @add(label.line, :seek(Target(label.text, :value_of_last, enters: false)))
+    @add(label.line, :seek(Target(label.text, :value_of_last, enters: false)), label.offset)
   }
 }
 
@@ -506,12 +506,13 @@ fn Parser.add_parts(edit self, verb: Verb, parts: [Part]) {
     }
 
     if lookup is :in_view_or_behind and (@is_first_screen(label) or @is_app(label)) {
-      @add(label.line, :start_over)
+      @add(label.line, :start_over, label.offset)
     } else if (label.key == "back" and not label.is_known) or is_previous_screen(label) {
       @add_back(label.line)
     } else {
-      target = Target(label.text, lookup, enters)
-      @add(label.line, :seek(Target { ..target, is_alternative: part.link is :alternative }))
+      is_alternative = part.link is :alternative
+      target = Target { ..Target(label.text, lookup, enters), is_alternative }
+      @add(label.line, :seek(target), label.offset)
     }
   }
 }

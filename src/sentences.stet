@@ -14,6 +14,7 @@ pub data Token {
   text: Text,
   lower: Text,
   line: Int,
+  offset: Int,  // It counts tokens, and tells this one from any other on its line.
   follows_space: Bool,
   begins_line: Bool,
   span: Size?,  // Tokens inside the same pair of marks have the same number.
@@ -23,6 +24,11 @@ pub data Token {
 // Its own text is one that no word can have, so nothing that looks for words sees into it.
 pub fn Token.link(words: [Token]) -> Token {
   Token { ..words[0], kind: :link(words), text: "link[]", lower: "link[]", span: none }
+}
+
+// Returns the offset of whatever comes next.
+pub fn Token.end(self) -> Int {
+  @offset + (if @kind is :link(words) { words.size } else { 1 })
 }
 
 pub fn Token.is_capitalized(self) -> Bool {
@@ -146,9 +152,9 @@ pub data Link { start: Size, end: Size, destination: Destination }
 
 pub fn tokenize(text: Str, line: Int) -> List<Token> { tokens_and_links(text, line).0 }
 
-pub fn tokens_and_links(text: Str, line: Int) -> (List<Token>, List<Link>) {
+pub fn tokens_and_links(text: Str, line: Int, offset: Int = 0) -> (List<Token>, List<Link>) {
   unescaped = html.unescape(text)
-  var scanner = Scanner { rest: unescaped, line }
+  var scanner = Scanner { rest: unescaped, line, offset }
   while scanner.rest.decode_char(0) is some((char, _)) { scanner.scan(char) }
   (scanner.tokens, scanner.links)
 }
@@ -189,6 +195,7 @@ pub const arrows: List<Text> = [
 type Scanner {
   rest: Str,
   line: Int,
+  offset: Int,  // of the first token
   tokens: List<Token> = [],
   open: List<(Mark, Size)> = [],  // each with the position of its first token
   follows_space: Bool = false,
@@ -242,6 +249,7 @@ fn Scanner.emit(edit self, kind: Kind, size: Size) {
     text,
     lower,
     line: @line,
+    offset: @offset + @tokens.size,
     follows_space: @follows_space,
     begins_line: @begins_line,
     span,

@@ -86,7 +86,15 @@ pub type Action =
   // A break in the text, after which the directions may either carry on or start over.
   | pause
 
-pub data Step { line: Int, sentence: Text, audience: Audience, action: Action }
+pub data Step {
+  line: Int,
+  // That of the name which it was read from. With the line, it identifies the step whichever menus
+  // the article is read with.
+  offset: Int? = none,
+  sentence: Text,
+  audience: Audience,
+  action: Action,
+}
 
 pub fn Action.describe(self) -> Text {
   match self {

@@ -35,9 +35,13 @@ fn Extractor.table_passage(self, addresses: Addresses, blocks: [Block]) -> Passa
 }
 
 fn Extractor.cell_tokens(self, addresses: Addresses, row: Block) -> List<List<Token>> {
+  // A token has the offset that it has in the row's own text, where a sign parts the cells.
+  var offset = 0
   row.cells.map(text => {
-    cell = Block { line: row.line, kind: :paragraph, text }
-    links.tokenize(@vocabulary, addresses, cell)
+    cell = Block { line: row.line, offset, kind: :paragraph, text }
+    tokens = links.tokenize(@vocabulary, addresses, cell)
+    offset = (tokens.last()?.end() else offset) + 1
+    tokens
   })
 }
 

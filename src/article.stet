@@ -28,7 +28,7 @@ pub data Article {
 }
 
 // What's needed to read articles about one set of menus.
-pub type Extractor { menus: read Menus, vocabulary: Vocabulary, directory: Directory }
+pub type Extractor { pub readonly menus: read Menus, vocabulary: Vocabulary, directory: Directory }
 
 // `others` are the menus of another release, of which only the items' names are used.
 pub fn Extractor.new(menus: Menus, others: Menus = Menus {}) -> Extractor {

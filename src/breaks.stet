@@ -1,5 +1,5 @@
 // Works out what a release of the menus does to one article.
-import ./article { Article, Note }
+import ./article { Article, Extractor, Note }
 import ./menus { Menus }
 import ./names
 import ./steps { Step }
@@ -9,7 +9,26 @@ import ./walk { Reader }
 // An article as it's read with the menus before a release, or with those after it.
 pub data Edition { menus: read Menus, article: Article }
 
-pub type Effect = broken | mended | already_failing | unaffected
+// What's needed to read articles about the menus before a release and after it.
+pub type Release { earlier: Extractor, later: Extractor }
+
+pub fn Release.new(earlier: Menus, later: Menus) -> Release {
+  Release { earlier: Extractor(earlier, others: later), later: Extractor(later, others: earlier) }
+}
+
+// Returns the editions before and after.
+pub fn Release.read(self, text: Str) -> (Edition, Edition) {
+  before = Edition { menus: @earlier.menus, article: @earlier.extract(text) }
+  after = Edition { menus: @later.menus, article: @later.extract(text) }
+  (before, after)
+}
+
+pub table Effect  | words: Str {
+  broken          | "broken"
+  mended          | "mended"
+  already_failing | "already failing"
+  unaffected      | "unaffected"
+}
 
 // The findings and the problems are those that are new with the release.
 pub data Impact { effect: Effect, findings: List<Finding>, problems: List<Note> }

@@ -1,4 +1,3 @@
-import ./article { Extractor }
 import ./menu_file
 
 // Gives the effect, and then the line of each break with its reader. The menus are written on one
@@ -6,8 +5,8 @@ import ./menu_file
 fn summary(old_outline: Str, new_outline: Str, text: Str) -> Text {
   earlier = menu_file.parse(old_outline.replace(";", "\n"))
   later = menu_file.parse(new_outline.replace(";", "\n"))
-  before = Edition { menus: earlier, article: Extractor(earlier, later).extract(text) }
-  after = Edition { menus: later, article: Extractor(later, earlier).extract(text) }
+  release = Release(earlier, later)
+  (before, after) = release.read(text)
   impact = compare(before, after)
   var parts: List<Text> = [impact.effect.name]
   for problem in impact.problems { parts.push("{problem.line} problem") }

@@ -1,9 +1,10 @@
-// nowhere MENUS ARTICLE...
+// nowhere [--since OLD] MENUS ARTICLE...
 import cli
 import io
 import printf
 import system
 import ./article { Extractor }
+import ./breaks { Effect, Release }
 import ./menu_file
 import ./menus { Menus }
 import ./report
@@ -15,14 +16,17 @@ data Options {
   menus: cli.File,     // the outline of each device's menus
   articles: Articles,  // a Markdown or text file, or a folder of them
   steps: Bool,         // also list the steps that were read, and who they're for
+  since: cli.File?,    // only report what has broken or been mended since these earlier menus
 }
 
 type Articles = List<cli.File> where it.size > 0
 
-Options is cli.Cli { menus as "MENUS", articles as "ARTICLE" }
+Options is cli.Cli {
+  menus as "MENUS", articles as "ARTICLE", since as "--since OLD"
+}
 
 data Source { name: Text, path: Path }
-data Tally { outcomes: List<Outcome> = [], unreadable: Int = 0 }
+data Tally { outcomes: List<Outcome>, unreadable: Int }
 
 fn Tally.exit_code(self) -> u8 {
   claim (result == 0) == (@unreadable == 0 and not @outcomes.has(:fails_somewhere))
@@ -39,16 +43,33 @@ fn Tally.summary(self) -> Text {
     text += ", {@count(:has_no_directions)} had no directions"
   }
 
-  if @unreadable > 0 { text += ", {@unreadable} couldn't be read" }
-  text
+  text + unreadable_clause(@unreadable)
 }
 
-fn Tally.add_unreadable(edit self, message: Str) {
-  @unreadable += 1
-  _ = complain(message)
+data ReleaseTally { effects: List<Effect>, unreadable: Int }
+
+fn ReleaseTally.exit_code(self) -> u8 {
+  claim (result == 0) == (@unreadable == 0 and not @effects.has(:broken))
+  claim (result == 2) == (@unreadable != 0) and result <= 2
+
+  if @unreadable != 0 { 2 } else if @effects.has(:broken) { 1 } else { 0 }
 }
 
-fn complain(message: Str) -> u8 { io.report(2, "nowhere: {system.unquoted_line(message)}") }
+fn ReleaseTally.summary(self) -> Text {
+  counts = Effect.all.map(effect => "{@effects.count(each => each == effect)} {effect.words}")
+  counts.join(", ") + unreadable_clause(@unreadable)
+}
+
+fn unreadable_clause(count: Int) -> Text {
+  if count > 0 { ", {count} couldn't be read" } else { "" }
+}
+
+fn note_unreadable(edit count: Int, message: Str) {
+  count += 1
+  complain(message)
+}
+
+fn complain(message: Str) { _ = io.report(2, "nowhere: {system.unquoted_line(message)}") }
 
 fn is_hidden(name: Str) -> Bool { name.split('/').any(part => part.starts_with(".")) }
 
@@ -66,8 +87,13 @@ fn may_hide_articles(link: Path, name: Str) -> Bool {
   if seen is some(stat) { stat.kind is :folder } else { not is_picture(name) }
 }
 
+fn Options.names_as_menus(self, path: Path) -> Bool {
+  io.is_same_file(path, @menus.path())
+    or (@since is some(file) and io.is_same_file(path, file.path()))
+}
+
 // Lists the articles that one argument stands for.
-fn find_sources(argument: cli.File, menus_path: Path) -> List<Source> {
+fn find_sources(argument: cli.File, options: Options) -> List<Source> {
   root = argument.path()
   if io.stat(root)?.kind != :folder { return [Source { name: argument.text(), path: root }] }
   var sources = List<Source>()
@@ -79,56 +105,96 @@ fn find_sources(argument: cli.File, menus_path: Path) -> List<Source> {
     is_listed =
       is_article(entry.name) or (entry.stat.kind is :link and may_hide_articles(path, entry.name))
     if not is_listed { continue }
-    if entry.stat.kind is :file and io.is_same_file(path, menus_path) { continue }
+    if entry.stat.kind is :file and options.names_as_menus(path) { continue }
     sources.push(Source { name: "{argument.text().trim_suffix("/")}/{entry.name}", path })
   }
 
   sources
 }
 
-fn check_articles(options: Options, menus: Menus) -> Tally {
-  extractor = Extractor(menus)
-  var tally = Tally {}
+// Passes on each article's name and text. It reports those that can't be read, and counts them.
+fn for_each_article(options: Options, handle: fn(Str, Str)) -> Int {
+  var unreadable = 0
   for argument in options.articles {
-    sources = find_sources(argument, options.menus.path()) catch e {
-      tally.add_unreadable(e.unquoted())
+    sources = find_sources(argument, options) catch e {
+      note_unreadable(edit unreadable, e.unquoted())
       continue
     }
 
     if sources.is_empty() {
-      tally.add_unreadable("{argument.text()}: no articles in this folder")
+      note_unreadable(edit unreadable, "{argument.text()}: no articles in this folder")
     }
 
     for source in sources {
       text = io.read_text(source.path) catch e {
-        tally.add_unreadable(e.unquoted())
+        note_unreadable(edit unreadable, e.unquoted())
         continue
       }
 
-      article = extractor.extract(text)
-      verdict = verdicts.judge(menus, article)
-      print_lines(report.verdict_lines(menus, source.name, article, verdict))
-      if options.steps { print_lines(report.step_lines(menus, article)) }
-      tally.outcomes.push(verdict.outcome)
+      handle(source.name, text)
     }
   }
 
-  tally
+  unreadable
+}
+
+fn check_articles(options: Options, menus: Menus) -> u8 {
+  extractor = Extractor(menus)
+  var outcomes = List<Outcome>()
+  unreadable = for_each_article(options, (name, text) => {
+    article = extractor.extract(text)
+    verdict = verdicts.judge(menus, article)
+    print_lines(report.verdict_lines(menus, name, article, verdict))
+    if options.steps { print_lines(report.step_lines(menus, article)) }
+    outcomes.push(verdict.outcome)
+  })
+
+  tally = Tally { outcomes, unreadable }
+  Console.print(tally.summary())
+  tally.exit_code()
+}
+
+fn check_release(options: Options, earlier: Menus, menus: Menus) -> u8 {
+  release = Release(earlier, menus)
+  var effects = List<Effect>()
+  unreadable = for_each_article(options, (name, text) => {
+    (before, after) = release.read(text)
+    impact = breaks.compare(before, after)
+    effects.push(impact.effect)
+    if impact.effect is not :broken | :mended { return }
+    print_lines(report.impact_lines(menus, name, after.article, impact))
+    if options.steps { print_lines(report.step_lines(menus, after.article)) }
+  })
+
+  tally = ReleaseTally { effects, unreadable }
+  Console.print(tally.summary())
+  tally.exit_code()
 }
 
 fn print_lines(lines: [Text]) {
   for line in lines { Console.print(printf.replace_control_chars(line)) }
 }
 
-fn main() -> u8 {
-  options = cli.read<Options>("nowhere") catch e { return cli.report(e) }
-  outline = io.read_text(options.menus.path()) catch e { return complain(e.unquoted()) }
-  menus = menu_file.parse(outline) catch mistake {
-    line: Text = if mistake.line is some(number) { ":{number}" } else { "" }
-    return complain("{options.menus.text()}{line}: {mistake.message}")
+// Returns none, once it has said why, if the file can't be read or has a mistake.
+fn read_menus(file: cli.File) -> Menus? {
+  outline = io.read_text(file.path()) catch e {
+    complain(e.unquoted())
+    return none
   }
 
-  tally = check_articles(options, menus)
-  Console.print(tally.summary())
-  tally.exit_code()
+  menu_file.parse(outline) catch mistake {
+    line: Text = if mistake.line is some(number) { ":{number}" } else { "" }
+    complain("{file.text()}{line}: {mistake.message}")
+    return none
+  }
+}
+
+fn main() -> u8 {
+  options = cli.read<Options>("nowhere") catch e { return cli.report(e) }
+  if options.since is some(file) {
+    earlier = read_menus(file) else return 2
+    check_release(options, earlier, read_menus(options.menus) else return 2)
+  } else {
+    check_articles(options, read_menus(options.menus) else return 2)
+  }
 }

@@ -858,3 +858,96 @@ test "a plain line that begins with any verb is a step of its own" with scenario
     """
   expect_report(articles, 1, printed, viewing_menus, extension: "txt")
 }
+
+const old_menus = """
+  plan Basic
+  plan Premium
+  device TV
+    Settings
+      Playback
+        Video quality
+          Auto
+          Ultra HD | plans: Premium
+      Viewing
+        Autoplay previews
+        Subtitles
+  device Web
+    Settings
+      Playback
+        Autoplay previews
+        Language
+  """
+
+// The TV's Autoplay previews goes from Viewing to Playback.
+const previews_moved = old_menus.replace(
+  "    Viewing\n      Autoplay previews\n",
+  "      Autoplay previews\n    Viewing\n",
+)
+
+// Directions that open Settings, select a screen and end with this step.
+fn in_settings(readers: Str, screen: Str, last: Str = "Turn off **Autoplay previews**.") -> Text {
+  "## On {readers}\n\n1. Open **Settings**.\n2. Select **{screen}**.\n3. {last}\n"
+}
+
+const billing = "## On the web\n\n1. Open **Settings**.\n2. Select **Billing**.\n"
+
+// Checks the articles, as a.md, b.md and so on, against a release that follows `old_menus`.
+fn expect_release(menu_text: Str, articles: [Text], exit_code: u8, printed: Str, flags: Str = "") {
+  with_tool(() => {
+    write_file("old.txt", old_menus)
+    write_file("menus.txt", menu_text)
+    files = ["a", "b", "c", "d", "e"].map(name => "{name}.md")
+    for at, text in articles { write_file(files[at], text) }
+    expect run_command("{flags} --since old.txt menus.txt {files[..articles.size].join(" ")}")
+      == CommandResult { exit_code, stdout: "{printed}\n" }
+  })
+}
+
+test "--since passes a release that breaks nothing, and lists the steps of what it mends"
+    with scenarios {
+  printed = """
+    b.md: mended
+      steps for TV (all plans):
+        line 1: carry on or start over
+        line 3: go to Settings
+        line 4: choose Playback
+        line 5: find Autoplay previews
+    0 broken, 1 mended, 1 already failing, 1 unaffected
+    """
+  articles = [billing, in_settings("your TV", "Playback"), in_settings("the web", "Playback")]
+  expect_release(previews_moved, articles, 0, printed, flags: "--steps")
+}
+
+test "--since prints a new problem, but no old one and nothing that isn't checked" with scenarios {
+  printed = """
+    a.md: BROKEN
+      a.md:1: the menus have no device or plan called "web"
+    1 broken, 0 mended, 0 already failing, 0 unaffected
+    """
+  article = "{billing}3. Relax.\n## On your Xbox\nOpen Settings."
+  expect_release(old_menus.cut_text("device Web").0, [article], 1, printed)
+}
+
+test "--since stops at either menus file that's missing or has a mistake" with scenarios {
+  with_tool(() => {
+    write_file("bad.txt", old_menus.replace("plans: Premium", "plans: Gold"))
+    (file, message) = each(
+      ("bad.txt", "bad.txt:8: no plan is called Gold"),
+      ("missing.txt", "missing.txt: no such file or folder"),
+    )
+    expect run_command("--since {each("{file} menus.txt", "menus.txt {file}")} help")
+      == CommandResult { exit_code: 2, stderr: "nowhere: {message}\n" }
+  })
+}
+
+test "--since passes over both menus files in a folder, and counts what can't be read"
+    with scenarios {
+  with_tool(() => {
+    write_file("old.txt", old_menus)
+    expect run_command("--since old.txt menus.txt . missing.md") == CommandResult {
+      exit_code: 2,
+      stdout: "0 broken, 0 mended, 0 already failing, 1 unaffected, 1 couldn't be read\n",
+      stderr: "nowhere: missing.md: no such file or folder\n",
+    }
+  })
+}

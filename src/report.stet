@@ -1,5 +1,6 @@
 // Words a verdict for the person who will mend the article.
-import ./article { Article }
+import ./article { Article, Note }
+import ./breaks { Impact }
 import ./hints { Hint }
 import ./menus { Menus }
 import ./steps { Step }
@@ -7,12 +8,7 @@ import ./verdicts { Finding, Outcome, Verdict }
 
 pub fn verdict_lines(menus: Menus, file: Str, article: Article, verdict: Verdict) -> List<Text> {
   var lines: List<Text> = ["{file}: {headline(verdict.outcome)}"]
-  for problem in verdict.problems { lines.push("  {file}:{problem.line}: {problem.text}") }
-  in_order = verdict.findings.sorted_by(finding => finding.step)
-  for findings in in_order.chunks_by(finding => finding.step) {
-    lines += finding_lines(menus, file, article.steps[findings[0].step], findings)
-  }
-
+  lines += fault_lines(menus, file, article, verdict.problems, verdict.findings)
   for note in article.unchecked { lines.push("  {file}:{note.line}: not checked: {note.text}") }
   lines
 }
@@ -21,6 +17,27 @@ table headline(outcome: Outcome) -> Str {
   :passes            => "passes"
   :fails_somewhere   => "FAILS"
   :has_no_directions => "no directions"
+}
+
+pub fn impact_lines(menus: Menus, file: Str, article: Article, impact: Impact) -> List<Text> {
+  word = if impact.effect is :broken { "BROKEN" } else { impact.effect.words }
+  ["{file}: {word}"] + fault_lines(menus, file, article, impact.problems, impact.findings)
+}
+
+fn fault_lines(
+  menus: Menus,
+  file: Str,
+  article: Article,
+  problems: [Note],
+  findings: [Finding],
+) -> List<Text> {
+  var lines = problems.map(problem => "  {file}:{problem.line}: {problem.text}")
+  in_order = findings.sorted_by(finding => finding.step)
+  for at_step in in_order.chunks_by(finding => finding.step) {
+    lines += finding_lines(menus, file, article.steps[at_step[0].step], at_step)
+  }
+
+  lines
 }
 
 // Describes one failing step, with a paragraph for each group of readers who fail in the same way.

@@ -7,7 +7,7 @@ import ./article { Extractor }
 import ./breaks { Effect, Release }
 import ./menu_file
 import ./menus { Menus }
-import ./report
+import ./report { ItemList }
 import ./verdicts { Outcome }
 
 // Follows the directions in help articles through each device's menus, and reports the steps where
@@ -156,7 +156,7 @@ fn check_articles(options: Options, menus: Menus) -> u8 {
 
 fn check_release(options: Options, earlier: Menus, menus: Menus) -> u8 {
   release = Release(earlier, menus)
-  var effects = List<Effect>()
+  var effects = List<Effect>(), items = ItemList()
   unreadable = for_each_article(options, (name, text) => {
     (before, after) = release.read(text)
     impact = breaks.compare(before, after)
@@ -164,8 +164,10 @@ fn check_release(options: Options, earlier: Menus, menus: Menus) -> u8 {
     if impact.effect is not :broken | :mended { return }
     print_lines(report.impact_lines(menus, name, after.article, impact))
     if options.steps { print_lines(report.step_lines(menus, after.article)) }
+    items.add(menus, name, after.article, impact.findings)
   })
 
+  print_lines(items.lines(menus))
   tally = ReleaseTally { effects, unreadable }
   Console.print(tally.summary())
   tally.exit_code()

@@ -951,3 +951,179 @@ test "--since passes over both menus files in a folder, and counts what can't be
     }
   })
 }
+
+test "--since prints only the broken and the mended articles" with scenarios {
+  printed = """
+    a.md: BROKEN
+      a.md:5: stuck at "Autoplay previews" in: Turn off Autoplay previews.
+        TV (all plans): not found in Settings > Viewing
+          probably moved to: Settings > Playback > Autoplay previews
+    b.md: mended
+    By item:
+      TV, "Autoplay previews": probably moved to: Settings > Playback > Autoplay previews
+        1 article: a.md
+    1 broken, 1 mended, 1 already failing, 2 unaffected
+    """
+  articles: List<Text> = [
+    in_settings("your TV", "Viewing") + "4. Pick a show.\n",
+    in_settings("your TV", "Playback"),
+    billing,
+    in_settings("the web", "Playback"),
+    "Trailers play while you browse.\n",
+  ]
+  expect_release(previews_moved, articles, 1, printed)
+}
+
+test "--since names only the readers and the steps that are newly stuck" with scenarios {
+  printed = """
+    a.md: BROKEN
+      a.md:4: stuck at "Ultra HD" in: Choose Ultra HD.
+        TV (Premium): not found in Settings > Playback > Video quality
+          nothing like it is in their menus
+    b.md: BROKEN
+      b.md:10: stuck at "Autoplay previews" in: Turn off Autoplay previews.
+        TV (all plans): not found in Settings > Viewing
+          probably moved to: Settings > Playback > Autoplay previews
+    By item:
+      TV, "Ultra HD": nothing like it is in their menus
+        1 article: a.md
+      TV, "Autoplay previews": probably moved to: Settings > Playback > Autoplay previews
+        1 article: b.md
+    2 broken, 0 mended, 1 already failing, 0 unaffected
+    """
+  articles: List<Text> = [
+    "## On your TV\n\n1. Go to **Settings > Playback > Video quality**.\n2. Choose **Ultra HD**.\n",
+    "{billing}\n{in_settings("your TV", "Viewing")}",
+    in_settings("your TV", "Viewing").replace("Settings", "Account"),
+  ]
+  menu_text = previews_moved.replace("        Ultra HD | plans: Premium\n", "")
+  expect_release(menu_text, articles, 1, printed)
+}
+
+test "--since reads a step that names an item which has been removed" with scenarios {
+  printed = """
+    a.md: BROKEN
+      a.md:5: stuck at "Subtitles" in: Make sure Subtitles is on.
+        TV (all plans): not found in Settings > Viewing
+          nothing like it is in their menus
+    b.md: BROKEN
+      b.md:4: stuck at "Subtitles" in: Select Subtitles.
+        TV (all plans): not found in Settings > Viewing
+          nothing like it is in their menus
+    By item:
+      TV, "Subtitles": nothing like it is in their menus
+        2 articles: a.md, b.md
+    2 broken, 0 mended, 0 already failing, 1 unaffected
+    """
+  articles: List<Text> = [
+    in_settings("your TV", "Viewing", "Make sure **Subtitles** is on."),
+    "## On your TV\n\n1. Go to **Settings > Viewing**.\n2. Select [Subtitles](/subtitles).\n",
+    "## On your TV\n\n1. Open **Settings**.\n2. Make sure **Bluetooth** is on.\n",
+  ]
+  expect_release(old_menus.replace("      Subtitles\n", ""), articles, 1, printed)
+}
+
+test "--since reports a new device's readers, and steps for a device that has gone" with scenarios {
+  printed = """
+    a.md: BROKEN
+      a.md:1: stuck at "Settings" in: Open Settings.
+        Phone (all plans): not found on the first screen
+          probably moved to: Profile > Settings
+    b.md: BROKEN
+      b.md:1: the menus have no device or plan called "web"
+    By item:
+      Phone, "Settings": probably moved to: Profile > Settings
+        1 article: a.md
+    2 broken, 0 mended, 1 already failing, 1 unaffected
+    """
+  articles: List<Text> = [
+    "1. Open **Settings**.\n2. Select **Playback**.\n",
+    in_settings("the web", "Playback"),
+    "## On your Xbox\n\n1. Open **Settings**.\n",
+    in_settings("your TV", "Viewing"),
+  ]
+  phone = "device Phone\n  Profile\n    Settings\n      Playback"
+  expect_release(old_menus.cut_text("device Web").0 + phone, articles, 1, printed)
+}
+
+test "the list by item puts the most articles first, and then goes by device" with scenarios {
+  printed = """
+    help/a.md: BROKEN
+      help/a.md:5: stuck at "Language" in: Select Language.
+        Web (all plans): not found in Settings > Playback
+          probably moved to: Settings > Language
+      help/a.md:11: stuck at "Autoplay previews" in: Turn off Autoplay previews.
+        TV (all plans): not found in Settings > Viewing
+          probably moved to: Settings > Playback > Autoplay previews
+    help/b.md: BROKEN
+      help/b.md:4: stuck at "subtitles" in: Turn on subtitles.
+        TV (all plans): not found in Settings > Viewing
+          probably moved to: Settings > Subtitles
+      help/b.md:9: stuck at "Subtitles" in: Turn off Subtitles.
+        TV (all plans): not found in Settings > Viewing
+          probably moved to: Settings > Subtitles
+    help/c.md: BROKEN
+      help/c.md:4: stuck at "Subtitles" in: Turn on Subtitles.
+        TV (all plans): not found in Settings > Viewing
+          probably moved to: Settings > Subtitles
+    By item:
+      TV, "subtitles": probably moved to: Settings > Subtitles
+        2 articles: help/b.md, help/c.md
+      TV, "Autoplay previews": probably moved to: Settings > Playback > Autoplay previews
+        1 article: help/a.md
+      Web, "Language": probably moved to: Settings > Language
+        1 article: help/a.md
+    3 broken, 0 mended, 0 already failing, 0 unaffected, 1 couldn't be read
+    """
+  menu_text = previews_moved
+    .replace("Viewing\n      Subtitles", "Viewing | screen\n    Subtitles")
+    .replace("      Language", "    Language")
+  language = in_settings("the web", "Playback", "Select **Language**.")
+  viewing = "## On your TV\n\n1. Go to **Settings > Viewing**.\n"
+  scenarios.run(main, autostart: false, () => {
+    write_file("help/old.txt", old_menus)
+    write_file("help/menus.txt", menu_text)
+    write_file("help/a.md", "{language}\n{in_settings("your TV", "Viewing")}")
+    write_file(
+      "help/b.md",
+      "{viewing}2. Turn on **subtitles**.\n\n{viewing}2. Turn off **Subtitles**.\n",
+    )
+    write_file("help/c.md", "{viewing}2. Turn on **Subtitles**.\n")
+    expect run_command("--since help/old.txt help/menus.txt help missing.md") == CommandResult {
+      exit_code: 2,
+      stdout: "{printed}\n",
+      stderr: "nowhere: missing.md: no such file or folder\n",
+    }
+  })
+}
+
+test "entries that tie are in the report's order, and list an article once" with scenarios {
+  plans = "plan Basic\nplan Premium\n"
+  with_tool(() => {
+    write_file("old.txt", "{plans}device TV\n  Help\ndevice Web\n  Help")
+    write_file(
+      "menus.txt",
+      """
+        {plans}device TV
+          Info
+            Help
+        device Web
+          More | plans: Basic
+            Help
+          Info | plans: Premium
+            Help
+        """,
+    )
+    write_file("a.md", "Open Help.")
+    expect run_command("--since old.txt menus.txt a.md a.md").stdout.cut_text("By item:\n").1 == """
+        TV, "Help": probably moved to: Info > Help
+          1 article: a.md
+        Web, "Help": probably moved to: Info > Help
+          1 article: a.md
+        Web, "Help": probably moved to: More > Help
+          1 article: a.md
+      2 broken, 0 mended, 0 already failing, 0 unaffected
+
+      """
+  })
+}

@@ -1,9 +1,11 @@
 // Words a verdict for the person who will mend the article.
+part item_list
+
 import ./article { Article, Note }
 import ./breaks { Impact }
 import ./hints { Hint }
 import ./menus { Menus }
-import ./steps { Step }
+import ./steps { Step, Target }
 import ./verdicts { Finding, Outcome, Verdict }
 
 pub fn verdict_lines(menus: Menus, file: Str, article: Article, verdict: Verdict) -> List<Text> {
@@ -32,21 +34,32 @@ fn fault_lines(
   findings: [Finding],
 ) -> List<Text> {
   var lines = problems.map(problem => "  {file}:{problem.line}: {problem.text}")
-  in_order = findings.sorted_by(finding => finding.step)
-  for at_step in in_order.chunks_by(finding => finding.step) {
+  for at_step in by_step(findings) {
     lines += finding_lines(menus, file, article.steps[at_step[0].step], at_step)
   }
 
   lines
 }
 
-// Describes one failing step, with a paragraph for each group of readers who fail in the same way.
-fn finding_lines(menus: Menus, file: Str, step: Step, findings: [Finding]) -> List<Text> {
+fn by_step(findings: [Finding]) -> List<List<Finding>> {
+  findings.sorted_by(finding => finding.step).group_by(finding => finding.step).values()
+}
+
+// Groups the readers who fail at one step in the same way, by their screen and their advice.
+fn paragraphs(menus: Menus, findings: [Finding]) -> Map<(Text, Text), List<Finding>> {
+  findings.group_by(finding => (screen_name(menus, finding), advice(finding.hint)))
+}
+
+fn target_of(step: Step) -> Target {
   :seek(target) = step.action else panic("only a step that seeks an item can fail")
+  target
+}
+
+// Describes one failing step.
+fn finding_lines(menus: Menus, file: Str, step: Step, findings: [Finding]) -> List<Text> {
+  target = target_of(step)
   var lines: List<Text> = ["  {file}:{step.line}: stuck at \"{target.label}\" in: {step.sentence}"]
-  for (screen, hint), group in findings.group_by(
-    finding => (screen_name(menus, finding), advice(finding.hint))
-  ) {
+  for (screen, hint), group in paragraphs(menus, findings) {
     who = readers(
       menus,
       (device, plan) => group.any(each => each.device == device and each.plan == plan),

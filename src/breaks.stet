@@ -38,7 +38,7 @@ data Spot { device_key: Text, plan_key: Text, line: Int, offset: Int? }
 
 fn Spot.new(reader: Reader, step: Step) -> Spot {
   Spot {
-    device_key: names.key(reader.device.name.text),
+    device_key: reader.device.name.key(),
     plan_key: names.key(reader.plan),
     line: step.line,
     offset: step.offset,

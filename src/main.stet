@@ -7,6 +7,7 @@ import ./article { Extractor }
 import ./breaks { Effect, Release }
 import ./menu_file
 import ./menus { Menus }
+import ./renames
 import ./report { ItemList }
 import ./verdicts { Outcome }
 
@@ -154,7 +155,8 @@ fn check_articles(options: Options, menus: Menus) -> u8 {
   tally.exit_code()
 }
 
-fn check_release(options: Options, earlier: Menus, menus: Menus) -> u8 {
+fn check_release(options: Options, earlier: Menus, later: Menus) -> u8 {
+  menus = renames.guess(earlier, later)
   release = Release(earlier, menus)
   var effects = List<Effect>(), items = ItemList()
   unreadable = for_each_article(options, (name, text) => {

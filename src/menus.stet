@@ -16,6 +16,9 @@ pub fn Name.new(text: Str, others: [Text] = []) -> Name {
   Name { text, keys }
 }
 
+// Returns the key of its own name, and not of an `also:`.
+pub fn Name.key(self) -> Text { names.key(@text) }
+
 pub fn Name.overlaps(self, other: Name) -> Bool { @keys.any(key => other.keys.has(key)) }
 
 pub data Item {
@@ -58,6 +61,8 @@ pub fn Device.add(edit self, take item: Item) -> ItemId {
   @items.push(item)
   @items.size - 1
 }
+
+pub fn Device.add_former_key(edit self, id: ItemId, key: Str) { @items[id].former_keys.push(key) }
 
 // Finds the item that a screen lists under this name, for a reader on this plan.
 pub fn Device.find(self, screen: Screen, key: Str, plan: Str) -> ItemId? {

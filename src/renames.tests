@@ -1,0 +1,67 @@
+import ./menu_file
+
+// The devices are written on one line, with a semicolon for each line break.
+fn parse(devices: Str) -> Menus {
+  menu_file.parse("plan P;plan Q;{devices}".replace(";", "\n"))
+}
+
+// Lists the former names that are guessed.
+fn guesses(old_devices: Str, new_devices: Str) -> List<Text> {
+  later = parse(new_devices)
+  var found = List<Text>()
+  for at, device in guess(parse(old_devices), later).devices {
+    for id, item in device.items {
+      for key in item.former_keys[later.devices[at].items[id].former_keys.size..] {
+        found.push("{item.name.text} was {key}")
+      }
+    }
+  }
+
+  found
+}
+
+fn on_tv(old_items: Str, new_items: Str) -> List<Text> {
+  guesses("device TV;{old_items}", "device TV;{new_items}")
+}
+
+test "the one new name on a screen takes the place of the one that's lost" {
+  expect on_tv(" A; B", " C; A") == ["C was b"]
+  expect on_tv(" A;  B; C;  D", " a;  E; c;  F") == ["E was b", "F was d"]
+  expect on_tv(" A | also: B", " C | also: D") == ["C was a"]
+}
+
+test "nothing is guessed unless just one name is lost and just one is new" {
+  expect on_tv(" A; B", " C").is_empty()
+  expect on_tv(" A", " B; C").is_empty()
+  expect on_tv(" A; B", " A").is_empty()
+  expect on_tv(" A", " A; B").is_empty()
+}
+
+test "a name that the device has anywhere, in any form, is neither lost nor new" {
+  place = each("  A", "  D | also: A", "  D | was: A")
+  expect on_tv(" A; Z", " B; Z;{place}").is_empty()
+  expect on_tv(" B; Z;{place}", " A; Z").is_empty()
+  expect on_tv(" A; B; Z", " C; Z;{place}") == ["C was b"]
+  expect on_tv(" B; Z;{place}", " A; C; Z") == ["C was b"]
+}
+
+test "an item that has a former name is no candidate" {
+  expect on_tv(" A", " B | was: X").is_empty()
+  expect on_tv(" A", " B | was: X; C") == ["C was a"]
+}
+
+test "a screen has to keep its whole path" {
+  expect on_tv(" A;  B", " C;  D") == ["C was a"]
+  expect on_tv(" A;  B;   C; Z", " A; Z;  B;   D").is_empty()
+}
+
+test "screens that share a path on different plans count as one" {
+  expect on_tv(" A | plans: P;  B; A | plans: Q;  C", " A;  D").is_empty()
+  expect on_tv(" A | plans: P;  B; A | plans: Q;  C", " A;  B;  D") == ["D was c"]
+}
+
+test "each device is compared with the one of its own name" {
+  expect guesses("device TV; A;device Web; B", "device web; A;device tv; B")
+    == ["A was b", "B was a"]
+  expect guesses("device TV; A", "device Box | also: TV; B").is_empty()
+}

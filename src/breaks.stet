@@ -1,5 +1,6 @@
 // Works out what a release of the menus does to one article.
 import ./article { Article, Extractor, Note }
+import ./beginnings
 import ./menus { Menus }
 import ./names
 import ./steps { Step }
@@ -19,7 +20,8 @@ pub fn Release.new(earlier: Menus, later: Menus) -> Release {
 // Returns the editions before and after.
 pub fn Release.read(self, text: Str) -> (Edition, Edition) {
   before = Edition { menus: @earlier.menus, article: @earlier.extract(text) }
-  after = Edition { menus: @later.menus, article: @later.extract(text) }
+  var after = Edition { menus: @later.menus, article: @later.extract(text) }
+  beginnings.keep(before.menus, before.article.steps, @later.menus, edit after.article.steps)
   (before, after)
 }
 

@@ -85,3 +85,23 @@ test "a problem is a break unless its line already had it" {
 test "a problem doesn't hide a reader who's newly stuck" {
   expect on_tv(" Audio", " Video", "# Xbox\nOpen Audio.\n# TV\nOpen Audio.") == "broken, 4 TV P"
 }
+
+test "being stuck above doesn't hide directions that have lost their first item" {
+  gap = each("\n# On your TV\n", "\n\n", "\n1. ", "\nTo hear more, ")
+  text = "Open Help.{gap}open Audio. Choose Bass."
+  line = 1 + gap.count("\n")
+  expect on_tv(" Audio;  Bass", " Sound;  Bass", text) == "broken, {line} TV P"
+  expect on_tv(" Help; Audio;  Bass", " Sound;  Bass", text) == "broken, 1 TV P, {line} TV P"
+}
+
+test "nor does it hide directions that begin with the app's old name" {
+  second = each("Open Streamly.", "1. In **Streamly**, open Audio.", "Go to **Streamly home**.")
+  (before, after) = ("app Streamly;plan P;device TV; Audio", "app Flix;plan P;device TV; Audio")
+  expect summary(before, after, "Open Help.\n{second}") == "broken, 2 TV P"
+}
+
+test "steps that the reader never got to aren't breaks" {
+  expect on_tv(" Audio", " Sound", "1. Open Help.\n2. Open Audio.") == "already_failing"
+  before = "plan P;plan Q;device TV; Audio | plans: Q"
+  expect summary(before, "plan P;plan Q;device TV", "Open Help.\n\nOpen Audio.") == "broken, 3 TV Q"
+}

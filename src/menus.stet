@@ -50,6 +50,11 @@ pub type Device {
 
 pub data Menus { app: Name? = none, plans: List<Name> = [], devices: List<Device> = [] }
 
+// Finds a device of another release in this one. An `also:` doesn't make it the same device.
+pub fn Menus.device_called(self, name: Name) -> read Device? {
+  @devices.first_where(device => device.name.key() == name.key())
+}
+
 pub fn Device.new(take name: Name, take plans: List<Text>) -> Device { Device { name, plans } }
 
 pub fn Device.add(edit self, take item: Item) -> ItemId {

@@ -6,9 +6,7 @@ import ./names
 pub fn guess(earlier: Menus, later: Menus) -> Menus {
   var guessed = copy later
   for edit device in guessed.devices {
-    if earlier.devices.first_where(each => each.name.key() == device.name.key()) is some(before) {
-      guess_for(before, edit device)
-    }
+    if earlier.device_called(device.name) is some(before) { guess_for(before, edit device) }
   }
 
   guessed

@@ -94,6 +94,8 @@ pub data Step {
   sentence: Text,
   audience: Audience,
   action: Action,
+  // those for whom directions began here before a release, but no longer would
+  began_for: List<Audience> = [],
 }
 
 pub fn Action.describe(self) -> Text {

@@ -177,6 +177,7 @@ pub fn Reader.follow(self, steps: [Step]) -> List<Snag> {
     if not @is_told(step) { continue }
     if is_lost {
       is_lost = not @begins_new_directions(position, step.action)
+        and not step.began_for.any(readers => readers.has(@device.name.text, @plan))
       position = Position { may_restart: step.action is :pause }
       if is_lost { continue }
     }

@@ -102,14 +102,18 @@ pub spec fn Reader.ends_at(self, steps: [Step]) -> Position? {
 // A reader who gets stuck is lost until new directions begin.
 spec type Progress = at(Position) | lost(follows_pause: Bool)
 
-// Where the reader tries an action, or none if they never get to it. New directions begin by
-// starting over, or by naming an item of the first screen straight after a pause.
-spec fn Reader.tries_from(self, progress: Progress, action: Action) -> Position? {
+// Where the reader tries a step, or none if they never get to it. New directions begin by starting
+// over, by naming an item of the first screen straight after a pause, or where they began before a
+// release.
+spec fn Reader.tries_from(self, progress: Progress, step: Step) -> Position? {
   match progress {
     :at(position) => position
     :lost(follows_pause) => {
-      begins_again = action is :start_over
-        or (follows_pause and action is :seek(target) and @listed_on(none, target.key) is not none)
+      begins_again = step.action is :start_over
+        or (follows_pause
+          and step.action is :seek(target)
+          and @listed_on(none, target.key) is not none)
+        or step.began_for.any(readers => @is_among(readers))
       if begins_again { on_screen(none) } else { none }
     }
   }
@@ -119,7 +123,7 @@ spec fn Reader.progress(self, steps: [Step]) -> Progress {
   last = steps.last() else return :at(on_screen(none))
   before = @progress(steps[..steps.size - 1])
   if not @is_among(last.audience) { return before }
-  position = @tries_from(before, last.action) else return :lost(last.action is :pause)
+  position = @tries_from(before, last) else return :lost(last.action is :pause)
   if @after(position, last.action) is some(next) { :at(next) } else { :lost(false) }
 }
 
@@ -128,7 +132,7 @@ spec fn Reader.progress(self, steps: [Step]) -> Progress {
 pub spec fn Reader.gets_stuck(self, steps: [Step], at: Size, screen: Screen) -> Bool {
   step = steps.get(at) else return false
   :seek(target) = step.action else return false
-  position = @tries_from(@progress(steps[..at]), step.action) else return false
+  position = @tries_from(@progress(steps[..at]), step) else return false
   @is_among(step.audience)
     and @sees(position, target) is none
     and screen == position.looks_on(target)

@@ -1,6 +1,7 @@
 // These tests run the real main on a simulated machine.
 import server/scenarios { CommandResult, run_command, write_file }
 import ./fixtures
+import ./release_model { World }
 
 fn with_tool(scene: fn()) {
   scenarios.run(main, autostart: false, () => {
@@ -1165,4 +1166,12 @@ test "--since guesses that an item was renamed, for the plans that have it" with
     .replace("Viewing", "Preferences")
     .replace("Autoplay previews\n      Language", "Trailers\n      Data saver\n      Language")
   expect_release(menu_text, articles, 1, printed)
+}
+
+test "--since agrees with a model" (world: World) with scenarios {
+  scenarios.run(main, autostart: false, () => {
+    for (name, text) in world.files() { write_file(name, text) }
+    result = run_command("--since old.txt menus.txt 0.md 1.md 2.md")
+    world.expect_report(result.stdout, result.exit_code)
+  })
 }

@@ -1,6 +1,8 @@
 import ./article { Extractor }
+import ./breaks { Release }
 import ./fixtures
 import ./menu_file
+import ./renames
 import ./report
 
 fn verdict(text: Str) -> Verdict {
@@ -370,6 +372,20 @@ const scraps =
 test "any jumble of article parts gets a verdict" (picks: List<u8>) {
   parts = scraps.split('~').list()
   _ = verdict(picks.map(pick => parts[Int(pick) % parts.size]).join(""))
+}
+
+test "the same menus twice break and mend nothing in any jumble" (picks: List<u8>) {
+  parts = "{scraps}~{cell_scraps}".split('~').map(part => copy part)
+  menus = fixtures.streamly()
+  guessed = renames.guess(menus, menus)
+  release = Release(menus, guessed)
+  (before, after) = release.read(picks.map(pick => parts[Int(pick) % parts.size][..]).join(""))
+  expect breaks.compare(before, after).effect is :already_failing | :unaffected
+  expect before.article == after.article
+
+  // No two steps could be taken for each other.
+  places = after.article.steps.filter_map(step => (step.line, try step.offset))
+  expect Set.of(places).size == places.size
 }
 
 const cell_scraps =

@@ -1168,10 +1168,17 @@ test "--since guesses that an item was renamed, for the plans that have it" with
   expect_release(menu_text, articles, 1, printed)
 }
 
-test "--since agrees with a model" (world: World) with scenarios {
+fn expect_as_modeled(world: World) {
   scenarios.run(main, autostart: false, () => {
     for (name, text) in world.files() { write_file(name, text) }
     result = run_command("--since old.txt menus.txt 0.md 1.md 2.md")
     world.expect_report(result.stdout, result.exit_code)
   })
+}
+
+test "--since agrees with a model" (world: World) with scenarios { expect_as_modeled(world) }
+
+test "--since agrees with the model on each small release" with scenarios {
+  worlds = release_model.small_worlds()
+  expect_as_modeled(worlds[each(0..worlds.size)])
 }

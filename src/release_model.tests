@@ -14,6 +14,29 @@ pub data Topic { gadget: Gadget, top: Top, leaf: Leaf, may_carry_on: Bool }
 
 pub data World { branches: List<Branch>, articles: [List<Topic>; 3] }
 
+// Generated worlds seldom have one fault straight after another. In these, each of two screens is
+// in turn missing, empty, for one plan or whole, both before and after.
+pub fn small_worlds() -> List<World> {
+  first = Topic { gadget: :tv, top: :alpha, leaf: :charlie, may_carry_on: true }
+  second = Topic { ..first, top: :bravo }
+  articles: [List<Topic>; 3] = [
+    [first, second],
+    [first, first],
+    [first, Topic { ..second, may_carry_on: false }],
+  ]
+  histories(:alpha)
+    .flat_map(one => histories(:bravo).map(other => World { branches: one + other, articles }))
+}
+
+fn histories(top: Top) -> List<List<Branch>> {
+  states(top, :before).flat_map(before => states(top, :after).map(after => before + after))
+}
+
+fn states(top: Top, era: Era) -> List<List<Branch>> {
+  whole = Branch { gadget: :tv, top, leaf: :charlie, is_premium: false, only_in: era }
+  [[], [Branch { ..whole, leaf: none }], [Branch { ..whole, is_premium: true }], [whole]]
+}
+
 const lines_per_topic = 3
 
 // With no leaf, it's whether the reader has that screen.

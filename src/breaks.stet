@@ -1,7 +1,7 @@
 // Works out what a release of the menus does to one article.
 import ./article { Article, Extractor, Note }
 import ./beginnings
-import ./menus { Menus }
+import ./menus { Device, Menus, Screen }
 import ./names
 import ./steps { Step }
 import ./verdicts { Finding }
@@ -54,13 +54,92 @@ fn Edition.spot(self, finding: Finding) -> Spot {
 
 fn gist(problem: Note) -> (Int, Text) { (problem.line, names.key(problem.text)) }
 
+// A reader whose device and plan have these names gets stuck at a step that's written in this
+// place.
+spec fn Edition.strands(self, spot: Spot) -> Bool {
+  any device in @menus.devices {
+    any plan in device.plans {
+      any at: Size, screen: Screen {
+        Reader { device, plan }.gets_stuck(@article.steps, at, screen)
+          and spot == spot_of(device, plan, @article.steps[at])
+      }
+    }
+  }
+}
+
+spec fn spot_of(device: Device, plan: Text, step: Step) -> Spot {
+  Spot {
+    device_key: names.key(device.name.text),
+    plan_key: names.key(plan),
+    line: step.line,
+    offset: step.offset,
+  }
+}
+
+fn Edition.spots(self, findings: [Finding]) -> Set<Spot> {
+  proved require every finding in findings { finding.is_sound(@menus, @article.steps) }
+  proved require verdicts.reports_everyone(findings, @menus, @article.steps)
+  claim every spot: Spot { result.has(spot) == @strands(spot) }
+  claim every finding in findings { result.has(@spot(finding)) }
+  claim result.is_empty() == findings.is_empty()
+
+  Set.of(findings.map(finding => @spot(finding)))
+}
+
 pub fn compare(before: Edition, after: Edition) -> Impact {
+  // Whatever else is wrong with the article, a reader who's stuck at a step is reported, unless
+  // they were stuck there before.
+  claim every position, device in after.menus.devices {
+    every plan in device.plans {
+      every at: Size, screen: Screen {
+        if Reader { device, plan }.gets_stuck(after.article.steps, at, screen)
+            and not before.strands(spot_of(device, plan, after.article.steps[at])) {
+          result.findings.any(
+            each => each.step == at and each.device == position and each.plan == plan
+          )
+        }
+      }
+    }
+  }
+
+  // Nobody else is, and any path that's suggested is in their menus after the release.
+  claim every finding in result.findings {
+    finding.is_sound(after.menus, after.article.steps)
+      and not before.strands(
+        spot_of(
+          after.menus.devices[finding.device],
+          finding.plan,
+          after.article.steps[finding.step],
+        )
+      )
+  }
+
+  claim (result.effect is :broken)
+    == not (result.findings.is_empty() and result.problems.is_empty())
+
+  // An article that stops working is never let through, and one that's called mended does work.
+  claim if verdicts.works_for_everyone(before.menus, before.article.steps)
+      and not verdicts.works_for_everyone(after.menus, after.article.steps) {
+    result.effect is :broken
+  }
+
+  claim if result.effect is :mended | :unaffected {
+    verdicts.works_for_everyone(after.menus, after.article.steps)
+      and after.article.problems.is_empty()
+  }
+
+  claim if identical(before, after) { result.effect is :already_failing | :unaffected }
+
   was = verdicts.judge(before.menus, before.article)
   now = verdicts.judge(after.menus, after.article)
-  old_spots = Set.of(was.findings.map(finding => before.spot(finding)))
+  old_spots = before.spots(was.findings)
   old_problems = Set.of(was.problems.map(problem => gist(problem)))
   findings = now.findings.filter(finding => not old_spots.has(after.spot(finding)))
   problems = now.problems.filter(problem => not old_problems.has(gist(problem)))
+  prove if identical(before, after) { identical(was, now) }
+  prove if identical(before, after) { findings.is_empty() }
+  prove every problem in was.problems { old_problems.has(gist(problem)) }
+  prove if identical(before, after) { problems.is_empty() }
   effect: Effect = if not findings.is_empty() or not problems.is_empty() {
     :broken
   } else if now.outcome is :fails_somewhere {

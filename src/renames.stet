@@ -1,9 +1,24 @@
 // Guesses which items a release has renamed, where nobody has written `was:`.
-import ./menus { Device, ItemId, Menus }
+import ./menus { Device, Item, ItemId, Menus }
 import ./names
+
+// They differ in nothing but their items' former names.
+spec fn looks_like(device: Device, other: Device) -> Bool {
+  device.name == other.name
+    and device.plans == other.plans
+    and device.items.size == other.items.size
+    and every id, item in device.items {
+      Item { ..item, former_keys: other.items[id].former_keys } == other.items[id]
+    }
+}
 
 // Returns the later menus, with a former name for each item that seems to have replaced another.
 pub fn guess(earlier: Menus, later: Menus) -> Menus {
+  // A guess changes nothing that a reader can see, so it can't make a step work or a path exist.
+  claim result.app == later.app and result.plans == later.plans
+  claim result.devices.size == later.devices.size
+  claim every at, device in result.devices { looks_like(device, later.devices[at]) }
+
   var guessed = copy later
   for edit device in guessed.devices {
     if earlier.device_called(device.name) is some(before) { guess_for(before, edit device) }
@@ -13,6 +28,8 @@ pub fn guess(earlier: Menus, later: Menus) -> Menus {
 }
 
 fn guess_for(before: Device, edit device: Device) {
+  claim looks_like(device, old device)
+
   added = unknown_to(before, device)
   for path, lost in unknown_to(device, before) {
     [only] = lost else continue

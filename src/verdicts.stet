@@ -11,7 +11,7 @@ pub data Finding { step: Size, device: Size, plan: Text, screen: Screen, hint: H
 pub type Outcome = passes | fails_somewhere | has_no_directions
 pub data Verdict { outcome: Outcome, findings: List<Finding>, problems: List<Note> }
 
-spec fn works_for_everyone(menus: Menus, steps: [Step]) -> Bool {
+pub spec fn works_for_everyone(menus: Menus, steps: [Step]) -> Bool {
   every device in menus.devices {
     every plan in device.plans { Reader { device, plan }.ends_at(steps) is not none }
   }
@@ -19,7 +19,7 @@ spec fn works_for_everyone(menus: Menus, steps: [Step]) -> Bool {
 
 // The step was meant for that reader, who does get stuck at it on that screen, and any path that's
 // suggested is in their own menus.
-spec fn Finding.is_sound(self, menus: Menus, steps: [Step]) -> Bool {
+pub spec fn Finding.is_sound(self, menus: Menus, steps: [Step]) -> Bool {
   step = steps.get(@step) else return false
   device = menus.devices.get(@device) else return false
   step.audience.devices.has(device.name.text)
@@ -40,7 +40,7 @@ spec fn reports(findings: [Finding], steps: [Step], at: Size, reader: Reader) ->
   }
 }
 
-spec fn reports_everyone(findings: [Finding], menus: Menus, steps: [Step]) -> Bool {
+pub spec fn reports_everyone(findings: [Finding], menus: Menus, steps: [Step]) -> Bool {
   every at, device in menus.devices {
     every plan in device.plans { reports(findings, steps, at, Reader { device, plan }) }
   }
@@ -82,6 +82,7 @@ pub fn judge(menus: Menus, article: Article) -> Verdict {
   claim if not article.problems.is_empty() { result.outcome is :fails_somewhere }
   claim every finding in result.findings { finding.is_sound(menus, article.steps) }
   claim reports_everyone(result.findings, menus, article.steps)
+  claim result.findings.is_empty() == works_for_everyone(menus, article.steps)
 
   // Having no steps for some readers is no way to pass, and nothing else keeps a right article from
   // it.

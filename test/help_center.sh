@@ -41,6 +41,15 @@ END
 
 "$PROGRAM" menus.txt help/1.md > /dev/null
 
+# A release that renames one group is told apart from the four articles that failed already.
+sed 's/Group 50$/Extras/' menus.txt > next.txt
+status=0
+timeout 60 "$PROGRAM" --since menus.txt next.txt help > report.txt || status=$?
+test "$status" = 1
+test "$(tail -n 1 report.txt)" = "20 broken, 0 mended, 4 already failing, 1976 unaffected"
+test "$(grep -c '^  [A-Za-z]*, "Group 50": probably renamed to: Area 5 > Extras$' report.txt)" = 5
+test "$(grep -c '^    20 articles: help/1500.md, ' report.txt)" = 5
+
 # A sentence of many clauses doesn't take a time that grows out of hand.
 awk 'BEGIN { for (n = 0; n < 500; n++) printf "you\047ll find **Area 0** and "; print "wait." }' > long.md
 timeout 60 "$PROGRAM" menus.txt long.md > /dev/null

@@ -26,6 +26,52 @@ its name ends in .png, .jpg, .jpeg, .gif, .svg or .webp. That has a limit, since
 be judged by its name. A link to a PDF elsewhere fails the run, so copy the file in or hide the link.
 And one to a folder is skipped if it's named like a picture, so name that folder on the command line.
 
+## What a release breaks
+
+With `--since` and the menus before a release, each article is judged against both files:
+
+    sed 's/Viewing/Watching/' example/menus.txt > tmp/next.txt
+    printf '## On your TV\nOpen Settings > Viewing.\n' > tmp/a.md
+    tmp/nowhere --since example/menus.txt tmp/next.txt tmp/a.md example/articles
+
+```
+tmp/a.md: BROKEN
+  tmp/a.md:2: stuck at "Viewing" in: Open Settings > Viewing.
+    TV (all plans): not found in Settings
+      probably renamed to: Settings > Watching
+By item:
+  TV, "Viewing": probably renamed to: Settings > Watching
+    1 article: tmp/a.md
+1 broken, 0 mended, 2 already failing, 1 unaffected
+```
+
+A **break** is a reader who's stuck at a step where they weren't stuck before, or a problem, such as
+unclear readers, that its line didn't have before. Devices and plans are matched by their own names,
+and not by `also:`, so all of a new or renamed one's readers count as not having been stuck.
+
+| An article is | If it | The report shows |
+|-|-|-|
+| broken | has a break, even if it failed before | its breaks, with only the newly stuck readers |
+| already failing | fails, and has no break | only the count |
+| mended | failed before, and now passes | its name |
+| unaffected | is none of those | only the count |
+
+The list by item puts the entries with the most articles first. `not checked` lines are left to the
+plain run, and `--steps` adds the steps of each article that's printed. It exits with 2 if a file
+can't be read or either menus file has a mistake, with 1 if an article is broken, and otherwise with 0.
+
+Both times, an item's name in either file is known, as a `was:` name is. So "Make sure X is off" breaks
+when X is removed, though the plain run no longer reads it as a step. Likewise, if only the new file
+has an X, that step is tried on the old menus too, and counts as having failed there.
+
+**A rename is guessed** if a device's screen has the same path in both files, just one of its items
+has a name that the device no longer has anywhere, and just one has no `was:` and a name that the
+device never had. The guess has a limit, since it goes by the count and not by what the names mean. An
+item that's removed while an unrelated one is added beside it is called renamed. And nothing is
+guessed for two renames on one screen, for an item that also moved, below a screen that was renamed or
+moved, or if the device has the name elsewhere. Write `was:` to settle it. A guess only changes the
+advice, and never makes a step pass.
+
 ## The menus
 
 One file lists the plans, and then each device with its items indented below it. A line that begins
@@ -205,6 +251,14 @@ Proved, for the steps, readers and menus as they were read, in any run that fini
 - Every suggested path exists in that device's menus from its first screen, and the reader's plan
   has every item on it. A finding never says that an item is gone, or only on other devices, while
   the reader's own menus have it.
+- With `--since`, the readers who are named are exactly those who get stuck at a step with the new
+  menus and didn't at that step with the old, whatever else is wrong with the article. So an article
+  that everyone got through, and somebody now doesn't, is broken. Nobody gets stuck in one that's
+  called mended or unaffected.
+- A guessed rename changes nothing in the new menus but former names, so a path that's suggested is
+  still in them.
+- If the menus and the steps that were read are the same both times, an article is neither broken nor
+  mended.
 
 The proofs begin once the text has been read, and stop at the verdict. These are only tested:
 
@@ -217,6 +271,9 @@ The proofs begin once the text has been read, and stop at the verdict. These are
 - Which sentences are listed as `not checked`, such as a choice that a step carries on from.
 - Noticing that a file can't be read, or that a step's readers can't be worked out.
 - Whether a path is suggested for a renamed item, and whether any path is the likeliest.
+- With `--since`: that the same menus give the same reading, that a step is recognized in both
+  readings, and that directions begin wherever they used to, so that an earlier fault can't hide them.
+  Also which problems are new, which articles are called mended, and which renames are guessed.
 - The printed report, and getting from each verdict to the exit code.
 
 Generated menus and articles are also compared with an independent model, as far as the printed
@@ -226,5 +283,6 @@ tried, listed or reported, that a summary gets the verdict and findings of prose
 step in the directions after it, and that adding a link to another article after a heading, a lead-in
 or a step changes no verdict. Directions of up to three steps are compared with a numbered list when
 they're written in cells, in rows, under numbered headings and in plain lines, and generated tables
-check each cell's readers. English is read by rules of thumb, so a step with an unusual verb and
-nothing in bold can be missed.
+check each cell's readers. Generated releases, and 256 small ones, are compared with a model as far
+as the printed breaks, the counts and the exit code. English is read by rules of thumb, so a step
+with an unusual verb and nothing in bold can be missed.

@@ -65,8 +65,8 @@ when X is removed, though the plain run no longer reads it as a step. Likewise, 
 has an X, that step is tried on the old menus too, and counts as having failed there.
 
 **A rename is guessed** if a device's screen has the same path in both files, just one of its items
-has a name that the device no longer has anywhere, and just one has no `was:` and a name that the
-device never had. The guess has a limit, since it goes by the count and not by what the names mean. An
+has a name that the device no longer has anywhere, and just one has no `was:` and a name that's new
+to the device. The guess has a limit, since it goes by the count and not by what the names mean. An
 item that's removed while an unrelated one is added beside it is called renamed. And nothing is
 guessed for two renames on one screen, for an item that also moved, below a screen that was renamed or
 moved, or if the device has the name elsewhere. Write `was:` to settle it. A guess only changes the

@@ -1,11 +1,16 @@
 # Notes
 
 ## Open questions
-- With `--since`, is a name "new to the device" if OLD had it only as an `also:` or a `was:`? It's
-  taken not to be, just as such a name isn't lost, so no rename to it is guessed.
+- With `--device`, should an article that has directions, but none that were read for that device,
+  ever be printed? The ticket says not. It's printed, and fails, in two cases, since the run would
+  otherwise succeed in spite of rules 1 and 6: if its front matter lists that device, and if it has a
+  problem in reading, such as unclear readers, which may hide steps for that device.
+- With `--device`, does an article pass if it fails only on other devices? It's taken to, even if the
+  fault is that its front matter lists another device that has no steps. Rule 1 is worded so.
 
 ## Rules that must always hold
-1. An article passes only if its steps work on every device and plan that it claims to cover.
+1. An article passes only if its steps work on every device and plan that it claims to cover. With
+   `--device`, the verdict is on that device alone.
 2. Directions under a heading for one device are never tested on another.
 3. Every suggested path exists in that device's menus, and is open to that reader's plan. With
    `--since`, those are the menus after the release.
@@ -28,6 +33,9 @@
 15. With `--since`, a reader who got through directions before the release, and gets stuck in them
     after it, is always reported, whatever else is wrong with the article.
 16. With the same menus given twice, nothing is broken or mended.
+17. With `--device`, every reader of that device who's stuck in the full report is in the narrowed
+    one, at the same step and with the same advice.
+18. `--device` changes no answer of a run that doesn't give it.
 
 ## Other rules
 - Names are compared without regard to case, spacing, hyphens, "&" for "and" or a closing ellipsis.
@@ -131,6 +139,14 @@
   shows once the step above it is mended.
 - An article that has no directions with MENUS isn't mended.
 - In the rule on renames, a path and a lost name go by items' own names. The first screen counts, and
-  screens that share a path on different plans count as one.
+  screens that share a path on different plans count as one. A name that OLD had only as an `also:` or
+  a `was:` isn't new to the device.
 - An article that's named twice is printed and counted twice, but an entry lists it once.
 - If both menus files have a mistake, only OLD's is reported.
+
+## Other rules of `--device`
+- NAME isn't matched in the plural, as a name in an article is, so "phones" is refused.
+- An article has directions for a device if a step that names an item is for any of its plans. A
+  sentence that's only listed as not checked doesn't count, and nor does "Go back".
+- A plan that the front matter lists, and that has no steps on any device, is reported for each device
+  that has directions, unless the full report words that as a listed device's fault.

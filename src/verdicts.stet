@@ -1,4 +1,6 @@
 // Judges an article, by following it as every one of its readers.
+part one_device
+
 import ./article { Article, Note }
 import ./hints { Hint, Missing }
 import ./menus { Device, Menus, Screen }

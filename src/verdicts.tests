@@ -34,6 +34,58 @@ test "readers who are claimed have to be given steps" {
   expect found.problems is [only] and only.text.contains("cover {readers}, but")
 }
 
+// Returns the outcomes for the TV, the phone and the web, with none where the article is left out.
+fn outcomes_by_device(text: Str) -> List<Outcome?> {
+  menus = fixtures.streamly()
+  extracted = Extractor(menus).extract(text)
+  List.filled_by(menus.devices.size, at => judge_for_device(menus, extracted, at)?.outcome)
+}
+
+test "a device's verdict is on its own readers, on all of its plans" {
+  expect outcomes_by_device("Open Settings.") == [:passes, :fails_somewhere, :passes]
+  expect outcomes_by_device("# TV\n{ultra_hd}") == [:fails_somewhere, none, none]
+  expect outcomes_by_device("# Premium on TV\n{ultra_hd}") == [:passes, none, none]
+}
+
+test "a device has no directions if none of its steps names an item" {
+  for_phone = each("", "Go back.", "Pick a show.")
+  expect outcomes_by_device("# TV\nOpen Settings.\n# Phone\n{for_phone}") == [:passes, none, none]
+}
+
+test "steps for a plan that doesn't include a device aren't for that device" {
+  menus = menu_file.parse("plan Basic\nplan Premium\ndevice TV | plans: Premium\ndevice Web")
+  extracted = Extractor(menus).extract("# Basic\nOpen **Help**.")
+  expect judge_for_device(menus, extracted, 0) is none
+  expect judge_for_device(menus, extracted, 1)?.outcome == :fails_somewhere
+}
+
+test "an article with no directions at all has the same verdict for every device" {
+  text = each("", "---\ndevices: TV\n---\nWe bill monthly.", "# On your Xbox\nOpen Settings.")
+  menus = fixtures.streamly()
+  expect judge_for_device(menus, Extractor(menus).extract(text), each(0..3)) == verdict(text)
+}
+
+test "an article whose readers are unclear fails for every device" {
+  text = each(
+    "# TV\nOpen Settings.\n# On your Pixel\nOpen Profile.",
+    "---\ndevices: TV, Phoen\n---\nOpen Settings.",
+    "# TV\nOpen Settings.\n# Phone\n<li>Profile</li>",
+  )
+  expect outcomes_by_device(text) == [:fails_somewhere, :fails_somewhere, :fails_somewhere]
+}
+
+test "readers who are claimed and given no steps fail the article on their own device" {
+  expect outcomes_by_device("---\ndevices: TV, Phone\n---\n# TV\nOpen Settings.")
+    == [:passes, :fails_somewhere, none]
+
+  premium_on_tv = "# Premium on TV\nOpen Settings.\n"
+  expect outcomes_by_device("---\nplans: all\n---\n{premium_on_tv}")
+    == [:fails_somewhere, none, none]
+  expect outcomes_by_device(
+    "---\ndevices: TV, Web\nplans: all\n---\n{premium_on_tv}# Web\nOpen Settings."
+  ) == [:fails_somewhere, none, :passes]
+}
+
 test "directions that start over with a switch or a choice leave the earlier screen" {
   start = "# TV\nOpen Settings > Playback.\n\n"
   expect verdict("{start}1. Choose Search or My List.").outcome is :passes

@@ -1,4 +1,4 @@
-// nowhere [--since OLD] MENUS ARTICLE...
+// nowhere [--since OLD | --device NAME] MENUS ARTICLE...
 import cli
 import io
 import printf
@@ -18,16 +18,17 @@ data Options {
   articles: Articles,  // a Markdown or text file, or a folder of them
   steps: Bool,         // also list the steps that were read, and who they're for
   since: cli.File?,    // only report what has broken or been mended since these earlier menus
-}
+  device: Text?,       // only report on the readers of this one device
+} where device is none or since is none, "--device can't be given with --since"
 
 type Articles = List<cli.File> where it.size > 0
 
 Options is cli.Cli {
-  menus as "MENUS", articles as "ARTICLE", since as "--since OLD"
+  menus as "MENUS", articles as "ARTICLE", since as "--since OLD", device as "--device NAME"
 }
 
 data Source { name: Text, path: Path }
-data Tally { outcomes: List<Outcome>, unreadable: Int }
+data Tally { outcomes: List<Outcome>, left_out: Int, unreadable: Int }
 
 fn Tally.exit_code(self) -> u8 {
   claim (result == 0) == (@unreadable == 0 and not @outcomes.has(:fails_somewhere))
@@ -44,6 +45,7 @@ fn Tally.summary(self) -> Text {
     text += ", {@count(:has_no_directions)} had no directions"
   }
 
+  if @left_out > 0 { text += ", {@left_out} for other devices" }
   text + unreadable_clause(@unreadable)
 }
 
@@ -139,20 +141,38 @@ fn for_each_article(options: Options, handle: fn(Str, Str)) -> Int {
   unreadable
 }
 
-fn check_articles(options: Options, menus: Menus) -> u8 {
+// `device` is the position of the only one to report on, if any.
+fn check_articles(options: Options, menus: Menus, device: Size? = none) -> u8 {
   extractor = Extractor(menus)
-  var outcomes = List<Outcome>()
+  var outcomes = List<Outcome>(), left_out = 0
   unreadable = for_each_article(options, (name, text) => {
     article = extractor.extract(text)
-    verdict = verdicts.judge(menus, article)
+    verdict = if device is some(at) {
+      verdicts.judge_for_device(menus, article, at) else {
+        left_out += 1
+        return
+      }
+    } else {
+      verdicts.judge(menus, article)
+    }
+
     print_lines(report.verdict_lines(menus, name, article, verdict))
     if options.steps { print_lines(report.step_lines(menus, article)) }
     outcomes.push(verdict.outcome)
   })
 
-  tally = Tally { outcomes, unreadable }
+  tally = Tally { outcomes, left_out, unreadable }
   Console.print(tally.summary())
   tally.exit_code()
+}
+
+fn check_device(options: Options, menus: Menus, name: Str) -> u8 {
+  device = menus.find_device(name) else {
+    complain("the menus have no device called \"{name}\"")
+    return 2
+  }
+
+  check_articles(options, menus, device)
 }
 
 fn check_release(options: Options, earlier: Menus, later: Menus) -> u8 {
@@ -193,11 +213,19 @@ fn read_menus(file: cli.File) -> Menus? {
   }
 }
 
+// A second --device is refused, but a second --since takes the place of the first.
+fn read_options() -> Options {
+  options = cli.read<Options>("nowhere")
+  if options.device is none { options } else { cli.read<Options>("nowhere", reject_repeats: true) }
+}
+
 fn main() -> u8 {
-  options = cli.read<Options>("nowhere") catch e { return cli.report(e) }
+  options = read_options() catch e { return cli.report(e) }
   if options.since is some(file) {
     earlier = read_menus(file) else return 2
     check_release(options, earlier, read_menus(options.menus) else return 2)
+  } else if options.device is some(name) {
+    check_device(options, read_menus(options.menus) else return 2, name)
   } else {
     check_articles(options, read_menus(options.menus) else return 2)
   }

@@ -1182,3 +1182,197 @@ test "--since agrees with the model on each small release" with scenarios {
   worlds = release_model.small_worlds()
   expect_as_modeled(worlds[each(0..worlds.size)])
 }
+
+const three_devices = """
+  plan Basic
+  plan Premium
+  device TV | also: smart TV, Roku
+    Search | screen
+    Settings
+      Playback
+        Video quality
+      Viewing
+        Autoplay previews
+  device Phone | also: mobile
+    Search | screen
+    Downloads | plans: Premium
+      Smart downloads
+    Profile
+      Settings
+        Playback
+          Autoplay previews
+  device Web
+    Search | screen
+    Settings
+      Playback
+        Autoplay previews
+  """
+
+const stop_previews =
+  "1. Open **Settings**.\n2. Choose **Playback**.\n3. Turn off **Autoplay previews**.\n"
+
+// Writes the articles as a.md, b.md and so on, and runs the command with `three_devices`.
+fn expect_on_three_devices(arguments: Str, articles: [Text], expected: CommandResult) {
+  scenarios.run(main, autostart: false, () => {
+    write_file("menus.txt", three_devices)
+    for at, text in articles { write_file("{["a", "b", "c", "d"][at]}.md", text) }
+    expect run_command(arguments) == expected
+  })
+}
+
+test "--device names only that device's readers, and leaves out the other findings" with scenarios {
+  stdout = """
+    a.md: FAILS
+      a.md:3: stuck at "Autoplay previews" in: Turn off Autoplay previews.
+        TV (all plans): not found in Settings > Playback
+          probably moved to: Settings > Viewing > Autoplay previews
+    b.md: passes
+    1 passed, 1 failed
+
+    """
+  expect_on_three_devices(
+    "--device {each("TV", "roku", "' Smart-tv'")} menus.txt a.md b.md",
+    [stop_previews, "Open **Search**.\n"],
+    CommandResult { exit_code: 1, stdout },
+  )
+}
+
+test "--device takes another name of the device, in any case" with scenarios {
+  stdout = """
+    a.md: FAILS
+      a.md:1: stuck at "Settings" in: Open Settings.
+        Phone (all plans): not found on the first screen
+          probably moved to: Profile > Settings
+    0 passed, 1 failed
+
+    """
+  expect_on_three_devices("--device MOBILE menus.txt a.md", [stop_previews], CommandResult {
+    exit_code: 1,
+    stdout,
+  })
+}
+
+test "--device keeps advice that names other devices, and what isn't checked" with scenarios {
+  stdout = """
+    a.md: FAILS
+      a.md:1: stuck at "Downloads" in: Open Downloads.
+        Web (all plans): not found on the first screen
+          only in the menus of: Phone
+      a.md:3: not checked: Pick a show.
+    0 passed, 1 failed
+
+    """
+  expect_on_three_devices(
+    "--device Web menus.txt a.md",
+    ["1. Open **Downloads**.\n2. Turn on **Smart downloads**.\n3. Pick a show.\n"],
+    CommandResult { exit_code: 1, stdout },
+  )
+}
+
+test "--device only counts the articles for other devices, even if they fail" with scenarios {
+  articles: List<Text> = [
+    "## On your TV\n\n{stop_previews}",
+    "## On the web\n\n{stop_previews}",
+    "## On your phone\n\nOpen **Profile > Settings**.\n",
+    "Prices are shown with tax.\n",
+  ]
+  stdout = """
+    ./c.md: passes
+    ./d.md: no directions
+    1 passed, 0 failed, 1 had no directions, 2 for other devices
+
+    """
+  expect_on_three_devices("--device Phone menus.txt .", articles, CommandResult { stdout })
+}
+
+test "--device counts what can't be read last" with scenarios {
+  articles: List<Text> = [
+    "## On your TV\n\nOpen **Settings > Viewing**.\n\n## Other devices\n\nOpen **Downloads**.\n",
+    "## On the web\n\n{stop_previews}",
+  ]
+  stdout = """
+    a.md: FAILS
+      a.md:7: stuck at "Downloads" in: Open Downloads.
+        Phone (Basic): not found on the first screen
+          only offered on: Premium
+    0 passed, 1 failed, 1 for other devices, 1 couldn't be read
+
+    """
+  expect_on_three_devices("--device Phone menus.txt a.md b.md gone.md", articles, CommandResult {
+    exit_code: 2,
+    stdout,
+    stderr: "nowhere: gone.md: no such file or folder\n",
+  })
+}
+
+test "--device lists all the steps of a printed article, and none of another" with scenarios {
+  stdout = """
+    a.md: passes
+      a.md:3: not checked: Pick a show.
+      steps for TV (all plans):
+        line 1: carry on or start over
+        line 2: go to Downloads
+      steps for Web (all plans):
+        line 4: carry on or start over
+        line 5: go to Search
+    1 passed, 0 failed, 1 for other devices
+
+    """
+  expect_on_three_devices(
+    "--steps --device Web {each("", "--steps")} menus.txt a.md b.md",
+    [
+      "# TV\nOpen Downloads.\nPick a show.\n# Web\nOpen Search.",
+      "# TV\nOpen Search.\nPick a show.",
+    ],
+    CommandResult { stdout },
+  )
+}
+
+test "--device prints unclear readers, and its own readers who have no steps" with scenarios {
+  articles: List<Text> = [
+    "# TV\nOpen Search.\n# On your Pixel\nOpen Profile.",
+    "---\ndevices: all\n---\n# TV\nOpen Search.",
+  ]
+  stdout = """
+    a.md: FAILS
+      a.md:3: the menus have no device or plan called "Pixel"
+    b.md: FAILS
+      b.md:2: the article claims to cover Phone, but has no steps for those readers
+    0 passed, 2 failed
+
+    """
+  expect_on_three_devices("--device Phone menus.txt a.md b.md", articles, CommandResult {
+    exit_code: 1,
+    stdout,
+  })
+}
+
+test "--device refuses a name that's no device's" with scenarios {
+  name = each("Premium", "Phones", "Search", "TV, Web", "all", "")
+  expect_on_three_devices(
+    "--device '{name}' menus.txt a.md",
+    ["Open **Search**.\n"],
+    CommandResult { exit_code: 2, stderr: "nowhere: the menus have no device called \"{name}\"\n" },
+  )
+}
+
+test "--device is refused twice, or with --since" with scenarios {
+  (flags, message) = each(
+    ("--device TV --device Web", "--device was given twice"),
+    ("--device TV --device=TV", "--device was given twice"),
+    ("--device TV --since menus.txt", "--device can't be given with --since"),
+    ("--since menus.txt --device TV", "--device can't be given with --since"),
+  )
+  expect_on_three_devices("{flags} menus.txt a.md", ["Open **Search**.\n"], CommandResult {
+    exit_code: 2,
+    stderr: "nowhere: {message} (see --help)\n",
+  })
+}
+
+test "other options may still be repeated" with scenarios {
+  expect_on_three_devices(
+    "--steps --steps --since gone.txt --since menus.txt menus.txt a.md",
+    ["Open **Search**.\n"],
+    CommandResult { stdout: "0 broken, 0 mended, 0 already failing, 1 unaffected\n" },
+  )
+}

@@ -55,6 +55,12 @@ pub fn Menus.device_called(self, name: Name) -> read Device? {
   @devices.first_where(device => device.name.key() == name.key())
 }
 
+// Returns the position of the device that has this name, as its own or as an `also:`.
+pub fn Menus.find_device(self, name: Str) -> Size? {
+  key = names.key(name)
+  @devices.find_where(device => device.name.keys.has(key))
+}
+
 pub fn Device.new(take name: Name, take plans: List<Text>) -> Device { Device { name, plans } }
 
 pub fn Device.add(edit self, take item: Item) -> ItemId {

@@ -306,6 +306,18 @@ test "the checker agrees with a model" (branches: List<Branch>, topics: List<Top
   expect (found.outcome is :passes) == (expected.is_empty() and not topics.is_empty())
   printed = report.verdict_lines(menus, "a.md", extracted, found)
   expect model.read_report(printed).sorted() == expected_in_print.sorted()
+
+  for at, gadget in Gadget.all {
+    is_for_others =
+      not topics.is_empty() and topics.all(topic => (topic.gadget else gadget) != gadget)
+    narrowed = judge_for_device(menus, extracted, at)
+    expect (narrowed is none) == is_for_others
+    own = narrowed else continue
+    stuck = expected_in_print.filter(line => line.starts_with(gadget.name))
+    expect (own.outcome is :passes) == (stuck.is_empty() and not topics.is_empty())
+    expect model.read_report(report.verdict_lines(menus, "a.md", extracted, own)).sorted()
+      == stuck.sorted()
+  }
 }
 
 // Returns a line for each reader that a report names, and expects each path in it to be theirs.
@@ -424,6 +436,41 @@ const scraps =
 test "any jumble of article parts gets a verdict" (picks: List<u8>) {
   parts = scraps.split('~').list()
   _ = verdict(picks.map(pick => parts[Int(pick) % parts.size]).join(""))
+}
+
+// Each device's writer reads only their own report, so no fault may fall between them.
+fn expect_shared_out(menus: Menus, text: Str) {
+  extracted = Extractor(menus).extract(text)
+  full = judge(menus, extracted)
+  var shares = List<Verdict>()
+  for at in 0..menus.devices.size {
+    if judge_for_device(menus, extracted, at) is some(share) { shares.push(share) }
+  }
+
+  expect shares.flat_map(share => copy share.findings) == full.findings
+  expect Set.of(shares.flat_map(share => copy share.problems)) == Set.of(full.problems)
+  expect shares.any(share => share.outcome == full.outcome)
+  expect shares.all(share => share.outcome == full.outcome or share.outcome is :passes)
+}
+
+test "the devices' reports add up to the full one in any jumble" (picks: List<u8>) {
+  parts = scraps.split('~').list()
+  expect_shared_out(fixtures.streamly(), picks.map(pick => parts[Int(pick) % parts.size]).join(""))
+}
+
+test "the devices' reports add up to the full one, whoever the front matter claims" {
+  menus = menu_file.parse(
+    "plan Basic\nplan Premium\ndevice TV | plans: Premium\n  Help\ndevice Web\n  Help\ndevice Phone"
+  )
+  devices = each("", "devices: TV", "devices: TV, Web", "devices: all", "devices: Xbox")
+  plans = each("", "plans: Basic", "plans: all")
+  headings = ["TV", "Web", "Premium", "Basic on Web", "Phone", "Xbox"]
+  for first in headings {
+    for second in headings {
+      steps = "# {first}\nOpen **Help**.\n# {second}\nOpen **Help**."
+      expect_shared_out(menus, "---\ntitle: Help\n{devices}\n{plans}\n---\n{steps}")
+    }
+  }
 }
 
 test "the same menus twice break and mend nothing in any jumble" (picks: List<u8>) {

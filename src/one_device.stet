@@ -1,9 +1,51 @@
 // Narrows a verdict to the readers of one device.
 part of verdicts
 
+spec fn works_on(device: Device, steps: [Step]) -> Bool {
+  every plan in device.plans { Reader { device, plan }.ends_at(steps) is not none }
+}
+
+spec fn blames_the_right_devices(findings: [Finding], menus: Menus, steps: [Step]) -> Bool {
+  every at, device in menus.devices {
+    works_on(device, steps) == every finding in findings { finding.device != at }
+  }
+}
+
+spec fn has_directions_for(device: Device, steps: [Step]) -> Bool {
+  device.plans.any(plan => has_steps_for(steps, device.name.text, plan))
+}
+
 // Returns none if the article is only for other devices. `at` is a position in the menus.
 pub fn judge_for_device(menus: Menus, article: Article, at: Size) -> Verdict? {
   require at < menus.devices.size
+
+  // The findings are the full verdict's for this device, with their screens and their advice.
+  claim every finding: Finding {
+    (result is some(own) and own.findings.has(finding))
+      == (finding.device == at and judge(menus, article).findings.has(finding))
+  }
+
+  claim (result is none)
+    == (article.steps.any(step => step.action is :seek(_))
+      and not has_directions_for(menus.devices[at], article.steps)
+      and serves_device(article, menus.devices[at])
+      and article.problems.is_empty())
+
+  // Nothing that's wrong for this device's readers is passed or left out.
+  claim result?.outcome == :fails_somewhere
+    or (works_on(menus.devices[at], article.steps) and article.problems.is_empty())
+  claim if result?.outcome == :passes {
+    has_directions_for(menus.devices[at], article.steps)
+      and serves_device(article, menus.devices[at])
+  }
+
+  // Nor does another device's stuck reader fail it.
+  claim if works_on(menus.devices[at], article.steps)
+      and has_directions_for(menus.devices[at], article.steps)
+      and serves_all_it_lists(menus, article)
+      and article.problems.is_empty() {
+    result?.outcome == :passes
+  }
 
   // All the menus are used, since the advice may name other devices.
   full = judge(menus, article)

@@ -85,6 +85,7 @@ pub fn judge(menus: Menus, article: Article) -> Verdict {
   claim every finding in result.findings { finding.is_sound(menus, article.steps) }
   claim reports_everyone(result.findings, menus, article.steps)
   claim result.findings.is_empty() == works_for_everyone(menus, article.steps)
+  claim blames_the_right_devices(result.findings, menus, article.steps)
 
   // Having no steps for some readers is no way to pass, and nothing else keeps a right article from
   // it.
@@ -117,12 +118,34 @@ fn find_all(menus: Menus, steps: [Step]) -> List<Finding> {
   claim result.is_empty() == works_for_everyone(menus, steps)
   claim every finding in result { finding.is_sound(menus, steps) }
   claim reports_everyone(result, menus, steps)
+  claim blames_the_right_devices(result, menus, steps)
 
   var findings = List<Finding>()
-  for at, device in menus.devices {
-    for plan in device.plans { findings += find_for_reader(menus, steps, at, plan) }
+  for at in 0..menus.devices.size {
+    invariant every finding in findings {
+      finding.device < at and not works_on(menus.devices[finding.device], steps)
+    }
+
+    invariant every done in 0..at {
+      works_on(menus.devices[done], steps) or any finding in findings { finding.device == done }
+    }
+
+    findings += find_for_device(menus, steps, at)
   }
 
+  findings
+}
+
+fn find_for_device(menus: Menus, steps: [Step], at: Size) -> List<Finding> {
+  require at < menus.devices.size
+  claim result.is_empty() == works_on(menus.devices[at], steps)
+  claim every finding in result { finding.device == at and finding.is_sound(menus, steps) }
+  claim every plan in menus.devices[at].plans {
+    reports(result, steps, at, Reader { device: menus.devices[at], plan })
+  }
+
+  var findings = List<Finding>()
+  for plan in menus.devices[at].plans { findings += find_for_reader(menus, steps, at, plan) }
   findings
 }
 
@@ -132,6 +155,7 @@ fn find_for_reader(menus: Menus, steps: [Step], device: Size, plan: Text) -> Lis
   claim result.is_empty()
     == (Reader { device: menus.devices[device], plan }.ends_at(steps) is not none)
   claim every finding in result { finding.is_sound(menus, steps) }
+  claim every finding in result { finding.device == device }
   claim reports(result, steps, device, Reader { device: menus.devices[device], plan })
 
   reader = Reader { device: menus.devices[device], plan }

@@ -26,6 +26,30 @@ its name ends in .png, .jpg, .jpeg, .gif, .svg or .webp. That has a limit, since
 be judged by its name. A link to a PDF elsewhere fails the run, so copy the file in or hide the link.
 And one to a folder is skipped if it's named like a picture, so name that folder on the command line.
 
+## One device's report
+
+`--device NAME` narrows the report to that device's readers, on all of its plans. NAME is the device's
+own name in the menus, or one of its `also:` names:
+
+    tmp/nowhere --device phone example/menus.txt example/articles
+
+```
+example/articles/autoplay.md: passes
+example/articles/subtitles.md: passes
+  example/articles/subtitles.md:8: not checked: Pick a show and enjoy it.
+2 passed, 0 failed, 1 for other devices
+```
+
+The findings, the verdicts and the exit code are for those readers alone, so autoplay.md passes here
+though it fails on the TV. Their screens and advice, the `not checked` lines and `--steps` are as in
+the full report. An article with no directions at all is printed as usual.
+
+An article whose directions are all for other devices is only counted, and doesn't change the exit
+code. But it's printed, and fails, if its front matter lists this device. And an article with a
+problem in reading, such as unclear readers, fails for every device, since it may have steps for any.
+
+Any other NAME is refused, and so is `--device` twice or with `--since`. A refusal exits with 2.
+
 ## What a release breaks
 
 With `--since` and the menus before a release, each article is judged against both files:
@@ -231,10 +255,10 @@ takes its place. `<!-- for: none -->` leaves a section unchecked, as for a route
 
 Proved, for the steps, readers and menus as they were read, in any run that finishes:
 
-- An article passes exactly when a step names an item, each device and plan gets through all the
-  steps that are for it, those that the front matter lists each have one that names an item, and no
-  problem was found in reading it. So it never passes if a step that was read names an item that one
-  of its readers lacks.
+- In the full report, an article passes exactly when a step names an item, each device and plan gets
+  through all the steps that are for it, those that the front matter lists each have one that names an
+  item, and no problem was found in reading it. So it never passes if a step that was read names an
+  item that one of its readers lacks.
 - A step is tried on nobody whom the front matter, or any heading above it, leaves out. A heading
   lasts until another that's no deeper, or until a `<!-- for: … -->` comment takes its place. The
   fresh start that a heading or a new list gives its own readers isn't a step.
@@ -251,6 +275,11 @@ Proved, for the steps, readers and menus as they were read, in any run that fini
 - Every suggested path exists in that device's menus from its first screen, and the reader's plan
   has every item on it. A finding never says that an item is gone, or only on other devices, while
   the reader's own menus have it.
+- With `--device`, the findings are exactly the full report's for that device, with the same steps,
+  screens and advice. An article fails if one of that device's readers gets stuck, or if a problem was
+  found in reading it. Otherwise it's left out exactly when it has directions, none are for that
+  device, and its front matter doesn't list the device. It passes only if it has directions for that
+  device, and readers who are stuck on another device don't keep it from passing.
 - With `--since`, the readers who are named are exactly those who get stuck at a step with the new
   menus and didn't at that step with the old, whatever else is wrong with the article. So an article
   that everyone got through, and somebody now doesn't, is broken. Nobody gets stuck in one that's
@@ -271,6 +300,8 @@ The proofs begin once the text has been read, and stop at the verdict. These are
 - Which sentences are listed as `not checked`, such as a choice that a step carries on from.
 - Noticing that a file can't be read, or that a step's readers can't be worked out.
 - Whether a path is suggested for a renamed item, and whether any path is the likeliest.
+- With `--device`: which device a name means, the refusals, and whose report says that a listed device
+  or plan has no steps.
 - With `--since`: that the same menus give the same reading, that a step is recognized in both
   readings, and that directions begin wherever they used to, so that an earlier fault can't hide them.
   Also which problems are new, which articles are called mended, and which renames are guessed.
@@ -284,5 +315,7 @@ step in the directions after it, and that adding a link to another article after
 or a step changes no verdict. Directions of up to three steps are compared with a numbered list when
 they're written in cells, in rows, under numbered headings and in plain lines, and generated tables
 check each cell's readers. Generated releases, and 256 small ones, are compared with a model as far
-as the printed breaks, the counts and the exit code. English is read by rules of thumb, so a step
-with an unusual verb and nothing in bold can be missed.
+as the printed breaks, the counts and the exit code. Each device's report is compared with the first
+model too, and generated cases check that the devices' findings and problems add up to the full
+report's. English is read by rules of thumb, so a step with an unusual verb and nothing in bold can be
+missed.

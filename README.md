@@ -253,53 +253,63 @@ takes its place. `<!-- for: none -->` leaves a section unchecked, as for a route
 
 ## What's proved, and what's tested
 
-Proved, for the steps, readers and menus as they were read, in any run that finishes:
+The proofs begin once the text has been read, and stop at the verdict. So each rule below is about the
+steps, readers and menus as they were read. An article that's misread can still pass when it shouldn't.
+`--steps` shows how one was read, and REVIEWS.md has examples.
 
-- In the full report, an article passes exactly when a step names an item, each device and plan gets
-  through all the steps that are for it, those that the front matter lists each have one that names an
-  item, and no problem was found in reading it. So it never passes if a step that was read names an
-  item that one of its readers lacks.
+Proved, for any run that finishes:
+
+- In the full report, an article passes exactly when all of these are true:
+  - It has directions, which means a step that names an item.
+  - Each device and plan gets through all the steps that are for it.
+  - Each device and plan that the front matter lists has directions. If it lists both, each of those
+    devices has them on each of those plans that it has. Readers who aren't listed need no steps.
+  - No problem was found in reading it.
+- An article never passes if a step names an item that one of the step's readers lacks.
 - A step is tried on nobody whom the front matter, or any heading above it, leaves out. A heading
-  lasts until another that's no deeper, or until a `<!-- for: … -->` comment takes its place. The
-  fresh start that a heading or a new list gives its own readers isn't a step.
+  lasts until another that's no deeper, or until a `<!-- for: … -->` comment takes its place.
 - Each step is tried on the screen where the reader's earlier steps left them. Choosing an item opens
   its screen, a switch or a highlight stays put, going back goes up one screen, and starting over
-  returns to the first. These rules, and where a reader looks for an item, are stated apart from the
-  code, in src/walk_rules.stet. A reader who finds an item without opening it is left where they can
-  see it, unless the step looked inside another item.
+  returns to the first. The full rules are in src/walk_rules.stet.
+- A reader who finds an item without opening it is left where they can see it, unless the step looked
+  inside another item, as "set A to B" does.
 - In the middle of directions, "choose" finds an item that's on the reader's screen, and otherwise
   only one that's pinned on a screen above it.
-- Every reader who gets stuck is in a finding for that step, which is the first that they can't
-  follow in those directions. Every finding names a reader whom the step is for and who does get
-  stuck there, and the screen that they looked on.
+- Every reader who gets stuck is reported at the first step that they can't follow, with the screen
+  that they looked on. Nobody else is reported. A stuck reader's later steps aren't tried until new
+  directions begin, so mending one fault may bring another to light.
 - Every suggested path exists in that device's menus from its first screen, and the reader's plan
-  has every item on it. A finding never says that an item is gone, or only on other devices, while
-  the reader's own menus have it.
-- With `--device`, the findings are exactly the full report's for that device, with the same steps,
-  screens and advice. An article fails if one of that device's readers gets stuck, or if a problem was
-  found in reading it. Otherwise it's left out exactly when it has directions, none are for that
-  device, and its front matter doesn't list the device. It passes only if it has directions for that
-  device, and readers who are stuck on another device don't keep it from passing.
-- With `--since`, the readers who are named are exactly those who get stuck at a step with the new
-  menus and didn't at that step with the old, whatever else is wrong with the article. So an article
-  that everyone got through, and somebody now doesn't, is broken. Nobody gets stuck in one that's
-  called mended or unaffected.
-- A guessed rename changes nothing in the new menus but former names, so a path that's suggested is
-  still in them.
-- If the menus and the steps that were read are the same both times, an article is neither broken nor
-  mended.
+  has every item on it.
+- With `--device`:
+  - The findings are exactly the full report's for that device, with the same steps, screens and advice.
+  - An article fails if one of that device's readers gets stuck, or if a problem was found in reading it.
+  - Any other article is left out exactly when it has directions, none are for that device, and its
+    front matter doesn't list the device.
+  - An article passes only if it has directions for that device. Readers who are stuck on another
+    device don't keep it from passing.
+- With `--since`:
+  - The readers who are named are exactly those who get stuck at a step with the new menus, and didn't
+    at that step with the old. But "with the old" isn't the same as a plain run on the old menus, since
+    the article is read with the new items' names known. So an article that passed before the release,
+    and fails after it, can be counted as already failing, with exit code 0.
+  - Nobody gets stuck in an article that's called mended or unaffected.
+  - A guessed rename only adds a former name, so a suggested path is still in the new menus.
+  - If the menus and the reading are the same both times, an article is neither broken nor mended.
 
-The proofs begin once the text has been read, and stop at the verdict. These are only tested:
+These are only tested:
 
 - Reading the menu file, the front matter, Markdown and English. That includes which lines are
-  headings, which devices a heading means, where directions start over, and which sentences are
-  summaries.
+  headings, which devices a heading means, where directions start over and for whom, and which
+  sentences are summaries.
+- Which spellings count as the same name.
 - Whom a lead-in, a comment, a table's row or column or "Other devices" covers, and that a step is
   kept from no more readers than it should be. So the proofs wouldn't notice a step that was dropped,
   or a device that was wrongly excused from one.
 - Which sentences are listed as `not checked`, such as a choice that a step carries on from.
 - Noticing that a file can't be read, or that a step's readers can't be worked out.
-- Whether a path is suggested for a renamed item, and whether any path is the likeliest.
+- The rest of the advice: that it's about the step's own item, that a path is the likeliest, that a
+  renamed item gets one, and which other plans or devices it names. It's proved only that the search
+  for an item never calls it gone, or only on other devices, while the reader's own menus have it.
 - With `--device`: which device a name means, the refusals, and whose report says that a listed device
   or plan has no steps.
 - With `--since`: that the same menus give the same reading, that a step is recognized in both
@@ -307,15 +317,16 @@ The proofs begin once the text has been read, and stop at the verdict. These are
   Also which problems are new, which articles are called mended, and which renames are guessed.
 - The printed report, and getting from each verdict to the exit code.
 
-Generated menus and articles are also compared with an independent model, as far as the printed
-report, and so are the readers under nested headings, comments and lead-ins. Other generated cases
-check that each wording gets the verdict of its plain form, that an item in bold or quotes is always
-tried, listed or reported, that a summary gets the verdict and findings of prose and hides no broken
-step in the directions after it, and that adding a link to another article after a heading, a lead-in
-or a step changes no verdict. Directions of up to three steps are compared with a numbered list when
-they're written in cells, in rows, under numbered headings and in plain lines, and generated tables
-check each cell's readers. Generated releases, and 256 small ones, are compared with a model as far
-as the printed breaks, the counts and the exit code. Each device's report is compared with the first
-model too, and generated cases check that the devices' findings and problems add up to the full
-report's. English is read by rules of thumb, so a step with an unusual verb and nothing in bold can be
-missed.
+Tests on generated menus and articles check that:
+
+- The full report, each device's report and a release's report agree with independent models, as do
+  the readers under nested headings, comments and lead-ins. 256 small releases are tried too.
+- The devices' findings and problems add up to the full report's.
+- Each wording gets the verdict of its plain form.
+- An item in bold or quotes is always tried, listed or reported.
+- A summary gets the verdict and findings of prose, and hides no broken step in the directions after it.
+- Adding a link to another article after a heading, a lead-in or a step changes no verdict.
+- Directions of up to three steps get the verdict of a numbered list when they're written in cells, in
+  rows, under numbered headings and in plain lines. Each cell of a table gets the right readers.
+
+English is read by rules of thumb, so a step in unusual words can be missed.

@@ -104,3 +104,96 @@ These look deliberate, or README.md or NOTES.md names them. I tried each, and ea
 - **Should a choice or a link that may be broken fail?** On the TV, after "Open Settings.", both "Choose
   Playback or Viewing. Turn off Autoplay previews." and "Go to [Billing](/billing)." are listed, and
   exit with 0.
+
+## 2027-01-08, a second look, at ef5b940
+
+The program hasn't changed since the review above, so its bugs stand, and the numbers here carry on
+from its own. I ran about 650 more articles: other menus, with odd names for items, devices and plans;
+headings and lead-ins that name several readers; topics that resemble a reader's name; words between
+the parts of a command; pictures, code and rules among the steps; front matter; the advice; and 25
+releases, some of which add, drop or rename a device or a plan. Nothing panicked, and I found no new
+bug in how `--since` compares. The menus, `⏎` and "passes" are as above.
+
+### Bugs, worst first
+
+10. **A device or a plan is dropped from a list of readers that names it** (rule 1). Each of these
+    should fail for the second reader. Seen: passes, tried only on the first.
+
+    | Article | It rightly fails with |
+    |-|-|
+    | `On your TV or a supported browser:⏎⏎1. Open Settings > Viewing.` | "or a browser", or the same words as a heading |
+    | The same under "On TV (2019 or later) and web:" or "On Roku 4 or the web:" | "## TV (2019 or later) and web" |
+    | `## TV and web player⏎Open Settings > Viewing.`, or "TV and web help" | "## TV and web" |
+    | `## Phone⏎### For Premium and Basic accounts⏎Open Downloads.` | "Basic and Premium accounts", or "plans" |
+
+11. **A few words after a name hide the rest of the command** (rules 1 and 8). Each is under the
+    heading for its device. Seen: passes.
+
+    | Article | Right, as in the plainer wording |
+    |-|-|
+    | Phone: `Tap **Profile** at the bottom, then **Preferences**.` | stuck at "Preferences", as without "at the bottom" |
+    | TV: `Open Settings. Set Video quality under Playback to Ultra HD.` | Basic and Standard are stuck, as with "Under Playback, set …" |
+    | TV: `Open Settings > Playback. Set **Video quality** on your TV to **Medium**.`, or "back to" | stuck at "Medium" |
+    | TV: `Open Settings > Playback > Video quality. Choose Auto to save data or Ultra HD for the best picture.` | Basic and Standard are stuck, as with "Auto or Ultra HD" |
+
+    It hides a release's break too. Rename the phone's Settings to Preferences, and `--since` calls
+    `## Phone⏎Tap **Profile** at the bottom, then **Settings**.` unaffected. And it fails the right
+    article `## Phone⏎1. Tap Profile at the bottom, then Settings.⏎2. Tap Playback.` at "Playback".
+
+12. **An ordinary topic in a heading excuses readers** (rule 14). README.md gives such a limit only for
+    the TV.
+    - `# Change your email or phone⏎Open Profile > Account.` Right: the TV and the web are stuck at
+      "Profile", as under "… or phone number", or the readers are called unclear. Seen: passes, tried
+      only on the phone.
+    - "## The basics" and "## Basics" are taken for the Basic plan. Give the TV's first screen
+      `Upgrade | plans: Basic`, and run `## The basics⏎On your TV, open Upgrade.` Right: Standard and
+      Premium are stuck, as under "## Overview". Seen: passes. And the right article
+      `---⏎plans: Premium⏎---⏎## The basics⏎Open Search.` fails, with no readers for its step.
+
+13. **Directions to an item that has moved pass in silence.** Each is under `## TV`, where Autoplay
+    previews isn't in Playback. Right: stuck there, or at least listed. Seen: passes.
+    - `Go to Settings > Playback to turn off Autoplay previews.` With "and" for the second "to", it
+      fails. For the release that made that move, `--since` says "unaffected", even with the name in bold.
+    - `Open Settings > Playback. To stop trailers turn off Autoplay previews.` With a comma, it fails.
+
+14. **A picture changes whom a list is for.**
+    - `On your TV:⏎⏎1. Open Settings.⏎⏎![Settings](a.png)⏎⏎2. Choose Viewing.` Right: passes, as it does
+      without the picture, since a lead-in covers its list. Seen: the phone and the web are stuck at
+      step 2. A code block that's indented under step 1 does the same.
+    - `On your TV:⏎⏎![Settings](a.png)⏎⏎1. Open Settings > Viewing.⏎⏎To stop trailers:⏎⏎1. Open Settings > Viewing.`
+      Right: the phone and the web are stuck in the second list, as without the picture. Seen: passes.
+
+15. **In a .txt file, a dividing line hides the steps above it.** Article:
+    `Open Search.⏎⏎Open Settings > Viewing.⏎----------⏎Still stuck? Write to us.` Right: the phone and
+    the web are stuck at line 3, as with a blank line before the dashes. Plain text has no underlined
+    headings of whole steps. Seen: passes, and line 3 is neither tried nor listed.
+
+16. **Some items fail when they're named exactly,** though a name in bold is to be taken whole. Both
+    should pass.
+    - Add `English [CC]` to the TV's languages, and end the directions there with `Choose **English [CC]**.`
+      Seen: stuck at "English CC", "probably renamed to: … > English [CC]". Code marks and `\[` don't help.
+    - Add `Adv. Options` to the TV's Settings. `## TV⏎Open Settings. Choose **Adv. Options**.` is stuck at "Adv".
+
+### For the owner to decide
+
+- **Should half a name's words be enough for "probably renamed"?** On the TV, "Open Settings > Sign in."
+  is pointed to Sign out, and "Audio quality" to Video quality. "Sign out of all devices" is pointed
+  to Sign out too, and the writer isn't told that the phone and the web have the real item. The paths
+  exist, but a writer who takes the advice gets a wrong article that passes.
+- **Should a misplaced list of readers be reported?** `<!-- generated -->⏎---⏎devices: TV, Web⏎---⏎## TV⏎Open Settings.`
+  passes, though without the comment it fails for having no steps for the web. And with `<!-- for: TV -->`
+  above an article's first heading and `<!-- for: Web -->` above its second, both sections are tried
+  only on the TV.
+- **Should any "Now" carry directions past a heading?**
+  `## TV⏎Open Settings > Viewing.⏎### Next episodes⏎Now that trailers are off, turn off Autoplay next episode.`
+  passes, though a reader who begins at that heading isn't told the way. "Next time you watch," does too.
+- **Should a pinned item count as inside the screen before it?** On the web, "Go to Settings > Account >
+  Phone number." passes, though Account isn't in Settings. So does "Settings > Playback > Autoplay
+  previews > Account".
+- **Should branches and breadcrumbs fail an article?** On the TV, after "1. Open Settings.", the bullets
+  "To stop trailers, choose Viewing." and "To change the quality, choose Playback." under "2. Do one of
+  these:" are walked in a row, and stick at "Playback". A first line "Help Center > Playback > Trailers"
+  leaves everyone stuck at "Center".
+- **Is the advice fast enough for large menus?** With 10 devices of 486 items and 4 plans, 2,000 right
+  articles take 0.5 s. If 838 of them have one broken step, they take 20 s, the same with `--device`,
+  and 41 s with `--since`.

@@ -1376,3 +1376,46 @@ test "other options may still be repeated" with scenarios {
     CommandResult { stdout: "0 broken, 0 mended, 0 already failing, 1 unaffected\n" },
   )
 }
+
+const help_menus = """
+  plan Basic
+  plan Premium
+  device TV | also: Roku
+    Search | screen
+    Settings
+      Playback
+        Video quality
+          Auto
+          Ultra HD | plans: Premium
+      Viewing
+        Autoplay previews
+  device Phone
+    Search | screen
+    Downloads | plans: Premium
+      Smart downloads
+    Profile
+      Settings
+        Playback
+          Autoplay previews
+  device Web | also: browser
+    Search | screen
+    Settings
+      Playback
+        Autoplay previews
+  """
+
+test "a lead-in straight after a list covers the next one" with scenarios {
+  articles = [
+    "On your TV:\n1. Open Settings.\n2. Choose Viewing.\nOn the web:\n1. Open Settings.\n2. Choose Viewing.\n",
+    "On your TV:\n- Open Settings.\n- Choose Viewing.\nOn your phone:\n- Open Profile.\n- Choose Settings.\n",
+  ]
+  printed = """
+    a.txt: FAILS
+      a.txt:6: stuck at "Viewing" in: Choose Viewing.
+        Web (all plans): not found in Settings
+          only in the menus of: TV
+    b.txt: passes
+    1 passed, 1 failed
+    """
+  expect_report(articles, 1, printed, help_menus, extension: "txt")
+}

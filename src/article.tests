@@ -1003,3 +1003,54 @@ test "a step keeps its place when another device changes how its line is read" {
   many = menu_file.parse("plan A\ndevice TV\ndevice Xbox\ndevice Zappo")
   expect places(few, text).size == 1 and places(few, text) == places(many, text)
 }
+
+test "a line that's only a lead-in reads as it does after a blank line" {
+  above = each(
+    "1. Tap A.",
+    "1. Tap A",
+    "- Turn A on",
+    "- Tap A.\n  - Tap E\n    and wait",
+    "1. Tap A.\n<!-- a -->\n\n   It's blue.",
+    "Tap A",
+    "\nOn your phone, tap A.",
+  )
+  below = each("1. Tap B.\n2. Tap C.", "- Tap B.", "\nTap B.\n\nTap C.", "Tap B\nTap C")
+  for lead_in in [
+    "On the web:",
+    "On the web",
+    "Web:",
+    "iPhone:",
+    "**On the web:**",
+    "For Premium members:",
+    "Other devices:",
+    "On your Xbox:",
+    "If you use a browser, follow these steps.",
+    "On the web or\nyour phone, do this:",
+    "On the web: [More help][more]",
+  ] {
+    form = "On your TV:\n{above}\n${lead_in}\n{below}\n\nTap D.\n\n[more]: a.md"
+    (tight, spaced) = (form.replace("$", ""), form.replace("$", "\n"))
+    expect (tight, directions(tight), problems(tight).size)
+      == (tight, directions(spaced), problems(spaced).size)
+  }
+}
+
+expect readers("> On TV:\n> 1. Tap B.\n> On the web:\n> 1. Tap C.") == "B:T C:W"
+expect readers("On TV:\n1. Tap B.\nOn the web, it's quick. Like so:\n1. Tap C.") == "B:T C:W"
+
+test "any other line stays in its item or paragraph, whoever it names" {
+  start = each(
+    "1. Tap A.\n   On the web:",
+    "1. Tap A.\nOn the web, it's blue.",
+    "1. Tap A.\nOn the web,\ntap C.",
+    "1. Tap **A**\non the web:",
+    "1. Tap Play on\nTV",
+    "1. Tap Upgrade to\nPremium",
+    "1. Tap Get\nPremium.",
+    "1. Pick a device:\nTV\nWeb",
+    "Trailers play.\nOn the web, they are muted. To turn them off:",
+  )
+  expect directions("{start}\n2. Tap B.") == directions("{start.replace("\n", " ")}\n2. Tap B.")
+}
+
+expect readers("On your TV or\nWeb:\n1. Tap B.") == "B:TW"

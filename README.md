@@ -148,6 +148,10 @@ full stop before it. Any other line runs on from the one before, so end that wit
 lines are one paragraph, so a lead-in on one covers those after it, unless you number them. If a name
 such as "Change plan" may be wrapped onto a new line, put it in bold.
 
+An unindented line that's only a lead-in, such as "On the web:", needs no blank line before it. A bare
+name such as "Premium" is taken for one too, unless the line above is plainly unfinished. So indent the
+rest of an item that you wrap.
+
 **A choice** such as "Choose Playback or Viewing" needs both items to be there. It has a limit, since
 the next step often goes with just one of them: that step is tried only in the last one named. So if a
 step carries on from a choice, the choice is listed as `not checked`. To have both ways tried, write

@@ -1,9 +1,9 @@
 // Turns an article into a list of steps, each with the readers that it's for.
-part choices, columns, headings, lead_ins, tables
+part choices, columns, headings, lead_ins, run_ons, tables
 
 import ./labels { Vocabulary }
 import ./links
-import ./markdown { Addresses, Block, Field }
+import ./markdown { Addresses, Block, Document, Field, RunOn }
 import ./menus { Menus }
 import ./numbering { Piece }
 import ./outline { Outline, Section }
@@ -36,7 +36,7 @@ pub fn Extractor.new(menus: Menus, others: Menus = Menus {}) -> Extractor {
 }
 
 pub fn Extractor.extract(self, text: Str) -> Article {
-  document = markdown.parse(text)
+  document = @document(text)
   everyone = Audience.everyone(@menus)
   var problems = List<Note>()
   if document.blocks.first_where(block => has_html_structure(block.text)) is some(block) {

@@ -1009,6 +1009,7 @@ test "a line that's only a lead-in reads as it does after a blank line" {
     "1. Tap A.",
     "1. Tap A",
     "- Turn A on",
+    "- Sign in",
     "- Tap A.\n  - Tap E\n    and wait",
     "1. Tap A.\n<!-- a -->\n\n   It's blue.",
     "Tap A",

@@ -25,7 +25,15 @@ pub data Field { line: Int, name: Text, values: List<Text> }
 // What lines such as `[reset]: /help/12` define, by the key of the name in brackets.
 pub type Addresses = Map<Text, Text>
 
-pub data Document { fields: List<Field>, blocks: List<Block>, addresses: Addresses }
+// An unindented line that's read as part of the block before it, with any that it's wrapped onto.
+pub data RunOn { line: Int, last_line: Int, text: Text, line_above: Text, is_in_item: Bool }
+
+pub data Document {
+  fields: List<Field>,
+  blocks: List<Block>,
+  addresses: Addresses,
+  run_ons: List<RunOn>,
+}
 
 // Writers often use a line in bold as the smallest kind of heading.
 pub const bold_level = 7
@@ -37,11 +45,13 @@ const rule_signs = ascii_set(" \t>|:-=+")
 const digits = ascii_set("0123456789")
 const yaml_wrapping = ascii_set(" \t[]\"'")
 
-pub fn parse(text: Str) -> Document {
+// Each line in `set_apart` is read as it would be after a blank one.
+pub fn parse(text: Str, set_apart: Set<Int> = Set()) -> Document {
   lines = text.trim_prefix("\u{feff}").lines()
   body = front_matter_size(lines)
   var splitter = Splitter {}
   for index in body..lines.size {
+    if set_apart.has(index + 1) { splitter.is_open = false }
     splitter.add_line(index + 1, lines[index], lines[index + 1..])
   }
 
@@ -50,6 +60,7 @@ pub fn parse(text: Str) -> Document {
     fields: parse_fields(lines[..body]),
     blocks: splitter.blocks,
     addresses: splitter.addresses,
+    run_ons: splitter.run_ons,
   }
 }
 
@@ -128,6 +139,7 @@ fn parse_values(list: Str) -> List<Text> {
 type Splitter {
   blocks: List<Block> = [],
   addresses: Addresses = Map(),
+  run_ons: List<RunOn> = [],
   is_open: Bool = false,  // The next line may belong to the last block.
   fence: Text? = none,    // what opened the code block that this line is in
   is_in_comment: Bool = false,
@@ -237,11 +249,40 @@ fn Splitter.add_visible(edit self, line: Int, visible: Str) {
     @is_open = false
   } else if indent == 0 and is_bold_title(text) and not @is_mid_sentence() {
     @start(Block { line, kind: :heading(bold_level), text })
-  } else if @is_open and edit @blocks.last() is some(block) {
-    block.text.add("\n{text}")
+  } else if @is_open {
+    @run_on(
+      line,
+      text,
+      is_indented: not visible[..start].replace("> ", ">").trim_chars(">").is_empty(),
+    )
   } else {
     @start(Block { line, indent, kind: :paragraph, text })
   }
+}
+
+fn Splitter.run_on(edit self, line: Int, text: Str, is_indented: Bool) {
+  edit block = @blocks.last() else panic("a block is open")
+  line_above = block.text.cut_last('\n').1 else block.text
+  is_wrap = is_wrapped(line_above, text)
+  if (is_wrap or line_above.ends_with(","))
+      and edit @run_ons.last() is some(last)
+      and last.last_line == line - 1 {
+    last.text.add("\n{text}")
+    last.last_line = line
+  } else if not is_wrap and not is_indented {
+    is_in_item = block.kind is :item(_)
+    @run_ons.push(RunOn { line, last_line: line, text, line_above, is_in_item })
+  }
+
+  block.text.add("\n{text}")
+}
+
+// Whether a line plainly carries on the sentence above it. One that begins "iPhone" may not.
+fn is_wrapped(line_above: Str, text: Str) -> Bool {
+  word = text.cut(' ').0
+  word == word.lower_ascii()
+    and text[0].is_letter()
+    and line_above.bytes.last() is not some('.' | ':' | '!' | '?')
 }
 
 fn Splitter.is_mid_sentence(self) -> Bool {

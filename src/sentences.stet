@@ -118,7 +118,7 @@ fn begins_command_line(tokens: [Token], at: Size, before: [Token]) -> Bool {
 }
 
 // After one of these a line was only wrapped, even if it goes on with a name such as "Change plan".
-fn awaits_name(before: [Token]) -> Bool {
+pub fn awaits_name(before: [Token]) -> Bool {
   last = before.last() else return false
   word = if before.size == 1 { last.lower } else { last.text }
   last.kind is :arrow

@@ -1419,3 +1419,29 @@ test "a lead-in straight after a list covers the next one" with scenarios {
     """
   expect_report(articles, 1, printed, help_menus, extension: "txt")
 }
+
+test "words that say where an item is don't hide the rest of its command" with scenarios {
+  articles = [
+    "## Phone\nTap **Profile** at the bottom, then **Preferences**.\n",
+    "## Phone\n1. Tap Profile at the bottom, then Settings.\n2. Tap Playback.\n",
+    "## TV\nOpen Settings. Set Video quality under Playback to Ultra HD.\n",
+    "## TV\nOpen Settings > Playback. Set **Video quality** on your TV to **Medium**.\n",
+  ]
+  printed = """
+    a.md: FAILS
+      a.md:2: stuck at "Preferences" in: Tap Profile at the bottom, then Preferences.
+        Phone (all plans): not found in Profile
+          nothing like it is in their menus
+    b.md: passes
+    c.md: FAILS
+      c.md:2: stuck at "Ultra HD" in: Set Video quality under Playback to Ultra HD.
+        TV (Basic): not found in Settings > Playback > Video quality
+          only offered on: Premium
+    d.md: FAILS
+      d.md:2: stuck at "Medium" in: Set Video quality on your TV to Medium.
+        TV (all plans): not found in Settings > Playback > Video quality
+          nothing like it is in their menus
+    1 passed, 3 failed
+    """
+  expect_report(articles, 1, printed, help_menus)
+}

@@ -311,3 +311,102 @@ test "a name that's wrapped onto a new line stays in its command" {
 
 expect says_in_all("Turn off Autoplay\nNext Episode\nGo back")
   == ["find Autoplay Next Episode", "go back"]
+
+// In a command, $ stands for words that say where the item before it is.
+fn expect_unhidden(command: Str, whereabouts: Str) {
+  for (first, second) in [("Picture", "Sound"), ("**Picture**", "**Sound**")] {
+    form = command.replace("A$", "{first}$").replace("B", second)
+    (text, plain) = (form.replace("$", whereabouts), form.replace("$", ""))
+    expect (text, says(text), reading(text).is_vague) == (text, says(plain), false)
+  }
+}
+
+const positions: List<Text> = [
+  " at the bottom",
+  " in the top-right corner of the screen",
+  " on the left",
+  " from the menu",
+  " near the top or the bottom",
+  " to the left of the search bar",
+  " (bottom right)",
+  ", at the top,",
+  " – in the sidebar –",
+  ", which is at the top,",
+]
+
+test "a command reads the same with words that say where on the screen its item is" {
+  whereabouts = positions[each(0..positions.size)]
+  for command in [
+    "Tap A$ then B.",
+    "Tap A$ and then B at the top, then C.",
+    "Open A$ and B.",
+    "Open A$ > B.",
+    "Choose A$ or B.",
+    "Turn off A$ and B.",
+    "Turn off A$ under **B**.",
+    "Set A$ to B.",
+    "Set C to A$ or B.",
+    "Scroll to A$ and select it.",
+    "Make sure A$ is off.",
+    "You'll find A$ under **B**.",
+    "You can open A$ followed by B.",
+    "Stop it by tapping A$ then B.",
+  ] {
+    expect_unhidden(command, whereabouts)
+  }
+}
+
+test "a command goes on after words that say anywhere else that its item is" {
+  whereabouts = each(
+    " on your TV",
+    " on your Mac or PC",
+    " on your TV, phone or browser",
+    " at the bottom of your phone",
+    " beside your name",
+    " on your TV (the gear)",
+  )
+  for command in ["Tap A$, then B.", "Open A$ and then B.", "Set A$ to B.", "Make sure A$ is on."] {
+    expect_unhidden(command, whereabouts)
+  }
+}
+
+test "a place in the middle of a command reads as it does at the start" {
+  place = each("under Playback", "in **Options > Audio**", "on the home screen", "in the app")
+  for command in [
+    "set Picture$ to High",
+    "set **A**$ to **B** or **C**",
+    "tap Picture$, then Sound",
+    "open **A**$ and then **B**, then **C**",
+    "make sure Picture$ is off",
+  ] {
+    for gap in ["", " at the top"] {
+      text = "{command.replace("$", "{gap} {place}")}."
+      expect (text, says(text)) == (text, says("{place}, {command.replace("$", "")}."))
+    }
+  }
+}
+
+expect says("Tap Profile at the bottom, then Playback under Settings.")
+  == "choose Profile; go to Settings; choose Playback"
+
+expect says("Turn off A under Settings, then Playback.") == "go to Settings; go to Playback; find A"
+
+test "what follows such words isn't always an item" {
+  rest = each(
+    "on your TV or Roku",
+    "on your Mac or PC",
+    "on your TV in Canada",
+    "at the top, and **B** appears",
+    "at the top to see B, C and D",
+    "at the top, then wait",
+  )
+  expect says("Open **A** {rest}.") == "go to A" and not reading("Open **A** {rest}.").is_vague
+}
+
+expect says("Press Back on your remote, then OK.") == "go back"
+expect says("Turn off A at Settings > Sound.").contains("go to Settings; in it, choose Sound")
+
+test "a name that may be for other readers is owned up to" {
+  text = "Tap **A** on your TV{each(" and", " or", ",")} **B**{each("", " on the web")}."
+  expect says(text) == "choose A" and reading(text).is_vague
+}

@@ -56,6 +56,8 @@
   screen afterwards, even if they don't open it.
 - A value has to be listed under its item, and a pinned item of that name won't do. One that's in
   lower case and unmarked isn't tried, and is listed as not checked if the menus have that name.
+- After "at the top" or the like, "in Canada" isn't taken for a screen, though an item, a marked name
+  or a name after "under" is. A place that follows "at the top, then B" is B's alone.
 - "Go back twice" and "press Back three times" go back that far. With no count that can be read, as in
   "until you see Search", the step goes back once, may start over, and is listed as not checked.
 - "**A** / **B**" and "**A** - **B**" try A, and are listed as not checked.

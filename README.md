@@ -143,6 +143,18 @@ heading that's numbered or in bold, if it tells readers to find an item that no 
 | "Highlight X" or "Scroll to X", with "press OK", Enter or Select straight after it or as the next step | "Choose X". Highlighting alone opens nothing |
 | "Use the arrow keys to …", or "Press Left to …" with Left, Right, Up, Down or Menu | the command after it |
 
+**Words that say where an item is** may come in the middle of a command, as in "Tap Profile at the
+bottom, then Settings" and "Set Video quality under Playback to Auto". That has limits:
+
+- They have to begin with a word such as "at", "in", "on", "under" or "bottom", or be in parentheses.
+  Other words, as in "Tap Profile to sign in, then Settings", still hide a name that has no verb of its
+  own. So write "then tap Settings".
+- After words that name no part of the screen, such as "on your TV", a name that follows "and", "or"
+  or a comma may be for other readers. It isn't tried, and is listed if it's an item or in bold.
+- In "Open A under B, then C", C comes after A. In "Turn off A under B, then C", it's a screen inside
+  B. Write "under B > C" for a place.
+- A plain name runs on into "below", "above" and the like, so put it in bold.
+
 **A plain line** that begins with a command, with a capital letter, is a new step even if there's no
 full stop before it. Any other line runs on from the one before, so end that with a full stop. Such
 lines are one paragraph, so a lead-in on one covers those after it, unless you number them. If a name

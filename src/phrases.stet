@@ -1,5 +1,5 @@
 // Reads the directions in one English sentence.
-part going_back, means, pointers, remote, wordings
+part going_back, means, pointers, remote, whereabouts, wordings
 
 import ./labels { Label, Vocabulary }
 import ./sentences { Token, phrase_end, word_at }
@@ -43,6 +43,7 @@ table Verb  | phrases: Str {
 }
 
 fn Verb.adjusts(self) -> Bool { self is :flip | :ensure | :set }
+fn Verb.opens(self) -> Bool { self is :go | :choose | :press }
 
 // Words that may come before the verb of a command.
 const preambles = "and,then,next,now,first,finally,just,simply,please,also,from there,after that,"
@@ -180,9 +181,9 @@ fn Parser.read_clause(edit self) {
     return
   }
 
-  if @eat_place() is some(place) {
+  if @place_label() is some(label) {
     // "In Canada, prices differ" names no screen.
-    label = place[0].label
+    place = @eat_series(label)
     if label.is_known or label.is_marked or place.size > 1 or @next_verb() is not none {
       @add_place(place)
     }
@@ -260,8 +261,14 @@ fn Parser.read_command(edit self, verb: Verb, is_aside: Bool) -> Bool {
     return false
   }
 
-  if verb is :ensure { _ = @eat("is") }
-  @finish_command(line, verb, parts, is_aside, is_switch)
+  if not @finish_command(line, verb, parts, is_aside, is_switch) { return false }
+  while @eat_next_parts(verb) is some(next) {
+    if not @finish_command(next[0].label.line, verb, next, is_aside: false, is_switch: is_switch) {
+      break
+    }
+  }
+
+  true
 }
 
 // Reads what follows a command's object, and adds the steps of the whole command.
@@ -273,10 +280,21 @@ fn Parser.finish_command(
   is_aside: Bool,
   is_switch: Bool = false,
 ) -> Bool {
-  values: List<Part> = if verb is :set { @eat_values() } else { [] }
+  var places = List<List<Part>>(), values = List<Part>()
+  if verb is :set {
+    places = @eat_places_before("to")
+    values = @eat_values()
+  } else if verb is :ensure {
+    places = @eat_places_before("is")
+    _ = @eat("is")
+  }
+
   if @has_loose_name() { @reading.is_vague = true }
   if @has_link_after(",|and|then|or|to") { @reading.points_at_link = true }
-  places = @eat_places()
+
+  // In "tap A under B, then C", C comes after A. In "turn off A under B, then C", it's a place.
+  places += @eat_places(stops_at_then: verb.opens())
+  if @starting_at(@past_whereabouts()).has_link_for_next() { @reading.points_at_link = true }
   if @has_link_for_place() {
     // There's no telling which screen the item is on. A step that opens it is tried all the same,
     // since those after it depend on it.
@@ -296,7 +314,9 @@ fn Parser.finish_command(
   if @is_purpose() {
     @leave_to_means(parts + values)
   } else if values.is_empty() {
-    is_chosen = @eat("and select it,and choose it,and tap it,and click it,and open it")
+    var ahead = @starting_at(@past_whereabouts())
+    is_chosen = ahead.eat("and select it,and choose it,and tap it,and click it,and open it")
+    if is_chosen { @at = ahead.at }
     @add_parts(if is_chosen { :choose } else if is_switch { :flip } else { verb }, parts)
     @reading.ends_on_highlight = verb is :highlight and not is_chosen
   } else {
@@ -378,15 +398,13 @@ fn Parser.is_app(self, label: Label) -> Bool {
 }
 
 // Reads names that are joined to the first, as in "A > B", "A, then B" or "A, B or C".
-fn Parser.eat_series(edit self, take first: Label) -> List<Part> {
+fn Parser.eat_series(edit self, take first: Label, stops_at_then: Bool = false) -> List<Part> {
   var parts: List<Part> = [Part { label: first, link: :next }]
   loop {
     end = parts[parts.size - 1].label.end
     @at = end
-    part = @eat_part() else {
-      @at = end
-      return parts
-    }
+    if stops_at_then and @is_at_then() { return parts }
+    part = @next_in_series() else return parts
 
     if part.link is :alternative {
       for at in reverse 0..parts.size {
@@ -399,8 +417,21 @@ fn Parser.eat_series(edit self, take first: Label) -> List<Part> {
   }
 }
 
+// After "at the top, then", a name may have a place of its own, so it begins another series.
+fn Parser.next_in_series(edit self) -> Part? {
+  var ahead = @starting_at(@at)
+  if ahead.eat_part() is some(part) { return part }
+  part = try @part_after_whereabouts()
+  if part.link is :next { none } else { part }
+}
+
 fn Parser.eat_part(edit self) -> Part? {
   link = try @eat_link()
+  if word_at(@tokens, @at - 1) == "then"
+      and @whereabouts() is some(Whereabouts { end, is_on_screen: true })
+      and word_at(@tokens, end) == "," {
+    @at = end + 1
+  }
 
   // In "and set **Quality**", the verb begins a new command.
   if link is not :inside and @begins_command(@at) and not @tokens[@at].is_capitalized() {
@@ -446,18 +477,24 @@ fn Parser.eat_values(edit self) -> List<Part> {
 }
 
 // Reads "under Playback in Settings", which names the innermost place first.
-fn Parser.eat_places(edit self) -> List<List<Part>> {
+fn Parser.eat_places(edit self, stops_at_then: Bool = false) -> List<List<Part>> {
   var places = List<List<Part>>()
   loop {
-    if @eat_place() is some(place) {
+    if @place_label() is some(label) {
+      places.push(@eat_series(label, stops_at_then))
+    } else if @eat_set_off_place(stops_at_then) is some(place) {
       places.push(place)
+    } else if @whereabouts() is some(whereabouts) {
+      if not @starting_at(whereabouts.end).begins_sure_place() { return places }
+      @at = whereabouts.end
     } else if @has_link_for_place() or not @eat("on,off") {
       return places
     }
   }
 }
 
-fn Parser.eat_place(edit self) -> List<Part>? {
+// Returns the first name of the place that comes next, if one does.
+fn Parser.place_label(self) -> Label? {
   preposition = word_at(@tokens, @at)
   start = if preposition is "in" | "under" | "from" | "on" | "within" | "inside" {
     @at + 1
@@ -469,8 +506,7 @@ fn Parser.eat_place(edit self) -> List<Part>? {
   is_screen = (label.stands_out() or (label.is_known and label.noun is not none))
     and (label.is_known or not @vocabulary.names_readers(label))
     and (preposition != "on" or label.is_known or label.noun is not none)
-  if not is_screen and not @is_first_screen(label) and not @is_app(label) { return none }
-  @eat_series(label)
+  if is_screen or @is_first_screen(label) or @is_app(label) { label } else { none }
 }
 
 fn Parser.names_a_screen(self, places: [List<Part>]) -> Bool {
@@ -502,7 +538,7 @@ fn Parser.add_parts(edit self, verb: Verb, parts: [Part]) {
     enters = match parts.get(at + 1)?.link {
       some(:inside) => true
       some(:alternative) => false
-      some(:next | :comma) | none => verb is :go | :choose | :press
+      some(:next | :comma) | none => verb.opens()
     }
 
     if lookup is :in_view_or_behind and (@is_first_screen(label) or @is_app(label)) {

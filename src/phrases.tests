@@ -339,17 +339,17 @@ test "a command reads the same with words that say where on the screen its item 
   for command in [
     "Tap A$ then B.",
     "Tap A$ and then B at the top, then C.",
-    "Open A$ and B.",
+    "Open A$ and **C**.",
     "Open A$ > B.",
     "Choose A$ or B.",
-    "Turn off A$ and B.",
+    "Turn off A$ and **C**.",
     "Turn off A$ under **B**.",
     "Set A$ to B.",
     "Set C to A$ or B.",
     "Scroll to A$ and select it.",
     "Make sure A$ is off.",
     "You'll find A$ under **B**.",
-    "You can open A$ followed by B.",
+    "You can open **A**$ followed by B.",
     "Stop it by tapping A$ then B.",
   ] {
     expect_unhidden(command, whereabouts)
@@ -363,6 +363,7 @@ test "a command goes on after words that say anywhere else that its item is" {
     " on your TV, phone or browser",
     " at the bottom of your phone",
     " beside your name",
+    " by the clock",
     " on your TV (the gear)",
   )
   for command in ["Tap A$, then B.", "Open A$ and then B.", "Set A$ to B.", "Make sure A$ is on."] {
@@ -379,8 +380,8 @@ test "a place in the middle of a command reads as it does at the start" {
     "open **A**$ and then **B**, then **C**",
     "make sure Picture$ is off",
   ] {
-    for gap in ["", " at the top"] {
-      text = "{command.replace("$", "{gap} {place}")}."
+    for form in [" @", " at the top @", " (@)", ", @,"] {
+      text = "{command.replace("$", form.replace("@", place))}.".replace(",,", ",")
       expect (text, says(text)) == (text, says("{place}, {command.replace("$", "")}."))
     }
   }
@@ -389,6 +390,7 @@ test "a place in the middle of a command reads as it does at the start" {
 expect says("Tap Profile at the bottom, then Playback under Settings.")
   == "choose Profile; go to Settings; choose Playback"
 
+expect says("Tap A, then{each("", ",")} at the top, B.") == "choose A; choose B"
 expect says("Turn off A under Settings, then Playback.") == "go to Settings; go to Playback; find A"
 
 test "what follows such words isn't always an item" {

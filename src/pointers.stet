@@ -38,3 +38,4 @@ fn Parser.has_link_after(self, words: Str) -> Bool {
 }
 
 fn Parser.has_link_for_place(self) -> Bool { @has_link_after("in|under|from|on|within|inside") }
+fn Parser.has_link_for_next(self) -> Bool { @is_at_then() and @has_link_after(",|and|then") }

@@ -1,8 +1,8 @@
 // Directions that are worded as statements: "X is under Y" and "make sure X is off".
 part of phrases
 
-// What a clause such as "X is under Y" says the place of, and where "under" or "in" comes.
-data Location { parts: List<Part>, preposition: Size }
+// What a clause such as "X is under Y" says the place of, and where the words that say so begin.
+data Location { parts: List<Part>, place_start: Size }
 
 fn Parser.location_at(self, start: Size) -> Location? {
   var ahead = @starting_at(start)
@@ -12,14 +12,14 @@ fn Parser.location_at(self, start: Size) -> Location? {
     ahead.eat_subject()
   }
 
-  preposition = ahead.at
-  if word_at(@tokens, preposition) is not "under" | "in" { return none }
-  if @names_a_screen(ahead.eat_places()) { Location { parts, preposition } } else { none }
+  place_start = ahead.at
+  if word_at(@tokens, ahead.past_whereabouts()) is not "under" | "in" { return none }
+  if @names_a_screen(ahead.eat_places()) { Location { parts, place_start } } else { none }
 }
 
 fn Parser.read_location(edit self, location: Location) {
   line = @tokens[@at].line
-  @at = location.preposition
+  @at = location.place_start
   is_command = @finish_command(line, :see, location.parts, is_aside: true)
   @skip_clause(is_command, past_and: false)
 }
@@ -75,8 +75,9 @@ fn is_indefinite(word: Str) -> Bool {
 fn Parser.states_a_switch(self) -> Bool {
   label = @label() else return false
   if not label.is_known { return false }
-  end = phrase_end(@tokens, label.end, "is on")
-    else phrase_end(@tokens, label.end, "is off")
+  start = @state_start(label.end) else return false
+  end = phrase_end(@tokens, start, "is on")
+    else phrase_end(@tokens, start, "is off")
     else return false
   next = @tokens.get(end) else return true
   begins_name = next.kind is :word

@@ -24,6 +24,12 @@ for piece in 'and choose Playback ' 'or Playback ' 'on TV ' '(TV) ' 'and Playbac
   check 'On TV, open Settings ' "$piece" 'on your phone.'
 done
 
+for piece in 'at the top, then Playback ' 'at the top ' '(left) ' 'under Playback, then Settings ' \
+    'in Playback and make sure Settings ' 'at the top and by tapping Playback '; do
+  check 'Open Settings ' "$piece" '.'
+  check 'Set Settings ' "$piece" 'to Playback.'
+done
+
 check '```\n' '{"a":"on","b":[1,2]} and ' '\n```'
 check '' 'in Canada, ' '.'
 check 'Stop it ' 'by opening **Settings** to stop it ' '.'

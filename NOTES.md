@@ -36,6 +36,8 @@
 17. With `--device`, every reader of that device who's stuck in the full report is in the narrowed
     one, at the same step and with the same advice.
 18. `--device` changes no answer of a run that doesn't give it.
+19. A device or a plan that a heading or a lead-in lists among its readers is never excused from the
+    steps in silence. README.md says where a list ends.
 
 ## Other rules
 - Names are compared without regard to case, spacing, hyphens, "&" for "and" or a closing ellipsis.
@@ -85,6 +87,11 @@
   differ in both device and plan, the steps are for everyone.
 - Parentheses narrow a step if they just name its readers or say "only", so "(on TV, it's a gear)"
   doesn't. A sentence with two different conditions is for the first, and is listed as not checked.
+- A lead-in may describe even one reader: "On a supported browser", "In the web player", "For Premium
+  accounts". One that may list readers or topics, as "For big TVs or the web:" does, ends the lead-in
+  before it and narrows nothing.
+- Parentheses in a lead-in's list take nobody out of it, so "web or TV (Roku)" and "TV (not Roku) and
+  web" cover both.
 - The devices in "all devices, including TV" or "all devices (TV, web)" are examples, and narrow
   nothing.
 - A sentence is split into halves for two devices only within its first 200 words and signs.

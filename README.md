@@ -223,6 +223,16 @@ Any of these but the front matter may rule readers out ("All devices except TV")
 open ("TV and other devices"). The menus don't rank the plans, so a heading such as "Standard or
 higher" fails its steps until a comment lists them.
 
+**In a list of readers,** every device or plan is covered, even with other words around its name, as in
+"TV (2019 or later) and the web player" or "Premium and Basic accounts". A list that gives its devices
+different plans, such as "TV (Premium only) and web", is called unclear, so give each its own heading.
+
+That rule has a limit, since a list has to be told from the sentence after it. A name isn't in the
+list if a command or "to" comes before it ("and cast to your TV"), if a comma and a clause do ("On
+your TV, scan the code with your phone"), or if it's a topic ("TV shows", "phone number"). Names need a
+comma or a word such as "and" between them, since "Android TV" is one device, and a semicolon ends a
+lead-in. A name inside another word, such as "web-player", isn't seen.
+
 Where the headings narrow the devices, and no lead-in under them has named one, "other devices" means
 those that the headings leave out. So under "## TV", a step for other devices is reported as having
 no readers, as one for the web is. Give it a heading of its own.

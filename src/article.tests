@@ -1112,7 +1112,7 @@ fn expect_covered(list: Str, listed: Audience) {
     is_covered = found.steps.last() is some(step)
       and step.audience.shared_with(listed).devices.size == listed.devices.size
       and step.audience.shared_with(listed).plans.size == listed.plans.size
-    expect (text, is_covered or not found.problems.is_empty()) == (text, true)
+    expect (if is_covered or not found.problems.is_empty() { "" } else { text }) == ""
   }
 }
 
@@ -1145,6 +1145,10 @@ test "nor is one excused by what's said of another" {
     "TV (or the web player)",
     "TV (2019 or later) and other supported devices",
     "TV, supported browsers, and phones",
+    "TV - web",
+    "TV along with the web player",
+    "TV or an up to date browser",
+    "TVs that you can set up or the web",
   )
   expect_covered(list, Audience { devices: ["TV", "Web"], plans: ["Basic", "Premium"] })
 }
@@ -1154,6 +1158,8 @@ test "an everyday list is for just the readers that it names" {
   form = each("## $\nTap B.", "On $, tap B.", "For $:\n1. Tap B.", "Tap **B** on $.")
   expect readers(form.replace("$", list)) == "B:TW"
 }
+
+expect readers("On phones:\n\nTap A.\n\nFor big TVs or the web:\n\nTap B.") == "A:P B:TPW"
 
 expect directions("For Premium and Basic accounts:\n1. Tap B.").last()?.1.plans
   == ["Basic", "Premium"]

@@ -15,13 +15,23 @@ pub fn Directory.has_rival_conditions(self, sentence: [Token]) -> Bool {
 fn Directory.conditions(self, sentence: [Token]) -> List<Scope> {
   tokens = @plainly(sentence)
   mentions = @mentions(tokens)
+  skipped = opening_start(tokens) else 0
+  lead_in = if mentions.is_empty() { none } else { @opening(tokens[skipped..]) }
   var found = List<Scope>(), found_end: Size = 0, end: Size = 0, aside_start: Size? = none
   for start in 1..tokens.size {
     // Parentheses around a whole sentence make no aside of it.
     if start > 1 and tokens[start - 1].text == "(" { aside_start = start }
     if tokens[start - 1].text == ")" { aside_start = none }
     if start < end or not may_begin_condition(tokens, mentions, start) { continue }
-    end = phrase_end(tokens, mentions, start)
+
+    // The "(Roku)" of "On the web or TV (Roku)," is part of that list, and doesn't narrow it.
+    if lead_in is some(opening)
+        and not opening.scope.is_silent()
+        and opening.start <= start - skipped < opening.end {
+      continue
+    }
+
+    end = list_end(tokens, mentions, start, is_strict: true)
     if tokens.get(end)?.kind == :word and word_at(tokens, end - 1) is not "," | "or" | "and" {
       continue
     }

@@ -45,7 +45,7 @@ fn Builder.introduces_steps(self, tokens: [Token]) -> Bool {
     return scopes.addresses_readers(tokens) and not @follows_link_label
   }
 
-  ends_with_colon(tokens) or @extractor.directory.only_names_readers(tokens)
+  ends_with_colon(tokens) or @extractor.directory.is_only_lead_in(tokens)
 }
 
 // One that only makes a remark, as "On TV, autoplay is always on" does, mustn't excuse other

@@ -10,6 +10,7 @@ fn begins_range(tokens: [Token], name_end: Size) -> Bool {
 
 // Whether "or any other device", "and more" or the like follows a device.
 fn adds_the_rest(tokens: [Token], mention: Mention) -> Bool {
+  if rest_start(tokens, mention) is not none { return true }
   var at = mention.end
   while word_at(tokens, at) is "," | "app" | "apps" { at += 1 }
   if mention.named is :plan(_) or word_at(tokens, at) is not "and" | "or" { return false }

@@ -62,11 +62,12 @@ fn joiner_end(tokens: [Token], mentions: [Mention], at: Size) -> Size? {
   none
 }
 
-// Frees the name in "non-TV", "TV-only" and "TV's".
+// Frees the name in "non-TV", "TV-only", "TV-based" and "TV's".
 fn Directory.taken_apart(self, token: Token) -> List<Token> {
   for (prefix, suffix, wording) in [
     ("non-", "", "not $"),
     ("", "-only", "$ only"),
+    ("", "-based", "$"),
     ("", "'s", "$"),
   ] {
     name = token.lower.strip_prefix(prefix)?.strip_suffix(suffix) else continue

@@ -19,7 +19,7 @@ fn Extractor.is_only_lead_in(self, addresses: Addresses, run_on: RunOn) -> Bool 
     sentence => announces_steps(sentence)
       or ends_with_colon(sentence)
       or @labels_link(sentence)
-      or @directory.only_names_readers(sentence)
+      or @directory.is_only_lead_in(sentence)
   )
   introduces_steps and not @has_instructions(tokens) and not @may_finish(run_on.line_above, tokens)
 }

@@ -1,20 +1,22 @@
 // Works out which devices and plans a heading or a sentence is for.
-part conditions, linked_readers, open_lists, reader_wordings
+part conditions, linked_readers, open_lists, openings, reader_lists, reader_wordings
 
 import ./labels
 import ./menus { Menus, Name }
 import ./names
+import ./phrases
 import ./sentences { Token, spell, word_at }
 import ./steps { Audience }
 
 // Why the readers can't be worked out.
-pub type Doubt = unknown_name(Text) | maybe_a_topic(Text) | range_of_plans(Text)
+pub type Doubt = unknown_name(Text) | maybe_a_topic(Text) | range_of_plans(Text) | mixed_list
 
 pub fn Doubt.message(self) -> Text {
   match self {
     :unknown_name(name) => "the menus have no device or plan called \"{name}\""
     :maybe_a_topic(name) => "is this only for \"{name}\"? Name its readers with <!-- for: ... -->"
     :range_of_plans(name) => "which plans besides \"{name}\"? Name them with <!-- for: ... -->"
+    :mixed_list => "which plans go with which devices? Give each its own heading or lead-in"
   }
 }
 
@@ -107,6 +109,8 @@ pub fn Directory.plan(self, written: Str) -> Text? { look_up(@plans, written) }
 type Named = device(Text) | plan(Text) | unknown_device(Text)
 data Mention { named: Named, start: Size, end: Size }
 
+fn Mention.is_plan(self) -> Bool { @named is :plan(_) }
+
 fn Directory.mention_at(self, tokens: [Token], start: Size) -> Mention? {
   for end in reverse start + 1..min(start + @longest, tokens.size) + 1 {
     written = spell(tokens[start..end])
@@ -142,9 +146,15 @@ fn Directory.mentions(self, tokens: [Token]) -> List<Mention> {
         and previous.end == at
         and previous.named is not :plan(_)
         and mention.named is not :plan(_) {
-      previous.end = mention.end
-      if not only_describes(tokens[at].lower) or mention.named is :device(_) {
-        previous.named = mention.named
+      if tokens[at - 1].text == "-" {
+        // A key ignores hyphens, but the one in "TV - Web" parts two names.
+        previous.end = at - 1
+        found.push(mention)
+      } else {
+        previous.end = mention.end
+        if not only_describes(tokens[at].lower) or mention.named is :device(_) {
+          previous.named = mention.named
+        }
       }
     } else {
       found.push(mention)
@@ -226,13 +236,17 @@ data Lead { start: Size = 0, has_preposition: Bool = false, negation: Negation? 
 
 // A "not" covers the names after it, until they go on to other readers, as in "not on Premium and
 // on a TV" or "without a TV, on your phone".
-data Negation { is_of_plans: Bool? = none, has_gone_on: Bool = false }
+// One that's set off by commas, as in "TV, not phones, and web", ends with them.
+data Negation { is_of_plans: Bool? = none, has_gone_on: Bool = false, is_set_off: Bool = false }
 
 // Takes in a token that's no part of a name.
 fn Lead.pass(edit self, tokens: [Token], at: Size) {
   word = tokens[at].lower
   if is_negation(word) {
-    @negation = Negation {}
+    @negation = Negation { is_set_off: word_at(tokens, at - 1) == "," }
+  } else if word == "," and edit @negation is some(negation) and negation.is_set_off {
+    negation.is_set_off = false
+    if is_joiner(word_at(tokens, at + 1)) { @negation = none }
   } else if is_preposition(word) {
     @has_preposition = true
     if edit @negation is some(negation) and negation.is_of_plans is not none {
@@ -256,6 +270,12 @@ fn Lead.reach(edit self, mention: Mention) {
 
 type Role = reader | excluded | topic | unclear
 
+fn is_topic_noun(word: Str) -> Bool {
+  word == "series"
+    or word.trim_suffix("s") is "number" | "show" | "call" | "data" | "guide" | "channel"
+      | "episode"
+}
+
 // Tells "on your phone" from "your phone number", and "Basic plan" from "Basic troubleshooting".
 fn role(tokens: [Token], lead: Lead, mention: Mention) -> Role {
   (start, has_preposition) = (lead.start, lead.has_preposition)
@@ -268,13 +288,12 @@ fn role(tokens: [Token], lead: Lead, mention: Mention) -> Role {
     and (word_at(tokens, start - 1) == "to"
       or word_at(tokens, start) is "a" | "an" | "the" | "your")
   if mention.named is :plan(_) {
-    is_adjective = not ends_phrase or names_directions(next)
-    if is_adjective or not (has_preposition or begins_phrase) { return :topic }
+    is_addressed = start == 0 and has_preposition and is_noun_for(mention, next)
+    describes_next = not (ends_phrase or is_addressed) or names_directions(next)
+    if describes_next or not (has_preposition or begins_phrase) { return :topic }
   } else if names_model(tokens, mention.end) {
     if is_object and not has_preposition { return :unclear }
-  } else if next is "series"
-      or next.trim_suffix("s") is "number" | "show" | "call" | "data" | "guide" | "channel"
-        | "episode" {
+  } else if is_topic_noun(next) {
     return :topic
   } else if is_object and not has_preposition {
     return :unclear
@@ -296,20 +315,43 @@ fn is_tv_to_watch(tokens: [Token], mention: Mention) -> Bool {
       or (before is "and" | "&" and word_at(tokens, mention.start - 2) == "movies"))
 }
 
-fn Directory.named_scope(self, tokens: [Token], is_heading: Bool = false) -> Scope {
-  mentions = @mentions(tokens)
+// Returns the role of each mention. One that's listed with a reader is a reader too.
+fn roles(tokens: [Token], mentions: [Mention], is_heading: Bool) -> List<Role> {
   examples = examples_start(tokens) else tokens.size
-  var scope = Scope {}, unclear: Text? = none, is_open = false, lead = Lead {}, done: Size = 0
-  for mention in mentions {
+  var found = List<Role>(), may_be_listed = List<Int>(), lead = Lead {}, done: Size = 0
+  for position, mention in mentions {
     for at in done..mention.start { lead.pass(tokens, at) }
     lead.reach(mention)
     done = mention.end
-    if mention.named is :device(_) and mention.start >= examples and lead.negation is none {
-      continue
+    is_example = mention.named is :device(_) and mention.start >= examples and lead.negation is none
+    if is_example or (is_heading and is_tv_to_watch(tokens, mention)) {
+      found.push(:topic)
+    } else {
+      found.push(role(tokens, lead, mention))
+      if lead.negation is none { may_be_listed.push(position) }
     }
+  }
 
-    if is_heading and is_tv_to_watch(tokens, mention) { continue }
-    is_excluded = match role(tokens, lead, mention) {
+  listed = listed_with_readers(tokens, mentions, found.map(each => each is :reader))
+  for position in may_be_listed {
+    if listed.has(position) { found[position] = :reader }
+  }
+
+  found
+}
+
+fn is_other_name(tokens: [Token], one: Mention, other: Mention) -> Bool {
+  one.named == other.named
+    and names.key(spell(tokens[one.start..one.end]))
+      != names.key(spell(tokens[other.start..other.end]))
+}
+
+fn Directory.named_scope(self, tokens: [Token], is_heading: Bool = false) -> Scope {
+  mentions = @mentions(tokens)
+  all_roles = roles(tokens, mentions, is_heading)
+  var scope = Scope {}, unclear: Text? = none, is_open = false, readers = List<Mention>()
+  for at, mention in mentions {
+    is_excluded = match all_roles[at] {
       :reader => false
       :excluded => true
       :topic => continue
@@ -318,6 +360,14 @@ fn Directory.named_scope(self, tokens: [Token], is_heading: Bool = false) -> Sco
         continue
       }
     }
+
+    // "TV (not Roku)" leaves out only some TVs.
+    recent = readers.last_items(sentences.reach)
+    if is_excluded and recent.any(reader => is_other_name(tokens, reader, mention)) { continue }
+
+    // The Basic of "TV (not Basic) and web" mixes kinds as much as a reader would.
+    qualifies = readers.first() is some(first) and first.is_plan() != mention.is_plan()
+    if not is_excluded or qualifies { readers.push(mention) }
 
     if not is_excluded and adds_the_rest(tokens, mention) { is_open = true }
     match mention.named {
@@ -330,6 +380,7 @@ fn Directory.named_scope(self, tokens: [Token], is_heading: Bool = false) -> Sco
     }
   }
 
+  if mixes_kinds(tokens, readers) { return Scope { doubt: :mixed_list } }
   if scope.devices is none and unclear is some(name) {
     return Scope { doubt: :maybe_a_topic(name) }
   }
@@ -438,23 +489,4 @@ pub fn Directory.looks_beyond(self, scope: Scope, tokens: [Token]) -> Bool {
       token => token.lower is "otherwise" | "else" | "elsewhere" | "everyone" | "everywhere"
         | "others" | "device" | "devices" | "plan" | "plans"
     )
-}
-
-// Reads an opening such as "On your TV," or "Premium members:".
-pub fn Directory.lead_in(self, sentence: [Token]) -> Scope? {
-  start = try sentence.find_where(
-    token => token.lower is not "then" | "next" | "now" | "first" | "finally" | "or" | ","
-  )
-  tokens = @plainly(sentence[start..])
-  mentions = @mentions(tokens)
-  end = phrase_end(tokens, mentions, 0)
-  is_set_off = tokens.get(end)?.kind != :word or word_at(tokens, end - 1) == ","
-  names_readers = mentions.any(mention => mention.start < end)
-    or (tokens[..end].any(token => token.lower.starts_with("device"))
-      and (tokens[0].lower == "on"
-        or tokens[..end].any(token => token.lower is "all" | "any" | "other" | "another")))
-  if not names_readers or not (is_set_off or tokens[0].lower == "on") { return none }
-
-  // One more word is needed to tell "on the phone" from "on the Phone number screen".
-  @named_scope(tokens[..min(end + 1, tokens.size)])
 }

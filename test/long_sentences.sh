@@ -13,7 +13,8 @@ check() {
   test "$status" -le 1 || { echo "$1$2...$3: exited with $status"; exit 1; }
 }
 
-for piece in 'TV, phone, ' 'TV or ' 'not on TV and ' 'Basic + TV ' 'TV and other devices, '; do
+for piece in 'TV, phone, ' 'TV or ' 'not on TV and ' 'Basic + TV ' 'TV and other devices, ' \
+    'TV (2019) or a big phone player, ' 'TV, phone, not TV, and ' 'new '; do
   check 'On ' "$piece" 'open Settings.'
   check '## All devices, including ' "$piece" '\nOpen Settings.'
   check 'Open Settings (' "$piece" ').'

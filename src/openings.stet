@@ -1,0 +1,90 @@
+// Finds the lead-in that a sentence opens with.
+part of scopes
+
+// A lead-in, with the positions where its list of readers begins and ends.
+data Opening { scope: Scope, start: Size, end: Size }
+
+// Reads an opening such as "On your TV," or "Premium members:".
+pub fn Directory.lead_in(self, sentence: [Token]) -> Scope? {
+  (try @opening(@plainly(sentence[try opening_start(sentence)..]))).scope
+}
+
+// Whether a sentence is a lead-in and nothing else.
+pub fn Directory.is_only_lead_in(self, sentence: [Token]) -> Bool {
+  tokens = @plainly(sentence)
+  @opening(tokens) is some(opening)
+    and not opening.scope.is_silent()
+    and tokens[opening.end..].all(token => token.kind is :punctuation)
+}
+
+fn opening_start(sentence: [Token]) -> Size? {
+  sentence.find_where(
+    token => token.lower is not "then" | "next" | "now" | "first" | "finally" | "or" | ","
+  )
+}
+
+fn Directory.opening(self, tokens: [Token]) -> Opening? {
+  @bare_opening(tokens) else @described_opening(tokens) else @loose_opening(tokens)
+}
+
+fn Directory.bare_opening(self, tokens: [Token]) -> Opening? {
+  mentions = @mentions(tokens)
+  bare_end = phrase_end(tokens, mentions, 0)
+  names_readers = mentions.any(mention => mention.start < bare_end)
+    or (tokens[..bare_end].any(token => token.lower.starts_with("device"))
+      and (tokens[0].lower == "on"
+        or tokens[..bare_end].any(token => token.lower is "all" | "any" | "other" | "another")))
+  if not names_readers { return none }
+  end = list_end(
+    tokens,
+    mentions,
+    0,
+    is_strict: not addresses_readers(tokens[..bare_end]) and not is_set_off(tokens, bare_end),
+  )
+  if not (tokens[0].lower == "on" or is_set_off(tokens, bare_end) or is_set_off(tokens, end)) {
+    return none
+  }
+
+  // One more word is needed to tell "on the phone" from "on the Phone number screen".
+  Opening { scope: @named_scope(tokens[..min(end + 1, tokens.size)]), start: 0, end }
+}
+
+fn is_set_off(tokens: [Token], end: Size) -> Bool {
+  tokens.get(end)?.kind != :word or word_at(tokens, end - 1) == ","
+}
+
+// Reads one whose first name is described, as in "On a supported browser:".
+fn Directory.described_opening(self, tokens: [Token]) -> Opening? {
+  if not is_padding(word_at(tokens, 0)) { return none }
+  mentions = @mentions(tokens.first_items(sentences.reach))
+  (first, start) = (try mentions.first(), phrase_end(tokens, mentions, 0))
+  words = tokens[min(start, first.start)..first.start]
+  if words.is_empty()
+      or not addresses_readers(tokens[..start])
+      or tokens[..start].any(token => token.text == "," or token.lower.starts_with("device"))
+      or not may_describe(words)
+      or is_tv_to_watch(tokens, first) {
+    return none
+  }
+
+  plain = tokens[..start] + tokens[first.start..]
+  opening = try @bare_opening(plain)
+  is_list = @mentions(plain[..opening.end]).size > 1
+  is_sure = telling(words).is_empty()
+    or (tokens[0].lower == "on"
+      and (is_list or (not first.is_plan() and is_set_off(plain, opening.end))))
+  if not is_sure or opening.scope.is_silent() { return none }
+  Opening { ..opening, end: opening.end + words.size }
+}
+
+// "For big TVs or the web:" can't be told from "For questions about TV or web:". So it narrows
+// nothing, but it does end the lead-in before it, which might excuse those that it lists.
+fn Directory.loose_opening(self, tokens: [Token]) -> Opening? {
+  if word_at(tokens, 0) is not "on" | "for" | "if" | "in" | "with" { return none }
+  end = try tokens.first_items(sentences.reach).find_where(token => token.text == ":")
+  words = tokens[..end]
+  if words.any(token => begins_command(token)) { return none }
+  mentions = @mentions(words)
+  has_list = not listed_with_readers(words, mentions, mentions.map(_ => true)).is_empty()
+  if has_list { Opening { scope: Scope {}, start: 0, end } } else { none }
+}

@@ -1474,3 +1474,30 @@ test "every device or plan in a list of readers is covered" with scenarios {
     """
   expect_report(articles, 1, printed, help_menus)
 }
+
+test "a purpose that ends by naming readers is a lead-in for them" with scenarios {
+  articles = [
+    """
+      On the web:
+
+      Open Settings > Playback.
+
+      To do this on your phone:
+
+      1. Open Settings.
+      2. Choose Playback.
+      """,
+    "To turn off trailers on your TV, open Settings > Viewing.\n",
+    "## Phone\nTo watch on your TV, open Profile.\n",
+  ]
+  printed = """
+    a.md: FAILS
+      a.md:7: stuck at "Settings" in: Open Settings.
+        Phone (all plans): not found on the first screen
+          probably moved to: Profile > Settings
+    b.md: passes
+    c.md: passes
+    2 passed, 1 failed
+    """
+  expect_report(articles, 1, printed, help_menus)
+}

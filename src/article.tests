@@ -1177,3 +1177,67 @@ test "a device that's only mentioned after the readers isn't one of them" {
   )
   expect readers(text) == "B:T"
 }
+
+// A purpose may begin new directions, so this leaves out the pauses.
+fn seeks(text: Str) -> List<(Action, Audience)> {
+  directions(text).filter(((action, _)) => action is :seek(_))
+}
+
+test "a purpose that ends by naming readers covers what a plain lead-in does" {
+  purpose = each(
+    "To do this",
+    "To turn it on",
+    "To turn off **Trailers**",
+    "To change audio, subtitles or quality",
+  )
+  named = each(
+    "on your phone",
+    "in the TV app",
+    "on your TV, phone or a supported browser",
+    "on TV (2019 or later) and web",
+    "on a supported browser",
+    "on other devices",
+    "on any device",
+    "on your Xbox",
+    "for Premium members",
+    "if you have Premium",
+    "on your TV with Premium",
+  )
+  for form in [
+    "$, tap B. Tap C.\n\nTap D.",
+    "$:\n1. Tap B.\n\nTap D.",
+    "$\n\nTap B.\n\nTap C.",
+    "On the web:\n\nTap A.\n\n$, follow these steps.\n\nTap B.",
+    "On the web:\n1. Tap A.\n$:\n1. Tap B.",
+    "$, you need a PIN.\n\nTap B.",
+    "$, tap B.\n\nOn other devices, tap C.",
+  ] {
+    text = form.replace("$", "{purpose} {named}")
+    plain = form.replace("$", named[..1].upper_ascii() + named[1..])
+    expect (text, seeks(text), problems(text)) == (text, seeks(plain), problems(plain))
+  }
+}
+
+expect readers("To stop it (TV only):\n1. Tap B.") == "B:T"
+expect readers("To do this on your phone instead:\n1. Tap B.") == "B:P"
+
+test "any other purpose names no readers" {
+  purpose = each(
+    "To watch on your TV",
+    "To play a film on your TV",
+    "To stream in HD on your TV",
+    "To cast from your phone",
+    "To activate your TV",
+    "To move it from your phone to your TV",
+    "To turn on subtitles for TV shows",
+    "To sign in with your Roku account",
+    "To sign up for Premium",
+    "To sign out from other devices",
+    "To stop it on your device",
+    "To sign in, use your phone",
+    "To stop it, swipe left on your TV",
+  )
+  for form in ["$, tap B.", "On the web:\n\nTap A.\n\n$:\n1. Tap B."] {
+    expect seeks(form.replace("$", purpose)) == seeks(form.replace("$", "To stop it"))
+  }
+}

@@ -90,6 +90,9 @@
 - A lead-in may describe even one reader: "On a supported browser", "In the web player", "For Premium
   accounts". One that may list readers or topics, as "For big TVs or the web:" does, ends the lead-in
   before it and narrows nothing.
+- An opening "To …" names its readers after a word such as "on", "in", "for", "with" or "if", or in
+  parentheses. "To sign up for Premium", "To pay with …" and "To sign out from other devices" name
+  none. Like any lead-in, it leaves no readers for a step that's for another device.
 - Parentheses in a lead-in's list take nobody out of it, so "web or TV (Roku)" and "TV (not Roku) and
   web" cover both.
 - The devices in "all devices, including TV" or "all devices (TV, web)" are examples, and narrow

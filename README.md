@@ -216,12 +216,18 @@ Put such a link on a line of its own.
 |-|-|
 | `devices: TV, Web` or `plans: Premium` in the front matter | the article |
 | a heading such as "On your TV", "Other devices" or "4K (Premium only)" | its section and subsections |
-| a lead-in such as "On your phone, …" or "TV: …" | the rest of its paragraph or item, and a list that it introduces, unless it's a remark (see below) |
+| a lead-in such as "On your phone, …", "TV: …" or "To do this on your phone: …" | the rest of its paragraph or item, and a list that it introduces, unless it's a remark (see below) |
 | "… on your TV" or "… (Premium only)" after an item's name | its whole sentence |
 
 Any of these but the front matter may rule readers out ("All devices except TV"), or leave the list
 open ("TV and other devices"). The menus don't rank the plans, so a heading such as "Standard or
 higher" fails its steps until a comment lists them.
+
+An opening "To …" is a lead-in if it ends by naming readers, as "To turn off trailers on your TV," does
+and "To activate your TV," doesn't. That has a limit: one that begins "To watch", "To play", "To
+stream" or "To cast" names no readers, since what's watched on one device may be set up on another. So
+write "On your TV," if you mean its readers. A condition in it still counts if it's in parentheses or
+follows a name in bold.
 
 **In a list of readers,** every device or plan is covered, even with other words around its name, as in
 "TV (2019 or later) and the web player" or "Premium and Basic accounts". A list that gives its devices

@@ -1202,11 +1202,13 @@ test "a purpose that ends by naming readers covers what a plain lead-in does" {
     "for Premium members",
     "if you have Premium",
     "on your TV with Premium",
+    "if you're not on a TV",
   )
   for form in [
     "$, tap B. Tap C.\n\nTap D.",
     "$:\n1. Tap B.\n\nTap D.",
     "$\n\nTap B.\n\nTap C.",
+    "$ [More help](a)\n1. Tap B.",
     "On the web:\n\nTap A.\n\n$, follow these steps.\n\nTap B.",
     "On the web:\n1. Tap A.\n$:\n1. Tap B.",
     "$, you need a PIN.\n\nTap B.",
@@ -1219,6 +1221,11 @@ test "a purpose that ends by naming readers covers what a plain lead-in does" {
 }
 
 expect readers("To stop it (TV only):\n1. Tap B.") == "B:T"
+expect readers("To do this when you're not on a TV, tap B.") == "B:PW"
+expect readers("To do this on your iPhone 15, tap B.") == "B:P"
+expect readers("To do this on your TV or projector, tap B.") == "B:T"
+expect readers("To stop it, sit or wait on your TV.\n\nTap B.") == "B:TPW"
+expect readers("To stop it open C on your TV. Tap B.") == "B:TPW"
 expect readers("To do this on your phone instead:\n1. Tap B.") == "B:P"
 
 test "any other purpose names no readers" {

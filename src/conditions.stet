@@ -17,6 +17,12 @@ fn Directory.conditions(self, sentence: [Token]) -> List<Scope> {
   mentions = @mentions(tokens)
   skipped = opening_start(tokens) else 0
   lead_in = if mentions.is_empty() { none } else { @opening(tokens[skipped..]) }
+  watching_end = if begins_watching(tokens) {
+    tokens.find_where(token => token.text is "," | ":") else 0
+  } else {
+    0
+  }
+
   var found = List<Scope>(), found_end: Size = 0, end: Size = 0, aside_start: Size? = none
   for start in 1..tokens.size {
     // Parentheses around a whole sentence make no aside of it.
@@ -31,6 +37,9 @@ fn Directory.conditions(self, sentence: [Token]) -> List<Scope> {
       continue
     }
 
+    is_where_watched =
+      start < watching_end and tokens[start].text == "on" and tokens[start - 1].span is none
+    if is_where_watched and aside_start is none { continue }
     end = list_end(tokens, mentions, start, is_strict: true)
     if tokens.get(end)?.kind == :word and word_at(tokens, end - 1) is not "," | "or" | "and" {
       continue

@@ -35,7 +35,7 @@ fn Extractor.labels_link(self, tokens: [Token]) -> Bool {
   end = links.closing_start(tokens)
   end < tokens.size
     and word_at(tokens, end - 1) != ","
-    and @directory.only_names_readers(tokens[..end])
+    and @directory.is_only_lead_in(tokens[..end])
 }
 
 // "TV: [TV help]" is an entry in a directory of articles, and so is a second label in a row.

@@ -24,7 +24,10 @@ fn opening_start(sentence: [Token]) -> Size? {
 }
 
 fn Directory.opening(self, tokens: [Token]) -> Opening? {
-  @bare_opening(tokens) else @described_opening(tokens) else @loose_opening(tokens)
+  @bare_opening(tokens)
+    else @purpose_opening(tokens)
+    else @described_opening(tokens)
+    else @loose_opening(tokens)
 }
 
 fn Directory.bare_opening(self, tokens: [Token]) -> Opening? {

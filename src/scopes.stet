@@ -1,5 +1,5 @@
 // Works out which devices and plans a heading or a sentence is for.
-part conditions, linked_readers, open_lists, openings, reader_lists, reader_wordings
+part conditions, linked_readers, open_lists, openings, purposes, reader_lists, reader_wordings
 
 import ./labels
 import ./menus { Menus, Name }

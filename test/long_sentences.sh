@@ -18,6 +18,7 @@ for piece in 'TV, phone, ' 'TV or ' 'not on TV and ' 'Basic + TV ' 'TV and other
   check 'On ' "$piece" 'open Settings.'
   check '## All devices, including ' "$piece" '\nOpen Settings.'
   check 'Open Settings (' "$piece" ').'
+  check 'To do this on ' "$piece" 'open Settings.'
 done
 
 for piece in 'and choose Playback ' 'or Playback ' 'on TV ' '(TV) ' 'and Playback on your phone '; do

@@ -1501,3 +1501,34 @@ test "a purpose that ends by naming readers is a lead-in for them" with scenario
     """
   expect_report(articles, 1, printed, help_menus)
 }
+
+// Checks the articles, as a.md and b.md, against a release that follows `help_menus`.
+fn expect_help_release(menu_text: Str, articles: [Str], printed: Str) {
+  scenarios.run(main, autostart: false, () => {
+    write_file("old.txt", help_menus)
+    write_file("menus.txt", menu_text)
+    files = ["a.md", "b.md"]
+    for at, text in articles { write_file(files[at], text) }
+    expect run_command("--since old.txt menus.txt {files[..articles.size].join(" ")}")
+      == CommandResult { exit_code: 1, stdout: "{printed}\n" }
+  })
+}
+
+test "an item called Home doesn't hide a break after the home screen" with scenarios {
+  articles = [
+    "## TV\nFrom the home screen, open Settings > Viewing.\n",
+    "## Web\nFrom the home screen, open Settings.\n",
+  ]
+  printed = """
+    a.md: BROKEN
+      a.md:2: stuck at "Viewing" in: From the home screen, open Settings > Viewing.
+        TV (all plans): not found in Settings
+          probably renamed to: Settings > Watching
+    By item:
+      TV, "Viewing": probably renamed to: Settings > Watching
+        1 article: a.md
+    1 broken, 0 mended, 0 already failing, 1 unaffected
+    """
+  menu_text = help_menus.replace("Viewing", "Watching") + "\n  Home | screen"
+  expect_help_release(menu_text, articles, printed)
+}

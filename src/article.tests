@@ -1248,3 +1248,33 @@ test "any other purpose names no readers" {
     expect seeks(form.replace("$", purpose)) == seeks(form.replace("$", "To stop it"))
   }
 }
+
+test "the home screen reads the same whatever the menus have, unless it's marked as a name" {
+  plain = "app Streamly\nplan A\ndevice TV\n  Settings\ndevice Web"
+  (few, many) = (
+    menu_file.parse(plain),
+    menu_file.parse(
+      "{plain}\n  {each("Home", "Home screen", "Start | also: home", "Top | was: Home")}"
+    ),
+  )
+  for name in ["the home screen", "the Home screen", "your Home Screen", "home screen"] {
+    for form in [
+      "From $, open Settings.",
+      "Go back to $.",
+      "Open Settings on $.",
+      "Go to $ > Settings.",
+      "Select $.",
+      "Settings is in $.",
+    ] {
+      text = form.replace("$", name)
+      expect (text, Extractor(many).extract(text)) == (text, Extractor(few).extract(text))
+    }
+  }
+}
+
+test "an item called Home is still found by its name" {
+  menus = menu_file.parse("plan A\ndevice Web\n  Home")
+  text = each("Go to the **Home** screen.", `From the "home" screen, wait.`, "Open the Home tab.")
+  expect Extractor(menus).extract(text).steps.last()?.action is some(:seek(target))
+    and target.key == "home"
+}

@@ -122,7 +122,8 @@ device TV | also: television, Roku
 | `pinned` | It stays in view on the screens below the one that lists it, as a tab bar does. |
 | `screen` | It opens a screen with no items. Otherwise an item with none below it is a switch, and the reader stays where they are. |
 
-The `app` line is optional, and lets "Open Streamly" mean the first screen.
+The `app` line is optional, and lets "Open Streamly" mean the first screen. "The home screen" always
+means it, even if an item is called Home, unless it's marked as a name: "the **Home** screen".
 
 ## The articles
 

@@ -27,6 +27,7 @@ pub data Label {
   is_marked: Bool,  // in bold, in quotes or the like
   is_capitalized: Bool,
   is_known: Bool,  // Some device has, or had, an item of this name.
+  is_home_screen: Bool,
   has_determiner: Bool,
   noun: Text?,  // as in "the Playback tab"
 }
@@ -88,6 +89,13 @@ pub fn Vocabulary.label_at(self, tokens: [Token], from: Size) -> Label? {
   text = spell(tokens[start..end])
   key = names.key(text)
   has_noun = is_plain(tokens, end) and is_noun(tokens[end].text)
+  noun: Text? = if has_noun { tokens[end].text } else { none }
+
+  // "The home screen" is the first screen, even if an item has that name.
+  is_home_screen = not is_marked
+    and (has_determiner
+      or not (tokens[start].is_capitalized() or tokens.get(start - 1)?.kind == :arrow))
+    and (key, noun else "") is ("home", "screen") | ("home screen", "")
   Label {
     text,
     key,
@@ -97,9 +105,10 @@ pub fn Vocabulary.label_at(self, tokens: [Token], from: Size) -> Label? {
     end: if has_noun { end + 1 } else { end },
     is_marked,
     is_capitalized: tokens[start].is_capitalized(),
-    is_known: @items.has(key),
+    is_known: @items.has(key) and not is_home_screen,
+    is_home_screen,
     has_determiner,
-    noun: if has_noun { tokens[end].text } else { none },
+    noun,
   }
 }
 

@@ -356,7 +356,10 @@ fn Parser.is_object(self, verb: Verb, label: Label) -> Bool {
     return true
   }
 
-  if verb is :go and is_previous_screen(label) { return true }
+  if (verb is :go and is_previous_screen(label)) or (verb is :choose and label.is_home_screen) {
+    return true
+  }
+
   if verb is :press {
     // What's pressed is usually a key on the remote.
     return label.key == "back"
@@ -541,7 +544,8 @@ fn Parser.add_parts(edit self, verb: Verb, parts: [Part]) {
       some(:next | :comma) | none => verb.opens()
     }
 
-    if lookup is :in_view_or_behind and (@is_first_screen(label) or @is_app(label)) {
+    if (lookup is :in_view_or_behind and (@is_first_screen(label) or @is_app(label)))
+        or (verb.opens() and label.is_home_screen) {
       @add(label.line, :start_over, label.offset)
     } else if (label.key == "back" and not label.is_known) or is_previous_screen(label) {
       @add_back(label.line)

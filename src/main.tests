@@ -1532,3 +1532,19 @@ test "an item called Home doesn't hide a break after the home screen" with scena
   menu_text = help_menus.replace("Viewing", "Watching") + "\n  Home | screen"
   expect_help_release(menu_text, articles, printed)
 }
+
+test "an article that a release makes fail is broken, even at a step with a new name"
+    with scenarios {
+  printed = """
+    a.md: BROKEN
+      a.md:2: stuck at "Trailers" in: Make sure Trailers is off.
+        TV (all plans): not found in Settings > Playback
+          only in the menus of: Web
+    By item:
+      TV, "Trailers": only in the menus of: Web
+        1 article: a.md
+    1 broken, 0 mended, 0 already failing, 0 unaffected
+    """
+  article = "## TV\nOpen Settings > Playback. Make sure Trailers is off.\n"
+  expect_help_release(help_menus + "\n  Trailers", [article], printed)
+}

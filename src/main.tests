@@ -1548,3 +1548,58 @@ test "an article that a release makes fail is broken, even at a step with a new 
   article = "## TV\nOpen Settings > Playback. Make sure Trailers is off.\n"
   expect_help_release(help_menus + "\n  Trailers", [article], printed)
 }
+
+// Each of these is read differently once some device has, or no longer has, an item of that name.
+const fickle_sentences: List<Text> = [
+  "Make sure Trailers is off.",
+  "Select [Trailers](/a). Choose Auto.",
+  "Press the Back button. Choose Viewing.",
+  "From the main menu, open Search.",
+  "On your Xbox, make sure Trailers is off.",
+  "Choose Video quality.",
+]
+
+// Each adds an item to the web, or renames one everywhere.
+const small_changes: List<(Text, Text)> = [
+  ("", ""),
+  ("also: browser", "also: browser\n  Trailers"),
+  ("also: browser", "also: browser\n  Back"),
+  ("also: browser", "also: browser\n  Main"),
+  ("Video quality", "Picture"),
+  ("Video quality", "Trailers"),
+]
+
+fn changed_menus(change: (Text, Text)) -> Text {
+  if change.0.is_empty() { help_menus } else { help_menus.replace(change.0, change.1) }
+}
+
+test "--since calls an article broken, with its faults, whenever plain runs show that it is"
+    with scenarios {
+  (before, after) = (small_changes[each(0..6)], small_changes[each(0..6)])
+  scenarios.run(main, autostart: false, () => {
+    write_file("old.txt", changed_menus(before))
+    write_file("menus.txt", changed_menus(after))
+    var files = List<Text>()
+    for first in fickle_sentences {
+      for second in fickle_sentences {
+        files.push("help/{files.size}.md")
+        sections = [first, second].map(step => "# Sound on TV\nOpen Settings > Playback.\n{step}\n")
+        write_file(files[files.size - 1], sections.join(""))
+      }
+    }
+
+    was = run_command("old.txt help").stdout
+    now = run_command("menus.txt help").stdout
+    release = run_command("--since old.txt menus.txt help")
+    for file in files {
+      if not was.contains("{file}: passes") or not now.contains("{file}: FAILS") { continue }
+      expect release.stdout.contains("{file}: BROKEN") and release.exit_code == 1
+
+      // A reader may be stuck earlier in the same sentences, at a name that a plain run has lost.
+      for line in now.lines() {
+        if not line.starts_with("  {file}:") or line.contains("not checked") { continue }
+        expect release.stdout.contains(line.cut_text(": ").0 + ": ")
+      }
+    }
+  })
+}

@@ -1,6 +1,9 @@
 # Notes
 
 ## Open questions
+- With `--since`, should a step such as "Make sure X is off", where X is new and the step fails, be a
+  break in an article that didn't pass before? The ticket only speaks of articles that passed. So one
+  that failed elsewhere, or had no directions, is still counted as already failing.
 - With `--device`, should an article that has directions, but none that were read for that device,
   ever be printed? The ticket says not. It's printed, and fails, in two cases, since the run would
   otherwise succeed in spite of rules 1 and 6: if its front matter lists that device, and if it has a
@@ -38,6 +41,8 @@
 18. `--device` changes no answer of a run that doesn't give it.
 19. A device or a plan that a heading or a lead-in lists among its readers is never excused from the
     steps in silence. README.md says where a list ends.
+20. With `--since`, an article that passed a plain run before the release, and fails one after it, is
+    always called broken.
 
 ## Other rules
 - Names are compared without regard to case, spacing, hyphens, "&" for "and" or a closing ellipsis.
@@ -152,6 +157,9 @@
 - For a reader who's stuck, new directions also begin wherever they did with OLD, even if the release
   took away the name that they begin with (rule 15). So a break may be one that the plain run only
   shows once the step above it is mended.
+- An article that stops passing gets the findings of the reading that knows both files' names, and
+  then any others of the plain run. One of those is left out if its reader is already stuck earlier in
+  the same directions (rule 5).
 - An article that has no directions with MENUS isn't mended.
 - In the rule on renames, a path and a lost name go by items' own names. The first screen counts, and
   screens that share a path on different plans count as one. A name that OLD had only as an `also:` or

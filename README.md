@@ -76,7 +76,8 @@ and not by `also:`, so all of a new or renamed one's readers count as not having
 | An article is | If it | The report shows |
 |-|-|-|
 | broken | has a break, even if it failed before | its breaks, with only the newly stuck readers |
-| already failing | fails, and has no break | only the count |
+| broken | passes a plain run with OLD, and fails one with MENUS | all its findings and problems |
+| already failing | fails, and isn't broken | only the count |
 | mended | failed before, and now passes | its name |
 | unaffected | is none of those | only the count |
 
@@ -84,9 +85,9 @@ The list by item puts the entries with the most articles first. `not checked` li
 plain run, and `--steps` adds the steps of each article that's printed. It exits with 2 if a file
 can't be read or either menus file has a mistake, with 1 if an article is broken, and otherwise with 0.
 
-Both times, an item's name in either file is known, as a `was:` name is. So "Make sure X is off" breaks
-when X is removed, though the plain run no longer reads it as a step. Likewise, if only the new file
-has an X, that step is tried on the old menus too, and counts as having failed there.
+In looking for breaks, an item's name in either file is known both times, as a `was:` name is. So "Make
+sure X is off" breaks when X is removed, though the plain run no longer reads it as a step. If X is new
+and that step now fails, it's the plain runs that show the article to be broken.
 
 **A rename is guessed** if a device's screen has the same path in both files, just one of its items
 has a name that the device no longer has anywhere, and just one has no `was:` and a name that's new
@@ -321,10 +322,11 @@ Proved, for any run that finishes:
   - An article passes only if it has directions for that device. Readers who are stuck on another
     device don't keep it from passing.
 - With `--since`:
-  - The readers who are named are exactly those who get stuck at a step with the new menus, and didn't
-    at that step with the old. But "with the old" isn't the same as a plain run on the old menus, since
-    the article is read with the new items' names known. So an article that passed before the release,
-    and fails after it, can be counted as already failing, with exit code 0.
+  - An article that passes a plain run before the release, and fails one after it, is called broken,
+    and every reader who gets stuck in it is named.
+  - In any other article, the readers who are named are exactly those who get stuck at a step with the
+    new menus, and didn't at that step with the old. It's read both times with both files' names known,
+    so "with the old" isn't quite a plain run.
   - Nobody gets stuck in an article that's called mended or unaffected.
   - A guessed rename only adds a former name, so a suggested path is still in the new menus.
   - If the menus and the reading are the same both times, an article is neither broken nor mended.
@@ -347,13 +349,15 @@ These are only tested:
   or plan has no steps.
 - With `--since`: that the same menus give the same reading, that a step is recognized in both
   readings, and that directions begin wherever they used to, so that an earlier fault can't hide them.
-  Also which problems are new, which articles are called mended, and which renames are guessed.
+  Also which problems are new, which articles are called mended, and which renames are guessed. And
+  that its plain runs read an article as real ones do, and which of their findings and problems it adds.
 - The printed report, and getting from each verdict to the exit code.
 
 Tests on generated menus and articles check that:
 
 - The full report, each device's report and a release's report agree with independent models, as do
   the readers under nested headings, comments and lead-ins. 256 small releases are tried too.
+- `--since` calls an article broken, at the same lines, whenever real plain runs show that it is.
 - The devices' findings and problems add up to the full report's.
 - Each wording gets the verdict of its plain form.
 - An item in bold or quotes is always tried, listed or reported.

@@ -1,20 +1,34 @@
 // Works out what a release of the menus does to one article.
+part plain_runs
+
 import ./article { Article, Extractor, Note }
 import ./beginnings
 import ./menus { Device, Menus, Screen }
 import ./names
 import ./steps { Step }
-import ./verdicts { Finding }
+import ./verdicts { Finding, Outcome }
 import ./walk { Reader }
 
 // An article as it's read with the menus before a release, or with those after it.
 pub data Edition { menus: read Menus, article: Article }
 
 // What's needed to read articles about the menus before a release and after it.
-pub type Release { earlier: Extractor, later: Extractor }
+pub type Release {
+  earlier: Extractor,
+  later: Extractor,
+  plain_earlier: Extractor,
+  plain_later: Extractor,
+}
 
-pub fn Release.new(earlier: Menus, later: Menus) -> Release {
-  Release { earlier: Extractor(earlier, others: later), later: Extractor(later, others: earlier) }
+// `guessed` is `later` with the former names that have been guessed, which a plain run doesn't
+// know.
+pub fn Release.new(earlier: Menus, later: Menus, guessed: Menus) -> Release {
+  Release {
+    earlier: Extractor(earlier, others: guessed),
+    later: Extractor(guessed, others: earlier),
+    plain_earlier: Extractor(earlier, others: earlier),
+    plain_later: Extractor(later, others: later),
+  }
 }
 
 // Returns the editions before and after.
@@ -32,7 +46,7 @@ pub table Effect  | words: Str {
   unaffected      | "unaffected"
 }
 
-// The findings and the problems are those that are new with the release.
+// The findings and the problems are those that the release is to blame for.
 pub data Impact { effect: Effect, findings: List<Finding>, problems: List<Note> }
 
 // One reader at one step, in terms that mean the same in both editions.

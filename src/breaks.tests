@@ -5,14 +5,15 @@ import ./menu_file
 fn summary(old_outline: Str, new_outline: Str, text: Str) -> Text {
   earlier = menu_file.parse(old_outline.replace(";", "\n"))
   later = menu_file.parse(new_outline.replace(";", "\n"))
-  release = Release(earlier, later)
-  (before, after) = release.read(text)
-  impact = compare(before, after)
+  release = Release(earlier, later, guessed: later)
+  Assessment { article, impact, plain, plain_findings } = release.assess(text)
   var parts: List<Text> = [impact.effect.name]
   for problem in impact.problems { parts.push("{problem.line} problem") }
-  for finding in impact.findings {
-    line = after.article.steps[finding.step].line
-    parts.push("{line} {later.devices[finding.device].name.text} {finding.plan}")
+  for (findings, steps) in [(impact.findings, article.steps), (plain_findings, plain.steps)] {
+    for finding in findings {
+      line = steps[finding.step].line
+      parts.push("{line} {later.devices[finding.device].name.text} {finding.plan}")
+    }
   }
 
   parts.join(", ")
@@ -104,4 +105,20 @@ test "steps that the reader never got to aren't breaks" {
   expect on_tv(" Audio", " Sound", "1. Open Help.\n2. Open Audio.") == "already_failing"
   before = "plan P;plan Q;device TV; Audio | plans: Q"
   expect summary(before, "plan P;plan Q;device TV", "Open Help.\n\nOpen Audio.") == "broken, 3 TV Q"
+}
+
+test "an article that stops passing is broken with its problems too" {
+  text = "Open Audio.\n# Xbox\nMake sure Bass is on."
+  expect on_tv(" Audio", " Audio; Bass", text) == "broken, 2 problem"
+}
+
+test "a fault that only a plain run sees is a break" {
+  // Only a name in the menus is read in a link, and without this step the switch isn't a summary.
+  text = "Turn off **Bass**.\n\nOpen Audio. Choose [Bass](/a)."
+  expect on_tv(" Audio;  Bass", " Audio", text) == "broken, 3 TV P, 1 TV P"
+}
+
+test "a plain run's finding isn't added after an earlier one in the same directions" {
+  text = "1. Select [Audio](/a).\n2. Choose **Bass**."
+  expect on_tv(" Audio;  Bass", " Sound;  Bass", text) == "broken, 1 TV P"
 }

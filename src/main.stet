@@ -177,16 +177,17 @@ fn check_device(options: Options, menus: Menus, name: Str) -> u8 {
 
 fn check_release(options: Options, earlier: Menus, later: Menus) -> u8 {
   menus = renames.guess(earlier, later)
-  release = Release(earlier, menus)
+  release = Release(earlier, later, guessed: menus)
   var effects = List<Effect>(), items = ItemList()
   unreadable = for_each_article(options, (name, text) => {
-    (before, after) = release.read(text)
-    impact = breaks.compare(before, after)
+    assessment = release.assess(text)
+    impact = assessment.impact
     effects.push(impact.effect)
     if impact.effect is not :broken | :mended { return }
-    print_lines(report.impact_lines(menus, name, after.article, impact))
-    if options.steps { print_lines(report.step_lines(menus, after.article)) }
-    items.add(menus, name, after.article, impact.findings)
+    print_lines(report.impact_lines(menus, name, assessment))
+    if options.steps { print_lines(report.step_lines(menus, assessment.article)) }
+    items.add(menus, name, assessment.article, impact.findings)
+    items.add(menus, name, assessment.plain, assessment.plain_findings)
   })
 
   print_lines(items.lines(menus))

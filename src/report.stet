@@ -2,7 +2,7 @@
 part item_list
 
 import ./article { Article, Note }
-import ./breaks { Impact }
+import ./breaks { Assessment }
 import ./hints { Hint }
 import ./menus { Menus }
 import ./steps { Step, Target }
@@ -21,9 +21,12 @@ table headline(outcome: Outcome) -> Str {
   :has_no_directions => "no directions"
 }
 
-pub fn impact_lines(menus: Menus, file: Str, article: Article, impact: Impact) -> List<Text> {
+pub fn impact_lines(menus: Menus, file: Str, assessment: Assessment) -> List<Text> {
+  impact = assessment.impact
   word = if impact.effect is :broken { "BROKEN" } else { impact.effect.words }
-  ["{file}: {word}"] + fault_lines(menus, file, article, impact.problems, impact.findings)
+  ["{file}: {word}"]
+    + fault_lines(menus, file, assessment.article, impact.problems, impact.findings)
+    + fault_lines(menus, file, assessment.plain, [], assessment.plain_findings)
 }
 
 fn fault_lines(

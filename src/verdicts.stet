@@ -77,7 +77,17 @@ spec fn serves_all_it_lists(menus: Menus, article: Article) -> Bool {
       or plans.names.all(plan => serves_plan(article.steps, menus.devices, plan)))
 }
 
+pub spec fn due_outcome(menus: Menus, article: Article) -> Outcome {
+  if not works_for_everyone(menus, article.steps) or not article.problems.is_empty() {
+    return :fails_somewhere
+  }
+
+  if not article.steps.any(step => step.action is :seek(_)) { return :has_no_directions }
+  if serves_all_it_lists(menus, article) { :passes } else { :fails_somewhere }
+}
+
 pub fn judge(menus: Menus, article: Article) -> Verdict {
+  claim result.outcome == due_outcome(menus, article)
   claim if result.outcome is :passes { works_for_everyone(menus, article.steps) }
   claim (result.outcome is :fails_somewhere)
     == (not works_for_everyone(menus, article.steps) or not result.problems.is_empty())
@@ -96,22 +106,39 @@ pub fn judge(menus: Menus, article: Article) -> Verdict {
       and article.steps.any(step => step.action is :seek(_)))
 
   findings = find_all(menus, article.steps)
-  has_directions = article.steps.any(step => step.action is :seek(_))
-  problems = if has_directions and article.problems.is_empty() {
+  problems = problems_of(menus, article)
+  is_sound = findings.is_empty() and problems.is_empty()
+  Verdict { outcome: outcome_of(article, is_sound), findings, problems }
+}
+
+// This is much quicker than a verdict, since it works out no advice.
+pub fn outcome(menus: Menus, article: Article) -> Outcome {
+  claim result == due_outcome(menus, article)
+
+  works = menus.devices.all(
+    device => device.plans.all(plan => Reader { device, plan }.follow(article.steps).is_empty())
+  )
+  outcome_of(article, is_sound: works and problems_of(menus, article).is_empty())
+}
+
+fn has_directions(article: Article) -> Bool { article.steps.any(step => step.action is :seek(_)) }
+
+fn problems_of(menus: Menus, article: Article) -> List<Note> {
+  if has_directions(article) and article.problems.is_empty() {
     neglected(menus, article)
   } else {
     article.problems
   }
+}
 
-  outcome: Outcome = if not findings.is_empty() or not problems.is_empty() {
+fn outcome_of(article: Article, is_sound: Bool) -> Outcome {
+  if not is_sound {
     :fails_somewhere
-  } else if has_directions {
+  } else if has_directions(article) {
     :passes
   } else {
     :has_no_directions
   }
-
-  Verdict { outcome, findings, problems }
 }
 
 fn find_all(menus: Menus, steps: [Step]) -> List<Finding> {

@@ -477,9 +477,10 @@ test "the same menus twice break and mend nothing in any jumble" (picks: List<u8
   parts = "{scraps}~{cell_scraps}".split('~').map(part => copy part)
   menus = fixtures.streamly()
   guessed = renames.guess(menus, menus)
-  release = Release(menus, guessed)
-  (before, after) = release.read(picks.map(pick => parts[Int(pick) % parts.size][..]).join(""))
-  expect breaks.compare(before, after).effect is :already_failing | :unaffected
+  release = Release(menus, menus, guessed)
+  text = picks.map(pick => parts[Int(pick) % parts.size][..]).join("")
+  (before, after) = release.read(text)
+  expect release.assess(text).impact.effect is :already_failing | :unaffected
   expect before.article == after.article
 
   // No two steps could be taken for each other.

@@ -1215,7 +1215,7 @@ const stop_previews =
 fn expect_on_three_devices(arguments: Str, articles: [Text], expected: CommandResult) {
   scenarios.run(main, autostart: false, () => {
     write_file("menus.txt", three_devices)
-    for at, text in articles { write_file("{["a", "b", "c", "d"][at]}.md", text) }
+    for at, text in articles { write_file("{["a", "b", "c", "d", "e"][at]}.md", text) }
     expect run_command(arguments) == expected
   })
 }
@@ -1602,4 +1602,23 @@ test "--since calls an article broken, with its faults, whenever plain runs show
       }
     }
   })
+}
+
+test "--device doesn't call an article that fails for others passed" with scenarios {
+  articles: List<Text> = [
+    "Open Settings > Playback.\n",
+    "Open Search.\n",
+    "---\ndevices: TV, Web\n---\n## TV\nOpen Settings.\n",
+    "## Phone\nOpen Settings.\n",
+    "Thanks for watching.\n",
+  ]
+  stdout = """
+    ./a.md: fails elsewhere
+    ./b.md: passes
+    ./c.md: fails elsewhere
+    ./e.md: no directions
+    1 passed, 0 failed, 2 failed elsewhere, 1 had no directions, 1 for other devices
+
+    """
+  expect_on_three_devices("--device TV menus.txt .", articles, CommandResult { stdout })
 }

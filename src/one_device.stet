@@ -39,6 +39,11 @@ pub fn judge_for_device(menus: Menus, article: Article, at: Size) -> Verdict? {
       and serves_device(article, menus.devices[at])
   }
 
+  // An article passes for one device only if it passes for all that it claims to cover.
+  claim if result?.outcome == :passes {
+    works_for_everyone(menus, article.steps) and serves_all_it_lists(menus, article)
+  }
+
   // Nor does another device's stuck reader fail it.
   claim if works_on(menus.devices[at], article.steps)
       and has_directions_for(menus.devices[at], article.steps)

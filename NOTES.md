@@ -4,16 +4,10 @@
 - With `--since`, should a step such as "Make sure X is off", where X is new and the step fails, be a
   break in an article that didn't pass before? The ticket only speaks of articles that passed. So one
   that failed elsewhere, or had no directions, is still counted as already failing.
-- With `--device`, should an article that has directions, but none that were read for that device,
-  ever be printed? The ticket says not. It's printed, and fails, in two cases, since the run would
-  otherwise succeed in spite of rules 1 and 6: if its front matter lists that device, and if it has a
-  problem in reading, such as unclear readers, which may hide steps for that device.
-- With `--device`, does an article pass if it fails only on other devices? It's taken to, even if the
-  fault is that its front matter lists another device that has no steps. Rule 1 is worded so.
 
 ## Rules that must always hold
-1. An article passes only if its steps work on every device and plan that it claims to cover. With
-   `--device`, the verdict is on that device alone.
+1. An article passes only if its steps work on every device and plan that it claims to cover, with or
+   without `--device`.
 2. Directions under a heading for one device are never tested on another.
 3. Every suggested path exists in that device's menus, and is open to that reader's plan. With
    `--since`, those are the menus after the release.

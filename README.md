@@ -34,15 +34,17 @@ own name in the menus, or one of its `also:` names:
     tmp/nowhere --device phone example/menus.txt example/articles
 
 ```
-example/articles/autoplay.md: passes
+example/articles/autoplay.md: fails elsewhere
 example/articles/subtitles.md: passes
   example/articles/subtitles.md:8: not checked: Pick a show and enjoy it.
-2 passed, 0 failed, 1 for other devices
+1 passed, 0 failed, 1 failed elsewhere, 1 for other devices
 ```
 
-The findings, the verdicts and the exit code are for those readers alone, so autoplay.md passes here
-though it fails on the TV. Their screens and advice, the `not checked` lines and `--steps` are as in
-the full report. An article with no directions at all is printed as usual.
+The findings and the exit code are for those readers alone. But an article only `passes` if it does in
+the full report. One that works for these readers and fails there, as autoplay.md does on the TV,
+`fails elsewhere`. It shows no findings, and doesn't change the exit code. The screens and advice, the
+`not checked` lines and `--steps` are as in the full report. An article with no directions at all is
+printed as usual.
 
 An article whose directions are all for other devices is only counted, and doesn't change the exit
 code. But it's printed, and fails, if its front matter lists this device. And an article with a
@@ -319,8 +321,9 @@ Proved, for any run that finishes:
   - An article fails if one of that device's readers gets stuck, or if a problem was found in reading it.
   - Any other article is left out exactly when it has directions, none are for that device, and its
     front matter doesn't list the device.
-  - An article passes only if it has directions for that device. Readers who are stuck on another
-    device don't keep it from passing.
+  - An article passes only if it has directions for that device, and passes in the full report too.
+  - One that fails elsewhere has directions for that device that work, and fails in the full report.
+    Readers who are stuck on another device never make it fail for this one.
 - With `--since`:
   - An article that passes a plain run before the release, and fails one after it, is called broken,
     and every reader who gets stuck in it is named.

@@ -41,6 +41,7 @@ fn Tally.count(self, outcome: Outcome) -> Int { @outcomes.count(each => each == 
 
 fn Tally.summary(self) -> Text {
   var text = "{@count(:passes)} passed, {@count(:fails_somewhere)} failed"
+  if @outcomes.has(:fails_elsewhere) { text += ", {@count(:fails_elsewhere)} failed elsewhere" }
   if @outcomes.has(:has_no_directions) {
     text += ", {@count(:has_no_directions)} had no directions"
   }

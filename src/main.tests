@@ -1307,7 +1307,7 @@ test "--device counts what can't be read last" with scenarios {
 
 test "--device lists all the steps of a printed article, and none of another" with scenarios {
   stdout = """
-    a.md: passes
+    a.md: fails elsewhere
       a.md:3: not checked: Pick a show.
       steps for TV (all plans):
         line 1: carry on or start over
@@ -1315,7 +1315,7 @@ test "--device lists all the steps of a printed article, and none of another" wi
       steps for Web (all plans):
         line 4: carry on or start over
         line 5: go to Search
-    1 passed, 0 failed, 1 for other devices
+    0 passed, 0 failed, 1 failed elsewhere, 1 for other devices
 
     """
   expect_on_three_devices(

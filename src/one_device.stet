@@ -34,7 +34,7 @@ pub fn judge_for_device(menus: Menus, article: Article, at: Size) -> Verdict? {
   // Nothing that's wrong for this device's readers is passed or left out.
   claim result?.outcome == :fails_somewhere
     or (works_on(menus.devices[at], article.steps) and article.problems.is_empty())
-  claim if result?.outcome == :passes {
+  claim if result?.outcome is some(:passes | :fails_elsewhere) {
     has_directions_for(menus.devices[at], article.steps)
       and serves_device(article, menus.devices[at])
   }
@@ -49,8 +49,10 @@ pub fn judge_for_device(menus: Menus, article: Article, at: Size) -> Verdict? {
       and has_directions_for(menus.devices[at], article.steps)
       and serves_all_it_lists(menus, article)
       and article.problems.is_empty() {
-    result?.outcome == :passes
+    result?.outcome is some(:passes | :fails_elsewhere)
   }
+
+  claim if result?.outcome == :fails_elsewhere { due_outcome(menus, article) is :fails_somewhere }
 
   // All the menus are used, since the advice may name other devices.
   full = judge(menus, article)
@@ -71,6 +73,13 @@ pub fn judge_for_device(menus: Menus, article: Article, at: Size) -> Verdict? {
   // What's left is either about other devices, or about plans that have no steps on any.
   is_about_others = menus.devices.any(other => neglect_of(article, other) is not none)
   problems: List<Note> = if is_about_others { [] } else { full.problems }
-  works = findings.is_empty() and problems.is_empty()
-  Verdict { outcome: if works { :passes } else { :fails_somewhere }, findings, problems }
+  own: Outcome = if not findings.is_empty() or not problems.is_empty() {
+    :fails_somewhere
+  } else if full.outcome is :passes {
+    :passes
+  } else {
+    :fails_elsewhere
+  }
+
+  Verdict { outcome: own, findings, problems }
 }

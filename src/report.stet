@@ -18,6 +18,7 @@ pub fn verdict_lines(menus: Menus, file: Str, article: Article, verdict: Verdict
 table headline(outcome: Outcome) -> Str {
   :passes            => "passes"
   :fails_somewhere   => "FAILS"
+  :fails_elsewhere   => "fails elsewhere"
   :has_no_directions => "no directions"
 }
 

@@ -10,7 +10,8 @@ import ./walk { Reader, Snag }
 // One reader who gets stuck. `step` and `device` are positions in the article and in the menus.
 pub data Finding { step: Size, device: Size, plan: Text, screen: Screen, hint: Hint }
 
-pub type Outcome = passes | fails_somewhere | has_no_directions
+// Only one device's verdict can be `fails_elsewhere`.
+pub type Outcome = passes | fails_somewhere | fails_elsewhere | has_no_directions
 pub data Verdict { outcome: Outcome, findings: List<Finding>, problems: List<Note> }
 
 pub spec fn works_for_everyone(menus: Menus, steps: [Step]) -> Bool {

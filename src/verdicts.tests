@@ -42,7 +42,8 @@ fn outcomes_by_device(text: Str) -> List<Outcome?> {
 }
 
 test "a device's verdict is on its own readers, on all of its plans" {
-  expect outcomes_by_device("Open Settings.") == [:passes, :fails_somewhere, :passes]
+  expect outcomes_by_device("Open Settings.")
+    == [:fails_elsewhere, :fails_somewhere, :fails_elsewhere]
   expect outcomes_by_device("# TV\n{ultra_hd}") == [:fails_somewhere, none, none]
   expect outcomes_by_device("# Premium on TV\n{ultra_hd}") == [:passes, none, none]
 }
@@ -76,14 +77,14 @@ test "an article whose readers are unclear fails for every device" {
 
 test "readers who are claimed and given no steps fail the article on their own device" {
   expect outcomes_by_device("---\ndevices: TV, Phone\n---\n# TV\nOpen Settings.")
-    == [:passes, :fails_somewhere, none]
+    == [:fails_elsewhere, :fails_somewhere, none]
 
   premium_on_tv = "# Premium on TV\nOpen Settings.\n"
   expect outcomes_by_device("---\nplans: all\n---\n{premium_on_tv}")
     == [:fails_somewhere, none, none]
   expect outcomes_by_device(
     "---\ndevices: TV, Web\nplans: all\n---\n{premium_on_tv}# Web\nOpen Settings."
-  ) == [:fails_somewhere, none, :passes]
+  ) == [:fails_somewhere, none, :fails_elsewhere]
 }
 
 test "directions that start over with a switch or a choice leave the earlier screen" {
@@ -314,7 +315,8 @@ test "the checker agrees with a model" (branches: List<Branch>, topics: List<Top
     expect (narrowed is none) == is_for_others
     own = narrowed else continue
     stuck = expected_in_print.filter(line => line.starts_with(gadget.name))
-    expect (own.outcome is :passes) == (stuck.is_empty() and not topics.is_empty())
+    expect (own.outcome is :passes) == (expected.is_empty() and not topics.is_empty())
+    expect (own.outcome is :fails_elsewhere) == (stuck.is_empty() and not expected.is_empty())
     expect model.read_report(report.verdict_lines(menus, "a.md", extracted, own)).sorted()
       == stuck.sorted()
   }
@@ -450,7 +452,10 @@ fn expect_shared_out(menus: Menus, text: Str) {
   expect shares.flat_map(share => copy share.findings) == full.findings
   expect Set.of(shares.flat_map(share => copy share.problems)) == Set.of(full.problems)
   expect shares.any(share => share.outcome == full.outcome)
-  expect shares.all(share => share.outcome == full.outcome or share.outcome is :passes)
+  expect shares.all(
+    share => share.outcome == full.outcome
+      or (share.outcome, full.outcome) is (:fails_elsewhere, :fails_somewhere)
+  )
 }
 
 test "the devices' reports add up to the full one in any jumble" (picks: List<u8>) {

@@ -41,7 +41,7 @@ END
 
 "$PROGRAM" menus.txt help/1.md > /dev/null
 
-# Only the TV's readers are stuck, so its report is the full one, and the phone's has no failure.
+# Only the TV's readers are stuck, so its report is the full one, and the phone's finds no fault.
 status=0
 "$PROGRAM" --device TV menus.txt help > tv.txt || status=$?
 test "$status" = 1
@@ -49,7 +49,7 @@ diff report.txt tv.txt
 
 printf '# TV\nOpen **Area 10**.\n' > tv.md
 "$PROGRAM" --device phone menus.txt help tv.md > phone.txt
-test "$(tail -n 1 phone.txt)" = "2000 passed, 0 failed, 1 for other devices"
+test "$(tail -n 1 phone.txt)" = "1996 passed, 0 failed, 4 failed elsewhere, 1 for other devices"
 
 # A release that renames one group is told apart from the four articles that failed already.
 sed 's/Group 50$/Extras/' menus.txt > next.txt

@@ -1622,3 +1622,8 @@ test "--device doesn't call an article that fails for others passed" with scenar
     """
   expect_on_three_devices("--device TV menus.txt .", articles, CommandResult { stdout })
 }
+
+test "a heading's anchor isn't part of it" with scenarios {
+  printed = "a.md: passes\n1 passed, 0 failed"
+  expect_report(["## Phone \{#phone}\nTap Profile.\n"], 0, printed, help_menus)
+}

@@ -1278,3 +1278,12 @@ test "an item called Home is still found by its name" {
   expect Extractor(menus).extract(text).steps.last()?.action is some(:seek(target))
     and target.key == "home"
 }
+
+test "a heading reads the same with an anchor, whatever that's called" {
+  title = each("Phone", "Sound", "Other devices", "Premium", "Step 2: Tap C", "Cast to your TV")
+  anchor = each(` {#phone}`, `{#tv}`, ` { #on-xbox }`, ` {: #web .wide}`, ` {.basic #a}`)
+  for form in ["## @$", "## @$ ##", "## @ ##$", "@$\n---", "## @$ <!-- a -->"] {
+    text = "# TV and phone\nTap A.\n\n{form.replace("@", title)}\nTap B."
+    expect (text, extracted(text.replace("$", anchor))) == (text, extracted(text.replace("$", "")))
+  }
+}

@@ -46,6 +46,7 @@
 - A line is only a lead-in if it begins with one, has no step, and stands alone or announces steps. It
   then reads as it does after a blank line. Straight after a list's item, so does a remark that goes
   on to announce steps. A quotation's ">" isn't an indent.
+- An anchor at the end of a heading, such as `{#phone}` or `{: #phone .wide}`, is no part of it.
 - A heading puts the reader back on the first screen, unless the numbering carries on past it.
 - The next item may be on either the current screen or the first one after a heading that only names
   readers or is followed by "Then", "Next", "Now", "From there" or the like, and at a new numbered

@@ -222,6 +222,7 @@ fn Splitter.add_visible(edit self, line: Int, visible: Str) {
   } else if underline_level(text) is some(level) {
     if @is_open and edit @blocks.last() is some(block) and block.kind is :paragraph {
       block.kind = :heading(level)
+      block.text = without_anchor(block.text)
     }
 
     @is_open = false
@@ -334,7 +335,15 @@ fn as_heading(text: Str) -> (Int, Str)? {
 
   level = text.skip(0, "#")
   if not 1 <= level <= 6 { return none }
-  (level, (try after_gap(text[level..])).trim_chars("#").trim())
+  title = (try after_gap(text[level..])).trim_chars("#").trim()
+  (level, without_anchor(title).trim_chars("#").trim())
+}
+
+// Readers don't see the "{#phone}" that gives a heading its address.
+fn without_anchor(title: Str) -> Str {
+  (before, some(inside)) =
+    (title.strip_suffix("}") else return title).cut_last('{') else return title
+  if inside.trim_prefix(":").trim().get(0) is some('#' | '.') { before.trim() } else { title }
 }
 
 fn as_definition(text: Str) -> (Str, Str)? {

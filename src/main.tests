@@ -1627,3 +1627,15 @@ test "a heading's anchor isn't part of it" with scenarios {
   printed = "a.md: passes\n1 passed, 0 failed"
   expect_report(["## Phone \{#phone}\nTap Profile.\n"], 0, printed, help_menus)
 }
+
+test "steps in a cell need no space after their numbers" with scenarios {
+  article = "| Device | Steps |\n|-|-|\n| TV | 1.Open Settings 2.Choose Bogus |\n"
+  printed = """
+    a.md: FAILS
+      a.md:3: stuck at "Bogus" in: Choose Bogus
+        TV (all plans): not found in Settings
+          nothing like it is in their menus
+    0 passed, 1 failed
+    """
+  expect_report([article], 1, printed, help_menus)
+}

@@ -197,8 +197,9 @@ models)" doesn't. In a table with such columns, a cell may carry on from its rea
 start over. But rows that are numbered under "Step", or as "Step 1", are a numbered list, and have to
 carry on. So number your rows that way if they're one set of directions.
 
-Steps in a cell that are numbered 1, 2, 3 are separate steps, with or without `<br>` or full stops. If
-a name there ends in a number, put it in bold, or "2. Select Profile 3. Then wait." is cut in two.
+Steps in a cell that are numbered 1, 2, 3 are separate steps, with or without `<br>`, full stops or a
+space after the number. If a name there ends in a number, put it in bold, or "2. Select Profile 3. Then
+wait." is cut in two.
 
 **A link** whose address has no `://` points to another article, unless its whole text is a menu
 path, or a present or former name in the menus. Its text is never read for steps or names, and a

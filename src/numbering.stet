@@ -7,12 +7,25 @@ import ./sentences { Token, word_at }
 pub data Piece { number: Int?, tokens: List<Token> }
 
 // What may be an item's number: "2.", "2)", "(2)", "Step 2:" or just "2".
-data Marker { number: Int, start: Size, end: Size, signs: (Text, Text), begins_line: Bool }
+// `word` is the "Open" of "2.Open", which is all one token.
+data Marker {
+  number: Int,
+  start: Size,
+  end: Size,
+  signs: (Text, Text),
+  begins_line: Bool,
+  word: Token? = none,
+}
 
 pub fn split(cell: [Token]) -> List<Piece> {
   var markers = List<Marker>()
   for at in 0..cell.size {
     if marker_at(cell, at) is some(marker) { markers.push(marker) }
+  }
+
+  // "1.x or 2.x" has no item in it.
+  if markers.all(marker => marker.word is some(word) and not may_begin_step(word)) {
+    markers.clear()
   }
 
   var pieces = List<Piece>(), last: Marker? = none
@@ -25,12 +38,20 @@ pub fn split(cell: [Token]) -> List<Piece> {
       }
 
     if not is_item { continue }
-    pieces.push(Piece { number: last?.number, tokens: cell[(last?.end else 0)..marker.start] })
+    pieces.push(piece_after(last, cell[..marker.start]))
     last = marker
   }
 
-  pieces.push(Piece { number: last?.number, tokens: cell[(last?.end else 0)..] })
+  pieces.push(piece_after(last, cell))
   pieces.filter(piece => not piece.tokens.is_empty())
+}
+
+fn may_begin_step(word: Token) -> Bool { word.is_capitalized() or phrases.is_verb_word(word.lower) }
+
+fn piece_after(marker: Marker?, cell: [Token]) -> Piece {
+  var tokens = copy cell[(marker?.end else 0)..]
+  if marker?.word is some(word) { tokens.insert(0, word) }
+  Piece { number: marker?.number, tokens }
 }
 
 // In "1. Select Profile 2. Wait.<br>2. Select Viewing", the first 2 is part of a name.
@@ -41,13 +62,16 @@ fn carries_on(previous: Marker, marker: Marker, later: [Marker]) -> Bool {
 }
 
 fn marker_at(cell: [Token], at: Size) -> Marker? {
-  number = try Size.of(try cell[at].text.to_int())
-  (before, after) = (word_at(cell, at - 1), word_at(cell, at + 1))
+  (digits, rest) = cell[at].text.cut('.')
+  number = try Size.of(try digits.to_int())
+  word = rest.map(text => Token { ..cell[at], text, lower: cell[at].lower[digits.size + 1..] })
+  (before, after) = (word_at(cell, at - 1), if word is none { word_at(cell, at + 1) } else { "." })
   opener = if before is "(" | "step" { before } else { "" }
   closer = if after is "." | ")" | ":" { after } else { "" }
   start = if opener.is_empty() { at } else { at - 1 }
-  end = if closer.is_empty() { at + 1 } else { at + 2 }
-  next = try cell.get(end)
+  end = if closer.is_empty() or word is not none { at + 1 } else { at + 2 }
+  if word is some(first) and first.text[0].is_digit() { return none }
+  next: read Token = if word is some(first) { first } else { try cell.get(end) }
   begins_line = start == 0 or cell[start].begins_line
   is_in_name =
     not begins_line and cell[start].span is not none and cell[start].span == cell[start - 1].span
@@ -60,5 +84,5 @@ fn marker_at(cell: [Token], at: Size) -> Marker? {
     return none
   }
 
-  Marker { number, start, end, signs: (opener, closer), begins_line }
+  Marker { number, start, end, signs: (opener, closer), begins_line, word }
 }

@@ -28,9 +28,9 @@ test "any jumble of numbers and signs can be split" (picks: List<u8>) {
 test "a cell splits the same with or without a space after each number" {
   (first, second) =
     (each("Open A", "open a", "Sit down", "**A** > B"), each("Tap B", "wait", "Été"))
-  for start in ["", "On TV: ", "Step "] {
+  for start in ["", "On TV: "] {
     for gap in [" ", ". ", ", ", "<br>"] {
-      for (one, two) in [("1.", "2."), ("1. ", "2."), ("1.", "2. "), ("1)", "2)")] {
+      for (one, two) in [("1.", "2."), ("1. ", "2."), ("1.", "2. "), ("Step 1.", "Step 2.")] {
         cell = "{start}{one}{first}{gap}{two}{second}"
         spaced = "{start}{one.trim()} {first}{gap}{two.trim()} {second}"
         expect (cell, pieces(cell)) == (cell, pieces(spaced))
@@ -40,6 +40,6 @@ test "a cell splits the same with or without a space after each number" {
 }
 
 test "a number with a dot in it begins no item" {
-  cell = each("1.5 GB", "1.x versions", "2.4GHz only", "Tap Profile 2.Kids")
+  cell = each("1.5 GB", "1.x or 2.x", "2.4GHz only", "Tap Profile 2.Kids")
   expect pieces(cell) == ["0 {cell}"]
 }

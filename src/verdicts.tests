@@ -494,7 +494,7 @@ test "the same menus twice break and mend nothing in any jumble" (picks: List<u8
 }
 
 const cell_scraps =
-  "|~|~|~\n|~\n|~TV~Web~Other devices~Premium~Xbox~Device~Step~1~1. ~2. ~<br>~:~.~ ~"
+  "|~|~|~\n|~\n|~TV~Web~Other devices~Premium~Xbox~Device~Step~1~1. ~2. ~1.~2.~<br>~:~.~ ~"
     + "Open Settings ~Choose A or B ~Turn off **Picture** ~Press OK ~On TV, ~[A](a)~**"
 
 test "any jumble of cells gets a verdict" (header: List<u8>, rows: List<u8>) {
@@ -758,6 +758,7 @@ test "steps that are numbered in cells get the verdict of a numbered list for ea
     ("$n. $step.", "<br>"),
     ("$n. $step", " "),
     ("$n. $step.", " "),
+    ("$n.$step", " "),
     ("**$n)** $step", ", "),
     ("($n) $step", " "),
     ("Step $n: $step", " "),

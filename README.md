@@ -370,4 +370,10 @@ Tests on generated menus and articles check that:
 - Directions of up to three steps get the verdict of a numbered list when they're written in cells, in
   rows, under numbered headings and in plain lines. Each cell of a table gets the right readers.
 
+Tests on every combination of some wordings check that:
+
+- Each device and plan in a list of readers is covered, or the article fails.
+- A lead-in reads the same with or without a blank line before it, and as the end of a "To …".
+- A command reads the same with words that say where its item is.
+
 English is read by rules of thumb, so a step in unusual words can be missed.

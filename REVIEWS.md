@@ -1,5 +1,7 @@
 # Reviews
 
+A bug that has been mended keeps only its title, so that the numbers stay as they were.
+
 ## 2027-01-08, at a84596c
 
 I ran about 300 hand-written articles through the built program: headings, lead-ins, tables, plain
@@ -12,25 +14,9 @@ under Profile. `⏎` is a line break. "Passes" means exit 0, with no `not checke
 
 ### Bugs, worst first
 
-1. **A lead-in straight after a list is lost, so its steps are tried on the device before.**
+1. Mended: a lead-in straight after a list was lost.
 
-       On your TV:
-       1. Open Settings.
-       2. Choose Viewing.
-       On the web:
-       1. Open Settings.
-       2. Choose Viewing.
-
-   Right: the web is stuck at line 6, as it is with a blank line before "On the web:". A lead-in covers
-   the list that it introduces, and articles may be plain text. Seen: passes. Both lists are tried on
-   the TV, and neither on the web.
-
-2. **`--since` lets a real break through if the release adds an item called Home to any device.**
-   Article: `## TV⏎From the home screen, open Settings > Viewing.` It passes with the old menus. For
-   the new ones, rename Viewing to Watching, and add the last line `  Home | screen`, which is the web's.
-   Right: BROKEN at "Viewing", exit 1, as it is with the rename alone (rule 15 in NOTES.md). Seen:
-   `0 broken, 0 mended, 1 already failing, 0 unaffected`, exit 0. README.md says that a step which
-   names a new item counts as having failed before, but here that hides another step, which did work.
+2. Mended: `--since` let a real break through if the release added an item called Home.
 
 3. **A passing remark excuses a device that the article lists** (rules 1 and 14). In each case the web
    should be stuck at "Viewing". Seen: passes, with that step tried only on the TV.
@@ -38,11 +24,7 @@ under Profile. `⏎` is a line break. "Passes" means exit 0, with no `not checke
    - The same with `2. Choose Viewing to pick what plays in HD on your TV.` With "in full" for "in HD",
      it fails as it should.
 
-4. **"To do this on your phone:" has its steps tried on the web alone.** Article:
-   `On the web:⏎⏎Open Settings > Playback.⏎⏎To do this on your phone:⏎⏎1. Open Settings.⏎2. Choose Playback.`
-   Right: the phone is stuck at line 7, as it is under "On your phone:", or else the readers are called
-   unclear. Seen: passes. With no lead-in above, such words send the steps to every device, so the right
-   article `To turn off trailers on your TV, open Settings > Viewing.` fails on the phone and the web.
+4. Mended: "To do this on your phone:" had its steps tried on the web alone.
 
 5. **A heading that says "not just on the web" is taken to be just for the web.** Article:
    `# Turn off trailers (not just on the web)⏎Open Settings > Playback and turn off Autoplay previews.`
@@ -61,9 +43,9 @@ under Profile. `⏎` is a line break. "Passes" means exit 0, with no `not checke
    is tried on every device too, though "## 📱 Phone" is read.
 
 8. **An item on one device changes what another device's steps mean.** Give only the web an item called
-   Home, and the article in 2 fails, with the TV stuck at "home". Give only the web one called Back, and
-   `## TV⏎Open Settings > Viewing. Press the Back button on your remote. Choose Playback.` fails, with
-   the TV stuck at "Back". Right: both still pass, since the TV's menus haven't changed.
+   Back, and `## TV⏎Open Settings > Viewing. Press the Back button on your remote. Choose Playback.`
+   fails, with the TV stuck at "Back". Right: it still passes, since the TV's menus haven't changed. The
+   same fault with an item called Home and "the home screen" is mended.
 
 9. **Right articles in everyday wording fail.** Each should pass. All but the first are under `## TV`.
 
@@ -79,14 +61,9 @@ under Profile. `⏎` is a line break. "Passes" means exit 0, with no `not checke
 
 These look deliberate, or README.md or NOTES.md names them. I tried each, and each could hurt a user.
 
-- **Should `--since` call an article "already failing" if it passed before?**
-  `## TV⏎Open Settings > Playback. Make sure Trailers is off.` passes. Once a release gives the web an
-  item Trailers, it fails, yet `--since` exits with 0 and doesn't name it. This is the gap behind bug 2.
 - **Should `--device` leave out an article whose only sentence for that device wasn't checked?** With
   `--device TV`, `## Web⏎Open Settings.⏎## TV⏎Swipe to **Downloads**.` counts as "for other devices".
   The TV has no Downloads, and its writer never sees the `not checked` line.
-- **Should unclear readers fail every device's report?** `---⏎devices: Phone⏎---⏎## Xbox⏎Open Settings.`
-  fails with `--device TV`, though its front matter rules the TV out. See NOTES.md's first question.
 - **Should a device that's excused from steps be shown?** These pass without a word, unless the front
   matter lists the device and it has no other steps:
   - "On the web, trailers are muted. To turn them off:" keeps its list for the web.
@@ -116,29 +93,15 @@ bug in how `--since` compares. The menus, `⏎` and "passes" are as above.
 
 ### Bugs, worst first
 
-10. **A device or a plan is dropped from a list of readers that names it** (rule 1). Each of these
-    should fail for the second reader. Seen: passes, tried only on the first.
-
-    | Article | It rightly fails with |
-    |-|-|
-    | `On your TV or a supported browser:⏎⏎1. Open Settings > Viewing.` | "or a browser", or the same words as a heading |
-    | The same under "On TV (2019 or later) and web:" or "On Roku 4 or the web:" | "## TV (2019 or later) and web" |
-    | `## TV and web player⏎Open Settings > Viewing.`, or "TV and web help" | "## TV and web" |
-    | `## Phone⏎### For Premium and Basic accounts⏎Open Downloads.` | "Basic and Premium accounts", or "plans" |
+10. Mended: a device or a plan was dropped from a list of readers that named it.
 
 11. **A few words after a name hide the rest of the command** (rules 1 and 8). Each is under the
-    heading for its device. Seen: passes.
+    heading for its device. Seen: passes. This is mended for words that say where an item is.
 
     | Article | Right, as in the plainer wording |
     |-|-|
-    | Phone: `Tap **Profile** at the bottom, then **Preferences**.` | stuck at "Preferences", as without "at the bottom" |
-    | TV: `Open Settings. Set Video quality under Playback to Ultra HD.` | Basic and Standard are stuck, as with "Under Playback, set …" |
-    | TV: `Open Settings > Playback. Set **Video quality** on your TV to **Medium**.`, or "back to" | stuck at "Medium" |
+    | TV: `Open Settings > Playback. Set **Video quality** back to **Medium**.` | stuck at "Medium" |
     | TV: `Open Settings > Playback > Video quality. Choose Auto to save data or Ultra HD for the best picture.` | Basic and Standard are stuck, as with "Auto or Ultra HD" |
-
-    It hides a release's break too. Rename the phone's Settings to Preferences, and `--since` calls
-    `## Phone⏎Tap **Profile** at the bottom, then **Settings**.` unaffected. And it fails the right
-    article `## Phone⏎1. Tap Profile at the bottom, then Settings.⏎2. Tap Playback.` at "Playback".
 
 12. **An ordinary topic in a heading excuses readers** (rule 14). README.md gives such a limit only for
     the TV.

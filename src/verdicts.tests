@@ -434,6 +434,7 @@ const scraps =
     + "~[~](a)~[A](a)~see ~by ~opening ~is ~make sure ~Highlight ~press ~OK ~;"
     + "~unless ~not ~+ ~TV's ~all devices ~higher ~Otherwise ~if ~back ~twice ~<br>~![~]~<h2>~</h2>~```"
     + "~\n| ~ | ~\n|-|-|\n~\\|~1. ~2) ~3 ~Step ~Device ~:~Watch ~live ~\nPick ~\nThen "
+    + "~To do it ~supported ~player ~at the top ~under ~then ~- ~home screen ~\{#a}"
 
 test "any jumble of article parts gets a verdict" (picks: List<u8>) {
   parts = scraps.split('~').list()

@@ -20,8 +20,7 @@ pub type Release {
   plain_later: Extractor,
 }
 
-// `guessed` is `later` with the former names that have been guessed, which a plain run doesn't
-// know.
+// `guessed` is `later` with guessed former names, which a plain run doesn't know.
 pub fn Release.new(earlier: Menus, later: Menus, guessed: Menus) -> Release {
   Release {
     earlier: Extractor(earlier, others: guessed),

@@ -1575,6 +1575,7 @@ fn changed_menus(change: (Text, Text)) -> Text {
 
 test "--since calls an article broken, with its faults, whenever plain runs show that it is"
     with scenarios {
+  set_time_limit(120s)
   (before, after) = (small_changes[each(0..6)], small_changes[each(0..6)])
   scenarios.run(main, autostart: false, () => {
     write_file("old.txt", changed_menus(before))

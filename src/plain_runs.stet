@@ -1,6 +1,5 @@
 // Both editions know the names in both files, so neither is read quite as a plain run would read
-// it. An article that plain runs show to have stopped passing is broken, whatever the editions
-// show.
+// it. An article that plain runs show to have stopped passing is broken, whatever they show.
 part of breaks
 
 // `impact` is about `article`. `plain_findings` are those that only a plain run makes, in `plain`.

@@ -67,8 +67,7 @@ fn Directory.readers_of_purpose(self, tokens: [Token], at: Size) -> Opening? {
   Opening { scope: opening.scope, start, end: start + opening.end }
 }
 
-// Whether the purpose is over once its list is, but for a model or a last entry that the menus
-// lack.
+// Whether the purpose is over once its list is, but for a model or an unknown last entry.
 fn ends_purpose(tokens: [Token], list_end: Size) -> Bool {
   last = word_at(tokens, list_end - 1)
   if last == "," { return true }

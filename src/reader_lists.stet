@@ -210,8 +210,7 @@ fn list_end(tokens: [Token], mentions: [Mention], start: Size, is_strict: Bool) 
   }
 }
 
-// Whether the word after the last of these names only describes it. "Web player" alone may be a
-// topic.
+// Whether the word after the last name only describes it. "Web player" alone may be a topic.
 fn completes_list(tokens: [Token], named: [Mention], start: Size) -> Bool {
   last = named[named.size - 1]
   word = tokens.get(last.end) else return false

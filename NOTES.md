@@ -1,42 +1,31 @@
 # Notes
 
-## Open questions
-- With `--since`, should a step such as "Make sure X is off", where X is new and the step fails, be a
-  break in an article that didn't pass before? The ticket only speaks of articles that passed. So one
-  that failed elsewhere, or had no directions, is still counted as already failing.
-
 ## Rules that must always hold
+Those about reading an article hold within the limits in README.md.
+
 1. An article passes only if its steps work on every device and plan that it claims to cover, with or
-   without `--device`.
-2. Directions under a heading for one device are never tested on another.
-3. Every suggested path exists in that device's menus, and is open to that reader's plan. With
-   `--since`, those are the menus after the release.
+   without `--device`. One that couldn't be read, or whose readers couldn't be worked out, never passes.
+2. Directions for one device, under a heading or in a table's row or column, are never tried on another.
+3. No reader is excused from steps in silence, whether by a passing remark, by a topic or by being
+   dropped from a list of readers in a heading or a lead-in.
 4. Each step is tried on the screen where the steps before it left the reader.
 5. A finding names the step where readers first get stuck, and only the readers who do.
-6. An article that couldn't be read, or whose readers couldn't be worked out, never passes.
+6. Every suggested path exists in that device's menus, and is open to that reader's plan. With
+   `--since`, those are the menus after the release.
 7. An item that a sentence names in bold or quotes is either tried or listed as not checked, unless
    its step is reported because its readers can't be worked out.
-8. The same directions get the same verdict, readers and suggestion in each wording that's read.
-9. Adding a link to another article never makes an article fail. Rules 1, 2 and 6 outrank this one,
-   so a link still names readers if it begins a heading or is part of a phrase like "on your [TV]".
-   README.md gives two more limits.
-10. An article with a summary gets the same verdict and findings as it would with plain prose in
-    that place.
-11. A summary never hides a broken step in the directions that it sums up.
-12. Steps in a table's row or column for one device are never tried on another.
-13. Directions get the same verdict in a table, or in plain lines, as in a numbered list, within the
-    limits in README.md.
-14. A passing remark or a topic never excuses a device from steps, within the limits in README.md.
-15. With `--since`, a reader who got through directions before the release, and gets stuck in them
-    after it, is always reported, whatever else is wrong with the article.
-16. With the same menus given twice, nothing is broken or mended.
-17. With `--device`, every reader of that device who's stuck in the full report is in the narrowed
+8. The same directions get the same verdict, readers and suggestion in each wording that's read, and
+   in a table or in plain lines as in a numbered list.
+9. Adding a link to another article never makes an article fail. Rules 1 and 2 outrank this one, so a
+   link still names readers if it begins a heading or is part of a phrase like "on your [TV]".
+10. An article with a summary gets the same verdict and findings as it would with plain prose in that
+    place, so a summary never hides a broken step in the directions that it sums up.
+11. `--since` never lets a break through. A reader who got through directions before the release, and
+    gets stuck in them after it, is reported whatever else is wrong with the article. And an article
+    that passed a plain run before, and fails one after, is called broken.
+12. With `--since` and the same menus given twice, nothing is broken or mended.
+13. With `--device`, every reader of that device who's stuck in the full report is in the narrowed
     one, at the same step and with the same advice.
-18. `--device` changes no answer of a run that doesn't give it.
-19. A device or a plan that a heading or a lead-in lists among its readers is never excused from the
-    steps in silence. README.md says where a list ends.
-20. With `--since`, an article that passed a plain run before the release, and fails one after it, is
-    always called broken.
 
 ## Other rules
 - Names are compared without regard to case, spacing, hyphens, "&" for "and" or a closing ellipsis.
@@ -150,11 +139,13 @@
 - A problem is the same if it has the same line and wording. Its wording, and the own names of
   devices and plans, are compared as names are.
 - For a reader who's stuck, new directions also begin wherever they did with OLD, even if the release
-  took away the name that they begin with (rule 15). So a break may be one that the plain run only
+  took away the name that they begin with (rule 11). So a break may be one that the plain run only
   shows once the step above it is mended.
 - An article that stops passing gets the findings of the reading that knows both files' names, and
   then any others of the plain run. One of those is left out if its reader is already stuck earlier in
   the same directions (rule 5).
+- A failing step that names a new item, as "Make sure X is off" may, is no break in an article that
+  didn't pass before. That article counts as already failing, even if it had no directions.
 - An article that has no directions with MENUS isn't mended.
 - In the rule on renames, a path and a lost name go by items' own names. The first screen counts, and
   screens that share a path on different plans count as one. A name that OLD had only as an `also:` or

@@ -1,6 +1,7 @@
 // Turns an article into a list of steps, each with the readers that it's for.
 part choices, columns, headings, lead_ins, run_ons, tables
 
+import ./depths { TableDepths }
 import ./labels { Vocabulary }
 import ./links
 import ./markdown { Addresses, Block, Document, Field, RunOn }
@@ -111,7 +112,7 @@ fn Extractor.passage(self, addresses: Addresses, block: Block) -> Passage? {
     passage.scope = @directory.heading_scope(words)
     if passage.is_only_links() { return none }
 
-    // "**Step 1**" doesn't end the "**On your TV**" above it.
+    // "**Step 1**" is a subheading, so that it doesn't end the "**On your TV**" above it.
     if level == markdown.bold_level and step_number(words) is not none {
       passage.block.kind = :heading(level + 1)
     }
@@ -247,11 +248,6 @@ type Builder {
   follows_step: Bool = false,
 }
 
-// A list is deeper than the paragraph before it.
-fn depth_of(block: Block) -> Int {
-  2 * block.indent + (if block.kind is :item(_) { 1 } else { 0 })
-}
-
 // Reads the 2 of "Step 2".
 fn step_number(tokens: [Token]) -> Int? {
   if word_at(tokens, 0) == "step" { word_at(tokens, 1).to_int() } else { none }
@@ -274,8 +270,8 @@ fn Builder.add_text(edit self, passage: Passage, following: [Passage]) {
   claim @keeps_to_headings(old self)
 
   block = passage.block
-  depth = depth_of(block)
-  @lead_ins.close(if @lasting_depth == depth { depth + 1 } else { depth })
+  depth = depths.of_block(block)
+  @lead_ins.close(if @lasting_depth == depth { depths.inside(depth) } else { depth })
   all = sentences.split(passage.tokens).flat_map(tokens => @extractor.split_by_reader(tokens))
   number = if block.kind is :item(written) {
     written
@@ -380,7 +376,7 @@ fn Builder.try_add_summary(
   if keys.is_empty() or @not_summaries.has(id) or @is_skipped() { return false }
   var outline = copy @lead_ins
   if @extractor.directory.trailing_scope(tokens) is some(scope) {
-    outline.open(Section { depth: depth + 1, line: tokens[0].line, scope })
+    outline.open(Section { depth: depths.inside(depth), line: tokens[0].line, scope })
   }
 
   // A step whose readers can't be worked out has to fail its article.
@@ -482,7 +478,7 @@ fn Builder.add_sentence(
 
   @step_heading = none
   if @extractor.directory.trailing_scope(tokens) is some(scope) {
-    @lead_ins.open(Section { depth: depth + 1, line: sentence.line, scope })
+    @lead_ins.open(Section { depth: depths.inside(depth), line: sentence.line, scope })
   }
 
   audience = @lead_ins.audience()
@@ -519,7 +515,7 @@ fn Builder.add_sentence(
     if reading.ends_on_highlight { @highlighting.push(audience) }
   }
 
-  @lead_ins.close(depth + 1)
+  @lead_ins.close(depths.inside(depth))
 }
 
 fn Builder.doubt(self, lead_ins: Outline, audience: Audience) -> Note? {

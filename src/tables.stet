@@ -163,18 +163,13 @@ fn one_sentence(row: Block, tokens: [Token], number: Int?) -> Cell {
   Cell { passages }
 }
 
-// A cell's text is this much deeper than its table, which leaves room between them for a section
-// for each of its row's labels, and one for its column.
-const cell_indent = 2
-const max_labels = 2
-
 // Only what introduces a cell's own list is outside the table's, and so may be a summary.
 fn cell_passages(row: Block, pieces: [Piece], row_number: Int?) -> List<Passage> {
   pieces.map(piece => {
     introduces_list = piece.number is none and pieces.size > 1 and row_number is none
     block = Block {
       line: row.line,
-      indent: row.indent + cell_indent,
+      indent: row.indent + depths.cell_indent,
       kind: if piece.number is none { :paragraph } else { :item(piece.number) },
       text: "",
       is_in_list: row.is_in_list or not introduces_list,
@@ -187,26 +182,27 @@ fn cell_passages(row: Block, pieces: [Piece], row_number: Int?) -> List<Passage>
 fn Builder.add_table(edit self, passage: Passage) {
   claim @keeps_to_headings(old self)
 
-  outer = 2 * passage.block.indent
+  around = depths.of_paragraph(passage.block.indent)
   row_scopes = passage.rows.flat_map(row => copy row.labels)
   column_scopes = passage.rows.flat_map(row => row.cells.filter_map(cell => cell.column?.readers))
-  is_introduced = passage.block.kind is :item(_) or @leads_on or @lasting_depth == outer
-  @lead_ins.close(if is_introduced { outer + 1 } else { outer })
-  if @turns_to_other_devices(row_scopes + column_scopes) { @lead_ins.close(outer) }
-  depth = if @lead_ins.sections.last()?.depth == outer { outer + 1 } else { outer }
+  is_introduced = passage.block.kind is :item(_) or @leads_on or @lasting_depth == around
+  @lead_ins.close(if is_introduced { depths.inside(around) } else { around })
+  if @turns_to_other_devices(row_scopes + column_scopes) { @lead_ins.close(around) }
+  is_covered = @lead_ins.sections.last()?.depth == around
+  layers = TableDepths { around, rows: if is_covered { depths.inside(around) } else { around } }
   (lasting_depth, leads_on) = (@lasting_depth, @leads_on)
   first_step = passage.rows.find_where(row => row.number is not none)
   for at, row in passage.rows {
     // The header doesn't part "Open Settings, then:" from step 1.
     if first_step == at { @leads_on = leads_on }
-    @add_row(row, depth, is_in_list: outer > 0)
+    @add_row(row, layers)
   }
 
   // Like the next lead-in, a row that names readers ends the one before the table.
-  @lead_ins.close(if row_scopes.is_empty() { depth } else { outer })
+  @lead_ins.close(if row_scopes.is_empty() { layers.rows } else { around })
   @lasting_depth = lasting_depth
-  for scope in column_scopes { @lead_ins.serve(outer, passage.block.line, scope) }
-  if outer == 0 { @list = :outside }
+  for scope in column_scopes { @lead_ins.serve(around, passage.block.line, scope) }
+  if not layers.is_in_list() { @list = :outside }
 }
 
 // Whether a table is for devices that the lead-in before it leaves out, and so isn't part of that.
@@ -217,31 +213,34 @@ fn Builder.turns_to_other_devices(self, named: [Scope]) -> Bool {
   devices.any(device => not audience.devices.has(device))
 }
 
-fn Builder.add_row(edit self, row: Row, depth: Int, is_in_list: Bool) {
+fn Builder.add_row(edit self, row: Row, layers: TableDepths) {
   claim @keeps_to_headings(old self)
 
-  if row.number == 1 { @count(row.line, row.number, ends_list: not is_in_list) }
+  if row.number == 1 {
+    @count(row.line, row.number, ends_list: not layers.is_in_list())
+  }
+
   for at, scope in row.labels {
-    @lead_ins.open(Section { depth: depth + at, line: row.line, scope })
+    @lead_ins.open(Section { depth: layers.of_row_scope(at), line: row.line, scope })
   }
 
   for at, cell in row.cells {
     first = cell.passages.first() else continue
     carries_on = row.number is not none or (first.block.kind is :item(some(number)) and number > 1)
-    if not is_in_list and not carries_on { @list = :outside }
+    if not layers.is_in_list() and not carries_on { @list = :outside }
     next = row.cells[at + 1..].first_where(each => not each.passages.is_empty())
-    @add_cell(cell, depth + max_labels, following: next?.passages else [])
+    @add_cell(cell, layers.of_column(), following: next?.passages else [])
   }
 
-  if not row.labels.is_empty() and not row.is_caption { @lead_ins.close(depth) }
+  if not row.labels.is_empty() and not row.is_caption { @lead_ins.close(layers.rows) }
 }
 
-fn Builder.add_cell(edit self, cell: Cell, depth: Int, following: [Passage]) {
+fn Builder.add_cell(edit self, cell: Cell, column_depth: Int, following: [Passage]) {
   claim @keeps_to_headings(old self)
 
   first = cell.passages[0].block
   if cell.column is some(column) {
-    @lead_ins.open(Section { depth, line: column.line, scope: column.readers })
+    @lead_ins.open(Section { depth: column_depth, line: column.line, scope: column.readers })
   }
 
   if cell.may_start_over { @add_break(first.line, starts_over: false) }
@@ -252,5 +251,7 @@ fn Builder.add_cell(edit self, cell: Cell, depth: Int, following: [Passage]) {
     )
   }
 
-  @lead_ins.close(if cell.column is none { 2 * first.indent } else { depth })
+  @lead_ins.close(
+    if cell.column is none { depths.of_paragraph(first.indent) } else { column_depth }
+  )
 }

@@ -1,5 +1,5 @@
 // Turns an article into a list of steps, each with the readers that it's for.
-part choices, columns, headings, lead_ins, run_ons, tables
+part choices, columns, headings, highlights, joins, lead_ins, run_ons, tables
 
 import ./depths { TableDepths }
 import ./labels { Vocabulary }
@@ -222,10 +222,6 @@ fn Extractor.stands_alone(self, written: [Token]) -> Bool {
     and not phrases.read(@vocabulary, tokens).instructions.is_empty()
 }
 
-type NumberedList = outside | before_steps | among_steps
-
-data Break { line: Int, audience: Audience, starts_over: Bool }
-
 type Builder {
   extractor: read Extractor,
   article: Article,
@@ -246,24 +242,6 @@ type Builder {
   // A step has come since the last heading that wasn't "Step 2" or later, other than in a paragraph
   // that may sum up.
   follows_step: Bool = false,
-}
-
-// Reads the 2 of "Step 2".
-fn step_number(tokens: [Token]) -> Int? {
-  if word_at(tokens, 0) == "step" { word_at(tokens, 1).to_int() } else { none }
-}
-
-fn Builder.add_break(edit self, line: Int, starts_over: Bool) {
-  @breaks.push(Break { line, audience: @lead_ins.audience(), starts_over })
-}
-
-// Keeps track of the numbered list that the text is in. A new one may start over.
-fn Builder.count(edit self, line: Int, number: Int?, ends_list: Bool) {
-  if ends_list { @list = :outside }
-  if @list is :outside and number == 1 {
-    @list = :before_steps
-    if not @leads_on { @add_break(line, starts_over: false) }
-  }
 }
 
 fn Builder.add_text(edit self, passage: Passage, following: [Passage]) {
@@ -393,28 +371,6 @@ fn Builder.try_add_summary(
   true
 }
 
-// Reads a sentence in the light of the step before it, which decides what "Press OK" does.
-fn Builder.read_sentence(edit self, tokens: [Token], number: Int?, alone: Reading) -> Reading {
-  if @highlighting.is_empty() { return alone }
-  scope = @extractor.directory.trailing_scope(tokens) else Scope {}
-  audience = scope.narrow(@lead_ins.audience())
-  starts_over = @breaks.any(each => each.starts_over) and @stated_join(tokens, number) is none
-  follows_highlight =
-    not starts_over and @highlighting.any(readers => not readers.shared_with(audience).is_empty())
-  reading = if follows_highlight {
-    phrases.read(@extractor.vocabulary, tokens, follows_highlight)
-  } else {
-    copy alone
-  }
-
-  // A step that can't be followed, such as "Press Down", ends a highlight too.
-  if reading.instructions.is_empty() and (reading.is_vague or not reading.ends_on_highlight) {
-    @highlighting = leave_out(@highlighting, audience)
-  }
-
-  reading
-}
-
 fn leave_out(groups: [Audience], audience: Audience) -> List<Audience> {
   groups.flat_map(group => group.without(audience).filter(rest => not rest.is_empty()))
 }
@@ -431,37 +387,6 @@ fn Builder.is_unchecked(self, block: Block, tokens: [Token], reading: Reading) -
 
   block.kind is not :heading(_)
     and @extractor.vocabulary.marked_items(tokens).any(key => not reading.named.has(key))
-}
-
-// How a sentence's steps relate to those before them.
-type Join =
-  | numbered_on  // "3.", which carries on even past a heading
-  | worded_on    // "Then"
-  | adjacent
-  | separate  // It may begin other directions.
-
-fn Builder.stated_join(self, tokens: [Token], number: Int?) -> Join? {
-  if number is some(n) and n > 1 and @list is not :before_steps { return :numbered_on }
-  if means_then(tokens) { :worded_on } else { none }
-}
-
-fn means_then(sentence: [Token]) -> Bool {
-  match word_at(sentence, 0) {
-    "then" | "now" | "finally" => true
-    "next" => word_at(sentence, 1) != "to"
-    "from" | "after" | "once" | "in" | "on" | "under" | "while" | "when" =>
-      word_at(sentence, 1) is "there" | "that"
-    else => false
-  }
-}
-
-fn Builder.join(self, tokens: [Token], reading: Reading, number: Int?, opens_block: Bool) -> Join {
-  if @stated_join(tokens, number) is some(join) { return join }
-  if reading.instructions.first()?.action == :choose_last { return :adjacent }
-  if @list is not :outside or @leads_on { return :adjacent }
-  goes_to = reading.instructions.first()?.action is some(:seek(target))
-    and target.lookup is :in_view_or_behind
-  if tokens[0].lower is "to" | "if" or (opens_block and goes_to) { :separate } else { :adjacent }
 }
 
 fn Builder.add_sentence(
@@ -485,17 +410,7 @@ fn Builder.add_sentence(
   if @problem(audience, sentence.line) is some(problem) {
     @article.problems.push_unique(problem)
   } else {
-    for each in replace(edit @breaks, []) {
-      if join is :numbered_on { break }
-      action: Action = if each.starts_over and join is not :worded_on {
-        :start_over
-      } else {
-        :pause
-      }
-
-      @add_step(Step { line: each.line, sentence: "", audience: each.audience, action })
-    }
-
+    @add_breaks(join)
     if join is :separate {
       @add_step(Step { line: sentence.line, sentence: sentence.text, audience, action: :pause })
     }
@@ -541,20 +456,6 @@ fn Builder.problem(self, audience: Audience, line: Int) -> Note? {
   }
 
   Note { line, text: "the front matter and headings leave no device and plan for this step" }
-}
-
-// "Press OK" can be followed only by those of its readers who have just highlighted an item.
-fn Builder.add_confirmation(edit self, step: Step, sentence: Note) {
-  proved require step.audience.is_within(@lead_ins.claimed)
-  claim @keeps_to_headings(old self)
-
-  var others: List<Audience> = [step.audience]
-  for audience in @highlighting.map(readers => readers.shared_with(step.audience)) {
-    if not audience.is_empty() { @add_step(Step { ..step, audience }) }
-    others = leave_out(others, audience)
-  }
-
-  if not others.is_empty() { @article.unchecked.push_unique(sentence) }
 }
 
 fn Builder.add_step(edit self, take step: Step) {

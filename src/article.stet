@@ -222,6 +222,17 @@ fn Extractor.stands_alone(self, written: [Token]) -> Bool {
     and not phrases.read(@vocabulary, tokens).instructions.is_empty()
 }
 
+// What the text so far hands on to the next sentence. A table's cells have one of their own.
+data Context {
+  last: LastSentence = LastSentence {},
+  lasting_depth: Int? = none,  // that of a lead-in which covers the paragraphs after it
+}
+
+data LastSentence {
+  leads_on: Bool = false,        // It had a step, and ended with a colon.
+  addresses_link: Bool = false,  // It was one like "On your TV: [a link]".
+}
+
 type Builder {
   extractor: read Extractor,
   article: Article,
@@ -232,9 +243,6 @@ type Builder {
   step_heading: Passage? = none,  // one that's a step itself, unless there are steps under it
   title: Title? = none,
   list: NumberedList = :outside,
-  leads_on: Bool = false,             // The last sentence had a step, and ended with a colon.
-  follows_link_label: Bool = false,   // The last sentence was one like "On your TV: [a link]".
-  lasting_depth: Int? = none,         // that of a lead-in which covers the paragraphs after it
   highlighting: List<Audience> = [],  // the readers whose last step was to highlight an item
   choices: List<Choice> = [],
   not_summaries: Set<SentenceId>,
@@ -244,12 +252,12 @@ type Builder {
   follows_step: Bool = false,
 }
 
-fn Builder.add_text(edit self, passage: Passage, following: [Passage]) {
+fn Builder.add_text(edit self, passage: Passage, following: [Passage], edit context: Context) {
   claim @keeps_to_headings(old self)
 
   block = passage.block
   depth = depths.of_block(block)
-  @lead_ins.close(if @lasting_depth == depth { depths.inside(depth) } else { depth })
+  @lead_ins.close(if context.lasting_depth == depth { depths.inside(depth) } else { depth })
   all = sentences.split(passage.tokens).flat_map(tokens => @extractor.split_by_reader(tokens))
   number = if block.kind is :item(written) {
     written
@@ -257,7 +265,7 @@ fn Builder.add_text(edit self, passage: Passage, following: [Passage]) {
     passage.row_number else step_number(all.first() else return)
   }
 
-  @count(block.line, number, ends_list: depth == 0 and number is none)
+  @count(block.line, number, ends_list: depth == 0 and number is none, last: context.last)
   var in_a_row = 0, is_accounted_for = false, remark: Section? = none, branches = Branches {}
   worded = all.filter(tokens => not links.are_all_links(tokens))
   readings = worded.map(tokens => phrases.read(@extractor.vocabulary, links.without_asides(tokens)))
@@ -271,7 +279,7 @@ fn Builder.add_text(edit self, passage: Passage, following: [Passage]) {
     lead_in = @extractor.directory.lead_in(tokens) else branches.otherwise(tokens, readings[at])
     if lead_in is some(scope) {
       @lead_ins.open(Section { depth, line: tokens[0].line, scope })
-      if @lasting_depth == depth { @lasting_depth = none }
+      if context.lasting_depth == depth { context.lasting_depth = none }
     } else if in_a_row > 1 {
       // After "On TV, …. On phones, …." the text is for everyone again.
       @lead_ins.close(depth)
@@ -290,7 +298,7 @@ fn Builder.add_text(edit self, passage: Passage, following: [Passage]) {
     has_steps = not reading.instructions.is_empty()
     branches.note(@lead_ins.claimed, tokens, lead_in, has_steps)
     if has_steps or lead_in is not none { remark = none }
-    @resume_remark(edit remark, tokens, precedes_paragraph)
+    @resume_remark(edit remark, tokens, precedes_paragraph, edit context)
     if reading.is_step() and not only_describes(tokens, reading) {
       is_accounted_for = true
       @add_sentence(
@@ -298,21 +306,25 @@ fn Builder.add_text(edit self, passage: Passage, following: [Passage]) {
         tokens,
         reading,
         depth,
-        @join(tokens, reading, number, opens_block: at == 0),
+        @join(tokens, reading, number, opens_block: at == 0, last: context.last),
       )
       if @article.unchecked.size == notes_before { @note_choices(sentence, steps_before) }
     } else if lead_in is not none and (not reading.points_at_link or at == worded.size - 1) {
-      ended = @settle_lead_in(tokens, depth, precedes_paragraph)
+      ended = @settle_lead_in(tokens, depth, precedes_paragraph, edit context)
       if at == 0 and may_lead_to_steps(tokens) { remark = ended }
     }
 
-    if in_a_row > 1 and at == worded.size - 1 and not @introduces_steps(tokens) {
+    if in_a_row > 1
+        and at == worded.size - 1
+        and not @extractor.introduces_steps(tokens, context.last) {
       @lead_ins.close(depth)
     }
 
     if has_steps and number is not none { @list = :among_steps }
-    @leads_on = has_steps and word_at(tokens, links.closing_start(tokens) - 1) == ":"
-    @follows_link_label = @extractor.labels_link(tokens)
+    context.last = LastSentence {
+      leads_on: has_steps and word_at(tokens, links.closing_start(tokens) - 1) == ":",
+      addresses_link: @extractor.addresses_link(tokens),
+    }
   }
 
   if not may_sum_up {

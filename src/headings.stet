@@ -71,6 +71,7 @@ fn Builder.add_passages(edit self, passages: [Passage]) -> ProofOnly<List<Int>> 
         and headings_admit(passages, origin, step.audience))
   }
 
+  var context = Context {}
   spec var origins = List<Int>()
   for at in 0..passages.size {
     // Every heading in force has an open section, and the lead-ins start from readers they all
@@ -78,7 +79,7 @@ fn Builder.add_passages(edit self, passages: [Passage]) -> ProofOnly<List<Int>> 
     invariant tracks(@headings, passages, at) and allows(@headings, @lead_ins.claimed)
 
     @enter(passages, at)
-    @add_steps_of(passages[at], passages[at + 1..])
+    @add_steps_of(passages[at], passages[at + 1..], edit context)
     spec origins += List.filled(@article.steps.size - origins.size, at)
   }
 
@@ -101,16 +102,16 @@ fn Builder.enter(edit self, passages: [Passage], at: Size) {
   }
 }
 
-fn Builder.add_steps_of(edit self, passage: Passage, following: [Passage]) {
+fn Builder.add_steps_of(edit self, passage: Passage, following: [Passage], edit context: Context) {
   claim @keeps_to_headings(old self)
 
   if not passage.rows.is_empty() {
-    @add_table(passage)
+    @add_table(passage, edit context)
   } else if passage.block.kind is :item(_) | :paragraph {
-    @add_text(passage, following)
+    @add_text(passage, following, edit context)
   }
 
-  if following.first()?.block.kind is none | some(:heading(_)) { @finish_section() }
+  if following.first()?.block.kind is none | some(:heading(_)) { @finish_section(edit context) }
 }
 
 // Reading text leaves the headings alone, and adds steps only for their readers.
@@ -168,12 +169,13 @@ fn Article.account_for(edit self, title: Title) {
   if not is_tried and not is_listed { @unchecked.insert(title.first_note, title.note) }
 }
 
-fn Builder.finish_section(edit self) {
-  if @step_heading.take() is some(heading) { @add_text(heading, following: []) }
+fn Builder.finish_section(edit self, edit context: Context) {
+  if @step_heading.take() is some(heading) { @add_text(heading, [], edit context) }
   if @title.take() is some(title) { @article.account_for(title) }
-  @follows_link_label = false
   @list = :outside
-  @lasting_depth = none
+
+  // "Open Settings, then:" still leads on to a list under the next heading.
+  context = Context { last: LastSentence { leads_on: context.last.leads_on } }
 }
 
 fn skips_section(directive: Block) -> Bool { directive.text.lower_ascii() == "none" }

@@ -15,11 +15,11 @@ fn Builder.add_break(edit self, line: Int, starts_over: Bool) {
 }
 
 // Keeps track of the numbered list that the text is in. A new one may start over.
-fn Builder.count(edit self, line: Int, number: Int?, ends_list: Bool) {
+fn Builder.count(edit self, line: Int, number: Int?, ends_list: Bool, last: LastSentence) {
   if ends_list { @list = :outside }
   if @list is :outside and number == 1 {
     @list = :before_steps
-    if not @leads_on { @add_break(line, starts_over: false) }
+    if not last.leads_on { @add_break(line, starts_over: false) }
   }
 }
 
@@ -45,10 +45,17 @@ fn means_then(sentence: [Token]) -> Bool {
   }
 }
 
-fn Builder.join(self, tokens: [Token], reading: Reading, number: Int?, opens_block: Bool) -> Join {
+fn Builder.join(
+  self,
+  tokens: [Token],
+  reading: Reading,
+  number: Int?,
+  opens_block: Bool,
+  last: LastSentence,
+) -> Join {
   if @stated_join(tokens, number) is some(join) { return join }
   if reading.instructions.first()?.action == :choose_last { return :adjacent }
-  if @list is not :outside or @leads_on { return :adjacent }
+  if @list is not :outside or last.leads_on { return :adjacent }
   goes_to = reading.instructions.first()?.action is some(:seek(target))
     and target.lookup is :in_view_or_behind
   if tokens[0].lower is "to" | "if" or (opens_block and goes_to) { :separate } else { :adjacent }

@@ -31,21 +31,21 @@ fn recommends(before_link: [Token]) -> Bool {
 }
 
 // Whether a sentence only says whom a link is for, as "On your TV: [More help]" does.
-fn Extractor.labels_link(self, tokens: [Token]) -> Bool {
+fn Extractor.addresses_link(self, tokens: [Token]) -> Bool {
   end = links.closing_start(tokens)
   end < tokens.size
     and word_at(tokens, end - 1) != ","
     and @directory.is_only_lead_in(tokens[..end])
 }
 
-// "TV: [TV help]" is an entry in a directory of articles, and so is a second label in a row.
-fn Builder.introduces_steps(self, tokens: [Token]) -> Bool {
+// "TV: [TV help]" is an entry in a directory of articles, and so is a second such line in a row.
+fn Extractor.introduces_steps(self, tokens: [Token], last: LastSentence) -> Bool {
   if announces_steps(tokens) { return true }
-  if @extractor.labels_link(tokens) {
-    return scopes.addresses_readers(tokens) and not @follows_link_label
+  if @addresses_link(tokens) {
+    return scopes.addresses_readers(tokens) and not last.addresses_link
   }
 
-  ends_with_colon(tokens) or @extractor.directory.is_only_lead_in(tokens)
+  ends_with_colon(tokens) or @directory.is_only_lead_in(tokens)
 }
 
 // One that only makes a remark, as "On TV, autoplay is always on" does, mustn't excuse other
@@ -55,9 +55,10 @@ fn Builder.settle_lead_in(
   tokens: [Token],
   depth: Int,
   precedes_paragraph: Bool,
+  edit context: Context,
 ) -> Section? {
-  if @introduces_steps(tokens) {
-    if precedes_paragraph { @lasting_depth = depth }
+  if @extractor.introduces_steps(tokens, context.last) {
+    if precedes_paragraph { context.lasting_depth = depth }
     return none
   }
 
@@ -89,13 +90,14 @@ fn Builder.resume_remark(
   edit remark: Section?,
   tokens: [Token],
   precedes_paragraph: Bool,
+  edit context: Context,
 ) {
   section = remark.take() else return
   if @extractor.directory.looks_beyond(section.scope, tokens) { return }
   if ends_with_colon(tokens)
       or (announces_steps(tokens)
         and tokens.any(token => token.lower is "follow" | "use" | "here")) {
-    if precedes_paragraph { @lasting_depth = section.depth }
+    if precedes_paragraph { context.lasting_depth = section.depth }
     @lead_ins.open(section)
   } else {
     remark = section

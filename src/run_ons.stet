@@ -18,7 +18,7 @@ fn Extractor.is_only_lead_in(self, addresses: Addresses, run_on: RunOn) -> Bool 
   introduces_steps = all.first_items(if run_on.is_in_item { all.size } else { 1 }).any(
     sentence => announces_steps(sentence)
       or ends_with_colon(sentence)
-      or @labels_link(sentence)
+      or @addresses_link(sentence)
       or @directory.is_only_lead_in(sentence)
   )
   introduces_steps and not @has_instructions(tokens) and not @may_finish(run_on.line_above, tokens)

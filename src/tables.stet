@@ -179,30 +179,45 @@ fn cell_passages(row: Block, pieces: [Piece], row_number: Int?) -> List<Passage>
   })
 }
 
-fn Builder.add_table(edit self, passage: Passage) {
+fn Builder.add_table(edit self, passage: Passage, edit context: Context) {
   claim @keeps_to_headings(old self)
 
-  around = depths.of_paragraph(passage.block.indent)
   row_scopes = passage.rows.flat_map(row => copy row.labels)
   column_scopes = passage.rows.flat_map(row => row.cells.filter_map(cell => cell.column?.readers))
-  is_introduced = passage.block.kind is :item(_) or @leads_on or @lasting_depth == around
-  @lead_ins.close(if is_introduced { depths.inside(around) } else { around })
-  if @turns_to_other_devices(row_scopes + column_scopes) { @lead_ins.close(around) }
-  is_covered = @lead_ins.sections.last()?.depth == around
-  layers = TableDepths { around, rows: if is_covered { depths.inside(around) } else { around } }
-  (lasting_depth, leads_on) = (@lasting_depth, @leads_on)
-  first_step = passage.rows.find_where(row => row.number is not none)
-  for at, row in passage.rows {
-    // The header doesn't part "Open Settings, then:" from step 1.
-    if first_step == at { @leads_on = leads_on }
-    @add_row(row, layers)
-  }
+  layers = @begin_table(passage.block, row_scopes + column_scopes, context)
+  context.last = @add_rows(passage.rows, layers, context)
 
   // Like the next lead-in, a row that names readers ends the one before the table.
-  @lead_ins.close(if row_scopes.is_empty() { layers.rows } else { around })
-  @lasting_depth = lasting_depth
-  for scope in column_scopes { @lead_ins.serve(around, passage.block.line, scope) }
+  @lead_ins.close(if row_scopes.is_empty() { layers.rows } else { layers.around })
+  for scope in column_scopes { @lead_ins.serve(layers.around, passage.block.line, scope) }
   if not layers.is_in_list() { @list = :outside }
+}
+
+// Ends the lead-ins that don't cover this table, whose rows and columns name these readers.
+fn Builder.begin_table(edit self, block: Block, named: [Scope], context: Context) -> TableDepths {
+  claim @keeps_to_headings(old self)
+
+  around = depths.of_paragraph(block.indent)
+  is_introduced = block.kind is :item(_) or context.last.leads_on or context.lasting_depth == around
+  @lead_ins.close(if is_introduced { depths.inside(around) } else { around })
+  if @turns_to_other_devices(named) { @lead_ins.close(around) }
+  is_covered = @lead_ins.sections.last()?.depth == around
+  TableDepths { around, rows: if is_covered { depths.inside(around) } else { around } }
+}
+
+// Only the last sentence is handed on, since no lead-in in a cell outlasts its table.
+fn Builder.add_rows(edit self, rows: [Row], layers: TableDepths, before: Context) -> LastSentence {
+  claim @keeps_to_headings(old self)
+
+  var context = before
+  first_step = rows.find_where(row => row.number is not none)
+  for at, row in rows {
+    // The header doesn't part "Open Settings, then:" from step 1.
+    if first_step == at { context.last.leads_on = before.last.leads_on }
+    @add_row(row, layers, edit context)
+  }
+
+  context.last
 }
 
 // Whether a table is for devices that the lead-in before it leaves out, and so isn't part of that.
@@ -213,11 +228,11 @@ fn Builder.turns_to_other_devices(self, named: [Scope]) -> Bool {
   devices.any(device => not audience.devices.has(device))
 }
 
-fn Builder.add_row(edit self, row: Row, layers: TableDepths) {
+fn Builder.add_row(edit self, row: Row, layers: TableDepths, edit context: Context) {
   claim @keeps_to_headings(old self)
 
   if row.number == 1 {
-    @count(row.line, row.number, ends_list: not layers.is_in_list())
+    @count(row.line, row.number, ends_list: not layers.is_in_list(), last: context.last)
   }
 
   for at, scope in row.labels {
@@ -229,13 +244,19 @@ fn Builder.add_row(edit self, row: Row, layers: TableDepths) {
     carries_on = row.number is not none or (first.block.kind is :item(some(number)) and number > 1)
     if not layers.is_in_list() and not carries_on { @list = :outside }
     next = row.cells[at + 1..].first_where(each => not each.passages.is_empty())
-    @add_cell(cell, layers.of_column(), following: next?.passages else [])
+    @add_cell(cell, layers.of_column(), next?.passages else [], edit context)
   }
 
   if not row.labels.is_empty() and not row.is_caption { @lead_ins.close(layers.rows) }
 }
 
-fn Builder.add_cell(edit self, cell: Cell, column_depth: Int, following: [Passage]) {
+fn Builder.add_cell(
+  edit self,
+  cell: Cell,
+  column_depth: Int,
+  following: [Passage],
+  edit context: Context,
+) {
   claim @keeps_to_headings(old self)
 
   first = cell.passages[0].block
@@ -248,6 +269,7 @@ fn Builder.add_cell(edit self, cell: Cell, column_depth: Int, following: [Passag
     @add_text(
       passage,
       if at + 1 < cell.passages.size { cell.passages[at + 1..] } else { following },
+      edit context,
     )
   }
 

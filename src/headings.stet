@@ -142,7 +142,7 @@ fn Builder.add_heading(edit self, heading: Passage, level: Int) {
   }
 
   if number is some(n) and n > 1 { return }
-  @follows_step = false
+  @ledger.follows_step = false
 
   // "On your TV" may be one branch of directions that began above it.
   @add_break(heading.block.line, starts_over: not @extractor.is_for_readers(tokens))

@@ -2,7 +2,8 @@
 part of article
 
 // Reads a sentence in the light of the step before it, which decides what "Press OK" does.
-fn Builder.read_sentence(edit self, tokens: [Token], number: Int?, alone: Reading) -> Reading {
+fn Builder.read_sentence(edit self, sentence: Sentence, number: Int?) -> Reading {
+  (tokens, alone) = (sentence.tokens[..], sentence.alone)
   if @highlighting.is_empty() { return alone }
   scope = @extractor.directory.trailing_scope(tokens) else Scope {}
   audience = scope.narrow(@lead_ins.audience())

@@ -47,18 +47,18 @@ fn means_then(sentence: [Token]) -> Bool {
 
 fn Builder.join(
   self,
-  tokens: [Token],
+  paragraph: Paragraph,
+  sentence: Sentence,
   reading: Reading,
-  number: Int?,
-  opens_block: Bool,
   last: LastSentence,
 ) -> Join {
-  if @stated_join(tokens, number) is some(join) { return join }
+  if @stated_join(sentence.tokens, paragraph.number) is some(join) { return join }
   if reading.instructions.first()?.action == :choose_last { return :adjacent }
   if @list is not :outside or last.leads_on { return :adjacent }
   goes_to = reading.instructions.first()?.action is some(:seek(target))
     and target.lookup is :in_view_or_behind
-  if tokens[0].lower is "to" | "if" or (opens_block and goes_to) { :separate } else { :adjacent }
+  is_separate = sentence.tokens[0].lower is "to" | "if" or (sentence.is_first() and goes_to)
+  if is_separate { :separate } else { :adjacent }
 }
 
 // Adds the breaks that have been waiting for a step, as far as its sentence lets them stand.

@@ -1,5 +1,120 @@
-// How far a lead-in such as "On your TV," reaches when its own sentence has no step.
+// How far a lead-in such as "On your TV," reaches.
 part of article
+
+// What the lead-ins of one paragraph have left behind, as of the sentence that's being read.
+type LeadInTrail {
+  current: Scope? = none,   // that sentence's own lead-in
+  in_a_row: Int = 0,        // how many sentences up to that one have had one
+  remark: Section? = none,  // the remark that began the paragraph, while it may yet announce steps
+  branches: Branches = Branches {},
+}
+
+// A new paragraph or item ends the lead-in of the one beside it, unless that introduced paragraphs.
+fn Builder.end_lead_ins_before(edit self, depth: Int, context: Context) {
+  @lead_ins.close(if context.lasting_depth == depth { depths.inside(depth) } else { depth })
+}
+
+// This comes before a sentence's steps, and narrows them if it has a lead-in.
+fn Builder.open_lead_in(
+  edit self,
+  paragraph: Paragraph,
+  sentence: Sentence,
+  edit trail: LeadInTrail,
+  edit context: Context,
+) {
+  (depth, tokens) = (paragraph.depth, sentence.tokens[..])
+  trail.current =
+    @extractor.directory.lead_in(tokens) else trail.branches.otherwise(tokens, sentence.alone)
+  if trail.current is some(scope) {
+    @lead_ins.open(Section { depth, line: tokens[0].line, scope })
+    if context.lasting_depth == depth { context.lasting_depth = none }
+    trail.in_a_row += 1
+  } else {
+    // After "On TV, …. On phones, …." the text is for everyone again.
+    if trail.in_a_row > 1 { @lead_ins.close(depth) }
+    trail.in_a_row = 0
+  }
+}
+
+// This comes after a sentence's steps, and decides which lead-in covers the text after it.
+fn Builder.settle_lead_ins(
+  edit self,
+  paragraph: Paragraph,
+  sentence: Sentence,
+  reading: Reading,
+  edit trail: LeadInTrail,
+  edit context: Context,
+) {
+  tokens = sentence.tokens[..]
+  trail.branches.note(@lead_ins.claimed, tokens, trail.current, reading.has_instructions())
+  if reading.has_instructions() or trail.current is not none { trail.remark = none }
+  if trail.current is none {
+    return @resume_remark(paragraph, tokens, edit trail, edit context)
+  }
+
+  if not passes_lead_in_on(sentence, reading) {
+    @settle_bare_lead_in(paragraph, sentence, edit trail, edit context)
+  }
+
+  // A list after "On TV, …. On phones, …." is for everyone, unless the second introduces it.
+  if trail.in_a_row > 1
+      and sentence.is_last
+      and not @extractor.introduces_steps(tokens, context.last) {
+    @lead_ins.close(paragraph.depth)
+  }
+}
+
+// A step keeps its lead-in open, and so does a command that points at a link if more follows it.
+fn passes_lead_in_on(sentence: Sentence, reading: Reading) -> Bool {
+  (reading.is_step() and not only_describes(sentence.tokens, reading))
+    or (reading.points_at_link and not sentence.is_last)
+}
+
+// A lead-in with no step of its own has to introduce some. One that only makes a remark, as "On TV,
+// autoplay is always on" does, mustn't excuse other devices from the steps that follow.
+fn Builder.settle_bare_lead_in(
+  edit self,
+  paragraph: Paragraph,
+  sentence: Sentence,
+  edit trail: LeadInTrail,
+  edit context: Context,
+) {
+  if @extractor.introduces_steps(sentence.tokens, context.last) {
+    return context.note_introduction(paragraph)
+  }
+
+  if sentence.is_first() and may_lead_to_steps(sentence.tokens) {
+    trail.remark = @lead_ins.sections.last()
+  }
+
+  @lead_ins.close(paragraph.depth)
+}
+
+// In "On your TV, you can stop trailers. Follow these steps:", the remark introduces steps after
+// all. This is given each later sentence, up to a step or a lead-in.
+fn Builder.resume_remark(
+  edit self,
+  paragraph: Paragraph,
+  tokens: [Token],
+  edit trail: LeadInTrail,
+  edit context: Context,
+) {
+  section = trail.remark.take() else return
+  if @extractor.directory.looks_beyond(section.scope, tokens) { return }
+  if ends_with_colon(tokens)
+      or (announces_steps(tokens)
+        and tokens.any(token => token.lower is "follow" | "use" | "here")) {
+    context.note_introduction(paragraph)
+    @lead_ins.open(section)
+  } else {
+    trail.remark = section
+  }
+}
+
+// A lead-in that introduces paragraphs, and not a list, has to last beyond its own.
+fn Context.note_introduction(edit self, paragraph: Paragraph) {
+  if paragraph.precedes_paragraph { @lasting_depth = paragraph.depth }
+}
 
 // A link may be added after the colon, unless that's what the colon leads to.
 fn ends_with_colon(tokens: [Token]) -> Bool {
@@ -48,25 +163,6 @@ fn Extractor.introduces_steps(self, tokens: [Token], last: LastSentence) -> Bool
   ends_with_colon(tokens) or @directory.is_only_lead_in(tokens)
 }
 
-// One that only makes a remark, as "On TV, autoplay is always on" does, mustn't excuse other
-// devices from the steps that follow. So its section is ended, and returned.
-fn Builder.settle_lead_in(
-  edit self,
-  tokens: [Token],
-  depth: Int,
-  precedes_paragraph: Bool,
-  edit context: Context,
-) -> Section? {
-  if @extractor.introduces_steps(tokens, context.last) {
-    if precedes_paragraph { context.lasting_depth = depth }
-    return none
-  }
-
-  ended = copy try @lead_ins.sections.last()
-  @lead_ins.close(depth)
-  ended
-}
-
 // "On the web, trailers are **muted**" is a remark, though it's listed as a step that may be
 // missed.
 fn only_describes(tokens: [Token], reading: Reading) -> Bool {
@@ -80,28 +176,6 @@ fn only_describes(tokens: [Token], reading: Reading) -> Bool {
 fn may_lead_to_steps(remark: [Token]) -> Bool {
   not refers_elsewhere(remark)
     and not remark.any(token => token.is_denial() or token.lower is "no" | "unavailable")
-}
-
-// In "On your TV, you can stop trailers. Follow these steps:", the remark introduces steps after
-// all. This is given each later sentence of a paragraph that begins with a remark, up to a step or
-// a lead-in.
-fn Builder.resume_remark(
-  edit self,
-  edit remark: Section?,
-  tokens: [Token],
-  precedes_paragraph: Bool,
-  edit context: Context,
-) {
-  section = remark.take() else return
-  if @extractor.directory.looks_beyond(section.scope, tokens) { return }
-  if ends_with_colon(tokens)
-      or (announces_steps(tokens)
-        and tokens.any(token => token.lower is "follow" | "use" | "here")) {
-    if precedes_paragraph { context.lasting_depth = section.depth }
-    @lead_ins.open(section)
-  } else {
-    remark = section
-  }
 }
 
 // The readers whom a paragraph's lead-ins have left out so far, while "Otherwise" would mean them.

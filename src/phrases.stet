@@ -18,7 +18,8 @@ pub data Reading {
   navigates: Bool = false,
 }
 
-pub fn Reading.is_step(self) -> Bool { @is_vague or not @instructions.is_empty() }
+pub fn Reading.has_instructions(self) -> Bool { not @instructions.is_empty() }
+pub fn Reading.is_step(self) -> Bool { @is_vague or @has_instructions() }
 
 // Returns the keys of the items that it seeks.
 pub fn Reading.keys(self) -> List<Text> {

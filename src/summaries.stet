@@ -17,9 +17,18 @@ pub data Summary {
 data Attempt { line: Int, audience: Audience }
 
 // The sentences that were taken for summaries, and the steps that they may be summing up.
-pub type Ledger { summaries: List<Summary> = [], attempts: Map<Text, List<Attempt>> = Map() }
+pub type Ledger {
+  ruled_out: Set<SentenceId>,  // An earlier pass found that these sum up nothing.
+  summaries: List<Summary> = [],
+  attempts: Map<Text, List<Attempt>> = Map(),
+  // A step has come since the last heading that wasn't "Step 2" or later, other than in a paragraph
+  // that may sum up.
+  pub follows_step: Bool = false,
+}
 
-pub fn Ledger.new() -> Ledger { Ledger {} }
+pub fn Ledger.new(take ruled_out: Set<SentenceId>) -> Ledger { Ledger { ruled_out } }
+
+pub fn Ledger.is_ruled_out(self, id: SentenceId) -> Bool { @ruled_out.has(id) }
 
 pub fn Ledger.add_summary(edit self, take summary: Summary) { @summaries.push(summary) }
 

@@ -8,21 +8,6 @@ fn begins_range(tokens: [Token], name_end: Size) -> Bool {
     and word_at(tokens, at + 1) is "higher" | "above" | "up" | "better" | "lower" | "below"
 }
 
-// Whether "or any other device", "and more" or the like follows a device.
-fn adds_the_rest(tokens: [Token], mention: Mention) -> Bool {
-  if rest_start(tokens, mention) is not none { return true }
-  var at = mention.end
-  while word_at(tokens, at) is "," | "app" | "apps" { at += 1 }
-  if mention.named is :plan(_) or word_at(tokens, at) is not "and" | "or" { return false }
-  at += 1
-  while word_at(tokens, at) is "on" | "any" | "all" | "your" { at += 1 }
-  match word_at(tokens, at) {
-    "other" | "another" => word_at(tokens, at + 1).starts_with("device")
-    "more" | "others" => tokens.get(at + 1)?.kind != :word
-    else => false
-  }
-}
-
 // Returns where "all devices" or "any device" ends, if the text is addressed to them.
 fn all_devices_end(tokens: [Token]) -> Size? {
   at = try tokens.find_where(token => token.lower is "all" | "any" | "every")

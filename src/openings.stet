@@ -34,9 +34,9 @@ fn Directory.bare_opening(self, tokens: [Token]) -> Opening? {
   mentions = @mentions(tokens)
   bare_end = phrase_end(tokens, mentions, 0)
   names_readers = mentions.any(mention => mention.start < bare_end)
-    or (tokens[..bare_end].any(token => token.lower.starts_with("device"))
+    or (tokens[..bare_end].any(token => is_device_word(token.lower))
       and (tokens[0].lower == "on"
-        or tokens[..bare_end].any(token => token.lower is "all" | "any" | "other" | "another")))
+        or tokens[..bare_end].any(token => token.lower is "all" | "any" or is_other(token.lower))))
   if not names_readers { return none }
   end = list_end(
     tokens,
@@ -64,7 +64,7 @@ fn Directory.described_opening(self, tokens: [Token]) -> Opening? {
   words = tokens[min(start, first.start)..first.start]
   if words.is_empty()
       or not addresses_readers(tokens[..start])
-      or tokens[..start].any(token => token.text == "," or token.lower.starts_with("device"))
+      or tokens[..start].any(token => token.text == "," or is_device_word(token.lower))
       or not may_describe(words)
       or is_tv_to_watch(tokens, first) {
     return none

@@ -9,7 +9,7 @@ fn begins_watching(tokens: [Token]) -> Bool {
 fn Directory.purpose_opening(self, sentence: [Token]) -> Opening? {
   if word_at(sentence, 0) != "to" or begins_watching(sentence) { return none }
   tokens = sentence.first_items(sentences.reach)
-  if @mentions(tokens).is_empty() and not tokens.any(token => token.lower.starts_with("device")) {
+  if @mentions(tokens).is_empty() and not tokens.any(token => is_device_word(token.lower)) {
     return none
   }
 

@@ -151,19 +151,6 @@ fn stands_as_entry(tokens: [Token], before: [Token], mention: Mention) -> Bool {
 
 fn begins_command(token: Token) -> Bool { phrases.is_verb_word(token.lower) }
 
-// Returns where "other devices" begins, if it's listed after this device.
-fn rest_start(tokens: [Token], mention: Mention) -> Size? {
-  rest = tokens[mention.end..].first_items(sentences.reach)
-  size = try rest.find_where(token => token.lower is "other" | "another")
-  noun = word_at(rest, if is_adjective(word_at(rest, size + 1)) { size + 2 } else { size + 1 })
-  if mention.is_plan() or not noun.starts_with("device") { return none }
-  gap = without_parentheses(rest[..size])
-  joiner = try gap.find_where(token => is_joiner(token.lower))
-  is_listed = telling(gap[..joiner].filter(token => token.text != ",")).size <= 1
-    and telling(gap[joiner + 1..]).is_empty()
-  if is_listed { mention.end + size } else { none }
-}
-
 // Returns the positions of the names that are in a list with one for which `is_reader` is true.
 fn listed_with_readers(tokens: [Token], mentions: [Mention], is_reader: [Bool]) -> Set<Int> {
   var lists = List<List<Int>>()
@@ -200,7 +187,7 @@ fn list_end(tokens: [Token], mentions: [Mention], start: Size, is_strict: Bool) 
     )
     if next is some(mention) {
       end = phrase_end(tokens, mentions, mention.start)
-    } else if rest_start(tokens, last) is some(at) and at + 1 >= end {
+    } else if listed_rest(tokens, last) is some(at) and at + 1 >= end {
       end = phrase_end(tokens, mentions, at + 2)
     } else if last.end == end and completes_list(tokens, inside, start) {
       end = phrase_end(tokens, mentions, end + 1)

@@ -1,5 +1,12 @@
 // Works out which devices and plans a heading or a sentence is for.
-part conditions, linked_readers, open_lists, openings, purposes, reader_lists, reader_wordings
+part conditions
+part linked_readers
+part open_lists
+part openings
+part other_devices
+part purposes
+part reader_lists
+part reader_wordings
 
 import ./labels
 import ./menus { Menus, Name }
@@ -369,7 +376,7 @@ fn Directory.named_scope(self, tokens: [Token], is_heading: Bool = false) -> Sco
     qualifies = readers.first() is some(first) and first.is_plan() != mention.is_plan()
     if not is_excluded or qualifies { readers.push(mention) }
 
-    if not is_excluded and adds_the_rest(tokens, mention) { is_open = true }
+    if not is_excluded and goes_on_to_the_rest(tokens, mention) { is_open = true }
     match mention.named {
       :device(name) => add_name(edit scope.devices, name, is_excluded, @devices)
       :plan(name) if begins_range(tokens, mention.end) => return Scope {
@@ -389,22 +396,8 @@ fn Directory.named_scope(self, tokens: [Token], is_heading: Bool = false) -> Sco
     return Scope { ..scope, is_rest: true, beside_rest: named }
   }
 
-  scope.is_rest = scope.devices is none and is_for_other_devices(tokens, mentions)
+  scope.is_rest = scope.devices is none and is_for_the_rest(tokens, mentions)
   scope
-}
-
-// "Sound on other devices" is, but not "Sign out of other devices".
-fn is_for_other_devices(tokens: [Token], mentions: [Mention]) -> Bool {
-  for at, token in tokens {
-    if token.lower is not "other" | "another" or not word_at(tokens, at + 1).starts_with("device") {
-      continue
-    }
-
-    start = phrase_start(tokens, mentions, at)
-    if tokens.get(start - 1)?.kind != :word or addresses_readers(tokens[start..at]) { return true }
-  }
-
-  false
 }
 
 pub fn Directory.heading_scope(self, heading: [Token]) -> Scope {

@@ -123,3 +123,16 @@ test "a name in the menus is never respelled" {
   expect show(directory.heading_scope(sentences.tokenize("Base+ on Non-smart TV", 1)))
     == "Non-smart TV/Base+"
 }
+
+test "words for the other devices are plain, described or vague" {
+  (text, rest) = each<(Text, Rest?)>(
+    ("other devices", :plain),
+    ("another device", :plain),
+    ("other supported devices", :described),
+    ("more.", :vague),
+    ("others", :vague),
+    ("more help", none),
+    ("other shows", none),
+  )
+  expect rest_at(sentences.tokenize(text, 1), 0) == rest
+}

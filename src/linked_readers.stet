@@ -18,15 +18,13 @@ fn Directory.with_linked_readers(self, tokens: [Token]) -> List<Token> {
       shown.push(token)
       is_in_phrase = is_preposition(token.lower)
         or names_at(mentions, at)
-        or (is_in_phrase and joins_names(token))
+        or (is_in_phrase and is_padding_or_comma(token.lower))
       follows_name = names_at(mentions, at) or (follows_name and completes_name(token.lower))
     }
   }
 
   shown
 }
-
-fn joins_names(token: Token) -> Bool { is_padding(token.lower) or token.text == "," }
 
 fn completes_name(word: Str) -> Bool { is_plan_noun(word) or word is "only" | "app" | "users" }
 

@@ -23,6 +23,13 @@ fn opening_start(sentence: [Token]) -> Size? {
   )
 }
 
+// The readings go from the surest to the least sure, since a later one may accept the same words
+// and make less of them:
+//
+// 1. A bare one has only padding before its first name, so nothing has to be guessed.
+// 2. A purpose is "To …" and then a bare or a described one. No later reading begins with "to".
+// 3. A described one drops the words before its first name, and then has to be a bare one.
+// 4. A loose one narrows nothing. It would accept "On TV or web:" too, so it has to be last.
 fn Directory.opening(self, tokens: [Token]) -> Opening? {
   @bare_opening(tokens)
     else @purpose_opening(tokens)
@@ -30,6 +37,7 @@ fn Directory.opening(self, tokens: [Token]) -> Opening? {
     else @loose_opening(tokens)
 }
 
+// Reads one such as "On your TV," or "Premium members:".
 fn Directory.bare_opening(self, tokens: [Token]) -> Opening? {
   mentions = @mentions(tokens)
   bare_end = phrase_end(tokens, mentions, 0)

@@ -3,25 +3,7 @@
 // can pass it.
 part of scopes
 
-fn is_joiner(word: Str) -> Bool {
-  word is "and" | "or" | "&" | "/" | "+" | "|" | "·" | "•" | "plus" | "vs" | "versus" | "well"
-    | "along" | "alongside" | "together"
-}
-
-fn is_pause(word: Str) -> Bool { word is "," | ";" | "-" | "–" | "—" | "(" }
-fn is_separator(word: Str) -> Bool { is_joiner(word) or is_pause(word) }
-
-fn is_filler(word: Str) -> Bool {
-  is_padding(word) or word is "also" | "too" | "even" | "as" | "our" | "either" | "both" | "."
-}
-
-// These describe a reader wherever they stand before its name.
-fn is_adjective(word: Str) -> Bool {
-  word is "supported" | "compatible" | "modern" | "recent" | "new" | "newer" | "latest" | "old"
-    | "older" | "smart" | "current" | "most" | "some"
-}
-
-// And these do after it. A "Roku account" isn't a Roku, though.
+// These only describe a reader, after its name. A "Roku account" isn't a Roku, though.
 fn is_noun_for(mention: Mention, word: Str) -> Bool {
   noun = word.trim_suffix("s")
   noun is "player" | "version" | "site" | "model" | "customer" | "owner" | "viewer"
@@ -92,7 +74,7 @@ fn are_listed_together(tokens: [Token], first: Mention, next: Mention, is_strict
     (sign, words) = (gap[at].text, gap[at + 1..at + 1 + size])
     if sign == "(" and is_strict and at > start { return false }
     at += 1 + size
-    if is_pause(sign) and (not words.is_empty() or at == gap.size) { is_loose = true }
+    if is_loose_separator(sign) and (not words.is_empty() or at == gap.size) { is_loose = true }
 
     // One word between two signs is an entry that the menus lack, even if it's "Switch".
     if at < gap.size and words.size <= 1 { continue }
@@ -145,7 +127,7 @@ fn stands_as_entry(tokens: [Token], before: [Token], mention: Mention) -> Bool {
       )
   } else {
     telling(after).size <= 2
-      and (telling(entry).is_empty() or entry[0].lower is "a" | "an" | "the" | "your" | "any")
+      and (telling(entry).is_empty() or is_determiner(entry[0].lower) or entry[0].lower == "any")
   }
 }
 
@@ -217,8 +199,7 @@ fn mixes_kinds(tokens: [Token], readers: [Mention]) -> Bool {
   match readers.chunks_by(mention => mention.is_plan()).list() {
     [first, second] => {
       gap = tokens[first[first.size - 1].end..second[0].start]
-      gap.any(token => token.lower == "or")
-        and gap.all(token => token.text == "," or is_padding(token.lower))
+      gap.any(token => token.lower == "or") and gap.all(token => is_padding_or_comma(token.lower))
     }
     [first, second, third] => adds_name(first, third)
       and tokens[second[second.size - 1].end..third[0].start].any(

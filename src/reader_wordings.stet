@@ -1,4 +1,6 @@
-// Rewrites the many ways to join or rule out readers, so that only "and" and "not" have to be read.
+// Rewrites the many ways to rule out readers as "not", and the signs between two names as "and", so
+// that a plain list is one run of names and padding. Where other words stand among the names, what
+// joins them is left as it is, for reader_lists.stet to read.
 part of scopes
 
 // Returns the text in the form that the rest of this module reads.
@@ -34,7 +36,7 @@ fn reworded(token: Token, words: Str) -> List<Token> {
 }
 
 fn begins_name(tokens: [Token], mentions: [Mention], at: Size) -> Bool {
-  names_at(mentions, if word_at(tokens, at) is "a" | "an" | "the" | "your" { at + 1 } else { at })
+  names_at(mentions, if is_determiner(word_at(tokens, at)) { at + 1 } else { at })
 }
 
 fn negation_end(tokens: [Token], mentions: [Mention], at: Size) -> Size? {
@@ -52,14 +54,15 @@ fn negation_end(tokens: [Token], mentions: [Mention], at: Size) -> Size? {
   if is_negation { at + 1 } else { none }
 }
 
-// Reads what joins two names, as in "TV + web".
+// Returns where the words that can be read as "and" end, as in "TV + web", if a name follows them.
 fn joiner_end(tokens: [Token], mentions: [Mention], at: Size) -> Size? {
-  for joiner in ["+", "|", "·", "•", "vs .", "vs", "versus", "plus", "as well as"] {
-    end = sentences.phrase_end(tokens, at, joiner) else continue
+  for phrase in ["vs .", "as well as"] {
+    end = sentences.phrase_end(tokens, at, phrase) else continue
     if begins_name(tokens, mentions, end) { return end }
   }
 
-  none
+  is_reworded = joining(word_at(tokens, at)) == :reworded
+  if is_reworded and begins_name(tokens, mentions, at + 1) { at + 1 } else { none }
 }
 
 // Frees the name in "non-TV", "TV-only", "TV-based" and "TV's".

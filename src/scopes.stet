@@ -7,6 +7,7 @@ part other_devices
 part purposes
 part reader_lists
 part reader_wordings
+part reader_words
 
 import ./labels
 import ./menus { Menus, Name }
@@ -178,39 +179,6 @@ fn only_describes(word: Str) -> Bool {
   word.trim_suffix("s") is "smartphone" | "streaming" | "set-top"
 }
 
-fn is_plan_noun(word: Str) -> Bool {
-  word.trim_suffix("s") is "plan" | "member" | "subscriber" | "subscription" | "tier"
-}
-
-// A word that can stand among the names in "if you're using the TV app or a web browser".
-fn is_padding(word: Str) -> Bool {
-  is_plan_noun(word)
-    or is_preposition(word)
-    or is_negation(word)
-    or word is "a" | "an" | "the" | "your" | "all" | "any" | "other" | "another" | "and" | "or"
-      | "&" | "/" | "only"
-    or word is "if" | "you" | "you're" | "are" | "watch" | "watching"
-    or word.trim_suffix("s") is "app" | "device" | "user"
-    or names_directions(word)
-}
-
-fn names_directions(word: Str) -> Bool {
-  word.trim_suffix("s") is "step" | "instruction" | "direction"
-}
-
-fn is_preposition(word: Str) -> Bool {
-  word is "on" | "in" | "for" | "from" | "with" | "using" | "use" | "have"
-}
-
-// "On your TV" does, where "TV" is only a name.
-pub fn addresses_readers(tokens: [Token]) -> Bool {
-  tokens.any(token => is_preposition(token.lower))
-}
-
-fn is_negation(word: Str) -> Bool {
-  word is "except" | "than" | "not" | "without" | "don't" | "aren't"
-}
-
 // The mentions are in order, and don't overlap.
 fn names_at(mentions: [Mention], at: Size) -> Bool {
   mentions.get(mentions.partition_point(mention => mention.end <= at)) is some(mention)
@@ -221,9 +189,7 @@ fn names_at(mentions: [Mention], at: Size) -> Bool {
 fn phrase_start(tokens: [Token], mentions: [Mention], end: Size) -> Size {
   var start = end
   while start > 0
-      and (is_padding(tokens[start - 1].lower)
-        or tokens[start - 1].text == ","
-        or names_at(mentions, start - 1)) {
+      and (is_padding_or_comma(tokens[start - 1].lower) or names_at(mentions, start - 1)) {
     start -= 1
   }
 
@@ -260,7 +226,7 @@ fn Lead.pass(edit self, tokens: [Token], at: Size) {
       negation.has_gone_on = true
       if word_at(tokens, at - 1) == "," { @negation = none }
     }
-  } else if not is_padding(word) and word != "," {
+  } else if not is_padding_or_comma(word) {
     self = Lead { start: at + 1 }
   }
 }
@@ -292,8 +258,7 @@ fn role(tokens: [Token], lead: Lead, mention: Mention) -> Role {
 
   // "Activate your TV" may well be done on the web.
   is_object = not begins_phrase
-    and (word_at(tokens, start - 1) == "to"
-      or word_at(tokens, start) is "a" | "an" | "the" | "your")
+    and (word_at(tokens, start - 1) == "to" or is_determiner(word_at(tokens, start)))
   if mention.named is :plan(_) {
     is_addressed = start == 0 and has_preposition and is_noun_for(mention, next)
     describes_next = not (ends_phrase or is_addressed) or names_directions(next)
@@ -446,9 +411,7 @@ fn phrase_end(tokens: [Token], mentions: [Mention], start: Size) -> Size {
   var end = start
   while tokens.get(end) is some(token) {
     is_brand = end > start and token.is_capitalized() and names_at(mentions, end + 1)
-    if not (is_padding(token.lower) or token.text == "," or names_at(mentions, end) or is_brand) {
-      break
-    }
+    if not (is_padding_or_comma(token.lower) or names_at(mentions, end) or is_brand) { break }
 
     end += 1
   }

@@ -40,8 +40,12 @@ pub data Article {
 // What's needed to read articles about one set of menus.
 pub type Extractor { pub readonly menus: read Menus, vocabulary: Vocabulary, directory: Directory }
 
+pub fn Extractor.new(menus: Menus) -> Extractor {
+  Extractor { menus, vocabulary: Vocabulary(menus), directory: Directory(menus) }
+}
+
 // `others` are the menus of another release, of which only the items' names are used.
-pub fn Extractor.new(menus: Menus, others: Menus = Menus {}) -> Extractor {
+pub fn Extractor.also_knowing(menus: Menus, others: Menus) -> Extractor {
   Extractor { menus, vocabulary: Vocabulary(menus, others), directory: Directory(menus) }
 }
 

@@ -965,7 +965,7 @@ test "the items of another release are known, as former names are" {
     menu_file.parse("plan A\ndevice TV\n  Settings | was: Sound, Audio, Bass and treble")
   wording = each("Make sure $ is on.", "Select [$](/a).", "On your Zappo, turn off $.")
   text = wording.replace("$", each("sound", "audio", "bass and treble"))
-  extracted = Extractor(menus, others).extract(text)
+  extracted = Extractor.also_knowing(menus, others).extract(text)
   expect extracted == Extractor(with_former).extract(text)
   expect extracted != Extractor(menus).extract(text)
 }

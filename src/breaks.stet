@@ -12,21 +12,16 @@ import ./walk { Reader }
 // An article as it's read with the menus before a release, or with those after it.
 pub data Edition { menus: read Menus, article: Article }
 
-// What's needed to read articles about the menus before a release and after it.
-pub type Release {
-  earlier: Extractor,
-  later: Extractor,
-  plain_earlier: Extractor,
-  plain_later: Extractor,
-}
+// What's needed to read articles about the menus before a release and after it. The editions know
+// the items' names in both files, so that a step isn't lost along with its item.
+pub type Release { earlier: Extractor, later: Extractor, plain_runs: PlainRuns }
 
 // `guessed` is `later` with guessed former names, which a plain run doesn't know.
 pub fn Release.new(earlier: Menus, later: Menus, guessed: Menus) -> Release {
   Release {
-    earlier: Extractor(earlier, others: guessed),
-    later: Extractor(guessed, others: earlier),
-    plain_earlier: Extractor(earlier, others: earlier),
-    plain_later: Extractor(later, others: later),
+    earlier: Extractor.also_knowing(earlier, others: guessed),
+    later: Extractor.also_knowing(guessed, others: earlier),
+    plain_runs: PlainRuns { earlier: Extractor(earlier), later: Extractor(later) },
   }
 }
 
@@ -36,6 +31,43 @@ pub fn Release.read(self, text: Str) -> (Edition, Edition) {
   var after = Edition { menus: @later.menus, article: @later.extract(text) }
   beginnings.keep(before.menus, before.article.steps, @later.menus, edit after.article.steps)
   (before, after)
+}
+
+// One way to read an article's steps, and the readers who are reported as stuck in them.
+pub data Route { steps: List<Step>, findings: List<Finding> }
+
+// What's reported of one article. The first route is its later edition. A plain run adds another if
+// it reads the article differently.
+pub data Assessment { effect: Effect, problems: List<Note>, routes: List<Route> }
+  where routes.size > 0
+
+spec fn Assessment.impact(self) -> Impact {
+  Impact { effect: @effect, findings: @routes[0].findings, problems: @problems }
+}
+
+pub fn Release.assess(self, text: Str) -> Assessment {
+  // An article that passed before the release, and fails after it, is always called broken.
+  claim if @plain_runs.stop_passing(text) { result.effect is :broken }
+
+  // Then everyone who's stuck in it is reported, and not only those who are newly stuck.
+  claim if @plain_runs.stop_passing(text) {
+    verdicts.reports_everyone(result.routes[0].findings, @later.menus, result.routes[0].steps)
+  }
+
+  // Any other is judged by its editions alone.
+  claim @plain_runs.stop_passing(text)
+    or (result.routes.size == 1 and result.impact() == compare(@read(text).0, @read(text).1))
+
+  // Either way, whoever is reported does get stuck, and any path that's suggested is in their
+  // menus.
+  claim every route in result.routes {
+    every finding in route.findings { finding.is_sound(@later.menus, route.steps) }
+  }
+
+  (before, after) = @read(text)
+  if @plain_runs.newly_failing(text) is some(plain) { return all_faults(after, plain) }
+  Impact { effect, findings, problems } = compare(before, after)
+  Assessment { effect, problems, routes: [Route { steps: after.article.steps, findings }] }
 }
 
 pub table Effect  | words: Str {

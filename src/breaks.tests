@@ -6,12 +6,12 @@ fn summary(old_outline: Str, new_outline: Str, text: Str) -> Text {
   earlier = menu_file.parse(old_outline.replace(";", "\n"))
   later = menu_file.parse(new_outline.replace(";", "\n"))
   release = Release(earlier, later, guessed: later)
-  Assessment { article, impact, plain, plain_findings } = release.assess(text)
-  var parts: List<Text> = [impact.effect.name]
-  for problem in impact.problems { parts.push("{problem.line} problem") }
-  for (findings, steps) in [(impact.findings, article.steps), (plain_findings, plain.steps)] {
-    for finding in findings {
-      line = steps[finding.step].line
+  assessment = release.assess(text)
+  var parts: List<Text> = [assessment.effect.name]
+  for problem in assessment.problems { parts.push("{problem.line} problem") }
+  for route in assessment.routes {
+    for finding in route.findings {
+      line = route.steps[finding.step].line
       parts.push("{line} {later.devices[finding.device].name.text} {finding.plan}")
     }
   }

@@ -11,9 +11,9 @@ pub type ItemList { entries: Map<EntryId, Entry> = Map() }
 
 pub fn ItemList.new() -> ItemList { ItemList {} }
 
-pub fn ItemList.add(edit self, menus: Menus, file: Str, article: Article, findings: [Finding]) {
-  for at_step in by_step(findings) {
-    target = target_of(article.steps[at_step[0].step])
+pub fn ItemList.add(edit self, menus: Menus, file: Str, route: Route) {
+  for at_step in by_step(route.findings) {
+    target = target_of(route.steps[at_step[0].step])
     for (_, advice), group in paragraphs(menus, at_step) {
       for finding in group {
         id = EntryId { device: finding.device, key: target.key, advice }

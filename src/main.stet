@@ -158,7 +158,7 @@ fn check_articles(options: Options, menus: Menus, device: Size? = none) -> u8 {
     }
 
     print_lines(report.verdict_lines(menus, name, article, verdict))
-    if options.steps { print_lines(report.step_lines(menus, article)) }
+    if options.steps { print_lines(report.step_lines(menus, article.steps)) }
     outcomes.push(verdict.outcome)
   })
 
@@ -182,13 +182,14 @@ fn check_release(options: Options, earlier: Menus, later: Menus) -> u8 {
   var effects = List<Effect>(), items = ItemList()
   unreadable = for_each_article(options, (name, text) => {
     assessment = release.assess(text)
-    impact = assessment.impact
-    effects.push(impact.effect)
-    if impact.effect is not :broken | :mended { return }
-    print_lines(report.impact_lines(menus, name, assessment))
-    if options.steps { print_lines(report.step_lines(menus, assessment.article)) }
-    items.add(menus, name, assessment.article, impact.findings)
-    items.add(menus, name, assessment.plain, assessment.plain_findings)
+    effects.push(assessment.effect)
+    if assessment.effect is not :broken | :mended { return }
+    print_lines(report.assessment_lines(menus, name, assessment))
+    if options.steps {
+      print_lines(report.step_lines(menus, assessment.routes[0].steps))
+    }
+
+    for route in assessment.routes { items.add(menus, name, route) }
   })
 
   print_lines(items.lines(menus))

@@ -2,71 +2,40 @@
 // it. An article that plain runs show to have stopped passing is broken, whatever they show.
 part of breaks
 
-// `impact` is about `article`. `plain_findings` are those that only a plain run makes, in `plain`.
-pub data Assessment {
-  article: Article,
-  impact: Impact,
-  plain: Article = Article {},
-  plain_findings: List<Finding> = [],
-}
+// Each of these reads an article as a run without --since does, knowing only its own file's names.
+type PlainRuns { earlier: Extractor, later: Extractor }
 
 spec fn plain_outcome(extractor: Extractor, text: Str) -> Outcome {
   verdicts.due_outcome(extractor.menus, extractor.extract(text))
 }
 
-spec fn Release.makes_fail(self, text: Str) -> Bool {
-  plain_outcome(@plain_earlier, text) is :passes
-    and plain_outcome(@plain_later, text) is :fails_somewhere
+spec fn PlainRuns.stop_passing(self, text: Str) -> Bool {
+  plain_outcome(@earlier, text) is :passes and plain_outcome(@later, text) is :fails_somewhere
 }
 
-pub fn Release.assess(self, text: Str) -> Assessment {
-  // An article that passed before the release, and fails after it, is always called broken.
-  claim if @makes_fail(text) { result.impact.effect is :broken }
+// Returns the article as the later run reads it, if it fails there and passed the earlier one.
+fn PlainRuns.newly_failing(self, text: Str) -> Article? {
+  claim (result is not none) == @stop_passing(text)
 
-  // Then everyone who's stuck in it is reported, and not only those who are newly stuck.
-  claim if @makes_fail(text) {
-    verdicts.reports_everyone(result.impact.findings, @later.menus, result.article.steps)
-  }
-
-  // Any other is judged by its editions alone.
-  claim @makes_fail(text) or result.impact == compare(@read(text).0, @read(text).1)
-
-  // Either way, whoever is reported does get stuck, and any path that's suggested is in their
-  // menus.
-  claim every finding in result.impact.findings {
-    finding.is_sound(@later.menus, result.article.steps)
-  }
-
-  claim every finding in result.plain_findings {
-    finding.is_sound(@later.menus, result.plain.steps)
-  }
-
-  (before, after) = @read(text)
-  plain = @plain_later.extract(text)
-  if verdicts.outcome(@plain_later.menus, plain) is :fails_somewhere
-      and verdicts.outcome(@plain_earlier.menus, @plain_earlier.extract(text)) is :passes {
-    return all_faults(after, plain)
-  }
-
-  Assessment { impact: compare(before, after), article: after.article }
+  plain = @later.extract(text)
+  if verdicts.outcome(@later.menus, plain) is not :fails_somewhere { return none }
+  if verdicts.outcome(@earlier.menus, @earlier.extract(text)) is :passes { plain } else { none }
 }
 
+// Reports all that's wrong with the later edition, and then what only a plain run finds.
 fn all_faults(after: Edition, plain: Article) -> Assessment {
   now = verdicts.judge(after.menus, after.article)
-  impact = Impact { effect: :broken, findings: now.findings, problems: now.problems }
-  if plain == after.article { return Assessment { article: after.article, impact } }
+  own = Route { steps: after.article.steps, findings: now.findings }
+  if plain == after.article {
+    return Assessment { effect: :broken, problems: now.problems, routes: [own] }
+  }
 
   seen = verdicts.judge(after.menus, plain)
   problems = now.problems + seen.problems.filter(problem => not now.problems.has(problem))
-  plain_findings = seen.findings.filter(
+  findings = seen.findings.filter(
     later => not now.findings.any(first => after.stops_short(first, later, plain))
   )
-  Assessment {
-    article: after.article,
-    impact: Impact { ..impact, problems },
-    plain,
-    plain_findings,
-  }
+  Assessment { effect: :broken, problems, routes: [own, Route { steps: plain.steps, findings }] }
 }
 
 // Whether this edition has the reader of a plain run's finding stuck by then, in the same

@@ -2,7 +2,7 @@
 part item_list
 
 import ./article { Article, Note }
-import ./breaks { Assessment }
+import ./breaks { Assessment, Route }
 import ./hints { Hint }
 import ./menus { Menus }
 import ./steps { Step, Target }
@@ -10,7 +10,8 @@ import ./verdicts { Finding, Outcome, Verdict }
 
 pub fn verdict_lines(menus: Menus, file: Str, article: Article, verdict: Verdict) -> List<Text> {
   var lines: List<Text> = ["{file}: {headline(verdict.outcome)}"]
-  lines += fault_lines(menus, file, article, verdict.problems, verdict.findings)
+  lines += problem_lines(file, verdict.problems)
+  lines += stuck_lines(menus, file, article.steps, verdict.findings)
   for note in article.unchecked { lines.push("  {file}:{note.line}: not checked: {note.text}") }
   lines
 }
@@ -22,27 +23,19 @@ table headline(outcome: Outcome) -> Str {
   :has_no_directions => "no directions"
 }
 
-pub fn impact_lines(menus: Menus, file: Str, assessment: Assessment) -> List<Text> {
-  impact = assessment.impact
-  word = if impact.effect is :broken { "BROKEN" } else { impact.effect.words }
+pub fn assessment_lines(menus: Menus, file: Str, assessment: Assessment) -> List<Text> {
+  word = if assessment.effect is :broken { "BROKEN" } else { assessment.effect.words }
   ["{file}: {word}"]
-    + fault_lines(menus, file, assessment.article, impact.problems, impact.findings)
-    + fault_lines(menus, file, assessment.plain, [], assessment.plain_findings)
+    + problem_lines(file, assessment.problems)
+    + assessment.routes.flat_map(route => stuck_lines(menus, file, route.steps, route.findings))
 }
 
-fn fault_lines(
-  menus: Menus,
-  file: Str,
-  article: Article,
-  problems: [Note],
-  findings: [Finding],
-) -> List<Text> {
-  var lines = problems.map(problem => "  {file}:{problem.line}: {problem.text}")
-  for at_step in by_step(findings) {
-    lines += finding_lines(menus, file, article.steps[at_step[0].step], at_step)
-  }
+fn problem_lines(file: Str, problems: [Note]) -> List<Text> {
+  problems.map(problem => "  {file}:{problem.line}: {problem.text}")
+}
 
-  lines
+fn stuck_lines(menus: Menus, file: Str, steps: [Step], findings: [Finding]) -> List<Text> {
+  by_step(findings).flat_map(at_step => finding_lines(menus, file, steps[at_step[0].step], at_step))
 }
 
 fn by_step(findings: [Finding]) -> List<List<Finding>> {
@@ -104,9 +97,9 @@ fn readers(menus: Menus, includes: fn(Size, Str) -> Bool) -> Text {
 }
 
 // Shows how an article was read.
-pub fn step_lines(menus: Menus, article: Article) -> List<Text> {
+pub fn step_lines(menus: Menus, steps: [Step]) -> List<Text> {
   var lines = List<Text>(), previous = ""
-  for step in article.steps {
+  for step in steps {
     who = readers(menus, (at, plan) => step.audience.has(menus.devices[at].name.text, plan))
     if who.is_empty() { continue }
     if who != previous { lines.push("  steps for {who}:") }

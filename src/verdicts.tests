@@ -486,7 +486,7 @@ test "the same menus twice break and mend nothing in any jumble" (picks: List<u8
   release = Release(menus, menus, guessed)
   text = picks.map(pick => parts[Int(pick) % parts.size][..]).join("")
   (before, after) = release.read(text)
-  expect release.assess(text).impact.effect is :already_failing | :unaffected
+  expect release.assess(text).effect is :already_failing | :unaffected
   expect before.article == after.article
 
   // No two steps could be taken for each other.

@@ -66,7 +66,7 @@ fn Builder.settle_lead_ins(
 
 // A step keeps its lead-in open, and so does a command that points at a link if more follows it.
 fn passes_lead_in_on(sentence: Sentence, reading: Reading) -> Bool {
-  (reading.is_step() and not only_describes(sentence.tokens, reading))
+  (reading.is_step() and not is_description(sentence.tokens, reading))
     or (reading.points_at_link and not sentence.is_last)
 }
 
@@ -165,7 +165,7 @@ fn Extractor.introduces_steps(self, tokens: [Token], last: LastSentence) -> Bool
 
 // "On the web, trailers are **muted**" is a remark, though it's listed as a step that may be
 // missed.
-fn only_describes(tokens: [Token], reading: Reading) -> Bool {
+fn is_description(tokens: [Token], reading: Reading) -> Bool {
   reading.instructions.is_empty()
     and not reading.navigates
     and tokens.any(token => token.lower is "is" | "are")

@@ -39,5 +39,5 @@ fn Directory.are_names_and_padding(self, words: [Token]) -> Bool {
   mentions = @mentions(words)
   has_brand = words[0].is_capitalized() and names_at(mentions, 1)
   not mentions.is_empty()
-    and phrase_end(words, mentions, if has_brand { 1 } else { 0 }) == words.size
+    and padded_names_end(words, mentions, if has_brand { 1 } else { 0 }) == words.size
 }

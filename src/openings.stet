@@ -40,7 +40,7 @@ fn Directory.opening(self, tokens: [Token]) -> Opening? {
 // Reads one such as "On your TV," or "Premium members:".
 fn Directory.bare_opening(self, tokens: [Token]) -> Opening? {
   mentions = @mentions(tokens)
-  bare_end = phrase_end(tokens, mentions, 0)
+  bare_end = padded_names_end(tokens, mentions, 0)
   names_readers = mentions.any(mention => mention.start < bare_end)
     or (tokens[..bare_end].any(token => is_device_word(token.lower))
       and (tokens[0].lower == "on"
@@ -68,7 +68,7 @@ fn is_set_off(tokens: [Token], end: Size) -> Bool {
 fn Directory.described_opening(self, tokens: [Token]) -> Opening? {
   if not is_padding(word_at(tokens, 0)) { return none }
   mentions = @mentions(tokens.first_items(sentences.reach))
-  (first, start) = (try mentions.first(), phrase_end(tokens, mentions, 0))
+  (first, start) = (try mentions.first(), padded_names_end(tokens, mentions, 0))
   words = tokens[min(start, first.start)..first.start]
   if words.is_empty()
       or not addresses_readers(tokens[..start])
@@ -94,7 +94,7 @@ fn Directory.loose_opening(self, tokens: [Token]) -> Opening? {
   if word_at(tokens, 0) is not "on" | "for" | "if" | "in" | "with" { return none }
   end = try tokens.first_items(sentences.reach).find_where(token => token.text == ":")
   words = tokens[..end]
-  if words.any(token => begins_command(token)) { return none }
+  if words.any(token => is_verb(token)) { return none }
   mentions = @mentions(words)
   has_list = not listed_with_readers(words, mentions, mentions.map(_ => true)).is_empty()
   if has_list { Opening { scope: Scope {}, start: 0, end } } else { none }

@@ -24,7 +24,7 @@ fn rest_at(tokens: [Token], at: Size) -> Rest? {
 fn is_for_the_rest(tokens: [Token], mentions: [Mention]) -> Bool {
   for at in 0..tokens.size {
     if rest_at(tokens, at) != :plain { continue }
-    start = phrase_start(tokens, mentions, at)
+    start = padded_names_start(tokens, mentions, at)
     if tokens.get(start - 1)?.kind != :word or addresses_readers(tokens[start..at]) { return true }
   }
 

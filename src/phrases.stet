@@ -71,8 +71,8 @@ pub fn opens_with_command(line: [Token]) -> Bool {
 }
 
 // How a name is joined to the one before it.
-type Link = next | comma | inside | alternative
-data Part { label: Label, link: Link }
+type Connective = next | comma | inside | alternative
+data Part { label: Label, connective: Connective }
 
 type Parser {
   vocabulary: read Vocabulary,
@@ -311,7 +311,7 @@ fn Parser.finish_command(
   }
 
   for place in reverse places { @add_place(place) }
-  if parts.any(part => part.link is :inside) { @reading.navigates = true }
+  if parts.any(part => part.connective is :inside) { @reading.navigates = true }
   if @is_purpose() {
     @leave_to_means(parts + values)
   } else if values.is_empty() {
@@ -332,7 +332,7 @@ fn Parser.finish_command(
 fn Parser.add_values(edit self, item: Label, values: [Part]) {
   for at, value in values {
     label = value.label
-    if at > 0 and value.link is not :inside {
+    if at > 0 and value.connective is not :inside {
       @add(label.line, :seek(Target(item.text, enters: false)))
     }
 
@@ -403,17 +403,17 @@ fn Parser.is_app(self, label: Label) -> Bool {
 
 // Reads names that are joined to the first, as in "A > B", "A, then B" or "A, B or C".
 fn Parser.eat_series(edit self, take first: Label, stops_at_then: Bool = false) -> List<Part> {
-  var parts: List<Part> = [Part { label: first, link: :next }]
+  var parts: List<Part> = [Part { label: first, connective: :next }]
   loop {
     end = parts[parts.size - 1].label.end
     @at = end
     if stops_at_then and @is_at_then() { return parts }
     part = @next_in_series() else return parts
 
-    if part.link is :alternative {
+    if part.connective is :alternative {
       for at in reverse 0..parts.size {
-        if parts[at].link is not :comma { break }
-        parts[at].link = :alternative
+        if parts[at].connective is not :comma { break }
+        parts[at].connective = :alternative
       }
     }
 
@@ -426,11 +426,11 @@ fn Parser.next_in_series(edit self) -> Part? {
   var ahead = @starting_at(@at)
   if ahead.eat_part() is some(part) { return part }
   part = try @part_after_whereabouts()
-  if part.link is :next { none } else { part }
+  if part.connective is :next { none } else { part }
 }
 
 fn Parser.eat_part(edit self) -> Part? {
-  link = try @eat_link()
+  connective = try @eat_connective()
   if word_at(@tokens, @at - 1) == "then"
       and @whereabouts() is some(Whereabouts { end, is_on_screen: true })
       and word_at(@tokens, end) == "," {
@@ -438,7 +438,7 @@ fn Parser.eat_part(edit self) -> Part? {
   }
 
   // In "and set **Quality**", the verb begins a new command.
-  if link is not :inside and @begins_command(@at) and not @tokens[@at].is_capitalized() {
+  if connective is not :inside and @begins_command(@at) and not @tokens[@at].is_capitalized() {
     return none
   }
 
@@ -449,14 +449,14 @@ fn Parser.eat_part(edit self) -> Part? {
 
   is_subject =
     word_at(@tokens, label.end) is "is" | "are" | "will" | "should" | "can" | "appears" | "opens"
-  if link is :inside or ((label.stands_out() or label.is_known) and not is_subject) {
-    Part { label, link }
+  if connective is :inside or ((label.stands_out() or label.is_known) and not is_subject) {
+    Part { label, connective }
   } else {
     none
   }
 }
 
-fn Parser.eat_link(edit self) -> Link? {
+fn Parser.eat_connective(edit self) -> Connective? {
   if @tokens.get(@at)?.kind == :arrow {
     @at += 1
     return :inside
@@ -531,7 +531,7 @@ fn Parser.add_parts(edit self, verb: Verb, parts: [Part]) {
   for at, part in parts {
     label = part.label
     @reading.named.push(label.key)
-    lookup: Lookup = if part.link is :inside {
+    lookup: Lookup = if part.connective is :inside {
       :inside_last
     } else if verb is :go {
       :in_view_or_behind
@@ -539,7 +539,7 @@ fn Parser.add_parts(edit self, verb: Verb, parts: [Part]) {
       :in_view
     }
 
-    enters = match parts.get(at + 1)?.link {
+    enters = match parts.get(at + 1)?.connective {
       some(:inside) => true
       some(:alternative) => false
       some(:next | :comma) | none => verb.opens()
@@ -551,7 +551,7 @@ fn Parser.add_parts(edit self, verb: Verb, parts: [Part]) {
     } else if (label.key == "back" and not label.is_known) or is_previous_screen(label) {
       @add_back(label.line)
     } else {
-      is_alternative = part.link is :alternative
+      is_alternative = part.connective is :alternative
       target = Target { ..Target(label.text, lookup, enters), is_alternative }
       @add(label.line, :seek(target), label.offset)
     }

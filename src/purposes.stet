@@ -74,5 +74,5 @@ fn ends_purpose(tokens: [Token], list_end: Size) -> Bool {
   end = if last == "or" or names_model(tokens, list_end) { list_end + 1 } else { list_end }
   after = without_parentheses(tokens[min(end, tokens.size)..])
   next = after.first_where(token => token.lower is not "instead" | "too") else return true
-  next.kind is not :word or begins_command(next) or next.lower is "follow" | "do"
+  next.kind is not :word or is_verb(next) or next.lower is "follow" | "do"
 }

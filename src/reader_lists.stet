@@ -13,7 +13,7 @@ fn is_noun_for(mention: Mention, word: Str) -> Bool {
 // A word that shows the sentence to have gone on past its readers.
 fn ends_list(token: Token) -> Bool {
   token.kind is :arrow
-    or begins_command(token)
+    or is_verb(token)
     or token.lower.cut('\'').0 is ":" | "to" | "unlike" | "is" | "are" | "can" | "will" | "it"
       | "they" | "there" | "we"
 }
@@ -66,7 +66,7 @@ fn are_listed_together(tokens: [Token], first: Mention, next: Mention, is_strict
   own_words = gap[..start]
   before_clause =
     own_words[..own_words.find_where(word => word.lower is "that" | "which") else start]
-  if start > 1 and (is_strict or before_clause.any(word => begins_command(word))) { return false }
+  if start > 1 and (is_strict or before_clause.any(word => is_verb(word))) { return false }
 
   var is_loose = false, at = start
   while at < gap.size {
@@ -104,9 +104,7 @@ fn stands_as_entry(tokens: [Token], before: [Token], mention: Mention) -> Bool {
   size = if is_in_aside {
     rest.find_where(token => token.text == ")")
   } else {
-    rest.find_where(
-      token => token.kind is :punctuation or is_joiner(token.lower) or begins_command(token)
-    )
+    rest.find_where(token => token.kind is :punctuation or is_joiner(token.lower) or is_verb(token))
   }
 
   after = rest[..size else rest.size]
@@ -131,7 +129,7 @@ fn stands_as_entry(tokens: [Token], before: [Token], mention: Mention) -> Bool {
   }
 }
 
-fn begins_command(token: Token) -> Bool { phrases.is_verb_word(token.lower) }
+fn is_verb(token: Token) -> Bool { phrases.is_verb_word(token.lower) }
 
 // Returns the positions of the names that are in a list with one for which `is_reader` is true.
 fn listed_with_readers(tokens: [Token], mentions: [Mention], is_reader: [Bool]) -> Set<Int> {
@@ -158,7 +156,7 @@ const most_skipped = 3
 // Returns where the list of readers that begins at `start` ends.
 fn list_end(tokens: [Token], mentions: [Mention], start: Size, is_strict: Bool) -> Size {
   first = mentions.partition_point(mention => mention.start < start)
-  var end = phrase_end(tokens, mentions, start)
+  var end = padded_names_end(tokens, mentions, start)
   loop {
     count = mentions.partition_point(mention => mention.start < end)
     inside = mentions[first..count].last_items(sentences.reach)
@@ -168,11 +166,11 @@ fn list_end(tokens: [Token], mentions: [Mention], start: Size, is_strict: Bool) 
         and are_listed_together(tokens, before, later, is_strict)
     )
     if next is some(mention) {
-      end = phrase_end(tokens, mentions, mention.start)
+      end = padded_names_end(tokens, mentions, mention.start)
     } else if listed_rest(tokens, last) is some(at) and at + 1 >= end {
-      end = phrase_end(tokens, mentions, at + 2)
+      end = padded_names_end(tokens, mentions, at + 2)
     } else if last.end == end and completes_list(tokens, inside, start) {
-      end = phrase_end(tokens, mentions, end + 1)
+      end = padded_names_end(tokens, mentions, end + 1)
     } else {
       return end
     }

@@ -3,12 +3,12 @@ part of article
 
 fn Extractor.document(self, text: Str) -> Document {
   document = markdown.parse(text)
-  lead_ins = document.run_ons.filter(each => @is_only_lead_in(document.addresses, each))
+  lead_ins = document.run_ons.filter(each => @needs_no_blank_line(document.addresses, each))
   if lead_ins.is_empty() { return document }
   markdown.parse(text, set_apart: Set.of(lead_ins.map(each => each.line)))
 }
 
-fn Extractor.is_only_lead_in(self, addresses: Addresses, run_on: RunOn) -> Bool {
+fn Extractor.needs_no_blank_line(self, addresses: Addresses, run_on: RunOn) -> Bool {
   block = Block { line: run_on.line, kind: :paragraph, text: run_on.text }
   tokens = links.without_asides(links.tokenize(@vocabulary, addresses, block))
   all = sentences.split(tokens).filter(sentence => not links.are_all_links(sentence))

@@ -160,7 +160,7 @@ fn Directory.mentions(self, tokens: [Token]) -> List<Mention> {
         found.push(mention)
       } else {
         previous.end = mention.end
-        if not only_describes(tokens[at].lower) or mention.named is :device(_) {
+        if not is_kind_of_device(tokens[at].lower) or mention.named is :device(_) {
           previous.named = mention.named
         }
       }
@@ -175,7 +175,7 @@ fn Directory.mentions(self, tokens: [Token]) -> List<Mention> {
 }
 
 // An "Android smartphone" is an Android, and a "Roku Streaming Stick" is a Roku.
-fn only_describes(word: Str) -> Bool {
+fn is_kind_of_device(word: Str) -> Bool {
   word.trim_suffix("s") is "smartphone" | "streaming" | "set-top"
 }
 
@@ -186,7 +186,7 @@ fn names_at(mentions: [Mention], at: Size) -> Bool {
 }
 
 // Returns where the run of names and padding that ends at `end` begins.
-fn phrase_start(tokens: [Token], mentions: [Mention], end: Size) -> Size {
+fn padded_names_start(tokens: [Token], mentions: [Mention], end: Size) -> Size {
   var start = end
   while start > 0
       and (is_padding_or_comma(tokens[start - 1].lower) or names_at(mentions, start - 1)) {
@@ -407,7 +407,7 @@ pub fn Directory.listed_scope(self, list: Str) -> Scope {
 }
 
 // Returns where the run of names and padding that begins at `start` ends.
-fn phrase_end(tokens: [Token], mentions: [Mention], start: Size) -> Size {
+fn padded_names_end(tokens: [Token], mentions: [Mention], start: Size) -> Size {
   var end = start
   while tokens.get(end) is some(token) {
     is_brand = end > start and token.is_capitalized() and names_at(mentions, end + 1)
@@ -422,7 +422,7 @@ fn phrase_end(tokens: [Token], mentions: [Mention], start: Size) -> Size {
 // Whether the text says who it's for, and nothing else.
 pub fn Directory.only_names_readers(self, text: [Token]) -> Bool {
   tokens = @plainly(text)
-  end = phrase_end(tokens, @mentions(tokens), 0)
+  end = padded_names_end(tokens, @mentions(tokens), 0)
   tokens[end..].all(token => token.kind is :punctuation) and not @named_scope(tokens).is_silent()
 }
 

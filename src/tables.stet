@@ -4,7 +4,7 @@ part of article
 data Row {
   line: Int,
   number: Int?,         // of the step that it is
-  labels: List<Scope>,  // whom it's for
+  scopes: List<Scope>,  // whom it's for
   is_caption: Bool,     // It only names readers, for the rows below it.
   cells: List<Cell>,
 }
@@ -60,13 +60,13 @@ fn Extractor.has_instructions(self, tokens: [Token]) -> Bool {
 }
 
 // Whom a cell such as "TV" says that its row is for.
-fn Extractor.label(self, cell: [Token], line: Int) -> Scope? {
+fn Extractor.cell_scope(self, cell: [Token], line: Int) -> Scope? {
   scope = try @directory.lead_in(links.without_asides(cell) + sentences.tokenize(":", line))
   if @has_instructions(cell) { none } else { scope }
 }
 
 // `first` is the position of the row's first cell, after any number.
-fn Extractor.labels(
+fn Extractor.row_scopes(
   self,
   cells: [List<Token>],
   first: Size,
@@ -75,7 +75,7 @@ fn Extractor.labels(
 ) -> List<Scope> {
   var found = List<Scope>()
   if header.device_column is some(at) and at > first and cells.get(at) is some(cell) {
-    if @label(cell, line) is some(scope) { found.push(scope) }
+    if @cell_scope(cell, line) is some(scope) { found.push(scope) }
   }
 
   // Beside columns for readers, the first cell may be one of theirs, a task such as "Watch TV", or
@@ -84,8 +84,8 @@ fn Extractor.labels(
   is_for_one_column =
     header.readers_at(first) is not none and header.readers.count(scope => scope is not none) > 1
   name = links.heading_words(cell[..cell.find_where(token => token.text == "(") else cell.size])
-  may_be_label = not header.names_readers() or (not is_for_one_column and @is_for_readers(name))
-  if may_be_label and @label(cell, line) is some(scope) { found.push(scope) }
+  may_name_readers = not header.names_readers() or (not is_for_one_column and @is_for_readers(name))
+  if may_name_readers and @cell_scope(cell, line) is some(scope) { found.push(scope) }
 
   found
 }
@@ -119,11 +119,16 @@ fn Extractor.row(self, addresses: Addresses, block: Block, header: Header) -> Ro
     cells.push(one_sentence(block, whole, number))
   }
 
-  labels = @labels(written, first, block.line, header)
   is_caption = @is_caption(written)
     or (not header.names_readers() and ends_with_colon(whole))
     or (written.size == 1 and @directory.only_names_readers(whole))
-  Row { line: block.line, number, labels, is_caption, cells }
+  Row {
+    line: block.line,
+    number,
+    scopes: @row_scopes(written, first, block.line, header),
+    is_caption,
+    cells,
+  }
 }
 
 fn Extractor.cell(
@@ -182,7 +187,7 @@ fn cell_passages(row: Block, pieces: [Piece], row_number: Int?) -> List<Passage>
 fn Builder.add_table(edit self, passage: Passage, edit context: Context) {
   claim @keeps_to_headings(old self)
 
-  row_scopes = passage.rows.flat_map(row => copy row.labels)
+  row_scopes = passage.rows.flat_map(row => copy row.scopes)
   column_scopes = passage.rows.flat_map(row => row.cells.filter_map(cell => cell.column?.readers))
   layers = @begin_table(passage.block, row_scopes + column_scopes, context)
   context.last = @add_rows(passage.rows, layers, context)
@@ -235,7 +240,7 @@ fn Builder.add_row(edit self, row: Row, layers: TableDepths, edit context: Conte
     @count(row.line, row.number, ends_list: not layers.is_in_list(), last: context.last)
   }
 
-  for at, scope in row.labels {
+  for at, scope in row.scopes {
     @lead_ins.open(Section { depth: layers.of_row_scope(at), line: row.line, scope })
   }
 
@@ -247,7 +252,7 @@ fn Builder.add_row(edit self, row: Row, layers: TableDepths, edit context: Conte
     @add_cell(cell, layers.of_column(), next?.passages else [], edit context)
   }
 
-  if not row.labels.is_empty() and not row.is_caption { @lead_ins.close(layers.rows) }
+  if not row.scopes.is_empty() and not row.is_caption { @lead_ins.close(layers.rows) }
 }
 
 fn Builder.add_cell(

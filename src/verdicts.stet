@@ -108,8 +108,8 @@ pub fn judge(menus: Menus, article: Article) -> Verdict {
 
   findings = find_all(menus, article.steps)
   problems = problems_of(menus, article)
-  is_sound = findings.is_empty() and problems.is_empty()
-  Verdict { outcome: outcome_of(article, is_sound), findings, problems }
+  is_faultless = findings.is_empty() and problems.is_empty()
+  Verdict { outcome: outcome_of(article, is_faultless), findings, problems }
 }
 
 // This is much quicker than a verdict, since it works out no advice.
@@ -119,7 +119,7 @@ pub fn outcome(menus: Menus, article: Article) -> Outcome {
   works = menus.devices.all(
     device => device.plans.all(plan => Reader { device, plan }.follow(article.steps).is_empty())
   )
-  outcome_of(article, is_sound: works and problems_of(menus, article).is_empty())
+  outcome_of(article, is_faultless: works and problems_of(menus, article).is_empty())
 }
 
 fn has_directions(article: Article) -> Bool { article.steps.any(step => step.action is :seek(_)) }
@@ -132,8 +132,8 @@ fn problems_of(menus: Menus, article: Article) -> List<Note> {
   }
 }
 
-fn outcome_of(article: Article, is_sound: Bool) -> Outcome {
-  if not is_sound {
+fn outcome_of(article: Article, is_faultless: Bool) -> Outcome {
+  if not is_faultless {
     :fails_somewhere
   } else if has_directions(article) {
     :passes

@@ -130,7 +130,7 @@ fn Parser.part_after_whereabouts(edit self) -> Part? {
   var ahead = @starting_at(whereabouts.end)
   is_next = ahead.is_at_then()
   part = try ahead.eat_part()
-  if part.link is :inside {
+  if part.connective is :inside {
     return if @may_begin_path(@tokens[@at..whereabouts.end]) { none } else { part }
   }
 
@@ -202,6 +202,9 @@ fn Parser.eat_next_parts(edit self, verb: Verb) -> List<Part>? {
     @part_after_whereabouts()
   }
 
-  if part.link is not :next or (verb is :press and not @is_object(verb, part.label)) { return none }
+  if part.connective is not :next or (verb is :press and not @is_object(verb, part.label)) {
+    return none
+  }
+
   @eat_series(part.label)
 }

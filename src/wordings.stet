@@ -40,7 +40,7 @@ fn Parser.eat_subject(edit self) -> List<Part>? {
     is_menu and looks_like_name(@tokens[label.start..label.end])
   }
 
-  if is_item and @is_object(:see, label) { [Part { label, link: :next }] } else { none }
+  if is_item and @is_object(:see, label) { [Part { label, connective: :next }] } else { none }
 }
 
 // Reads the name that begins a clause. "If **X**" and "Tap **X**" begin with something else.

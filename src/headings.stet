@@ -127,8 +127,7 @@ fn Builder.add_heading(edit self, heading: Passage, level: Int) {
   tokens = links.heading_words(heading.tokens)
   number = step_number(tokens)
   if number is not none
-      or (level == markdown.bold_level
-        and word_at(tokens, 0) is "open" | "go" | "choose" | "select" | "tap" | "click") {
+      or (level == markdown.bold_level and phrases.is_navigation_verb(word_at(tokens, 0))) {
     @step_heading = heading
   }
 

@@ -35,6 +35,9 @@ pub data Label {
 // Whether the way it's written shows that it's a name.
 pub fn Label.stands_out(self) -> Bool { @is_marked or @is_capitalized }
 
+// Of the words in `is_noun`, only these show that a name in lower case is something to be chosen.
+pub fn Label.is_control(self) -> Bool { @noun is some("icon" | "tab" | "button") }
+
 // Whether it ends in the name of a device or a plan, as "Samsung TV" does.
 pub fn Vocabulary.names_readers(self, label: Label) -> Bool {
   @readers.any(
@@ -47,6 +50,8 @@ pub fn is_noun(word: Str) -> Bool {
     | "switch" | "toggle" | "setting" | "box" | "checkbox"
 }
 
+// A plain name ends before any of these. The verbs are the navigation verbs, "turn" and "press".
+// Others, such as "set" and "check", may be part of a name.
 const stop_words = Set.of(
   """
     a an and or then but to in on off under from at for with by if when where so as using again until

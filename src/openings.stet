@@ -91,6 +91,7 @@ fn Directory.described_opening(self, tokens: [Token]) -> Opening? {
 // "For big TVs or the web:" can't be told from "For questions about TV or web:". So it narrows
 // nothing, but it does end the lead-in before it, which might excuse those that it lists.
 fn Directory.loose_opening(self, tokens: [Token]) -> Opening? {
+  // With so little else to go by, it has to begin as lead-ins most often do.
   if word_at(tokens, 0) is not "on" | "for" | "if" | "in" | "with" { return none }
   end = try tokens.first_items(sentences.reach).find_where(token => token.text == ":")
   words = tokens[..end]

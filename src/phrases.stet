@@ -2,7 +2,7 @@
 part going_back, means, pointers, remote, whereabouts, wordings
 
 import ./labels { Label, Vocabulary }
-import ./sentences { Token, phrase_end, word_at }
+import ./sentences { Token, is_dash, phrase_end, word_at }
 import ./steps { Action, Lookup, Target }
 
 pub data Instruction { line: Int, offset: Int?, action: Action }
@@ -46,6 +46,19 @@ table Verb  | phrases: Str {
 fn Verb.adjusts(self) -> Bool { self is :flip | :ensure | :set }
 fn Verb.opens(self) -> Bool { self is :go | :choose | :press }
 
+// The verbs that are taken for a command even where none is expected, as in a line in bold or in
+// the middle of a clause. Others in the table, such as "set" and "check", as often begin a topic.
+pub fn is_navigation_verb(word: Str) -> Bool { word is "open" | "go" or is_choosing_verb(word) }
+
+// A name has to follow one of these, though a line may end in "open" or "go", as "Stay open" does.
+pub fn is_choosing_verb(word: Str) -> Bool { word is "choose" | "select" | "tap" | "click" }
+
+// The words that can make a screen of the name after them, as in "under Playback". `is_locative`
+// has more, which only say where on a screen to look.
+fn is_place_preposition(word: Str) -> Bool {
+  word is "in" | "under" | "from" | "on" | "within" | "inside"
+}
+
 // Words that may come before the verb of a command.
 const preambles = "and,then,next,now,first,finally,just,simply,please,also,from there,after that,"
   + "you need to,you'll need to,you must,make sure to,make sure you,be sure to,after you,once you,"
@@ -65,6 +78,8 @@ fn begins_statement(word: Str) -> Bool {
 pub fn opens_with_command(line: [Token]) -> Bool {
   first = word_at(line, 0)
   if is_verb_word(first) or phrase_end(line, 0, "use the arrow keys") is not none { return true }
+
+  // Only the places that often begin a step are here, with a purpose and a condition.
   has_preamble = first is "under" | "in" | "from" | "on" | "to" | "if"
     or preambles.split(',').any(phrase => phrase_end(line, 0, phrase) is not none)
   has_preamble and line.any(token => is_verb_word(token.lower))
@@ -291,7 +306,9 @@ fn Parser.finish_command(
   }
 
   if @has_loose_name() { @reading.is_vague = true }
-  if @has_link_after(",|and|then|or|to") { @reading.points_at_link = true }
+  if @has_link_after(word => leads_to_next(word) or word is "or" | "to") {
+    @reading.points_at_link = true
+  }
 
   // In "tap A under B, then C", C comes after A. In "turn off A under B, then C", it's a place.
   places += @eat_places(stops_at_then: verb.opens())
@@ -343,8 +360,8 @@ fn Parser.add_values(edit self, item: Label, values: [Part]) {
 
 // "**A** / **B**" may be a path or a choice.
 fn Parser.has_loose_name(self) -> Bool {
-  word_at(@tokens, @at) is "/" | "-" | "–" | "—"
-    and @vocabulary.label_at(@tokens, @at + 1)?.is_marked == true
+  sign = word_at(@tokens, @at)
+  (sign == "/" or is_dash(sign)) and @vocabulary.label_at(@tokens, @at + 1)?.is_marked == true
 }
 
 fn Parser.eat_object(edit self, verb: Verb) -> List<Part>? {
@@ -367,7 +384,7 @@ fn Parser.is_object(self, verb: Verb, label: Label) -> Bool {
       or (label.is_known and not @tokens.any(token => token.lower == "remote"))
   }
 
-  if label.stands_out() or label.noun is some("icon" | "tab" | "button") { return true }
+  if label.stands_out() or label.is_control() { return true }
 
   // "Select your language" may not mean the item that's called Language.
   if label.has_determiner {
@@ -500,7 +517,7 @@ fn Parser.eat_places(edit self, stops_at_then: Bool = false) -> List<List<Part>>
 // Returns the first name of the place that comes next, if one does.
 fn Parser.place_label(self) -> Label? {
   preposition = word_at(@tokens, @at)
-  start = if preposition is "in" | "under" | "from" | "on" | "within" | "inside" {
+  start = if is_place_preposition(preposition) {
     @at + 1
   } else {
     try phrase_end(@tokens, @at, "next to")

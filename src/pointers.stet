@@ -23,19 +23,24 @@ fn Parser.has_link_for_object(self) -> Bool {
     or @begins_path(label)
     or @is_app(label)
     or @is_first_screen(label)
-    or label.noun is some("icon" | "tab" | "button")
+    or label.is_control()
     or (label.is_capitalized and not describes_link)
   not is_name
 }
 
-// Whether one or more of these words come next, and then a link.
-fn Parser.has_link_after(self, words: Str) -> Bool {
+// Whether one or more such words come next, and then a link.
+fn Parser.has_link_after(self, is_wanted: fn(Str) -> Bool) -> Bool {
   var at = @at
-  while words.split('|').has(word_at(@tokens, at)) { at += 1 }
+  while is_wanted(word_at(@tokens, at)) { at += 1 }
   if at == @at or word_at(@tokens, at - 1) == "," { return false }
   if word_at(@tokens, at) is "the" | "your" | "our" { at += 1 }
   @tokens.get(at)?.kind is some(:link(_))
 }
 
-fn Parser.has_link_for_place(self) -> Bool { @has_link_after("in|under|from|on|within|inside") }
-fn Parser.has_link_for_next(self) -> Bool { @is_at_then() and @has_link_after(",|and|then") }
+fn Parser.has_link_for_place(self) -> Bool { @has_link_after(word => is_place_preposition(word)) }
+
+fn Parser.has_link_for_next(self) -> Bool {
+  @is_at_then() and @has_link_after(word => leads_to_next(word))
+}
+
+fn leads_to_next(word: Str) -> Bool { word is "," | "and" | "then" }

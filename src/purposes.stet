@@ -23,7 +23,8 @@ fn Directory.purpose_opening(self, sentence: [Token]) -> Opening? {
 // Returns where the first clause ends. That isn't at the comma of "audio, subtitles or quality".
 fn purpose_end(tokens: [Token]) -> Size {
   for at, token in tokens {
-    is_command = token.text is "open" | "go" | "choose" | "select" | "tap" | "click"
+    // With a capital in the middle of a sentence, such a word is part of a name.
+    is_command = phrases.is_navigation_verb(token.text)
       and word_at(tokens, at - 1) is not "to" | "and" | "or" | "a" | "an" | "the" | "you"
     is_break = token.text == ":" or (token.text == "," and not continues_series(tokens[at + 1..]))
     if is_command or is_break { return at }
@@ -42,6 +43,8 @@ fn continues_series(after_comma: [Token]) -> Bool {
 fn Directory.readers_of_purpose(self, tokens: [Token], at: Size) -> Opening? {
   (before, word) = (tokens[at - 1].lower, tokens[at].lower)
   is_outside_phrase = word is "(" | "as" | "when"
+
+  // Unlike `is_preposition`, this has only words that can begin a phrase. "Use" and "have" can't.
   if not is_outside_phrase
       and word is not "on" | "in" | "for" | "from" | "with" | "using" | "if" | "not" | "except" {
     return none

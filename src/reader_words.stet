@@ -43,7 +43,7 @@ table joining(word: Str) -> Joining? {
 fn is_joiner(word: Str) -> Bool { joining(word) is not none }
 
 // These part the names in a list too, but may as well end it and begin a clause.
-fn is_loose_separator(word: Str) -> Bool { word is "," | ";" | "-" | "–" | "—" | "(" }
+fn is_loose_separator(word: Str) -> Bool { word is "," | ";" | "(" or sentences.is_dash(word) }
 fn is_separator(word: Str) -> Bool { is_joiner(word) or is_loose_separator(word) }
 
 fn is_determiner(word: Str) -> Bool { word is "a" | "an" | "the" | "your" }
@@ -56,6 +56,8 @@ fn names_directions(word: Str) -> Bool {
   word.trim_suffix("s") is "step" | "instruction" | "direction"
 }
 
+// These address readers, as in "for Premium" and "if you have a TV". They aren't the words that
+// name a screen, since nobody is "under" a device.
 fn is_preposition(word: Str) -> Bool {
   word is "on" | "in" | "for" | "from" | "with" | "using" | "use" | "have"
 }

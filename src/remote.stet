@@ -1,6 +1,8 @@
 // The buttons of a remote control, in "press Left to open X" and "highlight X and press OK".
 part of phrases
 
+// Not all of these are commands that can be followed, but any of them may leave the highlight
+// elsewhere.
 fn moves_highlight(verb: Str) -> Bool {
   verb is "press" | "hit" | "use" | "move" | "scroll" | "swipe" | "go" | "navigate" | "highlight"
     | "choose" | "select" | "pick" | "find"

@@ -40,10 +40,12 @@ fn is_left_open(line: [Token]) -> Bool {
   last = line.last() else return false
   before = word_at(line, line.size - 2)
   match last.text {
-    "on" => before is "turn" | "switch" | "toggle"
-      or not line.any(token => token.lower is "turn" | "switch" | "toggle" | "is")
+    "on" => takes_on_or_off(before)
+      or not line.any(token => takes_on_or_off(token.lower) or token.lower == "is")
     "in" => before is not "sign" | "log"
     "," | "a" | "an" | "and" | "or" | "for" | "with" | "from" => true
     else => last.lower is "open" | "enable" | "disable"
   }
 }
+
+fn takes_on_or_off(verb: Str) -> Bool { verb is "turn" | "switch" | "toggle" }

@@ -39,6 +39,8 @@ pub fn Token.is_denial(self) -> Bool {
   @lower is "not" | "cannot" | "never" or @lower.ends_with("n't")
 }
 
+pub fn is_dash(word: Str) -> Bool { word is "-" | "–" | "—" }
+
 // How many tokens a rule may look at from one word. Without a limit, a rule that's tried at each
 // "and" or "on" would take minutes on one very long line.
 pub const reach = 200
@@ -122,7 +124,7 @@ pub fn awaits_name(before: [Token]) -> Bool {
   last = before.last() else return false
   word = if before.size == 1 { last.lower } else { last.text }
   last.kind is :arrow
-    or (word is "the" | "your" | "to" | "under" | "choose" | "select" | "tap" | "click"
+    or ((word is "the" | "your" | "to" | "under" or phrases.is_choosing_verb(word))
       and word_at(before, before.size - 2) is not "press" | "hit")
 }
 

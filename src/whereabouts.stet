@@ -5,9 +5,11 @@ part of phrases
 // `is_on_screen` is true of "at the top", and not of "on your TV".
 data Whereabouts { end: Size, is_on_screen: Bool }
 
+// A word that may name a screen may also just say where to look, as in "in the corner".
 fn is_locative(word: Str) -> Bool {
-  word is "at" | "in" | "on" | "from" | "near" | "under" | "within" | "inside" | "beside" | "along"
-    | "across" | "toward" | "towards" | "beneath" | "underneath" | "above" | "below"
+  is_place_preposition(word)
+    or word is "at" | "near" | "beside" | "along" | "across" | "toward" | "towards" | "beneath"
+      | "underneath" | "above" | "below"
 }
 
 fn is_side(word: Str) -> Bool {
@@ -20,8 +22,6 @@ fn is_part_of_screen(word: Str) -> Bool {
       | "window" | "menu" | "list" | "row" | "column" | "panel" | "bar" | "sidebar" | "toolbar"
       | "header" | "footer" | "dropdown" | "tabs" | "navigation"
 }
-
-fn is_dash(word: Str) -> Bool { word is "-" | "–" | "—" }
 
 fn Parser.begins_whereabouts(self, at: Size) -> Bool {
   word = word_at(@tokens, at)

@@ -1,5 +1,6 @@
 // These tests run the real main on a simulated machine.
 import server/scenarios { CommandResult, run_command, write_file }
+import ./command { all_devices, expect_report, tv_and_web }
 import ./fixtures
 import ./release_model { World }
 
@@ -99,40 +100,6 @@ test "an article can't send control characters to the terminal" with scenarios {
   })
 }
 
-const small_menus = """
-  plan Basic
-  plan Premium
-  device TV
-    Settings
-      Playback
-        Video quality | was: Picture
-      Viewing
-        Autoplay previews
-  device Web
-    Account
-      Phone number | screen
-    Settings
-      Playback
-        Autoplay previews
-  """
-
-// Checks the articles, as a.md, b.md and so on.
-fn expect_report(
-  articles: [Str],
-  exit_code: u8,
-  printed: Str,
-  menu_text: Str = small_menus,
-  extension: Str = "md",
-) {
-  with_tool(() => {
-    write_file("menus.txt", menu_text)
-    files = ["a", "b", "c", "d"].map(name => "{name}.{extension}")
-    for at, text in articles { write_file(files[at], text) }
-    expect run_command("menus.txt {files[..articles.size].join(" ")}")
-      == CommandResult { exit_code, stdout: "{printed}\n" }
-  })
-}
-
 test "an item that only another device has gets no path" with scenarios {
   printed = """
     a.md: FAILS
@@ -216,7 +183,8 @@ test "a name in bold with no step is listed" with scenarios {
       a.md:5: not checked: The answer lies with Picture.
     1 passed, 0 failed
     """
-  expect_report(articles, 0, printed)
+  menu_text = tv_and_web.replace("Video quality", "Video quality | was: Picture")
+  expect_report(articles, 0, printed, menu_text)
 }
 
 test "right directions for a remote pass" with scenarios {
@@ -305,24 +273,6 @@ test "other links are read as names" with scenarios {
   expect_report(articles, 1, printed)
 }
 
-const trailer_menus = """
-  plan Basic
-  plan Premium
-  device TV
-    Settings
-      Playback
-        Video quality
-          Auto
-          Ultra HD | plans: Premium
-      Viewing
-        Autoplay previews | was: Teasers
-        Subtitles
-  device Web
-    Settings
-      Playback
-        Autoplay previews
-  """
-
 const trailer_steps = """
   1. Open **Settings**.
   2. Select **Viewing**.
@@ -369,7 +319,7 @@ test "a sentence that sums up the steps after it is listed" with scenarios {
       c.md:3: not checked: If trailers play as you browse, make sure Autoplay previews is off.
     3 passed, 0 failed
     """
-  expect_report(articles, 0, printed, trailer_menus)
+  expect_report(articles, 0, printed)
 }
 
 test "a summary may be under another heading than its steps" with scenarios {
@@ -406,7 +356,7 @@ test "a summary may be under another heading than its steps" with scenarios {
       b.md:9: not checked: Make sure Autoplay previews is off.
     2 passed, 0 failed
     """
-  expect_report(articles, 0, printed, trailer_menus)
+  expect_report(articles, 0, printed)
 }
 
 test "a summary doesn't hide a broken step" with scenarios {
@@ -429,7 +379,7 @@ test "a summary doesn't hide a broken step" with scenarios {
       a.md:3: not checked: You can stop trailers by turning off Autoplay previews.
     0 passed, 1 failed
     """
-  expect_report(articles, 1, printed, trailer_menus)
+  expect_report(articles, 1, printed)
 }
 
 test "a switch is tried if nothing tells its readers the way there" with scenarios {
@@ -467,7 +417,7 @@ test "a switch is tried if nothing tells its readers the way there" with scenari
           probably moved to: Settings > Playback > Autoplay previews
     0 passed, 2 failed
     """
-  expect_report(articles, 1, printed, trailer_menus)
+  expect_report(articles, 1, printed)
 }
 
 test "another name, a place or a step before it makes a sentence exact" with scenarios {
@@ -513,7 +463,9 @@ test "another name, a place or a step before it makes a sentence exact" with sce
           probably moved to: Settings > Viewing > Autoplay previews
     0 passed, 3 failed
     """
-  expect_report(articles, 1, printed, trailer_menus)
+  menu_text =
+    tv_and_web.replace("previews\n      Subtitles", "previews | was: Teasers\n      Subtitles")
+  expect_report(articles, 1, printed, menu_text)
 }
 
 test "a summary may set a value, if the steps choose that value" with scenarios {
@@ -542,7 +494,7 @@ test "a summary may set a value, if the steps choose that value" with scenarios 
           probably moved to: Settings > Playback > Video quality
     1 passed, 1 failed
     """
-  expect_report(articles, 1, printed, trailer_menus)
+  expect_report(articles, 1, printed)
 }
 
 test "each list may have its own summary" with scenarios {
@@ -567,7 +519,7 @@ test "each list may have its own summary" with scenarios {
       a.md:9: not checked: To read along, turn on Subtitles.
     1 passed, 0 failed
     """
-  expect_report(articles, 0, printed, trailer_menus)
+  expect_report(articles, 0, printed)
 }
 
 test "a summary isn't steps for the readers who are claimed" with scenarios {
@@ -591,25 +543,8 @@ test "a summary isn't steps for the readers who are claimed" with scenarios {
       a.md:6: not checked: You can stop trailers by turning off Autoplay previews.
     0 passed, 1 failed
     """
-  expect_report(articles, 1, printed, trailer_menus)
+  expect_report(articles, 1, printed)
 }
-
-const viewing_menus = """
-  plan Basic
-  plan Premium
-  device TV
-    Settings
-      Playback
-        Video quality
-          Auto
-          High
-      Viewing
-        Autoplay previews
-  device Web
-    Settings
-      Playback
-        Autoplay previews
-  """
 
 test "a remark in the middle of a paragraph doesn't take the list after it" with scenarios {
   articles = [
@@ -644,7 +579,7 @@ test "a remark in the middle of a paragraph doesn't take the list after it" with
     c.md: passes
     2 passed, 1 failed
     """
-  expect_report(articles, 1, printed, viewing_menus)
+  expect_report(articles, 1, printed)
 }
 
 test "TV that's only a heading's topic excuses no device" with scenarios {
@@ -691,7 +626,7 @@ test "TV that's only a heading's topic excuses no device" with scenarios {
     d.md: passes
     2 passed, 2 failed
     """
-  expect_report(articles, 1, printed, viewing_menus)
+  expect_report(articles, 1, printed)
 }
 
 test "a switch under a heading that carries on the numbering is tried" with scenarios {
@@ -742,7 +677,7 @@ test "a switch under a heading that carries on the numbering is tried" with scen
       b.md:9: not checked: To stop trailers, turn off Autoplay previews.
     1 passed, 1 failed
     """
-  expect_report(articles, 1, printed, viewing_menus)
+  expect_report(articles, 1, printed)
 }
 
 test "other devices are never the device of the heading above" with scenarios {
@@ -762,7 +697,7 @@ test "other devices are never the device of the heading above" with scenarios {
     b.md: passes
     1 passed, 1 failed
     """
-  expect_report(articles, 1, printed, viewing_menus)
+  expect_report(articles, 1, printed)
 }
 
 test "a choice is listed if a step carries on from it" with scenarios {
@@ -787,7 +722,7 @@ test "a choice is listed if a step carries on from it" with scenarios {
     b.md: passes
     2 passed, 0 failed
     """
-  expect_report(articles, 0, printed, viewing_menus)
+  expect_report(articles, 0, printed)
 }
 
 test "steps that are numbered in a cell are separate steps for that row's readers" with scenarios {
@@ -812,7 +747,7 @@ test "steps that are numbered in a cell are separate steps for that row's reader
           probably moved to: Settings > Viewing > Autoplay previews
     1 passed, 1 failed
     """
-  expect_report(articles, 1, printed, viewing_menus)
+  expect_report(articles, 1, printed)
 }
 
 test "a cell is for the readers that its column names" with scenarios {
@@ -839,7 +774,7 @@ test "a cell is for the readers that its column names" with scenarios {
           probably moved to: Settings > Viewing > Autoplay previews
     1 passed, 1 failed
     """
-  expect_report(articles, 1, printed, viewing_menus)
+  expect_report(articles, 1, printed)
 }
 
 test "a plain line that begins with any verb is a step of its own" with scenarios {
@@ -857,30 +792,11 @@ test "a plain line that begins with any verb is a step of its own" with scenario
           probably moved to: Settings > Viewing > Autoplay previews
     2 passed, 1 failed
     """
-  expect_report(articles, 1, printed, viewing_menus, extension: "txt")
+  expect_report(articles, 1, printed, extension: "txt")
 }
 
-const old_menus = """
-  plan Basic
-  plan Premium
-  device TV
-    Settings
-      Playback
-        Video quality
-          Auto
-          Ultra HD | plans: Premium
-      Viewing
-        Autoplay previews
-        Subtitles
-  device Web
-    Settings
-      Playback
-        Autoplay previews
-        Language
-  """
-
 // The TV's Autoplay previews goes from Viewing to Playback.
-const previews_moved = old_menus.replace(
+const previews_moved = tv_and_web.replace(
   "    Viewing\n      Autoplay previews\n",
   "      Autoplay previews\n    Viewing\n",
 )
@@ -891,18 +807,6 @@ fn in_settings(readers: Str, screen: Str, last: Str = "Turn off **Autoplay previ
 }
 
 const billing = "## On the web\n\n1. Open **Settings**.\n2. Select **Billing**.\n"
-
-// Checks the articles, as a.md, b.md and so on, against a release that follows `old_menus`.
-fn expect_release(menu_text: Str, articles: [Text], exit_code: u8, printed: Str, flags: Str = "") {
-  with_tool(() => {
-    write_file("old.txt", old_menus)
-    write_file("menus.txt", menu_text)
-    files = ["a", "b", "c", "d", "e"].map(name => "{name}.md")
-    for at, text in articles { write_file(files[at], text) }
-    expect run_command("{flags} --since old.txt menus.txt {files[..articles.size].join(" ")}")
-      == CommandResult { exit_code, stdout: "{printed}\n" }
-  })
-}
 
 test "--since passes a release that breaks nothing, and lists the steps of what it mends"
     with scenarios {
@@ -916,7 +820,7 @@ test "--since passes a release that breaks nothing, and lists the steps of what 
     0 broken, 1 mended, 1 already failing, 1 unaffected
     """
   articles = [billing, in_settings("your TV", "Playback"), in_settings("the web", "Playback")]
-  expect_release(previews_moved, articles, 0, printed, flags: "--steps")
+  expect_report(articles, 0, printed, previews_moved, earlier: tv_and_web, flags: "--steps")
 }
 
 test "--since prints a new problem, but no old one and nothing that isn't checked" with scenarios {
@@ -926,14 +830,14 @@ test "--since prints a new problem, but no old one and nothing that isn't checke
     1 broken, 0 mended, 0 already failing, 0 unaffected
     """
   article = "{billing}3. Relax.\n## On your Xbox\nOpen Settings."
-  expect_release(old_menus.cut_text("device Web").0, [article], 1, printed)
+  expect_report([article], 1, printed, tv_and_web.cut_text("device Web").0, earlier: tv_and_web)
 }
 
 test "--since stops at either menus file that's missing or has a mistake" with scenarios {
   with_tool(() => {
-    write_file("bad.txt", old_menus.replace("plans: Premium", "plans: Gold"))
+    write_file("bad.txt", tv_and_web.replace("plans: Premium", "plans: Gold"))
     (file, message) = each(
-      ("bad.txt", "bad.txt:8: no plan is called Gold"),
+      ("bad.txt", "bad.txt:11: no plan is called Gold"),
       ("missing.txt", "missing.txt: no such file or folder"),
     )
     expect run_command("--since {each("{file} menus.txt", "menus.txt {file}")} help")
@@ -944,7 +848,7 @@ test "--since stops at either menus file that's missing or has a mistake" with s
 test "--since passes over both menus files in a folder, and counts what can't be read"
     with scenarios {
   with_tool(() => {
-    write_file("old.txt", old_menus)
+    write_file("old.txt", tv_and_web)
     expect run_command("--since old.txt menus.txt . missing.md") == CommandResult {
       exit_code: 2,
       stdout: "0 broken, 0 mended, 0 already failing, 1 unaffected, 1 couldn't be read\n",
@@ -965,14 +869,14 @@ test "--since prints only the broken and the mended articles" with scenarios {
         1 article: a.md
     1 broken, 1 mended, 1 already failing, 2 unaffected
     """
-  articles: List<Text> = [
+  articles = [
     in_settings("your TV", "Viewing") + "4. Pick a show.\n",
     in_settings("your TV", "Playback"),
     billing,
     in_settings("the web", "Playback"),
     "Trailers play while you browse.\n",
   ]
-  expect_release(previews_moved, articles, 1, printed)
+  expect_report(articles, 1, printed, previews_moved, earlier: tv_and_web)
 }
 
 test "--since names only the readers and the steps that are newly stuck" with scenarios {
@@ -992,13 +896,13 @@ test "--since names only the readers and the steps that are newly stuck" with sc
         1 article: b.md
     2 broken, 0 mended, 1 already failing, 0 unaffected
     """
-  articles: List<Text> = [
+  articles = [
     "## On your TV\n\n1. Go to **Settings > Playback > Video quality**.\n2. Choose **Ultra HD**.\n",
     "{billing}\n{in_settings("your TV", "Viewing")}",
     in_settings("your TV", "Viewing").replace("Settings", "Account"),
   ]
   menu_text = previews_moved.replace("        Ultra HD | plans: Premium\n", "")
-  expect_release(menu_text, articles, 1, printed)
+  expect_report(articles, 1, printed, menu_text, earlier: tv_and_web)
 }
 
 test "--since reads a step that names an item which has been removed" with scenarios {
@@ -1016,12 +920,18 @@ test "--since reads a step that names an item which has been removed" with scena
         2 articles: a.md, b.md
     2 broken, 0 mended, 0 already failing, 1 unaffected
     """
-  articles: List<Text> = [
+  articles = [
     in_settings("your TV", "Viewing", "Make sure **Subtitles** is on."),
     "## On your TV\n\n1. Go to **Settings > Viewing**.\n2. Select [Subtitles](/subtitles).\n",
     "## On your TV\n\n1. Open **Settings**.\n2. Make sure **Bluetooth** is on.\n",
   ]
-  expect_release(old_menus.replace("      Subtitles\n", ""), articles, 1, printed)
+  expect_report(
+    articles,
+    1,
+    printed,
+    tv_and_web.replace("      Subtitles\n", ""),
+    earlier: tv_and_web,
+  )
 }
 
 test "--since reports a new device's readers, and steps for a device that has gone" with scenarios {
@@ -1037,14 +947,20 @@ test "--since reports a new device's readers, and steps for a device that has go
         1 article: a.md
     2 broken, 0 mended, 1 already failing, 1 unaffected
     """
-  articles: List<Text> = [
+  articles = [
     "1. Open **Settings**.\n2. Select **Playback**.\n",
     in_settings("the web", "Playback"),
     "## On your Xbox\n\n1. Open **Settings**.\n",
     in_settings("your TV", "Viewing"),
   ]
   phone = "device Phone\n  Profile\n    Settings\n      Playback"
-  expect_release(old_menus.cut_text("device Web").0 + phone, articles, 1, printed)
+  expect_report(
+    articles,
+    1,
+    printed,
+    tv_and_web.cut_text("device Web").0 + phone,
+    earlier: tv_and_web,
+  )
 }
 
 test "the list by item puts the most articles first, and then goes by device" with scenarios {
@@ -1082,7 +998,7 @@ test "the list by item puts the most articles first, and then goes by device" wi
   language = in_settings("the web", "Playback", "Select **Language**.")
   viewing = "## On your TV\n\n1. Go to **Settings > Viewing**.\n"
   scenarios.run(main, autostart: false, () => {
-    write_file("help/old.txt", old_menus)
+    write_file("help/old.txt", tv_and_web)
     write_file("help/menus.txt", menu_text)
     write_file("help/a.md", "{language}\n{in_settings("your TV", "Viewing")}")
     write_file(
@@ -1156,16 +1072,16 @@ test "--since guesses that an item was renamed, for the plans that have it" with
         1 article: c.md
     3 broken, 0 mended, 0 already failing, 0 unaffected
     """
-  articles: List<Text> = [
+  articles = [
     in_settings("your TV", "Viewing"),
     "## On your TV\n\n1. Go to **Settings > Playback > Video quality**.\n2. Choose **Auto**.\n",
     in_settings("the web", "Playback"),
   ]
-  menu_text = old_menus
+  menu_text = tv_and_web
     .replace("Auto\n", "Best | plans: Premium\n")
     .replace("Viewing", "Preferences")
     .replace("Autoplay previews\n      Language", "Trailers\n      Data saver\n      Language")
-  expect_release(menu_text, articles, 1, printed)
+  expect_report(articles, 1, printed, menu_text, earlier: tv_and_web)
 }
 
 fn expect_as_modeled(world: World) {
@@ -1183,130 +1099,96 @@ test "--since agrees with the model on each small release" with scenarios {
   expect_as_modeled(worlds[each(0..worlds.size)])
 }
 
-const three_devices = """
-  plan Basic
-  plan Premium
-  device TV | also: smart TV, Roku
-    Search | screen
-    Settings
-      Playback
-        Video quality
-      Viewing
-        Autoplay previews
-  device Phone | also: mobile
-    Search | screen
-    Downloads | plans: Premium
-      Smart downloads
-    Profile
-      Settings
-        Playback
-          Autoplay previews
-  device Web
-    Search | screen
-    Settings
-      Playback
-        Autoplay previews
-  """
-
 const stop_previews =
   "1. Open **Settings**.\n2. Choose **Playback**.\n3. Turn off **Autoplay previews**.\n"
 
-// Writes the articles as a.md, b.md and so on, and runs the command with `three_devices`.
-fn expect_on_three_devices(arguments: Str, articles: [Text], expected: CommandResult) {
-  scenarios.run(main, autostart: false, () => {
-    write_file("menus.txt", three_devices)
-    for at, text in articles { write_file("{["a", "b", "c", "d", "e"][at]}.md", text) }
-    expect run_command(arguments) == expected
-  })
-}
-
 test "--device names only that device's readers, and leaves out the other findings" with scenarios {
-  stdout = """
+  printed = """
     a.md: FAILS
       a.md:3: stuck at "Autoplay previews" in: Turn off Autoplay previews.
         TV (all plans): not found in Settings > Playback
           probably moved to: Settings > Viewing > Autoplay previews
     b.md: passes
     1 passed, 1 failed
-
     """
-  expect_on_three_devices(
-    "--device {each("TV", "roku", "' Smart-tv'")} menus.txt a.md b.md",
+  expect_report(
     [stop_previews, "Open **Search**.\n"],
-    CommandResult { exit_code: 1, stdout },
+    1,
+    printed,
+    all_devices,
+    flags: "--device {each("TV", "roku", "' Smart-tv'")}",
   )
 }
 
 test "--device takes another name of the device, in any case" with scenarios {
-  stdout = """
+  printed = """
     a.md: FAILS
       a.md:1: stuck at "Settings" in: Open Settings.
         Phone (all plans): not found on the first screen
           probably moved to: Profile > Settings
     0 passed, 1 failed
-
     """
-  expect_on_three_devices("--device MOBILE menus.txt a.md", [stop_previews], CommandResult {
-    exit_code: 1,
-    stdout,
-  })
+  expect_report([stop_previews], 1, printed, all_devices, flags: "--device MOBILE")
 }
 
 test "--device keeps advice that names other devices, and what isn't checked" with scenarios {
-  stdout = """
+  printed = """
     a.md: FAILS
       a.md:1: stuck at "Downloads" in: Open Downloads.
         Web (all plans): not found on the first screen
           only in the menus of: Phone
       a.md:3: not checked: Pick a show.
     0 passed, 1 failed
-
     """
-  expect_on_three_devices(
-    "--device Web menus.txt a.md",
+  expect_report(
     ["1. Open **Downloads**.\n2. Turn on **Smart downloads**.\n3. Pick a show.\n"],
-    CommandResult { exit_code: 1, stdout },
+    1,
+    printed,
+    all_devices,
+    flags: "--device Web",
   )
 }
 
 test "--device only counts the articles for other devices, even if they fail" with scenarios {
-  articles: List<Text> = [
+  articles = [
     "## On your TV\n\n{stop_previews}",
     "## On the web\n\n{stop_previews}",
     "## On your phone\n\nOpen **Profile > Settings**.\n",
     "Prices are shown with tax.\n",
   ]
-  stdout = """
+  printed = """
     ./c.md: passes
     ./d.md: no directions
     1 passed, 0 failed, 1 had no directions, 2 for other devices
-
     """
-  expect_on_three_devices("--device Phone menus.txt .", articles, CommandResult { stdout })
+  expect_report(articles, 0, printed, all_devices, flags: "--device Phone", named: ".")
 }
 
 test "--device counts what can't be read last" with scenarios {
-  articles: List<Text> = [
+  articles = [
     "## On your TV\n\nOpen **Settings > Viewing**.\n\n## Other devices\n\nOpen **Downloads**.\n",
     "## On the web\n\n{stop_previews}",
   ]
-  stdout = """
+  printed = """
     a.md: FAILS
       a.md:7: stuck at "Downloads" in: Open Downloads.
         Phone (Basic): not found on the first screen
           only offered on: Premium
     0 passed, 1 failed, 1 for other devices, 1 couldn't be read
-
     """
-  expect_on_three_devices("--device Phone menus.txt a.md b.md gone.md", articles, CommandResult {
-    exit_code: 2,
-    stdout,
+  expect_report(
+    articles,
+    2,
+    printed,
+    all_devices,
+    flags: "--device Phone",
+    named: "a.md b.md gone.md",
     stderr: "nowhere: gone.md: no such file or folder\n",
-  })
+  )
 }
 
 test "--device lists all the steps of a printed article, and none of another" with scenarios {
-  stdout = """
+  printed = """
     a.md: fails elsewhere
       a.md:3: not checked: Pick a show.
       steps for TV (all plans):
@@ -1316,43 +1198,39 @@ test "--device lists all the steps of a printed article, and none of another" wi
         line 4: carry on or start over
         line 5: go to Search
     0 passed, 0 failed, 1 failed elsewhere, 1 for other devices
-
     """
-  expect_on_three_devices(
-    "--steps --device Web {each("", "--steps")} menus.txt a.md b.md",
-    [
-      "# TV\nOpen Downloads.\nPick a show.\n# Web\nOpen Search.",
-      "# TV\nOpen Search.\nPick a show.",
-    ],
-    CommandResult { stdout },
-  )
+  articles = [
+    "# TV\nOpen Downloads.\nPick a show.\n# Web\nOpen Search.",
+    "# TV\nOpen Search.\nPick a show.",
+  ]
+  flags = "--steps --device Web {each("", "--steps")}"
+  expect_report(articles, 0, printed, all_devices, flags: flags)
 }
 
 test "--device prints unclear readers, and its own readers who have no steps" with scenarios {
-  articles: List<Text> = [
+  articles = [
     "# TV\nOpen Search.\n# On your Pixel\nOpen Profile.",
     "---\ndevices: all\n---\n# TV\nOpen Search.",
   ]
-  stdout = """
+  printed = """
     a.md: FAILS
       a.md:3: the menus have no device or plan called "Pixel"
     b.md: FAILS
       b.md:2: the article claims to cover Phone, but has no steps for those readers
     0 passed, 2 failed
-
     """
-  expect_on_three_devices("--device Phone menus.txt a.md b.md", articles, CommandResult {
-    exit_code: 1,
-    stdout,
-  })
+  expect_report(articles, 1, printed, all_devices, flags: "--device Phone")
 }
 
 test "--device refuses a name that's no device's" with scenarios {
   name = each("Premium", "Phones", "Search", "TV, Web", "all", "")
-  expect_on_three_devices(
-    "--device '{name}' menus.txt a.md",
+  expect_report(
     ["Open **Search**.\n"],
-    CommandResult { exit_code: 2, stderr: "nowhere: the menus have no device called \"{name}\"\n" },
+    2,
+    "",
+    all_devices,
+    flags: "--device '{name}'",
+    stderr: "nowhere: the menus have no device called \"{name}\"\n",
   )
 }
 
@@ -1363,46 +1241,25 @@ test "--device is refused twice, or with --since" with scenarios {
     ("--device TV --since menus.txt", "--device can't be given with --since"),
     ("--since menus.txt --device TV", "--device can't be given with --since"),
   )
-  expect_on_three_devices("{flags} menus.txt a.md", ["Open **Search**.\n"], CommandResult {
-    exit_code: 2,
-    stderr: "nowhere: {message} (see --help)\n",
-  })
-}
-
-test "other options may still be repeated" with scenarios {
-  expect_on_three_devices(
-    "--steps --steps --since gone.txt --since menus.txt menus.txt a.md",
+  expect_report(
     ["Open **Search**.\n"],
-    CommandResult { stdout: "0 broken, 0 mended, 0 already failing, 1 unaffected\n" },
+    2,
+    "",
+    all_devices,
+    flags: flags,
+    stderr: "nowhere: {message} (see --help)\n",
   )
 }
 
-const help_menus = """
-  plan Basic
-  plan Premium
-  device TV | also: Roku
-    Search | screen
-    Settings
-      Playback
-        Video quality
-          Auto
-          Ultra HD | plans: Premium
-      Viewing
-        Autoplay previews
-  device Phone
-    Search | screen
-    Downloads | plans: Premium
-      Smart downloads
-    Profile
-      Settings
-        Playback
-          Autoplay previews
-  device Web | also: browser
-    Search | screen
-    Settings
-      Playback
-        Autoplay previews
-  """
+test "other options may still be repeated" with scenarios {
+  expect_report(
+    ["Open **Search**.\n"],
+    0,
+    "0 broken, 0 mended, 0 already failing, 1 unaffected",
+    all_devices,
+    flags: "--steps --steps --since gone.txt --since menus.txt",
+  )
+}
 
 test "a lead-in straight after a list covers the next one" with scenarios {
   articles = [
@@ -1417,7 +1274,7 @@ test "a lead-in straight after a list covers the next one" with scenarios {
     b.txt: passes
     1 passed, 1 failed
     """
-  expect_report(articles, 1, printed, help_menus, extension: "txt")
+  expect_report(articles, 1, printed, all_devices, extension: "txt")
 }
 
 test "words that say where an item is don't hide the rest of its command" with scenarios {
@@ -1443,7 +1300,7 @@ test "words that say where an item is don't hide the rest of its command" with s
           nothing like it is in their menus
     1 passed, 3 failed
     """
-  expect_report(articles, 1, printed, help_menus)
+  expect_report(articles, 1, printed, all_devices)
 }
 
 test "every device or plan in a list of readers is covered" with scenarios {
@@ -1472,7 +1329,7 @@ test "every device or plan in a list of readers is covered" with scenarios {
           only offered on: Premium
     0 passed, 4 failed
     """
-  expect_report(articles, 1, printed, help_menus)
+  expect_report(articles, 1, printed, all_devices)
 }
 
 test "a purpose that ends by naming readers is a lead-in for them" with scenarios {
@@ -1499,19 +1356,7 @@ test "a purpose that ends by naming readers is a lead-in for them" with scenario
     c.md: passes
     2 passed, 1 failed
     """
-  expect_report(articles, 1, printed, help_menus)
-}
-
-// Checks the articles, as a.md and b.md, against a release that follows `help_menus`.
-fn expect_help_release(menu_text: Str, articles: [Str], printed: Str) {
-  scenarios.run(main, autostart: false, () => {
-    write_file("old.txt", help_menus)
-    write_file("menus.txt", menu_text)
-    files = ["a.md", "b.md"]
-    for at, text in articles { write_file(files[at], text) }
-    expect run_command("--since old.txt menus.txt {files[..articles.size].join(" ")}")
-      == CommandResult { exit_code: 1, stdout: "{printed}\n" }
-  })
+  expect_report(articles, 1, printed, all_devices)
 }
 
 test "an item called Home doesn't hide a break after the home screen" with scenarios {
@@ -1529,8 +1374,8 @@ test "an item called Home doesn't hide a break after the home screen" with scena
         1 article: a.md
     1 broken, 0 mended, 0 already failing, 1 unaffected
     """
-  menu_text = help_menus.replace("Viewing", "Watching") + "\n  Home | screen"
-  expect_help_release(menu_text, articles, printed)
+  menu_text = all_devices.replace("Viewing", "Watching") + "  Home | screen"
+  expect_report(articles, 1, printed, menu_text, earlier: all_devices)
 }
 
 test "an article that a release makes fail is broken, even at a step with a new name"
@@ -1546,7 +1391,7 @@ test "an article that a release makes fail is broken, even at a step with a new 
     1 broken, 0 mended, 0 already failing, 0 unaffected
     """
   article = "## TV\nOpen Settings > Playback. Make sure Trailers is off.\n"
-  expect_help_release(help_menus + "\n  Trailers", [article], printed)
+  expect_report([article], 1, printed, all_devices + "  Trailers", earlier: all_devices)
 }
 
 // Each of these is read differently once some device has, or no longer has, an item of that name.
@@ -1570,7 +1415,7 @@ const small_changes: List<(Text, Text)> = [
 ]
 
 fn changed_menus(change: (Text, Text)) -> Text {
-  if change.0.is_empty() { help_menus } else { help_menus.replace(change.0, change.1) }
+  if change.0.is_empty() { all_devices } else { all_devices.replace(change.0, change.1) }
 }
 
 test "--since calls an article broken, with its faults, whenever plain runs show that it is"
@@ -1606,27 +1451,26 @@ test "--since calls an article broken, with its faults, whenever plain runs show
 }
 
 test "--device doesn't call an article that fails for others passed" with scenarios {
-  articles: List<Text> = [
+  articles = [
     "Open Settings > Playback.\n",
     "Open Search.\n",
     "---\ndevices: TV, Web\n---\n## TV\nOpen Settings.\n",
     "## Phone\nOpen Settings.\n",
     "Thanks for watching.\n",
   ]
-  stdout = """
+  printed = """
     ./a.md: fails elsewhere
     ./b.md: passes
     ./c.md: fails elsewhere
     ./e.md: no directions
     1 passed, 0 failed, 2 failed elsewhere, 1 had no directions, 1 for other devices
-
     """
-  expect_on_three_devices("--device TV menus.txt .", articles, CommandResult { stdout })
+  expect_report(articles, 0, printed, all_devices, flags: "--device TV", named: ".")
 }
 
 test "a heading's anchor isn't part of it" with scenarios {
   printed = "a.md: passes\n1 passed, 0 failed"
-  expect_report(["## Phone \{#phone}\nTap Profile.\n"], 0, printed, help_menus)
+  expect_report(["## Phone \{#phone}\nTap Profile.\n"], 0, printed, all_devices)
 }
 
 test "steps in a cell need no space after their numbers" with scenarios {
@@ -1638,5 +1482,5 @@ test "steps in a cell need no space after their numbers" with scenarios {
           nothing like it is in their menus
     0 passed, 1 failed
     """
-  expect_report([article], 1, printed, help_menus)
+  expect_report([article], 1, printed, all_devices)
 }

@@ -1,37 +1,6 @@
 import ./fixtures
 import ./menu_file
-
-fn extracted(text: Str) -> Article {
-  menus = fixtures.streamly()
-  Extractor(menus).extract(text)
-}
-
-// Lists each item that's sought, with the initials of the devices that it's sought on.
-fn readers(text: Str) -> Text {
-  extracted(text).steps
-    .filter_map(step => {
-      :seek(target) = step.action else return none
-      "{target.label}:{step.audience.devices.map(name => copy name[..1]).join("")}"
-    })
-    .join(" ")
-}
-
-// Lists the items, with ! where the directions start over, ? where they may, and + for OK.
-fn flow(text: Str) -> Text {
-  extracted(text).steps
-    .map(step => match step.action {
-      :seek(target) => copy target.label
-      :choose_last => "+"
-      :back => "<"
-      :start_over => "!"
-      :pause => "?"
-    })
-    .join("")
-}
-
-fn problems(text: Str) -> List<Text> {
-  extracted(text).problems.map(note => "{note.line}: {note.text}")
-}
+import ./readings { directions, extracted, flow, no_readers, problems, readers, unchecked }
 
 test "front matter and headings choose the readers" {
   expect readers("Tap B.\n## TV\nTap C.\n### More\nTap D.\n## Tips\nTap E.")
@@ -345,11 +314,7 @@ test "a marked name is tried or listed, whatever is around it" (before: List<u8>
   }
 }
 
-const no_readers = "the front matter and headings leave no device and plan for this step"
-
 expect problems("the **Sound > Picture** on your TV don't on your TV") == ["1: {no_readers}"]
-
-fn unchecked(text: Str) -> List<Text> { extracted(text).unchecked.map(note => copy note.text) }
 
 test "a sentence is listed once, and only for an item that has no step" {
   text = each("Open **Settings** to see **Picture** or **Viewing**.", "Don't tap “Sign out”!")
@@ -537,10 +502,6 @@ test "a link at the end of a lead-in leaves its readers as they are" {
     expect (with_link, directions(with_link)) == (with_link, directions(without_link))
     expect problems(with_link) == problems(without_link)
   }
-}
-
-fn directions(text: Str) -> List<(Action, Audience)> {
-  extracted(text).steps.map(step => (copy step.action, copy step.audience))
 }
 
 test "a directory of other articles doesn't narrow the list below" {

@@ -2,15 +2,9 @@ import ./article { Extractor }
 import ./breaks { Release }
 import ./fixtures
 import ./menu_file
+import ./readings { ultra_hd, verdict }
 import ./renames
 import ./report
-
-fn verdict(text: Str) -> Verdict {
-  menus = fixtures.streamly()
-  judge(menus, Extractor(menus).extract(text))
-}
-
-const ultra_hd = "Open Settings > Playback > Video quality > Ultra HD."
 
 test "an article passes only if it works for all that it covers" {
   expect verdict("---\ndevices: TV, Web\nplans: Premium\n---\n{ultra_hd}").outcome is :passes

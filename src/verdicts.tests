@@ -1,10 +1,12 @@
 import ./article { Extractor }
-import ./breaks { Release }
 import ./checker_model { Branch, Gadget, Tier, Topic, Word, menus_with }
+import ./comparisons {
+  Condition, Directions, Marking, all_directions, gist, gist_in_article, nested_menus, numbered,
+}
 import ./fixtures
+import ./jumbles { scraps }
 import ./menu_file
 import ./readings { ultra_hd, verdict }
-import ./renames
 
 test "an article passes only if it works for all that it covers" {
   expect verdict("---\ndevices: TV, Web\nplans: Premium\n---\n{ultra_hd}").outcome is :passes
@@ -141,49 +143,6 @@ test "a remote's button isn't taken for an item of the same name" {
   expect followed.unchecked.is_empty() and judge(menus, followed).outcome is :passes
 }
 
-// These compare two wordings of the same directions. In a wording, $1 and $2 stand for names, and
-// $on for the place where a sentence may name its readers.
-table Marking | sign: Str {
-  bare        | ""
-  bold        | "**"
-  quoted      | "\""
-}
-
-table Condition | before: Str    | after: Str {
-  for_all       | ""             | ""
-  leading       | "On your tv, " | ""
-  trailing      | ""             | " on your phone"
-}
-
-data Directions { opened: Word?, names: (Word, Word), marking: Marking, condition: Condition }
-
-fn Directions.text(self, wording: Str) -> Text {
-  sign = @marking.sign
-  opening: Text = if @opened is some(word) { "Select {word.name.upper_ascii()}.\n\n" } else { "" }
-  sentence = if @condition is :leading {
-    wording[..1].lower_ascii() + wording[1..]
-  } else {
-    copy wording
-  }
-
-  "{opening}{@condition.before}{sentence}"
-    .replace("$1", "{sign}{@names.0.name.upper_ascii()}{sign}")
-    .replace("$2", "{sign}{@names.1.name.upper_ascii()}{sign}")
-    .replace("$on", @condition.after)
-}
-
-// All that a verdict tells the writer, apart from which sentence is at fault.
-fn gist(menus: Menus, text: Str) -> (Outcome, List<(Text, Finding)>) {
-  extracted = Extractor(menus).extract(text)
-  found = judge(menus, extracted)
-  findings = found.findings.map(finding => {
-    :seek(target) = extracted.steps[finding.step].action else panic("only a seek can fail")
-    (copy target.label, Finding { ..finding, step: 0 })
-  })
-
-  (found.outcome, findings)
-}
-
 test "everyday wording gets the verdict of plain wording" (
   branches: List<Branch>,
   directions: Directions,
@@ -211,19 +170,6 @@ test "everyday wording gets the verdict of plain wording" (
     expect (everyday, gist(menus, directions.text(everyday)))
       == (everyday, gist(menus, directions.text(plain)))
   }
-}
-
-const scraps =
-  "\n~\n\n~\n# ~\n## ~\n1. ~\n2. ~\n  - ~\n---\n~devices:~|~**~\"~(~)~é~<!-- for: ~-->~"
-    + "On ~your ~TV ~phone ~Premium ~other devices ~Step 1 ~Open ~set ~to ~in ~Settings ~> ~, ~. ~or "
-    + "~[~](a)~[A](a)~see ~by ~opening ~is ~make sure ~Highlight ~press ~OK ~;"
-    + "~unless ~not ~+ ~TV's ~all devices ~higher ~Otherwise ~if ~back ~twice ~<br>~![~]~<h2>~</h2>~```"
-    + "~\n| ~ | ~\n|-|-|\n~\\|~1. ~2) ~3 ~Step ~Device ~:~Watch ~live ~\nPick ~\nThen "
-    + "~To do it ~supported ~player ~at the top ~under ~then ~- ~home screen ~\{#a}"
-
-test "any jumble of article parts gets a verdict" (picks: List<u8>) {
-  parts = scraps.split('~').list()
-  _ = verdict(picks.map(pick => parts[Int(pick) % parts.size]).join(""))
 }
 
 // Each device's writer reads only their own report, so no fault may fall between them.
@@ -262,31 +208,6 @@ test "the devices' reports add up to the full one, whoever the front matter clai
       expect_shared_out(menus, "---\ntitle: Help\n{devices}\n{plans}\n---\n{steps}")
     }
   }
-}
-
-test "the same menus twice break and mend nothing in any jumble" (picks: List<u8>) {
-  parts = "{scraps}~{cell_scraps}".split('~').map(part => copy part)
-  menus = fixtures.streamly()
-  guessed = renames.guess(menus, menus)
-  release = Release(menus, menus, guessed)
-  text = picks.map(pick => parts[Int(pick) % parts.size][..]).join("")
-  (before, after) = release.read(text)
-  expect release.assess(text).effect is :already_failing | :unaffected
-  expect before.article == after.article
-
-  // No two steps could be taken for each other.
-  places = after.article.steps.filter_map(step => (step.line, try step.offset))
-  expect Set.of(places).size == places.size
-}
-
-const cell_scraps =
-  "|~|~|~\n|~\n|~TV~Web~Other devices~Premium~Xbox~Device~Step~1~1. ~2. ~1.~2.~<br>~:~.~ ~"
-    + "Open Settings ~Choose A or B ~Turn off **Picture** ~Press OK ~On TV, ~[A](a)~**"
-
-test "any jumble of cells gets a verdict" (header: List<u8>, rows: List<u8>) {
-  parts = cell_scraps.split('~').list()
-  texts = [header, rows].map(picks => picks.map(pick => parts[Int(pick) % parts.size]).join(""))
-  for rule in ["", "\n|-|-|"] { _ = verdict("|{texts[0]}{rule}\n|{texts[1]}") }
 }
 
 table Syntax  | link: Str {
@@ -482,49 +403,6 @@ test "a summary is listed and counts as prose, and all else is tried" (
       expect (line, tried, listed) == (line, piece.words().size, 0)
     }
   }
-}
-
-// The two devices have the same names in different places.
-const nested_menus = """
-  plan basic
-  plan premium
-  device tv
-    Alpha
-      Bravo
-        Charlie
-    Charlie | screen
-  device phone
-    Alpha
-      Charlie | plans: premium
-    Bravo
-      Alpha
-  """
-
-// Returns all the directions of up to three steps that begin by choosing an item.
-fn all_directions() -> List<List<Text>> {
-  names = ["Alpha", "Bravo", "Charlie"]
-  later = ["Select", "Turn off"].flat_map(verb => names.map(name => "{verb} {name}"))
-  var all = List<List<Text>>()
-  for name in names {
-    first = "Select {name}"
-    all.push([first])
-    for second in later {
-      all.push([first, second])
-      for third in later { all.push([first, second, third]) }
-    }
-  }
-
-  all
-}
-
-// In a form, $n stands for a step's number and $step for its text.
-fn numbered(steps: [Text], form: Str = "$n. $step.\n") -> List<Text> {
-  List.filled_by(steps.size, at => form.replace("$n", "{at + 1}").replace("$step", steps[at]))
-}
-
-// The directions after them would make a summary of any switch that stood where one may.
-fn gist_in_article(menus: Menus, directions: Str) -> (Outcome, List<(Text, Finding)>) {
-  gist(menus, "## Sound\n{directions}\n## Another way\n1. Select Alpha, Bravo and **Charlie**.")
 }
 
 test "steps under numbered headings get the verdict of a numbered list" {

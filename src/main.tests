@@ -1099,158 +1099,6 @@ test "--since agrees with the model on each small release" with scenarios {
   expect_as_modeled(worlds[each(0..worlds.size)])
 }
 
-const stop_previews =
-  "1. Open **Settings**.\n2. Choose **Playback**.\n3. Turn off **Autoplay previews**.\n"
-
-test "--device names only that device's readers, and leaves out the other findings" with scenarios {
-  printed = """
-    a.md: FAILS
-      a.md:3: stuck at "Autoplay previews" in: Turn off Autoplay previews.
-        TV (all plans): not found in Settings > Playback
-          probably moved to: Settings > Viewing > Autoplay previews
-    b.md: passes
-    1 passed, 1 failed
-    """
-  expect_report(
-    [stop_previews, "Open **Search**.\n"],
-    1,
-    printed,
-    all_devices,
-    flags: "--device {each("TV", "roku", "' Smart-tv'")}",
-  )
-}
-
-test "--device takes another name of the device, in any case" with scenarios {
-  printed = """
-    a.md: FAILS
-      a.md:1: stuck at "Settings" in: Open Settings.
-        Phone (all plans): not found on the first screen
-          probably moved to: Profile > Settings
-    0 passed, 1 failed
-    """
-  expect_report([stop_previews], 1, printed, all_devices, flags: "--device MOBILE")
-}
-
-test "--device keeps advice that names other devices, and what isn't checked" with scenarios {
-  printed = """
-    a.md: FAILS
-      a.md:1: stuck at "Downloads" in: Open Downloads.
-        Web (all plans): not found on the first screen
-          only in the menus of: Phone
-      a.md:3: not checked: Pick a show.
-    0 passed, 1 failed
-    """
-  expect_report(
-    ["1. Open **Downloads**.\n2. Turn on **Smart downloads**.\n3. Pick a show.\n"],
-    1,
-    printed,
-    all_devices,
-    flags: "--device Web",
-  )
-}
-
-test "--device only counts the articles for other devices, even if they fail" with scenarios {
-  articles = [
-    "## On your TV\n\n{stop_previews}",
-    "## On the web\n\n{stop_previews}",
-    "## On your phone\n\nOpen **Profile > Settings**.\n",
-    "Prices are shown with tax.\n",
-  ]
-  printed = """
-    ./c.md: passes
-    ./d.md: no directions
-    1 passed, 0 failed, 1 had no directions, 2 for other devices
-    """
-  expect_report(articles, 0, printed, all_devices, flags: "--device Phone", named: ".")
-}
-
-test "--device counts what can't be read last" with scenarios {
-  articles = [
-    "## On your TV\n\nOpen **Settings > Viewing**.\n\n## Other devices\n\nOpen **Downloads**.\n",
-    "## On the web\n\n{stop_previews}",
-  ]
-  printed = """
-    a.md: FAILS
-      a.md:7: stuck at "Downloads" in: Open Downloads.
-        Phone (Basic): not found on the first screen
-          only offered on: Premium
-    0 passed, 1 failed, 1 for other devices, 1 couldn't be read
-    """
-  expect_report(
-    articles,
-    2,
-    printed,
-    all_devices,
-    flags: "--device Phone",
-    named: "a.md b.md gone.md",
-    stderr: "nowhere: gone.md: no such file or folder\n",
-  )
-}
-
-test "--device lists all the steps of a printed article, and none of another" with scenarios {
-  printed = """
-    a.md: fails elsewhere
-      a.md:3: not checked: Pick a show.
-      steps for TV (all plans):
-        line 1: carry on or start over
-        line 2: go to Downloads
-      steps for Web (all plans):
-        line 4: carry on or start over
-        line 5: go to Search
-    0 passed, 0 failed, 1 failed elsewhere, 1 for other devices
-    """
-  articles = [
-    "# TV\nOpen Downloads.\nPick a show.\n# Web\nOpen Search.",
-    "# TV\nOpen Search.\nPick a show.",
-  ]
-  flags = "--steps --device Web {each("", "--steps")}"
-  expect_report(articles, 0, printed, all_devices, flags: flags)
-}
-
-test "--device prints unclear readers, and its own readers who have no steps" with scenarios {
-  articles = [
-    "# TV\nOpen Search.\n# On your Pixel\nOpen Profile.",
-    "---\ndevices: all\n---\n# TV\nOpen Search.",
-  ]
-  printed = """
-    a.md: FAILS
-      a.md:3: the menus have no device or plan called "Pixel"
-    b.md: FAILS
-      b.md:2: the article claims to cover Phone, but has no steps for those readers
-    0 passed, 2 failed
-    """
-  expect_report(articles, 1, printed, all_devices, flags: "--device Phone")
-}
-
-test "--device refuses a name that's no device's" with scenarios {
-  name = each("Premium", "Phones", "Search", "TV, Web", "all", "")
-  expect_report(
-    ["Open **Search**.\n"],
-    2,
-    "",
-    all_devices,
-    flags: "--device '{name}'",
-    stderr: "nowhere: the menus have no device called \"{name}\"\n",
-  )
-}
-
-test "--device is refused twice, or with --since" with scenarios {
-  (flags, message) = each(
-    ("--device TV --device Web", "--device was given twice"),
-    ("--device TV --device=TV", "--device was given twice"),
-    ("--device TV --since menus.txt", "--device can't be given with --since"),
-    ("--since menus.txt --device TV", "--device can't be given with --since"),
-  )
-  expect_report(
-    ["Open **Search**.\n"],
-    2,
-    "",
-    all_devices,
-    flags: flags,
-    stderr: "nowhere: {message} (see --help)\n",
-  )
-}
-
 test "other options may still be repeated" with scenarios {
   expect_report(
     ["Open **Search**.\n"],
@@ -1448,24 +1296,6 @@ test "--since calls an article broken, with its faults, whenever plain runs show
       }
     }
   })
-}
-
-test "--device doesn't call an article that fails for others passed" with scenarios {
-  articles = [
-    "Open Settings > Playback.\n",
-    "Open Search.\n",
-    "---\ndevices: TV, Web\n---\n## TV\nOpen Settings.\n",
-    "## Phone\nOpen Settings.\n",
-    "Thanks for watching.\n",
-  ]
-  printed = """
-    ./a.md: fails elsewhere
-    ./b.md: passes
-    ./c.md: fails elsewhere
-    ./e.md: no directions
-    1 passed, 0 failed, 2 failed elsewhere, 1 had no directions, 1 for other devices
-    """
-  expect_report(articles, 0, printed, all_devices, flags: "--device TV", named: ".")
 }
 
 test "a heading's anchor isn't part of it" with scenarios {

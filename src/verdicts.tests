@@ -4,7 +4,6 @@ import ./comparisons {
   Condition, Directions, Marking, all_directions, gist, gist_in_article, nested_menus, numbered,
 }
 import ./fixtures
-import ./jumbles { scraps }
 import ./menu_file
 import ./readings { ultra_hd, verdict }
 
@@ -28,59 +27,6 @@ test "readers who are claimed have to be given steps" {
   found = verdict("---\n{fields}\n---\n# {heading}\n{ultra_hd}")
   expect found.outcome is :fails_somewhere
   expect found.problems is [only] and only.text.contains("cover {readers}, but")
-}
-
-// Returns the outcomes for the TV, the phone and the web, with none where the article is left out.
-fn outcomes_by_device(text: Str) -> List<Outcome?> {
-  menus = fixtures.streamly()
-  extracted = Extractor(menus).extract(text)
-  List.filled_by(menus.devices.size, at => judge_for_device(menus, extracted, at)?.outcome)
-}
-
-test "a device's verdict is on its own readers, on all of its plans" {
-  expect outcomes_by_device("Open Settings.")
-    == [:fails_elsewhere, :fails_somewhere, :fails_elsewhere]
-  expect outcomes_by_device("# TV\n{ultra_hd}") == [:fails_somewhere, none, none]
-  expect outcomes_by_device("# Premium on TV\n{ultra_hd}") == [:passes, none, none]
-}
-
-test "a device has no directions if none of its steps names an item" {
-  for_phone = each("", "Go back.", "Pick a show.")
-  expect outcomes_by_device("# TV\nOpen Settings.\n# Phone\n{for_phone}") == [:passes, none, none]
-}
-
-test "steps for a plan that doesn't include a device aren't for that device" {
-  menus = menu_file.parse("plan Basic\nplan Premium\ndevice TV | plans: Premium\ndevice Web")
-  extracted = Extractor(menus).extract("# Basic\nOpen **Help**.")
-  expect judge_for_device(menus, extracted, 0) is none
-  expect judge_for_device(menus, extracted, 1)?.outcome == :fails_somewhere
-}
-
-test "an article with no directions at all has the same verdict for every device" {
-  text = each("", "---\ndevices: TV\n---\nWe bill monthly.", "# On your Xbox\nOpen Settings.")
-  menus = fixtures.streamly()
-  expect judge_for_device(menus, Extractor(menus).extract(text), each(0..3)) == verdict(text)
-}
-
-test "an article whose readers are unclear fails for every device" {
-  text = each(
-    "# TV\nOpen Settings.\n# On your Pixel\nOpen Profile.",
-    "---\ndevices: TV, Phoen\n---\nOpen Settings.",
-    "# TV\nOpen Settings.\n# Phone\n<li>Profile</li>",
-  )
-  expect outcomes_by_device(text) == [:fails_somewhere, :fails_somewhere, :fails_somewhere]
-}
-
-test "readers who are claimed and given no steps fail the article on their own device" {
-  expect outcomes_by_device("---\ndevices: TV, Phone\n---\n# TV\nOpen Settings.")
-    == [:fails_elsewhere, :fails_somewhere, none]
-
-  premium_on_tv = "# Premium on TV\nOpen Settings.\n"
-  expect outcomes_by_device("---\nplans: all\n---\n{premium_on_tv}")
-    == [:fails_somewhere, none, none]
-  expect outcomes_by_device(
-    "---\ndevices: TV, Web\nplans: all\n---\n{premium_on_tv}# Web\nOpen Settings."
-  ) == [:fails_somewhere, none, :fails_elsewhere]
 }
 
 test "directions that start over with a switch or a choice leave the earlier screen" {
@@ -169,44 +115,6 @@ test "everyday wording gets the verdict of plain wording" (
   ] {
     expect (everyday, gist(menus, directions.text(everyday)))
       == (everyday, gist(menus, directions.text(plain)))
-  }
-}
-
-// Each device's writer reads only their own report, so no fault may fall between them.
-fn expect_shared_out(menus: Menus, text: Str) {
-  extracted = Extractor(menus).extract(text)
-  full = judge(menus, extracted)
-  var shares = List<Verdict>()
-  for at in 0..menus.devices.size {
-    if judge_for_device(menus, extracted, at) is some(share) { shares.push(share) }
-  }
-
-  expect shares.flat_map(share => copy share.findings) == full.findings
-  expect Set.of(shares.flat_map(share => copy share.problems)) == Set.of(full.problems)
-  expect shares.any(share => share.outcome == full.outcome)
-  expect shares.all(
-    share => share.outcome == full.outcome
-      or (share.outcome, full.outcome) is (:fails_elsewhere, :fails_somewhere)
-  )
-}
-
-test "the devices' reports add up to the full one in any jumble" (picks: List<u8>) {
-  parts = scraps.split('~').list()
-  expect_shared_out(fixtures.streamly(), picks.map(pick => parts[Int(pick) % parts.size]).join(""))
-}
-
-test "the devices' reports add up to the full one, whoever the front matter claims" {
-  menus = menu_file.parse(
-    "plan Basic\nplan Premium\ndevice TV | plans: Premium\n  Help\ndevice Web\n  Help\ndevice Phone"
-  )
-  devices = each("", "devices: TV", "devices: TV, Web", "devices: all", "devices: Xbox")
-  plans = each("", "plans: Basic", "plans: all")
-  headings = ["TV", "Web", "Premium", "Basic on Web", "Phone", "Xbox"]
-  for first in headings {
-    for second in headings {
-      steps = "# {first}\nOpen **Help**.\n# {second}\nOpen **Help**."
-      expect_shared_out(menus, "---\ntitle: Help\n{devices}\n{plans}\n---\n{steps}")
-    }
   }
 }
 

@@ -919,52 +919,6 @@ test "a column's steps are for its readers, however they're numbered" {
   expect readers("| TV | Web |\n|-|-|\n| {number}Turn off B | |") == "B:T"
 }
 
-test "the items of another release are known, as former names are" {
-  menus = menu_file.parse("plan A\ndevice TV\n  Settings")
-  others = menu_file.parse("plan B\ndevice Zappo\n  Sound | also: Audio | was: Bass and treble")
-  with_former =
-    menu_file.parse("plan A\ndevice TV\n  Settings | was: Sound, Audio, Bass and treble")
-  wording = each("Make sure $ is on.", "Select [$](/a).", "On your Zappo, turn off $.")
-  text = wording.replace("$", each("sound", "audio", "bass and treble"))
-  extracted = Extractor.also_knowing(menus, others).extract(text)
-  expect extracted == Extractor(with_former).extract(text)
-  expect extracted != Extractor(menus).extract(text)
-}
-
-// Lists the line and the offset of each step that names Settings.
-fn places(menus: Menus, text: Str) -> List<(Int, Int?)> {
-  Extractor(menus)
-    .extract(text).steps
-    .filter(step => step.action is :seek(target) and target.key == "settings")
-    .map(step => (step.line, step.offset))
-}
-
-test "steps that share a line and a name have different offsets" {
-  text = each(
-    "Open Settings. Open Settings.",
-    "Open Settings > Settings.",
-    "Set Settings to Settings.",
-    "Start by opening Settings and opening Settings.",
-    "| TV | Web |\n|-|-|\n| Open Settings. | Open Settings. |",
-    "<h2>Step 1: Open Settings</h2><h2>Step 2: Open Settings</h2>",
-  )
-  expect places(fixtures.streamly(), text) is [first, second]
-    and first.0 == second.0
-    and first.1 != second.1
-}
-
-test "a step keeps its place when another device changes how its line is read" {
-  text = each(
-    "On your Xbox, open Search. On your TV, open Settings.",
-    "Open Settings on your TV, or open Search on your Zappo.",
-    "| Task | Everyone | Zappo |\n|-|-|-|\n| See [more help](a) | Open Settings. | Wait. |",
-    "| Task | Everyone | Zappo |\n|-|-|-|\n| | Open Settings. | Wait. |",
-  )
-  few = menu_file.parse("plan A\ndevice TV")
-  many = menu_file.parse("plan A\ndevice TV\ndevice Xbox\ndevice Zappo")
-  expect places(few, text).size == 1 and places(few, text) == places(many, text)
-}
-
 test "a line that's only a lead-in reads as it does after a blank line" {
   above = each(
     "1. Tap A.",

@@ -1,5 +1,6 @@
 // Runs the real main on a simulated machine, for the tests of each rule.
 import server/scenarios { CommandResult, run_command, write_file }
+import ./fixtures
 import ./main
 
 const plans = "app Streamly\nplan Basic\nplan Premium\n"
@@ -73,5 +74,31 @@ pub fn expect_report(
     operands: Text = if named is some(text) { text } else { files.join(" ") }
     expect run_command("{flags} {since} menus.txt {operands}")
       == CommandResult { exit_code, stdout, stderr }
+  })
+}
+
+// The TV's Autoplay previews goes from Viewing to Playback.
+pub const previews_moved = tv_and_web.replace(
+  "    Viewing\n      Autoplay previews\n",
+  "      Autoplay previews\n    Viewing\n",
+)
+
+// Directions that open Settings, select a screen and end with this step.
+pub fn in_settings(
+  readers: Str,
+  screen: Str,
+  last: Str = "Turn off **Autoplay previews**.",
+) -> Text {
+  "## On {readers}\n\n1. Open **Settings**.\n2. Select **{screen}**.\n3. {last}\n"
+}
+
+pub const billing = "## On the web\n\n1. Open **Settings**.\n2. Select **Billing**.\n"
+
+// Runs a scene on a machine that has the example menus, and an article that passes.
+pub fn with_tool(scene: fn()) {
+  scenarios.run(main.main, autostart: false, () => {
+    write_file("menus.txt", fixtures.example_menus)
+    write_file("help/good.md", "# TV\nOpen Settings.")
+    scene()
   })
 }

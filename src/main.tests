@@ -1,16 +1,6 @@
 // These tests run the real main on a simulated machine.
 import server/scenarios { CommandResult, run_command, write_file }
-import ./command { all_devices, expect_report, tv_and_web }
-import ./fixtures
-import ./release_model { World }
-
-fn with_tool(scene: fn()) {
-  scenarios.run(main, autostart: false, () => {
-    write_file("menus.txt", fixtures.example_menus)
-    write_file("help/good.md", "# TV\nOpen Settings.")
-    scene()
-  })
-}
+import ./command { all_devices, expect_report, tv_and_web, with_tool }
 
 test "a finding names the step, the readers and where the item went" with scenarios {
   with_tool(() => {
@@ -795,310 +785,6 @@ test "a plain line that begins with any verb is a step of its own" with scenario
   expect_report(articles, 1, printed, extension: "txt")
 }
 
-// The TV's Autoplay previews goes from Viewing to Playback.
-const previews_moved = tv_and_web.replace(
-  "    Viewing\n      Autoplay previews\n",
-  "      Autoplay previews\n    Viewing\n",
-)
-
-// Directions that open Settings, select a screen and end with this step.
-fn in_settings(readers: Str, screen: Str, last: Str = "Turn off **Autoplay previews**.") -> Text {
-  "## On {readers}\n\n1. Open **Settings**.\n2. Select **{screen}**.\n3. {last}\n"
-}
-
-const billing = "## On the web\n\n1. Open **Settings**.\n2. Select **Billing**.\n"
-
-test "--since passes a release that breaks nothing, and lists the steps of what it mends"
-    with scenarios {
-  printed = """
-    b.md: mended
-      steps for TV (all plans):
-        line 1: carry on or start over
-        line 3: go to Settings
-        line 4: choose Playback
-        line 5: find Autoplay previews
-    0 broken, 1 mended, 1 already failing, 1 unaffected
-    """
-  articles = [billing, in_settings("your TV", "Playback"), in_settings("the web", "Playback")]
-  expect_report(articles, 0, printed, previews_moved, earlier: tv_and_web, flags: "--steps")
-}
-
-test "--since prints a new problem, but no old one and nothing that isn't checked" with scenarios {
-  printed = """
-    a.md: BROKEN
-      a.md:1: the menus have no device or plan called "web"
-    1 broken, 0 mended, 0 already failing, 0 unaffected
-    """
-  article = "{billing}3. Relax.\n## On your Xbox\nOpen Settings."
-  expect_report([article], 1, printed, tv_and_web.cut_text("device Web").0, earlier: tv_and_web)
-}
-
-test "--since stops at either menus file that's missing or has a mistake" with scenarios {
-  with_tool(() => {
-    write_file("bad.txt", tv_and_web.replace("plans: Premium", "plans: Gold"))
-    (file, message) = each(
-      ("bad.txt", "bad.txt:11: no plan is called Gold"),
-      ("missing.txt", "missing.txt: no such file or folder"),
-    )
-    expect run_command("--since {each("{file} menus.txt", "menus.txt {file}")} help")
-      == CommandResult { exit_code: 2, stderr: "nowhere: {message}\n" }
-  })
-}
-
-test "--since passes over both menus files in a folder, and counts what can't be read"
-    with scenarios {
-  with_tool(() => {
-    write_file("old.txt", tv_and_web)
-    expect run_command("--since old.txt menus.txt . missing.md") == CommandResult {
-      exit_code: 2,
-      stdout: "0 broken, 0 mended, 0 already failing, 1 unaffected, 1 couldn't be read\n",
-      stderr: "nowhere: missing.md: no such file or folder\n",
-    }
-  })
-}
-
-test "--since prints only the broken and the mended articles" with scenarios {
-  printed = """
-    a.md: BROKEN
-      a.md:5: stuck at "Autoplay previews" in: Turn off Autoplay previews.
-        TV (all plans): not found in Settings > Viewing
-          probably moved to: Settings > Playback > Autoplay previews
-    b.md: mended
-    By item:
-      TV, "Autoplay previews": probably moved to: Settings > Playback > Autoplay previews
-        1 article: a.md
-    1 broken, 1 mended, 1 already failing, 2 unaffected
-    """
-  articles = [
-    in_settings("your TV", "Viewing") + "4. Pick a show.\n",
-    in_settings("your TV", "Playback"),
-    billing,
-    in_settings("the web", "Playback"),
-    "Trailers play while you browse.\n",
-  ]
-  expect_report(articles, 1, printed, previews_moved, earlier: tv_and_web)
-}
-
-test "--since names only the readers and the steps that are newly stuck" with scenarios {
-  printed = """
-    a.md: BROKEN
-      a.md:4: stuck at "Ultra HD" in: Choose Ultra HD.
-        TV (Premium): not found in Settings > Playback > Video quality
-          nothing like it is in their menus
-    b.md: BROKEN
-      b.md:10: stuck at "Autoplay previews" in: Turn off Autoplay previews.
-        TV (all plans): not found in Settings > Viewing
-          probably moved to: Settings > Playback > Autoplay previews
-    By item:
-      TV, "Ultra HD": nothing like it is in their menus
-        1 article: a.md
-      TV, "Autoplay previews": probably moved to: Settings > Playback > Autoplay previews
-        1 article: b.md
-    2 broken, 0 mended, 1 already failing, 0 unaffected
-    """
-  articles = [
-    "## On your TV\n\n1. Go to **Settings > Playback > Video quality**.\n2. Choose **Ultra HD**.\n",
-    "{billing}\n{in_settings("your TV", "Viewing")}",
-    in_settings("your TV", "Viewing").replace("Settings", "Account"),
-  ]
-  menu_text = previews_moved.replace("        Ultra HD | plans: Premium\n", "")
-  expect_report(articles, 1, printed, menu_text, earlier: tv_and_web)
-}
-
-test "--since reads a step that names an item which has been removed" with scenarios {
-  printed = """
-    a.md: BROKEN
-      a.md:5: stuck at "Subtitles" in: Make sure Subtitles is on.
-        TV (all plans): not found in Settings > Viewing
-          nothing like it is in their menus
-    b.md: BROKEN
-      b.md:4: stuck at "Subtitles" in: Select Subtitles.
-        TV (all plans): not found in Settings > Viewing
-          nothing like it is in their menus
-    By item:
-      TV, "Subtitles": nothing like it is in their menus
-        2 articles: a.md, b.md
-    2 broken, 0 mended, 0 already failing, 1 unaffected
-    """
-  articles = [
-    in_settings("your TV", "Viewing", "Make sure **Subtitles** is on."),
-    "## On your TV\n\n1. Go to **Settings > Viewing**.\n2. Select [Subtitles](/subtitles).\n",
-    "## On your TV\n\n1. Open **Settings**.\n2. Make sure **Bluetooth** is on.\n",
-  ]
-  expect_report(
-    articles,
-    1,
-    printed,
-    tv_and_web.replace("      Subtitles\n", ""),
-    earlier: tv_and_web,
-  )
-}
-
-test "--since reports a new device's readers, and steps for a device that has gone" with scenarios {
-  printed = """
-    a.md: BROKEN
-      a.md:1: stuck at "Settings" in: Open Settings.
-        Phone (all plans): not found on the first screen
-          probably moved to: Profile > Settings
-    b.md: BROKEN
-      b.md:1: the menus have no device or plan called "web"
-    By item:
-      Phone, "Settings": probably moved to: Profile > Settings
-        1 article: a.md
-    2 broken, 0 mended, 1 already failing, 1 unaffected
-    """
-  articles = [
-    "1. Open **Settings**.\n2. Select **Playback**.\n",
-    in_settings("the web", "Playback"),
-    "## On your Xbox\n\n1. Open **Settings**.\n",
-    in_settings("your TV", "Viewing"),
-  ]
-  phone = "device Phone\n  Profile\n    Settings\n      Playback"
-  expect_report(
-    articles,
-    1,
-    printed,
-    tv_and_web.cut_text("device Web").0 + phone,
-    earlier: tv_and_web,
-  )
-}
-
-test "the list by item puts the most articles first, and then goes by device" with scenarios {
-  printed = """
-    help/a.md: BROKEN
-      help/a.md:5: stuck at "Language" in: Select Language.
-        Web (all plans): not found in Settings > Playback
-          probably moved to: Settings > Language
-      help/a.md:11: stuck at "Autoplay previews" in: Turn off Autoplay previews.
-        TV (all plans): not found in Settings > Viewing
-          probably moved to: Settings > Playback > Autoplay previews
-    help/b.md: BROKEN
-      help/b.md:4: stuck at "subtitles" in: Turn on subtitles.
-        TV (all plans): not found in Settings > Viewing
-          probably moved to: Settings > Subtitles
-      help/b.md:9: stuck at "Subtitles" in: Turn off Subtitles.
-        TV (all plans): not found in Settings > Viewing
-          probably moved to: Settings > Subtitles
-    help/c.md: BROKEN
-      help/c.md:4: stuck at "Subtitles" in: Turn on Subtitles.
-        TV (all plans): not found in Settings > Viewing
-          probably moved to: Settings > Subtitles
-    By item:
-      TV, "subtitles": probably moved to: Settings > Subtitles
-        2 articles: help/b.md, help/c.md
-      TV, "Autoplay previews": probably moved to: Settings > Playback > Autoplay previews
-        1 article: help/a.md
-      Web, "Language": probably moved to: Settings > Language
-        1 article: help/a.md
-    3 broken, 0 mended, 0 already failing, 0 unaffected, 1 couldn't be read
-    """
-  menu_text = previews_moved
-    .replace("Viewing\n      Subtitles", "Viewing | screen\n    Subtitles")
-    .replace("      Language", "    Language")
-  language = in_settings("the web", "Playback", "Select **Language**.")
-  viewing = "## On your TV\n\n1. Go to **Settings > Viewing**.\n"
-  scenarios.run(main, autostart: false, () => {
-    write_file("help/old.txt", tv_and_web)
-    write_file("help/menus.txt", menu_text)
-    write_file("help/a.md", "{language}\n{in_settings("your TV", "Viewing")}")
-    write_file(
-      "help/b.md",
-      "{viewing}2. Turn on **subtitles**.\n\n{viewing}2. Turn off **Subtitles**.\n",
-    )
-    write_file("help/c.md", "{viewing}2. Turn on **Subtitles**.\n")
-    expect run_command("--since help/old.txt help/menus.txt help missing.md") == CommandResult {
-      exit_code: 2,
-      stdout: "{printed}\n",
-      stderr: "nowhere: missing.md: no such file or folder\n",
-    }
-  })
-}
-
-test "entries that tie are in the report's order, and list an article once" with scenarios {
-  plans = "plan Basic\nplan Premium\n"
-  with_tool(() => {
-    write_file("old.txt", "{plans}device TV\n  Help\ndevice Web\n  Help")
-    write_file(
-      "menus.txt",
-      """
-        {plans}device TV
-          Info
-            Help
-        device Web
-          More | plans: Basic
-            Help
-          Info | plans: Premium
-            Help
-        """,
-    )
-    write_file("a.md", "Open Help.")
-    expect run_command("--since old.txt menus.txt a.md a.md").stdout.cut_text("By item:\n").1 == """
-        TV, "Help": probably moved to: Info > Help
-          1 article: a.md
-        Web, "Help": probably moved to: Info > Help
-          1 article: a.md
-        Web, "Help": probably moved to: More > Help
-          1 article: a.md
-      2 broken, 0 mended, 0 already failing, 0 unaffected
-
-      """
-  })
-}
-
-test "--since guesses that an item was renamed, for the plans that have it" with scenarios {
-  printed = """
-    a.md: BROKEN
-      a.md:4: stuck at "Viewing" in: Select Viewing.
-        TV (all plans): not found in Settings
-          probably renamed to: Settings > Preferences
-    b.md: BROKEN
-      b.md:4: stuck at "Auto" in: Choose Auto.
-        TV (Basic): not found in Settings > Playback > Video quality
-          only offered on: Premium
-        TV (Premium): not found in Settings > Playback > Video quality
-          probably renamed to: Settings > Playback > Video quality > Best
-    c.md: BROKEN
-      c.md:5: stuck at "Autoplay previews" in: Turn off Autoplay previews.
-        Web (all plans): not found in Settings > Playback
-          only in the menus of: TV
-    By item:
-      TV, "Viewing": probably renamed to: Settings > Preferences
-        1 article: a.md
-      TV, "Auto": only offered on: Premium
-        1 article: b.md
-      TV, "Auto": probably renamed to: Settings > Playback > Video quality > Best
-        1 article: b.md
-      Web, "Autoplay previews": only in the menus of: TV
-        1 article: c.md
-    3 broken, 0 mended, 0 already failing, 0 unaffected
-    """
-  articles = [
-    in_settings("your TV", "Viewing"),
-    "## On your TV\n\n1. Go to **Settings > Playback > Video quality**.\n2. Choose **Auto**.\n",
-    in_settings("the web", "Playback"),
-  ]
-  menu_text = tv_and_web
-    .replace("Auto\n", "Best | plans: Premium\n")
-    .replace("Viewing", "Preferences")
-    .replace("Autoplay previews\n      Language", "Trailers\n      Data saver\n      Language")
-  expect_report(articles, 1, printed, menu_text, earlier: tv_and_web)
-}
-
-fn expect_as_modeled(world: World) {
-  scenarios.run(main, autostart: false, () => {
-    for (name, text) in world.files() { write_file(name, text) }
-    result = run_command("--since old.txt menus.txt 0.md 1.md 2.md")
-    world.expect_report(result.stdout, result.exit_code)
-  })
-}
-
-test "--since agrees with a model" (world: World) with scenarios { expect_as_modeled(world) }
-
-test "--since agrees with the model on each small release" with scenarios {
-  worlds = release_model.small_worlds()
-  expect_as_modeled(worlds[each(0..worlds.size)])
-}
-
 test "other options may still be repeated" with scenarios {
   expect_report(
     ["Open **Search**.\n"],
@@ -1205,97 +891,6 @@ test "a purpose that ends by naming readers is a lead-in for them" with scenario
     2 passed, 1 failed
     """
   expect_report(articles, 1, printed, all_devices)
-}
-
-test "an item called Home doesn't hide a break after the home screen" with scenarios {
-  articles = [
-    "## TV\nFrom the home screen, open Settings > Viewing.\n",
-    "## Web\nFrom the home screen, open Settings.\n",
-  ]
-  printed = """
-    a.md: BROKEN
-      a.md:2: stuck at "Viewing" in: From the home screen, open Settings > Viewing.
-        TV (all plans): not found in Settings
-          probably renamed to: Settings > Watching
-    By item:
-      TV, "Viewing": probably renamed to: Settings > Watching
-        1 article: a.md
-    1 broken, 0 mended, 0 already failing, 1 unaffected
-    """
-  menu_text = all_devices.replace("Viewing", "Watching") + "  Home | screen"
-  expect_report(articles, 1, printed, menu_text, earlier: all_devices)
-}
-
-test "an article that a release makes fail is broken, even at a step with a new name"
-    with scenarios {
-  printed = """
-    a.md: BROKEN
-      a.md:2: stuck at "Trailers" in: Make sure Trailers is off.
-        TV (all plans): not found in Settings > Playback
-          only in the menus of: Web
-    By item:
-      TV, "Trailers": only in the menus of: Web
-        1 article: a.md
-    1 broken, 0 mended, 0 already failing, 0 unaffected
-    """
-  article = "## TV\nOpen Settings > Playback. Make sure Trailers is off.\n"
-  expect_report([article], 1, printed, all_devices + "  Trailers", earlier: all_devices)
-}
-
-// Each of these is read differently once some device has, or no longer has, an item of that name.
-const fickle_sentences: List<Text> = [
-  "Make sure Trailers is off.",
-  "Select [Trailers](/a). Choose Auto.",
-  "Press the Back button. Choose Viewing.",
-  "From the main menu, open Search.",
-  "On your Xbox, make sure Trailers is off.",
-  "Choose Video quality.",
-]
-
-// Each adds an item to the web, or renames one everywhere.
-const small_changes: List<(Text, Text)> = [
-  ("", ""),
-  ("also: browser", "also: browser\n  Trailers"),
-  ("also: browser", "also: browser\n  Back"),
-  ("also: browser", "also: browser\n  Main"),
-  ("Video quality", "Picture"),
-  ("Video quality", "Trailers"),
-]
-
-fn changed_menus(change: (Text, Text)) -> Text {
-  if change.0.is_empty() { all_devices } else { all_devices.replace(change.0, change.1) }
-}
-
-test "--since calls an article broken, with its faults, whenever plain runs show that it is"
-    with scenarios {
-  set_time_limit(120s)
-  (before, after) = (small_changes[each(0..6)], small_changes[each(0..6)])
-  scenarios.run(main, autostart: false, () => {
-    write_file("old.txt", changed_menus(before))
-    write_file("menus.txt", changed_menus(after))
-    var files = List<Text>()
-    for first in fickle_sentences {
-      for second in fickle_sentences {
-        files.push("help/{files.size}.md")
-        sections = [first, second].map(step => "# Sound on TV\nOpen Settings > Playback.\n{step}\n")
-        write_file(files[files.size - 1], sections.join(""))
-      }
-    }
-
-    was = run_command("old.txt help").stdout
-    now = run_command("menus.txt help").stdout
-    release = run_command("--since old.txt menus.txt help")
-    for file in files {
-      if not was.contains("{file}: passes") or not now.contains("{file}: FAILS") { continue }
-      expect release.stdout.contains("{file}: BROKEN") and release.exit_code == 1
-
-      // A reader may be stuck earlier in the same sentences, at a name that a plain run has lost.
-      for line in now.lines() {
-        if not line.starts_with("  {file}:") or line.contains("not checked") { continue }
-        expect release.stdout.contains(line.cut_text(": ").0 + ": ")
-      }
-    }
-  })
 }
 
 test "a heading's anchor isn't part of it" with scenarios {

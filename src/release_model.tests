@@ -1,3 +1,6 @@
+import server/scenarios { run_command, write_file }
+import ./main
+
 // A model of a release, written from the rules alone. Its menus are two levels deep, and the levels
 // share no names, so each topic's directions work or fail by themselves.
 type Gadget = tv | phone
@@ -177,4 +180,19 @@ fn World.expect_every_harm_in(self, said: [Text]) {
       }
     }
   }
+}
+
+fn expect_as_modeled(world: World) {
+  scenarios.run(main.main, autostart: false, () => {
+    for (name, text) in world.files() { write_file(name, text) }
+    result = run_command("--since old.txt menus.txt 0.md 1.md 2.md")
+    world.expect_report(result.stdout, result.exit_code)
+  })
+}
+
+test "--since agrees with a model" (world: World) with scenarios { expect_as_modeled(world) }
+
+test "--since agrees with the model on each small release" with scenarios {
+  worlds = small_worlds()
+  expect_as_modeled(worlds[each(0..worlds.size)])
 }

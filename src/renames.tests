@@ -1,3 +1,5 @@
+import server/scenarios
+import ./command { expect_report, in_settings, tv_and_web }
 import ./menu_file
 
 // The devices are written on one line, with a semicolon for each line break.
@@ -64,4 +66,43 @@ test "each device is compared with the one of its own name" {
   expect guesses("device TV; A;device Web; B", "device web; A;device tv; B")
     == ["A was b", "B was a"]
   expect guesses("device TV; A", "device Box | also: TV; B").is_empty()
+}
+
+test "--since guesses that an item was renamed, for the plans that have it" with scenarios {
+  printed = """
+    a.md: BROKEN
+      a.md:4: stuck at "Viewing" in: Select Viewing.
+        TV (all plans): not found in Settings
+          probably renamed to: Settings > Preferences
+    b.md: BROKEN
+      b.md:4: stuck at "Auto" in: Choose Auto.
+        TV (Basic): not found in Settings > Playback > Video quality
+          only offered on: Premium
+        TV (Premium): not found in Settings > Playback > Video quality
+          probably renamed to: Settings > Playback > Video quality > Best
+    c.md: BROKEN
+      c.md:5: stuck at "Autoplay previews" in: Turn off Autoplay previews.
+        Web (all plans): not found in Settings > Playback
+          only in the menus of: TV
+    By item:
+      TV, "Viewing": probably renamed to: Settings > Preferences
+        1 article: a.md
+      TV, "Auto": only offered on: Premium
+        1 article: b.md
+      TV, "Auto": probably renamed to: Settings > Playback > Video quality > Best
+        1 article: b.md
+      Web, "Autoplay previews": only in the menus of: TV
+        1 article: c.md
+    3 broken, 0 mended, 0 already failing, 0 unaffected
+    """
+  articles = [
+    in_settings("your TV", "Viewing"),
+    "## On your TV\n\n1. Go to **Settings > Playback > Video quality**.\n2. Choose **Auto**.\n",
+    in_settings("the web", "Playback"),
+  ]
+  menu_text = tv_and_web
+    .replace("Auto\n", "Best | plans: Premium\n")
+    .replace("Viewing", "Preferences")
+    .replace("Autoplay previews\n      Language", "Trailers\n      Data saver\n      Language")
+  expect_report(articles, 1, printed, menu_text, earlier: tv_and_web)
 }

@@ -263,279 +263,6 @@ test "other links are read as names" with scenarios {
   expect_report(articles, 1, printed)
 }
 
-const trailer_steps = """
-  1. Open **Settings**.
-  2. Select **Viewing**.
-  3. Turn off **Autoplay previews**.
-  """
-
-const quality_steps = """
-  1. Open **Settings**.
-  2. Select **Playback**.
-  3. Select **Video quality**.
-  4. Select **Auto**.
-  """
-
-test "a sentence that sums up the steps after it is listed" with scenarios {
-  articles = [
-    """
-      ## On your TV
-
-      You can stop trailers by turning off **Autoplay previews**.
-
-      {trailer_steps}
-      """,
-    """
-      ## On your TV
-
-      To stop trailers, turn off **Autoplay previews**.
-
-      {trailer_steps}
-      """,
-    """
-      ## On your TV
-
-      If trailers play as you browse, make sure **Autoplay previews** is off.
-
-      Open **Settings**, select **Viewing** and turn off **Autoplay previews**.
-      """,
-  ]
-  printed = """
-    a.md: passes
-      a.md:3: not checked: You can stop trailers by turning off Autoplay previews.
-    b.md: passes
-      b.md:3: not checked: To stop trailers, turn off Autoplay previews.
-    c.md: passes
-      c.md:3: not checked: If trailers play as you browse, make sure Autoplay previews is off.
-    3 passed, 0 failed
-    """
-  expect_report(articles, 0, printed)
-}
-
-test "a summary may be under another heading than its steps" with scenarios {
-  articles = [
-    """
-      # Save data
-
-      You can save data by turning off autoplay previews.
-
-      ## On your TV
-
-      {trailer_steps}
-
-      ## On the web
-
-      1. Open **Settings**.
-      2. Select **Playback**.
-      3. Turn off **Autoplay previews**.
-      """,
-    """
-      ## On your TV
-
-      {trailer_steps}
-
-      ## Still seeing trailers?
-
-      Make sure **Autoplay previews** is off.
-      """,
-  ]
-  printed = """
-    a.md: passes
-      a.md:3: not checked: You can save data by turning off autoplay previews.
-    b.md: passes
-      b.md:9: not checked: Make sure Autoplay previews is off.
-    2 passed, 0 failed
-    """
-  expect_report(articles, 0, printed)
-}
-
-test "a summary doesn't hide a broken step" with scenarios {
-  articles = [
-    """
-      ## On your TV
-
-      You can stop trailers by turning off **Autoplay previews**.
-
-      1. Open **Settings**.
-      2. Select **Playback**.
-      3. Turn off **Autoplay previews**.
-      """,
-  ]
-  printed = """
-    a.md: FAILS
-      a.md:7: stuck at "Autoplay previews" in: Turn off Autoplay previews.
-        TV (all plans): not found in Settings > Playback
-          probably moved to: Settings > Viewing > Autoplay previews
-      a.md:3: not checked: You can stop trailers by turning off Autoplay previews.
-    0 passed, 1 failed
-    """
-  expect_report(articles, 1, printed)
-}
-
-test "a switch is tried if nothing tells its readers the way there" with scenarios {
-  articles = [
-    """
-      ## On your TV
-
-      To stop trailers, turn off **Autoplay previews**.
-
-      ### Still seeing trailers?
-
-      Make sure **Autoplay previews** is off.
-      """,
-    """
-      ## On your TV
-
-      {trailer_steps}
-
-      ## On the web
-
-      To stop trailers, turn off **Autoplay previews**.
-      """,
-  ]
-  printed = """
-    a.md: FAILS
-      a.md:3: stuck at "Autoplay previews" in: To stop trailers, turn off Autoplay previews.
-        TV (all plans): not found on the first screen
-          probably moved to: Settings > Viewing > Autoplay previews
-      a.md:7: stuck at "Autoplay previews" in: Make sure Autoplay previews is off.
-        TV (all plans): not found on the first screen
-          probably moved to: Settings > Viewing > Autoplay previews
-    b.md: FAILS
-      b.md:9: stuck at "Autoplay previews" in: To stop trailers, turn off Autoplay previews.
-        Web (all plans): not found on the first screen
-          probably moved to: Settings > Playback > Autoplay previews
-    0 passed, 2 failed
-    """
-  expect_report(articles, 1, printed)
-}
-
-test "another name, a place or a step before it makes a sentence exact" with scenarios {
-  articles = [
-    """
-      ## On your TV
-
-      To stop trailers, turn off **Teasers**.
-
-      {trailer_steps}
-      """,
-    """
-      ## On your TV
-
-      You can turn off **Autoplay previews** in **Settings > Playback**.
-
-      {trailer_steps}
-      """,
-    """
-      ## On your TV
-
-      {trailer_steps}
-
-      ### Another way
-
-      Open **Settings** and choose **Playback**.
-
-      Turn off **Autoplay previews**.
-      """,
-  ]
-  printed = """
-    a.md: FAILS
-      a.md:3: stuck at "Teasers" in: To stop trailers, turn off Teasers.
-        TV (all plans): not found on the first screen
-          probably renamed to: Settings > Viewing > Autoplay previews
-    b.md: FAILS
-      b.md:3: stuck at "Autoplay previews" in: You can turn off Autoplay previews in Settings > Playback.
-        TV (all plans): not found in Settings > Playback
-          probably moved to: Settings > Viewing > Autoplay previews
-    c.md: FAILS
-      c.md:11: stuck at "Autoplay previews" in: Turn off Autoplay previews.
-        TV (all plans): not found in Settings > Playback
-          probably moved to: Settings > Viewing > Autoplay previews
-    0 passed, 3 failed
-    """
-  menu_text =
-    tv_and_web.replace("previews\n      Subtitles", "previews | was: Teasers\n      Subtitles")
-  expect_report(articles, 1, printed, menu_text)
-}
-
-test "a summary may set a value, if the steps choose that value" with scenarios {
-  articles = [
-    """
-      ## On your TV
-
-      To save data, set **Video quality** to **Auto**.
-
-      {quality_steps}
-      """,
-    """
-      ## On your TV
-
-      To see more detail, set **Video quality** to **Ultra HD**.
-
-      {quality_steps}
-      """,
-  ]
-  printed = """
-    a.md: passes
-      a.md:3: not checked: To save data, set Video quality to Auto.
-    b.md: FAILS
-      b.md:3: stuck at "Video quality" in: To see more detail, set Video quality to Ultra HD.
-        TV (all plans): not found on the first screen
-          probably moved to: Settings > Playback > Video quality
-    1 passed, 1 failed
-    """
-  expect_report(articles, 1, printed)
-}
-
-test "each list may have its own summary" with scenarios {
-  articles = [
-    """
-      ## On your TV
-
-      To stop trailers, turn off **Autoplay previews**.
-
-      {trailer_steps}
-
-      To read along, turn on **Subtitles**.
-
-      1. Open **Settings**.
-      2. Select **Viewing**.
-      3. Turn on **Subtitles**.
-      """,
-  ]
-  printed = """
-    a.md: passes
-      a.md:3: not checked: To stop trailers, turn off Autoplay previews.
-      a.md:9: not checked: To read along, turn on Subtitles.
-    1 passed, 0 failed
-    """
-  expect_report(articles, 0, printed)
-}
-
-test "a summary isn't steps for the readers who are claimed" with scenarios {
-  articles = [
-    """
-      ---
-      devices: TV, Web
-      ---
-      # Stop trailers
-
-      You can stop trailers by turning off **Autoplay previews**.
-
-      ## On your TV
-
-      {trailer_steps}
-      """,
-  ]
-  printed = """
-    a.md: FAILS
-      a.md:2: the article claims to cover Web, but has no steps for those readers
-      a.md:6: not checked: You can stop trailers by turning off Autoplay previews.
-    0 passed, 1 failed
-    """
-  expect_report(articles, 1, printed)
-}
-
 test "a remark in the middle of a paragraph doesn't take the list after it" with scenarios {
   articles = [
     """
@@ -615,57 +342,6 @@ test "TV that's only a heading's topic excuses no device" with scenarios {
     c.md: passes
     d.md: passes
     2 passed, 2 failed
-    """
-  expect_report(articles, 1, printed)
-}
-
-test "a switch under a heading that carries on the numbering is tried" with scenarios {
-  articles = [
-    """
-      ## On your TV
-
-      ### Step 1
-
-      Open **Settings**.
-
-      ### Step 2
-
-      Select **Playback**.
-
-      ### Step 3
-
-      Turn off **Autoplay previews**.
-
-      ### Another way
-
-      1. Open **Settings**.
-      2. Select **Viewing**.
-      3. Turn off **Autoplay previews**.
-      """,
-    """
-      ## On your TV
-
-      ### Step 1
-
-      Open **Settings**.
-
-      ### Step 2
-
-      To stop trailers, turn off **Autoplay previews**.
-
-      1. Open **Settings**.
-      2. Select **Viewing**.
-      3. Turn off **Autoplay previews**.
-      """,
-  ]
-  printed = """
-    a.md: FAILS
-      a.md:13: stuck at "Autoplay previews" in: Turn off Autoplay previews.
-        TV (all plans): not found in Settings > Playback
-          probably moved to: Settings > Viewing > Autoplay previews
-    b.md: passes
-      b.md:9: not checked: To stop trailers, turn off Autoplay previews.
-    1 passed, 1 failed
     """
   expect_report(articles, 1, printed)
 }

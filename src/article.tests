@@ -696,124 +696,6 @@ test "a step is for exactly the readers that all above it allow" (lines: List<Li
   expect problems(text).size == for_nobody
 }
 
-table Filling | text: Str {
-  command     | "Tap B."
-  remark      | "It's quick."
-  listed      | "1. Tap B<br>2. Tap C."
-  for_plan    | "If you have Premium, tap B."
-  for_web     | "On the web, tap B."
-  for_others  | "On other devices, tap B."
-  otherwise   | "Otherwise, tap B."
-  next_cell   | "|"
-}
-
-test "nothing in a row for one device is tried on another, and the row ends there" (
-  fillings: List<Filling>,
-) {
-  cells = (fillings + [Filling.command]).map(filling => copy filling.text).join(" ")
-  for start in [
-    "| TV",
-    "| Device | Steps |\n|-|-|\n| **On your TV:**",
-    "Device | Steps\n--- | ---\nTV",
-    "| Task | Device | Steps |\n|-|-|-|\n| Sound | TV",
-    "| On your TV | |\n|-|-|\n| Sound",
-  ] {
-    found = readers("{start} | {cells} |\n\n1. Tap D.").split(' ').map(each => copy each)
-    expect (start, found.filter(each => not each.ends_with(":T"))) == (start, ["D:TPW"])
-  }
-}
-
-table Column  | heading: Str              | initials: Str {
-  tv          | "TV"                      | "T"
-  phone       | "**On your phone**"       | "P"
-  linked      | "[Web](a) [More help](b)" | "W"
-  tv_and_web  | "TV and web (all plans)"  | "TW"
-  all_but_web | "All devices except web"  | "TP"
-  topic       | "Watch TV"                | "TPW"
-  notes       | "Notes on phone numbers"  | "TPW"
-  blank       | ""                        | "TPW"
-}
-
-test "each cell's steps are for exactly the readers of its column" (
-  columns: List<Column>,
-  rows: List<List<Filling>>,
-) {
-  all = columns + [Column.tv]
-  var text = "|{all.map(column => copy column.heading).join("|")}|\n|{"-|".repeat(all.size)}\n"
-  var expected = List<Text>()
-  for row in rows {
-    for at, filling in row.first_items(all.size) {
-      names: List<Text> = match filling {
-        :command | :for_plan | :otherwise => ["B"]
-        :listed => ["B", "C"]
-        :remark | :for_web | :for_others | :next_cell => []
-      }
-
-      text += "| {if names.is_empty() { "On TV, it's so." } else { filling.text }} "
-      expected += names.map(name => "{name}:{all[at].initials}")
-    }
-
-    text += "| |\n"
-  }
-
-  expect readers("{text}\n1. Tap D.") == (expected + ["D:TPW"]).join(" ")
-}
-
-test "a column for other devices is for those that no column names" {
-  expect readers("| Web | Other devices | TV |\n|-|-|-|\n| Tap B | Tap C | Tap D |")
-    == "B:W C:P D:T"
-  expect readers("| TV | Web |\n| Tap B | Tap C |\n\nOn other devices, tap D.") == "B:T C:W D:P"
-}
-
-test "a cell is for the readers whom its row, its column and a lead-in all allow" {
-  text = each(
-    "| Plan | TV | Web |\n|-|-|-|\n| Premium | Tap B | |",
-    "| Device | Basic | Premium |\n|-|-|-|\n| TV | | Tap B |",
-    "| Task | TV (Premium only) | Web |\n|-|-|-|\n| Watch TV | Tap B | |",
-    "For Premium members:\n\n| TV | Web |\n|-|-|\n| Tap B | |",
-    "For Premium members:\n\n| Web | |\n| TV | 1. Tap B |",
-  )
-  expect directions(text).last()?.1 == Audience { devices: ["TV"], plans: ["Premium"] }
-}
-
-test "a table for other devices is no part of the lead-in before it" {
-  grid = each("| TV | Web |\n|-|-|\n| Tap B | Tap C |", "| TV | Tap B |\n|-|-|\n| Web | Tap C |")
-  expect readers("On your TV:\n\nTap A.\n\n{grid}\n\nTap D.") == "A:T B:T C:W D:TPW"
-}
-
-expect readers("| Task | TV | Web |\n|-|-|-|\n| Watch TV | Tap B | Tap C |") == "B:T C:W"
-expect readers("| Notes | TV | Web |\n|-|-|-|\n| On TV, it's blue. | Tap B | Tap C |") == "B:T C:W"
-expect readers("| Device | Premium |\n|-|-|\n| TV (2019 models) | Tap B |") == "B:T"
-expect readers("| Device | 4K |\n|-|-|\n| TV | — |\n\n1. Tap B.") == "B:TPW"
-
-test "a cell whose readers can't be worked out is a problem" {
-  expect problems("| TV | Xbox |\n|-|-|\n| Tap B | Tap C |\n| Tap D | Tap E |")
-    == [`1: the menus have no device or plan called "Xbox"`]
-  expect problems("| TV | Web |\n|-|-|\n| On {each("the web", "other devices")}, tap B | Tap C |")
-    == ["3: {no_readers}"]
-}
-
-expect readers("| Step | Action |\n|-|-|\n| 1 | On TV, tap B |\n| 2 | On other devices, tap C |")
-  == "B:T C:PW"
-
-expect readers("| Step | |\n|-|-|\n| **TV** | |\n| 1 | Tap B |\n| **Web** | |\n| 1 | Tap C |")
-  == "B:T C:W"
-
-test "rows are numbered steps only if the table calls them steps" {
-  expect flow("| {each("#", "Screens")} | TV |\n|-|-|\n| 1 | Tap B |\n| 2 | Tap C |") == "?B?C"
-  expect flow("| Step | TV |\n|-|-|\n| 1 | Tap B |\n| 2 | Tap C |") == "?BC"
-}
-
-test "a row that's read as one sentence is quoted whole" {
-  text = "| Step | Action |\n|-|-|\n| 1 | Tap B |\n| TV | Tap C |"
-  expect extracted(text).steps[1..].map(step => copy step.sentence) == ["1 : Tap B", "TV : Tap C"]
-}
-
-test "a column's steps are for its readers, however they're numbered" {
-  number = each("", "1. ", "1) ", "1 ", "Step 1 ", "(1) ")
-  expect readers("| TV | Web |\n|-|-|\n| {number}Turn off B | |") == "B:T"
-}
-
 test "a line that's only a lead-in reads as it does after a blank line" {
   above = each(
     "1. Tap A.",

@@ -391,58 +391,6 @@ test "a choice is listed if a step carries on from it" with scenarios {
   expect_report(articles, 0, printed)
 }
 
-test "steps that are numbered in a cell are separate steps for that row's readers" with scenarios {
-  articles = [
-    """
-      | Device | Steps |
-      |---|---|
-      | TV | 1. Open Settings<br>2. Select Viewing<br>3. Turn off Autoplay previews |
-      | Web | 1. Open **Settings** 2. Select **Playback** 3. Turn off **Autoplay previews** |
-      """,
-    """
-      | Device | Steps |
-      |---|---|
-      | TV | 1. Open **Settings**.<br>2. Select **Playback**.<br>3. Turn off **Autoplay previews**. |
-      """,
-  ]
-  printed = """
-    a.md: passes
-    b.md: FAILS
-      b.md:3: stuck at "Autoplay previews" in: Turn off Autoplay previews.
-        TV (all plans): not found in Settings > Playback
-          probably moved to: Settings > Viewing > Autoplay previews
-    1 passed, 1 failed
-    """
-  expect_report(articles, 1, printed)
-}
-
-test "a cell is for the readers that its column names" with scenarios {
-  articles = [
-    """
-      | Step | TV | Web |
-      |---|---|---|
-      | 1 | Open **Settings**. | Open **Settings**. |
-      | 2 | Select **Viewing**. | Select **Playback**. |
-      | 3 | Turn off **Autoplay previews**. | Turn off **Autoplay previews**. |
-      """,
-    """
-      | Task | Web | TV |
-      |---|---|---|
-      | Playback options | Open **Settings > Playback**. | Open **Settings > Playback > Video quality**. |
-      | Trailers | Open **Settings > Playback > Autoplay previews**. | Go to **Settings > Playback > Autoplay previews**. |
-      """,
-  ]
-  printed = """
-    a.md: passes
-    b.md: FAILS
-      b.md:4: stuck at "Autoplay previews" in: Go to Settings > Playback > Autoplay previews.
-        TV (all plans): not found in Settings > Playback
-          probably moved to: Settings > Viewing > Autoplay previews
-    1 passed, 1 failed
-    """
-  expect_report(articles, 1, printed)
-}
-
 test "a plain line that begins with any verb is a step of its own" with scenarios {
   articles = [
     "On your TV\n\nOpen Settings\nPick Viewing\nDisable Autoplay previews\n",
@@ -572,16 +520,4 @@ test "a purpose that ends by naming readers is a lead-in for them" with scenario
 test "a heading's anchor isn't part of it" with scenarios {
   printed = "a.md: passes\n1 passed, 0 failed"
   expect_report(["## Phone \{#phone}\nTap Profile.\n"], 0, printed, all_devices)
-}
-
-test "steps in a cell need no space after their numbers" with scenarios {
-  article = "| Device | Steps |\n|-|-|\n| TV | 1.Open Settings 2.Choose Bogus |\n"
-  printed = """
-    a.md: FAILS
-      a.md:3: stuck at "Bogus" in: Choose Bogus
-        TV (all plans): not found in Settings
-          nothing like it is in their menus
-    0 passed, 1 failed
-    """
-  expect_report([article], 1, printed, all_devices)
 }

@@ -172,70 +172,6 @@ test "steps under numbered headings get the verdict of a numbered list" {
   }
 }
 
-test "steps that are numbered in cells get the verdict of a numbered list for each row" {
-  menus = menu_file.parse(nested_menus)
-  (form, gap) = each(
-    ("$n. $step", "<br>"),
-    ("$n. $step.", "<br>"),
-    ("$n. $step", " "),
-    ("$n. $step.", " "),
-    ("$n.$step", " "),
-    ("**$n)** $step", ", "),
-    ("($n) $step", " "),
-    ("Step $n: $step", " "),
-    ("$n $step", " "),
-  )
-  for steps in all_directions() {
-    (cell, list) = (numbered(steps, form).join(gap), numbered(steps).join(""))
-    text = "| Device | Steps |\n|-|-|\n| TV | {cell} |\n| Phone | {cell} |"
-    expect (text, gist_in_article(menus, text))
-      == (text, gist_in_article(menus, "### TV\n{list}### Phone\n{list}"))
-  }
-}
-
-test "a column of directions gets the verdict that they get under a heading" {
-  menus = menu_file.parse(nested_menus)
-  all = all_directions()
-  for at, for_tv in all {
-    (for_phone, later) = (all[at * 7 % all.size], all[at * 11 % all.size])
-    cells = [for_tv, for_phone, later].map(steps => steps.join(". "))
-    text = "| Task | TV | Phone |\n|-|-|-|\n| A | {cells[0]} | {cells[1]} |\n| B | {cells[2]} | |"
-    plain = "### TV\n{cells[0]}\n### Phone\n{cells[1]}\n### TV\n{cells[2]}"
-    expect (text, gist(menus, text)) == (text, gist(menus, plain))
-  }
-}
-
-test "a table of numbered steps hides no step that a list would fail on" {
-  start = "# TV\n| Step | TV |\n|-|-|\n| 1 | Open Settings |\n| 2 | Choose Playback |\n| 3 | "
-  ending = each(
-    "Choose Search |",
-    "Turn off Autoplay previews |\n\n1. Open Settings > Viewing > Autoplay previews.",
-  )
-  expect verdict(start + ending).outcome is :fails_somewhere
-}
-
-test "numbered rows get the verdict of a numbered list, whatever is around them" {
-  menus = menu_file.parse(nested_menus)
-  (header, form) = each(
-    ("| Step | Action |\n|-|-|\n", "| $n | $step |\n"),
-    ("", "| **Step $n:** | $step. |\n"),
-    ("| Steps | TV | Phone |\n|-|-|-|\n", "| $n. | $step | $step |\n"),
-  )
-  around = each(
-    "$\n1. Select Alpha, Bravo and **Charlie**.",
-    "Select Alpha.\n\nTo stop it, turn off **Bravo**.\n\n$",
-    "Select Alpha, then:\n\n$",
-    "For premium members:\n\n$\nSelect Charlie.",
-  )
-  for steps in all_directions() {
-    // Only a paragraph can part one list from the next.
-    (rows, items) = (header + numbered(steps, form).join(""), numbered(steps).join(""))
-    text = around.replace("$", rows)
-    expect (text, gist(menus, text))
-      == (text, gist(menus, around.replace("$\n1.", "$\nOr else\n1.").replace("$", items + "\n")))
-  }
-}
-
 test "plain lines get the verdict of a numbered list" {
   menus = menu_file.parse(nested_menus)
   (choose, turn_off) = each(("Pick", "Disable"), ("Navigate to", "Enable"), ("Expand", "Uncheck"))

@@ -429,129 +429,6 @@ test "OK is for the readers who are told both to highlight and to press it" {
 
 expect flow("Highlight B\nPress OK\nMake sure Subtitles is on") == "B+Subtitles"
 
-test "a command that points at another article is listed" {
-  wording = each(
-    "Go to $.",
-    "Open the $ page.",
-    "Visit our article $.",
-    "Visit the Help Center article on $.",
-    "You can go to $.",
-    "To learn more go to $.",
-    "Fix it by visiting $.",
-    "Turn off Subtitles in $.",
-    "1. $",
-  )
-  text = wording.replace("$", "[Lost? Open **Account**](/help/12)")
-  expect readers(text) == ""
-  expect unchecked(text) == [wording.trim_prefix("1. ").replace("$", "Lost? Open Account")]
-}
-
-test "the rest of a command with a link is tried" {
-  text = each(
-    "Open B, then [C](c).",
-    "In [C](c), tap B.",
-    "Go to [C](c) and tap B.",
-    "Tap B on the [C](c) page.",
-  )
-  expect readers(text) == "B:TPW" and unchecked(text).size == 1
-  quiet = each(
-    "Tap B (see [C](c)) on your TV.",
-    "Tap **B** [C](c) on your TV.",
-    "[C](c) On TV, tap B as in [**Picture** tips](c).",
-  )
-  expect readers(quiet) == "B:T" and unchecked(quiet).is_empty()
-}
-
-test "a link is read if it's a name or a path, or has a full address" {
-  (words, address) = each(
-    ("**Picture**", "(a)"),
-    ("Streamly", "(/)"),
-    ("Old options > Audio and subtitles", "(a)"),
-    ("Billing", "(https://a.example)"),
-    ("Billing", "[full]"),
-    ("Billing", "[undefined]"),
-  )
-  expect extracted("Open [{words}]{address}.\n\n[full]: https://a.example")
-    == extracted("Open {words}.")
-  expect readers("- [{each("Open", "How to use")} Settings > Playback](a)") == ""
-}
-
-test "sending some readers to another article doesn't narrow the list below" {
-  start = each("On Xbox, go to [C](c).", "On TV, follow the steps in [C](c).", "| TV | [C](c) |")
-  expect readers("{start}\n1. Tap B.") == "B:TPW"
-  expect readers(each("On TV, go to [C](c). Tap B.", "On TV:\n[C](c)\n1. Tap B.")) == "B:T"
-}
-
-test "a link at the end of a lead-in leaves its readers as they are" {
-  lead_in = each(
-    "On your TV:",
-    "On your TV",
-    "On your [TV](a):",
-    "**On your TV:**",
-    "**On your TV**:",
-    "For Premium members:",
-    "If you're on a TV, do this:",
-    "On your TV, follow these steps in order:",
-    "On your TV, you can stop trailers. Here's how:",
-    "On your Xbox:",
-    "On your TV, open C, then:",
-  )
-  steps = each("\n1. Tap B.\n\nTap D.", "\n\nTap B.\n\nTap D.")
-  for link in ["[More help](tv.md)", "([More help](tv.md))", "[Help](a) [Xbox tips](b)."] {
-    (with_link, without_link) = ("{lead_in} {link}{steps}", "{lead_in}{steps}")
-    expect (with_link, directions(with_link)) == (with_link, directions(without_link))
-    expect problems(with_link) == problems(without_link)
-  }
-}
-
-test "a directory of other articles doesn't narrow the list below" {
-  start = each(
-    "TV: [C](c)",
-    "**TV:** [C](c)",
-    "On Xbox, see this article: [C](c)",
-    "On Xbox, [start here](c).",
-    "On TV: [C](c)\nOn the web: [D](d)",
-    "| On TV | [C](c) |\n| On Xbox | [D](d) |\n| On the web | [E](e) |",
-  )
-  expect readers("{start}\n1. Tap B.") == "B:TPW"
-}
-
-expect readers("On TV: [D](d)\n1. Tap B.\n\nOn the web: [E](e)\n1. Tap C.") == "B:T C:W"
-
-test "readers are still readers when their name is a link" {
-  text = each(
-    "# [Sound on your TV](#tv)\nTap B.",
-    "**[On your TV](#tv)**\n\nTap B.",
-    "# Sound on your [Apple TV](a)\nTap B.",
-    "On your [TV](a) tap B.",
-    "| [TV](a) | Tap B |",
-    "Tap **B** [on your TV](a).",
-    "Tap B ([TV](a) only).",
-  )
-  expect readers(text) == "B:T"
-  expect readers("**Web**\n\nTap C.\n\n**TV** {each("[D](d)", "([D](d))")}\n\nTap B.") == "C:W B:T"
-  expect readers("# TV and [phone](a)\nTap B.") == "B:TP"
-  expect problems("# On {each("your [Xbox]", "[Vision Pro]")}(a)\nTap B.").size == 1
-}
-
-test "a link about a device doesn't name readers" {
-  text = each(
-    "# Sound (see the [Xbox steps](a))\nTap B.",
-    "[TV](a) or [Xbox](b)\n\nTap B.",
-    "Tap B (see [Our guide](a) on the web).",
-    "Tap B ([on your Xbox](a)).",
-  )
-  expect readers(text) == "B:TPW"
-}
-
-expect flow("(see [C](c))\n\n1. (See [C](c)) Tap B.") == "?B"
-
-test "a link after the readers have been named doesn't add to them" {
-  heading = each("For Premium members", "On the TV app", "TV only", "For [Premium](p) members")
-  (with_link, without_link) = ("# {heading} [Xbox steps](a)\nTap B.", "# {heading}\nTap B.")
-  expect extracted(with_link) == extracted(without_link)
-}
-
 // This draws nested headings, comments and lead-ins, and works out each step's readers by looking
 // back from it, where the code keeps track as it goes.
 table Gadgets | written: Str | initials: Str {

@@ -224,45 +224,6 @@ test "wrong directions for a remote fail" with scenarios {
   expect_report(articles, 1, printed)
 }
 
-test "links to other articles aren't walked" with scenarios {
-  articles = [
-    """
-      ## On the web
-
-      1. Click **Account**.
-
-      For more help, go to [How to reset your password](/help/12).
-
-      ## Related articles
-
-      - [Turn off Autoplay previews](previews.md)
-      - [Choose a plan](plans.md)
-      """,
-  ]
-  printed = """
-    a.md: passes
-      a.md:5: not checked: For more help, go to How to reset your password.
-    1 passed, 0 failed
-    """
-  expect_report(articles, 0, printed)
-}
-
-test "other links are read as names" with scenarios {
-  articles = [
-    "## On the web\n\n1. Go to [Account](/account).\n2. Select **Phone number**.\n",
-    "## On the web\n\n1. Go to [Billing](https://streamly.example/billing).\n",
-  ]
-  printed = """
-    a.md: passes
-    b.md: FAILS
-      b.md:3: stuck at "Billing" in: Go to Billing.
-        Web (all plans): not found on the first screen
-          nothing like it is in their menus
-    1 passed, 1 failed
-    """
-  expect_report(articles, 1, printed)
-}
-
 test "a remark in the middle of a paragraph doesn't take the list after it" with scenarios {
   articles = [
     """

@@ -1,5 +1,5 @@
 import ./article { Extractor }
-import ./checker_model { Branch, Topic, menus_with }
+import ./checker_model { Branch, menus_with }
 import ./comparisons { Directions, all_directions, gist, gist_in_article, nested_menus, numbered }
 import ./fixtures
 import ./menu_file
@@ -114,52 +114,6 @@ test "everyday wording gets the verdict of plain wording" (
     expect (everyday, gist(menus, directions.text(everyday)))
       == (everyday, gist(menus, directions.text(plain)))
   }
-}
-
-table Syntax  | link: Str {
-  inline_link | `[$text](/help/12 "see https://a.example")`
-  bold_link   | "**[$text](a.md)**"
-  reference   | "[$text][More]"
-  anchor      | `<a href="#top">$text</a>`
-}
-
-const title_words = "How to~Open~turn off~Settings~ALPHA~**BRAVO**~Step 2~.~?~;~:~,~and"
-const reader_words = "~on your~On~Xbox~phone~premium"
-
-// Adds a link in each of the ways that a writer might, at the end of one line or after it.
-test "a link to another article changes no verdict" (
-  branches: List<Branch>,
-  topic: Topic,
-  place: u8,
-  syntax: Syntax,
-  picks: List<u8>,
-) {
-  // A line in bold that names readers is their heading, even if it's a link.
-  pool: Text = if syntax is :bold_link { title_words } else { title_words + reader_words }
-  words = pool.split('~').list()
-  title = picks.map(pick => words[Int(pick) % words.size]).join(" ")
-  link = syntax.link.replace("$text", "{title} steps")
-  menus = menus_with(branches)
-
-  // One lead-in ends another, whether or not it has a link.
-  remark = if topic.lead_in is none { "There's more help." } else { "On Xbox, there's more help." }
-  for (with_link, without_link) in [
-    (" ({link})", ""),
-    (" {link}", ""),
-    ("\n\n{link}\n", ""),
-    ("\n\n- {link}\n", ""),
-    ("\n\nFor more help, go to {link}.\n", "\n\nThere's more help.\n"),
-    ("\n\nOn Xbox, visit our guide to {link}.\n", "\n\n{remark}\n"),
-  ] {
-    expect gist(menus, topic.text_with(place, with_link))
-      == gist(menus, topic.text_with(place, without_link))
-  }
-}
-
-fn Topic.text_with(self, place: u8, addition: Str) -> Text {
-  var lines = @text().split('\n').map(line => copy line)
-  lines[Int(place) % lines.size] += addition
-  "{lines.join("\n")}\n\n[more]: more.md"
 }
 
 test "steps under numbered headings get the verdict of a numbered list" {

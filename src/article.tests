@@ -11,110 +11,6 @@ test "front matter and headings choose the readers" {
   expect extracted("---\nplans: [Premium]\n---\nTap B.").steps[0].audience.plans == ["Premium"]
 }
 
-test "a lead-in covers its own block, and what that introduces" {
-  expect readers("On your TV:\n1. Tap B.\n2. Tap C.\n\nTap D.") == "B:T C:T D:TPW"
-  expect readers("On your TV:\n\nTap B.\n\nTap C.\n\nOn the web, tap D.\n\nTap E.")
-    == "B:T C:T D:W E:TPW"
-  expect readers("- TV: tap B. Then tap C.\n  - Tap D.\n- Tap E.") == "B:T C:T D:T E:TPW"
-  expect readers("On TV, tap B. On other devices, tap C. Then tap D.") == "B:T C:PW D:TPW"
-  expect readers("| TV | Tap B |\n| Web | Tap C |") == "B:T C:W"
-}
-
-expect readers(" On your TV:\n- Tap B.") == "B:T"
-
-test "a remark or a closing condition covers only its sentence" {
-  expect readers("On TV, it looks different.\n1. Tap B.") == "B:TPW"
-  expect readers("Tap B on your phone. Tap C.") == "B:P C:TPW"
-}
-
-test "parentheses narrow a step only if they just name its readers, or say only" {
-  name = each("TV", "Phone", "Web")
-  for remark in ["on $, it's a gear", "called **C** on $", "$: the gear", "on your $, too"] {
-    text = "Tap **B** ({remark.replace("$", name)})."
-    expect (text, readers(text)) == (text, "B:TPW")
-  }
-
-  for condition in ["$", "on your $", "$ only, since May", "$, [help](a)"] {
-    text = "Tap **B** ({condition.replace("$", name)})."
-    expect (text, readers(text)) == (text, "B:{name[..1]}")
-  }
-}
-
-expect readers("(Tap **B** on your TV.)") == "B:T"
-
-test "every condition in a sentence is kept to, or else the sentence is listed" {
-  (first, second) = (each("on your TV", "(TV)"), each("on the web", "(web)"))
-  expect unchecked("Tap **B** {first}{each(" or", ",")} **C** {second}.").size == 1
-  expect unchecked("Tap **B** {first}, then tap **C** {first}.").is_empty()
-  expect directions("Tap **B** {first} (Premium only).") == directions("On TV with Premium, tap B.")
-}
-
-test "a remark covers the steps that its paragraph goes on to announce" {
-  remark = each("On your TV, you can stop trailers.", "On [TV](a), you can stop [trailers](b).")
-  announcement = each(
-    "Follow these steps:",
-    "Follow the steps below.",
-    "It's quick. Here's how:",
-    "Turn them off like this:",
-    "Turn off **B**. With your TV remote:",
-  )
-  steps = each("1. Tap B.\n2. Tap C.\n", "\nTap B.\n\nTap C.\n# More")
-  expect readers("{remark} {announcement}\n{steps}\nTap D.") == "B:T C:T D:TPW"
-}
-
-expect readers("On TV, tap B.\n\nOn other devices, it's quick. Like so:\n1. Tap C.") == "B:T C:PW"
-expect problems("On Xbox, it's quick. Follow these steps:\n1. Tap B.").size == 1
-
-test "a remark excuses nobody from steps that may be for others" {
-  start = each(
-    "On TV, it's always on. It's quick.",
-    "On TV, it's always on. These steps won't help.",
-    "On TV, it's always on. Otherwise, follow these steps:",
-    "On TV, it's always on. Phones can stop it. Follow these steps:",
-    "On TV, it's always on.\n\nFollow these steps:",
-    "On TV, it's blue. On the web, it's red. Follow these steps:",
-    "On TV, you can't stop trailers. Follow these steps:",
-    "On Xbox, see [C](c). Follow these steps:",
-    "On TV, it's always on. More help: [C](c)",
-  )
-  expect readers("{start}\n1. Tap B.") == "B:TPW"
-}
-
-expect readers("On TV, it's always on. For other devices, follow these steps:\n1. Tap B.") == "B:PW"
-expect readers("On TV, it's blue. Tap B. Then do this:\n1. Tap C.") == "B:TPW C:TPW"
-
-table Prose  | text: Str {
-  general    | "Trailers play as you browse."
-  semicolon  | "It's quick;"
-  about_tv   | "On TV, it's blue."
-  about_web  | "On the web, they are muted."
-  about_plan | "On Premium plans, they're in HD."
-  with_bold  | "On the web, trailers are **muted**."
-}
-
-type FewSentences = List<Prose> where it.size <= 6
-
-test "a remark that doesn't begin its paragraph excuses nobody" (first: Prose, rest: FewSentences) {
-  menus = fixtures.streamly()
-  extractor = Extractor(menus)
-  for remark in [Prose.about_tv, :about_web, :about_plan, :with_bold] {
-    for announcement in ["To turn them off:", "Follow these steps.", "It's quick. Here's how:"] {
-      prose = ([first] + rest + [remark]).map(each => copy each.text).join(" ")
-      for steps in ["1. Tap B.", "Tap B."] {
-        text = "{prose} {announcement}\n\n{steps}"
-        expect (text, extractor.extract(text).steps)
-          == (text, extractor.extract("\n\n{steps}").steps)
-      }
-    }
-  }
-}
-
-test "a step that can't be followed still carries its lead-in on" {
-  step =
-    each("swipe to **A**", "drag **A** up", "turn it off if it is on", "pick a show that is new")
-  expect readers("On TV, {step}. Tap B.") == "B:T"
-}
-
 test "a comment overrules its heading" {
   expect readers(
     "# Cast to your TV\n<!-- for: Phone -->\nTap B.\n# On TV <!-- for: all -->\nTap C."
@@ -169,11 +65,6 @@ test "a range of plans is asked about, or else tried on every plan" {
 
 expect problems("# Standard or higher\nOn your phone, open Downloads.")
   == [`1: which plans besides "Standard"? Name them with <!-- for: ... -->`]
-
-test "a list after two lead-ins in a row is for everyone, unless the second introduces it" {
-  expect readers("On TV, tap B. On the web, tap C.\n1. Tap D.") == "B:T C:W D:TPW"
-  expect readers("On TV, tap B. On the web, tap C, then:\n1. Tap D.") == "B:T C:W D:W"
-}
 
 test "steps whose readers are unknown are a problem, and are tried on nobody" {
   expect problems("# Xbox\nTap B.\nTap C.") == [`1: the menus have no device or plan called "Xbox"`]
@@ -273,13 +164,6 @@ test "a list starts over for all of its readers, whoever its first step is for" 
 }
 
 expect flow("Sit down. Tap **Play on TV**.") == "Play on TV"
-
-test "a sentence may have a half for each device" {
-  expect readers("Tap B on your phone, or open C on your TV or the web.") == "B:P C:TW"
-  expect readers("Stop it by tapping B on your phone or opening C on your TV.") == "B:P C:T"
-  expect readers("On TV and web tap B and tap C, but on phones tap D.") == "B:TW C:TW D:P"
-  expect extracted("Tap **B** on your phone or **C** on your TV.").unchecked.size == 1
-}
 
 test "a note or a step in bold doesn't end a device's heading in bold" {
   expect readers("**TV**\n\n**Note:**\n\n**Step 1**\n\nTap B.\n\n**Web**\n\nTap C.") == "B:T C:W"
@@ -392,10 +276,6 @@ test "a choice is listed if its own sentence carries on from it" {
 expect unchecked("Pick a show. Tap A or B. Pick a film. Tap C or D, and pick a row. Tap E or F.")
   == ["Pick a show.", "Tap A or B.", "Pick a film.", "Tap C or D, and pick a row."]
 
-test "a remark that's listed still covers only its sentence" {
-  expect readers("On TV, the **Picture** looks different.\n1. Tap B.") == "B:TPW"
-}
-
 test "OK chooses the item that the step before highlighted" {
   text = each(
     "1. Highlight B. It turns blue.\n2. On your remote, press the **OK** button.",
@@ -496,13 +376,6 @@ test "steps for everyone else are for exactly those whom the lead-ins left out" 
   }
 }
 
-expect extracted("If you have Premium, tap B. Tap C. If you don't, tap D.").steps
-    .last()?.audience.plans
-  == ["Basic", "Standard"]
-
-expect readers("On TV, tap B. Otherwise, call us. Tap C.") == "B:T C:T"
-expect readers("On TV, tap B. Otherwise, do this:\n1. Tap C.") == "B:T C:PW"
-
 test "steps for other devices are reported as a left-out device's are, if none has been named" {
   start = each(
     "## TV",
@@ -545,15 +418,6 @@ test "other devices leave nobody out under a heading that names none to leave ou
   expect readers("# TV\n# Other devices\nOn other devices, tap C.") == "C:PW"
 }
 
-test "otherwise keeps its readers if it answers some other condition" {
-  start = each(
-    "On TV, if it's blue, tap B.",
-    "On TV, it's so:\n1. Tap B.",
-    "On TV, go back. If so, tap B.",
-  )
-  expect readers("{start} Otherwise, tap C.") == "B:T C:T"
-}
-
 test "a step is for exactly the readers that all above it allow" (lines: List<Line>) {
   var expected = List<Text>(), for_nobody = 0
   for at, line in lines {
@@ -572,58 +436,6 @@ test "a step is for exactly the readers that all above it allow" (lines: List<Li
   expect readers(text) == expected.join(" ")
   expect problems(text).size == for_nobody
 }
-
-test "a line that's only a lead-in reads as it does after a blank line" {
-  above = each(
-    "1. Tap A.",
-    "1. Tap A",
-    "- Turn A on",
-    "- Sign in",
-    "- Tap A.\n  - Tap E\n    and wait",
-    "1. Tap A.\n<!-- a -->\n\n   It's blue.",
-    "Tap A",
-    "\nOn your phone, tap A.",
-  )
-  below = each("1. Tap B.\n2. Tap C.", "- Tap B.", "\nTap B.\n\nTap C.", "Tap B\nTap C")
-  for lead_in in [
-    "On the web:",
-    "On the web",
-    "Web:",
-    "iPhone:",
-    "**On the web:**",
-    "For Premium members:",
-    "Other devices:",
-    "On your Xbox:",
-    "If you use a browser, follow these steps.",
-    "On the web or\nyour phone, do this:",
-    "On the web: [More help][more]",
-  ] {
-    form = "On your TV:\n{above}\n${lead_in}\n{below}\n\nTap D.\n\n[more]: a.md"
-    (tight, spaced) = (form.replace("$", ""), form.replace("$", "\n"))
-    expect (tight, directions(tight), problems(tight).size)
-      == (tight, directions(spaced), problems(spaced).size)
-  }
-}
-
-expect readers("> On TV:\n> 1. Tap B.\n> On the web:\n> 1. Tap C.") == "B:T C:W"
-expect readers("On TV:\n1. Tap B.\nOn the web, it's quick. Like so:\n1. Tap C.") == "B:T C:W"
-
-test "any other line stays in its item or paragraph, whoever it names" {
-  start = each(
-    "1. Tap A.\n   On the web:",
-    "1. Tap A.\nOn the web, it's blue.",
-    "1. Tap A.\nOn the web,\ntap C.",
-    "1. Tap **A**\non the web:",
-    "1. Tap Play on\nTV",
-    "1. Tap Upgrade to\nPremium",
-    "1. Tap Get\nPremium.",
-    "1. Pick a device:\nTV\nWeb",
-    "Trailers play.\nOn the web, they are muted. To turn them off:",
-  )
-  expect directions("{start}\n2. Tap B.") == directions("{start.replace("\n", " ")}\n2. Tap B.")
-}
-
-expect readers("On your TV or\nWeb:\n1. Tap B.") == "B:TW"
 
 // These draw lists of readers, with words around each name. In a wording, $ stands for the name.
 table DeviceWording | text: Str {

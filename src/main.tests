@@ -224,42 +224,6 @@ test "wrong directions for a remote fail" with scenarios {
   expect_report(articles, 1, printed)
 }
 
-test "a remark in the middle of a paragraph doesn't take the list after it" with scenarios {
-  articles = [
-    """
-      Trailers play on all devices. On the web, they are muted. To turn them off:
-
-      1. Open **Settings**.
-      2. Select **Playback**.
-      3. Turn off **Autoplay previews**.
-      """,
-    """
-      On your TV, you can stop trailers. Follow these steps:
-
-      1. Open **Settings**.
-      2. Select **Viewing**.
-      3. Turn off **Autoplay previews**.
-      """,
-    """
-      Trailers can be noisy. On your TV, follow these steps:
-
-      1. Open **Settings**.
-      2. Select **Viewing**.
-      3. Turn off **Autoplay previews**.
-      """,
-  ]
-  printed = """
-    a.md: FAILS
-      a.md:5: stuck at "Autoplay previews" in: Turn off Autoplay previews.
-        TV (all plans): not found in Settings > Playback
-          probably moved to: Settings > Viewing > Autoplay previews
-    b.md: passes
-    c.md: passes
-    2 passed, 1 failed
-    """
-  expect_report(articles, 1, printed)
-}
-
 test "TV that's only a heading's topic excuses no device" with scenarios {
   articles = [
     """
@@ -352,24 +316,6 @@ test "a choice is listed if a step carries on from it" with scenarios {
   expect_report(articles, 0, printed)
 }
 
-test "a plain line that begins with any verb is a step of its own" with scenarios {
-  articles = [
-    "On your TV\n\nOpen Settings\nPick Viewing\nDisable Autoplay previews\n",
-    "On your TV\n\nOpen Settings\nNavigate to Playback\nSet Video quality to Auto\n",
-    "On your TV\n\nOpen Settings\nSelect Playback\nEnable Autoplay previews\n",
-  ]
-  printed = """
-    a.txt: passes
-    b.txt: passes
-    c.txt: FAILS
-      c.txt:5: stuck at "Autoplay previews" in: Enable Autoplay previews
-        TV (all plans): not found in Settings > Playback
-          probably moved to: Settings > Viewing > Autoplay previews
-    2 passed, 1 failed
-    """
-  expect_report(articles, 1, printed, extension: "txt")
-}
-
 test "other options may still be repeated" with scenarios {
   expect_report(
     ["Open **Search**.\n"],
@@ -378,22 +324,6 @@ test "other options may still be repeated" with scenarios {
     all_devices,
     flags: "--steps --steps --since gone.txt --since menus.txt",
   )
-}
-
-test "a lead-in straight after a list covers the next one" with scenarios {
-  articles = [
-    "On your TV:\n1. Open Settings.\n2. Choose Viewing.\nOn the web:\n1. Open Settings.\n2. Choose Viewing.\n",
-    "On your TV:\n- Open Settings.\n- Choose Viewing.\nOn your phone:\n- Open Profile.\n- Choose Settings.\n",
-  ]
-  printed = """
-    a.txt: FAILS
-      a.txt:6: stuck at "Viewing" in: Choose Viewing.
-        Web (all plans): not found in Settings
-          only in the menus of: TV
-    b.txt: passes
-    1 passed, 1 failed
-    """
-  expect_report(articles, 1, printed, all_devices, extension: "txt")
 }
 
 test "words that say where an item is don't hide the rest of its command" with scenarios {

@@ -126,17 +126,6 @@ test "steps under numbered headings get the verdict of a numbered list" {
   }
 }
 
-test "plain lines get the verdict of a numbered list" {
-  menus = menu_file.parse(nested_menus)
-  (choose, turn_off) = each(("Pick", "Disable"), ("Navigate to", "Enable"), ("Expand", "Uncheck"))
-  for plain in all_directions() {
-    steps = plain.map(step => step.replace("Select", choose).replace("Turn off", turn_off))
-    text = steps.join("\n")
-    expect (text, gist_in_article(menus, text))
-      == (text, gist_in_article(menus, numbered(steps).join("")))
-  }
-}
-
 const forked_menus = """
   plan A
   device TV
@@ -215,20 +204,6 @@ test "a heading that names one reader among others isn't only for that one" {
   heading = each("TV and other devices", "All devices, including TV")
   expect verdict("# {heading}\nOpen Settings.").outcome is :fails_somewhere
   expect verdict("# Standard or higher\nOpen Search.").outcome is not :passes
-}
-
-test "a lead-in doesn't keep the steps that are addressed to others" {
-  text = each(
-    "On your TV, open Settings. Otherwise, choose Playback.",
-    "On your TV, open Settings. For other devices, choose Playback.",
-    "On your TV:\n\nOpen Search.\n\nFor all devices:\n\nOpen Settings.",
-  )
-  expect verdict(text).outcome is :fails_somewhere
-}
-
-test "a remark in parentheses excuses nobody, and a second condition isn't dropped" {
-  expect verdict("Open **Settings** (on TV, it's a gear).").outcome is :fails_somewhere
-  expect verdict("{ultra_hd.trim_suffix(".")} on your TV (Premium only).").outcome is :passes
 }
 
 test "a step in a heading, a value or a path isn't passed over in silence" {

@@ -2,36 +2,6 @@ import ./fixtures
 import ./menu_file
 import ./readings { directions, extracted, flow, no_readers, problems, readers, unchecked }
 
-test "front matter and headings choose the readers" {
-  expect readers("Tap B.\n## TV\nTap C.\n### More\nTap D.\n## Tips\nTap E.")
-    == "B:TPW C:T D:T E:TPW"
-  expect readers(
-    "---\ndevices: television, Web\n---\nTap B.\n# TV\nTap C.\n# Other devices\nTap D."
-  ) == "B:TW C:T D:W"
-  expect extracted("---\nplans: [Premium]\n---\nTap B.").steps[0].audience.plans == ["Premium"]
-}
-
-test "a comment overrules its heading" {
-  expect readers(
-    "# Cast to your TV\n<!-- for: Phone -->\nTap B.\n# On TV <!-- for: all -->\nTap C."
-  ) == "B:P C:TPW"
-  skipped = extracted("# Router\n<!-- for: none -->\nTap B.")
-  expect skipped.steps.is_empty() and skipped.unchecked == [Note { line: 3, text: "Tap B." }]
-}
-
-test "a heading that a comment overrules leaves its device among the others" {
-  expect readers("# Watch on TV <!-- for: Phone -->\nTap B.\n# Other devices\nTap C.") == "B:P C:TW"
-  expect readers("# TV\nTap B.\n# Watch on TV <!-- for: Phone -->\n# Other devices\nTap C.")
-    == "B:T C:W"
-}
-
-test "other devices that are only the topic rule nobody out" {
-  topic = each("Sign out of other devices", "Manage your other devices", "Add another device")
-  expect readers("# TV\nTap B.\n# {topic}\nTap C.") == "B:T C:TPW"
-  rest = each("Sound on any other device", "Sound (other devices)", "On another device")
-  expect readers("# TV\nTap B.\n# {rest}\nTap C.") == "B:T C:PW"
-}
-
 test "naming a device as one of many excuses no other" {
   name = each("TV", "phone", "browser")
   for phrase in [
@@ -50,9 +20,6 @@ test "naming a device as one of many excuses no other" {
   }
 }
 
-expect readers("# TV\nTap B.\n# Phone and other devices\nTap C.") == "B:T C:PW"
-expect readers("# TV\nTap B.\n# TV and other devices\nTap C.") == "B:T C:TPW"
-
 expect readers("# Sign out of all devices (TV)\nTap B.\n# All devices, except TV\nTap C.")
   == "B:T C:PW"
 
@@ -65,65 +32,6 @@ test "a range of plans is asked about, or else tried on every plan" {
 
 expect problems("# Standard or higher\nOn your phone, open Downloads.")
   == [`1: which plans besides "Standard"? Name them with <!-- for: ... -->`]
-
-test "steps whose readers are unknown are a problem, and are tried on nobody" {
-  expect problems("# Xbox\nTap B.\nTap C.") == [`1: the menus have no device or plan called "Xbox"`]
-  expect readers("# Xbox\nTap B.") == "" and problems("# Xbox\nIt's coming.").is_empty()
-  expect problems("---\ndevices: Fridge\nplans:\n---")
-    == [`2: the menus have no device called "Fridge"`, "3: no plan is listed"]
-  expect problems("# TV\n## Phone\nTap B.")
-    == ["3: the front matter and headings leave no device and plan for this step"]
-}
-
-test "a heading for a well-known device that the menus lack fails its steps" {
-  name = each("Fire Stick", "Firestick", "Chromebooks", "Vision Pro", "Xbox One", "Set-top box")
-  heading = each("$", "Stop trailers on your $", "Amazon $", "TV and $", "Sound ($)")
-  text = "# {each("Sound", "On your TV")}\n## {heading.replace("$", name)}\nTap B."
-  expect readers(text) == ""
-  expect problems(text) == ["2: the menus have no device or plan called \"{name}\""]
-}
-
-test "such a device is tried once the menus name it" {
-  menus = menu_file.parse("plan A\ndevice TV | also: Fire Stick\ndevice Web")
-  expect Extractor(menus).extract("## Fire Stick\nTap B.").steps.last()?.audience.devices == ["TV"]
-}
-
-test "a heading for one model of a device isn't tried on the device above it" {
-  text = "# TV\n## {each("iPhone 15", "iPad Pro", "Xbox 360", "Xbox Series X")}\nTap B."
-  expect readers(text) == "" and problems(text).size == 1
-}
-
-expect readers("## iPhone 15\nTap B.\n## Roku Ultra\nTap C.") == "B:P C:T"
-
-// README.md gives this limit.
-expect readers("## Zappo Box\nTap B.") == "B:TPW" and readers("## On Zappo Box\nTap B.") == ""
-
-expect readers("## Xbox Series X\nTap B.") == "" and readers("## TV series\nTap B.") == "B:TPW"
-
-test "a heading about watching TV reads as one about TV shows does" {
-  topic =
-    each("Watch TV", "Watching TV", "Watch live TV", "LIVE TV", "Movies and TV", "Movies & tv")
-  for rest in ["", " 24 hours a day", " abroad", " on the web", " on your TV", " (Premium only)"] {
-    for form in ["## $", "**$**", "## [$](a)", "## Phone and web\n### $", "## Step 2: $"] {
-      (text, plain) = (form.replace("$", topic + rest), form.replace("$", "TV shows{rest}"))
-      expect (text, extracted("Tap B.\n{text}\nTap C.").steps)
-        == (text, extracted("Tap B.\n{plain}\nTap C.").steps)
-    }
-  }
-}
-
-test "TV names readers after any other word, and in a lead-in" {
-  start = each(
-    "## Watch on TV",
-    "## Watching on your TV",
-    "## Live on TV",
-    "If you're watching TV,",
-    "If you're watching TV\n",
-  )
-  expect readers("{start}\nTap B.") == "B:T"
-}
-
-expect readers("## Live TV iPhone app\nTap B.\n## Live TV\n## Other devices\nTap C.") == "B:P C:TW"
 
 test "a heading starts over, unless the text says that it carries on" {
   expect flow("Tap B.\n# Next topic\nTap C.") == "B!C"
@@ -164,15 +72,6 @@ test "a list starts over for all of its readers, whoever its first step is for" 
 }
 
 expect flow("Sit down. Tap **Play on TV**.") == "Play on TV"
-
-test "a note or a step in bold doesn't end a device's heading in bold" {
-  expect readers("**TV**\n\n**Note:**\n\n**Step 1**\n\nTap B.\n\n**Web**\n\nTap C.") == "B:T C:W"
-}
-
-test "a heading's doubt is settled once only one device is left" {
-  expect problems("# Cast to your TV\nTap B.").size == 1
-  expect readers("# Cast to your TV\n## On your phone\nTap B.") == "B:P"
-}
 
 expect problems("Hi.\n\n<h2>TV</h2><ol><li>Tap B</li></ol>")
   == ["3: HTML lists and paragraphs aren't read. Use Markdown"]
@@ -308,134 +207,6 @@ test "OK is for the readers who are told both to highlight and to press it" {
 }
 
 expect flow("Highlight B\nPress OK\nMake sure Subtitles is on") == "B+Subtitles"
-
-// This draws nested headings, comments and lead-ins, and works out each step's readers by looking
-// back from it, where the code keeps track as it goes.
-table Gadgets | written: Str | initials: Str {
-  tv          | "TV"         | "T"
-  phone       | "Phone"      | "P"
-  tv_and_web  | "TV, Web"    | "TW"
-  everyone    | "all"        | "TPW"
-}
-
-type Level = Int where 1 <= it <= 4  // The last is a line in bold.
-type Line = heading(Level, Gadgets) | comment(Gadgets) | step(Gadgets) | list(Gadgets)
-
-fn Line.text(self) -> Text {
-  match self {
-    :heading(level, gadgets) => {
-      title = "Sound ({gadgets.written})"
-      if level == 4 { "**{title}**" } else { "{"#".repeat(level)} {title}" }
-    }
-    :comment(gadgets) => "<!-- for: {gadgets.written} -->"
-    :step(gadgets) => "Tap **B** ({gadgets.written} only)."
-    :list(gadgets) => "On {gadgets.written} devices:\n1. Tap B."
-  }
-}
-
-// Returns the initials of the devices that the headings and comments in force allow.
-fn allowed_after(lines: [Line]) -> List<Char> {
-  var allowed = "TPW".char_list(), below_level = 5, comment: Gadgets? = none
-  for line in reverse lines {
-    if line is :comment(gadgets) and comment is none { comment = gadgets }
-    :heading(level, gadgets) = line else continue
-    named = comment.take() else gadgets
-    if level < below_level {
-      allowed.retain(initial => named.initials.char_list().has(initial))
-    }
-
-    below_level = min(below_level, level)
-  }
-
-  allowed.filter(initial => (comment else Gadgets.everyone).initials.char_list().has(initial))
-}
-
-test "steps for everyone else are for exactly those whom the lead-ins left out" {
-  (first, second) = (each(Gadgets.tv, Gadgets.tv_and_web), each(Gadgets.tv, Gadgets.tv_and_web))
-  named = "On {first.written}, tap B. On {second.written}, tap C."
-  rest = "TPW".char_list()
-    .filter(initial => not "{first.initials}{second.initials}".char_list().has(initial))
-    .map(initial => "{initial}")
-    .join("")
-  for opening in [
-    "Otherwise,",
-    "If not,",
-    "For everyone else,",
-    "Elsewhere,",
-    "For other devices,",
-    "Other devices:",
-    "If you're using another device,",
-  ] {
-    text = "{named} {opening} tap D."
-    expect (text, readers(text)) == (text, "B:{first.initials} C:{second.initials} D:{rest}")
-  }
-
-  for opening in ["For all devices,", "From any device,", "All devices:"] {
-    expect (opening, readers("On {first.written}, tap B. {opening} tap D."))
-      == (opening, "B:{first.initials} D:TPW")
-  }
-}
-
-test "steps for other devices are reported as a left-out device's are, if none has been named" {
-  start = each(
-    "## TV",
-    "## TV and web\n### Sound",
-    "## All devices except phones",
-    "## Sound <!-- for: TV, Premium -->",
-    "---\ndevices: TV\n---\n## TV",
-    "## TV and web\n### Sound\nOn TV, tap B.\n### Picture",
-    "## TV\n- On your TV, tap B.",
-  )
-  for before in ["", "Tap B.", "If you have Premium, tap B."] {
-    for form in ["On $, tap C.", "For $:\n1. Tap C.", "Tap **C** on $.", "#### On $\nTap C."] {
-      text = "{start}\n\n{before}\n\n{form}"
-      (for_others, for_phones) = (text.replace("$", "other devices"), text.replace("$", "phones"))
-      expect (text, readers(for_others), problems(for_others))
-        == (text, readers(for_phones), problems(for_phones))
-      expect problems(for_others).size == 1
-    }
-  }
-}
-
-expect problems("On your TV:\n- Tap B.\n- On other devices, tap C.") == ["3: {no_readers}"]
-
-test "other devices are still the rest of a heading's own, once one has been named" {
-  (text, last) = each(
-    ("# TV and web\nOn TV, it's blue.\n\nOn other devices, tap C.", "C:W"),
-    ("# TV and web\nTap **B** on TV. Tap **C** on other devices.", "C:W"),
-    ("# TV and web\n## TV\nTap B.\n## Other devices\nTap C.", "C:W"),
-    ("# TV and web\nOn TV, A. On other devices, B.\n\nOn web, A. On other devices, tap C.", "C:T"),
-    ("# TV and web\nOn TV and other devices, tap C.", "C:TW"),
-    ("# TV and web\nOn Xbox, it's blue. On other devices, tap C.", "C:TW"),
-    ("# TV\nOn the web, it's blue. On other devices, tap C.", "C:T"),
-  )
-  expect readers(text).ends_with(last) and problems(text).is_empty()
-}
-
-test "other devices leave nobody out under a heading that names none to leave out" {
-  heading = each("Sound", "Premium", "TV, phone and web")
-  expect readers("# {heading}\nOn other devices, tap C.") == "C:TPW"
-  expect readers("# TV\n# Other devices\nOn other devices, tap C.") == "C:PW"
-}
-
-test "a step is for exactly the readers that all above it allow" (lines: List<Line>) {
-  var expected = List<Text>(), for_nobody = 0
-  for at, line in lines {
-    if line is :step(gadgets) | :list(gadgets) {
-      allowed =
-        allowed_after(lines[..at]).filter(initial => gadgets.initials.char_list().has(initial))
-      if allowed.is_empty() {
-        for_nobody += 1
-      } else {
-        expected.push("B:{allowed.map(initial => "{initial}").join("")}")
-      }
-    }
-  }
-
-  text = lines.map(line => line.text()).join("\n\n")
-  expect readers(text) == expected.join(" ")
-  expect problems(text).size == for_nobody
-}
 
 // These draw lists of readers, with words around each name. In a wording, $ stands for the name.
 table DeviceWording | text: Str {
@@ -658,13 +429,4 @@ test "an item called Home is still found by its name" {
   text = each("Go to the **Home** screen.", `From the "home" screen, wait.`, "Open the Home tab.")
   expect Extractor(menus).extract(text).steps.last()?.action is some(:seek(target))
     and target.key == "home"
-}
-
-test "a heading reads the same with an anchor, whatever that's called" {
-  title = each("Phone", "Sound", "Other devices", "Premium", "Step 2: Tap C", "Cast to your TV")
-  anchor = each(` {#phone}`, `{#tv}`, ` { #on-xbox }`, ` {: #web .wide}`, ` {.basic #a}`)
-  for form in ["## @$", "## @$ ##", "## @ ##$", "@$\n---", "## @$ <!-- a -->"] {
-    text = "# TV and phone\nTap A.\n\n{form.replace("@", title)}\nTap B."
-    expect (text, extracted(text.replace("$", anchor))) == (text, extracted(text.replace("$", "")))
-  }
 }

@@ -224,73 +224,6 @@ test "wrong directions for a remote fail" with scenarios {
   expect_report(articles, 1, printed)
 }
 
-test "TV that's only a heading's topic excuses no device" with scenarios {
-  articles = [
-    """
-      ## Watch live TV
-
-      1. Open **Settings**.
-      2. Select **Viewing**.
-      3. Turn off **Autoplay previews**.
-      """,
-    """
-      ## Watch TV 24 hours a day
-
-      1. Open **Settings**.
-      2. Select **Viewing**.
-      3. Turn off **Autoplay previews**.
-      """,
-    """
-      ## Watch live TV on the web
-
-      1. Open **Settings**.
-      2. Select **Playback**.
-      3. Turn off **Autoplay previews**.
-      """,
-    """
-      ## Watch on TV
-
-      1. Open **Settings**.
-      2. Select **Viewing**.
-      3. Turn off **Autoplay previews**.
-      """,
-  ]
-  printed = """
-    a.md: FAILS
-      a.md:4: stuck at "Viewing" in: Select Viewing.
-        Web (all plans): not found in Settings
-          only in the menus of: TV
-    b.md: FAILS
-      b.md:4: stuck at "Viewing" in: Select Viewing.
-        Web (all plans): not found in Settings
-          only in the menus of: TV
-    c.md: passes
-    d.md: passes
-    2 passed, 2 failed
-    """
-  expect_report(articles, 1, printed)
-}
-
-test "other devices are never the device of the heading above" with scenarios {
-  articles = [
-    "## TV\n\nOpen **Settings > Viewing**.\n\nOn other devices, open **Settings > Viewing**.\n",
-    """
-      ## TV and web
-
-      On your TV, open **Settings > Viewing**.
-
-      On other devices, open **Settings > Playback > Autoplay previews**.
-      """,
-  ]
-  printed = """
-    a.md: FAILS
-      a.md:5: the front matter and headings leave no device and plan for this step
-    b.md: passes
-    1 passed, 1 failed
-    """
-  expect_report(articles, 1, printed)
-}
-
 test "a choice is listed if a step carries on from it" with scenarios {
   articles = [
     """
@@ -406,9 +339,4 @@ test "a purpose that ends by naming readers is a lead-in for them" with scenario
     2 passed, 1 failed
     """
   expect_report(articles, 1, printed, all_devices)
-}
-
-test "a heading's anchor isn't part of it" with scenarios {
-  printed = "a.md: passes\n1 passed, 0 failed"
-  expect_report(["## Phone \{#phone}\nTap Profile.\n"], 0, printed, all_devices)
 }

@@ -50,3 +50,12 @@ pub fn verdict(text: Str) -> Verdict {
 }
 
 pub const ultra_hd = "Open Settings > Playback > Video quality > Ultra HD."
+
+// This draws nested headings, comments and lead-ins, and works out each step's readers by looking
+// back from it, where the code keeps track as it goes.
+pub table Gadgets | written: Str | initials: Str {
+  tv              | "TV"         | "T"
+  phone           | "Phone"      | "P"
+  tv_and_web      | "TV, Web"    | "TW"
+  everyone        | "all"        | "TPW"
+}

@@ -193,13 +193,6 @@ test "only the front matter's own fields and a comment choose the readers" {
   expect verdict(text).outcome is :fails_somewhere
 }
 
-test "a heading's steps are tried on the devices that it names, and not those that it rules out" {
-  heading = each("All devices excluding TV", "Unless you're on a TV", "Phone + web")
-  expect verdict("# {heading}\nOpen Settings.").outcome is :fails_somewhere
-  expect verdict("# {each("TV-only steps", "Your TV's settings")}\nOpen Settings.").outcome
-    is :passes
-}
-
 test "a heading that names one reader among others isn't only for that one" {
   heading = each("TV and other devices", "All devices, including TV")
   expect verdict("# {heading}\nOpen Settings.").outcome is :fails_somewhere

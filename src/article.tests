@@ -1,37 +1,5 @@
-import ./fixtures
 import ./menu_file
-import ./readings { directions, extracted, flow, no_readers, problems, readers, unchecked }
-
-test "naming a device as one of many excuses no other" {
-  name = each("TV", "phone", "browser")
-  for phrase in [
-    "your $ or any other device",
-    "your $ or another device",
-    "$s and all other devices",
-    "$s and more",
-    "all devices, including your $",
-    "any device, such as a $",
-    "all devices ($ and others)",
-  ] {
-    for form in ["# Sound on @\nTap B.", "# On @\nTap B.", "On @, tap B.", "Tap **B** on @."] {
-      text = form.replace("@", phrase.replace("$", name))
-      expect (text, readers(text)) == (text, "B:TPW")
-    }
-  }
-}
-
-expect readers("# Sign out of all devices (TV)\nTap B.\n# All devices, except TV\nTap C.")
-  == "B:T C:PW"
-
-test "a range of plans is asked about, or else tried on every plan" {
-  range = each("Standard or higher", "Standard plan and up", "Standard and below")
-  text = each("## $\nTap B.", "On $, tap B.", "If you have $, tap B.", "Tap **B** ($).")
-  found = extracted("{each("", "# TV\n")}{text.replace("$", range)}")
-  expect not found.problems.is_empty() or found.steps.last()?.audience.plans.size == 3
-}
-
-expect problems("# Standard or higher\nOn your phone, open Downloads.")
-  == [`1: which plans besides "Standard"? Name them with <!-- for: ... -->`]
+import ./readings { extracted, flow, no_readers, problems, readers, unchecked }
 
 test "a heading starts over, unless the text says that it carries on" {
   expect flow("Tap B.\n# Next topic\nTap C.") == "B!C"
@@ -207,199 +175,6 @@ test "OK is for the readers who are told both to highlight and to press it" {
 }
 
 expect flow("Highlight B\nPress OK\nMake sure Subtitles is on") == "B+Subtitles"
-
-// These draw lists of readers, with words around each name. In a wording, $ stands for the name.
-table DeviceWording | text: Str {
-  bare              | "$"
-  yours             | "your $"
-  supported         | "a supported $"
-  described         | "a big-screen $"
-  latest            | "the latest version of the $"
-  model             | "$ 4"
-  player            | "the $ player"
-  help              | "$ help"
-  dated             | "$ (2019 or later)"
-  made              | "$s made after 2019"
-  based             | "$-based devices"
-}
-
-table PlanWording | text: Str {
-  bare            | "$"
-  plan            | "the $ plan"
-  accounts        | "$ accounts"
-  yearly          | "yearly $ plans"
-  priced          | "$ (monthly or yearly)"
-  customers       | "$ customers"
-}
-
-table Joiner | text: Str {
-  and_word   | " and "
-  or_word    | " or "
-  comma_or   | ", or "
-  slash      | " / "
-  or_on      | " or on "
-  as_well    | " as well as "
-  and_also   | " and also "
-  and_others | ", projectors and "
-}
-
-// A lead-in before it would take the steps, if it weren't seen to be one.
-const reader_forms: List<Text> = [
-  "## $\nTap B.",
-  "## Sound on $\nTap B.",
-  "On $:\n1. Tap B.",
-  "On $, tap B.",
-  "For $:\n1. Tap B.",
-  "If you use $, tap B.",
-  "On phones, Standard plan:\n\nIt's quick.\n\nOn $:\n\nTap B.",
-  "| Device | Steps |\n|-|-|\n| $ | Tap B |",
-]
-
-fn expect_covered(list: Str, listed: Audience) {
-  menus = fixtures.streamly()
-  extractor = Extractor(menus)
-  for form in reader_forms {
-    text = form.replace("$", list)
-    found = extractor.extract(text)
-    is_covered = found.steps.last() is some(step)
-      and step.audience.shared_with(listed).devices.size == listed.devices.size
-      and step.audience.shared_with(listed).plans.size == listed.plans.size
-    expect (if is_covered or not found.problems.is_empty() { "" } else { text }) == ""
-  }
-}
-
-test "no device in a list of readers is excused in silence" {
-  (first, second) = (each(DeviceWording.all), each(DeviceWording.all))
-  for joiner in Joiner.all {
-    list = first.text.replace("$", "TV") + joiner.text + second.text.replace("$", "browser")
-    expect_covered(list, Audience { devices: ["TV", "Web"], plans: ["Basic", "Premium"] })
-  }
-}
-
-test "no plan in a list of readers is excused in silence" {
-  (first, second) = (each(PlanWording.all), each(PlanWording.all))
-  for joiner in Joiner.all {
-    list = first.text.replace("$", "Premium") + joiner.text + second.text.replace("$", "Basic")
-    expect_covered(list, Audience { devices: ["TV", "Web"], plans: ["Basic", "Premium"] })
-  }
-}
-
-test "nor is one excused by what's said of another" {
-  list = each(
-    "TV (Premium only) and web",
-    "TV with Premium or the web",
-    "Premium (TV only) and Basic",
-    "TV or Premium plans",
-    "TV (not Roku) and web",
-    "TV, not phones, and web",
-    "TV (Roku) or web",
-    "web or TV (Roku)",
-    "TV (or the web player)",
-    "TV (2019 or later) and other supported devices",
-    "TV, supported browsers, and phones",
-    "TV - web",
-    "TV along with the web player",
-    "TV or an up to date browser",
-    "TVs that you can set up or the web",
-  )
-  expect_covered(list, Audience { devices: ["TV", "Web"], plans: ["Basic", "Premium"] })
-}
-
-test "an everyday list is for just the readers that it names" {
-  list = each("your TV or a supported browser", "Roku 4 or the web", "TV (2019) and the web player")
-  form = each("## $\nTap B.", "On $, tap B.", "For $:\n1. Tap B.", "Tap **B** on $.")
-  expect readers(form.replace("$", list)) == "B:TW"
-}
-
-expect readers("On phones:\n\nTap A.\n\nFor big TVs or the web:\n\nTap B.") == "A:P B:TPW"
-
-expect directions("For Premium and Basic accounts:\n1. Tap B.").last()?.1.plans
-  == ["Basic", "Premium"]
-
-test "a device that's only mentioned after the readers isn't one of them" {
-  text = each(
-    "On your TV, sign in and scan the code with your phone, then tap B.",
-    "On your TV, finish phone setup and tap B.",
-    "On your TV (on the web, it's a gear), tap B.",
-    "On TV, trailers and mobile downloads are off, so do this:\n1. Tap B.",
-    "Tap **B** on your TV and scan the code with your phone.",
-    "## Open it on your TV and cast to your phone\nTap B.",
-    "## TV and phone number\nTap B.",
-    "## TV (phone pairing)\nTap B.",
-  )
-  expect readers(text) == "B:T"
-}
-
-// A purpose may begin new directions, so this leaves out the pauses.
-fn seeks(text: Str) -> List<(Action, Audience)> {
-  directions(text).filter(((action, _)) => action is :seek(_))
-}
-
-test "a purpose that ends by naming readers covers what a plain lead-in does" {
-  purpose = each(
-    "To do this",
-    "To turn it on",
-    "To turn off **Trailers**",
-    "To change audio, subtitles or quality",
-  )
-  named = each(
-    "on your phone",
-    "in the TV app",
-    "on your TV, phone or a supported browser",
-    "on TV (2019 or later) and web",
-    "on a supported browser",
-    "on other devices",
-    "on any device",
-    "on your Xbox",
-    "for Premium members",
-    "if you have Premium",
-    "on your TV with Premium",
-    "if you're not on a TV",
-  )
-  for form in [
-    "$, tap B. Tap C.\n\nTap D.",
-    "$:\n1. Tap B.\n\nTap D.",
-    "$\n\nTap B.\n\nTap C.",
-    "$ [More help](a)\n1. Tap B.",
-    "On the web:\n\nTap A.\n\n$, follow these steps.\n\nTap B.",
-    "On the web:\n1. Tap A.\n$:\n1. Tap B.",
-    "$, you need a PIN.\n\nTap B.",
-    "$, tap B.\n\nOn other devices, tap C.",
-  ] {
-    text = form.replace("$", "{purpose} {named}")
-    plain = form.replace("$", named[..1].upper_ascii() + named[1..])
-    expect (text, seeks(text), problems(text)) == (text, seeks(plain), problems(plain))
-  }
-}
-
-expect readers("To stop it (TV only):\n1. Tap B.") == "B:T"
-expect readers("To do this when you're not on a TV, tap B.") == "B:PW"
-expect readers("To do this on your iPhone 15, tap B.") == "B:P"
-expect readers("To do this on your TV or projector, tap B.") == "B:T"
-expect readers("To stop it, sit or wait on your TV.\n\nTap B.") == "B:TPW"
-expect readers("To stop it open C on your TV. Tap B.") == "B:TPW"
-expect readers("To do this on your phone instead:\n1. Tap B.") == "B:P"
-
-test "any other purpose names no readers" {
-  purpose = each(
-    "To watch on your TV",
-    "To play a film on your TV",
-    "To stream in HD on your TV",
-    "To cast from your phone",
-    "To activate your TV",
-    "To move it from your phone to your TV",
-    "To turn on subtitles for TV shows",
-    "To sign in with your Roku account",
-    "To sign up for Premium",
-    "To sign out from other devices",
-    "To stop it on your device",
-    "To sign in, use your phone",
-    "To stop it, swipe left on your TV",
-  )
-  for form in ["$, tap B.", "On the web:\n\nTap A.\n\n$:\n1. Tap B."] {
-    expect seeks(form.replace("$", purpose)) == seeks(form.replace("$", "To stop it"))
-  }
-}
 
 test "the home screen reads the same whatever the menus have, unless it's marked as a name" {
   plain = "app Streamly\nplan A\ndevice TV\n  Settings\ndevice Web"

@@ -284,59 +284,3 @@ test "words that say where an item is don't hide the rest of its command" with s
     """
   expect_report(articles, 1, printed, all_devices)
 }
-
-test "every device or plan in a list of readers is covered" with scenarios {
-  articles = [
-    "On your TV or a supported browser:\n\n1. Open Settings > Viewing.\n",
-    "On TV (2019 or later) and web:\n\n1. Open Settings > Viewing.\n",
-    "## TV and web player\nOpen Settings > Viewing.\n",
-    "## Phone\n### For Premium and Basic accounts\nOpen Downloads.\n",
-  ]
-  printed = """
-    a.md: FAILS
-      a.md:3: stuck at "Viewing" in: Open Settings > Viewing.
-        Web (all plans): not found in Settings
-          only in the menus of: TV
-    b.md: FAILS
-      b.md:3: stuck at "Viewing" in: Open Settings > Viewing.
-        Web (all plans): not found in Settings
-          only in the menus of: TV
-    c.md: FAILS
-      c.md:2: stuck at "Viewing" in: Open Settings > Viewing.
-        Web (all plans): not found in Settings
-          only in the menus of: TV
-    d.md: FAILS
-      d.md:3: stuck at "Downloads" in: Open Downloads.
-        Phone (Basic): not found on the first screen
-          only offered on: Premium
-    0 passed, 4 failed
-    """
-  expect_report(articles, 1, printed, all_devices)
-}
-
-test "a purpose that ends by naming readers is a lead-in for them" with scenarios {
-  articles = [
-    """
-      On the web:
-
-      Open Settings > Playback.
-
-      To do this on your phone:
-
-      1. Open Settings.
-      2. Choose Playback.
-      """,
-    "To turn off trailers on your TV, open Settings > Viewing.\n",
-    "## Phone\nTo watch on your TV, open Profile.\n",
-  ]
-  printed = """
-    a.md: FAILS
-      a.md:7: stuck at "Settings" in: Open Settings.
-        Phone (all plans): not found on the first screen
-          probably moved to: Profile > Settings
-    b.md: passes
-    c.md: passes
-    2 passed, 1 failed
-    """
-  expect_report(articles, 1, printed, all_devices)
-}

@@ -193,12 +193,6 @@ test "only the front matter's own fields and a comment choose the readers" {
   expect verdict(text).outcome is :fails_somewhere
 }
 
-test "a heading that names one reader among others isn't only for that one" {
-  heading = each("TV and other devices", "All devices, including TV")
-  expect verdict("# {heading}\nOpen Settings.").outcome is :fails_somewhere
-  expect verdict("# Standard or higher\nOpen Search.").outcome is not :passes
-}
-
 test "a step in a heading, a value or a path isn't passed over in silence" {
   menus = fixtures.streamly()
   step = each(

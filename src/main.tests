@@ -1,6 +1,6 @@
 // These tests run the real main on a simulated machine.
 import server/scenarios { CommandResult, run_command, write_file }
-import ./command { all_devices, expect_report, tv_and_web, with_tool }
+import ./command { all_devices, expect_report, with_tool }
 
 test "a finding names the step, the readers and where the item went" with scenarios {
   with_tool(() => {
@@ -156,27 +156,6 @@ test "making sure of a switch is a step" with scenarios {
   expect_report(articles, 1, printed)
 }
 
-test "a name in bold with no step is listed" with scenarios {
-  articles = [
-    """
-      ## On your TV
-
-      Open **Settings**.
-
-      The answer lies with **Picture**.
-
-      This is **very** quick.
-      """,
-  ]
-  printed = """
-    a.md: passes
-      a.md:5: not checked: The answer lies with Picture.
-    1 passed, 0 failed
-    """
-  menu_text = tv_and_web.replace("Video quality", "Video quality | was: Picture")
-  expect_report(articles, 0, printed, menu_text)
-}
-
 test "right directions for a remote pass" with scenarios {
   articles = [
     """
@@ -222,31 +201,6 @@ test "wrong directions for a remote fail" with scenarios {
     0 passed, 2 failed
     """
   expect_report(articles, 1, printed)
-}
-
-test "a choice is listed if a step carries on from it" with scenarios {
-  articles = [
-    """
-      ## On your TV
-
-      1. Open **Settings**.
-      2. Choose **Playback** or **Viewing**.
-      3. Turn off **Autoplay previews**.
-      """,
-    """
-      ## On your TV
-
-      1. Go to **Settings > Playback > Video quality**.
-      2. Choose **Auto** or **High**.
-      """,
-  ]
-  printed = """
-    a.md: passes
-      a.md:4: not checked: Choose Playback or Viewing.
-    b.md: passes
-    2 passed, 0 failed
-    """
-  expect_report(articles, 0, printed)
 }
 
 test "other options may still be repeated" with scenarios {

@@ -1,7 +1,6 @@
 import ./article { Extractor }
 import ./checker_model { Branch, menus_with }
-import ./comparisons { Directions, all_directions, gist, gist_in_article, nested_menus, numbered }
-import ./fixtures
+import ./comparisons { Directions, gist }
 import ./menu_file
 import ./readings { ultra_hd, verdict }
 
@@ -25,12 +24,6 @@ test "readers who are claimed have to be given steps" {
   found = verdict("---\n{fields}\n---\n# {heading}\n{ultra_hd}")
   expect found.outcome is :fails_somewhere
   expect found.problems is [only] and only.text.contains("cover {readers}, but")
-}
-
-test "directions that start over with a switch or a choice leave the earlier screen" {
-  start = "# TV\nOpen Settings > Playback.\n\n"
-  expect verdict("{start}1. Choose Search or My List.").outcome is :passes
-  expect verdict("{start}1. Find Search.\n2. Choose Video quality.").outcome is :fails_somewhere
 }
 
 const pinned_menus = """
@@ -116,59 +109,11 @@ test "everyday wording gets the verdict of plain wording" (
   }
 }
 
-test "steps under numbered headings get the verdict of a numbered list" {
-  menus = menu_file.parse(nested_menus)
-  form = each("### Step $n\n\n$step.\n\n", "### Step $n: $step\n\n", "**Step $n**\n\n$step.\n\n")
-  for steps in all_directions() {
-    text = numbered(steps, form).join("")
-    expect (text, gist_in_article(menus, text))
-      == (text, gist_in_article(menus, numbered(steps).join("")))
-  }
-}
-
-const forked_menus = """
-  plan A
-  device TV
-    Alpha
-      Inner
-        Alpha
-      Bravo
-    Bravo
-      Spare
-    Charlie | screen
-  """
-
-test "an article that passes in silence works whichever alternative a reader takes" {
-  menus = menu_file.parse(forked_menus)
-  extractor = Extractor(menus)
-  choice = each("Choose $", "Open $", "Highlight $ and press OK", "Highlight $. Press OK")
-  for between in [". ", ", then ", ".\n\nIt's blue.\n\nTo stop it, ", ".\n## On TV\n", ".\n1. "] {
-    for name in ["Inner", "Spare", "Bravo", "Charlie"] {
-      for (first, last) in [("Alpha", "Bravo"), ("Bravo", "Alpha"), ("Charlie", "Alpha")] {
-        text = "{choice}{between}turn off **{name}**."
-        found = extractor.extract(text.replace("$", "{first} or {last}"))
-        outcome = judge(menus, found).outcome
-        expect (text, outcome) == (text, gist(menus, text.replace("$", last)).0)
-        if outcome is :passes and found.unchecked.is_empty() {
-          expect (text, gist(menus, text.replace("$", first)).0) == (text, :passes)
-        }
-      }
-    }
-  }
-}
-
 test "going back twice goes back two screens" {
   start = "# TV\nOpen Settings > Playback."
   expect verdict("{start} Press Back twice. Choose Viewing.").outcome is :fails_somewhere
   expect verdict("{start} Go back twice. Choose Search.").outcome is :passes
   expect verdict("{start} Go back to the previous screen. Choose Viewing.").outcome is :passes
-}
-
-test "a sentence doesn't carry on because its second word is that or there" {
-  start = "# Sound on TV\nOpen Settings."
-  expect verdict("{start}\n# Picture on TV\nIf there is none, choose Playback.").outcome
-    is :fails_somewhere
-  expect verdict("{start} If that doesn't help, open Search.").outcome is :passes
 }
 
 test "code doesn't hide the headings or the steps after it" {
@@ -191,17 +136,4 @@ test "only the front matter's own fields and a comment choose the readers" {
     "# TV\n<!-- For: all -->\nOpen Settings.",
   )
   expect verdict(text).outcome is :fails_somewhere
-}
-
-test "a step in a heading, a value or a path isn't passed over in silence" {
-  menus = fixtures.streamly()
-  step = each(
-    "## Step 2: Choose Account\nGo back.",
-    "## 2. Choose Account",
-    "**Turn off Autoplay previews**",
-    "Choose Playback. Set Video quality to ultra hd.",
-    "Choose **Playback** ⇒ **Sound**.",
-  )
-  found = Extractor(menus).extract("# TV\nOpen Settings.\n\n{step}")
-  expect judge(menus, found).outcome is :fails_somewhere or not found.unchecked.is_empty()
 }

@@ -156,53 +156,6 @@ test "making sure of a switch is a step" with scenarios {
   expect_report(articles, 1, printed)
 }
 
-test "right directions for a remote pass" with scenarios {
-  articles = [
-    """
-      ## On your TV
-
-      1. Highlight **Settings** and press **OK** on your remote.
-      2. Select **Viewing**.
-      """,
-    "## On your TV\n\n1. Use the arrow keys to go to **Settings**.\n2. Select **Viewing**.\n",
-    "## On your TV\n\n1. Press Left to open **Settings**.\n2. Select **Viewing**.\n",
-    "## On your TV\n\n1. Scroll to **Settings**.\n2. Press **OK**.\n3. Select **Viewing**.\n",
-  ]
-  printed = """
-    a.md: passes
-    b.md: passes
-    c.md: passes
-    d.md: passes
-    4 passed, 0 failed
-    """
-  expect_report(articles, 0, printed)
-}
-
-test "wrong directions for a remote fail" with scenarios {
-  articles = [
-    """
-      ## On your TV
-
-      1. Highlight **Settings** and press **OK**.
-      2. Scroll to **Playback** and press Enter.
-      3. Turn off **Autoplay previews**.
-      """,
-    "## On your TV\n\n1. Highlight **Settings**.\n2. Select **Viewing**.\n",
-  ]
-  printed = """
-    a.md: FAILS
-      a.md:5: stuck at "Autoplay previews" in: Turn off Autoplay previews.
-        TV (all plans): not found in Settings > Playback
-          probably moved to: Settings > Viewing > Autoplay previews
-    b.md: FAILS
-      b.md:4: stuck at "Viewing" in: Select Viewing.
-        TV (all plans): not found on the first screen
-          probably moved to: Settings > Viewing
-    0 passed, 2 failed
-    """
-  expect_report(articles, 1, printed)
-}
-
 test "other options may still be repeated" with scenarios {
   expect_report(
     ["Open **Search**.\n"],

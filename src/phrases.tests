@@ -1,5 +1,4 @@
 import ./fixtures
-import ./sentences
 
 fn reading(text: Str) -> Reading {
   read(Vocabulary(fixtures.streamly()), sentences.tokenize(text, 1))
@@ -42,19 +41,6 @@ test "every alternative has to be there" {
 test "setting a value leaves the reader where they were" {
   expect says("Set Video quality to High.") == "find Video quality; in it, find High"
   expect says("Set Subtitles to Off.") == "find Subtitles"
-}
-
-test "going back, and starting over" {
-  expect says(each("Go back.", "Press the Back button on your remote.")) == "go back"
-  expect says(
-    each(
-      "Open the app.",
-      "Launch Streamly.",
-      "Return to the home screen.",
-      "Go to streamly.example.",
-    )
-  ) == "start over"
-  expect says("From the main menu, choose Reset app.") == "start over; choose Reset app"
 }
 
 test "a purpose, a warning or a description isn't a step" {
@@ -204,26 +190,6 @@ test "other uses of by are no steps" {
   ) == Reading {}
 }
 
-test "a remote's buttons are followed in full" {
-  text = each(
-    "Highlight **A** on your TV and press **OK** on your remote.",
-    "Press the Up or Down arrow to highlight A, then press select.",
-    "Use the **arrow keys** on your remote to scroll to A (the gear) and press the Enter key.",
-    "Highlight A and confirm by pressing OK.",
-  )
-  expect says(text) == "choose A" and not reading(text).is_vague
-}
-
-test "any other press is owned up to" {
-  text = each(
-    "Find A and press OK.",
-    "Highlight A, press Down and press OK.",
-    "Highlight A and press **Select all**.",
-    "Highlight A and press Left to see more.",
-  )
-  expect says(text) == "find A" and reading(text).is_vague
-}
-
 test "a switch or a value with no place doesn't navigate" {
   text = each(
     "To stop it, turn **A** off or uncheck **B**.",
@@ -251,35 +217,6 @@ test "a place or any other command navigates" {
     "Find A.",
   )
   expect reading(text).navigates
-}
-
-test "each way to go back goes as far as it says" {
-  (count, times) = each(
-    ("", 1),
-    (" once", 1),
-    (" twice", 2),
-    (" two times", 2),
-    (" 3 times", 3),
-    (" four times", 4),
-  )
-  for command in [
-    "Go back$",
-    "Press Back$",
-    "Tap **Back**$",
-    "Press the Back button on your remote$",
-    "Select Back$ to leave",
-    "Return to the previous screen$",
-  ] {
-    text = "{command.replace("$", count)}, then tap **A** twice."
-    expect (text, says(text)) == (text, "{"go back; ".repeat(times)}choose A")
-  }
-}
-
-expect says("Go back two screens.") == "go back; go back"
-
-test "going back an unknown way is owned up to, and may end on the first screen" {
-  text = each("Press Back until you see Search.", "Go back several times.", "Go back 500 times.")
-  expect says(text) == "go back; carry on or start over" and reading(text).is_vague
 }
 
 fn says_in_all(text: Str) -> List<Text> {

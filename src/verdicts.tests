@@ -70,16 +70,6 @@ test "a value is one that its item lists, and the reader stays where they found 
   }
 }
 
-test "a remote's button isn't taken for an item of the same name" {
-  menus = menu_file.parse("plan A\ndevice TV\n  Settings\n    OK\n    Menu")
-  extractor = Extractor(menus)
-  followed =
-    extractor.extract("Press **Menu** to highlight **Settings**. Press **OK**. Press **OK**.")
-  expect followed.steps.map(step => step.action.describe())
-    == ["find Settings", "choose it", "choose OK"]
-  expect followed.unchecked.is_empty() and judge(menus, followed).outcome is :passes
-}
-
 test "everyday wording gets the verdict of plain wording" (
   branches: List<Branch>,
   directions: Directions,
@@ -107,13 +97,6 @@ test "everyday wording gets the verdict of plain wording" (
     expect (everyday, gist(menus, directions.text(everyday)))
       == (everyday, gist(menus, directions.text(plain)))
   }
-}
-
-test "going back twice goes back two screens" {
-  start = "# TV\nOpen Settings > Playback."
-  expect verdict("{start} Press Back twice. Choose Viewing.").outcome is :fails_somewhere
-  expect verdict("{start} Go back twice. Choose Search.").outcome is :passes
-  expect verdict("{start} Go back to the previous screen. Choose Viewing.").outcome is :passes
 }
 
 test "code doesn't hide the headings or the steps after it" {

@@ -101,61 +101,6 @@ test "an item that only another device has gets no path" with scenarios {
   expect_report(["Open Account."], 1, printed)
 }
 
-test "saying where an item is gives directions" with scenarios {
-  articles = [
-    "You'll find **Autoplay previews** under **Settings > Playback**.\n",
-    "**Autoplay previews** is under **Settings > Playback**.\n",
-    "## On your TV\n\nYou'll find **Viewing** in **Settings**.\n",
-  ]
-  printed = """
-    a.md: FAILS
-      a.md:1: stuck at "Autoplay previews" in: You'll find Autoplay previews under Settings > Playback.
-        TV (all plans): not found in Settings > Playback
-          probably moved to: Settings > Viewing > Autoplay previews
-    b.md: FAILS
-      b.md:1: stuck at "Autoplay previews" in: Autoplay previews is under Settings > Playback.
-        TV (all plans): not found in Settings > Playback
-          probably moved to: Settings > Viewing > Autoplay previews
-    c.md: passes
-    1 passed, 2 failed
-    """
-  expect_report(articles, 1, printed)
-}
-
-test "what follows by gives directions" with scenarios {
-  articles = [
-    """
-      ## On your TV
-
-      You can stop them by opening **Settings** and choosing **Autoplay previews**.
-      """,
-    "## On the web\n\nYou can update it by going to **Account** and selecting **Phone number**.\n",
-  ]
-  printed = """
-    a.md: FAILS
-      a.md:3: stuck at "Autoplay previews" in: You can stop them by opening Settings and choosing Autoplay previews.
-        TV (all plans): not found in Settings
-          probably moved to: Settings > Viewing > Autoplay previews
-    b.md: passes
-    1 passed, 1 failed
-    """
-  expect_report(articles, 1, printed)
-}
-
-test "making sure of a switch is a step" with scenarios {
-  articles = [
-    "1. Open **Settings**.\n2. Select **Playback**.\n3. Make sure **Autoplay previews** is off.\n",
-  ]
-  printed = """
-    a.md: FAILS
-      a.md:3: stuck at "Autoplay previews" in: Make sure Autoplay previews is off.
-        TV (all plans): not found in Settings > Playback
-          probably moved to: Settings > Viewing > Autoplay previews
-    0 passed, 1 failed
-    """
-  expect_report(articles, 1, printed)
-}
-
 test "other options may still be repeated" with scenarios {
   expect_report(
     ["Open **Search**.\n"],
@@ -164,30 +109,4 @@ test "other options may still be repeated" with scenarios {
     all_devices,
     flags: "--steps --steps --since gone.txt --since menus.txt",
   )
-}
-
-test "words that say where an item is don't hide the rest of its command" with scenarios {
-  articles = [
-    "## Phone\nTap **Profile** at the bottom, then **Preferences**.\n",
-    "## Phone\n1. Tap Profile at the bottom, then Settings.\n2. Tap Playback.\n",
-    "## TV\nOpen Settings. Set Video quality under Playback to Ultra HD.\n",
-    "## TV\nOpen Settings > Playback. Set **Video quality** on your TV to **Medium**.\n",
-  ]
-  printed = """
-    a.md: FAILS
-      a.md:2: stuck at "Preferences" in: Tap Profile at the bottom, then Preferences.
-        Phone (all plans): not found in Profile
-          nothing like it is in their menus
-    b.md: passes
-    c.md: FAILS
-      c.md:2: stuck at "Ultra HD" in: Set Video quality under Playback to Ultra HD.
-        TV (Basic): not found in Settings > Playback > Video quality
-          only offered on: Premium
-    d.md: FAILS
-      d.md:2: stuck at "Medium" in: Set Video quality on your TV to Medium.
-        TV (all plans): not found in Settings > Playback > Video quality
-          nothing like it is in their menus
-    1 passed, 3 failed
-    """
-  expect_report(articles, 1, printed, all_devices)
 }

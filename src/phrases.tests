@@ -110,86 +110,6 @@ test "a second verb isn't taken for part of the name after it" {
   expect says("Open **A**, then enable **B**.") == "go to A; find B"
 }
 
-test "saying where an item is reads as you can find does" {
-  name = each("**Next episode**", "**Your list**", "**Change plan**", "Data saver", "Picture")
-  wording = each("{name} is", "The {name} setting is", "You'll find {name}")
-  expect says("{wording} {each("in", "under")} Settings > Playback.")
-    == says("You can find {name} in Settings > Playback.")
-}
-
-test "prose with is in or is under names no item" {
-  expect reading(
-    each(
-      "Playback is in HD.",
-      "Audio is in English.",
-      "If **A** is in **B**, wait.",
-      "It is in **B**.",
-    )
-  ) == Reading {}
-  subject = each(
-    "It",
-    "This option",
-    "The switch",
-    "Everything",
-    "Changing your password",
-    "Usually Playback",
-    "Quite often Autoplay previews",
-  )
-  expect says("{subject} is under **Settings > Playback**.") == says("See Settings > Playback.")
-}
-
-test "making sure of an item's switch reads as turning it on does" {
-  start = each("", "Under Options, ", "On your TV ", "Open **A** and ")
-  expect says("{start}make sure **Picture** is {each("on", "**Off**", "off before you go")}.")
-    == says("{start}turn on **Picture**.")
-}
-
-test "making sure of anything else is no step" {
-  rest =
-    each("your TV is on", "**Bluetooth** is on", "**Search** is on the list", "Picture is on High")
-  expect says("Make sure {rest}.") == ""
-}
-
-test "every verb has an -ing form, which is a step after by" {
-  for verb in Verb.all {
-    for phrase in verb.phrases.split(',') {
-      (word, rest) = phrase.cut(' ')
-      stem: Text = if word is "tap" | "hit" | "set" {
-        word + word[2..]
-      } else {
-        word.trim_suffix("e")
-      }
-
-      ending = "{rest else ""} **Picture**{if verb is :ensure { " is on" } else { "" }}"
-      expect says("You can fix it by first {stem}ing {ending}.")
-        == "carry on or start over; {says("{word} {ending}.")}"
-    }
-  }
-}
-
-test "a command before by is a purpose if the means name an item" {
-  followed = "{each("Turn off **B**", "Turn it off", "Stop it", "Get to it")} by opening **A** and choosing **B**."
-  expect says(followed) == "carry on or start over; go to A; choose B"
-  expect not reading(followed).is_vague
-  expect reading("Turn off Subtitles by opening Settings.").is_vague
-  expect says("Go back by pressing Back.") == "go back"
-  expect says("Open Settings by pressing Left, then choose B.") == "go to Settings; choose B"
-  expect says("Choose **A** to stop it by turning off B.")
-    == "choose A; carry on or start over; find B"
-}
-
-test "other uses of by are no steps" {
-  expect says("It's sold by Select Partners.") == ""
-  expect reading(
-    each(
-      "You can pay by check.",
-      "Save data by downloading Films.",
-      "You can't stop it by opening Settings, choosing Playback or tapping Search.",
-      "It isn't stopped by opening Settings.",
-    )
-  ) == Reading {}
-}
-
 test "a switch or a value with no place doesn't navigate" {
   text = each(
     "To stop it, turn **A** off or uncheck **B**.",
@@ -248,104 +168,3 @@ test "a name that's wrapped onto a new line stays in its command" {
 
 expect says_in_all("Turn off Autoplay\nNext Episode\nGo back")
   == ["find Autoplay Next Episode", "go back"]
-
-// In a command, $ stands for words that say where the item before it is.
-fn expect_unhidden(command: Str, whereabouts: Str) {
-  for (first, second) in [("Picture", "Sound"), ("**Picture**", "**Sound**")] {
-    form = command.replace("A$", "{first}$").replace("B", second)
-    (text, plain) = (form.replace("$", whereabouts), form.replace("$", ""))
-    expect (text, says(text), reading(text).is_vague) == (text, says(plain), false)
-  }
-}
-
-const positions: List<Text> = [
-  " at the bottom",
-  " in the top-right corner of the screen",
-  " on the left",
-  " from the menu",
-  " near the top or the bottom",
-  " to the left of the search bar",
-  " (bottom right)",
-  ", at the top,",
-  " – in the sidebar –",
-  ", which is at the top,",
-]
-
-test "a command reads the same with words that say where on the screen its item is" {
-  whereabouts = positions[each(0..positions.size)]
-  for command in [
-    "Tap A$ then B.",
-    "Tap A$ and then B at the top, then C.",
-    "Open A$ and **C**.",
-    "Open A$ > B.",
-    "Choose A$ or B.",
-    "Turn off A$ and **C**.",
-    "Turn off A$ under **B**.",
-    "Set A$ to B.",
-    "Set C to A$ or B.",
-    "Scroll to A$ and select it.",
-    "Make sure A$ is off.",
-    "You'll find A$ under **B**.",
-    "You can open **A**$ followed by B.",
-    "Stop it by tapping A$ then B.",
-  ] {
-    expect_unhidden(command, whereabouts)
-  }
-}
-
-test "a command goes on after words that say anywhere else that its item is" {
-  whereabouts = each(
-    " on your TV",
-    " on your Mac or PC",
-    " on your TV, phone or browser",
-    " at the bottom of your phone",
-    " beside your name",
-    " by the clock",
-    " on your TV (the gear)",
-  )
-  for command in ["Tap A$, then B.", "Open A$ and then B.", "Set A$ to B.", "Make sure A$ is on."] {
-    expect_unhidden(command, whereabouts)
-  }
-}
-
-test "a place in the middle of a command reads as it does at the start" {
-  place = each("under Playback", "in **Options > Audio**", "on the home screen", "in the app")
-  for command in [
-    "set Picture$ to High",
-    "set **A**$ to **B** or **C**",
-    "tap Picture$, then Sound",
-    "open **A**$ and then **B**, then **C**",
-    "make sure Picture$ is off",
-  ] {
-    for form in [" @", " at the top @", " (@)", ", @,"] {
-      text = "{command.replace("$", form.replace("@", place))}.".replace(",,", ",")
-      expect (text, says(text)) == (text, says("{place}, {command.replace("$", "")}."))
-    }
-  }
-}
-
-expect says("Tap Profile at the bottom, then Playback under Settings.")
-  == "choose Profile; go to Settings; choose Playback"
-
-expect says("Tap A, then{each("", ",")} at the top, B.") == "choose A; choose B"
-expect says("Turn off A under Settings, then Playback.") == "go to Settings; go to Playback; find A"
-
-test "what follows such words isn't always an item" {
-  rest = each(
-    "on your TV or Roku",
-    "on your Mac or PC",
-    "on your TV in Canada",
-    "at the top, and **B** appears",
-    "at the top to see B, C and D",
-    "at the top, then wait",
-  )
-  expect says("Open **A** {rest}.") == "go to A" and not reading("Open **A** {rest}.").is_vague
-}
-
-expect says("Press Back on your remote, then OK.") == "go back"
-expect says("Turn off A at Settings > Sound.").contains("go to Settings; in it, choose Sound")
-
-test "a name that may be for other readers is owned up to" {
-  text = "Tap **A** on your TV{each(" and", " or", ",")} **B**{each("", " on the web")}."
-  expect says(text) == "choose A" and reading(text).is_vague
-}

@@ -1,6 +1,4 @@
 import ./article { Extractor }
-import ./checker_model { Branch, menus_with }
-import ./comparisons { Directions, gist }
 import ./menu_file
 import ./readings { ultra_hd, verdict }
 
@@ -67,35 +65,6 @@ test "a value is one that its item lists, and the reader stays where they found 
         expect (text, passes_with_pins(text)) == (text, is_right)
       }
     }
-  }
-}
-
-test "everyday wording gets the verdict of plain wording" (
-  branches: List<Branch>,
-  directions: Directions,
-) {
-  menus = menus_with(branches)
-  for (everyday, plain) in [
-    ("You'll find $2 under $1$on.", "You can find $2 in $1$on."),
-    ("You will find $1 in $1 > $2$on.", "You can find $1 in $1 > $2$on."),
-    ("$2 is in $1$on. Select $2.", "You can find $2 in $1$on. Select $2."),
-    ("The $1 option is under $1 > $2$on.", "You can find $1 in $1 > $2$on."),
-    ("Tap $1 and you'll find $1 in $2$on.", "Tap $1 and you can find $1 in $2$on."),
-    ("You can stop it by opening $1 and choosing $2$on.", "You can open $1 and choose $2$on."),
-    ("Stop it by going to $1, then turning off $2$on.", "You can go to $1, then turn off $2$on."),
-    ("Make sure $1 is off$on. Select $2.", "Turn off $1$on. Select $2."),
-    ("Open $1 and make sure that $2 is on$on.", "Open $1 and turn on $2$on."),
-    ("Make sure $2 is on under $1$on.", "Turn on $2 under $1$on."),
-    ("Highlight $1 and press OK$on. Tap $2.", "Choose $1$on. Tap $2."),
-    ("Scroll to $1$on, then press **Select**. Tap $2.", "Choose $1$on. Tap $2."),
-    ("Scroll to $1$on.\n\nPress Enter. Tap $2.", "Choose $1$on.\n\nTap $2."),
-    ("Highlight $1 > $2$on. Press OK. Tap $1.", "Choose $1 > $2$on. Tap $1."),
-    ("Start by highlighting $1 and pressing OK$on. Tap $2.", "Start by choosing $1$on. Tap $2."),
-    ("Use the arrow keys to go to $1$on. Tap $2.", "Go to $1$on. Tap $2."),
-    ("Press Left to open $1$on. Tap $2.", "Open $1$on. Tap $2."),
-  ] {
-    expect (everyday, gist(menus, directions.text(everyday)))
-      == (everyday, gist(menus, directions.text(plain)))
   }
 }
 

@@ -1,3 +1,5 @@
+import server/scenarios
+import ./command { expect_report }
 import ./menu_file
 
 const outline = """
@@ -52,4 +54,15 @@ test "an item that the plan lacks is never suggested, nor mistaken for another" 
 test "another device's item is named, but no path to it" {
   expect hint("downloads") == :other_devices(["Phone"])
   expect hint("billing") == :gone
+}
+
+test "an item that only another device has gets no path" with scenarios {
+  printed = """
+    a.md: FAILS
+      a.md:1: stuck at "Account" in: Open Account.
+        TV (all plans): not found on the first screen
+          only in the menus of: Web
+    0 passed, 1 failed
+    """
+  expect_report(["Open Account."], 1, printed)
 }

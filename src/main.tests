@@ -90,17 +90,6 @@ test "an article can't send control characters to the terminal" with scenarios {
   })
 }
 
-test "an item that only another device has gets no path" with scenarios {
-  printed = """
-    a.md: FAILS
-      a.md:1: stuck at "Account" in: Open Account.
-        TV (all plans): not found on the first screen
-          only in the menus of: Web
-    0 passed, 1 failed
-    """
-  expect_report(["Open Account."], 1, printed)
-}
-
 test "other options may still be repeated" with scenarios {
   expect_report(
     ["Open **Search**.\n"],

@@ -1,3 +1,5 @@
+import ./readings { verdict }
+
 fn outline(text: Str) -> List<(Int, Kind, Text)> {
   parse(text).blocks.map(block => (block.line, block.kind, copy block.text))
 }
@@ -141,3 +143,25 @@ test "text between two rules is read as it is without them" {
 }
 
 expect kinds("<!-- For: TV -->\n<!-- FOR: TV -->") == [:directive, :directive]
+
+test "code doesn't hide the headings or the steps after it" {
+  code = each("```a``` is the code.", "1. ```\n   a\n   ```", "Type `<!--` there.")
+  expect verdict("# TV\nOpen Search.\n\n{code}\n\n# Phone\nOpen Settings.").outcome
+    is :fails_somewhere
+}
+
+test "a picture or a line break leaves the steps around it as they are" {
+  expect verdict("# TV\nOpen Settings ![gear][g] and choose Account (at the top).").outcome
+    is :fails_somewhere
+  expect verdict("| TV | Open Settings<br>Choose Playback |").outcome is :passes
+}
+
+test "only the front matter's own fields and a comment choose the readers" {
+  text = each(
+    "---\nseo:\n  device: TV\n---\nOpen Settings.",
+    "\n---\ndevices: TV, Web\n---\n# TV\nOpen Search.",
+    "---\n## TV\n- Open Account.\n---\nOpen Search.",
+    "# TV\n<!-- For: all -->\nOpen Settings.",
+  )
+  expect verdict(text).outcome is :fails_somewhere
+}

@@ -1,4 +1,7 @@
+import ./article { Extractor }
 import ./fixtures { choose, for_everyone, streamly }
+import ./menu_file
+import ./verdicts { judge }
 
 const tv = 0
 const phone = 1
@@ -60,4 +63,48 @@ test "a step for another device neither fails nor moves the reader" {
   all[0].audience.devices = ["Phone"]
   all[1].audience.devices = ["Phone"]
   expect Reader { device: menus.devices[tv], plan: "Basic" }.follow(all).is_empty()
+}
+
+const pinned_menus = """
+  plan A
+  device Web
+    Search | screen | pinned
+    Language | pinned
+      English
+    Settings
+      Start screen
+        Library
+      Playback
+  """
+
+fn passes_with_pins(text: Str) -> Bool {
+  menus = menu_file.parse(pinned_menus)
+  judge(menus, Extractor(menus).extract(text)).outcome is :passes
+}
+
+test "a pinned item is no value, and setting one doesn't move the reader" {
+  expect not passes_with_pins("Open Settings. Set Start screen to Search.")
+  expect passes_with_pins("Open Settings. Set Language to English. Choose Playback.")
+}
+
+test "a value is one that its item lists, and the reader stays where they found the item" {
+  all = ["Search", "Language", "English", "Settings", "Start screen", "Library", "Playback"]
+  listed = [
+    "Language English",
+    "Settings Start screen",
+    "Settings Playback",
+    "Start screen Library",
+  ]
+  (start, item) = (each("", "Open Settings."), all[each(0..all.size)])
+  for next in all {
+    gets_there = passes_with_pins("{start} Find **{item}**. Choose **{next}**.")
+    for value in all {
+      choices: List<List<Text>> = [[value], ["Playback", value]]
+      for values in choices {
+        text = "{start} Set **{item}** to **{values.join("** or **")}**. Choose **{next}**."
+        is_right = gets_there and values.all(each => listed.has("{item} {each}"))
+        expect (text, passes_with_pins(text)) == (text, is_right)
+      }
+    }
+  }
 }

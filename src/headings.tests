@@ -208,3 +208,35 @@ test "a step is for exactly the readers that all above it allow" (lines: List<Li
   expect readers(text) == expected.join(" ")
   expect problems(text).size == for_nobody
 }
+
+test "readers who are unclear fail an article, until a comment names them" with scenarios {
+  articles = [
+    "## Cast to your TV\nTap Profile.\n",
+    """
+      ## Cast to your TV
+      <!-- for: Phone -->
+      Tap Profile.
+
+      ## Your router
+      <!-- for: none -->
+      Open Advanced.
+      """,
+    "## Basic or higher\nOpen Search.\n",
+    "## TV (Premium only) and web\nOpen Search.\n",
+    "---\ndevices: TV, Fridge\n---\nOpen Search.\n",
+  ]
+  printed = """
+    a.md: FAILS
+      a.md:1: is this only for "TV"? Name its readers with <!-- for: ... -->
+    b.md: passes
+      b.md:7: not checked: Open Advanced.
+    c.md: FAILS
+      c.md:1: which plans besides "Basic"? Name them with <!-- for: ... -->
+    d.md: FAILS
+      d.md:1: which plans go with which devices? Give each its own heading or lead-in
+    e.md: FAILS
+      e.md:2: the menus have no device called "Fridge"
+    1 passed, 4 failed
+    """
+  expect_report(articles, 1, printed, all_devices)
+}

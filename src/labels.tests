@@ -1,3 +1,5 @@
+import server/scenarios
+import ./command { all_devices, expect_report }
 import ./fixtures
 
 fn label(text: Str) -> Text? {
@@ -29,4 +31,30 @@ test "a longer name isn't mistaken for a known one that it begins with" {
 
 test "what can't be a name" {
   expect label(each("", "the", "a title", "it", ", then")) is none
+}
+
+test "a name may be spelled otherwise, but not be a former or a similar one" with scenarios {
+  articles = [
+    "## Roku\nOpen Streamly. Select the gear icon. Choose **AUDIO & SUBTITLES...**\n",
+    "## Phone\nOpen Profile > Settings > Playback. Turn on **wi fi only**.\n",
+    "## TV\nOpen Settings > Playback. Choose Picture.\n",
+    "## TV\nOpen Settings > Viewing. Turn off **Autoplay preview**.\n",
+  ]
+  printed = """
+    a.md: passes
+    b.md: passes
+    c.md: FAILS
+      c.md:2: stuck at "Picture" in: Choose Picture.
+        TV (all plans): not found in Settings > Playback
+          probably renamed to: Settings > Playback > Video quality
+    d.md: FAILS
+      d.md:2: stuck at "Autoplay preview" in: Turn off Autoplay preview.
+        TV (all plans): not found in Settings > Viewing
+          probably renamed to: Settings > Viewing > Autoplay previews
+    2 passed, 2 failed
+    """
+  menu_text = all_devices
+    .replace("Video quality", "Video quality | was: Picture")
+    .replace("      Subtitles", "    Audio and subtitles\n      Subtitles")
+  expect_report(articles, 1, printed, menu_text)
 }

@@ -1,3 +1,5 @@
+import server/scenarios
+import ./command { expect_report }
 import ./fixtures
 
 const top = "plan Basic\nplan Premium | also: 4K\ndevice TV\n"
@@ -55,4 +57,11 @@ test "a damaged file is read or refused, without a panic" (position: u16, byte: 
   var bytes = copy fixtures.example_menus
   bytes[Int(position) % bytes.size] = byte
   _ = mistake(bytes.utf8_lossy())
+}
+
+test "an item that no plan can get to stops the run" with scenarios {
+  menu_text =
+    "plan Basic\nplan Premium\ndevice TV\n  Extras | plans: Premium\n    Trailers | plans: Basic"
+  stderr = "nowhere: menus.txt:5: Basic can't get to the screen that this item is on\n"
+  expect_report(["Open Extras.\n"], 2, "", menu_text, stderr: stderr)
 }

@@ -1,6 +1,6 @@
 // Whom "other devices" means.
 import server/scenarios
-import ./command { expect_report }
+import ./command { all_devices, expect_report }
 import ./readings { Gadgets, no_readers, problems, readers }
 
 test "a heading that a comment overrules leaves its device among the others" {
@@ -106,4 +106,32 @@ test "steps for everyone else are for exactly those whom the lead-ins left out" 
     expect (opening, readers("On {first.written}, tap B. {opening} tap D."))
       == (opening, "B:{first.initials} D:TPW")
   }
+}
+
+test "steps are for the readers who are left, however those are worded" with scenarios {
+  articles = [
+    "## All devices except phone\nOpen Settings > Viewing.\n",
+    "On your phone, tap Profile. Otherwise, open Settings.\n",
+    "Tap Profile on your phone, or open Settings on your TV.\n",
+    "## Phone\nTap Profile.\n## TV and other devices\nOpen Settings > Viewing.\n",
+    "On your TV or any other supported device, open Settings.\n",
+  ]
+  printed = """
+    a.md: FAILS
+      a.md:2: stuck at "Viewing" in: Open Settings > Viewing.
+        Web (all plans): not found in Settings
+          only in the menus of: TV
+    b.md: passes
+    c.md: passes
+    d.md: FAILS
+      d.md:4: stuck at "Viewing" in: Open Settings > Viewing.
+        Web (all plans): not found in Settings
+          only in the menus of: TV
+    e.md: FAILS
+      e.md:1: stuck at "Settings" in: On your TV or any other supported device, open Settings.
+        Phone (all plans): not found on the first screen
+          probably moved to: Profile > Settings
+    2 passed, 3 failed
+    """
+  expect_report(articles, 1, printed, all_devices)
 }

@@ -90,3 +90,58 @@ test "a plain run's finding isn't added after an earlier one in the same directi
   text = "1. Select [Audio](/a).\n2. Choose **Bass**."
   expect on_tv(" Audio;  Bass", " Sound;  Bass", text) == "broken, 1 TV P"
 }
+
+test "a failing step with a new name is no break in an article that didn't pass" with scenarios {
+  articles = [
+    "## TV\nOpen Settings > Viewing. Make sure Trailers is off.\n",
+    "## TV\nOpen Settings > Viewing. Make sure Trailers is off.\n## Phone\nOpen Settings.\n",
+    "## TV\nMake sure Trailers is off.\n",
+  ]
+  printed = """
+    a.md: BROKEN
+      a.md:2: stuck at "Trailers" in: Make sure Trailers is off.
+        TV (all plans): not found in Settings > Viewing
+          only in the menus of: Web
+    By item:
+      TV, "Trailers": only in the menus of: Web
+        1 article: a.md
+    1 broken, 0 mended, 2 already failing, 0 unaffected
+    """
+  expect_report(articles, 1, printed, all_devices + "  Trailers", earlier: all_devices)
+}
+
+test "a plain run's findings are printed after the others, and listed by item" with scenarios {
+  articles = [
+    "## TV\nOpen Settings > Playback. Select [Video quality](/a). Choose Auto.\n",
+    """
+      ## TV
+      Turn off **Autoplay previews**.
+
+      Open Settings > Viewing. Choose [Autoplay previews](/a).
+      """,
+  ]
+  printed = """
+    a.md: BROKEN
+      a.md:2: stuck at "Video quality" in: Select Video quality.
+        TV (all plans): not found in Settings > Playback
+          probably renamed to: Settings > Playback > Sharpness
+    b.md: BROKEN
+      b.md:4: stuck at "Autoplay previews" in: Choose Autoplay previews.
+        TV (all plans): not found in Settings > Viewing
+          nothing like it is in their menus
+      b.md:2: stuck at "Autoplay previews" in: Turn off Autoplay previews.
+        TV (all plans): not found on the first screen
+          nothing like it is in their menus
+    By item:
+      TV, "Video quality": probably renamed to: Settings > Playback > Sharpness
+        1 article: a.md
+      TV, "Autoplay previews": nothing like it is in their menus
+        1 article: b.md
+    2 broken, 0 mended, 0 already failing, 0 unaffected
+    """
+  menu_text = all_devices
+    .replace("Video quality", "Sharpness")
+    .replace("        Autoplay previews\n", "")
+    .replace("      Autoplay previews\n", "")
+  expect_report(articles, 1, printed, menu_text, earlier: all_devices)
+}

@@ -253,3 +253,39 @@ test "a column's steps are for its readers, however they're numbered" {
   number = each("", "1. ", "1) ", "1 ", "Step 1 ", "(1) ")
   expect readers("| TV | Web |\n|-|-|\n| {number}Turn off B | |") == "B:T"
 }
+
+test "a table of steps carries on from the step before it, under the same lead-in" with scenarios {
+  articles = [
+    """
+      On your TV:
+
+      Open Settings, then:
+
+      | Step | Action |
+      |-|-|
+      | 1 | Choose Playback |
+      | 2 | Set Video quality to Auto |
+
+      Go back.
+
+      ## Everywhere
+
+      Open Search.
+      """,
+  ]
+  printed = """
+    a.md: passes
+      steps for TV (all plans):
+        line 3: carry on or start over
+        line 3: go to Settings
+        line 7: choose Playback
+        line 8: find Video quality
+        line 8: in it, find Auto
+        line 10: go back
+      steps for TV (all plans), Phone (all plans), Web (all plans):
+        line 12: start over
+        line 14: go to Search
+    1 passed, 0 failed
+    """
+  expect_report(articles, 0, printed, all_devices, flags: "--steps")
+}

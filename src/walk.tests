@@ -1,4 +1,6 @@
+import server/scenarios
 import ./article { Extractor }
+import ./command { all_devices, expect_report }
 import ./fixtures { choose, for_everyone, streamly }
 import ./menu_file
 import ./verdicts { judge }
@@ -107,4 +109,27 @@ test "a value is one that its item lists, and the reader stays where they found 
       }
     }
   }
+}
+
+test "a pinned item stays in view, and going back goes as far as it says" with scenarios {
+  articles = [
+    "## Phone\nOpen Profile > Settings > Playback. Tap Search.\n",
+    "## TV\nOpen Settings > Playback. Choose Search.\n",
+    "## TV\nOpen Settings > Playback > Video quality. Press Back twice. Choose Viewing.\n",
+    "## TV\nOpen Settings > Playback > Video quality. Go back. Choose Viewing.\n",
+  ]
+  printed = """
+    a.md: passes
+    b.md: FAILS
+      b.md:2: stuck at "Search" in: Choose Search.
+        TV (all plans): not found in Settings > Playback
+          probably moved to: Search
+    c.md: passes
+    d.md: FAILS
+      d.md:2: stuck at "Viewing" in: Choose Viewing.
+        TV (all plans): not found in Settings > Playback
+          probably moved to: Settings > Viewing
+    2 passed, 2 failed
+    """
+  expect_report(articles, 1, printed, all_devices)
 }

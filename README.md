@@ -1,103 +1,105 @@
 # Directions That Lead Nowhere
 
-`nowhere` follows the directions in help articles through each device's menus, on each plan. It
-reports the step where readers get stuck, who they are, and where the item has probably gone.
+Help articles tell people to open Settings, choose Playback and so on, but menus keep changing.
+`nowhere` is a command that follows an article's directions through the menus of each device, on each
+subscription plan. It reports the step where readers get stuck, who they are, and where the item has
+probably gone.
 
-    stet build -o tmp/nowhere
-    tmp/nowhere example/menus.txt example/articles/autoplay.md
+## Check an article
+
+First describe your menus in a text file. It lists the plans, and then each device with its items
+indented below it. This one is example/first/menus.txt:
 
 ```
-example/articles/autoplay.md: FAILS
-  example/articles/autoplay.md:9: stuck at "Autoplay next episode" in: Turn off Autoplay next episode.
+plan Basic
+plan Premium
+
+device TV
+  Settings
+    Playback
+      Video quality
+    Viewing
+      Autoplay previews
+
+device Web
+  Settings
+    Playback
+      Autoplay previews
+```
+
+An article is Markdown or plain text, in English. This one is example/first/trailers.md:
+
+```
+# Stop trailers
+
+1. Open **Settings**.
+2. Choose **Playback**.
+3. Turn off **Autoplay previews**.
+```
+
+Build the program, and give it the menus and the article:
+
+    stet build -o tmp/nowhere
+    tmp/nowhere example/first/menus.txt example/first/trailers.md
+
+```
+example/first/trailers.md: FAILS
+  example/first/trailers.md:5: stuck at "Autoplay previews" in: Turn off Autoplay previews.
     TV (all plans): not found in Settings > Playback
-      probably moved to: Settings > Viewing > Autoplay next episode
+      probably moved to: Settings > Viewing > Autoplay previews
 0 passed, 1 failed
 ```
 
-After the menus, name any number of articles, or folders of .md, .markdown and .txt files. `--steps`
-also shows how each article was read, which is the place to look if a result surprises you:
+The article names no device, so it's tried on both. It works on the web, but the TV keeps that switch
+under Viewing. To mend it, give each device its own steps, under headings such as "On your TV".
 
-    tmp/nowhere --steps example/menus.txt example/articles
+You can name any number of articles, or folders of .md, .markdown and .txt files. The command exits
+with 1 if an article fails, with 2 if a file can't be read or the menus have a mistake, and otherwise
+with 0. An article with no steps neither passes nor fails. A sentence that looks like a step but can't
+be followed, such as "Pick a show", is listed as `not checked`, and doesn't fail its article.
 
-It exits with 1 if an article fails, and with 2 if a file can't be read or the menus have a mistake.
+If a result surprises you, add `--steps` to see which steps were read, and for whom. You can also get
+[one device's report](#one-devices-report), or find out [what a release breaks](#what-a-release-breaks).
 
-In a folder, a link that's broken or leaves the folder counts as unreadable, unless it's hidden or
-its name ends in .png, .jpg, .jpeg, .gif, .svg or .webp. That has a limit, since such a link can only
-be judged by its name. A link to a PDF elsewhere fails the run, so copy the file in or hide the link.
-And one to a folder is skipped if it's named like a picture, so name that folder on the command line.
+## What's proved, and what's only tested
 
-## One device's report
+Following the steps is proved, but reading them is only tested. English is read by rules of thumb, so
+an article that's misread can pass when it shouldn't. [Limits](#limits) lists the known ways.
 
-`--device NAME` narrows the report to that device's readers, on all of its plans. NAME is the device's
-own name in the menus, or one of its `also:` names:
+These rules are proved for any run that finishes, about the steps, readers and menus as they were read:
 
-    tmp/nowhere --device phone example/menus.txt example/articles
+- An article passes exactly when it has a step that names an item, each device and plan gets through
+  all the steps that are for it, each device and plan that its front matter lists has such a step, and
+  no problem was found in reading it. If the front matter lists both devices and plans, each of those
+  devices needs a step on each of those plans that it has.
+- An article never passes if a step names an item that one of the step's readers lacks.
+- A step is tried on nobody whom the front matter, or any heading above it, leaves out. A heading lasts
+  until another that's no deeper, or until a `<!-- for: … -->` comment takes its place.
+- Each step is tried on the screen where the reader's earlier steps left them. Choosing an item opens
+  its screen, a switch or a highlight stays put, going back goes up one screen, and starting over
+  returns to the first. The full rules are in src/walk_rules.stet.
+- A reader who finds an item without opening it is left where they can see it, unless the step looked
+  inside another item, as "set A to B" does.
+- In the middle of directions, "choose" finds an item that's on the reader's screen, and otherwise only
+  one that's pinned on a screen above it.
+- Every reader who gets stuck is reported at the first step that they can't follow, with the screen
+  that they looked on, and nobody else is. Their later steps aren't tried until new directions begin.
+- Every suggested path exists in that device's menus, and the reader's plan has every item on it.
+- An item is never called gone, or only on other devices, while the reader's own menus have it.
 
-```
-example/articles/autoplay.md: fails elsewhere
-example/articles/subtitles.md: passes
-  example/articles/subtitles.md:8: not checked: Pick a show and enjoy it.
-1 passed, 0 failed, 1 failed elsewhere, 1 for other devices
-```
+Everything else is only tested:
 
-The findings and the exit code are for those readers alone. But an article only `passes` if it does in
-the full report. One that works for these readers and fails there, as autoplay.md does on the TV,
-`fails elsewhere`. It shows no findings, and doesn't change the exit code. The screens and advice, the
-`not checked` lines and `--steps` are as in the full report. An article with no directions at all is
-printed as usual.
+- Reading the menus, the front matter, Markdown and English is tested. That includes which spellings
+  are the same name, where directions start over, and which sentences are summaries or aren't checked.
+- Working out whom a heading, a lead-in, a comment or a table is for is tested. So the proofs wouldn't
+  notice a step that was dropped, or a device that was wrongly excused from one.
+- The rest of the advice is tested, such as that a path is the likeliest one for the step's own item.
+- Noticing unreadable files and unclear readers, printing the report and getting from each verdict to
+  the exit code are tested.
 
-An article whose directions are all for other devices is only counted, and doesn't change the exit
-code. But it's printed, and fails, if its front matter lists this device. And an article with a
-problem in reading, such as unclear readers, fails for every device, since it may have steps for any.
-
-Any other NAME is refused, and so is `--device` twice or with `--since`. A refusal exits with 2.
-
-## What a release breaks
-
-With `--since` and the menus before a release, each article is judged against both files:
-
-    sed 's/Viewing/Watching/' example/menus.txt > tmp/next.txt
-    printf '## On your TV\nOpen Settings > Viewing.\n' > tmp/a.md
-    tmp/nowhere --since example/menus.txt tmp/next.txt tmp/a.md example/articles
-
-```
-tmp/a.md: BROKEN
-  tmp/a.md:2: stuck at "Viewing" in: Open Settings > Viewing.
-    TV (all plans): not found in Settings
-      probably renamed to: Settings > Watching
-By item:
-  TV, "Viewing": probably renamed to: Settings > Watching
-    1 article: tmp/a.md
-1 broken, 0 mended, 2 already failing, 1 unaffected
-```
-
-A **break** is a reader who's stuck at a step where they weren't stuck before, or a problem, such as
-unclear readers, that its line didn't have before. Devices and plans are matched by their own names,
-and not by `also:`, so all of a new or renamed one's readers count as not having been stuck.
-
-| An article is | If it | The report shows |
-|-|-|-|
-| broken | has a break, even if it failed before | its breaks, with only the newly stuck readers |
-| broken | passes a plain run with OLD, and fails one with MENUS | all its findings and problems |
-| already failing | fails, and isn't broken | only the count |
-| mended | failed before, and now passes | its name |
-| unaffected | is none of those | only the count |
-
-The list by item puts the entries with the most articles first. `not checked` lines are left to the
-plain run, and `--steps` adds the steps of each article that's printed. It exits with 2 if a file
-can't be read or either menus file has a mistake, with 1 if an article is broken, and otherwise with 0.
-
-In looking for breaks, an item's name in either file is known both times, as a `was:` name is. So "Make
-sure X is off" breaks when X is removed, though the plain run no longer reads it as a step. If X is new
-and that step now fails, it's the plain runs that show the article to be broken.
-
-**A rename is guessed** if a device's screen has the same path in both files, just one of its items
-has a name that the device no longer has anywhere, and just one has no `was:` and a name that's new
-to the device. The guess has a limit, since it goes by the count and not by what the names mean. An
-item that's removed while an unrelated one is added beside it is called renamed. And nothing is
-guessed for two renames on one screen, for an item that also moved, below a screen that was renamed or
-moved, or if the device has the name elsewhere. Write `was:` to settle it. A guess only changes the
-advice, and never makes a step pass.
+Besides examples, the tests compare the program with independent models on generated menus and
+articles. They also check that each wording, table or layout gets the verdict of its plain form. The
+sections on `--device` and `--since` say what's proved about those options.
 
 ## The menus
 
@@ -276,7 +278,7 @@ Box" is taken for a topic, and narrows nothing. Nor does a lead-in with such a n
 If a heading is misread, put `<!-- for: Phone, Premium -->` or `<!-- for: all -->` below it, which
 takes its place. `<!-- for: none -->` leaves a section unchecked, as for a router's settings.
 
-### Other limits
+## Limits
 
 | This | Is read so | Write instead |
 |-|-|-|
@@ -288,92 +290,103 @@ takes its place. `<!-- for: none -->` leaves a section unchecked, as for a route
 | a `<!-- for: … -->` comment after a step on its line | It covers the steps after that one. | the comment on a line above |
 | "Open Search, and on your TV open Settings" or "Set A to B and C to D" | A sentence can't change readers midway or set two values, so it may fail though it's right. | two sentences |
 
-## What's proved, and what's tested
+In a folder, a link that's broken or leaves the folder counts as unreadable, unless it's hidden or
+its name ends in .png, .jpg, .jpeg, .gif, .svg or .webp. That has a limit, since such a link can only
+be judged by its name. A link to a PDF elsewhere fails the run, so copy the file in or hide the link.
+And one to a folder is skipped if it's named like a picture, so name that folder on the command line.
 
-The proofs begin once the text has been read, and stop at the verdict. So each rule below is about the
-steps, readers and menus as they were read. An article that's misread can still pass when it shouldn't.
-`--steps` shows how one was read, and REVIEWS.md has examples.
+## One device's report
 
-Proved, for any run that finishes:
+`--device NAME` narrows the report to that device's readers, on all of its plans. NAME is the device's
+own name in the menus, or one of its `also:` names:
 
-- In the full report, an article passes exactly when all of these are true:
-  - It has directions, which means a step that names an item.
-  - Each device and plan gets through all the steps that are for it.
-  - Each device and plan that the front matter lists has directions. If it lists both, each of those
-    devices has them on each of those plans that it has. Readers who aren't listed need no steps.
-  - No problem was found in reading it.
-- An article never passes if a step names an item that one of the step's readers lacks.
-- A step is tried on nobody whom the front matter, or any heading above it, leaves out. A heading
-  lasts until another that's no deeper, or until a `<!-- for: … -->` comment takes its place.
-- Each step is tried on the screen where the reader's earlier steps left them. Choosing an item opens
-  its screen, a switch or a highlight stays put, going back goes up one screen, and starting over
-  returns to the first. The full rules are in src/walk_rules.stet.
-- A reader who finds an item without opening it is left where they can see it, unless the step looked
-  inside another item, as "set A to B" does.
-- In the middle of directions, "choose" finds an item that's on the reader's screen, and otherwise
-  only one that's pinned on a screen above it.
-- Every reader who gets stuck is reported at the first step that they can't follow, with the screen
-  that they looked on. Nobody else is reported. A stuck reader's later steps aren't tried until new
-  directions begin, so mending one fault may bring another to light.
-- Every suggested path exists in that device's menus from its first screen, and the reader's plan
-  has every item on it.
-- With `--device`:
-  - The findings are exactly the full report's for that device, with the same steps, screens and advice.
-  - An article fails if one of that device's readers gets stuck, or if a problem was found in reading it.
-  - Any other article is left out exactly when it has directions, none are for that device, and its
-    front matter doesn't list the device.
-  - An article passes only if it has directions for that device, and passes in the full report too.
-  - One that fails elsewhere has directions for that device that work, and fails in the full report.
-    Readers who are stuck on another device never make it fail for this one.
-- With `--since`:
-  - An article that passes a plain run before the release, and fails one after it, is called broken,
-    and every reader who gets stuck in it is named.
-  - In any other article, the readers who are named are exactly those who get stuck at a step with the
-    new menus, and didn't at that step with the old. It's read both times with both files' names known,
-    so "with the old" isn't quite a plain run.
-  - Nobody gets stuck in an article that's called mended or unaffected.
-  - A guessed rename only adds a former name, so a suggested path is still in the new menus.
-  - If the menus and the reading are the same both times, an article is neither broken nor mended.
+    tmp/nowhere --device phone example/menus.txt example/articles
 
-These are only tested:
+```
+example/articles/autoplay.md: fails elsewhere
+example/articles/subtitles.md: passes
+  example/articles/subtitles.md:8: not checked: Pick a show and enjoy it.
+1 passed, 0 failed, 1 failed elsewhere, 1 for other devices
+```
 
-- Reading the menu file, the front matter, Markdown and English. That includes which lines are
-  headings, which devices a heading means, where directions start over and for whom, and which
-  sentences are summaries.
-- Which spellings count as the same name.
-- Whom a lead-in, a comment, a table's row or column or "Other devices" covers, and that a step is
-  kept from no more readers than it should be. So the proofs wouldn't notice a step that was dropped,
-  or a device that was wrongly excused from one.
-- Which sentences are listed as `not checked`, such as a choice that a step carries on from.
-- Noticing that a file can't be read, or that a step's readers can't be worked out.
-- The rest of the advice: that it's about the step's own item, that a path is the likeliest, that a
-  renamed item gets one, and which other plans or devices it names. It's proved only that the search
-  for an item never calls it gone, or only on other devices, while the reader's own menus have it.
-- With `--device`: which device a name means, the refusals, and whose report says that a listed device
-  or plan has no steps.
-- With `--since`: that the same menus give the same reading, that a step is recognized in both
-  readings, and that directions begin wherever they used to, so that an earlier fault can't hide them.
-  Also which problems are new, which articles are called mended, and which renames are guessed. And
-  that its plain runs read an article as real ones do, and which of their findings and problems it adds.
-- The printed report, and getting from each verdict to the exit code.
+The findings and the exit code are for those readers alone. But an article only `passes` if it does in
+the full report. One that works for these readers and fails there, as autoplay.md does on the TV,
+`fails elsewhere`. It shows no findings, and doesn't change the exit code. The screens and advice, the
+`not checked` lines and `--steps` are as in the full report. An article with no directions at all is
+printed as usual.
 
-Tests on generated menus and articles check that:
+An article whose directions are all for other devices is only counted, and doesn't change the exit
+code. But it's printed, and fails, if its front matter lists this device. And an article with a
+problem in reading, such as unclear readers, fails for every device, since it may have steps for any.
 
-- The full report, each device's report and a release's report agree with independent models, as do
-  the readers under nested headings, comments and lead-ins. 256 small releases are tried too.
-- `--since` calls an article broken, at the same lines, whenever real plain runs show that it is.
-- The devices' findings and problems add up to the full report's.
-- Each wording gets the verdict of its plain form.
-- An item in bold or quotes is always tried, listed or reported.
-- A summary gets the verdict and findings of prose, and hides no broken step in the directions after it.
-- Adding a link to another article after a heading, a lead-in or a step changes no verdict.
-- Directions of up to three steps get the verdict of a numbered list when they're written in cells, in
-  rows, under numbered headings and in plain lines. Each cell of a table gets the right readers.
+Any other NAME is refused, and so is `--device` twice or with `--since`. A refusal exits with 2.
 
-Tests on every combination of some wordings check that:
+It's proved that the findings are exactly the full report's for that device, with the same advice. An
+article fails if one of that device's readers gets stuck or a problem was found in reading it, and never
+because of a reader on another device. Any other article is left out exactly when it has directions,
+none are for that device, and its front matter doesn't list the device. One that passes or fails
+elsewhere has working directions for that device, and passes or fails in the full report to match.
 
-- Each device and plan in a list of readers is covered, or the article fails.
-- A lead-in reads the same with or without a blank line before it, and as the end of a "To …".
-- A command reads the same with words that say where its item is.
+It's only tested which device a name means, what's refused, and whose report says that a listed device
+or plan has no steps.
 
-English is read by rules of thumb, so a step in unusual words can be missed.
+## What a release breaks
+
+With `--since` and the menus before a release, each article is judged against both files:
+
+    sed 's/Viewing/Watching/' example/menus.txt > tmp/next.txt
+    printf '## On your TV\nOpen Settings > Viewing.\n' > tmp/a.md
+    tmp/nowhere --since example/menus.txt tmp/next.txt tmp/a.md example/articles
+
+```
+tmp/a.md: BROKEN
+  tmp/a.md:2: stuck at "Viewing" in: Open Settings > Viewing.
+    TV (all plans): not found in Settings
+      probably renamed to: Settings > Watching
+By item:
+  TV, "Viewing": probably renamed to: Settings > Watching
+    1 article: tmp/a.md
+1 broken, 0 mended, 2 already failing, 1 unaffected
+```
+
+A **break** is a reader who's stuck at a step where they weren't stuck before, or a problem, such as
+unclear readers, that its line didn't have before. Devices and plans are matched by their own names,
+and not by `also:`, so all of a new or renamed one's readers count as not having been stuck.
+
+| An article is | If it | The report shows |
+|-|-|-|
+| broken | has a break, even if it failed before | its breaks, with only the newly stuck readers |
+| broken | passes a plain run with OLD, and fails one with MENUS | all its findings and problems |
+| already failing | fails, and isn't broken | only the count |
+| mended | failed before, and now passes | its name |
+| unaffected | is none of those | only the count |
+
+The list by item puts the entries with the most articles first. `not checked` lines are left to the
+plain run, and `--steps` adds the steps of each article that's printed. It exits with 2 if a file
+can't be read or either menus file has a mistake, with 1 if an article is broken, and otherwise with 0.
+
+In looking for breaks, an item's name in either file is known both times, as a `was:` name is. So "Make
+sure X is off" breaks when X is removed, though the plain run no longer reads it as a step. If X is new
+and that step now fails, it's the plain runs that show the article to be broken.
+
+**A rename is guessed** if a device's screen has the same path in both files, just one of its items
+has a name that the device no longer has anywhere, and just one has no `was:` and a name that's new
+to the device. The guess has a limit, since it goes by the count and not by what the names mean. An
+item that's removed while an unrelated one is added beside it is called renamed. And nothing is
+guessed for two renames on one screen, for an item that also moved, below a screen that was renamed or
+moved, or if the device has the name elsewhere. Write `was:` to settle it. A guess only changes the
+advice, and never makes a step pass.
+
+These rules are proved:
+
+- An article that passes a plain run before the release, and fails one after it, is called broken, and
+  every reader who gets stuck in it is named.
+- In any other article, the readers who are named are exactly those who get stuck at a step with the
+  new menus, and didn't at that step with the old. Both readings know both files' names.
+- Nobody gets stuck in an article that's called mended or unaffected.
+- A guessed rename only adds a former name, so a suggested path is still in the new menus.
+- If the menus and the reading are the same both times, an article is neither broken nor mended.
+
+It's only tested that the same menus give the same reading, that a step is recognized in both readings,
+and that an earlier fault can't hide later directions. So is which problems are new, which articles are
+mended and which renames are guessed, and that the plain runs match real ones and add the right findings.

@@ -99,3 +99,19 @@ test "other options may still be repeated" with scenarios {
     flags: "--steps --steps --since gone.txt --since menus.txt",
   )
 }
+
+const readme: [u8] = embed "../README.md"
+const first_example = embed "../example/first/"
+
+test "the first example in README.md runs as it's shown" with scenarios {
+  scenarios.run(main, autostart: false, () => {
+    for (name, bytes) in first_example {
+      write_file("example/first/{name}", bytes)
+      expect readme.contains("example/first/{name}:\n\n```\n{bytes.utf8_lossy()}```")
+    }
+
+    arguments = "example/first/menus.txt example/first/trailers.md"
+    printed = run_command(arguments).stdout
+    expect readme.contains("tmp/nowhere {arguments}\n\n```\n{printed}```")
+  })
+}

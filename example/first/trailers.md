@@ -1,0 +1,5 @@
+# Stop trailers
+
+1. Open **Settings**.
+2. Choose **Playback**.
+3. Turn off **Autoplay previews**.

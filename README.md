@@ -103,8 +103,7 @@ sections on `--device` and `--since` say what's proved about those options.
 
 ## The menus
 
-One file lists the plans, and then each device with its items indented below it. A line that begins
-with `#` is a comment.
+A line of the menus file may have notes after its name, and one that begins with `#` is a comment.
 
 ```
 app Streamly | also: streamly.example
@@ -132,90 +131,19 @@ means it, even if an item is called Home, unless it's marked as a name: "the **H
 
 ## The articles
 
-Articles are Markdown or plain text, in English.
-
 **Steps** are commands such as "Open Settings and choose Playback", "Go to **Settings > Playback**",
 "Under Playback, turn off Autoplay", "Set Video quality to Auto" and "Go back". A name in bold or in
-quotes is taken whole. What looks like a step but names no item, such as "Pick a show", is listed
-as `not checked`, and doesn't fail the article. So is any sentence, other than a heading, that has an
-item's present or former name in bold or quotes, if no step is read for that name. And so is a
-heading that's numbered or in bold, if it tells readers to find an item that no step under it tries.
+quotes is taken whole. If it's an item's present or former name and no step is read for it, its
+sentence is listed as `not checked`. These wordings are read too:
 
 | This | Reads as |
 |-|-|
 | "You'll find X under Y" or "X is under Y", or either with "in" | "You can find X in Y" |
 | "… by opening Y and choosing X", with any verb of a command | those commands, from the current screen or the first |
 | "Make sure X is on" or "off", where X is or was an item | "Turn on X" |
-| "Highlight X" or "Scroll to X", with "press OK", Enter or Select straight after it or as the next step | "Choose X". Highlighting alone opens nothing |
+| "Highlight X" or "Scroll to X", and then "press OK", Enter or Select | "Choose X". Highlighting alone opens nothing |
 | "Use the arrow keys to …", or "Press Left to …" with Left, Right, Up, Down or Menu | the command after it |
-
-**Words that say where an item is** may come in the middle of a command, as in "Tap Profile at the
-bottom, then Settings" and "Set Video quality under Playback to Auto". That has limits:
-
-- They have to begin with a word such as "at", "in", "on", "under" or "bottom", or be in parentheses.
-  Other words, as in "Tap Profile to sign in, then Settings", still hide a name that has no verb of its
-  own. So write "then tap Settings".
-- After words that name no part of the screen, such as "on your TV", a name that follows "and", "or"
-  or a comma may be for other readers. It isn't tried, and is listed if it's an item or in bold.
-- In "Open A under B, then C", C comes after A. In "Turn off A under B, then C", it's a screen inside
-  B. Write "under B > C" for a place.
-- A plain name runs on into "below", "above" and the like, so put it in bold.
-
-**A plain line** that begins with a command, with a capital letter, is a new step even if there's no
-full stop before it. Any other line runs on from the one before, so end that with a full stop. Such
-lines are one paragraph, so a lead-in on one covers those after it, unless you number them. If a name
-such as "Change plan" may be wrapped onto a new line, put it in bold.
-
-An unindented line that's only a lead-in, such as "On the web:", needs no blank line before it. A bare
-name such as "Premium" is taken for one too, unless the line above is plainly unfinished. So indent the
-rest of an item that you wrap.
-
-**A choice** such as "Choose Playback or Viewing" needs both items to be there. It has a limit, since
-the next step often goes with just one of them: that step is tried only in the last one named. So if a
-step carries on from a choice, the choice is listed as `not checked`. To have both ways tried, write
-directions for each.
-
-**A summary** says what to do, and leaves it to other steps to say how: "To stop trailers, turn off
-**Autoplay previews**." A sentence is one if all of these are true:
-
-- Its only commands turn items on or off, in any wording that's read, or set their values. It names
-  no place to find them.
-- Its paragraph is outside any list, and has no command of another kind. A table with steps is a list.
-- That paragraph has a list straight after it, or no step comes before it since the last heading (or
-  the article's start), except in other such paragraphs. A heading whose numbering carries on, such
-  as "Step 3", doesn't count as the last heading.
-- Each name that it would try is also tried by a step outside such paragraphs, earlier or later, that
-  shares at least one reader with it.
-
-A summary is listed as `not checked`, and is tried on nobody. It doesn't count as steps for the
-readers that the front matter claims. Every other sentence is tried, so "Turn off Autoplay previews"
-fails if nothing tells its readers the way there. The rule has a limit: "Turn off X in Settings"
-names a place, so it's taken for exact directions.
-
-**In a table,** a row is for the readers that its first cell names, or its cell under "Device" or
-"Platform". Name them in every row, or in a row of their own above. A cell is also for the readers that
-its column's heading names, if it just names readers, as "TV" and "Web (Premium only)" do and "TV (2019
-models)" doesn't. In a table with such columns, a cell may carry on from its readers' last step or
-start over. But rows that are numbered under "Step", or as "Step 1", are a numbered list, and have to
-carry on. So number your rows that way if they're one set of directions.
-
-Steps in a cell that are numbered 1, 2, 3 are separate steps, with or without `<br>`, full stops or a
-space after the number. If a name there ends in a number, put it in bold, or "2. Select Profile 3. Then
-wait." is cut in two.
-
-**A link** whose address has no `://` points to another article, unless its whole text is a menu
-path, or a present or former name in the menus. Its text is never read for steps or names, and a
-command that points at it is listed as `not checked`. Any other link reads as its text does.
-
-That rule has a limit, since a link can't always be told from a menu item. If the menus have no
-Billing, not even as a `was:`, then `Go to [Billing](/billing)` is listed and not tried, and the steps
-after it are tried on the screen before it. An article that's called "Account", or is linked by its
-full address, is taken for an item.
-
-Nor can a link that was added to a line always be told from a line that's there for its link. So
-"TV: [TV help]" is an entry in a directory, and doesn't narrow the list below it, though "On your TV:
-[TV help]" does. And a line in bold with a link after it is a heading only if it just names readers.
-Put such a link on a line of its own.
+| "Tap Profile at the bottom, then Settings" | "Tap Profile, then Settings" |
 
 **Readers** are every device and plan, unless one of these narrows them:
 
@@ -223,77 +151,39 @@ Put such a link on a line of its own.
 |-|-|
 | `devices: TV, Web` or `plans: Premium` in the front matter | the article |
 | a heading such as "On your TV", "Other devices" or "4K (Premium only)" | its section and subsections |
-| a lead-in such as "On your phone, …", "TV: …" or "To do this on your phone: …" | the rest of its paragraph or item, and a list that it introduces, unless it's a remark (see below) |
+| a lead-in such as "On your phone, …", "TV: …" or "To do this on your phone: …" | the rest of its paragraph or item, and a list that it introduces |
 | "… on your TV" or "… (Premium only)" after an item's name | its whole sentence |
+| "TV" in a row's first cell, in its cell under "Device" or "Platform", or as a column's heading | that row or column |
 
 Any of these but the front matter may rule readers out ("All devices except TV"), or leave the list
-open ("TV and other devices"). The menus don't rank the plans, so a heading such as "Standard or
-higher" fails its steps until a comment lists them.
+open ("TV and other devices"). Steps fail their article if their readers are unclear, as in "Cast to
+your TV", "Standard or higher" and "TV (Premium only) and web", or if the menus lack their device.
 
-An opening "To …" is a lead-in if it ends by naming readers, as "To turn off trailers on your TV," does
-and "To activate your TV," doesn't. That has a limit: one that begins "To watch", "To play", "To
-stream" or "To cast" names no readers, since what's watched on one device may be set up on another. So
-write "On your TV," if you mean its readers. A condition in it still counts if it's in parentheses or
-follows a name in bold.
+If a heading is misread, put `<!-- for: Phone, Premium -->` or `<!-- for: all -->` below it, which takes
+its place. `<!-- for: none -->` leaves a section unchecked, as for a router's settings.
 
-**In a list of readers,** every device or plan is covered, even with other words around its name, as in
-"TV (2019 or later) and the web player" or "Premium and Basic accounts". A list that gives its devices
-different plans, such as "TV (Premium only) and web", is called unclear, so give each its own heading.
+**A remark** such as "On TV, the icon is gray." covers only its own sentence. A lead-in with no step is
+a remark unless it stands alone, ends with a colon, mentions "steps", or begins a paragraph that goes
+on to announce them, as in "On your TV, you can stop trailers. Follow these steps:".
 
-That rule has a limit, since a list has to be told from the sentence after it. A name isn't in the
-list if a command or "to" comes before it ("and cast to your TV"), if a comma and a clause do ("On
-your TV, scan the code with your phone"), or if it's a topic ("TV shows", "phone number"). Names need a
-comma or a word such as "and" between them, since "Android TV" is one device, and a semicolon ends a
-lead-in. A name inside another word, such as "web-player", isn't seen.
+**A summary** such as "To stop trailers, turn off **Autoplay previews**." says what to do, and leaves
+it to other steps to say how. It only sets switches or values and names no place, and its paragraph
+comes just before a list or before its section's first step. It's listed as `not checked`, as long as
+other steps try its names on some of its readers. Otherwise it's tried like any step.
 
-Where the headings narrow the devices, and no lead-in under them has named one, "other devices" means
-those that the headings leave out. So under "## TV", a step for other devices is reported as having
-no readers, as one for the web is. Give it a heading of its own.
+**In a table,** steps in a cell that are numbered 1, 2, 3 are separate steps. Under columns for readers,
+a cell may carry on from their last step or start over. Rows that are numbered under "Step", or as
+"Step 1", have to carry on, so number them that way if they're one set of directions.
 
-A lead-in whose sentence has no step has to introduce some: it stands alone, ends with a colon or
-mentions "steps", or it begins a paragraph that goes on to announce them, as in "On your TV, you can
-stop trailers. Follow these steps:". Otherwise it's a remark, such as "On TV, the icon is gray.", and
-covers only its own sentence, so that it excuses no device from the steps after it.
+**A plain line** that begins with a command, with a capital letter, is a new step even with no full
+stop before it. An unindented line that's only a lead-in needs no blank line before it. Any other line
+runs on from the one before, and a lead-in covers the lines after it unless you number them.
 
-That rule has a limit, since it goes by where the sentence stands. "On the web, trailers are muted.
-To turn them off:" keeps its list for the web, so put such a remark later, or in a paragraph of its
-own. And "Trailers are noisy. On your TV, you can stop them. Here's how:" is for everyone, so write
-"On your TV, here's how:". A remark with a word in bold is told from a step by its "is" or "are", so
-"On the web, trailers play **silently**." is listed, and keeps the steps after it for the web.
+**A link** whose address has no `://` points to another article, unless its whole text is a menu path
+or a present or former name in the menus. Its text isn't read for steps, and a command that points at
+it is listed as `not checked`. Any other link reads as its text does.
 
-A link to another article names readers only if it begins a heading, or is part of such a phrase, as
-in `On your [TV](tv.md)`.
-
-In a heading, "TV" straight after "watch", "watching", "live" or "movies and" is a topic, as in "TV
-shows", and names no reader. So "Watch live TV on the web" is for the web. That rule has a limit,
-since it knows only those words. "Stream TV" and "Live television" are taken to be for the TV, so put
-`<!-- for: all -->` below them. A lead-in such as "If you're watching TV," is for the TV too. And
-"Watching TV" is for everyone, so write "On your TV" if you mean the device.
-
-Steps for a device that the menus lack fail their article. That has a limit, since a device's name
-can't be told from a topic by its looks. It's noticed if it's a well-known one, such as Xbox or Fire
-Stick (the list is in src/scopes.stet), or if its heading begins with "On". A heading such as "Zappo
-Box" is taken for a topic, and narrows nothing. Nor does a lead-in with such a name.
-
-If a heading is misread, put `<!-- for: Phone, Premium -->` or `<!-- for: all -->` below it, which
-takes its place. `<!-- for: none -->` leaves a section unchecked, as for a router's settings.
-
-## Limits
-
-| This | Is read so | Write instead |
-|-|-|-|
-| "On your TV, you can stop trailers. Open Settings." | The first sentence is a remark, so the step is tried on every device. | "On your TV, open Settings." |
-| a heading "2. Choose Playback" | It may be the second topic, so it starts over and is only listed. | "Step 2: Choose Playback" |
-| "Other devices" | It leaves out every device that an earlier heading, or an earlier lead-in under this heading, was for, even on another task or for just one plan. | the devices' names |
-| "If you can't use a TV" | It's for the TV, as "Can't watch on TV" is. | "All devices except TV" |
-| "Subtitles not on TV" | It's for the other devices. | `<!-- for: TV -->` below it |
-| a `<!-- for: … -->` comment after a step on its line | It covers the steps after that one. | the comment on a line above |
-| "Open Search, and on your TV open Settings" or "Set A to B and C to D" | A sentence can't change readers midway or set two values, so it may fail though it's right. | two sentences |
-
-In a folder, a link that's broken or leaves the folder counts as unreadable, unless it's hidden or
-its name ends in .png, .jpg, .jpeg, .gif, .svg or .webp. That has a limit, since such a link can only
-be judged by its name. A link to a PDF elsewhere fails the run, so copy the file in or hide the link.
-And one to a folder is skipped if it's named like a picture, so name that folder on the command line.
+NOTES.md has the finer rules of reading.
 
 ## One device's report
 
@@ -309,26 +199,19 @@ example/articles/subtitles.md: passes
 1 passed, 0 failed, 1 failed elsewhere, 1 for other devices
 ```
 
-The findings and the exit code are for those readers alone. But an article only `passes` if it does in
-the full report. One that works for these readers and fails there, as autoplay.md does on the TV,
-`fails elsewhere`. It shows no findings, and doesn't change the exit code. The screens and advice, the
-`not checked` lines and `--steps` are as in the full report. An article with no directions at all is
-printed as usual.
+These rules are proved:
 
-An article whose directions are all for other devices is only counted, and doesn't change the exit
-code. But it's printed, and fails, if its front matter lists this device. And an article with a
-problem in reading, such as unclear readers, fails for every device, since it may have steps for any.
+- The findings are exactly the full report's for that device, with the same screens and advice.
+- An article fails if one of that device's readers gets stuck, or if a problem was found in reading it,
+  such as unclear readers. Readers who are stuck on another device never make it fail.
+- An article only `passes` if it has directions for that device, and passes in the full report too. One
+  that `fails elsewhere` has directions for that device that work, and fails in the full report.
+- An article with no such problem is left out exactly when it has directions, none are for that device,
+  and its front matter doesn't list the device.
 
-Any other NAME is refused, and so is `--device` twice or with `--since`. A refusal exits with 2.
-
-It's proved that the findings are exactly the full report's for that device, with the same advice. An
-article fails if one of that device's readers gets stuck or a problem was found in reading it, and never
-because of a reader on another device. Any other article is left out exactly when it has directions,
-none are for that device, and its front matter doesn't list the device. One that passes or fails
-elsewhere has working directions for that device, and passes or fails in the full report to match.
-
-It's only tested which device a name means, what's refused, and whose report says that a listed device
-or plan has no steps.
+The rest is only tested. An article that's left out or fails elsewhere doesn't change the exit code,
+and one whose front matter lists the device but gives it no steps fails. The command exits with 2 for
+any other NAME, and for `--device` twice or with `--since`.
 
 ## What a release breaks
 
@@ -367,15 +250,11 @@ can't be read or either menus file has a mistake, with 1 if an article is broken
 
 In looking for breaks, an item's name in either file is known both times, as a `was:` name is. So "Make
 sure X is off" breaks when X is removed, though the plain run no longer reads it as a step. If X is new
-and that step now fails, it's the plain runs that show the article to be broken.
+and that step now fails, the article is only broken if it passed before.
 
 **A rename is guessed** if a device's screen has the same path in both files, just one of its items
 has a name that the device no longer has anywhere, and just one has no `was:` and a name that's new
-to the device. The guess has a limit, since it goes by the count and not by what the names mean. An
-item that's removed while an unrelated one is added beside it is called renamed. And nothing is
-guessed for two renames on one screen, for an item that also moved, below a screen that was renamed or
-moved, or if the device has the name elsewhere. Write `was:` to settle it. A guess only changes the
-advice, and never makes a step pass.
+to the device. A guess only changes the advice, and never makes a step pass.
 
 These rules are proved:
 
@@ -390,3 +269,95 @@ These rules are proved:
 It's only tested that the same menus give the same reading, that a step is recognized in both readings,
 and that an earlier fault can't hide later directions. So is which problems are new, which articles are
 mended and which renames are guessed, and that the plain runs match real ones and add the right findings.
+
+## Limits
+
+These use example/menus.txt, where only the TV has Settings > Viewing, and the phone has Settings under
+Profile. Where the advice is "a comment", put `<!-- for: … -->` below the heading.
+
+### Broken directions can pass
+
+In these cases, some readers are excused from steps without a word:
+
+| If you write | Then | Write instead |
+|-|-|-|
+| "To get started with Premium, tap Downloads." under "## Phone" | It's tried only on Premium. | "To get started, tap Downloads." |
+| a title "Autoplay on TV and phone", or a line "Applies to: TV, Phone", with steps only for the TV | It passes. A title only narrows the readers, and that line isn't read. | `devices: TV, Phone` in the front matter, which fails it |
+| front matter that comes after a comment | It isn't read. | the front matter first |
+| "## TV" over "Follow the same steps as on the web." | Nothing is tried on the TV. | "## TV and web" over the steps |
+| "Choose Viewing, even if you signed up to Streamly on your TV", or "… to pick what plays in HD on your TV" | It's tried only on the TV. | the remark as its own sentence |
+| "Needs a restart (TV only)" in a row for "TV, Web" | The whole row is tried only on the TV. | the note below the table |
+| "On the web, trailers are muted. To turn them off:", or "On the web, trailers play **silently**." | The steps after it are only for the web. | the remark in its own paragraph, after the steps |
+| a heading "Stream TV", "Live television", "If you can't use a TV", "Change your email or phone" or "The basics", or with "(not just on the web)" or "(also works on the web)" | It's only for the device or plan that it seems to name. | a comment |
+| a heading "Subtitles not on TV" | It's only for the other devices. | a comment |
+| "Other devices" | It leaves out every device that an earlier heading or lead-in was for, even on another task or for one plan. | the devices' names |
+| "TV and web-player", "TV web", or a list with a semicolon, a command, "to" or a clause before a name | A name is left out of the list. | "TV and web" |
+| a `<!-- for: … -->` comment above its heading, or after a step on its line | It covers other steps than you meant. | the comment on the line below the heading |
+| a picture between a lead-in and its list | The lead-in covers later lists too. | a heading for the readers |
+
+In these, a step isn't tried, or is tried too kindly. Only those marked * are listed as `not checked`.
+
+| If you write | Then | Write instead |
+|-|-|-|
+| a paragraph "Turn off X." that ends broken directions, with a right list after it * | It's taken for a summary. | it in the paragraph or list that it ends |
+| options in a list under "Choose one:" * | They aren't tried. | "Choose **Auto** or **High**." |
+| "Choose Playback or Viewing", and then another step * | That step is tried only in the last one named. | directions for each |
+| `Go to [Billing](/billing)`, if the menus have no Billing * | It's taken for an article, and later steps are tried on the screen before it. | "Go to **Billing**" |
+| a heading "2. Choose Playback" * | It may be a topic, so it starts over. | "Step 2: Choose Playback" |
+| "Double-click X", "Don't forget to turn off **X**", or other unusual words | The step is missed. | "Click X", "Turn off X" |
+| "Make sure X is off", if no menu has or had X | It's prose, so a plain run misses a removed item. | "Turn off X" |
+| "Go to Playback to turn off X", or "To stop trailers turn off X" | X isn't tried, even with `--since`. | "… and turn off X", or a comma |
+| "Tap Profile to sign in, then Settings", "Tap A on your TV or B", "Set A back to B", or "Choose Auto to save data or Ultra HD" | The last name isn't tried. | "then tap Settings", two sentences, "Set A to B" or "Choose Auto or Ultra HD" |
+| "Go back two menus" | It goes back once. | "Go back two screens" |
+| a line of dashes straight under a step, even in a .txt file | The step becomes a heading. | a blank line between them |
+| "Now that …" or "Next time …" after a heading | The steps carry on from the section above. | the whole way from the first screen |
+| "Settings > Account", where Account is pinned | It passes, though Account isn't in Settings. | the item's own path |
+
+Two kinds of article are passed over altogether. `--device TV` leaves out one whose only sentence for
+the TV is `not checked`, so read the full report too. And a link to a folder is skipped if it's named
+like a picture and leads outside, so name that folder on the command line.
+
+### Right directions can fail
+
+| If you write | Then | Write instead |
+|-|-|-|
+| "## Phone: sign in and activate your TV" | It's tried on the TV too. | a comment |
+| "To sign in on your TV, tap Profile." under "## Phone", or a step for other devices under "## TV" | It has no readers. | "Tap Profile.", or a heading of its own |
+| "Watching TV", or a heading or lead-in for a little-known device that the menus lack, such as "Zappo Box" | It's a topic, so its steps are for everyone. | "On your TV", or the device in the menus |
+| "To watch on your TV, …", or play, stream or cast | It names no readers. | "On your TV, …" |
+| "On your TV, you can stop trailers. Open Settings.", or such a remark in the middle of a paragraph | The steps are for everyone. | "On your TV, open Settings." |
+| "Open Settings > Viewing on TV" | It's for everyone. | "… on your TV", or the path in bold |
+| "TV: [TV help]", or a link after a line in bold that does more than name readers | It narrows nothing. | the link on its own line |
+| a picture or a code block inside a lead-in's list | The later steps are for everyone. | a heading for the readers |
+| a row for "iPhone 15" or "📱 Phone", a column for "TV (2019 models)", or a row that leaves its readers blank | It's for everyone. | just the name, in every row |
+| "Select Settings at the top, and Streamly shows your options." | Its second half is taken for an item. | two sentences |
+| "Open Search, and on your TV open Settings", or "Set A to B and C to D" | A sentence can't change readers or set two values. | two sentences |
+| "Turn off Autoplay next episode and Autoplay previews", a name before "below", a name that wraps onto a new line, or one in a cell that ends in a number | The name ends in the wrong place. | each name in bold |
+| "Turn on your TV", "Restart your TV" or "Check your Wi-Fi" | It's taken for an item. | "Make sure your TV is on." |
+| "Change Video quality from Auto to High" | Auto is taken for a screen. | "Change Video quality to High" |
+| "Turn off A under B, then C" | C is taken for a screen inside B. | two sentences |
+| "Turn off X in Settings", as a summary | It names a place, so it's tried. | the whole path, or no place |
+| "Press the Back button", if any device has an item called Back | It's taken for that item. | "Go back" |
+| lines that begin "Step 1:", `a)`, `1 -`, `1\.` or `**1.**` and have no full stop, or a wrapped line that's just "Premium" | Lines are joined or parted wrongly. | `1.`, full stops, and indents for wrapped lines |
+| branches as bullets under "Do one of these:" | They're followed in a row. | a heading and whole directions for each |
+| a breadcrumb such as "Help Center > Playback", or a link to an article by its full address or an item's name | It's taken for directions. | no breadcrumb, and a relative link with a longer title |
+| a name with brackets or a full stop in it, such as "English [CC]" or "Adv. Options" | It isn't matched, even in bold. | an `also:` name without them |
+
+A link in a folder that's broken or leads outside counts as unreadable, even if it's to a PDF. Copy the
+file in, or hide the link.
+
+### Advice can be wrong, incomplete or slow
+
+- "Probably renamed" needs only half of a name's words, so "Sign in" is pointed to Sign out. Read a
+  suggestion before you take it.
+- "Only offered on: Premium" is said if Premium has the item on that screen, even if the reader's plan
+  has it elsewhere. Look for it in the menus.
+- A second broken list isn't reported if the reader is still stuck and its first item is unknown. Run
+  again after each mend.
+- With `--since`, a guess goes by the count of names, so an item that's removed while an unrelated one
+  is added beside it is called renamed. Nothing is guessed for two renames on one screen, for an item
+  that also moved, below a screen that changed its path, or if the device has the name elsewhere. Write
+  `was:` to settle it.
+- Advice is slow on large menus. With 10 devices of 486 items and 4 plans, 2,000 right articles take
+  half a second. If 838 have a broken step, they take 20 to 30 seconds, the same with `--device`, and
+  twice as long with `--since`. Name just the articles that you're working on.

@@ -1,8 +1,4 @@
-import ./readings { flow, problems, readers }
-
-expect flow("Sit down. Tap **Play on TV**.") == "Play on TV"
+import ./readings { problems }
 
 expect problems("Hi.\n\n<h2>TV</h2><ol><li>Tap B</li></ol>")
   == ["3: HTML lists and paragraphs aren't read. Use Markdown"]
-
-expect readers("**A » B**") == "A:TPW B:TPW"

@@ -1,5 +1,5 @@
 // Conditions that follow an item's name.
-import ./readings { directions, extracted, readers, ultra_hd, unchecked, verdict }
+import ./readings { directions, extracted, flow, readers, ultra_hd, unchecked, verdict }
 
 test "parentheses narrow a step only if they just name its readers, or say only" {
   name = each("TV", "Phone", "Web")
@@ -34,3 +34,5 @@ test "a sentence may have a half for each device" {
   expect readers("On TV and web tap B and tap C, but on phones tap D.") == "B:TW C:TW D:P"
   expect extracted("Tap **B** on your phone or **C** on your TV.").unchecked.size == 1
 }
+
+expect flow("Sit down. Tap **Play on TV**.") == "Play on TV"

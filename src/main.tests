@@ -1,4 +1,4 @@
-// These tests run the real main on a simulated machine.
+// The command line, the files that it names and the layout of a report.
 import server/scenarios { CommandResult, run_command, write_file }
 import ./command { all_devices, expect_report, with_tool }
 

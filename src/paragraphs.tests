@@ -2,7 +2,7 @@
 import server/scenarios
 import ./command { expect_report, tv_and_web }
 import ./fixtures
-import ./readings { extracted, no_readers, problems, unchecked }
+import ./readings { extracted, no_readers, problems, readers, unchecked }
 import ./verdicts { judge }
 
 test "a name in bold with no step is listed" with scenarios {
@@ -111,3 +111,5 @@ test "a step in a heading, a value or a path isn't passed over in silence" {
   found = Extractor(menus).extract("# TV\nOpen Settings.\n\n{step}")
   expect judge(menus, found).outcome is :fails_somewhere or not found.unchecked.is_empty()
 }
+
+expect readers("**A » B**") == "A:TPW B:TPW"

@@ -1,8 +1,8 @@
+// A model of a release, written from the rules alone. Its menus are two levels deep, and the levels
+// share no names, so each topic's directions work or fail by themselves.
 import server/scenarios { run_command, write_file }
 import ./main
 
-// A model of a release, written from the rules alone. Its menus are two levels deep, and the levels
-// share no names, so each topic's directions work or fail by themselves.
 type Gadget = tv | phone
 type Tier = basic | premium
 type Top = alpha | bravo
@@ -10,16 +10,16 @@ type Leaf = charlie | delta
 type Era = before | after
 
 // It's in both files unless it's only in one.
-pub data Branch { gadget: Gadget, top: Top, leaf: Leaf?, is_premium: Bool, only_in: Era? }
+data Branch { gadget: Gadget, top: Top, leaf: Leaf?, is_premium: Bool, only_in: Era? }
 
 // Under a heading that only names readers, they may carry on from the topic above.
-pub data Topic { gadget: Gadget, top: Top, leaf: Leaf, may_carry_on: Bool }
+data Topic { gadget: Gadget, top: Top, leaf: Leaf, may_carry_on: Bool }
 
-pub data World { branches: List<Branch>, articles: [List<Topic>; 3] }
+data World { branches: List<Branch>, articles: [List<Topic>; 3] }
 
 // Generated worlds seldom have one fault straight after another. In these, each of two screens is
 // in turn missing, empty, for one plan or whole, both before and after.
-pub fn small_worlds() -> List<World> {
+fn small_worlds() -> List<World> {
   first = Topic { gadget: :tv, top: :alpha, leaf: :charlie, may_carry_on: true }
   second = Topic { ..first, top: :bravo }
   articles: [List<Topic>; 3] = [
@@ -80,7 +80,7 @@ fn Topic.text(self) -> Text {
 }
 
 // Returns old.txt, menus.txt, and the articles from 0.md on.
-pub fn World.files(self) -> List<(Text, Text)> {
+fn World.files(self) -> List<(Text, Text)> {
   var files: List<(Text, Text)> = [
     ("old.txt", @menu_text(:before)),
     ("menus.txt", @menu_text(:after)),
@@ -137,7 +137,7 @@ fn World.read_report(self, lines: [Str]) -> List<Text> {
   said
 }
 
-pub fn World.expect_report(self, printed: Str, exit_code: Int) {
+fn World.expect_report(self, printed: Str, exit_code: Int) {
   var expected = List<Text>(), broken = 0, mended = 0, failing = 0, unaffected = 0
   for at, topics in @articles {
     (was, now) = (@stuck(:before, topics), @stuck(:after, topics))
